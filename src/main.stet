@@ -1,0 +1,40 @@
+// highlights --listen HOST:PORT [--data DIR]
+//
+// Asks courtside phones for just the footage that a scorer marked, and assembles the clips.
+// SCORERS holds the scorers' tokens, as `name:token,name:token`. README.md has the protocol.
+import cli
+import net
+import system
+import tasks
+import server/config
+import server/listener
+import server/saved_state
+import ./state { database }
+import ./talk
+
+data Options is cli.Cli {
+  listen: net.Address,  // where scorers and phones connect
+  data: cli.File?,      // the folder that holds matches and footage (data by default)
+}
+
+fn run_listener(address: net.Address, tokens: talk.Tokens) {
+  has_listened = listener.serve(
+    address.host,
+    address.port,
+    talk.options,
+    port => Console.line("listening on {address.line_with_port(port)}"),
+    connection => talk.handle_connection(edit connection, tokens),
+    talk.send_goodbye,
+  )
+  if not has_listened { tasks.quit(1) }
+}
+
+fn main() {
+  system.private_file_modes()  // so that this machine's other users can't read what it saves
+  options = cli.read<Options>("highlights")
+  tokens = talk.Tokens { scorers: config.tokens_from_env("SCORERS") }
+  data: Path = options.data?.path() else "data"
+  with saved_state.Store = database.open_in(data) {
+    database.upkeep().run(() => run_listener(options.listen, tokens))
+  }
+}
