@@ -1,0 +1,125 @@
+// One camera's frames, and how to cut a playable shot from them.
+import ./spans { Span, SpanSet }
+
+// `time` is in milliseconds on the scorer's clock, and `bytes` is the place in the phone's file.
+pub data Frame { time: Span, bytes: Span, is_keyframe: Bool }
+
+// A stretch of one camera's frames, from the start of its first to the end of its last.
+pub data Shot { time: Span, bytes: Span }
+
+fn Frame.leads_into(self, next: Frame) -> Bool {
+  @time.end == next.time.start and @bytes.end == next.bytes.start
+}
+
+pub type Footage { pub readonly frames: List<Frame> = [] }
+  // The frames are in order, though there may be holes between them.
+  claim every i in 0..@frames.size {
+    every j in 0..i {
+      @frames[j].time.end <= @frames[i].time.start
+        and @frames[j].bytes.end <= @frames[i].bytes.start
+    }
+  }
+
+pub fn Footage.new() -> Footage { Footage {} }
+
+pub fn Footage.push(edit self, frame: Frame) {
+  require @frames.last() is not some(last)
+    or (last.time.end <= frame.time.start and last.bytes.end <= frame.bytes.start)
+
+  @frames.push(frame)
+}
+
+// Returns just the frames whose bytes are all in `held`.
+pub fn Footage.within(self, held: SpanSet) -> Footage {
+  var kept = Footage()
+  for frame in @frames {
+    if held.covers(frame.bytes) { kept.push(frame) }
+  }
+
+  kept
+}
+
+// Playback can begin at frame `first`, and go on through frame `last` without a break.
+spec fn Footage.plays_through(self, first: Int, last: Int) -> Bool {
+  0 <= first <= last < @frames.size and @frames[first].is_keyframe and every i in first..last {
+    @frames[i].time.end == @frames[i + 1].time.start
+      and @frames[i].bytes.end == @frames[i + 1].bytes.start
+  }
+}
+
+spec fn Footage.is_shot_of(self, shot: Shot, first: Int, last: Int) -> Bool {
+  @plays_through(first, last)
+    and shot.time.start == @frames[first].time.start
+    and shot.time.end == @frames[last].time.end
+    and shot.bytes.start == @frames[first].bytes.start
+    and shot.bytes.end == @frames[last].bytes.end
+}
+
+// The shot is exactly some unbroken frames of this footage, and the first is a keyframe.
+pub spec fn Footage.can_play(self, shot: Shot) -> Bool {
+  any first in 0..@frames.size {
+    any last in 0..@frames.size { @is_shot_of(shot, first, last) }
+  }
+}
+
+// The shot shows the last instant of `time`.
+pub spec fn Shot.shows_end_of(self, time: Span) -> Bool { @time.start < time.end <= @time.end }
+
+// Returns the smallest shot that shows all of `time`. If there's none, it returns one that shows as
+// much of its end as any does, or else none.
+pub fn Footage.cut(self, time: Span) -> Shot? {
+  claim if result is some(shot) { @can_play(shot) and shot.shows_end_of(time) }
+  claim every other: Shot {
+    if @can_play(other) and other.shows_end_of(time) {
+      result is some(shot)
+        and shot.time.start <= max(time.start, other.time.start)
+        and shot.bytes.end <= other.bytes.end
+        and (other.time.start > time.start or other.bytes.start <= shot.bytes.start)
+    }
+  }
+
+  last = @frames.partition_point(frame => frame.time.end < time.end)
+  if last == @frames.size or @frames[last].time.start >= time.end { return none }
+  first = try @keyframe_for(time.start, last)
+  Shot {
+    time: Span { start: @frames[first].time.start, end: @frames[last].time.end },
+    bytes: Span { start: @frames[first].bytes.start, end: @frames[last].bytes.end },
+  }
+}
+
+// Of the keyframes that play through frame `last`, returns the latest that's at or before `start`,
+// or failing that, the earliest.
+fn Footage.keyframe_for(self, start: Int, last: Int) -> Int? {
+  require 0 <= last < @frames.size
+  claim if result is some(first) { @plays_through(first, last) }
+  claim every other in 0..=last {
+    if @plays_through(other, last) {
+      result is some(first)
+        and if @frames[other].time.start <= start {
+          other <= first and @frames[first].time.start <= start
+        } else {
+          first <= other or @frames[first].time.start <= start
+        }
+    }
+  }
+
+  var earliest: Int? = none, at = last
+  loop {
+    invariant 0 <= at <= last
+    invariant every i in at..last { @frames[i].leads_into(@frames[i + 1]) }
+    invariant if earliest is some(first) { first > at and @plays_through(first, last) }
+    invariant every i in at + 1..=last {
+      if @frames[i].is_keyframe {
+        @frames[i].time.start > start and earliest is some(first) and first <= i
+      }
+    }
+
+    if @frames[at].is_keyframe {
+      if @frames[at].time.start <= start { return at }
+      earliest = at
+    }
+
+    if at == 0 or not @frames[at - 1].leads_into(@frames[at]) { return earliest }
+    at -= 1
+  }
+}
