@@ -1,12 +1,11 @@
 // highlights --listen HOST:PORT [--data DIR]
 //
 // Asks courtside phones for just the footage that a scorer marked, and assembles the clips.
-// SCORERS holds the scorers' tokens, as `name:token,name:token`. README.md has the protocol.
+// SCORERS and PHONES hold the tokens, as `name:token,name:token`. README.md has the protocol.
 import cli
 import net
 import system
 import tasks
-import server/config
 import server/listener
 import server/saved_state
 import ./state { database }
@@ -32,7 +31,7 @@ fn run_listener(address: net.Address, tokens: talk.Tokens) {
 fn main() {
   system.private_file_modes()  // so that this machine's other users can't read what it saves
   options = cli.read<Options>("highlights")
-  tokens = talk.Tokens { scorers: config.tokens_from_env("SCORERS") }
+  tokens = talk.read_tokens()
   data: Path = options.data?.path() else "data"
   with saved_state.Store = database.open_in(data) {
     database.upkeep().run(() => run_listener(options.listen, tokens))

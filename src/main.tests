@@ -1,6 +1,6 @@
 // These tests run the real main on a simulated network, disk and clock.
 import tasks
-import server/scenarios { power_loss, start, write_bytes }
+import server/scenarios { close, power_loss, start, write_bytes }
 
 with scenarios
 
@@ -8,12 +8,22 @@ fn token(name: Str) -> Text { "{name}-0123456789abcdef" }
 
 fn with_server(scenario: fn()) {
   scorers = "SCORERS=shanice:{token("shanice")},devon:{token("devon")}"
-  scenarios.run(main, settings: ["--listen", "127.0.0.1:8090", scorers], scenario)
+  phones = "PHONES=" + ["north", "south", "stand"].map(name => "{name}:{token(name)}").join(",")
+  scenarios.run(main, settings: ["--listen", "127.0.0.1:8090", scorers, phones], scenario)
 }
 
 // Sends text on the named connection, which stays open, and returns what arrives within a second.
 fn send(connection: Str, text: Str) -> Text {
   write_bytes(connection, text, 1s).bytes().utf8_lossy()
+}
+
+fn open_match() {
+  expect send("scorer", "SCORER {token("shanice")} final\n") == "OK\n"
+}
+
+// Signs a phone in, on a connection of the same name.
+fn join(phone: Str, clock_offset: Int = 0) -> Text {
+  send(phone, "PHONE {token(phone)} final {clock_offset}\n")
 }
 
 // ## Signing in
@@ -43,6 +53,9 @@ test "a bad greeting closes the connection" {
     for (line, answer) in [
       ("SCORER {token("stranger")} final", "ERR token\n"),
       ("SCORER {token("shanice")} semi/final", "ERR syntax\n"),
+      ("SCORER {token("north")} final", "ERR token\n"),
+      ("PHONE {token("shanice")} final 0", "ERR token\n"),
+      ("PHONE {token("north")} final 0", "ERR unknown\n"),
       ("LIST", "ERR syntax\n"),
       ("x".repeat(2_000), "ERR syntax\n"),
     ] {
@@ -50,5 +63,22 @@ test "a bad greeting closes the connection" {
       expect reply.bytes() == answer
       expect reply.is_closed()
     }
+  })
+}
+
+// ## Indexes
+
+test "a phone is told where its index ends, and has to keep its clock offset" {
+  with_server(() => {
+    open_match()
+    expect join("north", 500) == "OK 0\n"
+    expect send("north", "INDEX 0 0 K100:5 100:2\nINDEX 200 7 K100:4\n") == "OK\nOK\n"
+    power_loss()
+    start([])
+    close("north")
+    expect join("north", 400) == "ERR clock\n"
+    close("north")
+    expect join("north", 500) == "OK 11\n"
+    expect send("north", "INDEX 300 12 K100:4\nINDEX 300 11 K100:4\n") == "ERR order\nOK\n"
   })
 }

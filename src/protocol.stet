@@ -1,12 +1,46 @@
 // Parses the lines that clients send. Every value's range is checked here.
+import ./index { Entry, FrameMillis, FrameSize, Millis, Run }
 import ./names { Name }
 
 // The first line of a connection.
-pub type Greeting = scorer(token: Text, match_name: Name)
+pub type Greeting =
+  | scorer(token: Text, match_name: Name)
+  | phone(token: Text, match_name: Name, clock_offset: Millis)
+
+pub type PhoneRequest = index(Run)
 
 pub fn parse_greeting(line: [u8]) -> Greeting? {
   match (try line.utf8()).words().list() {
     ["SCORER", token, match_name] => :scorer(token, try Name.of(match_name))
+    ["PHONE", token, match_name, clock_offset] =>
+      :phone(token, try Name.of(match_name), try parse_millis(clock_offset))
     else => none
   }
 }
+
+pub fn parse_phone_request(line: [u8]) -> PhoneRequest? {
+  words = (try line.utf8()).words().list()
+  match words {
+    ["INDEX", start, offset, ..] => {
+      var entries = List<Entry>()
+      for word in words[3..] { entries.push(try parse_entry(word)) }
+      if entries.first()?.is_keyframe != true { return none }
+      :index(Run { start: try parse_millis(start), offset: try parse_size(offset), entries })
+    }
+    else => none
+  }
+}
+
+// Reads `40:900`, a frame of 40 ms and 900 bytes, or `K40:900` for a keyframe.
+fn parse_entry(word: Str) -> Entry? {
+  (millis, size) = word.trim_prefix("K").cut(':')
+  Entry {
+    millis: try FrameMillis.of(try millis.parse_digits(10)),
+    size: try FrameSize.of(try (try size).parse_digits(10)),
+    is_keyframe: word.starts_with("K"),
+  }
+}
+
+fn parse_millis(word: Str) -> Millis? { Millis.of(try word.to_int()) }
+
+fn parse_size(word: Str) -> Size? { Size.of(try word.parse_digits(10)) }

@@ -2,10 +2,17 @@
 import server/rules
 import server/saved_state
 import server/store
+import ./footage { Footage }
+import ./index { Millis, Run }
 import ./names { MatchId, Name }
 import ./rejection { Rejection }
+import ./spans { Span }
 
 const max_matches_per_scorer = 1_000
+const max_phones_per_match = 16
+const max_runs_per_phone = 50_000
+const max_frames_per_phone = 2_000_000
+const max_bytes_per_phone = 128 << 30
 
 data Match { name: Name, scorer: Text }
 data MatchIndexes { name: store.Index<Text>, scorer: store.Index<Text> }
@@ -17,9 +24,15 @@ MatchIndexes is store.Indexes<MatchId, Match> {
   }
 }
 
+// A phone's clock plus `clock_offset` is the scorer's clock.
+pub data Phone { clock_offset: Millis, frame_count: Size = 0, indexed_bytes: Size = 0 }
+
 pub type State {
   matches_opened: Int = 0,
   matches: store.Table<MatchId, Match, store.InMemory, MatchIndexes> = store.Table(),
+  phones: store.Table<(MatchId, Name), Phone> = store.Table(),
+  // By phone and start. A saved run's start is on the scorer's clock.
+  runs: store.Table<(MatchId, Name, Int), Run> = store.Table(),
 }
 
 pub State is store.Tables
@@ -50,4 +63,65 @@ pub fn State.open_match(edit self, scorer: Str, name: Name) -> MatchId {
   id = MatchId(@matches_opened)
   @matches.insert(id, Match { name, scorer })
   id
+}
+
+pub fn State.match_named(self, name: Name) -> MatchId {
+  (id, _) = @matches.find(it => it.name, name) else fail Rejection.unknown
+  id
+}
+
+// ## Phones and their indexes
+
+pub fn State.phone(self, id: MatchId, name: Name) -> Phone {
+  @phones.get((id, name)) else fail Rejection.unknown
+}
+
+// Adds a phone to a match, or takes back one that was there before.
+pub fn State.admit_phone(edit self, id: MatchId, name: Name, clock_offset: Millis) {
+  known = @phones.get((id, name))
+  if known is none and @phones.count_under(id) >= max_phones_per_match { fail Rejection.full }
+  if known is some(phone) and phone.frame_count > 0 {
+    if phone.clock_offset != clock_offset { fail Rejection.clock }
+    return
+  }
+
+  @phones.put((id, name), Phone { clock_offset })
+}
+
+// Adds a run, which is timed by the phone's own clock, to the end of its index. Returns the run's
+// time on the scorer's clock.
+pub fn State.add_run(edit self, id: MatchId, name: Name, sent: Run) -> Span {
+  var phone = @phone(id, name)
+  start = Millis.of(sent.start + phone.clock_offset) else fail Rejection.syntax
+  run = Run { ..sent, start }
+  if @runs.get((id, name, start)) == run { return run.time() }  // A repeat is harmless.
+
+  if run.offset != phone.indexed_bytes { fail Rejection.order }
+  var latest_first = @runs.all().under((id, name)).reversed()
+  if latest_first.next() is some(last) and start < last.value().time().end { fail Rejection.order }
+
+  phone.frame_count += run.entries.size
+  phone.indexed_bytes = run.bytes().end
+  if phone.frame_count > max_frames_per_phone
+      or phone.indexed_bytes > max_bytes_per_phone
+      or @runs.count_under((id, name)) >= max_runs_per_phone {
+    fail Rejection.full
+  }
+
+  @phones.put((id, name), phone)
+  @runs.insert((id, name, start), run)
+  run.time()
+}
+
+// Returns all of a phone's frames that a clip of `time` could need. Each run begins with a
+// keyframe, so nothing before the run that `time` starts in is among them.
+pub fn State.footage(self, id: MatchId, name: Name, time: Span) -> Footage {
+  var filmed = Footage()
+  var earlier = @runs.all().under((id, name)).through((id, name, time.start)).reversed()
+  if earlier.next() is some(row) { row.value().add_to(edit filmed) }
+  for row in @runs.all().after((id, name, time.start)).before((id, name, time.end)) {
+    row.value().add_to(edit filmed)
+  }
+
+  filmed
 }

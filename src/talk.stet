@@ -1,21 +1,43 @@
-// Signs a connection in.
+// Signs a connection in, and hands it to the code for a scorer or a phone.
 import error
 import net
 import server/auth_throttle
 import server/config
 import server/listener
+import ./names { Name }
+import ./phones
 import ./protocol
 import ./rejection { Rejection }
 import ./state
 
 const max_greeting_size = 1_024
 
-pub data Tokens { scorers: config.Tokens }
+pub data Tokens { scorers: config.Tokens, phones: config.Tokens }
+
+pub fn read_tokens() -> Tokens {
+  tokens = Tokens {
+    scorers: config.tokens_from_env("SCORERS"),
+    phones: config.tokens_from_env("PHONES"),
+  }
+
+  if tokens.phones.overlaps(tokens.scorers) {
+    fail config.exit_error(2, "a token is in both SCORERS and PHONES")
+  }
+
+  if tokens.phones.names().any(name => Name.of(name) is none) {
+    fail config.exit_error(2, "a name in PHONES has to be 1 to 64 letters, digits, -, _ or .")
+  }
+
+  tokens
+}
 
 pub const options: listener.Options = listener.Options {
   idle_timeout: 30s,
+  read_timeout: 30s,
+  request_read_timeout: 2m,
   shutdown_timeout: 4s,
   files_per_connection: 0,
+  memory_per_connection: 1 << 20,
 }
 
 // A failure that gets this far ends the connection, after a last reply.
@@ -40,6 +62,11 @@ fn serve(edit connection: listener.Connection, tokens: Tokens) {
       name = owner_of(token, tokens.scorers, connection)
       _ = state.save(saved => saved.open_match(name, match_name))
       connection.send("OK\n")
+    }
+    :phone(token, match_name, clock_offset) => {
+      name = Name.of(owner_of(token, tokens.phones, connection))
+        else panic("read_tokens checks the phones' names")
+      phones.serve(edit connection, match_name, name, clock_offset)
     }
   }
 }

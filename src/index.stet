@@ -1,0 +1,39 @@
+// A phone's index of its footage, in the compact form that's sent and saved.
+import ./footage { Footage, Frame }
+import ./spans { Span }
+
+// Wide enough for milliseconds since 1970, and far from overflow.
+const max_millis = 1_000_000_000_000_000
+pub type Millis = Int where -max_millis <= it <= max_millis
+
+// Phones film at up to 240 frames a second. The lower limit bounds the work of planning a clip.
+pub type FrameMillis = u16 where 4 <= it <= 60_000
+pub type FrameSize = u32 where it >= 1
+
+pub data Entry { millis: FrameMillis, size: FrameSize, is_keyframe: Bool }
+
+// Frames that follow each other without a break, both in time and in the phone's file.
+pub data Run { start: Millis, offset: Size, entries: List<Entry> }
+  where entries.first()?.is_keyframe == true
+
+pub fn Run.time(self) -> Span {
+  Span { start: @start, end: @start + @entries.sum(entry => Int(entry.millis)) }
+}
+
+pub fn Run.bytes(self) -> Span {
+  Span { start: @offset, end: @offset + @entries.sum(entry => Int(entry.size)) }
+}
+
+pub fn Run.add_to(self, edit filmed: Footage) {
+  var time: Int = @start, offset: Int = @offset
+  for entry in @entries {
+    filmed.push(Frame {
+      time: Span { start: time, end: time + entry.millis },
+      bytes: Span { start: offset, end: offset + entry.size },
+      is_keyframe: entry.is_keyframe,
+    })
+
+    time += entry.millis
+    offset += entry.size
+  }
+}

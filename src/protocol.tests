@@ -1,0 +1,30 @@
+test "an index line lists frames, and marks the keyframes" {
+  :index(run) = parse_phone_request("INDEX -20 7 K40:900 33:80") else panic("it didn't parse")
+  expect run.start == -20 and run.offset == 7
+  expect run.entries == [
+    Entry { millis: 40, size: 900, is_keyframe: true },
+    Entry { millis: 33, size: 80, is_keyframe: false },
+  ]
+}
+
+test "an index line is refused if it's malformed or out of range" {
+  rest = each(
+    "0 0",
+    "0 0 40:900",
+    "0 0 K40",
+    "0 0 KK40:900",
+    "0 0 K3:900",
+    "0 0 K60001:900",
+    "0 0 K40:0",
+    "0 0 K40:4294967296",
+    "0 -1 K40:900",
+    "1000000000000001 0 K40:900",
+  )
+  expect parse_phone_request("INDEX {rest}") is none
+}
+
+test "no line makes a parser panic" (verb: Bool, rest: Text, numbers: (Int, Int, Int, Int)) {
+  (a, b, c, d) = numbers
+  _ = parse_greeting(if verb { "PHONE t m {rest}" } else { rest })
+  _ = parse_phone_request(if verb { "INDEX {a} {b} K{c}:{d} {rest}" } else { rest })
+}

@@ -1,0 +1,59 @@
+import ./filming { span }
+import ./index { Entry }
+
+// A keyframe and then `count - 1` other frames, each of 10 ms and 100 bytes.
+fn run(start: Millis, offset: Size, count: Size) -> Run {
+  entries = List.filled_by(count, i => Entry { millis: 10, size: 100, is_keyframe: i == 0 })
+  Run { start, offset, entries }
+}
+
+fn with_phone(clock_offset: Millis = 0) -> (State, MatchId) {
+  var state = State {}
+  id = state.open_match("shanice", "final")
+  state.admit_phone(id, "north", clock_offset)
+  (state, id)
+}
+
+test "an index is moved onto the scorer's clock, and only the runs that matter are read" {
+  var (state, id) = with_phone(-1_000)
+  for i in 0..4 {
+    _ = state.add_run(id, "north", run(1_000 + 20 * i, 200 * i, 2))
+  }
+
+  frames = state.footage(id, "north", span(35, 60)).frames
+  expect frames.map(frame => frame.time.start) == [20, 30, 40, 50]
+  expect frames.map(frame => frame.bytes.start) == [200, 300, 400, 500]
+}
+
+test "an index only grows at its end, though it may skip some time" {
+  var (state, id) = with_phone()
+  expect state.add_run(id, "north", run(0, 0, 2)) == span(0, 20)
+  expect state.add_run(id, "north", run(0, 0, 2)) == span(0, 20)
+  expect state.add_run(id, "north", run(0, 0, 3)) fails :order
+  expect state.add_run(id, "north", run(19, 200, 1)) fails :order
+  expect state.add_run(id, "north", run(20, 201, 1)) fails :order
+  expect state.add_run(id, "north", run(500, 200, 1)) == span(500, 510)
+}
+
+test "a phone can change its clock offset until it has sent some index" {
+  var (state, id) = with_phone(5)
+  state.admit_phone(id, "north", 7)
+  expect state.add_run(id, "north", run(0, 0, 1)) == span(7, 17)
+  expect state.admit_phone(id, "north", 5) fails :clock
+}
+
+test "there are quotas on matches, phones and indexes" {
+  var (state, id) = with_phone()
+  for i in 1..1_000 { _ = state.open_match("shanice", "match-{i}") }
+  expect state.open_match("shanice", "another") fails :full
+
+  for i in 1..16 { state.admit_phone(id, "phone-{i}", 0) }
+  expect state.admit_phone(id, "another", 0) fails :full
+  state.admit_phone(id, "north", 0)
+
+  expect state.add_run(id, "north", run(0, 0, 2_000_001)) fails :full
+  huge = List.filled(33, Entry { millis: 10, size: 4_294_967_295, is_keyframe: true })
+  expect state.add_run(id, "north", Run { start: 0, offset: 0, entries: huge }) fails :full
+  for i in 0..50_000 { _ = state.add_run(id, "north", run(10 * i, 100 * i, 1)) }
+  expect state.add_run(id, "north", run(500_000, 5_000_000, 1)) fails :full
+}
