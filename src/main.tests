@@ -82,3 +82,16 @@ test "a phone is told where its index ends, and has to keep its clock offset" {
     expect send("north", "INDEX 300 12 K100:4\nINDEX 300 11 K100:4\n") == "ERR order\nOK\n"
   })
 }
+
+// ## Moments
+
+test "moments are listed in order of time, and marking one twice is harmless" {
+  with_server(() => {
+    open_match()
+    expect send("scorer", "MARK goal 900 950\nMARK steal 20 80\nMARK oops 1 2\n") == "OK\nOK\nOK\n"
+    expect send("scorer", "MARK goal 900 950\nMARK goal 900 951\n") == "OK\nERR exists\n"
+    expect send("scorer", "UNMARK oops\nUNMARK oops\n") == "OK\nERR unknown\n"
+    expect send("scorer", "LIST\n") == "OK 2\nsteal 20 80\ngoal 900 950\n"
+    expect send("other", "SCORER {token("devon")} semi\nLIST\n") == "OK\nOK 0\n"
+  })
+}

@@ -1,11 +1,14 @@
 // Parses the lines that clients send. Every value's range is checked here.
 import ./index { Entry, FrameMillis, FrameSize, Millis, Run }
 import ./names { Name }
+import ./spans { Span }
 
 // The first line of a connection.
 pub type Greeting =
   | scorer(token: Text, match_name: Name)
   | phone(token: Text, match_name: Name, clock_offset: Millis)
+
+pub type ScorerRequest = mark(Name, Span) | unmark(Name) | list
 
 pub type PhoneRequest = index(Run)
 
@@ -14,6 +17,15 @@ pub fn parse_greeting(line: [u8]) -> Greeting? {
     ["SCORER", token, match_name] => :scorer(token, try Name.of(match_name))
     ["PHONE", token, match_name, clock_offset] =>
       :phone(token, try Name.of(match_name), try parse_millis(clock_offset))
+    else => none
+  }
+}
+
+pub fn parse_scorer_request(line: [u8]) -> ScorerRequest? {
+  match (try line.utf8()).words().list() {
+    ["MARK", name, start, end] => :mark(try Name.of(name), try parse_time_span(start, end))
+    ["UNMARK", name] => :unmark(try Name.of(name))
+    ["LIST"] => :list
     else => none
   }
 }
@@ -39,6 +51,12 @@ fn parse_entry(word: Str) -> Entry? {
     size: try FrameSize.of(try (try size).parse_digits(10)),
     is_keyframe: word.starts_with("K"),
   }
+}
+
+fn parse_time_span(start_word: Str, end_word: Str) -> Span? {
+  start = try parse_millis(start_word)
+  end = try parse_millis(end_word)
+  if start < end { Span { start, end } } else { none }
 }
 
 fn parse_millis(word: Str) -> Millis? { Millis.of(try word.to_int()) }

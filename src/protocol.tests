@@ -23,8 +23,14 @@ test "an index line is refused if it's malformed or out of range" {
   expect parse_phone_request("INDEX {rest}") is none
 }
 
+test "a moment has to end after it starts" {
+  expect parse_scorer_request("MARK goal -5 5") == :mark("goal", Span { start: -5, end: 5 })
+  expect parse_scorer_request("MARK goal {each("5 5", "6 5", "5", "5 6 7")}") is none
+}
+
 test "no line makes a parser panic" (verb: Bool, rest: Text, numbers: (Int, Int, Int, Int)) {
   (a, b, c, d) = numbers
   _ = parse_greeting(if verb { "PHONE t m {rest}" } else { rest })
+  _ = parse_scorer_request(if verb { "MARK m {a} {b}" } else { rest })
   _ = parse_phone_request(if verb { "INDEX {a} {b} K{c}:{d} {rest}" } else { rest })
 }

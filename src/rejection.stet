@@ -4,7 +4,9 @@ pub type Rejection =
   | token    // The token isn't known.
   | later    // The server is busy, or this address has tried too many wrong tokens.
   | denied   // The match belongs to another scorer.
-  | unknown  // There's no such match.
+  | unknown  // There's no such match or moment.
+  | exists   // Another moment has that name.
+  | long     // The moment is too long to be a highlight.
   | clock    // The phone has already indexed footage with another clock offset.
   | order    // These frames don't come next in the phone's index.
   | full     // A quota has been reached.

@@ -13,6 +13,9 @@ const max_phones_per_match = 16
 const max_runs_per_phone = 50_000
 const max_frames_per_phone = 2_000_000
 const max_bytes_per_phone = 128 << 30
+const max_moments_per_match = 500
+const max_moment_millis = 5 * 60_000
+const max_marked_millis = 2 * 60 * 60_000  // All of a match's moments together.
 
 data Match { name: Name, scorer: Text }
 data MatchIndexes { name: store.Index<Text>, scorer: store.Index<Text> }
@@ -33,6 +36,7 @@ pub type State {
   phones: store.Table<(MatchId, Name), Phone> = store.Table(),
   // By phone and start. A saved run's start is on the scorer's clock.
   runs: store.Table<(MatchId, Name, Int), Run> = store.Table(),
+  moments: store.Table<(MatchId, Name), Span> = store.Table(),
 }
 
 pub State is store.Tables
@@ -124,4 +128,35 @@ pub fn State.footage(self, id: MatchId, name: Name, time: Span) -> Footage {
   }
 
   filmed
+}
+
+// ## Moments
+
+// They're in order of time.
+pub fn State.moments_of(self, id: MatchId) -> List<(Name, Span)> {
+  var found = @moments.all().under(id).map(row => (row.key().1, row.value()))
+  found.sort_by(((_, moment)) => (moment.start, moment.end))
+  found
+}
+
+pub fn State.mark(edit self, id: MatchId, name: Name, moment: Span) {
+  if @moments.get((id, name)) is some(marked) {
+    if marked != moment { fail Rejection.exists }
+    return
+  }
+
+  if moment.size() > max_moment_millis { fail Rejection.long }
+  others = @moments.all().under(id).values()
+  marked_millis = others.sum(other => other.size()) + moment.size()
+  if others.size >= max_moments_per_match or marked_millis > max_marked_millis {
+    fail Rejection.full
+  }
+
+  @moments.insert((id, name), moment)
+}
+
+pub fn State.unmark(edit self, id: MatchId, name: Name) -> Span {
+  moment = @moments.get((id, name)) else fail Rejection.unknown
+  @moments.remove((id, name))
+  moment
 }

@@ -57,3 +57,14 @@ test "there are quotas on matches, phones and indexes" {
   for i in 0..50_000 { _ = state.add_run(id, "north", run(10 * i, 100 * i, 1)) }
   expect state.add_run(id, "north", run(500_000, 5_000_000, 1)) fails :full
 }
+
+test "there are quotas on a moment's length, their total and their number" {
+  var (state, id) = with_phone()
+  expect state.mark(id, "long", span(0, 300_001)) fails :long
+  for i in 0..24 { state.mark(id, "m{i}", span(0, 300_000)) }
+  expect state.mark(id, "another", span(0, 1)) fails :full
+
+  _ = state.unmark(id, "m0")
+  for i in 23..500 { state.mark(id, "short-{i}", span(0, 1)) }
+  expect state.mark(id, "another", span(0, 1)) fails :full
+}

@@ -8,7 +8,7 @@ import ./names { Name }
 import ./phones
 import ./protocol
 import ./rejection { Rejection }
-import ./state
+import ./scorers
 
 const max_greeting_size = 1_024
 
@@ -60,8 +60,7 @@ fn serve(edit connection: listener.Connection, tokens: Tokens) {
   match protocol.parse_greeting(line) else fail Rejection.syntax {
     :scorer(token, match_name) => {
       name = owner_of(token, tokens.scorers, connection)
-      _ = state.save(saved => saved.open_match(name, match_name))
-      connection.send("OK\n")
+      scorers.serve(edit connection, match_name, name)
     }
     :phone(token, match_name, clock_offset) => {
       name = Name.of(owner_of(token, tokens.phones, connection))
