@@ -1,6 +1,6 @@
 // These tests run the real main on a simulated network, disk and clock.
 import tasks
-import server/scenarios { close, power_loss, start, write_bytes }
+import server/scenarios { close, power_loss, start, wait, write_bytes }
 
 with scenarios
 
@@ -24,6 +24,11 @@ fn open_match() {
 // Signs a phone in, on a connection of the same name.
 fn join(phone: Str, clock_offset: Int = 0) -> Text {
   send(phone, "PHONE {token(phone)} final {clock_offset}\n")
+}
+
+// The status of each moment, in order of time.
+fn statuses() -> Text {
+  send("scorer", "LIST\n").lines()[1..].filter_map(line => line.words().last()).join(" ")
 }
 
 // ## Signing in
@@ -91,7 +96,22 @@ test "moments are listed in order of time, and marking one twice is harmless" {
     expect send("scorer", "MARK goal 900 950\nMARK steal 20 80\nMARK oops 1 2\n") == "OK\nOK\nOK\n"
     expect send("scorer", "MARK goal 900 950\nMARK goal 900 951\n") == "OK\nERR exists\n"
     expect send("scorer", "UNMARK oops\nUNMARK oops\n") == "OK\nERR unknown\n"
-    expect send("scorer", "LIST\n") == "OK 2\nsteal 20 80\ngoal 900 950\n"
+    expect send("scorer", "LIST\n") == "OK 2\nsteal 20 80 missing\ngoal 900 950 missing\n"
     expect send("other", "SCORER {token("devon")} semi\nLIST\n") == "OK\nOK 0\n"
+  })
+}
+
+test "a moment is missing until a phone has indexed all of it, and waits if that phone goes" {
+  with_server(() => {
+    open_match()
+    expect send("scorer", "MARK goal 1050 1250\n") == "OK\n"
+    expect join("north", 1_000) == "OK 0\n"
+    expect send("north", "INDEX 0 0 K100:5 100:2\n") == "OK\n"
+    expect statuses() == "missing"
+    expect send("north", "INDEX 200 7 K100:4\n") == "OK\n"
+    expect statuses() == "uploading"
+    close("north")
+    wait(100ms)
+    expect statuses() == "waiting"
   })
 }

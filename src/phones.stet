@@ -1,5 +1,6 @@
 // Talks to a phone that has signed in.
 import server/listener
+import ./courts
 import ./index { Millis, Run }
 import ./names { MatchId, Name }
 import ./protocol
@@ -20,6 +21,7 @@ pub fn serve(
     (found, saved.phone(found, name).indexed_bytes)
   })
 
+  session = courts.begin_phone_session(id, name)
   connection.send("OK {indexed_bytes}\n")
 
   // Staying quiet costs a phone no data. TCP keepalive drops a dead one.
@@ -28,15 +30,16 @@ pub fn serve(
     connection.mark_idle()
     line = connection.read_line(max_line_size)
     match protocol.parse_phone_request(line) else fail Rejection.syntax {
-      :index(run) => connection.send(add_run(id, name, run))
+      :index(run) => connection.send(add_run(session.match_id, session.phone, run))
     }
   }
 }
 
 fn add_run(id: MatchId, name: Name, run: Run) -> Text {
-  _ = state.save(saved => saved.add_run(id, name, run)) catch Rejection(reason) {
+  time = state.save(saved => saved.add_run(id, name, run)) catch Rejection(reason) {
     return "ERR {reason.name}\n"
   }
 
+  courts.change(id, (court, saved) => court.replan_near(saved, time))
   "OK\n"
 }

@@ -1,14 +1,16 @@
 // Talks to a scorer who has signed in.
 import server/listener
+import ./courts
 import ./names { MatchId, Name }
 import ./protocol { ScorerRequest }
 import ./rejection { Rejection }
-import ./state { database }
+import ./state
 
 const max_line_size = 256
 
 pub fn serve(edit connection: listener.Connection, match_name: Name, scorer: Str) {
   id = state.save(saved => saved.open_match(scorer, match_name))
+  session = courts.begin_scorer_session(id)
   connection.send("OK\n")
 
   // A scorer may have nothing to mark for a long time. TCP keepalive drops a dead connection.
@@ -17,7 +19,7 @@ pub fn serve(edit connection: listener.Connection, match_name: Name, scorer: Str
     connection.mark_idle()
     line = connection.read_line(max_line_size)
     request = protocol.parse_scorer_request(line) else fail Rejection.syntax
-    respond(edit connection, id, request) catch Rejection(reason) {
+    respond(edit connection, session.match_id, request) catch Rejection(reason) {
       connection.send("ERR {reason.name}\n")
     }
   }
@@ -27,17 +29,25 @@ fn respond(edit connection: listener.Connection, id: MatchId, request: ScorerReq
   match request {
     :mark(name, moment) => {
       state.save(saved => saved.mark(id, name, moment))
+      courts.change(id, (court, saved) => court.replan_near(saved, moment))
       connection.send("OK\n")
     }
     :unmark(name) => {
-      _ = state.save(saved => saved.unmark(id, name))
+      moment = state.save(saved => saved.unmark(id, name))
+      courts.change(id, (court, saved) => court.replan_near(saved, moment))
       connection.send("OK\n")
     }
-    :list => {
-      lines = database.state()
-        .moments_of(id)
-        .map(((name, moment)) => { "{name} {moment.start} {moment.end}\n" })
-      connection.send("OK {lines.size}\n{lines.join("")}")
-    }
+    :list => connection.send(listing(id))
   }
+}
+
+fn listing(id: MatchId) -> Text {
+  lines = courts.change(id, (court, saved) => {
+    court.plan_new(saved)
+    saved.moments_of(id).map(((name, moment)) => {
+      "{name} {moment.start} {moment.end} {court.status(saved, name).name}\n"
+    })
+  })
+
+  "OK {lines.size}\n{lines.join("")}"
 }

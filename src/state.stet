@@ -6,7 +6,7 @@ import ./footage { Footage }
 import ./index { Millis, Run }
 import ./names { MatchId, Name }
 import ./rejection { Rejection }
-import ./spans { Span }
+import ./spans { Span, SpanSet }
 
 const max_matches_per_scorer = 1_000
 const max_phones_per_match = 16
@@ -27,8 +27,14 @@ MatchIndexes is store.Indexes<MatchId, Match> {
   }
 }
 
-// A phone's clock plus `clock_offset` is the scorer's clock.
-pub data Phone { clock_offset: Millis, frame_count: Size = 0, indexed_bytes: Size = 0 }
+// A phone's clock plus `clock_offset` is the scorer's clock. `held` is the bytes that it has
+// uploaded.
+pub data Phone {
+  clock_offset: Millis,
+  frame_count: Size = 0,
+  indexed_bytes: Size = 0,
+  held: SpanSet = SpanSet(),
+}
 
 pub type State {
   matches_opened: Int = 0,
@@ -77,7 +83,15 @@ pub fn State.match_named(self, name: Name) -> MatchId {
 // ## Phones and their indexes
 
 pub fn State.phone(self, id: MatchId, name: Name) -> Phone {
-  @phones.get((id, name)) else fail Rejection.unknown
+  @phones.get((id, name)) else panic("the phone was admitted to the match")
+}
+
+pub fn State.phones_of(self, id: MatchId) -> List<(Name, Phone)> {
+  @phones.all().under(id).map(row => (row.key().1, row.value()))
+}
+
+pub fn State.holds(self, id: MatchId, name: Name, bytes: Span) -> Bool {
+  @phones.read((id, name), phone => phone.held.covers(bytes)) == true
 }
 
 // Adds a phone to a match, or takes back one that was there before.
@@ -131,6 +145,8 @@ pub fn State.footage(self, id: MatchId, name: Name, time: Span) -> Footage {
 }
 
 // ## Moments
+
+pub fn State.moment(self, id: MatchId, name: Name) -> Span? { @moments.get((id, name)) }
 
 // They're in order of time.
 pub fn State.moments_of(self, id: MatchId) -> List<(Name, Span)> {

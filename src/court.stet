@@ -1,0 +1,142 @@
+// One match as it stands now: which phones are connected, and where each clip is to come from. None
+// of this is saved, since it can be worked out again from what is.
+import ./names { MatchId, Name }
+import ./planner { Camera, Part }
+import ./spans { Span, SpanSet }
+import ./state { State }
+
+pub type Status =
+  | ready      // The server has the whole clip.
+  | uploading  // Phones that are connected have the rest.
+  | waiting    // It was filmed, but it needs a phone that isn't connected.
+  | missing    // No phone has said that it filmed it.
+
+pub type SessionId = distinct Int
+
+// A phone's latest connection.
+data Link { session: SessionId }
+
+type Plan = parts(List<Part>) | waiting | missing
+data Clip { moment: Span, plan: Plan }
+
+pub type Court { id: MatchId, links: Map<Name, Link> = Map(), clips: Map<Name, Clip> = Map() }
+
+pub fn Court.new(id: MatchId) -> Court { Court { id } }
+
+// ## Phones
+
+// A phone's new connection takes over from its old one, which may not have been seen to end yet.
+pub fn Court.connect(edit self, saved: State, phone: Name, session: SessionId) {
+  // After a restart, this finds the clips that were ready before the phone can be given their work.
+  @plan_new(saved)
+
+  @links[phone] = Link { session }
+  @replan_all(saved)
+}
+
+pub fn Court.disconnect(edit self, saved: State, phone: Name, session: SessionId) {
+  if @is_current(phone, session) { _ = @links.swap_remove(phone) }
+  @replan_all(saved)
+}
+
+pub fn Court.is_current(self, phone: Name, session: SessionId) -> Bool {
+  @links.get(phone)?.session == session
+}
+
+// ## Clips
+
+pub fn Court.status(self, saved: State, name: Name) -> Status {
+  clip = @clips.get(name) else panic("every moment has been planned")
+  match clip.plan {
+    :parts(_) => if is_ready(saved, @id, clip) { :ready } else { :uploading }
+    :waiting => :waiting
+    :missing => :missing
+  }
+}
+
+fn is_ready(saved: State, id: MatchId, clip: Clip) -> Bool {
+  clip.plan is :parts(parts) and parts.all(part => saved.holds(id, part.phone, part.shot.bytes))
+}
+
+// ## Planning
+
+// Plans the moments that have no plan, and forgets those that are no longer marked.
+pub fn Court.plan_new(edit self, saved: State) { @replan(saved, _ => false) }
+
+// For when the footage or the moments have changed at that time.
+pub fn Court.replan_near(edit self, saved: State, time: Span) {
+  @replan(saved, moment => moment.overlaps(time))
+}
+
+pub fn Court.replan_all(edit self, saved: State) { @replan(saved, _ => true) }
+
+// A clip that's ready is never planned again.
+fn Court.replan(edit self, saved: State, is_affected: fn(Span) -> Bool) {
+  id = @id
+  @clips.retain((name, clip) => {
+    saved.moment(id, name) == clip.moment
+      and (not is_affected(clip.moment) or is_ready(saved, id, clip))
+  })
+
+  unplanned = saved.moments_of(id).filter(((name, _)) => not @clips.has(name))
+  if unplanned.is_empty() { return }
+
+  // A moment with less choice of camera goes first, so that the others can share its footage.
+  var paid_for = @paid_for(saved)
+  var queue =
+    unplanned.map(((name, moment)) => (@choice_count(saved, moment, paid_for), name, moment))
+  queue.sort_by(((count, _, _)) => count)
+  for (_, name, moment) in queue {
+    plan = @plan_for(saved, moment, paid_for)
+    add_bytes(edit paid_for, plan)
+    @clips[name] = Clip { moment, plan }
+  }
+}
+
+// For each of the match's phones, the bytes that the server has or is going to get.
+fn Court.paid_for(self, saved: State) -> Map<Name, SpanSet> {
+  var paid_for = Map.of(saved.phones_of(@id), ((name, phone)) => (name, phone.held))
+  for _, clip in @clips { add_bytes(edit paid_for, clip.plan) }
+
+  paid_for
+}
+
+fn add_bytes(edit by_phone: Map<Name, SpanSet>, plan: Plan) {
+  :parts(parts) = plan else return
+  for part in parts {
+    by_phone.get_or_insert(part.phone, SpanSet()).add(part.shot.bytes)
+  }
+}
+
+fn Court.plan_for(self, saved: State, moment: Span, paid_for: Map<Name, SpanSet>) -> Plan {
+  if planner.plan(moment, @reachable_cameras(saved, moment, paid_for)) is some(parts) {
+    return :parts(parts)
+  }
+
+  all_cameras = paid_for.map((phone, bytes) => {
+    Camera { phone, footage: saved.footage(@id, phone, moment), paid_for: bytes }
+  })
+
+  if planner.plan(moment, all_cameras) is none { :missing } else { :waiting }
+}
+
+// How many cameras could supply the whole moment.
+fn Court.choice_count(self, saved: State, moment: Span, paid_for: Map<Name, SpanSet>) -> Int {
+  @reachable_cameras(saved, moment, paid_for).count(camera => {
+    camera.footage.cut(moment) is some(shot) and shot.time.start <= moment.start
+  })
+}
+
+// Of a phone that has gone, only what it already uploaded can be used.
+fn Court.reachable_cameras(
+  self,
+  saved: State,
+  moment: Span,
+  paid_for: Map<Name, SpanSet>,
+) -> List<Camera> {
+  paid_for.map((phone, bytes) => {
+    var filmed = saved.footage(@id, phone, moment)
+    if not @links.has(phone) { filmed = filmed.within(saved.phone(@id, phone).held) }
+    Camera { phone, footage: filmed, paid_for: bytes }
+  })
+}

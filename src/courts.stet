@@ -1,0 +1,58 @@
+// Every match's Court, which its connections share. It's kept beside the store and not in it, so
+// that a phone's leaving is noticed even while the disk is failing.
+import shared_state { SharedState, Table, Visitor }
+import ./court { Court, SessionId }
+import ./names { MatchId, Name }
+import ./rejection { Rejection }
+import ./state { database, State }
+
+pub shared port Courts = SharedState<AllCourts>
+pub type AllCourts { sessions_begun: Int = 0, by_match: Table<MatchId, Court> = Table() }
+
+fn AllCourts.visit_tables(edit self, edit visitor: Visitor) { @by_match.visit(edit visitor) }
+
+pub fn new() -> SharedState<AllCourts> { shared_state.new(AllCourts {}, AllCourts.visit_tables) }
+
+// Edits a match's Court, given what's saved now. Nothing here waits, so those two are in step.
+pub fn change<T: Owned>(
+  id: MatchId,
+  apply: pure fn(edit Court, State) -> T fails Rejection uses nothing,
+) -> T {
+  saved = database.state()
+  shared_state.change(
+    Courts,
+    (all, _) => apply(edit all.by_match.get_or_insert(id, Court(id)), saved),
+  )
+}
+
+// However a connection ends, its Session is dropped and the match is planned again. That also
+// covers a change that the connection saved but didn't get to plan for.
+pub unique type PhoneSession {
+  pub readonly match_id: MatchId,
+  pub readonly phone: Name,
+  pub readonly id: SessionId,
+} cleanup end_phone_session(match_id, phone, id)
+
+pub unique type ScorerSession { pub readonly match_id: MatchId }
+  cleanup end_scorer_session(match_id)
+
+pub fn begin_phone_session(match_id: MatchId, phone: Name) -> PhoneSession {
+  id = shared_state.change(Courts, (all, _) => {
+    all.sessions_begun += 1
+    SessionId(all.sessions_begun)
+  })
+
+  session = PhoneSession { match_id, phone, id }
+  change(match_id, (court, saved) => court.connect(saved, phone, id))
+  session
+}
+
+pub fn begin_scorer_session(match_id: MatchId) -> ScorerSession { ScorerSession { match_id } }
+
+fn end_phone_session(match_id: MatchId, phone: Name, id: SessionId) {
+  change(match_id, (court, saved) => court.disconnect(saved, phone, id)) catch Rejection(_) {}
+}
+
+fn end_scorer_session(match_id: MatchId) {
+  change(match_id, (court, saved) => court.replan_all(saved)) catch Rejection(_) {}
+}
