@@ -1,7 +1,9 @@
 // One match as it stands now: which phones are connected, and where each clip is to come from. None
 // of this is saved, since it can be worked out again from what is.
 import ./names { MatchId, Name }
+import ./pieces
 import ./planner { Camera, Part }
+import ./rejection { Rejection }
 import ./spans { Span, SpanSet }
 import ./state { State }
 
@@ -13,13 +15,19 @@ pub type Status =
 
 pub type SessionId = distinct Int
 
-// A phone's latest connection.
-data Link { session: SessionId }
+// A phone's latest connection, and the piece that's on its way.
+data Link { session: SessionId, asked: Span? = none }
 
 type Plan = parts(List<Part>) | waiting | missing
 data Clip { moment: Span, plan: Plan }
 
-pub type Court { id: MatchId, links: Map<Name, Link> = Map(), clips: Map<Name, Clip> = Map() }
+// `revision` goes up whenever a phone may have something new to do.
+pub type Court {
+  id: MatchId,
+  pub readonly revision: Int = 0,
+  links: Map<Name, Link> = Map(),
+  clips: Map<Name, Clip> = Map(),
+}
 
 pub fn Court.new(id: MatchId) -> Court { Court { id } }
 
@@ -31,6 +39,7 @@ pub fn Court.connect(edit self, saved: State, phone: Name, session: SessionId) {
   @plan_new(saved)
 
   @links[phone] = Link { session }
+  @revision += 1
   @replan_all(saved)
 }
 
@@ -41,6 +50,31 @@ pub fn Court.disconnect(edit self, saved: State, phone: Name, session: SessionId
 
 pub fn Court.is_current(self, phone: Name, session: SessionId) -> Bool {
   @links.get(phone)?.session == session
+}
+
+// Returns the next piece that a phone should upload. Its last one must have been saved or refused.
+pub fn Court.ask(edit self, saved: State, phone: Name, session: SessionId) -> Span? {
+  if not @is_current(phone, session) { fail Rejection.replaced }
+
+  // Another connection may have saved a change to the moments, and not yet planned for it.
+  @plan_new(saved)
+
+  asked = pieces.next_piece(@wanted_from(phone), saved.phone(@id, phone).held)
+  @links[phone] = Link { session, asked }
+  asked
+}
+
+// The bytes of a phone's footage that are in any clip.
+fn Court.wanted_from(self, phone: Name) -> SpanSet {
+  var wanted = SpanSet()
+  for _, clip in @clips {
+    :parts(parts) = clip.plan else continue
+    for part in parts {
+      if part.phone == phone { wanted.add(part.shot.bytes) }
+    }
+  }
+
+  wanted
 }
 
 // ## Clips
@@ -80,6 +114,7 @@ fn Court.replan(edit self, saved: State, is_affected: fn(Span) -> Bool) {
 
   unplanned = saved.moments_of(id).filter(((name, _)) => not @clips.has(name))
   if unplanned.is_empty() { return }
+  @revision += 1
 
   // A moment with less choice of camera goes first, so that the others can share its footage.
   var paid_for = @paid_for(saved)
@@ -97,6 +132,9 @@ fn Court.replan(edit self, saved: State, is_affected: fn(Span) -> Bool) {
 fn Court.paid_for(self, saved: State) -> Map<Name, SpanSet> {
   var paid_for = Map.of(saved.phones_of(@id), ((name, phone)) => (name, phone.held))
   for _, clip in @clips { add_bytes(edit paid_for, clip.plan) }
+  for phone, link in @links {
+    if link.asked is some(span) { paid_for.get_or_insert(phone, SpanSet()).add(span) }
+  }
 
   paid_for
 }

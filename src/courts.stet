@@ -1,10 +1,15 @@
 // Every match's Court, which its connections share. It's kept beside the store and not in it, so
 // that a phone's leaving is noticed even while the disk is failing.
 import shared_state { SharedState, Table, Visitor }
+import tasks
+import server/listener
 import ./court { Court, SessionId }
 import ./names { MatchId, Name }
 import ./rejection { Rejection }
+import ./spans { Span }
 import ./state { database, State }
+
+const replanned = tasks.Notify.new()
 
 pub shared port Courts = SharedState<AllCourts>
 pub type AllCourts { sessions_begun: Int = 0, by_match: Table<MatchId, Court> = Table() }
@@ -19,18 +24,27 @@ pub fn change<T: Owned>(
   apply: pure fn(edit Court, State) -> T fails Rejection uses nothing,
 ) -> T {
   saved = database.state()
-  shared_state.change(
-    Courts,
-    (all, _) => apply(edit all.by_match.get_or_insert(id, Court(id)), saved),
-  )
+  shared_state.change(Courts, (all, tx) => {
+    edit court = all.by_match.get_or_insert(id, Court(id))
+    revision = court.revision
+    value = apply(edit court, saved)
+    if court.revision != revision { tx.wake_all(replanned.derive(Int(id))) }
+    value
+  })
 }
 
-// However a connection ends, its Session is dropped and the match is planned again. That also
+pub fn replan_near(id: MatchId, time: Span) {
+  change(id, (court, saved) => court.replan_near(saved, time))
+}
+
+// ## Sessions
+
+// However a connection ends, its session is dropped and the match is planned again. That also
 // covers a change that the connection saved but didn't get to plan for.
 pub unique type PhoneSession {
   pub readonly match_id: MatchId,
   pub readonly phone: Name,
-  pub readonly id: SessionId,
+  id: SessionId,
 } cleanup end_phone_session(match_id, phone, id)
 
 pub unique type ScorerSession { pub readonly match_id: MatchId }
@@ -55,4 +69,27 @@ fn end_phone_session(match_id: MatchId, phone: Name, id: SessionId) {
 
 fn end_scorer_session(match_id: MatchId) {
   change(match_id, (court, saved) => court.replan_all(saved)) catch Rejection(_) {}
+}
+
+// Returns the piece to ask this phone for, if there is one.
+pub fn PhoneSession.ask(self) -> Span? {
+  change(@match_id, (court, saved) => court.ask(saved, @phone, @id))
+}
+
+pub fn PhoneSession.revision(self) -> Int? {
+  shared_state.read(Courts, all => all.by_match.get(@match_id)?.revision)
+}
+
+// Waits until the phone sends something, or the Court moves on from that revision.
+pub fn PhoneSession.wait_for_input(
+  self,
+  edit connection: listener.Connection,
+  revision: Int?,
+  timeout: Duration,
+) -> listener.InputWaitResult {
+  connection.wait_for_input_or(
+    replanned.derive(Int(@match_id)),
+    timeout,
+    () => @revision() != revision,
+  )
 }

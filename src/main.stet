@@ -8,6 +8,7 @@ import system
 import tasks
 import server/listener
 import server/saved_state
+import server/saved_state_disk
 import ./courts { Courts }
 import ./state { database }
 import ./talk
@@ -34,7 +35,7 @@ fn main() {
   options = cli.read<Options>("highlights")
   tokens = talk.read_tokens()
   data: Path = options.data?.path() else "data"
-  with saved_state.Store = database.open_in(data), Courts = courts.new() {
+  with saved_state.Store = saved_state_disk.open_in(database, data), Courts = courts.new() {
     database.upkeep().run(() => run_listener(options.listen, tokens))
   }
 }

@@ -1,4 +1,6 @@
 // These tests run the real main on a simulated network, disk and clock.
+import codec
+import sha256
 import tasks
 import server/scenarios { close, power_loss, start, wait, write_bytes }
 
@@ -24,6 +26,34 @@ fn open_match() {
 // Signs a phone in, on a connection of the same name.
 fn join(phone: Str, clock_offset: Int = 0) -> Text {
   send(phone, "PHONE {token(phone)} final {clock_offset}\n")
+}
+
+fn receive(connection: Str) -> Text { send(connection, "") }
+
+// Each byte of a phone's file is a letter that depends on the phone and the offset.
+fn file_of(phone: Str, offset: Int, size: Int) -> Text {
+  alphabet = if phone == "north" { "abcdefghijklmnopqrstuvwxyz" } else { "ABCDEFGHIJKLMNOPQRSTUVW" }
+  alphabet.repeat(size / alphabet.size + 2)[offset % alphabet.size..][..size]
+}
+
+fn piece(phone: Str, offset: Int, size: Int) -> Text {
+  bytes = file_of(phone, offset, size)
+  "PIECE {offset} {size} {codec.hex(sha256.sha256(bytes))}\n{bytes}"
+}
+
+fn upload(phone: Str, offset: Int, size: Int) -> Text { send(phone, piece(phone, offset, size)) }
+
+// Signs in a phone that filmed the first 800 ms. It has a frame every 100 ms, and every other one
+// is a keyframe. Returns what the phone is then asked for.
+fn join_with_index(phone: Str, frame_size: Int) -> Text {
+  expect join(phone) == "OK 0\n"
+  reply = send(phone, "INDEX 0 0{" K100:{frame_size} 100:{frame_size}".repeat(4)}\n")
+  expect reply.starts_with("OK\n")
+  reply.trim_prefix("OK\n")
+}
+
+fn mark(name: Str, start: Int, end: Int) {
+  expect send("scorer", "MARK {name} {start} {end}\n") == "OK\n"
 }
 
 // The status of each moment, in order of time.
@@ -108,10 +138,65 @@ test "a moment is missing until a phone has indexed all of it, and waits if that
     expect join("north", 1_000) == "OK 0\n"
     expect send("north", "INDEX 0 0 K100:5 100:2\n") == "OK\n"
     expect statuses() == "missing"
-    expect send("north", "INDEX 200 7 K100:4\n") == "OK\n"
+    expect send("north", "INDEX 200 7 K100:4\n") == "OK\nSEND 0 11\n"
     expect statuses() == "uploading"
     close("north")
     wait(100ms)
     expect statuses() == "waiting"
+  })
+}
+
+// ## Uploads
+
+test "overlapping highlights are asked for as one range, and a later one adds only what's new" {
+  with_server(() => {
+    open_match()
+    mark("steal", 250, 450)
+    mark("goal", 400, 550)
+    expect join_with_index("north", 10) == "SEND 20 40\n"
+    expect upload("north", 20, 40) == "OK\n"
+    expect statuses() == "ready ready"
+
+    mark("rally", 50, 700)
+    expect receive("north") == "SEND 0 20\n"
+    expect upload("north", 0, 20) == "OK\nSEND 60 10\n"
+    expect statuses() == "uploading ready ready"
+    expect upload("north", 60, 10) == "OK\n"
+    expect statuses() == "ready ready ready"
+  })
+}
+
+test "a damaged piece is asked for again" {
+  with_server(() => {
+    open_match()
+    mark("goal", 0, 100)
+    expect join_with_index("north", 10) == "SEND 0 10\n"
+    expect send("north", piece("north", 0, 10).replace("ij", "ji")) == "ERR checksum\nSEND 0 10\n"
+    expect statuses() == "uploading"
+    expect upload("north", 0, 10) == "OK\n"
+  })
+}
+
+test "a piece that wasn't asked for closes the connection" {
+  with_server(() => {
+    open_match()
+    mark("goal", 0, 100)
+    expect join_with_index("north", 10) == "SEND 0 10\n"
+    reply = write_bytes("north", piece("north", 0, 11), 1s)
+    expect reply.bytes() == "ERR unasked\n" and reply.is_closed()
+    expect statuses() == "waiting"
+  })
+}
+
+test "after a power failure, an upload goes on from the last piece that was accepted" {
+  with_server(() => {
+    open_match()
+    mark("goal", 0, 300)
+    expect join_with_index("north", 100_000) == "SEND 0 262144\n"
+    expect upload("north", 0, 262_144) == "OK\nSEND 262144 37856\n"
+    power_loss()
+    start([])
+    close("north")
+    expect join("north") == "OK 800000\nSEND 262144 37856\n"
   })
 }

@@ -1,4 +1,5 @@
 // Parses the lines that clients send. Every value's range is checked here.
+import codec
 import ./index { Entry, FrameMillis, FrameSize, Millis, Run }
 import ./names { Name }
 import ./spans { Span }
@@ -10,7 +11,7 @@ pub type Greeting =
 
 pub type ScorerRequest = mark(Name, Span) | unmark(Name) | list
 
-pub type PhoneRequest = index(Run)
+pub type PhoneRequest = index(Run) | piece(Span, digest: List<u8>)
 
 pub fn parse_greeting(line: [u8]) -> Greeting? {
   match (try line.utf8()).words().list() {
@@ -39,6 +40,8 @@ pub fn parse_phone_request(line: [u8]) -> PhoneRequest? {
       if entries.first()?.is_keyframe != true { return none }
       :index(Run { start: try parse_millis(start), offset: try parse_size(offset), entries })
     }
+    ["PIECE", offset, size, digest] if digest.size == 64 =>
+      :piece(try parse_byte_span(offset, size), try codec.from_hex(digest))
     else => none
   }
 }
@@ -57,6 +60,12 @@ fn parse_time_span(start_word: Str, end_word: Str) -> Span? {
   start = try parse_millis(start_word)
   end = try parse_millis(end_word)
   if start < end { Span { start, end } } else { none }
+}
+
+fn parse_byte_span(offset_word: Str, size_word: Str) -> Span? {
+  start = try parse_size(offset_word)
+  size = try parse_size(size_word)
+  if size > 0 { Span { start, end: start + size } } else { none }
 }
 
 fn parse_millis(word: Str) -> Millis? { Millis.of(try word.to_int()) }

@@ -31,6 +31,7 @@ test "a moment has to end after it starts" {
 test "no line makes a parser panic" (verb: Bool, rest: Text, numbers: (Int, Int, Int, Int)) {
   (a, b, c, d) = numbers
   _ = parse_greeting(if verb { "PHONE t m {rest}" } else { rest })
+  _ = parse_phone_request("PIECE {a} {b} {"0f".repeat(32)}")
   _ = parse_scorer_request(if verb { "MARK m {a} {b}" } else { rest })
   _ = parse_phone_request(if verb { "INDEX {a} {b} K{c}:{d} {rest}" } else { rest })
 }

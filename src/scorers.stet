@@ -29,12 +29,12 @@ fn respond(edit connection: listener.Connection, id: MatchId, request: ScorerReq
   match request {
     :mark(name, moment) => {
       state.save(saved => saved.mark(id, name, moment))
-      courts.change(id, (court, saved) => court.replan_near(saved, moment))
+      courts.replan_near(id, moment)
       connection.send("OK\n")
     }
     :unmark(name) => {
       moment = state.save(saved => saved.unmark(id, name))
-      courts.change(id, (court, saved) => court.replan_near(saved, moment))
+      courts.replan_near(id, moment)
       connection.send("OK\n")
     }
     :list => connection.send(listing(id))

@@ -1,10 +1,12 @@
 // What's saved, and the rules for changing it.
+import server/marks
 import server/rules
 import server/saved_state
 import server/store
 import ./footage { Footage }
 import ./index { Millis, Run }
 import ./names { MatchId, Name }
+import ./pieces { Piece }
 import ./rejection { Rejection }
 import ./spans { Span, SpanSet }
 
@@ -36,6 +38,8 @@ pub data Phone {
   held: SpanSet = SpanSet(),
 }
 
+data StoredPiece { bytes: List<u8> }
+
 pub type State {
   matches_opened: Int = 0,
   matches: store.Table<MatchId, Match, store.InMemory, MatchIndexes> = store.Table(),
@@ -43,6 +47,8 @@ pub type State {
   // By phone and start. A saved run's start is on the scorer's clock.
   runs: store.Table<(MatchId, Name, Int), Run> = store.Table(),
   moments: store.Table<(MatchId, Name), Span> = store.Table(),
+  // By phone and offset. A phone's pieces never overlap, and make up its `held`.
+  pieces: store.Table<(MatchId, Name, Int), StoredPiece, store.OnDisk> = store.Table(),
 }
 
 pub State is store.Tables
@@ -55,7 +61,9 @@ pub const database = saved_state.Database<State>.new()
 
 // Runs `apply` on a draft of the State, and waits until its edits are on disk. If it fails, they're
 // discarded.
-pub fn save<T: Copy + Owned>(apply: pure fn(edit State) -> T fails Rejection uses nothing) -> T {
+pub fn save<T: Copy + Owned>(
+  apply: pure fn(edit State) -> T fails Rejection allowing marks.Rows,
+) -> T {
   database.change(rules.no_caller(), (state, _) => apply(edit state))
 }
 
@@ -175,4 +183,20 @@ pub fn State.unmark(edit self, id: MatchId, name: Name) -> Span {
   moment = @moments.get((id, name)) else fail Rejection.unknown
   @moments.remove((id, name))
   moment
+}
+
+// ## Uploaded footage
+
+pub fn State.add_piece(edit self, id: MatchId, name: Name, piece: Piece) {
+  var phone = @phone(id, name)
+
+  // Some of it may be here already, if the phone's old connection was still saving a piece when its
+  // new one was asked for this.
+  for gap in phone.held.gaps(piece.span) {
+    bytes = piece.bytes[gap.start - piece.span.start..gap.end - piece.span.start]
+    @pieces.insert((id, name, gap.start), StoredPiece { bytes })
+  }
+
+  phone.held.add(piece.span)
+  @phones.put((id, name), phone)
 }
