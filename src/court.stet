@@ -88,6 +88,16 @@ pub fn Court.status(self, saved: State, name: Name) -> Status {
   }
 }
 
+pub type Delivery = ready(List<Part>) | not_ready(Status)
+
+pub fn Court.delivery(self, saved: State, name: Name) -> Delivery {
+  clip = @clips.get(name) else fail Rejection.unknown
+  match (@status(saved, name), clip.plan) {
+    (:ready, :parts(parts)) => :ready(parts)
+    (status, _) => :not_ready(status)
+  }
+}
+
 fn is_ready(saved: State, id: MatchId, clip: Clip) -> Bool {
   clip.plan is :parts(parts) and parts.all(part => saved.holds(id, part.phone, part.shot.bytes))
 }

@@ -200,3 +200,61 @@ test "after a power failure, an upload goes on from the last piece that was acce
     expect join("north") == "OK 800000\nSEND 262144 37856\n"
   })
 }
+
+// ## Clips
+
+fn clip(name: Str) -> Text { send("scorer", "CLIP {name}\n") }
+
+test "a clip is delivered once it's complete, cut from the pieces that it shares" {
+  with_server(() => {
+    open_match()
+    mark("steal", 250, 450)
+    expect clip("goal") == "ERR unknown\n"
+    expect clip("steal") == "ERR missing\n"
+    expect join_with_index("north", 2) == "SEND 4 6\n"
+    mark("goal", 400, 650)
+    expect upload("north", 4, 6) == "OK\nSEND 10 4\n"
+    expect clip("goal") == "ERR uploading\n"
+    expect upload("north", 10, 4) == "OK\n"
+    expect clip("steal") == "OK 1\nPART north 200 500 6\nefghij"
+    expect clip("goal") == "OK 1\nPART north 400 700 6\nijklmn"
+  })
+}
+
+test "a moment that runs a millisecond past the footage is missing, and nothing is asked for" {
+  with_server(() => {
+    open_match()
+    mark("early", -1, 100)
+    mark("late", 700, 801)
+    expect join_with_index("north", 2) == ""
+    expect clip("early") == "ERR missing\n" and clip("late") == "ERR missing\n"
+  })
+}
+
+test "two phones with different clocks share a moment that neither has whole" {
+  with_server(() => {
+    open_match()
+    mark("goal", 50, 350)
+    expect join("north", -7_000) == "OK 0\n" and join("south", 200) == "OK 0\n"
+    expect send("north", "INDEX 7000 0 K100:2 100:2 100:2\n") == "OK\n"
+    expect send("south", "INDEX 0 0 K100:3 100:3 100:3\n") == "OK\nSEND 0 6\n"
+    expect receive("north") == "SEND 0 4\n"
+    expect upload("north", 0, 4) == "OK\n" and upload("south", 0, 6) == "OK\n"
+    expect clip("goal") == "OK 2\nPART north 0 200 4\nabcdPART south 200 400 6\nABCDEF"
+  })
+}
+
+test "a clip is still there after its phone has gone and the power has failed" {
+  with_server(() => {
+    open_match()
+    mark("goal", 250, 300)
+    expect join_with_index("north", 2) == "SEND 4 2\n"
+    expect upload("north", 4, 2) == "OK\n"
+    power_loss()
+    start([])
+    close("scorer")
+    expect join_with_index("south", 1) == ""
+    open_match()
+    expect clip("goal") == "OK 1\nPART north 200 300 2\nef"
+  })
+}

@@ -1,10 +1,14 @@
 // Talks to a scorer who has signed in.
+import error
 import server/listener
+import server/store
 import ./courts
 import ./names { MatchId, Name }
+import ./planner { Part }
 import ./protocol { ScorerRequest }
 import ./rejection { Rejection }
-import ./state
+import ./spans { Span }
+import ./state { database }
 
 const max_line_size = 256
 
@@ -38,6 +42,7 @@ fn respond(edit connection: listener.Connection, id: MatchId, request: ScorerReq
       connection.send("OK\n")
     }
     :list => connection.send(listing(id))
+    :clip(name) => send_clip(edit connection, id, name)
   }
 }
 
@@ -50,4 +55,41 @@ fn listing(id: MatchId) -> Text {
   })
 
   "OK {lines.size}\n{lines.join("")}"
+}
+
+fn send_clip(edit connection: listener.Connection, id: MatchId, name: Name) {
+  delivery = courts.change(id, (court, saved) => {
+    court.plan_new(saved)
+    court.delivery(saved, name)
+  })
+
+  match delivery {
+    :not_ready(status) => connection.send("ERR {status.name}\n")
+    :ready(parts) => {
+      connection.send("OK {parts.size}\n")
+      for part in parts { send_part(edit connection, id, part) }
+    }
+  }
+}
+
+fn send_part(edit connection: listener.Connection, id: MatchId, part: Part) {
+  time = part.shot.time
+  bytes = part.shot.bytes
+  connection.send("PART {part.phone} {time.start} {time.end} {bytes.size()}\n")
+
+  var start = bytes.start
+  while start < bytes.end {
+    rest = Span { start, end: bytes.end }
+    chunk = store.read_state(
+      database.state(),
+      saved => saved.first_bytes(id, part.phone, rest),
+    ) catch error.Error(failure) {
+      // An error line here would be taken for footage, so the connection is reset instead.
+      Log.line("can't read a clip: {failure}")
+      fail listener.EndReason.aborted
+    }
+
+    connection.send(chunk)
+    start += chunk.size
+  }
 }

@@ -200,3 +200,12 @@ pub fn State.add_piece(edit self, id: MatchId, name: Name, piece: Piece) {
   phone.held.add(piece.span)
   @phones.put((id, name), phone)
 }
+
+// Returns the start of some bytes that are held, as far as the end of the piece that they start in.
+pub fn State.first_bytes(self, id: MatchId, name: Name, wanted: Span) -> List<u8> {
+  var earlier = @pieces.all().under((id, name)).through((id, name, wanted.start)).reversed()
+  row = earlier.next() else panic("the bytes are held")
+  bytes = row.value().bytes[wanted.start - row.key().2..].first_items(wanted.size())
+  if bytes.is_empty() { panic("the bytes are held") }
+  bytes
+}

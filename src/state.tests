@@ -1,5 +1,7 @@
+import sha256
 import ./filming { span }
 import ./index { Entry }
+import ./pieces
 
 // A keyframe and then `count - 1` other frames, each of 10 ms and 100 bytes.
 fn run(start: Millis, offset: Size, count: Size) -> Run {
@@ -67,4 +69,19 @@ test "there are quotas on a moment's length, their total and their number" {
   _ = state.unmark(id, "m0")
   for i in 23..500 { state.mark(id, "short-{i}", span(0, 1)) }
   expect state.mark(id, "another", span(0, 1)) fails :full
+}
+
+fn piece(offset: Int, text: Str) -> Piece {
+  pieces.verify(span(offset, offset + text.size), copy text.bytes, sha256.sha256(text))
+    else panic("it's intact")
+}
+
+test "where two pieces overlap, the bytes are kept once" {
+  var (state, id) = with_phone()
+  state.add_piece(id, "north", piece(2, "cd"))
+  state.add_piece(id, "north", piece(0, "abCDef"))
+  expect state.phone(id, "north").held.spans == [span(0, 6)]
+  expect state.first_bytes(id, "north", span(1, 6)) == "b".bytes
+  expect state.first_bytes(id, "north", span(2, 6)) == "cd".bytes
+  expect state.first_bytes(id, "north", span(4, 5)) == "e".bytes
 }
