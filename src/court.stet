@@ -48,13 +48,17 @@ pub fn Court.disconnect(edit self, saved: State, phone: Name, session: SessionId
   @replan_all(saved)
 }
 
-pub fn Court.is_current(self, phone: Name, session: SessionId) -> Bool {
+fn Court.is_current(self, phone: Name, session: SessionId) -> Bool {
   @links.get(phone)?.session == session
+}
+
+pub fn Court.check_current(self, phone: Name, session: SessionId) {
+  if not @is_current(phone, session) { fail Rejection.replaced }
 }
 
 // Returns the next piece that a phone should upload. Its last one must have been saved or refused.
 pub fn Court.ask(edit self, saved: State, phone: Name, session: SessionId) -> Span? {
-  if not @is_current(phone, session) { fail Rejection.replaced }
+  @check_current(phone, session)
 
   // Another connection may have saved a change to the moments, and not yet planned for it.
   @plan_new(saved)

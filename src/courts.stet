@@ -76,6 +76,10 @@ pub fn PhoneSession.ask(self) -> Span? {
   change(@match_id, (court, saved) => court.ask(saved, @phone, @id))
 }
 
+pub fn PhoneSession.check_current(self) {
+  change(@match_id, (court, _) => court.check_current(@phone, @id))
+}
+
 pub fn PhoneSession.revision(self) -> Int? {
   shared_state.read(Courts, all => all.by_match.get(@match_id)?.revision)
 }

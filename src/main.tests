@@ -2,7 +2,9 @@
 import codec
 import sha256
 import tasks
-import server/scenarios { close, power_loss, start, wait, write_bytes }
+import server/scenarios {
+  checkpoint, close, power_loss, send_sigterm, set_disk_fault, start, wait, write_bytes,
+}
 
 with scenarios
 
@@ -256,5 +258,112 @@ test "a clip is still there after its phone has gone and the power has failed" {
     expect join_with_index("south", 1) == ""
     open_match()
     expect clip("goal") == "OK 1\nPART north 200 300 2\nef"
+  })
+}
+
+// ## Phones that disappear
+
+// North has been asked for the goal, and south, whose frames are larger, could supply it too.
+fn with_two_phones(scenario: fn()) {
+  with_server(() => {
+    open_match()
+    mark("goal", 0, 200)
+    expect join_with_index("north", 2) == "SEND 0 4\n"
+    expect join_with_index("south", 3) == ""
+    scenario()
+  })
+}
+
+fn expect_south_takes_over() {
+  expect receive("south") == "SEND 0 6\n"
+  expect upload("south", 0, 6) == "OK\n"
+  expect clip("goal") == "OK 1\nPART south 0 200 6\nABCDEF"
+}
+
+test "another phone takes over from one that hangs up partway through a piece" {
+  with_two_phones(() => {
+    _ = send("north", piece("north", 0, 4).trim_suffix("cd"))
+    close("north")
+    expect_south_takes_over()
+  })
+}
+
+test "another phone takes over from one that goes silent, before a piece or partway through it" {
+  sent = each("", "PIE", piece("north", 0, 4).trim_suffix("cd"))
+  with_two_phones(() => {
+    _ = send("north", sent)
+    wait(25s)
+    expect receive("south") == ""
+    wait(5s)
+    expect_south_takes_over()
+  })
+}
+
+test "a phone can't hold a clip up by sending more index instead of the piece" {
+  with_two_phones(() => {
+    for i in 0..2 {
+      wait(10s)
+      expect send("north", "INDEX {800 + 100 * i} {16 + i} K100:1\n") == "OK\n"
+    }
+
+    wait(10s)
+    expect receive("north") == "ERR slow\n"
+    expect_south_takes_over()
+  })
+}
+
+test "another phone takes over from one that sends three damaged pieces in a row" {
+  with_two_phones(() => {
+    damaged = piece("north", 0, 4).trim_suffix("d") + "x"
+    for _ in 0..2 { expect send("north", damaged) == "ERR checksum\nSEND 0 4\n" }
+    expect send("north", damaged) == "ERR checksum\n"
+    expect_south_takes_over()
+  })
+}
+
+test "a phone's leaving is noticed even while the disk is failing" {
+  with_two_phones(() => {
+    set_disk_fault(:error)
+    expect upload("north", 0, 4) == "ERR down\n"
+    set_disk_fault(:ok)
+    expect_south_takes_over()
+  })
+}
+
+test "a phone that signs in again takes over from its old connection" {
+  with_two_phones(() => {
+    expect send("again", "PHONE {token("north")} final 0\n") == "OK 16\nSEND 0 4\n"
+    expect receive("north") == "ERR replaced\n"
+    close("north")
+    expect send("again", piece("north", 0, 4)) == "OK\n"
+    expect receive("south") == "" and statuses() == "ready"
+  })
+}
+
+test "what a phone uploaded before it went is used if no other has the whole moment" {
+  with_server(() => {
+    open_match()
+    mark("goal", 0, 400)
+    expect join_with_index("north", 100_000) == "SEND 0 262144\n"
+    expect join("south", 200) == "OK 0\n" and send("south", "INDEX 0 0 K200:3\n") == "OK\n"
+    _ = upload("north", 0, 262_144)
+    close("north")
+    expect receive("south") == "SEND 0 3\n" and upload("south", 0, 3) == "OK\n"
+    expect clip("goal")
+      == "OK 2\nPART north 0 200 200000\n{file_of("north", 0, 200_000)}PART south 200 400 3\nABC"
+  })
+}
+
+test "clients with nothing to say keep their connections, and don't hold up a shutdown" {
+  with_server(() => {
+    open_match()
+    expect join_with_index("north", 2) == ""
+    wait(30m, jumps: 10)
+    mark("goal", 0, 200)
+    expect receive("north") == "SEND 0 4\n"
+
+    since = checkpoint()
+    send_sigterm()
+    expect since.exit_codes() == [0] and checkpoint().at - since.at < 1_000
   })
 }

@@ -4,13 +4,17 @@ import server/listener
 import ./courts { PhoneSession }
 import ./index { Millis, Run }
 import ./names { Name }
-import ./pieces
+import ./pieces { Piece }
 import ./protocol
 import ./rejection { Rejection }
 import ./spans { Span }
 import ./state
 
 const max_line_size = 32 << 10
+
+// A phone that goes past either of these has its connection closed, so that others take over.
+const answer_timeout = 30s
+const max_damaged_in_a_row = 3
 
 pub fn serve(
   edit connection: listener.Connection,
@@ -29,27 +33,64 @@ pub fn serve(
 
   // Staying quiet costs a phone no data. TCP keepalive drops a dead one.
   connection.idle_timeout = forever
-  var asked: Span? = none
+  var damaged_in_a_row = 0
+  loop {
+    asked = next_ask(edit connection, session)
+    connection.send("SEND {asked.start} {asked.size()}\n")
+    if read_piece(edit connection, session, asked) is some(piece) {
+      state.save(saved => saved.add_piece(session.match_id, session.phone, piece))
+      connection.send("OK\n")
+      damaged_in_a_row = 0
+    } else {
+      damaged_in_a_row += 1
+      if damaged_in_a_row == max_damaged_in_a_row { fail Rejection.checksum }
+      connection.send("ERR checksum\n")
+    }
+  }
+}
+
+// Takes the phone's index until there's something to ask it for.
+fn next_ask(edit connection: listener.Connection, session: PhoneSession) -> Span {
   loop {
     revision = session.revision()
-    if asked is none {
-      asked = session.ask()
-      if asked is some(span) { connection.send("SEND {span.start} {span.size()}\n") }
-    }
+    if session.ask() is some(span) { return span }
 
     connection.mark_idle()
     if session.wait_for_input(edit connection, revision, forever) is not :input { continue }
-    line = connection.read_line(max_line_size)
-    match protocol.parse_phone_request(line) else fail Rejection.syntax {
+    match read_request(edit connection) {
+      :index(run) => connection.send(add_run(session, run))
+      :piece(_, _) => fail Rejection.unasked
+    }
+  }
+}
+
+// Takes the phone's index until the piece arrives. Returns none if it's damaged.
+fn read_piece(edit connection: listener.Connection, session: PhoneSession, asked: Span) -> Piece? {
+  // Only time spent waiting for the phone counts, since the piece may be queued behind its index.
+  var time_left = answer_timeout
+  loop {
+    revision = session.revision()
+    session.check_current()
+    if time_left <= 0s { fail Rejection.slow }
+
+    connection.mark_idle()
+    began = Clock.monotonic()
+    outcome = session.wait_for_input(edit connection, revision, time_left)
+    time_left -= Clock.monotonic() - began
+    if outcome is not :input { continue }
+
+    match read_request(edit connection) {
       :index(run) => connection.send(add_run(session, run))
       :piece(span, digest) => {
-        if asked != span { fail Rejection.unasked }
-        is_saved = receive_piece(edit connection, session, span, digest)
-        connection.send(if is_saved { "OK\n" } else { "ERR checksum\n" })
-        asked = none
+        if span != asked { fail Rejection.unasked }
+        return pieces.verify(asked, connection.read_exact(asked.size()), digest)
       }
     }
   }
+}
+
+fn read_request(edit connection: listener.Connection) -> protocol.PhoneRequest {
+  protocol.parse_phone_request(connection.read_line(max_line_size)) else fail Rejection.syntax
 }
 
 fn add_run(session: PhoneSession, run: Run) -> Text {
@@ -61,16 +102,4 @@ fn add_run(session: PhoneSession, run: Run) -> Text {
 
   courts.replan_near(session.match_id, time)
   "OK\n"
-}
-
-// Returns false if the bytes don't match the digest.
-fn receive_piece(
-  edit connection: listener.Connection,
-  session: PhoneSession,
-  span: Span,
-  digest: [u8],
-) -> Bool {
-  piece = pieces.verify(span, connection.read_exact(span.size()), digest) else return false
-  state.save(saved => saved.add_piece(session.match_id, session.phone, piece))
-  true
 }

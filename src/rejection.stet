@@ -10,5 +10,7 @@ pub type Rejection =
   | clock     // The phone has already indexed footage with another clock offset.
   | order     // These frames don't come next in the phone's index.
   | unasked   // This isn't the piece that the phone was asked for.
+  | checksum  // The piece doesn't match its SHA-256.
+  | slow      // The phone didn't answer in time.
   | replaced  // The phone has signed in again, on another connection.
   | full      // A quota has been reached.
