@@ -19,17 +19,31 @@ fn AllCourts.visit_tables(edit self, edit visitor: Visitor) { @by_match.visit(ed
 pub fn new() -> SharedState<AllCourts> { shared_state.new(AllCourts {}, AllCourts.visit_tables) }
 
 // Edits a match's Court, given what's saved now. Nothing here waits, so those two are in step.
+// It fails with `:unknown` if the match has been deleted.
 pub fn change<T: Owned>(
   id: MatchId,
   apply: pure fn(edit Court, State) -> T fails Rejection uses nothing,
 ) -> T {
   saved = database.state()
+  if not saved.has_match(id) {
+    forget(id)
+    fail Rejection.unknown
+  }
+
   shared_state.change(Courts, (all, tx) => {
     edit court = all.by_match.get_or_insert(id, Court(id))
     revision = court.revision
     value = apply(edit court, saved)
     if court.revision != revision { tx.wake_all(replanned.derive(Int(id))) }
     value
+  })
+}
+
+// Drops a deleted match's Court. Its phones wake, and find that it's gone.
+pub fn forget(id: MatchId) {
+  shared_state.change(Courts, (all, tx) => {
+    all.by_match.remove(id)
+    tx.wake_all(replanned.derive(Int(id)))
   })
 }
 
@@ -63,6 +77,7 @@ pub fn begin_phone_session(match_id: MatchId, phone: Name) -> PhoneSession {
 
 pub fn begin_scorer_session(match_id: MatchId) -> ScorerSession { ScorerSession { match_id } }
 
+// These fail only if the match has been deleted, and then there's nothing to plan.
 fn end_phone_session(match_id: MatchId, phone: Name, id: SessionId) {
   change(match_id, (court, saved) => court.disconnect(saved, phone, id)) catch Rejection(_) {}
 }

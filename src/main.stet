@@ -11,6 +11,7 @@ import server/saved_state
 import server/saved_state_disk
 import ./courts { Courts }
 import ./state { database }
+import ./sweeper
 import ./talk
 
 data Options is cli.Cli {
@@ -26,6 +27,7 @@ fn run_listener(address: net.Address, tokens: talk.Tokens) {
     port => Console.line("listening on {address.line_with_port(port)}"),
     connection => talk.handle_connection(edit connection, tokens),
     talk.send_goodbye,
+    background: sweeper.run,
   )
   if not has_listened { tasks.quit(1) }
 }

@@ -367,3 +367,42 @@ test "clients with nothing to say keep their connections, and don't hold up a sh
     expect since.exit_codes() == [0] and checkpoint().at - since.at < 1_000
   })
 }
+
+// ## Deleting
+
+test "deleting a match sends its phones away, frees its name, and leaves other matches alone" {
+  with_two_phones(() => {
+    expect send("other", "SCORER {token("devon")} semi\nMARK goal 1 2\n") == "OK\nOK\n"
+    expect upload("north", 0, 4) == "OK\n"
+    expect send("scorer", "DELETE\n") == "OK\n"
+    expect receive("north") == "ERR unknown\n" and receive("south") == "ERR unknown\n"
+
+    expect send("new", "SCORER {token("devon")} final\nLIST\n") == "OK\nOK 0\n"
+    for request in ["LIST", "CLIP goal", "MARK late 1 2", "UNMARK goal", "DELETE"] {
+      expect send("scorer", "{request}\n") == "ERR unknown\n"
+    }
+
+    wait(11s)
+    expect send("other", "LIST\n") == "OK 1\ngoal 1 2 missing\n"
+  })
+}
+
+test "a clip that's deleted as it's delivered is cut off, with nothing put in its place" {
+  with_server(() => {
+    open_match()
+    mark("goal", 0, 600)
+    expect join_with_index("north", 100_000) == "SEND 0 262144\n"
+    for offset in 0..600_000 by 262_144 {
+      _ = upload("north", offset, min(262_144, 600_000 - offset))
+    }
+
+    begun = write_bytes("scorer", "CLIP goal\n", 0s).bytes()
+    expect send("again", "SCORER {token("shanice")} final\nDELETE\n") == "OK\nOK\n"
+    rest = write_bytes("scorer", "", 1s)
+    whole = "OK 1\nPART north 0 600 600000\n{file_of("north", 0, 600_000)}"
+    received = begun + rest.bytes()
+    expect rest.is_closed()
+      and 100 < received.size < whole.size
+      and whole.bytes.starts_with(received)
+  })
+}

@@ -1,5 +1,4 @@
 // Talks to a scorer who has signed in.
-import error
 import server/listener
 import server/store
 import ./courts
@@ -43,6 +42,11 @@ fn respond(edit connection: listener.Connection, id: MatchId, request: ScorerReq
     }
     :list => connection.send(listing(id))
     :clip(name) => send_clip(edit connection, id, name)
+    :delete => {
+      state.delete_match(id)
+      courts.forget(id)
+      connection.send("OK\n")
+    }
   }
 }
 
@@ -83,9 +87,9 @@ fn send_part(edit connection: listener.Connection, id: MatchId, part: Part) {
     chunk = store.read_state(
       database.state(),
       saved => saved.first_bytes(id, part.phone, rest),
-    ) catch error.Error(failure) {
+    ) catch e {
       // An error line here would be taken for footage, so the connection is reset instead.
-      Log.line("can't read a clip: {failure}")
+      Log.line("can't read the rest of a clip: {e}")
       fail listener.EndReason.aborted
     }
 

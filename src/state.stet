@@ -43,6 +43,8 @@ data StoredPiece { bytes: List<u8> }
 pub type State {
   matches_opened: Int = 0,
   matches: store.Table<MatchId, Match, store.InMemory, MatchIndexes> = store.Table(),
+  // The matches that are gone, but whose other rows are still to be removed.
+  deleted: store.Table<MatchId, Match> = store.Table(),
   phones: store.Table<(MatchId, Name), Phone> = store.Table(),
   // By phone and start. A saved run's start is on the scorer's clock.
   runs: store.Table<(MatchId, Name, Int), Run> = store.Table(),
@@ -88,6 +90,13 @@ pub fn State.match_named(self, name: Name) -> MatchId {
   id
 }
 
+pub fn State.has_match(self, id: MatchId) -> Bool { @matches.has(id) }
+
+// A connection outlives the deletion of its match, so each of its requests has to check.
+fn State.check_match(self, id: MatchId) {
+  if not @has_match(id) { fail Rejection.unknown }
+}
+
 // ## Phones and their indexes
 
 pub fn State.phone(self, id: MatchId, name: Name) -> Phone {
@@ -117,6 +126,7 @@ pub fn State.admit_phone(edit self, id: MatchId, name: Name, clock_offset: Milli
 // Adds a run, which is timed by the phone's own clock, to the end of its index. Returns the run's
 // time on the scorer's clock.
 pub fn State.add_run(edit self, id: MatchId, name: Name, sent: Run) -> Span {
+  @check_match(id)
   var phone = @phone(id, name)
   start = Millis.of(sent.start + phone.clock_offset) else fail Rejection.syntax
   run = Run { ..sent, start }
@@ -164,6 +174,7 @@ pub fn State.moments_of(self, id: MatchId) -> List<(Name, Span)> {
 }
 
 pub fn State.mark(edit self, id: MatchId, name: Name, moment: Span) {
+  @check_match(id)
   if @moments.get((id, name)) is some(marked) {
     if marked != moment { fail Rejection.exists }
     return
@@ -180,6 +191,7 @@ pub fn State.mark(edit self, id: MatchId, name: Name, moment: Span) {
 }
 
 pub fn State.unmark(edit self, id: MatchId, name: Name) -> Span {
+  @check_match(id)
   moment = @moments.get((id, name)) else fail Rejection.unknown
   @moments.remove((id, name))
   moment
@@ -188,6 +200,7 @@ pub fn State.unmark(edit self, id: MatchId, name: Name) -> Span {
 // ## Uploaded footage
 
 pub fn State.add_piece(edit self, id: MatchId, name: Name, piece: Piece) {
+  @check_match(id)
   var phone = @phone(id, name)
 
   // Some of it may be here already, if the phone's old connection was still saving a piece when its
@@ -203,9 +216,42 @@ pub fn State.add_piece(edit self, id: MatchId, name: Name, piece: Piece) {
 
 // Returns the start of some bytes that are held, as far as the end of the piece that they start in.
 pub fn State.first_bytes(self, id: MatchId, name: Name, wanted: Span) -> List<u8> {
+  @check_match(id)
   var earlier = @pieces.all().under((id, name)).through((id, name, wanted.start)).reversed()
   row = earlier.next() else panic("the bytes are held")
   bytes = row.value().bytes[wanted.start - row.key().2..].first_items(wanted.size())
   if bytes.is_empty() { panic("the bytes are held") }
   bytes
+}
+
+// ## Deleting
+
+// Other changes wait for each batch, and removing a piece reads it from the disk.
+const pieces_per_batch = 32
+const runs_per_batch = 1_000
+
+// Saves the deletion, even if there's no room for other changes. `sweep_batch` then frees the
+// space.
+pub fn delete_match(id: MatchId) {
+  database.change(rules.no_caller(), (state, tx) => {
+    tx.allow_when_full()
+    state.delete(id)
+  })
+}
+
+fn State.delete(edit self, id: MatchId) {
+  @deleted.insert(id, @matches.get(id) else fail Rejection.unknown)
+  @matches.remove(id)
+}
+
+pub fn State.has_deleted_matches(self) -> Bool { @deleted.size() > 0 }
+
+pub fn State.sweep_batch(edit self) {
+  [id] = @deleted.all().limit(1).keys() else return
+  if not @pieces.remove_range(:under(id), pieces_per_batch).is_empty() { return }
+  if not @runs.remove_range(:under(id), runs_per_batch).is_empty() { return }
+
+  _ = @moments.remove_range(:under(id))
+  _ = @phones.remove_range(:under(id))
+  @deleted.remove(id)
 }

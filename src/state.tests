@@ -85,3 +85,21 @@ test "where two pieces overlap, the bytes are kept once" {
   expect state.first_bytes(id, "north", span(2, 6)) == "cd".bytes
   expect state.first_bytes(id, "north", span(4, 5)) == "e".bytes
 }
+
+test "sweeping removes all of a deleted match's rows, and none of another's" {
+  var (state, id) = with_phone()
+  kept = state.open_match("shanice", "semi")
+  state.admit_phone(kept, "north", 0)
+  for each_id in [id, kept] {
+    state.mark(each_id, "goal", span(0, 10))
+    for i in 0..1_500 { _ = state.add_run(each_id, "north", run(10 * i, 100 * i, 1)) }
+    for i in 0..40 { state.add_piece(each_id, "north", piece(i, "x")) }
+  }
+
+  state.delete(id)
+  while state.has_deleted_matches() { state.sweep_batch() }
+  expect state.phones.all().keys() == [(kept, "north")]
+  expect state.moments.all().keys() == [(kept, "goal")]
+  expect state.runs.size() == 1_500 and state.runs.count_under(kept) == 1_500
+  expect state.pieces.size() == 40 and state.pieces.count_under(kept) == 40
+}
