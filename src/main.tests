@@ -5,6 +5,7 @@ import tasks
 import server/scenarios {
   checkpoint, close, power_loss, send_sigterm, set_disk_fault, start, wait, write_bytes,
 }
+import ./spans { Span }
 
 with scenarios
 
@@ -404,5 +405,72 @@ test "a clip that's deleted as it's delivered is cut off, with nothing put in it
     expect rest.is_closed()
       and 100 < received.size < whole.size
       and whole.bytes.starts_with(received)
+  })
+}
+
+// ## Races and failures
+
+// Uploads whatever a phone is asked for, starting with the lines in `heard`. Returns the bytes that
+// were accepted.
+fn upload_all(phone: Str, heard: Text) -> List<Span> {
+  var accepted = List<Span>(), text = heard
+  loop {
+    if not text.contains("SEND") { text = receive(phone) }
+    ask = text.lines().last_where(line => line.starts_with("SEND")) else return accepted
+    [offset, size] = ask.words().filter_map(word => word.to_int()) else panic("a bad SEND")
+    text = upload(phone, offset, size)
+    if text.starts_with("OK\n") { accepted.push(Span { start: offset, end: offset + size }) }
+  }
+}
+
+test "when scorers mark and phones join all at once, shared footage is still uploaded once" {
+  with_server(() => {
+    open_match()
+    expect send("other", "SCORER {token("shanice")} final\n") == "OK\n"
+    (_, _, from_north, from_south) = simulate(
+      only: [],
+      () => tasks.all(
+        () => mark("steal", 0, 400),
+        () => { expect send("other", "MARK goal 200 600\n") == "OK\n" },
+        () => upload_all("north", join_with_index("north", 2)),
+        () => upload_all("south", join_with_index("south", 2)),
+      ),
+    )
+    expect statuses() == "ready ready"
+    expect (from_north + from_south).sum(span => span.size()) == 12
+  })
+}
+
+test "whatever fails, an accepted piece isn't asked for again, and the clip comes out whole" {
+  with_server(() => {
+    open_match()
+    mark("goal", 0, 200)
+    expect join_with_index("north", 2) == "SEND 0 4\n"
+    reply = simulate(() => upload("north", 0, 4))
+
+    for connection in ["north", "scorer"] { close(connection) }
+    open_match()
+    greeting = join("north")
+    if reply.starts_with("OK\n") { expect greeting == "OK 16\n" }
+    _ = upload_all("north", greeting)
+    expect clip("goal") == "OK 1\nPART north 0 200 4\nabcd"
+  })
+}
+
+test "whatever fails, a confirmed mark and a confirmed index are kept" {
+  with_server(() => {
+    open_match()
+    expect join("north") == "OK 0\n"
+    (indexed, marked) = simulate(() => {
+      (send("north", "INDEX 0 0 K100:2\n"), send("scorer", "MARK goal 0 100\n"))
+    })
+
+    for connection in ["north", "scorer"] { close(connection) }
+    open_match()
+    if marked == "OK\n" {
+      expect send("scorer", "LIST\n").starts_with("OK 1\ngoal 0 100 ")
+    }
+
+    if indexed == "OK\n" { expect join("north").starts_with("OK 2\n") }
   })
 }
