@@ -1,0 +1,91 @@
+"""What the scripts share: the built server, and a scorer and a phone to talk to it."""
+import hashlib
+import os
+import socket
+import subprocess
+
+PORT = int(os.environ["PORT"])
+
+
+def token(name):
+    return f"{name}-0123456789abcdef"
+
+
+def start_server(phone_names):
+    tokens = {
+        "SCORERS": f"scorer:{token('scorer')}",
+        "PHONES": ",".join(f"{name}:{token(name)}" for name in phone_names),
+    }
+    command = [os.environ["PROGRAM"], "--listen", f"127.0.0.1:{PORT}", "--data", "data"]
+    server = subprocess.Popen(command, env=os.environ | tokens, stdout=subprocess.PIPE)
+    assert server.stdout.readline().startswith(b"listening"), "the server didn't start"
+    return server
+
+
+class Client:
+    def __init__(self):
+        self.socket = socket.create_connection(("127.0.0.1", PORT), timeout=60)
+        self.input = self.socket.makefile("rb")
+        self.asked = None
+
+    def request(self, line, body=b""):
+        """Returns the words that follow OK in the reply."""
+        self.socket.sendall(line.encode() + b"\n" + body)
+        while (words := self.read_words())[0] == "SEND":
+            pass
+        assert words[0] == "OK", f"{line[:40]} gave {words}"
+        return words[1:]
+
+    def read_words(self):
+        words = self.input.readline().decode().split()
+        assert words, "the server closed the connection"
+        if words[0] == "SEND":
+            self.asked = (int(words[1]), int(words[2]))
+        return words
+
+    def close(self):
+        self.input.close()
+        self.socket.close()
+
+
+class Scorer(Client):
+    def __init__(self):
+        super().__init__()
+        self.request(f"SCORER {token('scorer')} final")
+
+    def statuses(self):
+        [count] = self.request("LIST")
+        return [self.read_words()[3] for _ in range(int(count))]
+
+    def clip(self, name):
+        """Returns each part's phone, start, end and bytes."""
+        [count] = self.request(f"CLIP {name}")
+        parts = []
+        for _ in range(int(count)):
+            _, phone, start, end, size = self.read_words()
+            parts.append((phone, int(start), int(end), self.input.read(int(size))))
+        return parts
+
+
+class Phone(Client):
+    def __init__(self, name, clock_offset=0):
+        super().__init__()
+        self.name = name
+        self.request(f"PHONE {token(name)} final {clock_offset}")
+
+    def upload(self):
+        """Waits to be asked for a piece, sends it, and returns its offset and size."""
+        while not self.asked:
+            self.read_words()
+        (offset, size), self.asked = self.asked, None
+        body = file_bytes(self.name, offset, size)
+        self.request(f"PIECE {offset} {size} {hashlib.sha256(body).hexdigest()}", body)
+        return offset, size
+
+
+def file_bytes(name, offset, size):
+    """Part of a phone's file, which is noise that never repeats."""
+    block = 4096
+    blocks = range(offset // block, (offset + size) // block + 1)
+    noise = b"".join(hashlib.shake_128(f"{name} {i}".encode()).digest(block) for i in blocks)
+    return noise[offset % block:][:size]
