@@ -18,7 +18,8 @@ pub type SessionId = distinct Int
 // A phone's latest connection, and the piece that's on its way.
 data Link { session: SessionId, asked: Span? = none }
 
-type Plan = parts(List<Part>) | waiting | missing
+// The parts are frozen so that they aren't copied with the Court at each change.
+type Plan = parts(Frozen<List<Part>>) | waiting | missing
 data Clip { moment: Span, plan: Plan }
 
 // `revision` goes up whenever a phone may have something new to do.
@@ -92,7 +93,7 @@ pub fn Court.status(self, saved: State, name: Name) -> Status {
   }
 }
 
-pub type Delivery = ready(List<Part>) | not_ready(Status)
+pub type Delivery = ready(Frozen<List<Part>>) | not_ready(Status)
 
 pub fn Court.delivery(self, saved: State, name: Name) -> Delivery {
   clip = @clips.get(name) else fail Rejection.unknown
@@ -162,7 +163,7 @@ fn add_bytes(edit by_phone: Map<Name, SpanSet>, plan: Plan) {
 
 fn Court.plan_for(self, saved: State, moment: Span, paid_for: Map<Name, SpanSet>) -> Plan {
   if planner.plan(moment, @reachable_cameras(saved, moment, paid_for)) is some(parts) {
-    return :parts(parts)
+    return :parts(Frozen.of(parts))
   }
 
   all_cameras = paid_for.map((phone, bytes) => {

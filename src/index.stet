@@ -24,9 +24,11 @@ pub fn Run.bytes(self) -> Span {
   Span { start: @offset, end: @offset + @entries.sum(entry => Int(entry.size)) }
 }
 
-pub fn Run.add_to(self, edit filmed: Footage) {
-  var time: Int = @start, offset: Int = @offset
-  for entry in @entries {
+// Adds the frames that a shot of `wanted` could use, which start at the last keyframe before it.
+pub fn Run.add_to(self, edit filmed: Footage, wanted: Span) {
+  var (first, time, offset) = @seek(wanted.start)
+  for entry in @entries[first..] {
+    if time >= wanted.end { return }
     filmed.push(Frame {
       time: Span { start: time, end: time + entry.millis },
       bytes: Span { start: offset, end: offset + entry.size },
@@ -36,4 +38,19 @@ pub fn Run.add_to(self, edit filmed: Footage) {
     time += entry.millis
     offset += entry.size
   }
+}
+
+// Returns the position, time and offset of the last keyframe at or before `target`, or else of the
+// first.
+fn Run.seek(self, target: Int) -> (Int, Int, Int) {
+  var time: Int = @start, offset: Int = @offset
+  var found = (0, time, offset)
+  for at, entry in @entries {
+    if time > target { break }
+    if entry.is_keyframe { found = (at, time, offset) }
+    time += entry.millis
+    offset += entry.size
+  }
+
+  found
 }

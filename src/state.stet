@@ -156,9 +156,9 @@ pub fn State.add_run(edit self, id: MatchId, name: Name, sent: Run) -> Span {
 pub fn State.footage(self, id: MatchId, name: Name, time: Span) -> Footage {
   var filmed = Footage()
   var earlier = @runs.all().under((id, name)).through((id, name, time.start)).reversed()
-  if earlier.next() is some(row) { row.value().add_to(edit filmed) }
+  if earlier.next() is some(row) { row.value().add_to(edit filmed, time) }
   for row in @runs.all().after((id, name, time.start)).before((id, name, time.end)) {
-    row.value().add_to(edit filmed)
+    row.value().add_to(edit filmed, time)
   }
 
   filmed

@@ -103,3 +103,11 @@ test "sweeping removes all of a deleted match's rows, and none of another's" {
   expect state.runs.size() == 1_500 and state.runs.count_under(kept) == 1_500
   expect state.pieces.size() == 40 and state.pieces.count_under(kept) == 40
 }
+
+test "a long run is read only from the keyframe before a moment to its end" {
+  var (state, id) = with_phone()
+  entries = List.filled_by(9, i => Entry { millis: 10, size: 100, is_keyframe: i % 3 == 0 })
+  _ = state.add_run(id, "north", Run { start: 0, offset: 0, entries })
+  frames = state.footage(id, "north", span(each(30, 59), 61)).frames
+  expect frames.map(frame => frame.bytes.start) == [300, 400, 500, 600]
+}
