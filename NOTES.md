@@ -13,3 +13,14 @@
 5. A clip comes from one camera whenever one that can be reached has all of it.
 6. A clip is delivered only when it's complete, and holds exactly the bytes that were filmed.
 7. When a phone disappears, another that filmed the moment takes over, and clips that were ready stay ready.
+
+## Other rules
+- Among cameras that have the whole moment, the one with the fewest bytes left to upload is chosen, and then the first by name. Bytes that are held, on their way or needed by another clip count as free.
+- Moments with less choice of camera are planned first. That's a rule of thumb, so a match's total upload isn't always the least possible, and two overlapping highlights may come from different cameras.
+- A clip that isn't ready is planned again when a phone comes or goes, and when footage or moments that overlap it change. A phone that comes back can win its clip back.
+- What a phone uploaded before it went can still be used, as a whole clip or a part of one.
+- `missing` isn't final: it changes if a phone later indexes that time.
+- A ready clip doesn't change while the server runs. After a restart it's still ready, but if the server has it complete from several cameras, it may come from another.
+- Unmarking a moment keeps the footage that was uploaded for it. Only deleting the match frees that.
+- A phone keeps its place among a match's 16 after it disconnects.
+- If a clip can't be read partway through its delivery, the connection is reset.

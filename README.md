@@ -1,3 +1,72 @@
 # Upload Only the Highlights
 
-A TCP server that turns a netball scorer's marked moments into the smallest stretches of footage to request from courtside phones, and assembles the clips.
+Volunteers film netball on phones, and can't afford to upload whole games. This TCP server takes each phone's index of its footage and the moments that the scorer marks. It asks the phones for just the bytes that those moments need, and delivers the clips. It never looks inside the footage.
+
+## Running it
+Build it with `stet build`. Each scorer and each phone gets a token of at least 16 random bytes, and a phone's name here is its name in clips.
+
+    export SCORERS=shanice:change-this-scorer-token PHONES=north:change-this-phone-token
+    tmp/main --listen 127.0.0.1:7000 --data data
+
+Matches, indexes and footage are saved in the data folder before they're confirmed. Nothing is encrypted, so on the Internet put it behind a TLS tunnel or a VPN.
+
+Then play both sides, in bash. The phone's clock is 1,000 ms behind the scorer's, and its whole file is `abcdefghijkl`.
+
+    exec 3<> /dev/tcp/127.0.0.1/7000 4<> /dev/tcp/127.0.0.1/7000
+    say() { printf "$2" >&$1; timeout 0.5 cat <&$1; }
+
+    say 3 'SCORER change-this-scorer-token final\n'           # OK
+    say 4 'PHONE change-this-phone-token final 1000\n'        # OK 0
+    say 4 'INDEX 0 0 K40:4 40:1 K40:4 40:1 40:1 40:1\n'       # OK
+    say 3 'MARK goal 1130 1190\nMARK steal 5000 6000\n'       # OK, OK
+    say 4 ''                                                  # SEND 5 6
+    say 4 "PIECE 5 6 $(printf fghijk | sha256sum | cut -c-64)\nfghijk"   # OK
+    say 3 'LIST\n'        # OK 2, goal 1130 1190 ready, steal 5000 6000 missing
+    say 3 'CLIP goal\n'   # OK 1, PART north 1080 1200 6, fghijk
+
+## The protocol
+A request is a line of words. Each gets one reply, in order: `OK …` or `ERR reason`. Times are in milliseconds, and a stretch doesn't include its end. A name is 1 to 64 letters, digits, `-`, `_` or `.`.
+
+| A scorer sends | Reply |
+|-|-|
+| `SCORER token match` | `OK`. This comes first, and creates the match if it's new. |
+| `MARK name start end` | `OK`. Repeating it is harmless. |
+| `UNMARK name` | `OK`. No more footage is asked for on its account. |
+| `LIST` | `OK n`, and n lines of `name start end status`. |
+| `CLIP name` | `OK n`, and n parts. Each is a line `PART phone start end size`, and then that many bytes. If it isn't ready, `ERR status`. |
+| `DELETE` | `OK`. The match and its footage are removed. |
+
+A status is `ready`, `uploading`, `waiting` (it was filmed, but needs a phone that isn't connected) or `missing` (no phone has indexed it). A clip has one part unless no camera within reach has the whole moment. Each part starts at a keyframe, and its times are on the scorer's clock.
+
+| A phone sends | Reply |
+|-|-|
+| `PHONE token match clock-offset` | `OK offset`, which is where its index ends so far. This comes first. The phone's clock plus `clock-offset` is the scorer's clock. |
+| `INDEX start offset frame…` | `OK`. Repeating it is harmless. |
+| `PIECE offset size sha256`, and then the bytes | `OK`, or `ERR checksum`. The digest is in hex. |
+
+**The index** describes one file from byte 0 on, and can be sent while filming. An `INDEX` line lists frames that follow each other without a break, from time `start` on the phone's own clock. A frame is `milliseconds:bytes`, with a `K` in front for a keyframe, and each line begins with a keyframe. A line starts at the byte where the last one ended, but may skip time, as after a pause. List frames that can only be decoded together as one, and count any header that playback needs as part of its keyframe.
+
+**Uploads.** Between replies, the server may send a phone `SEND offset size`, for at most 256 KiB. The phone answers with that `PIECE`, and only then is asked for another. Its connection is closed, and other phones take over, if it leaves the server waiting for 30 seconds, takes over two minutes to send a piece, or sends three damaged pieces in a row. It can sign in again and carry on.
+
+**Errors.** src/rejection.stet explains each reason, apart from `down`, which means that the disk failed and the request may or may not have been saved. The connection is closed after a refused sign-in, a line that can't be parsed, and `down`, `unasked`, `slow` or `replaced`. A phone's is also closed when its match is deleted.
+
+**Quotas.** A scorer may have 1,000 matches. A match may have 16 phones and 500 moments, of up to five minutes each and two hours in all. A phone's index may have 50,000 lines of up to 32 KiB, 2,000,000 frames and 128 GiB of footage, and a frame lasts from 4 ms to a minute.
+
+## What's proved
+These hold for any frames, moments and byte ranges that the planning functions are given:
+- Each part of a planned clip is one camera's unbroken frames, starts at a keyframe, and overlaps the moment. The parts leave out no instant of it.
+- Planning gives up only if there's an instant of the moment that none of those cameras can play.
+- If one of those cameras has the whole moment, the clip has just one part.
+- The shot that's cut from a camera for a moment has no byte that a shot of all of it could do without.
+- Merging ranges neither adds nor loses a byte. The next piece holds only bytes that are wanted and aren't held, and there's always one until all that's wanted is held.
+
+## What's only tested
+All that feeds those functions or uses their answers: parsing, clock offsets, finding a moment's frames, which phones are within reach, which bytes are wanted and held, choosing the cheapest camera, and putting parts and bytes in order. Random matches compare most of that with a plain model. Simulations cover races, timeouts, crashes and failing disks. The scripts in test/ run a full-size match, and one at the quotas.
+
+Each piece's size and SHA-256 are checked as it arrives. The server can't tell whether a phone's index or clock offset is true.
+
+## The code
+- **spans**, **footage**, **planner** and **pieces** hold the proved functions.
+- **index** and **state** are what's saved, and **sweeper** frees deleted matches.
+- **court** keeps a match's plans up to date as phones come and go, and **courts** shares that among connections.
+- **talk**, **scorers**, **phones** and **protocol** speak the protocol.
