@@ -105,9 +105,7 @@ fn Footage.keyframe_for(self, start: Int, last: Int) -> Int? {
 
   var earliest: Int? = none, at = last
   loop {
-    invariant 0 <= at <= last
-    invariant every i in at..last { @frames[i].leads_into(@frames[i + 1]) }
-    invariant if earliest is some(first) { first > at and @plays_through(first, last) }
+    // Every keyframe that has been passed was too late, and `earliest` is the first of them.
     invariant every i in at + 1..=last {
       if @frames[i].is_keyframe {
         @frames[i].time.start > start and earliest is some(first) and first <= i

@@ -61,6 +61,7 @@ pub fn plan(moment: Span, cameras: [Camera]) -> List<Part>? {
       }
     }
 
+    // If one camera has it all, the first iteration is the last.
     invariant if one_can_play(cameras, moment.start, moment.end) {
       parts.is_empty() and left == moment
     }
@@ -89,7 +90,6 @@ fn last_part(time: Span, cameras: [Camera]) -> Part? {
         and best_rank.0 == max(part.shot.time.start, time.start)
     }
 
-    invariant if one_can_play(cameras[..done], time.end - 1, time.end) { best is not none }
     invariant if one_can_play(cameras[..done], time.start, time.end) {
       best is some(part) and part.shot.time.start <= time.start
     }

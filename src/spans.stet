@@ -35,7 +35,6 @@ proof fn all_apart(spans: [Span], count: Int) {
 pub fn SpanSet.add(edit self, span: Span) {
   claim every at: Int { @has(at) == ((old self).has(at) or span.has(at)) }
 
-  proof all_apart(@spans, @spans.size)
   first = @spans.partition_point(other => other.end < span.start)
   after = @spans.partition_point(other => other.start <= span.end)
   if first == after { return @spans.insert(first, span) }
