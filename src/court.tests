@@ -268,3 +268,20 @@ test "a cheaper camera takes over only if that leaves less to upload" {
   game.film(0, 0, [true, false, false])
   expect (game.asked_of(0) is none) == has_begun
 }
+
+test "a clip that's ready in two parts stays ready, even if one camera could now supply it all" {
+  var game = Game()
+  for phone in 0..3 { game.connect(phone) }
+  game.film(0, 0, [true])
+  game.film(1, 1, [true])
+  game.mark_or_unmark("m0", span(0, 20))
+  expect game.upload(0, 1_000) and game.upload(1, 1_000)
+
+  game.film(2, 0, [true, false])
+  expect game.asked_of(2) is none
+
+  game.restart()
+  game.connect(2)
+  expect game.court.status(game.saved, "m0") == :ready
+  expect game.asked_of(2) is none
+}
