@@ -31,6 +31,8 @@ pub fn Footage.push(edit self, frame: Frame) {
 
 // Returns just the frames whose bytes are all in `held`.
 pub fn Footage.within(self, held: SpanSet) -> Footage {
+  claim result.frames == @frames.filter(frame => held.covers(frame.bytes))
+
   var kept = Footage()
   for frame in @frames {
     if held.covers(frame.bytes) { kept.push(frame) }

@@ -92,8 +92,28 @@ pub fn SpanSet.covers(self, span: Span) -> Bool {
 
 // Returns every stretch of `within` that the set lacks, in order.
 pub fn SpanSet.gaps(self, within: Span) -> List<Span> {
+  claim every at: Int {
+    (any gap in result { gap.has(at) }) == (within.has(at) and not @has(at))
+  }
+
+  claim every i in 0..result.size {
+    every j in 0..i { result[j].end < result[i].start }
+  }
+
   var gaps = List<Span>(), rest = within
   while @first_gap(rest) is some(gap) {
+    invariant within.start <= rest.start and rest.end == within.end
+    invariant gaps.is_empty() or @has(rest.start)
+    invariant every earlier in gaps { earlier.end <= rest.start }
+    invariant every at: Int {
+      (any earlier in gaps { earlier.has(at) })
+        == (within.start <= at < rest.start and not @has(at))
+    }
+
+    invariant every i in 0..gaps.size {
+      every j in 0..i { gaps[j].end < gaps[i].start }
+    }
+
     gaps.push(gap)
     if gap.end == rest.end { break }
     rest.start = gap.end
