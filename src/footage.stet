@@ -75,6 +75,7 @@ pub fn Footage.cut(self, time: Span) -> Shot? {
     if @can_play(other) and other.shows_end_of(time) {
       result is some(shot)
         and shot.time.start <= max(time.start, other.time.start)
+        and shot.time.end <= other.time.end
         and shot.bytes.end <= other.bytes.end
         and (other.time.start > time.start or other.bytes.start <= shot.bytes.start)
     }

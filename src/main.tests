@@ -247,6 +247,18 @@ test "two phones with different clocks share a moment that neither has whole" {
   })
 }
 
+test "a later part starts at its last keyframe before the part ahead of it ends" {
+  with_server(() => {
+    open_match()
+    expect join("north") == "OK 0\n" and send("north", "INDEX 0 0 K50:5\n") == "OK\n"
+    expect join("south") == "OK 0\n" and send("south", "INDEX 40 0 K5:100 K55:5\n") == "OK\n"
+    mark("goal", 0, 100)
+    expect receive("north") == "SEND 0 5\n" and receive("south") == "SEND 100 5\n"
+    expect upload("north", 0, 5) == "OK\n" and upload("south", 100, 5) == "OK\n"
+    expect clip("goal") == "OK 2\nPART north 0 50 5\nabcdePART south 45 100 5\nIJKLM"
+  })
+}
+
 test "a clip is still there after its phone has gone and the power has failed" {
   with_server(() => {
     open_match()

@@ -51,54 +51,76 @@ pub fn plan(moment: Span, cameras: [Camera]) -> List<Part>? {
   }
 
   // Working back from the end lets each part stop at the keyframe where the next one starts.
-  var parts = List<Part>(), left = moment
-  loop {
-    invariant left.start == moment.start and left.end <= moment.end
+  // `chosen` has to show the moment up to `end`, and `parts` has the rest, latest first.
+  var parts = List<Part>(), end = moment.end
+  var chosen = try choose(moment, cameras)
+  while chosen.shot.time.start > moment.start {
+    invariant moment.start < end <= moment.end and is_best(chosen, cameras, moment.start, end)
     invariant every part in parts { is_from(cameras, part) and part.shot.time.overlaps(moment) }
     invariant every at: Int {
-      if left.end <= at < moment.end {
+      if chosen.shot.time.end <= at < moment.end {
         any part in parts { part.shot.time.has(at) }
       }
     }
 
-    // If one camera has it all, the first iteration is the last.
     invariant if one_can_play(cameras, moment.start, moment.end) {
-      parts.is_empty() and left == moment
+      parts.is_empty() and chosen.shot.time.start <= moment.start
     }
 
-    part = try last_part(left, cameras)
-    parts.push(part)
-    if part.shot.time.start <= left.start { return parts.reversed() }
-    left.end = part.shot.time.start
+    earlier = try choose(Span { start: moment.start, end: chosen.shot.time.start }, cameras)
+
+    // The earlier part ends with a whole frame, which may reach a later keyframe of this one.
+    camera = cameras[chosen.camera]
+    shot = camera.footage.cut(Span { start: earlier.shot.time.end, end })
+      else panic("the chosen shot shows all of that")
+    parts.push(Part { phone: camera.phone, shot })
+    end = chosen.shot.time.start
+    chosen = earlier
   }
+
+  parts.push(Part { phone: cameras[chosen.camera].phone, shot: chosen.shot })
+  parts.reversed()
 }
 
-// Returns the part that shows most of the end of `time`. Among those, it's the one that adds the
-// fewest bytes to an upload, and then the first.
-fn last_part(time: Span, cameras: [Camera]) -> Part? {
-  claim if result is some(part) { is_from(cameras, part) and part.shot.shows_end_of(time) }
-  claim if one_can_play(cameras, time.end - 1, time.end) { result is not none }
-  claim if one_can_play(cameras, time.start, time.end) {
-    result is some(part) and part.shot.time.start <= time.start
-  }
+// A shot, and the position of the camera that it's from.
+data Choice { camera: Int, shot: Shot }
 
-  var best: Part? = none, best_rank = (0, 0)
-  for done, camera in cameras {
-    invariant if best is some(part) {
-      is_from(cameras, part)
-        and part.shot.shows_end_of(time)
-        and best_rank.0 == max(part.shot.time.start, time.start)
+// The choice shows the instant before `end`, and no shot that does reaches back nearer to `start`.
+spec fn is_best(choice: Choice, cameras: [Camera], start: Int, end: Int) -> Bool {
+  start < end
+    and 0 <= choice.camera < cameras.size
+    and cameras[choice.camera].footage.can_play(choice.shot)
+    and cameras[choice.camera].footage.cut(Span { start, end }) == choice.shot
+    and choice.shot.time.start < end <= choice.shot.time.end
+    and every camera in cameras {
+      every other: Shot {
+        if camera.footage.can_play(other) and other.time.start < end <= other.time.end {
+          choice.shot.time.start <= max(start, other.time.start)
+        }
+      }
     }
+}
 
-    invariant if one_can_play(cameras[..done], time.start, time.end) {
-      best is some(part) and part.shot.time.start <= time.start
+// Chooses the shot that shows most of the end of `time`. Among those, it's the one that adds the
+// fewest bytes to an upload, and then the first.
+fn choose(time: Span, cameras: [Camera]) -> Choice? {
+  claim if result is some(choice) { is_best(choice, cameras, time.start, time.end) }
+  claim if one_can_play(cameras, time.end - 1, time.end) { result is not none }
+
+  var best: Choice? = none, best_rank = (0, 0)
+  for at, camera in cameras {
+    invariant if best is some(choice) {
+      is_best(choice, cameras[..at], time.start, time.end)
+        and best_rank.0 == max(choice.shot.time.start, time.start)
+    } else {
+      not one_can_play(cameras[..at], time.end - 1, time.end)
     }
 
     shot = camera.footage.cut(time) else continue
     new_bytes = camera.paid_for.gaps(shot.bytes).sum(gap => gap.size())
     rank = (max(shot.time.start, time.start), new_bytes)
     if best is none or rank < best_rank {
-      best = Part { phone: camera.phone, shot }
+      best = Choice { camera: at, shot }
       best_rank = rank
     }
   }
