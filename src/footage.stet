@@ -64,6 +64,15 @@ pub spec fn Footage.can_play(self, shot: Shot) -> Bool {
   }
 }
 
+// The shot shows all from `start` up to `end`, and has no byte that another such shot does without.
+pub spec fn Footage.is_smallest(self, shot: Shot, start: Int, end: Int) -> Bool {
+  @can_play(shot) and shot.time.start <= start < end <= shot.time.end and every other: Shot {
+    if @can_play(other) and other.time.start <= start and end <= other.time.end {
+      other.bytes.start <= shot.bytes.start and shot.bytes.end <= other.bytes.end
+    }
+  }
+}
+
 // The shot shows the last instant of `time`.
 pub spec fn Shot.shows_end_of(self, time: Span) -> Bool { @time.start < time.end <= @time.end }
 
@@ -77,7 +86,9 @@ pub fn Footage.cut(self, time: Span) -> Shot? {
         and shot.time.start <= max(time.start, other.time.start)
         and shot.time.end <= other.time.end
         and shot.bytes.end <= other.bytes.end
-        and (other.time.start > time.start or other.bytes.start <= shot.bytes.start)
+        and if other.time.start <= time.start {
+          other.time.start <= shot.time.start and other.bytes.start <= shot.bytes.start
+        }
     }
   }
 

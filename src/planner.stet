@@ -15,6 +15,12 @@ spec fn is_from(cameras: [Camera], part: Part) -> Bool {
   }
 }
 
+spec fn is_smallest(cameras: [Camera], part: Part, start: Int, end: Int) -> Bool {
+  any camera in cameras {
+    camera.phone == part.phone and camera.footage.is_smallest(part.shot, start, end)
+  }
+}
+
 // One camera can play all the time from `start` up to `end`.
 spec fn one_can_play(cameras: [Camera], start: Int, end: Int) -> Bool {
   any camera in cameras {
@@ -37,6 +43,27 @@ pub fn plan(moment: Span, cameras: [Camera]) -> List<Part>? {
       if moment.has(at) {
         any part in parts { part.shot.time.has(at) }
       }
+    }
+  }
+
+  // The parts are in order, and each starts before the one ahead of it has run out.
+  claim if result is some(parts) {
+    every i in 1..parts.size {
+      parts[i - 1].shot.time.start < parts[i].shot.time.start <= parts[i - 1].shot.time.end
+        and parts[i - 1].shot.time.end < parts[i].shot.time.end
+    }
+  }
+
+  // The parts beside it leave each part some of the moment to show, and it's its camera's smallest
+  // shot of that.
+  claim if result is some(parts) {
+    every i, part in parts {
+      is_smallest(
+        cameras,
+        part,
+        if i == 0 { moment.start } else { parts[i - 1].shot.time.end },
+        if i == parts.size - 1 { moment.end } else { parts[i + 1].shot.time.start },
+      )
     }
   }
 
@@ -63,6 +90,26 @@ pub fn plan(moment: Span, cameras: [Camera]) -> List<Part>? {
       }
     }
 
+    invariant if parts.last() is some(next) {
+      end <= next.shot.time.start <= chosen.shot.time.end < next.shot.time.end
+    } else {
+      end == moment.end
+    }
+
+    invariant every i in 1..parts.size {
+      parts[i].shot.time.start < parts[i - 1].shot.time.start <= parts[i].shot.time.end
+        and parts[i].shot.time.end < parts[i - 1].shot.time.end
+    }
+
+    invariant every i, part in parts {
+      is_smallest(
+        cameras,
+        part,
+        if i == parts.size - 1 { chosen.shot.time.end } else { parts[i + 1].shot.time.end },
+        if i == 0 { moment.end } else { parts[i - 1].shot.time.start },
+      )
+    }
+
     invariant if one_can_play(cameras, moment.start, moment.end) {
       parts.is_empty() and chosen.shot.time.start <= moment.start
     }
@@ -73,6 +120,10 @@ pub fn plan(moment: Span, cameras: [Camera]) -> List<Part>? {
     camera = cameras[chosen.camera]
     shot = camera.footage.cut(Span { start: earlier.shot.time.end, end })
       else panic("the chosen shot shows all of that")
+    prove earlier.shot.time.end < end
+    prove camera.footage.is_smallest(shot, earlier.shot.time.end, end)
+    prove shot.time.end == chosen.shot.time.end
+    prove chosen.shot.time.start <= shot.time.start
     parts.push(Part { phone: camera.phone, shot })
     end = chosen.shot.time.start
     chosen = earlier
