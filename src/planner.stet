@@ -30,6 +30,23 @@ spec fn one_can_play(cameras: [Camera], start: Int, end: Int) -> Bool {
   }
 }
 
+// No camera has a shot of all of `time` that adds fewer bytes than this to its upload.
+spec fn none_is_cheaper(cameras: [Camera], time: Span, new_bytes: Int) -> Bool {
+  every camera in cameras {
+    every other: Shot {
+      if camera.footage.can_play(other)
+          and other.time.start <= time.start
+          and time.end <= other.time.end {
+        new_bytes <= camera.new_bytes(other)
+      }
+    }
+  }
+}
+
+spec fn Camera.new_bytes(self, shot: Shot) -> Int {
+  @paid_for.count_lacking(shot.bytes.start, shot.bytes.end)
+}
+
 // Returns a clip's parts in order, or none if these cameras can't show the whole moment.
 pub fn plan(moment: Span, cameras: [Camera]) -> List<Part>? {
   // Each part is a camera's unbroken footage from a keyframe, and none is merely near the moment.
@@ -77,6 +94,13 @@ pub fn plan(moment: Span, cameras: [Camera]) -> List<Part>? {
     result is some(parts) and parts.size == 1
   }
 
+  // And then that camera is the cheapest of those that do.
+  claim if result is some([part]) {
+    any camera in cameras {
+      camera.phone == part.phone and none_is_cheaper(cameras, moment, camera.new_bytes(part.shot))
+    }
+  }
+
   // Working back from the end lets each part stop at the keyframe where the next one starts.
   // `chosen` has to show the moment up to `end`, and `parts` has the rest, latest first.
   var parts = List<Part>(), end = moment.end
@@ -108,6 +132,10 @@ pub fn plan(moment: Span, cameras: [Camera]) -> List<Part>? {
         if i == parts.size - 1 { chosen.shot.time.end } else { parts[i + 1].shot.time.end },
         if i == 0 { moment.end } else { parts[i - 1].shot.time.start },
       )
+    }
+
+    invariant if parts.is_empty() {
+      none_is_cheaper(cameras, moment, cameras[chosen.camera].new_bytes(chosen.shot))
     }
 
     invariant if one_can_play(cameras, moment.start, moment.end) {
@@ -157,18 +185,30 @@ spec fn is_best(choice: Choice, cameras: [Camera], start: Int, end: Int) -> Bool
 fn choose(time: Span, cameras: [Camera]) -> Choice? {
   claim if result is some(choice) { is_best(choice, cameras, time.start, time.end) }
   claim if one_can_play(cameras, time.end - 1, time.end) { result is not none }
+  claim if result is some(choice) {
+    none_is_cheaper(cameras, time, cameras[choice.camera].new_bytes(choice.shot))
+  }
 
   var best: Choice? = none, best_rank = (0, 0)
   for at, camera in cameras {
     invariant if best is some(choice) {
       is_best(choice, cameras[..at], time.start, time.end)
         and best_rank.0 == max(choice.shot.time.start, time.start)
+        and best_rank.1 == cameras[choice.camera].new_bytes(choice.shot)
+        and none_is_cheaper(cameras[..at], time, best_rank.1)
     } else {
       not one_can_play(cameras[..at], time.end - 1, time.end)
     }
 
     shot = camera.footage.cut(time) else continue
     new_bytes = camera.paid_for.gaps(shot.bytes).sum(gap => gap.size())
+    prove new_bytes == camera.new_bytes(shot)
+    prove every other: Shot {
+      if other.bytes.start <= shot.bytes.start and shot.bytes.end <= other.bytes.end {
+        new_bytes <= camera.new_bytes(other)
+      }
+    }
+
     rank = (max(shot.time.start, time.start), new_bytes)
     if best is none or rank < best_rank {
       best = Choice { camera: at, shot }

@@ -90,6 +90,11 @@ pub fn SpanSet.covers(self, span: Span) -> Bool {
   @first_gap(span) is none
 }
 
+// How many positions from `start` up to `end` the set lacks.
+pub spec fn SpanSet.count_lacking(self, start: Int, end: Int) -> Int {
+  range_list(start, end).count(at => not @has(at))
+}
+
 // Returns every stretch of `within` that the set lacks, in order.
 pub fn SpanSet.gaps(self, within: Span) -> List<Span> {
   claim every at: Int {
@@ -99,6 +104,8 @@ pub fn SpanSet.gaps(self, within: Span) -> List<Span> {
   claim every i in 0..result.size {
     every j in 0..i { result[j].end < result[i].start }
   }
+
+  claim result.sum(gap => gap.end - gap.start) == @count_lacking(within.start, within.end)
 
   var gaps = List<Span>(), rest = within
   while @first_gap(rest) is some(gap) {
@@ -114,6 +121,11 @@ pub fn SpanSet.gaps(self, within: Span) -> List<Span> {
       every j in 0..i { gaps[j].end < gaps[i].start }
     }
 
+    invariant gaps.sum(earlier => earlier.end - earlier.start)
+      == @count_lacking(within.start, rest.start)
+
+    prove @count_lacking(rest.start, gap.start) == 0
+    prove @count_lacking(gap.start, gap.end) == gap.end - gap.start
     gaps.push(gap)
     if gap.end == rest.end { break }
     rest.start = gap.end
