@@ -2,53 +2,51 @@
 import random
 import sha256
 import ./filming { span }
+import ./footage { Frame, Shot }
 import ./index { Entry, Run }
 
 const phone_names: List<Name> = ["a", "b", "c"]
 const moment_names: List<Name> = ["m0", "m1", "m2", "m3"]
 
 // ## The model
-// Time is in ticks of 10 ms, and every frame lasts one tick.
 
-type Tick = nothing | frame(is_keyframe: Bool, offset: Int)
-
-type ModelPhone {
-  frame_size: Int,
-  ticks: List<Tick> = [],
-  file_size: Int = 0,
-  uploaded: Set<Int> = Set(),
-  is_connected: Bool = false,
-}
+// Its frames are on the scorer's clock.
+type ModelPhone { frames: List<Frame> = [], uploaded: Set<Int> = Set(), is_connected: Bool = false }
 
 type Reach = filmed | reachable
 
-fn ModelPhone.has_frame(self, tick: Int, reach: Reach) -> Bool {
-  some(:frame(_, offset)) = @ticks.get(tick) else return false
-  reach is :filmed
-    or @is_connected
-    or List.filled_by(@frame_size, i => offset + i).all(at => @uploaded.has(at))
+fn positions(stretch: Span) -> List<Int> { List.filled_by(stretch.size(), i => stretch.start + i) }
+
+fn is_in(at: Int, stretch: Span) -> Bool { stretch.start <= at < stretch.end }
+
+fn ModelPhone.frames_within(self, reach: Reach) -> List<Frame> {
+  if reach is :filmed or @is_connected { return @frames }
+  @frames.filter(frame => positions(frame.bytes).all(at => @uploaded.has(at)))
 }
 
-fn ModelPhone.is_keyframe(self, tick: Int) -> Bool { @ticks.get(tick) is some(:frame(true, _)) }
-
-fn ModelPhone.offset_of(self, tick: Int) -> Int {
-  :frame(_, offset) = @ticks[tick] else panic("nothing was filmed then")
-  offset
-}
-
-// The latest keyframe from which the phone can play every tick from `first` through `last`.
-fn ModelPhone.keyframe(self, first: Int, last: Int, reach: Reach) -> Int? {
-  for tick in reverse 0..=last {
-    if not @has_frame(tick, reach) { return none }
-    if tick <= first and @is_keyframe(tick) { return tick }
+// The times that can be played, each from a keyframe up to a hole.
+fn ModelPhone.playable(self, reach: Reach) -> List<Span> {
+  var times = List<Span>()
+  for frame in @frames_within(reach) {
+    if times.last()?.end == frame.time.start {
+      times[times.size - 1].end = frame.time.end
+    } else if frame.is_keyframe {
+      times.push(frame.time)
+    }
   }
 
-  none
+  times
 }
 
-fn ticks_of(time: Span) -> List<Int> {
-  first = time.start / 10
-  List.filled_by(time.end.ceil_div(10) - first, i => first + i)
+// From the last keyframe at or before `time` to the frame that ends it, if all that can be played.
+fn ModelPhone.smallest_shot(self, time: Span, reach: Reach) -> Shot? {
+  if not @playable(reach).any(it => it.start <= time.start and time.end <= it.end) { return none }
+  first = try @frames.last_where(frame => frame.is_keyframe and frame.time.start <= time.start)
+  last = try @frames.first_where(frame => is_in(time.end - 1, frame.time))
+  Shot {
+    time: span(first.time.start, last.time.end),
+    bytes: span(first.bytes.start, last.bytes.end),
+  }
 }
 
 fn file_byte(phone: Int, offset: Int) -> u8 { u8.wrap(phone * 85 + offset) }
@@ -67,8 +65,7 @@ type Game {
 fn Game.new() -> Game {
   var saved = State()
   id = saved.open_match("shanice", "final")
-  phones = List.filled_by(3, i => ModelPhone { frame_size: i + 1 })
-  Game { saved, id, court: Court(id), phones }
+  Game { saved, id, court: Court(id), phones: List.filled(3, ModelPhone {}) }
 }
 
 fn clock_offset(phone: Int) -> Int { (phone - 1) * 1_234 }
@@ -89,26 +86,29 @@ fn Game.restart(edit self) {
   for edit phone in @phones { phone.is_connected = false }
 }
 
-fn Game.film(edit self, phone: Int, pause: Int, keyframes: [Bool]) {
-  edit model = @phones[phone]
-  model.ticks.grow_by(pause, :nothing)
-  run = Run {
-    start: model.ticks.size * 10 - clock_offset(phone),
-    offset: model.file_size,
-    entries: keyframes.map(is_keyframe => Entry {
-      millis: 10,
-      size: u32(model.frame_size),
-      is_keyframe,
-    }),
+fn Game.index(edit self, phone: Int, pause: Int, entries: [Entry]) {
+  edit frames = @phones[phone].frames
+  var time = (frames.last()?.time.end else 0) + pause, offset = frames.last()?.bytes.end else 0
+  run = Run { start: time - clock_offset(phone), offset, entries }
+  for entry in entries {
+    frames.push(Frame {
+      time: span(time, time + entry.millis),
+      bytes: span(offset, offset + entry.size),
+      is_keyframe: entry.is_keyframe,
+    })
+
+    time += entry.millis
+    offset += entry.size
   }
 
-  for is_keyframe in keyframes {
-    model.ticks.push(:frame(is_keyframe, model.file_size))
-    model.file_size += model.frame_size
-  }
+  filmed = @saved.add_run(@id, phone_names[phone], run)
+  @court.replan_near(@saved, filmed)
+}
 
-  time = @saved.add_run(@id, phone_names[phone], run)
-  @court.replan_near(@saved, time)
+// Films in ticks of 10 ms, so that all cameras' frames line up. A later phone's frames are larger.
+fn Game.film(edit self, phone: Int, pause_ticks: Int, keyframes: [Bool]) {
+  entries = keyframes.map(is_keyframe => Entry { millis: 10, size: u32(phone + 1), is_keyframe })
+  @index(phone, pause_ticks * 10, entries)
 }
 
 fn Game.mark_or_unmark(edit self, name: Name, moment: Span) {
@@ -142,14 +142,16 @@ fn Game.upload(edit self, phone: Int, max_size: Int) -> Bool {
 
 // The byte is in a frame of a moment, or in one that's needed to play such a frame.
 fn Game.is_needed(self, phone: ModelPhone, at: Int) -> Bool {
-  @moments.any((_, moment) => ticks_of(moment).any(tick => {
-    phone.keyframe(tick, tick, :filmed) is some(first)
-      and phone.offset_of(first) <= at < phone.offset_of(tick) + phone.frame_size
+  @moments.any((_, moment) => phone.frames.any(frame => {
+    frame.time.overlaps(moment)
+      and phone.smallest_shot(frame.time, :filmed) is some(shot)
+      and is_in(at, shot.bytes)
   }))
 }
 
 fn Game.can_show(self, moment: Span, reach: Reach) -> Bool {
-  ticks_of(moment).all(tick => @phones.any(phone => phone.keyframe(tick, tick, reach) is not none))
+  playable = @phones.flat_map(phone => phone.playable(reach))
+  positions(moment).all(at => playable.any(time => is_in(at, time)))
 }
 
 fn Game.check_moments(edit self) {
@@ -159,11 +161,8 @@ fn Game.check_moments(edit self) {
     expect (status is :ready | :uploading) == @can_show(moment, :reachable)
     if @was_ready.has(name) { expect status == :ready }
 
-    ticks = ticks_of(moment)
     if status is :uploading
-        and @phones.any(
-          phone => phone.keyframe(ticks[0], ticks[ticks.size - 1], :reachable) is not none
-        ) {
+        and @phones.any(phone => phone.smallest_shot(moment, :reachable) is not none) {
       expect @court.clips.get(name)?.plan is some(:parts([_]))
     }
 
@@ -175,17 +174,12 @@ fn Game.check_moments(edit self) {
 }
 
 fn Game.check_clip(self, moment: Span, parts: [Part]) {
-  expect parts[parts.size - 1].shot.time.end == moment.end.round_up(10)
-  for i in 1..parts.size {
-    expect parts[i - 1].shot.time.end == parts[i].shot.time.start
-  }
-
   for i, part in parts {
     phone = phone_names.find(part.phone) else panic("no such phone")
-    model = @phones[phone]
-    ticks = ticks_of(part.shot.time)
-    first_shown = if i == 0 { moment.start / 10 } else { ticks[0] }
-    expect model.keyframe(first_shown, ticks[ticks.size - 1], :filmed) == ticks[0]
+    start = parts.get(i - 1)?.shot.time.end else moment.start
+    end = parts.get(i + 1)?.shot.time.start else moment.end
+    expect moment.start <= start < end <= moment.end
+    expect @phones[phone].smallest_shot(span(start, end), :filmed) == part.shot
 
     var delivered = List<u8>()
     while delivered.size < part.shot.bytes.size() {
@@ -193,13 +187,27 @@ fn Game.check_clip(self, moment: Span, parts: [Part]) {
       delivered.append(@saved.first_bytes(@id, part.phone, rest))
     }
 
-    start = model.offset_of(ticks[0])
-    expect delivered
-      == List.filled_by(ticks.size * model.frame_size, at => file_byte(phone, start + at))
+    expect delivered == positions(part.shot.bytes).map(at => file_byte(phone, at))
   }
 }
 
-fn Game.take_step(edit self, edit rng: random.Rng) {
+// Frames that line up make many ties. Real cameras' frames differ in length and size.
+type Frames = lined_up | uneven
+
+fn Game.film_some(edit self, phone: Int, frames: Frames, edit rng: random.Rng) {
+  keyframes = List.filled_by(1 + rng.below(4), i => i == 0 or rng.below(3) == 0)
+  if frames is :lined_up { return @film(phone, max(rng.below(6) - 2, 0), keyframes) }
+
+  entries = keyframes.map(is_keyframe => Entry {
+    millis: u16(if rng.below(4) == 0 { 4 + rng.below(40) } else { 4 + rng.below(4) }),
+    size: u32(1 + rng.below(4)),
+    is_keyframe,
+  })
+
+  @index(phone, rng.below(2) * rng.below(30), entries)
+}
+
+fn Game.take_step(edit self, frames: Frames, edit rng: random.Rng) {
   phone = rng.below(3)
   action = rng.below(20)
   if action == 0 { @restart() }
@@ -207,10 +215,7 @@ fn Game.take_step(edit self, edit rng: random.Rng) {
 
   match action {
     1..=3 => @disconnect(phone)
-    4..=10 => {
-      keyframes = List.filled_by(1 + rng.below(4), i => i == 0 or rng.below(3) == 0)
-      @film(phone, max(rng.below(6) - 2, 0), keyframes)
-    }
+    4..=10 => @film_some(phone, frames, edit rng)
     11..=14 => {
       start = rng.below(200)
       @mark_or_unmark(moment_names[rng.below(4)], span(start, start + 1 + rng.below(70)))
@@ -221,11 +226,12 @@ fn Game.take_step(edit self, edit rng: random.Rng) {
 
 // The steps come from a seed, since a generated list is seldom long enough to film a whole moment.
 test "a match agrees with a plain model, and every moment that was filmed ends up ready" (
+  frames: Frames,
   seed: u32,
 ) {
   var game = Game(), rng = random.new(seed)
   for _ in 0..80 {
-    game.take_step(edit rng)
+    game.take_step(frames, edit rng)
     game.check_moments()
   }
 
