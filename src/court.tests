@@ -11,7 +11,12 @@ const moment_names: List<Name> = ["m0", "m1", "m2", "m3"]
 // ## The model
 
 // Its frames are on the scorer's clock.
-type ModelPhone { frames: List<Frame> = [], uploaded: Set<Int> = Set(), is_connected: Bool = false }
+type ModelPhone {
+  frames: List<Frame> = [],
+  uploaded: Set<Int> = Set(),
+  asked: Span? = none,
+  is_connected: Bool = false,
+}
 
 type Reach = filmed | reachable
 
@@ -49,6 +54,12 @@ fn ModelPhone.smallest_shot(self, time: Span, reach: Reach) -> Shot? {
   }
 }
 
+// How many of the shot's bytes are neither uploaded nor on their way.
+fn ModelPhone.cost(self, shot: Shot) -> Int {
+  positions(shot.bytes)
+    .count(at => not (@uploaded.has(at) or (@asked is some(it) and is_in(at, it))))
+}
+
 fn file_byte(phone: Int, offset: Int) -> u8 { u8.wrap(phone * 85 + offset) }
 
 // ## The model beside the real thing
@@ -60,6 +71,7 @@ type Game {
   phones: List<ModelPhone>,
   moments: Map<Name, Span> = Map(),
   was_ready: Set<Name> = Set(),
+  delivered: Map<Name, List<Part>> = Map(),  // since the last restart
 }
 
 fn Game.new() -> Game {
@@ -73,17 +85,30 @@ fn clock_offset(phone: Int) -> Int { (phone - 1) * 1_234 }
 fn Game.connect(edit self, phone: Int) {
   @saved.admit_phone(@id, phone_names[phone], clock_offset(phone))
   @court.connect(@saved, phone_names[phone], SessionId(0))
-  @phones[phone].is_connected = true
+  @set_connected(phone, true)
+  @check_cheapest()
 }
 
 fn Game.disconnect(edit self, phone: Int) {
   @court.disconnect(@saved, phone_names[phone], SessionId(0))
-  @phones[phone].is_connected = false
+  @set_connected(phone, false)
+  @check_cheapest()
+}
+
+fn Game.set_connected(edit self, phone: Int, is_connected: Bool) {
+  @phones[phone].is_connected = is_connected
+  @phones[phone].asked = none
 }
 
 fn Game.restart(edit self) {
   @court = Court(@id)
-  for edit phone in @phones { phone.is_connected = false }
+  @delivered.clear()
+  for phone in 0..3 { @set_connected(phone, false) }
+
+  // No phone is within reach, so a moment that can be shown is one that the server has.
+  for name, moment in copy @moments {
+    if @can_show(moment, :reachable) { _ = @was_ready.add(name) }
+  }
 }
 
 fn Game.index(edit self, phone: Int, pause: Int, entries: [Entry]) {
@@ -115,6 +140,7 @@ fn Game.mark_or_unmark(edit self, name: Name, moment: Span) {
   if @moments.swap_remove(name) is some(marked) {
     _ = @saved.unmark(@id, name)
     _ = @was_ready.swap_remove(name)
+    _ = @delivered.swap_remove(name)
     @court.replan_near(@saved, marked)
   } else {
     @moments[name] = moment
@@ -123,14 +149,21 @@ fn Game.mark_or_unmark(edit self, name: Name, moment: Span) {
   }
 }
 
-// Uploads up to `max_size` bytes of what the phone is asked for. Returns false if that's nothing.
-fn Game.upload(edit self, phone: Int, max_size: Int) -> Bool {
-  asked = @court.ask(@saved, phone_names[phone], SessionId(0)) else return false
-  for at in asked.start..asked.end {
+// Returns the piece that the phone is asked for, if there is one.
+fn Game.ask(edit self, phone: Int) -> Span? {
+  asked = @court.ask(@saved, phone_names[phone], SessionId(0))
+  @phones[phone].asked = asked
+  for at in positions(try asked) {
     expect not @phones[phone].uploaded.has(at)
-    expect @is_needed(@phones[phone], at)
+    expect @is_needed(phone, at)
   }
 
+  asked
+}
+
+// Uploads up to `max_size` bytes of what the phone is asked for. Returns false if that's nothing.
+fn Game.upload(edit self, phone: Int, max_size: Int) -> Bool {
+  asked = @ask(phone) else return false
   sent = span(asked.start, min(asked.end, asked.start + max_size))
   bytes = List.filled_by(sent.size(), i => file_byte(phone, sent.start + i))
   piece = pieces.verify(sent, bytes, sha256.sha256(bytes)) else panic("it's intact")
@@ -140,13 +173,24 @@ fn Game.upload(edit self, phone: Int, max_size: Int) -> Bool {
   true
 }
 
-// The byte is in a frame of a moment, or in one that's needed to play such a frame.
-fn Game.is_needed(self, phone: ModelPhone, at: Int) -> Bool {
-  @moments.any((_, moment) => phone.frames.any(frame => {
-    frame.time.overlaps(moment)
-      and phone.smallest_shot(frame.time, :filmed) is some(shot)
-      and is_in(at, shot.bytes)
-  }))
+// ## What has to hold
+
+fn Game.parts_of(self, name: Name) -> List<Part> {
+  some(:parts(parts)) = @court.clips.get(name)?.plan else return []
+  parts.value
+}
+
+// Cameras may tie, so the model doesn't guess a clip's parts. It takes them from the Court, and
+// `check_parts` sees that they show the moment once, with nothing to spare.
+fn Game.is_in_clip(self, name: Name, phone: Int, at: Int) -> Bool {
+  @parts_of(name).any(part => part.phone == phone_names[phone] and is_in(at, part.shot.bytes))
+}
+
+// The byte is in the clip of a moment that can be finished, and hasn't been.
+fn Game.is_needed(self, phone: Int, at: Int) -> Bool {
+  @moments.any((name, moment) => {
+    @is_in_clip(name, phone, at) and not @was_ready.has(name) and @can_show(moment, :reachable)
+  })
 }
 
 fn Game.can_show(self, moment: Span, reach: Reach) -> Bool {
@@ -159,37 +203,86 @@ fn Game.check_moments(edit self) {
     status = @court.status(@saved, name)
     expect (status == :missing) == not @can_show(moment, :filmed)
     expect (status is :ready | :uploading) == @can_show(moment, :reachable)
-    if @was_ready.has(name) { expect status == :ready }
 
-    if status is :uploading
-        and @phones.any(phone => phone.smallest_shot(moment, :reachable) is not none) {
-      expect @court.clips.get(name)?.plan is some(:parts([_]))
+    parts = @parts_of(name)
+    expect parts.is_empty() == (status is :missing | :waiting)
+    @check_parts(moment, parts)
+    if @was_ready.has(name) {
+      expect status == :ready
+    } else if @phones.any(phone => phone.smallest_shot(moment, :reachable) is not none) {
+      expect parts.size == 1
     }
 
-    if @court.delivery(@saved, name) is :ready(parts) {
+    if status is :ready {
+      expect @court.delivery(@saved, name) == :ready(Frozen.of(parts))
+      for part in parts { @check_bytes(part) }
+      if @delivered.get(name) is some(earlier) { expect parts == earlier }
+      @delivered[name] = parts
       _ = @was_ready.add(name)
-      @check_clip(moment, parts)
+    } else {
+      expect @court.delivery(@saved, name) == :not_ready(status)
     }
   }
 }
 
-fn Game.check_clip(self, moment: Span, parts: [Part]) {
+fn phone_of(part: Part) -> Int { phone_names.find(part.phone) else panic("no such phone") }
+
+// Each part is the smallest shot of the time that the parts beside it leave.
+fn Game.check_parts(self, moment: Span, parts: [Part]) {
   for i, part in parts {
-    phone = phone_names.find(part.phone) else panic("no such phone")
     start = parts.get(i - 1)?.shot.time.end else moment.start
     end = parts.get(i + 1)?.shot.time.start else moment.end
     expect moment.start <= start < end <= moment.end
-    expect @phones[phone].smallest_shot(span(start, end), :filmed) == part.shot
-
-    var delivered = List<u8>()
-    while delivered.size < part.shot.bytes.size() {
-      rest = span(part.shot.bytes.start + delivered.size, part.shot.bytes.end)
-      delivered.append(@saved.first_bytes(@id, part.phone, rest))
-    }
-
-    expect delivered == positions(part.shot.bytes).map(at => file_byte(phone, at))
+    expect @phones[phone_of(part)].smallest_shot(span(start, end), :reachable) == part.shot
   }
 }
+
+fn Game.check_bytes(self, part: Part) {
+  var bytes = List<u8>()
+  while bytes.size < part.shot.bytes.size() {
+    rest = span(part.shot.bytes.start + bytes.size, part.shot.bytes.end)
+    bytes.append(@saved.first_bytes(@id, part.phone, rest))
+  }
+
+  expect bytes == positions(part.shot.bytes).map(at => file_byte(phone_of(part), at))
+}
+
+// Just after everything has been planned, a clip that's the only one uploading has no footage to
+// share, and so it comes from the cheapest camera.
+fn Game.check_cheapest(self) {
+  [name] = @moments.keys().filter(it => @court.status(@saved, it) is :uploading) else return
+  [part] = @parts_of(name) else return
+  costs =
+    @phones.filter_map(phone => phone.cost(try phone.smallest_shot(@moments[name], :reachable)))
+
+  expect costs.min() == @phones[phone_of(part)].cost(part.shot)
+}
+
+// Lets the phones upload all that they're asked for. Nobody comes or goes meanwhile, so each of
+// those bytes has to end up in a clip that the scorer is given.
+fn Game.finish_uploads(edit self, edit rng: random.Rng) {
+  earlier = copy @phones
+  while @moments.any((name, _) => @court.status(@saved, name) is :uploading) {
+    var turns = positions(span(0, 3)).filter(phone => @phones[phone].is_connected)
+    rng.shuffle(edit turns)
+    var has_uploaded = false
+    for phone in turns {
+      if @upload(phone, 1 + rng.below(30)) { has_uploaded = true }
+      @check_moments()
+    }
+
+    expect has_uploaded
+  }
+
+  for phone in 0..3 {
+    if @phones[phone].is_connected { expect @ask(phone) is none }
+    for at in @phones[phone].uploaded.difference(earlier[phone].uploaded) {
+      expect @delivered.keys().any(name => @is_in_clip(name, phone, at))
+    }
+  }
+}
+
+// ## Random matches
 
 // Frames that line up make many ties. Real cameras' frames differ in length and size.
 type Frames = lined_up | uneven
@@ -209,7 +302,7 @@ fn Game.film_some(edit self, phone: Int, frames: Frames, edit rng: random.Rng) {
 
 fn Game.take_step(edit self, frames: Frames, edit rng: random.Rng) {
   phone = rng.below(3)
-  action = rng.below(20)
+  action = rng.below(21)
   if action == 0 { @restart() }
   if action == 0 or not @phones[phone].is_connected { return @connect(phone) }
 
@@ -220,6 +313,7 @@ fn Game.take_step(edit self, frames: Frames, edit rng: random.Rng) {
       start = rng.below(200)
       @mark_or_unmark(moment_names[rng.below(4)], span(start, start + 1 + rng.below(70)))
     }
+    15 => _ = @ask(phone)
     else => _ = @upload(phone, 1 + rng.below(9))
   }
 }
@@ -235,22 +329,18 @@ test "a match agrees with a plain model, and every moment that was filmed ends u
     game.check_moments()
   }
 
-  for phone in 0..3 { game.connect(phone) }
   for phone in 0..3 {
-    while game.upload(phone, 1_000) {}
+    game.connect(phone)
+    game.check_moments()
   }
 
-  game.check_moments()
+  game.finish_uploads(edit rng)
   for name, moment in game.moments {
     expect game.was_ready.has(name) == game.can_show(moment, :filmed)
   }
 }
 
 // ## Choosing cameras
-
-fn Game.asked_of(edit self, phone: Int) -> Span? {
-  @court.ask(@saved, phone_names[phone], SessionId(0))
-}
 
 test "a highlight moves to a costlier camera if it can then share another's footage" {
   var game = Game()
@@ -259,8 +349,8 @@ test "a highlight moves to a costlier camera if it can then share another's foot
   game.film(1, 0, [true, false, false, false])
   game.mark_or_unmark("m0", span(0, 30))
   game.mark_or_unmark("m1", span(10, 40))
-  expect game.asked_of(0) is none
-  expect game.asked_of(1) == span(0, 8)
+  expect game.ask(0) is none
+  expect game.ask(1) == span(0, 8)
 }
 
 test "a cheaper camera takes over only if that leaves less to upload" {
@@ -269,10 +359,10 @@ test "a cheaper camera takes over only if that leaves less to upload" {
   for phone in 0..2 { game.connect(phone) }
   game.film(1, 0, [true, false, false])
   game.mark_or_unmark("m0", span(0, 30))
-  if has_begun { expect game.asked_of(1) == span(0, 6) }
+  if has_begun { expect game.ask(1) == span(0, 6) }
 
   game.film(0, 0, [true, false, false])
-  expect (game.asked_of(0) is none) == has_begun
+  expect (game.ask(0) is none) == has_begun
 }
 
 test "a clip that's ready in two parts stays ready, even if one camera could now supply it all" {
@@ -284,10 +374,10 @@ test "a clip that's ready in two parts stays ready, even if one camera could now
   expect game.upload(0, 1_000) and game.upload(1, 1_000)
 
   game.film(2, 0, [true, false])
-  expect game.asked_of(2) is none
+  expect game.ask(2) is none
 
   game.restart()
   game.connect(2)
   expect game.court.status(game.saved, "m0") == :ready
-  expect game.asked_of(2) is none
+  expect game.ask(2) is none
 }
