@@ -2,6 +2,7 @@
 
 ## Open questions
 - **May a clip use more than one camera?** SPEC.md "prefers a single camera", and calls a moment missing if "no camera covers" it. For now, if no one camera has the whole moment but several have all of it between them, the clip is delivered in parts, each from its own keyframe. The moment is missing only if some instant of it can't be played from any camera.
+- **When has a phone that keeps signing in "disappeared"?** For now, once it has twice in a row hung up, timed out or signed in again while it owed a piece. It then counts as out of reach for the moments that it held up, so those may come from a costlier camera, or in parts.
 - **Can a phone correct its clock offset?** For now it can't once it has sent some index, since clips that are already cut would then show the wrong play. The scorer has to delete the match and mark it again.
 - **Who may do what?** SPEC.md doesn't say. For now the operator hands out tokens. A match belongs to the scorer who opened it, and any phone with a token may film any match.
 
@@ -17,7 +18,8 @@
 ## Other rules
 - Among cameras that have the whole moment, the one with the fewest bytes left to upload is chosen, and then the first by name. Bytes that are held, on their way or needed by another clip count as free.
 - Moments with less choice of camera are planned first. That's a rule of thumb, so a match's total upload isn't always the least possible, and two overlapping highlights may come from different cameras.
-- A clip that isn't ready is planned again when a phone comes or goes, and when footage or moments that overlap it change. A phone that comes back can win its clip back.
+- A clip that isn't ready is planned again when a phone comes or goes, and when footage or moments that overlap it change. A phone that comes back can win its clip back, unless it has lost it.
+- A phone loses the clips that it held up when it has left two requests in a row unanswered. It's then asked for one only if the others can't supply it, and such phones take turns. It's forgiven when it uploads a piece, or the server restarts.
 - What a phone uploaded before it went can still be used, as a whole clip or a part of one.
 - `missing` isn't final: it changes if a phone later indexes that time.
 - A ready clip doesn't change while the server runs. After a restart it's still ready, but if the server has it complete from several cameras, it may come from another.

@@ -18,6 +18,13 @@ pub type SessionId = distinct Int
 // A phone's latest connection, and the piece that's on its way.
 data Link { session: SessionId, asked: Span? = none }
 
+// A phone lapses if its connection ends, or is replaced, while it owes a piece. This counts its
+// lapses since it last uploaded one, and lists the moments whose clips they held up.
+data Lapses { count: Int = 0, held_up: Set<Span> = Set() }
+
+// One break in the signal shouldn't move a clip to a costlier camera.
+const forgiven_lapses = 1
+
 // The parts are frozen so that they aren't copied with the Court at each change.
 type Plan = parts(Frozen<List<Part>>) | waiting | missing
 data Clip { moment: Span, plan: Plan }
@@ -27,6 +34,7 @@ pub type Court {
   id: MatchId,
   pub readonly revision: Int = 0,
   links: Map<Name, Link> = Map(),
+  lapses: Map<Name, Lapses> = Map(),  // in the order that the phones last lapsed
   clips: Map<Name, Clip> = Map(),
 }
 
@@ -39,14 +47,45 @@ pub fn Court.connect(edit self, saved: State, phone: Name, session: SessionId) {
   // After a restart, this finds the clips that were ready before the phone can be given their work.
   @plan_new(saved)
 
+  @end_link(saved, phone)
   @links[phone] = Link { session }
   @revision += 1
   @replan_all(saved)
 }
 
 pub fn Court.disconnect(edit self, saved: State, phone: Name, session: SessionId) {
-  if @is_current(phone, session) { _ = @links.swap_remove(phone) }
+  if @is_current(phone, session) { @end_link(saved, phone) }
   @replan_all(saved)
+}
+
+fn Court.end_link(edit self, saved: State, phone: Name) {
+  if @links.swap_remove(phone)?.asked is none { return }
+
+  earlier = @lapses.get(phone) else Lapses {}
+  var held_up = Set<Span>()
+  for _, clip in @clips {
+    if earlier.held_up.has(clip.moment) or waits_for(saved, @id, clip, phone) {
+      _ = held_up.add(clip.moment)
+    }
+  }
+
+  lapses = Lapses { count: earlier.count + 1, held_up }
+  @lapses.retain((name, _) => name != phone)
+  @lapses[phone] = lapses
+}
+
+// For when a phone's piece has been saved, which clears its lapses.
+pub fn Court.note_upload(edit self, saved: State, phone: Name, session: SessionId) {
+  if @is_current(phone, session) { @links[phone] = Link { session } }
+
+  lapses = copy @lapses.get(phone) else return
+  @lapses.retain((name, _) => name != phone)
+  @replan(saved, moment => lapses.are_too_many_for(moment))
+}
+
+// The phone has lost this moment, and is only asked for it as a last resort.
+fn Lapses.are_too_many_for(self, moment: Span) -> Bool {
+  @count > forgiven_lapses and @held_up.has(moment)
 }
 
 fn Court.is_current(self, phone: Name, session: SessionId) -> Bool {
@@ -107,6 +146,11 @@ fn is_ready(saved: State, id: MatchId, clip: Clip) -> Bool {
   clip.plan is :parts(parts) and parts.all(part => saved.holds(id, part.phone, part.shot.bytes))
 }
 
+fn waits_for(saved: State, id: MatchId, clip: Clip, phone: Name) -> Bool {
+  clip.plan is :parts(parts)
+    and parts.any(part => part.phone == phone and not saved.holds(id, phone, part.shot.bytes))
+}
+
 // ## Planning
 
 // Plans the moments that have no plan, and forgets those that are no longer marked.
@@ -162,8 +206,18 @@ fn add_bytes(edit by_phone: Map<Name, SpanSet>, plan: Plan) {
 }
 
 fn Court.plan_for(self, saved: State, moment: Span, paid_for: Map<Name, SpanSet>) -> Plan {
-  if planner.plan(moment, @reachable_cameras(saved, moment, paid_for)) is some(parts) {
-    return :parts(Frozen.of(parts))
+  var cameras = @reachable_cameras(saved, moment, paid_for)
+  if planner.plan(moment, cameras) is some(parts) { return :parts(Frozen.of(parts)) }
+
+  // The phones that have lost this moment take turns, so that one that never answers can't shut out
+  // one that now would.
+  for phone, lapses in @lapses {
+    if not (lapses.are_too_many_for(moment) and @links.has(phone)) { continue }
+    for edit camera in cameras {
+      if camera.phone == phone { camera.footage = saved.footage(@id, phone, moment) }
+    }
+
+    if planner.plan(moment, cameras) is some(parts) { return :parts(Frozen.of(parts)) }
   }
 
   all_cameras = paid_for.map((phone, bytes) => {
@@ -180,7 +234,7 @@ fn Court.choice_count(self, saved: State, moment: Span, paid_for: Map<Name, Span
   })
 }
 
-// Of a phone that has gone, only what it already uploaded can be used.
+// Of a phone that has gone, or has lost the moment, only what it already uploaded can be used.
 fn Court.reachable_cameras(
   self,
   saved: State,
@@ -189,7 +243,8 @@ fn Court.reachable_cameras(
 ) -> List<Camera> {
   paid_for.map((phone, bytes) => {
     var filmed = saved.footage(@id, phone, moment)
-    if not @links.has(phone) { filmed = filmed.within(saved.phone(@id, phone).held) }
+    has_lost = @lapses.get(phone) is some(lapses) and lapses.are_too_many_for(moment)
+    if has_lost or not @links.has(phone) { filmed = filmed.within(saved.phone(@id, phone).held) }
     Camera { phone, footage: filmed, paid_for: bytes }
   })
 }

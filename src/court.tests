@@ -16,6 +16,9 @@ type ModelPhone {
   uploaded: Set<Int> = Set(),
   asked: Span? = none,
   is_connected: Bool = false,
+  lapses: Int = 0,
+  lapsed_at: Int = 0,
+  held_up: Set<Span> = Set(),
 }
 
 type Reach = filmed | reachable
@@ -83,6 +86,7 @@ fn Game.new() -> Game {
 fn clock_offset(phone: Int) -> Int { (phone - 1) * 1_234 }
 
 fn Game.connect(edit self, phone: Int) {
+  @note_lapse(phone)
   @saved.admit_phone(@id, phone_names[phone], clock_offset(phone))
   @court.connect(@saved, phone_names[phone], SessionId(0))
   @set_connected(phone, true)
@@ -90,6 +94,7 @@ fn Game.connect(edit self, phone: Int) {
 }
 
 fn Game.disconnect(edit self, phone: Int) {
+  @note_lapse(phone)
   @court.disconnect(@saved, phone_names[phone], SessionId(0))
   @set_connected(phone, false)
   @check_cheapest()
@@ -100,14 +105,40 @@ fn Game.set_connected(edit self, phone: Int, is_connected: Bool) {
   @phones[phone].asked = none
 }
 
+fn Game.note_lapse(edit self, phone: Int) {
+  if @phones[phone].asked is none { return }
+  held_up = @moments.filter_map((name, moment) => {
+    is_waiting = @parts_of(name).any(part => {
+      phone_of(part) == phone
+        and not @phones[phone].uploaded.has_all(Set.of(positions(part.shot.bytes)))
+    })
+
+    if is_waiting or @phones[phone].held_up.has(moment) { moment } else { none }
+  })
+
+  latest = @phones.map(it => it.lapsed_at).max() else 0
+  edit model = @phones[phone]
+  model.lapses += 1
+  model.lapsed_at = latest + 1
+  model.held_up = Set.of(held_up)
+}
+
+fn Game.clear_lapses(edit self, phone: Int) {
+  @phones[phone].lapses = 0
+  @phones[phone].held_up.clear()
+}
+
 fn Game.restart(edit self) {
   @court = Court(@id)
   @delivered.clear()
-  for phone in 0..3 { @set_connected(phone, false) }
+  for phone in 0..3 {
+    @set_connected(phone, false)
+    @clear_lapses(phone)
+  }
 
   // No phone is within reach, so a moment that can be shown is one that the server has.
   for name, moment in copy @moments {
-    if @can_show(moment, :reachable) { _ = @was_ready.add(name) }
+    if can_show(@phones, moment, :reachable) { _ = @was_ready.add(name) }
   }
 }
 
@@ -168,8 +199,10 @@ fn Game.upload(edit self, phone: Int, max_size: Int) -> Bool {
   bytes = List.filled_by(sent.size(), i => file_byte(phone, sent.start + i))
   piece = pieces.verify(sent, bytes, sha256.sha256(bytes)) else panic("it's intact")
   @saved.add_piece(@id, phone_names[phone], piece)
-  for at in sent.start..sent.end { _ = @phones[phone].uploaded.add(at) }
-
+  @court.note_upload(@saved, phone_names[phone], SessionId(0))
+  @phones[phone].uploaded.extend(positions(sent))
+  @phones[phone].asked = none
+  @clear_lapses(phone)
   true
 }
 
@@ -189,27 +222,49 @@ fn Game.is_in_clip(self, name: Name, phone: Int, at: Int) -> Bool {
 // The byte is in the clip of a moment that can be finished, and hasn't been.
 fn Game.is_needed(self, phone: Int, at: Int) -> Bool {
   @moments.any((name, moment) => {
-    @is_in_clip(name, phone, at) and not @was_ready.has(name) and @can_show(moment, :reachable)
+    @is_in_clip(name, phone, at)
+      and not @was_ready.has(name)
+      and can_show(@phones, moment, :reachable)
   })
 }
 
-fn Game.can_show(self, moment: Span, reach: Reach) -> Bool {
-  playable = @phones.flat_map(phone => phone.playable(reach))
+fn can_show(phones: [ModelPhone], moment: Span, reach: Reach) -> Bool {
+  playable = phones.flat_map(phone => phone.playable(reach))
   positions(moment).all(at => playable.any(time => is_in(at, time)))
+}
+
+// The phones as this moment's clip has to see them. One that has lapsed twice and held the moment
+// up counts as gone, unless it's needed.
+fn Game.phones_for(self, moment: Span) -> List<ModelPhone> {
+  var phones = copy @phones
+  for edit phone in phones {
+    if phone.lapses >= 2 and phone.held_up.has(moment) { phone.is_connected = false }
+  }
+
+  for phone in positions(span(0, 3)).sorted_by(it => @phones[it].lapsed_at) {
+    if @phones[phone].is_connected
+        and not phones[phone].is_connected
+        and not can_show(phones, moment, :reachable) {
+      phones[phone].is_connected = true
+    }
+  }
+
+  phones
 }
 
 fn Game.check_moments(edit self) {
   for name, moment in copy @moments {
     status = @court.status(@saved, name)
-    expect (status == :missing) == not @can_show(moment, :filmed)
-    expect (status is :ready | :uploading) == @can_show(moment, :reachable)
+    expect (status == :missing) == not can_show(@phones, moment, :filmed)
+    expect (status is :ready | :uploading) == can_show(@phones, moment, :reachable)
 
     parts = @parts_of(name)
     expect parts.is_empty() == (status is :missing | :waiting)
-    @check_parts(moment, parts)
+    phones = @phones_for(moment)
+    check_parts(phones, moment, parts)
     if @was_ready.has(name) {
       expect status == :ready
-    } else if @phones.any(phone => phone.smallest_shot(moment, :reachable) is not none) {
+    } else if phones.any(phone => phone.smallest_shot(moment, :reachable) is not none) {
       expect parts.size == 1
     }
 
@@ -228,12 +283,12 @@ fn Game.check_moments(edit self) {
 fn phone_of(part: Part) -> Int { phone_names.find(part.phone) else panic("no such phone") }
 
 // Each part is the smallest shot of the time that the parts beside it leave.
-fn Game.check_parts(self, moment: Span, parts: [Part]) {
+fn check_parts(phones: [ModelPhone], moment: Span, parts: [Part]) {
   for i, part in parts {
     start = parts.get(i - 1)?.shot.time.end else moment.start
     end = parts.get(i + 1)?.shot.time.start else moment.end
     expect moment.start <= start < end <= moment.end
-    expect @phones[phone_of(part)].smallest_shot(span(start, end), :reachable) == part.shot
+    expect phones[phone_of(part)].smallest_shot(span(start, end), :reachable) == part.shot
   }
 }
 
@@ -252,22 +307,25 @@ fn Game.check_bytes(self, part: Part) {
 fn Game.check_cheapest(self) {
   [name] = @moments.keys().filter(it => @court.status(@saved, it) is :uploading) else return
   [part] = @parts_of(name) else return
-  costs =
-    @phones.filter_map(phone => phone.cost(try phone.smallest_shot(@moments[name], :reachable)))
+  costs = @phones_for(@moments[name])
+    .filter_map(phone => phone.cost(try phone.smallest_shot(@moments[name], :reachable)))
 
   expect costs.min() == @phones[phone_of(part)].cost(part.shot)
 }
 
-// Lets the phones upload all that they're asked for. Nobody comes or goes meanwhile, so each of
-// those bytes has to end up in a clip that the scorer is given.
+// Lets the phones upload all that they're asked for. Once no phone can come back and win a clip,
+// each of those bytes has to end up in a clip that the scorer is given.
 fn Game.finish_uploads(edit self, edit rng: random.Rng) {
-  earlier = copy @phones
+  var earlier = copy @phones
   while @moments.any((name, _) => @court.status(@saved, name) is :uploading) {
     var turns = positions(span(0, 3)).filter(phone => @phones[phone].is_connected)
     rng.shuffle(edit turns)
     var has_uploaded = false
     for phone in turns {
-      if @upload(phone, 1 + rng.below(30)) { has_uploaded = true }
+      comes_back = @phones[phone].lapses >= 2
+      if not @upload(phone, 1 + rng.below(30)) { continue }
+      has_uploaded = true
+      if comes_back { earlier = copy @phones }
       @check_moments()
     }
 
@@ -302,7 +360,7 @@ fn Game.film_some(edit self, phone: Int, frames: Frames, edit rng: random.Rng) {
 
 fn Game.take_step(edit self, frames: Frames, edit rng: random.Rng) {
   phone = rng.below(3)
-  action = rng.below(21)
+  action = rng.below(24)
   if action == 0 { @restart() }
   if action == 0 or not @phones[phone].is_connected { return @connect(phone) }
 
@@ -313,7 +371,8 @@ fn Game.take_step(edit self, frames: Frames, edit rng: random.Rng) {
       start = rng.below(200)
       @mark_or_unmark(moment_names[rng.below(4)], span(start, start + 1 + rng.below(70)))
     }
-    15 => _ = @ask(phone)
+    15..=17 => _ = @ask(phone)
+    18 => @connect(phone)
     else => _ = @upload(phone, 1 + rng.below(9))
   }
 }
@@ -324,7 +383,7 @@ test "a match agrees with a plain model, and every moment that was filmed ends u
   seed: u32,
 ) {
   var game = Game(), rng = random.new(seed)
-  for _ in 0..80 {
+  for _ in 0..100 {
     game.take_step(frames, edit rng)
     game.check_moments()
   }
@@ -336,7 +395,7 @@ test "a match agrees with a plain model, and every moment that was filmed ends u
 
   game.finish_uploads(edit rng)
   for name, moment in game.moments {
-    expect game.was_ready.has(name) == game.can_show(moment, :filmed)
+    expect game.was_ready.has(name) == can_show(game.phones, moment, :filmed)
   }
 }
 

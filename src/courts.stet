@@ -91,6 +91,10 @@ pub fn PhoneSession.ask(self) -> Span? {
   change(@match_id, (court, saved) => court.ask(saved, @phone, @id))
 }
 
+pub fn PhoneSession.note_upload(self) {
+  change(@match_id, (court, saved) => court.note_upload(saved, @phone, @id))
+}
+
 pub fn PhoneSession.check_current(self) {
   change(@match_id, (court, _) => court.check_current(@phone, @id))
 }

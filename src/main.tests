@@ -353,6 +353,66 @@ test "a phone that signs in again takes over from its old connection" {
   })
 }
 
+type Lapse = goes_silent | hangs_up | signs_in_again
+
+// North leaves the piece that it was asked for unanswered, and signs in again on a new connection.
+// Returns what it's then asked for.
+fn north_lapses(lapse: Lapse, connection: Str, new_connection: Str) -> Text {
+  match lapse {
+    :goes_silent => wait(31s)
+    :hangs_up => close(connection)
+    :signs_in_again => wait(20s)
+  }
+
+  send(new_connection, "PHONE {token("north")} final 0\n").cut('\n').1 else "no reply"
+}
+
+test "a cheap phone that keeps signing in and never answers loses its clip for good" {
+  lapse = each(Lapse.all)
+  with_server(() => {
+    open_match()
+    mark("goal", 0, 600)
+    expect join_with_index("north", 2) == "SEND 0 12\n"
+    expect join_with_index("south", 100_000) == ""
+    expect north_lapses(lapse, "north", "north-1") == "SEND 0 12\n"
+
+    // If north was gone for a while, south has already been asked.
+    if receive("south") != "" { expect upload("south", 0, 262_144) == "OK\n" }
+
+    expect north_lapses(lapse, "north-1", "north-2") == ""
+    expect north_lapses(:hangs_up, "north-2", "north-3") == ""
+    _ = upload_all("south", "")
+    expect clip("goal") == "OK 1\nPART south 0 600 600000\n{file_of("south", 0, 600_000)}"
+  })
+}
+
+test "a phone that has lost a clip is still asked for one that only it has, and can win it back" {
+  with_server(() => {
+    open_match()
+    mark("goal", 0, 600)
+    expect join_with_index("north", 2) == "SEND 0 12\n"
+    expect north_lapses(:hangs_up, "north", "north-1") == "SEND 0 12\n"
+    expect north_lapses(:hangs_up, "north-1", "north") == "SEND 0 12\n"
+    expect join_with_index("south", 100_000) == "SEND 0 262144\n"
+
+    expect upload("north", 0, 12) == "OK\n"
+    expect clip("goal") == "OK 1\nPART north 0 600 12\nabcdefghijkl"
+  })
+}
+
+test "a phone on a bad signal keeps its clip as long as it gets a piece through now and then" {
+  with_server(() => {
+    open_match()
+    mark("goal", 0, 600)
+    expect join_with_index("north", 100_000) == "SEND 0 262144\n"
+    expect join_with_index("south", 200_000) == ""
+    expect north_lapses(:signs_in_again, "north", "north-1") == "SEND 0 262144\n"
+    expect send("north-1", piece("north", 0, 262_144)) == "OK\nSEND 262144 262144\n"
+    expect north_lapses(:signs_in_again, "north-1", "north-2") == "SEND 262144 262144\n"
+    expect receive("south") == ""
+  })
+}
+
 test "what a phone uploaded before it went is used if no other has the whole moment" {
   with_server(() => {
     open_match()
