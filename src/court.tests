@@ -377,12 +377,9 @@ fn Game.take_step(edit self, frames: Frames, edit rng: random.Rng) {
   }
 }
 
-// The steps come from a seed, since a generated list is seldom long enough to film a whole moment.
-test "a match agrees with a plain model, and every moment that was filmed ends up ready" (
-  frames: Frames,
-  seed: u32,
-) {
-  var game = Game(), rng = random.new(seed)
+// Plays some of a match, and then connects every phone.
+fn random_match(frames: Frames, edit rng: random.Rng) -> Game {
+  var game = Game()
   for _ in 0..100 {
     game.take_step(frames, edit rng)
     game.check_moments()
@@ -393,9 +390,55 @@ test "a match agrees with a plain model, and every moment that was filmed ends u
     game.check_moments()
   }
 
+  game
+}
+
+// The steps come from a seed, since a generated list is seldom long enough to film a whole moment.
+test "a match agrees with a plain model, and every moment that was filmed ends up ready" (
+  frames: Frames,
+  seed: u32,
+) {
+  var rng = random.new(seed)
+  var game = random_match(frames, edit rng)
   game.finish_uploads(edit rng)
   for name, moment in game.moments {
     expect game.was_ready.has(name) == can_show(game.phones, moment, :filmed)
+  }
+}
+
+// This knows nothing of how the Court deals with lapses. The bad phones sign in just before each of
+// the good ones' turns, when it does most harm.
+test "phones that keep signing in and never answer can't hold up a clip that others can supply" (
+  frames: Frames,
+  is_bad: [Bool; 3],
+  seed: u32,
+) {
+  var rng = random.new(seed)
+  var game = random_match(frames, edit rng)
+  var good_phones = copy game.phones
+  for phone, edit model in good_phones { model.is_connected = not is_bad[phone] }
+  due = game.moments.keys().filter(name => can_show(good_phones, game.moments[name], :reachable))
+
+  // A bad phone may hold the clips up a few times, but not again and again.
+  var wasted_rounds = 0
+  while due.any(name => game.court.status(game.saved, name) != :ready) {
+    for phone in 0..3 {
+      if not is_bad[phone] { continue }
+      if rng.below(2) == 0 { game.disconnect(phone) }
+      game.check_moments()
+      game.connect(phone)
+      game.check_moments()
+      _ = game.ask(phone)
+    }
+
+    var has_uploaded = false
+    for phone in 0..3 {
+      if not is_bad[phone] and game.upload(phone, 1 + rng.below(9)) { has_uploaded = true }
+      game.check_moments()
+    }
+
+    if not has_uploaded { wasted_rounds += 1 }
+    expect wasted_rounds <= 3 * is_bad.count(it => it) * due.size
   }
 }
 
