@@ -16,6 +16,44 @@ pub data Entry { millis: FrameMillis, size: FrameSize, is_keyframe: Bool }
 pub data Run { start: Millis, offset: Size, entries: List<Entry> }
   where entries.first()?.is_keyframe == true
 
+// When the frame at that position starts, which is when the one before it ends.
+pub spec fn Run.time_at(self, at: Int) -> Int {
+  @start + @entries.first_items(at).sum(entry => Int(entry.millis))
+}
+
+pub spec fn Run.offset_at(self, at: Int) -> Int {
+  @offset + @entries.first_items(at).sum(entry => Int(entry.size))
+}
+
+pub spec fn Run.is_frame(self, at: Int, frame: Frame) -> Bool {
+  0 <= at < @entries.size
+    and frame.is_keyframe == @entries[at].is_keyframe
+    and frame.time.start == @time_at(at)
+    and frame.time.end == @time_at(at) + @entries[at].millis
+    and frame.bytes.start == @offset_at(at)
+    and frame.bytes.end == @offset_at(at) + @entries[at].size
+}
+
+pub spec fn Run.has_frame(self, frame: Frame) -> Bool {
+  any at in 0..@entries.size { @is_frame(at, frame) }
+}
+
+// The frame starts before `wanted` ends, and no later keyframe could start a shot of it.
+pub spec fn Run.could_use(self, at: Int, wanted: Span) -> Bool {
+  @time_at(at) < wanted.end and every later in at + 1..@entries.size {
+    if 0 <= later and @entries[later].is_keyframe { @time_at(later) > wanted.start }
+  }
+}
+
+// `filmed` has each of the run's frames that a shot of `wanted` could use.
+pub spec fn Run.is_in(self, filmed: Footage, wanted: Span) -> Bool {
+  every at in 0..@entries.size {
+    if @could_use(at, wanted) {
+      any frame in filmed.frames { @is_frame(at, frame) }
+    }
+  }
+}
+
 pub fn Run.time(self) -> Span {
   Span { start: @start, end: @start + @entries.sum(entry => Int(entry.millis)) }
 }
@@ -26,8 +64,19 @@ pub fn Run.bytes(self) -> Span {
 
 // Adds the frames that a shot of `wanted` could use, which start at the last keyframe before it.
 pub fn Run.add_to(self, edit filmed: Footage, wanted: Span) {
+  claim every frame in old filmed.frames { filmed.frames.has(frame) }
+  claim every frame in filmed.frames { (old filmed.frames).has(frame) or @has_frame(frame) }
+  claim @is_in(filmed, wanted)
+
   var (first, time, offset) = @seek(wanted.start)
-  for entry in @entries[first..] {
+  for done, entry in @entries[first..] {
+    invariant time == @time_at(first + done) and offset == @offset_at(first + done)
+    invariant every frame in old filmed.frames { filmed.frames.has(frame) }
+    invariant every frame in filmed.frames { (old filmed.frames).has(frame) or @has_frame(frame) }
+    invariant every at in first..first + done {
+      any frame in filmed.frames { @is_frame(at, frame) }
+    }
+
     if time >= wanted.end { return }
     filmed.push(Frame {
       time: Span { start: time, end: time + entry.millis },
@@ -35,6 +84,7 @@ pub fn Run.add_to(self, edit filmed: Footage, wanted: Span) {
       is_keyframe: entry.is_keyframe,
     })
 
+    prove @is_frame(first + done, filmed.frames[filmed.frames.size - 1])
     time += entry.millis
     offset += entry.size
   }
@@ -43,9 +93,15 @@ pub fn Run.add_to(self, edit filmed: Footage, wanted: Span) {
 // Returns the position, time and offset of the last keyframe at or before `target`, or else of the
 // first.
 fn Run.seek(self, target: Int) -> (Int, Int, Int) {
+  claim 0 <= result.0 < @entries.size and @entries[result.0].is_keyframe
+  claim result.1 == @time_at(result.0) and result.2 == @offset_at(result.0)
+  claim result.0 == 0 or result.1 <= target
+
   var time: Int = @start, offset: Int = @offset
   var found = (0, time, offset)
   for at, entry in @entries {
+    invariant time == @time_at(at) and offset == @offset_at(at)
+
     if time > target { break }
     if entry.is_keyframe { found = (at, time, offset) }
     time += entry.millis
