@@ -25,6 +25,12 @@ pub spec fn Run.offset_at(self, at: Int) -> Int {
   @offset + @entries.first_items(at).sum(entry => Int(entry.size))
 }
 
+pub spec fn Run.end(self) -> Int {
+  claim result > @start
+
+  @time_at(@entries.size)
+}
+
 pub spec fn Run.is_frame(self, at: Int, frame: Frame) -> Bool {
   0 <= at < @entries.size
     and frame.is_keyframe == @entries[at].is_keyframe
@@ -55,6 +61,8 @@ pub spec fn Run.is_in(self, filmed: Footage, wanted: Span) -> Bool {
 }
 
 pub fn Run.time(self) -> Span {
+  claim result.start == @start and result.end == @end()
+
   Span { start: @start, end: @start + @entries.sum(entry => Int(entry.millis)) }
 }
 
@@ -62,8 +70,30 @@ pub fn Run.bytes(self) -> Span {
   Span { start: @offset, end: @offset + @entries.sum(entry => Int(entry.size)) }
 }
 
+// Returns the frames that a shot of `wanted` could use. The runs have to be in order.
+pub fn footage_of(runs: [Run], wanted: Span) -> Footage {
+  claim every frame in result.frames {
+    any run in runs { run.has_frame(frame) }
+  }
+
+  claim every run in runs { run.is_in(result, wanted) }
+
+  var filmed = Footage()
+  for done, run in runs {
+    invariant every frame in filmed.frames {
+      any other in runs { other.has_frame(frame) }
+    }
+
+    invariant every i in 0..done { runs[i].is_in(filmed, wanted) }
+
+    run.add_to(edit filmed, wanted)
+  }
+
+  filmed
+}
+
 // Adds the frames that a shot of `wanted` could use, which start at the last keyframe before it.
-pub fn Run.add_to(self, edit filmed: Footage, wanted: Span) {
+fn Run.add_to(self, edit filmed: Footage, wanted: Span) {
   claim every frame in old filmed.frames { filmed.frames.has(frame) }
   claim every frame in filmed.frames { (old filmed.frames).has(frame) or @has_frame(frame) }
   claim @is_in(filmed, wanted)

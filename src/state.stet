@@ -125,9 +125,33 @@ pub fn State.admit_phone(edit self, id: MatchId, name: Name, clock_offset: Milli
   @phones.put((id, name), Phone { clock_offset })
 }
 
+// Each of the phone's runs is saved under its own start, and ends before the next.
+spec fn State.has_ordered_runs(self, id: MatchId, name: Name) -> Bool {
+  every start: Int {
+    if @runs.row((id, name, start)) is some(run) {
+      run.start == start and every later: Int {
+        if later > start and @runs.row((id, name, later)) is not none { run.end() <= later }
+      }
+    }
+  }
+}
+
 // Adds a run, which is timed by the phone's own clock, to the end of its index. Returns the run's
 // time on the scorer's clock.
 pub fn State.add_run(edit self, id: MatchId, name: Name, sent: Run) -> Span {
+  // The run is saved just as it was sent, but on the scorer's clock.
+  claim if succeeds {
+    (old self).phones.row((id, name)) is some(phone)
+      and result.start == sent.start + phone.clock_offset
+      and @runs.row((id, name, result.start)) is some(run)
+      and run.start == result.start
+      and run.offset == sent.offset
+      and run.entries == sent.entries
+      and @runs.differs_only_at(old @runs, (id, name, result.start))
+  }
+
+  claim if (old self).has_ordered_runs(id, name) { @has_ordered_runs(id, name) }
+
   @check_match(id)
   var phone = @phone(id, name)
   start = Millis.of(sent.start + phone.clock_offset) else fail Rejection.syntax
@@ -135,8 +159,7 @@ pub fn State.add_run(edit self, id: MatchId, name: Name, sent: Run) -> Span {
   if @runs.get((id, name, start)) == run { return run.time() }  // A repeat is harmless.
 
   if run.offset != phone.indexed_bytes { fail Rejection.order }
-  var latest_first = @runs.all().under((id, name)).reversed()
-  if latest_first.next() is some(last) and start < last.value().time().end { fail Rejection.order }
+  if @index_end(id, name) is some(end) and start < end { fail Rejection.order }
 
   phone.frame_count += run.entries.size
   phone.indexed_bytes = run.bytes().end
@@ -151,17 +174,111 @@ pub fn State.add_run(edit self, id: MatchId, name: Name, sent: Run) -> Span {
   run.time()
 }
 
+// Returns the time at which the phone's last run ends.
+fn State.index_end(self, id: MatchId, name: Name) -> Int? {
+  claim if @has_ordered_runs(id, name) {
+    every start: Int {
+      if @runs.row((id, name, start)) is some(run) { result is some(end) and run.end() <= end }
+    }
+  }
+
+  var latest_first = @runs.all().under((id, name)).reversed()
+  last = try latest_first.next()
+  prove @runs.row((id, name, last.key().2)) == last.value()
+  prove every start: Int {
+    if @runs.row((id, name, start)) is not none { start <= last.key().2 }
+  }
+
+  last.value().time().end
+}
+
 // Returns all of a phone's frames that a clip of `time` could need. Each run begins with a
 // keyframe, so nothing before the run that `time` starts in is among them.
 pub fn State.footage(self, id: MatchId, name: Name, time: Span) -> Footage {
-  var filmed = Footage()
-  var earlier = @runs.all().under((id, name)).through((id, name, time.start)).reversed()
-  if earlier.next() is some(row) { row.value().add_to(edit filmed, time) }
-  for row in @runs.all().after((id, name, time.start)).before((id, name, time.end)) {
-    row.value().add_to(edit filmed, time)
+  // Each frame is one that this phone indexed for this match.
+  claim every frame in result.frames {
+    any start: Int {
+      @runs.row((id, name, start)) is some(run) and run.has_frame(frame)
+    }
   }
 
-  filmed
+  claim if @has_ordered_runs(id, name) {
+    every start: Int {
+      if @runs.row((id, name, start)) is some(run) and run.end() > time.start {
+        run.is_in(result, time)
+      }
+    }
+  }
+
+  index.footage_of(@runs_near(id, name, time), time)
+}
+
+// Returns the last run that starts at or before `time`, and those that start during it.
+fn State.runs_near(self, id: MatchId, name: Name, time: Span) -> List<Run> {
+  claim every run in result {
+    any start: Int { @runs.row((id, name, start)) == run }
+  }
+
+  claim if @has_ordered_runs(id, name) {
+    every start: Int {
+      if @runs.row((id, name, start)) is some(run) and start < time.end and time.start < run.end() {
+        result.has(run)
+      }
+    }
+  }
+
+  var near = List<Run>()
+  var earlier = @runs.all().under((id, name)).through((id, name, time.start)).reversed()
+  later = @runs.all().under((id, name)).after((id, name, time.start))
+  spec earlier_rows = earlier.rows_left()
+  prove every start: Int {
+    if @runs.row((id, name, start)) is not none {
+      earlier_rows.get((id, name, start)) is not none
+        or later.rows_left().get((id, name, start)) is not none
+    }
+  }
+
+  if earlier.next() is some(row) {
+    prove @runs.row((id, name, row.key().2)) == row.value()
+    prove every start: Int {
+      if earlier_rows.get((id, name, start)) is not none { start <= row.key().2 }
+    }
+
+    if row.key().2 > time.start { panic("the walk ends at the time's start") }
+    near.push(row.value())
+  }
+
+  prove if @has_ordered_runs(id, name) {
+    every start: Int {
+      if earlier_rows.get((id, name, start)) is not none
+          and @runs.row((id, name, start)) is some(run)
+          and run.end() > time.start {
+        near.has(run)
+      }
+    }
+  }
+
+  for row in later {
+    invariant every run in near {
+      any start: Int { @runs.row((id, name, start)) == run }
+    }
+
+    invariant if @has_ordered_runs(id, name) {
+      every start: Int {
+        if @runs.row((id, name, start)) is some(run)
+            and run.end() > time.start
+            and _rest.rows_left().get((id, name, start)) is none {
+          near.has(run)
+        }
+      }
+    }
+
+    if row.key().2 >= time.end { break }
+    prove @runs.row((id, name, row.key().2)) == row.value()
+    near.push(row.value())
+  }
+
+  near
 }
 
 // ## Moments
