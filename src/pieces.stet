@@ -30,8 +30,13 @@ pub fn next_piece(wanted: SpanSet, held: SpanSet) -> Span? {
 
 // Only `verify` makes one, so bytes that were damaged on the way can't be saved.
 pub type Piece { pub readonly span: Span, pub readonly bytes: List<u8> }
+  claim @bytes.size == @span.end - @span.start
 
 pub fn verify(span: Span, take bytes: List<u8>, digest: [u8]) -> Piece? {
+  claim (result is not none)
+    == (bytes.size == span.end - span.start and sha256.sha256(bytes)[..] == digest)
+  claim if result is some(piece) { piece.span == span and piece.bytes == bytes }
+
   if bytes.size == span.size() and sha256.sha256(bytes)[..] == digest {
     Piece { span, bytes }
   } else {

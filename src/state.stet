@@ -110,6 +110,9 @@ pub fn State.phones_of(self, id: MatchId) -> List<(Name, Phone)> {
 }
 
 pub fn State.holds(self, id: MatchId, name: Name, bytes: Span) -> Bool {
+  claim result == every at in bytes.start..bytes.end { @is_held(id, name, at) }
+
+  prove bytes.has(bytes.start)
   @phones.read((id, name), phone => phone.held.covers(bytes)) == true
 }
 
@@ -318,13 +321,80 @@ pub fn State.unmark(edit self, id: MatchId, name: Name) -> Span {
 
 // ## Uploaded footage
 
+pub spec fn State.is_held(self, id: MatchId, name: Name, at: Int) -> Bool {
+  @phones.row((id, name)) is some(phone) and phone.held.has(at)
+}
+
+// The phone's piece that was saved at `start` reaches offset `at`.
+spec fn State.is_in_piece(self, id: MatchId, name: Name, start: Int, at: Int) -> Bool {
+  @pieces.row((id, name, start)) is some(piece) and start <= at < start + piece.bytes.size
+}
+
+spec fn State.has_byte(self, id: MatchId, name: Name, at: Int, byte: u8) -> Bool {
+  any start: Int {
+    @is_in_piece(id, name, start, at)
+      and @pieces.row((id, name, start)) is some(piece)
+      and piece.bytes[at - start] == byte
+  }
+}
+
+// Each byte that's held is in just one saved piece, and no other byte is in any.
+spec fn State.pieces_make_up_held(self, id: MatchId, name: Name) -> Bool {
+  every at: Int {
+    @is_held(id, name, at) == any start: Int { @is_in_piece(id, name, start, at) }
+  }
+    and every start: Int {
+      if @pieces.row((id, name, start)) is some(piece) {
+        piece.bytes.size > 0 and every later: Int {
+          if later > start and @pieces.row((id, name, later)) is not none {
+            start + piece.bytes.size <= later
+          }
+        }
+      }
+    }
+}
+
 pub fn State.add_piece(edit self, id: MatchId, name: Name, piece: Piece) {
+  claim if succeeds {
+    every at: Int {
+      @is_held(id, name, at) == ((old self).is_held(id, name, at) or piece.span.has(at))
+    }
+  }
+
+  // Each new byte is saved as it arrived.
+  claim if succeeds {
+    every at in piece.span.start..piece.span.end {
+      (old self).is_held(id, name, at)
+        or @has_byte(id, name, at, piece.bytes[at - piece.span.start])
+    }
+  }
+
+  claim if (old self).pieces_make_up_held(id, name) { @pieces_make_up_held(id, name) }
+
   @check_match(id)
   var phone = @phone(id, name)
 
   // Some of it may be here already, if the phone's old connection was still saving a piece when its
   // new one was asked for this.
-  for gap in phone.held.gaps(piece.span) {
+  gaps = phone.held.gaps(piece.span)
+  prove every gap in gaps { gap.has(gap.start) and gap.has(gap.end - 1) }
+  prove every gap in gaps { piece.span.start <= gap.start and gap.end <= piece.span.end }
+  for done, gap in gaps {
+    invariant identical(self, State { ..old self, pieces: @pieces })
+    invariant every i in 0..done {
+      @pieces.row((id, name, gaps[i].start)) is some(saved)
+        and saved.bytes
+          == piece.bytes[gaps[i].start - piece.span.start..gaps[i].end - piece.span.start]
+    }
+
+    invariant every key: (MatchId, Name, Int) {
+      identical(@pieces.row(key), (old @pieces).row(key))
+        or ((old @pieces).row(key) is none
+          and key.0 == id
+          and key.1 == name
+          and any i in 0..done { gaps[i].start == key.2 })
+    }
+
     bytes = piece.bytes[gap.start - piece.span.start..gap.end - piece.span.start]
     @pieces.insert((id, name, gap.start), StoredPiece { bytes })
   }
@@ -335,9 +405,15 @@ pub fn State.add_piece(edit self, id: MatchId, name: Name, piece: Piece) {
 
 // Returns the start of some bytes that are held, as far as the end of the piece that they start in.
 pub fn State.first_bytes(self, id: MatchId, name: Name, wanted: Span) -> List<u8> {
+  claim if succeeds {
+    1 <= result.size <= wanted.end - wanted.start
+      and every i, byte in result { @has_byte(id, name, wanted.start + i, byte) }
+  }
+
   @check_match(id)
   var earlier = @pieces.all().under((id, name)).through((id, name, wanted.start)).reversed()
   row = earlier.next() else panic("the bytes are held")
+  prove @pieces.row((id, name, row.key().2)) == row.value()
   bytes = row.value().bytes[wanted.start - row.key().2..].first_items(wanted.size())
   if bytes.is_empty() { panic("the bytes are held") }
   bytes
