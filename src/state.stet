@@ -58,7 +58,52 @@ pub State is store.Tables
 pub fn State.new() -> State { State {} }
 
 pub State is saved_state.Stored {
-  fn rules(_before: State, _after: State, edit _tx: saved_state.Tx) {}
+  // These are proved of every change that's saved, and cost nothing at run time.
+  fn rules(before: State, after: State, edit _tx: saved_state.Tx) {
+    proved require if before.is_valid() { after.is_valid() }
+    proved require if before.is_valid() { after.keeps_matches_of(before) }
+  }
+}
+
+// Ids aren't used twice, and the index and footage of a match that isn't being swept add up.
+pub spec fn State.is_valid(self) -> Bool {
+  every id: MatchId {
+    if @deleted.row(id) is not none {
+      Int(id) <= @matches_opened and @matches.row(id) is none
+    } else {
+      (Int(id) <= @matches_opened or @matches.row(id) is none) and every name: Name {
+        @has_ordered_runs(id, name) and @pieces_make_up_held(id, name)
+      }
+    }
+  }
+}
+
+pub proof fn new_state_is_valid() { claim State {}.is_valid() }
+
+// Until it's deleted, a match keeps its scorer and all that it has accepted.
+spec fn State.keeps_matches_of(self, before: State) -> Bool {
+  every id: MatchId {
+    if before.matches.row(id) is some(was) and @deleted.row(id) is none {
+      @matches.row(id) == was and every name: Name { @keeps_phone_of(before, id, name) }
+    }
+  }
+}
+
+spec fn State.keeps_phone_of(self, before: State, id: MatchId, name: Name) -> Bool {
+  keeps_clock = if before.phones.row((id, name)) is some(was) and was.frame_count > 0 {
+    @phones.row((id, name)) is some(phone)
+      and phone.frame_count > 0
+      and phone.clock_offset == was.clock_offset
+  } else {
+    true
+  }
+
+  keeps_clock and every at: Int {
+    key = (id, name, at)
+    (@is_held(id, name, at) or not before.is_held(id, name, at))
+      and (before.runs.row(key) is none or @runs.row(key) == before.runs.row(key))
+      and (before.pieces.row(key) is none or @pieces.row(key) == before.pieces.row(key))
+  }
 }
 
 pub const database = saved_state.Database<State>.new()
@@ -75,6 +120,10 @@ pub fn save<T: Copy + Owned>(
 
 // Returns the scorer's match of that name, and creates it if there's none.
 pub fn State.open_match(edit self, scorer: Str, name: Name) -> MatchId {
+  claim if succeeds {
+    @matches.row(result) is some(opened) and opened.name == name and opened.scorer == scorer
+  }
+
   if @matches.find(it => it.name, name) is some((id, found)) {
     if found.scorer != scorer { fail Rejection.denied }
     return id
@@ -118,14 +167,14 @@ pub fn State.holds(self, id: MatchId, name: Name, bytes: Span) -> Bool {
 
 // Adds a phone to a match, or takes back one that was there before.
 pub fn State.admit_phone(edit self, id: MatchId, name: Name, clock_offset: Millis) {
-  known = @phones.get((id, name))
-  if known is none and @phones.count_under(id) >= max_phones_per_match { fail Rejection.full }
-  if known is some(phone) and phone.frame_count > 0 {
-    if phone.clock_offset != clock_offset { fail Rejection.clock }
-    return
+  if @phones.get((id, name)) is some(phone) {
+    if phone.clock_offset == clock_offset { return }
+    if phone.frame_count > 0 { fail Rejection.clock }
+    @phones.put((id, name), Phone { ..phone, clock_offset })
+  } else {
+    if @phones.count_under(id) >= max_phones_per_match { fail Rejection.full }
+    @phones.insert((id, name), Phone { clock_offset })
   }
-
-  @phones.put((id, name), Phone { clock_offset })
 }
 
 // Each of the phone's runs is saved under its own start, and ends before the next.
