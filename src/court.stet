@@ -27,7 +27,9 @@ const forgiven_lapses = 1
 
 // The parts are frozen so that they aren't copied with the Court at each change.
 type Plan = parts(Frozen<List<Part>>) | waiting | missing
-data Clip { moment: Span, plan: Plan }
+
+type Clip { moment: Span, plan: Plan }
+  claim if @plan is :parts(parts) { planner.show_all(parts, @moment) }
 
 // `revision` goes up whenever a phone may have something new to do.
 pub type Court {
@@ -98,6 +100,22 @@ pub fn Court.check_current(self, phone: Name, session: SessionId) {
 
 // Returns the next piece that a phone should upload. Its last one must have been saved or refused.
 pub fn Court.ask(edit self, saved: State, phone: Name, session: SessionId) -> Span? {
+  // A phone is asked only for bytes that a clip is waiting for, and is left alone only if there are
+  // none.
+  claim if succeeds and result is some(piece) {
+    every at: Int {
+      if piece.has(at) { @is_wanted(phone, at) and not saved.is_held(@id, phone, at) }
+    }
+  }
+
+  claim if succeeds and result is none {
+    every at: Int {
+      if @is_wanted(phone, at) { saved.is_held(@id, phone, at) }
+    }
+  }
+
+  claim if succeeds { @has_only_marked_clips(saved) }
+
   @check_current(phone, session)
 
   // Another connection may have saved a change to the moments, and not yet planned for it.
@@ -108,12 +126,34 @@ pub fn Court.ask(edit self, saved: State, phone: Name, session: SessionId) -> Sp
   asked
 }
 
+spec fn Clip.has_byte(self, phone: Name, at: Int) -> Bool {
+  @plan is :parts(parts) and any part in parts { part.phone == phone and part.shot.bytes.has(at) }
+}
+
+spec fn Court.is_wanted(self, phone: Name, at: Int) -> Bool {
+  any _, clip in @clips { clip.has_byte(phone, at) }
+}
+
 // The bytes of a phone's footage that are in any clip.
 fn Court.wanted_from(self, phone: Name) -> SpanSet {
+  claim every at: Int { result.has(at) == @is_wanted(phone, at) }
+
   var wanted = SpanSet()
   for _, clip in @clips {
+    invariant every at: Int {
+      wanted.has(at)
+        == any name, done in @clips { not _rest.has(name) and done.has_byte(phone, at) }
+    }
+
     :parts(parts) = clip.plan else continue
-    for part in parts {
+    spec earlier = wanted
+    for i, part in parts {
+      invariant every at: Int {
+        wanted.has(at)
+          == (earlier.has(at)
+            or any j in 0..i { parts[j].phone == phone and parts[j].shot.bytes.has(at) })
+      }
+
       if part.phone == phone { wanted.add(part.shot.bytes) }
     }
   }
@@ -135,6 +175,17 @@ pub fn Court.status(self, saved: State, name: Name) -> Status {
 pub type Delivery = ready(Frozen<List<Part>>) | not_ready(Status)
 
 pub fn Court.delivery(self, saved: State, name: Name) -> Delivery {
+  // A clip is delivered only if the server has every byte of it, and it shows the whole moment.
+  claim if succeeds and result is :ready(parts) {
+    @clips.get(name) is some(clip)
+      and planner.show_all(parts, clip.moment)
+      and every part in parts {
+        every at in part.shot.bytes.start..part.shot.bytes.end {
+          saved.is_held(@id, part.phone, at)
+        }
+      }
+  }
+
   clip = @clips.get(name) else fail Rejection.unknown
   match (@status(saved, name), clip.plan) {
     (:ready, :parts(parts)) => :ready(parts)
@@ -163,8 +214,20 @@ pub fn Court.replan_near(edit self, saved: State, time: Span) {
 
 pub fn Court.replan_all(edit self, saved: State) { @replan(saved, _ => true) }
 
-// A clip that's ready is never planned again.
+spec fn Court.has_only_marked_clips(self, saved: State) -> Bool {
+  every name, clip in @clips { saved.moment(@id, name) == clip.moment }
+}
+
 fn Court.replan(edit self, saved: State, is_affected: fn(Span) -> Bool) {
+  claim @has_only_marked_clips(saved)
+
+  // A clip that's ready is never planned again.
+  claim every name, clip in old @clips {
+    if saved.moment(@id, name) == clip.moment and is_ready(saved, @id, clip) {
+      @clips.get(name) == clip
+    }
+  }
+
   id = @id
   @clips.retain((name, clip) => {
     saved.moment(id, name) == clip.moment
@@ -180,7 +243,12 @@ fn Court.replan(edit self, saved: State, is_affected: fn(Span) -> Bool) {
   var queue =
     unplanned.map(((name, moment)) => (@choice_count(saved, moment, paid_for), name, moment))
   queue.sort_by(((count, _, _)) => count)
+  spec kept = @clips
+  prove every (_, name, moment) in queue { saved.moment(id, name) == moment and not kept.has(name) }
   for (_, name, moment) in queue {
+    invariant @has_only_marked_clips(saved)
+    invariant every other, clip in kept { @clips.get(other) == clip }
+
     plan = @plan_for(saved, moment, paid_for)
     add_bytes(edit paid_for, plan)
     @clips[name] = Clip { moment, plan }
@@ -206,6 +274,8 @@ fn add_bytes(edit by_phone: Map<Name, SpanSet>, plan: Plan) {
 }
 
 fn Court.plan_for(self, saved: State, moment: Span, paid_for: Map<Name, SpanSet>) -> Plan {
+  claim if result is :parts(parts) { planner.show_all(parts, moment) }
+
   var cameras = @reachable_cameras(saved, moment, paid_for)
   if planner.plan(moment, cameras) is some(parts) { return :parts(Frozen.of(parts)) }
 

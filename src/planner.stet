@@ -21,6 +21,15 @@ spec fn is_smallest(cameras: [Camera], part: Part, start: Int, end: Int) -> Bool
   }
 }
 
+// No instant of the moment is left out.
+pub spec fn show_all(parts: [Part], moment: Span) -> Bool {
+  every at: Int {
+    if moment.has(at) {
+      any part in parts { part.shot.time.has(at) }
+    }
+  }
+}
+
 // One camera can play all the time from `start` up to `end`.
 spec fn one_can_play(cameras: [Camera], start: Int, end: Int) -> Bool {
   any camera in cameras {
@@ -54,14 +63,7 @@ pub fn plan(moment: Span, cameras: [Camera]) -> List<Part>? {
     every part in parts { is_from(cameras, part) and part.shot.time.overlaps(moment) }
   }
 
-  // No instant of the moment is left out.
-  claim if result is some(parts) {
-    every at: Int {
-      if moment.has(at) {
-        any part in parts { part.shot.time.has(at) }
-      }
-    }
-  }
+  claim if result is some(parts) { show_all(parts, moment) }
 
   // The parts are in order, and each starts before the one ahead of it has run out.
   claim if result is some(parts) {
