@@ -33,9 +33,37 @@ pub fn Footage.push(edit self, frame: Frame) {
 pub fn Footage.within(self, held: SpanSet) -> Footage {
   claim result.frames == @frames.filter(frame => held.covers(frame.bytes))
 
+  // So it can play just the shots that this can, and whose bytes are all held.
+  claim every shot: Shot {
+    result.can_play(shot) == (@can_play(shot) and held.covers(shot.bytes))
+  }
+
   var kept = Footage()
   for frame in @frames {
     if held.covers(frame.bytes) { kept.push(frame) }
+  }
+
+  prove every frame: Frame {
+    kept.frames.has(frame) == (@frames.has(frame) and held.covers(frame.bytes))
+  }
+
+  prove every shot: Shot {
+    if kept.can_play(shot) { @can_play(shot) and held.covers(shot.bytes) }
+  } by {
+    plays_too(kept, self, shot)
+    prove every first in 0..kept.frames.size {
+      every last in 0..kept.frames.size {
+        if kept.is_shot_of(shot, first, last) { held.covers(shot.bytes) }
+      }
+    } by {
+      has_bytes(kept, first, last)
+    }
+  }
+
+  prove every shot: Shot {
+    if @can_play(shot) and held.covers(shot.bytes) { kept.can_play(shot) }
+  } by {
+    plays_too(self, kept, shot)
   }
 
   kept
@@ -134,4 +162,50 @@ fn Footage.keyframe_for(self, start: Int, last: Int) -> Int? {
     if at == 0 or not @frames[at - 1].leads_into(@frames[at]) { return earliest }
     at -= 1
   }
+}
+
+// ## Lemmas
+
+// Footage that has all of a shot's frames can play it, since no frame fits between two of them.
+proof fn plays_too(one: Footage, other: Footage, shot: Shot) {
+  require one.can_play(shot),
+    every frame in one.frames {
+      if shot.bytes.start <= frame.bytes.start and frame.bytes.end <= shot.bytes.end {
+        other.frames.has(frame)
+      }
+    }
+
+  claim other.can_play(shot)
+
+  prove every first in 0..one.frames.size {
+    every last in 0..one.frames.size {
+      every at in 0..other.frames.size {
+        if one.is_shot_of(shot, first, last) and other.frames[at] == one.frames[first] {
+          other.is_shot_of(shot, at, at + last - first)
+        }
+      }
+    }
+  } by {
+    follow_each_other(one, other, first, last, at)
+  }
+}
+
+proof fn follow_each_other(one: Footage, other: Footage, first: Int, last: Int, at: Int) {
+  require one.plays_through(first, last),
+    every i in first..=last { other.frames.has(one.frames[i]) }
+  require other.frames.get(at) == one.frames[first]
+  claim other.plays_through(at, at + last - first)
+    and other.frames[at + last - first] == one.frames[last]
+
+  if last > first { follow_each_other(one, other, first, last - 1, at) }
+}
+
+// Each byte of a shot is in one of its frames.
+proof fn has_bytes(footage: Footage, first: Int, last: Int) {
+  require footage.plays_through(first, last)
+  claim every at in footage.frames[first].bytes.start..footage.frames[last].bytes.end {
+    any frame in footage.frames { frame.bytes.has(at) }
+  }
+
+  if last > first { has_bytes(footage, first, last - 1) }
 }
