@@ -1,5 +1,6 @@
 // One match as it stands now: which phones are connected, and where each clip is to come from. None
 // of this is saved, since it can be worked out again from what is.
+import ./footage { Shot }
 import ./names { MatchId, Name }
 import ./pieces
 import ./planner { Camera, Part }
@@ -246,7 +247,7 @@ fn Court.replan(edit self, saved: State, is_affected: fn(Span) -> Bool) {
   spec kept = @clips
   prove every (_, name, moment) in queue { saved.moment(id, name) == moment and not kept.has(name) }
   for (_, name, moment) in queue {
-    invariant @has_only_marked_clips(saved)
+    invariant @has_only_marked_clips(saved) and @has_every_phone(saved, paid_for)
     invariant every other, clip in kept { @clips.get(other) == clip }
 
     plan = @plan_for(saved, moment, paid_for)
@@ -255,8 +256,14 @@ fn Court.replan(edit self, saved: State, is_affected: fn(Span) -> Bool) {
   }
 }
 
+spec fn Court.has_every_phone(self, saved: State, by_phone: Map<Name, SpanSet>) -> Bool {
+  every phone: Name { by_phone.has(phone) or not saved.has_phone(@id, phone) }
+}
+
 // For each of the match's phones, the bytes that the server has or is going to get.
 fn Court.paid_for(self, saved: State) -> Map<Name, SpanSet> {
+  claim @has_every_phone(saved, result)
+
   var paid_for = Map.of(saved.phones_of(@id), ((name, phone)) => (name, phone.held))
   for _, clip in @clips { add_bytes(edit paid_for, clip.plan) }
   for phone, link in @links {
@@ -267,14 +274,47 @@ fn Court.paid_for(self, saved: State) -> Map<Name, SpanSet> {
 }
 
 fn add_bytes(edit by_phone: Map<Name, SpanSet>, plan: Plan) {
+  claim every phone, _ in old by_phone { by_phone.has(phone) }
+
   :parts(parts) = plan else return
   for part in parts {
     by_phone.get_or_insert(part.phone, SpanSet()).add(part.shot.bytes)
   }
 }
 
+// The phone has indexed the shot, and either it's connected or the server has the bytes.
+spec fn Court.can_supply(self, saved: State, moment: Span, phone: Name, shot: Shot) -> Bool {
+  saved.footage(@id, phone, moment).can_play(shot)
+    and (@links.has(phone) or saved.holds(@id, phone, shot.bytes))
+}
+
+spec fn Court.can_supply_all(self, saved: State, moment: Span, cameras: [Camera]) -> Bool {
+  every camera in cameras {
+    every shot: Shot {
+      if camera.footage.can_play(shot) { @can_supply(saved, moment, camera.phone, shot) }
+    }
+  }
+}
+
 fn Court.plan_for(self, saved: State, moment: Span, paid_for: Map<Name, SpanSet>) -> Plan {
+  proved require @has_every_phone(saved, paid_for)
   claim if result is :parts(parts) { planner.show_all(parts, moment) }
+  claim if result is :parts(parts) {
+    every part in parts { @can_supply(saved, moment, part.phone, part.shot) }
+  }
+
+  // A moment is missing only if there's an instant of it that none of the match's phones can play.
+  claim if result is :missing {
+    any at: Int {
+      moment.has(at) and every phone: Name {
+        every shot: Shot {
+          if saved.has_phone(@id, phone) and saved.footage(@id, phone, moment).can_play(shot) {
+            not shot.time.has(at)
+          }
+        }
+      }
+    }
+  }
 
   var cameras = @reachable_cameras(saved, moment, paid_for)
   if planner.plan(moment, cameras) is some(parts) { return :parts(Frozen.of(parts)) }
@@ -282,10 +322,11 @@ fn Court.plan_for(self, saved: State, moment: Span, paid_for: Map<Name, SpanSet>
   // The phones that have lost this moment take turns, so that one that never answers can't shut out
   // one that now would.
   for phone, lapses in @lapses {
+    invariant @can_supply_all(saved, moment, cameras)
+
     if not (lapses.are_too_many_for(moment) and @links.has(phone)) { continue }
-    for edit camera in cameras {
-      if camera.phone == phone { camera.footage = saved.footage(@id, phone, moment) }
-    }
+    at = cameras.find_where(camera => camera.phone == phone) else panic("it's in the match")
+    cameras[at].footage = saved.footage(@id, phone, moment)
 
     if planner.plan(moment, cameras) is some(parts) { return :parts(Frozen.of(parts)) }
   }
@@ -311,6 +352,8 @@ fn Court.reachable_cameras(
   moment: Span,
   paid_for: Map<Name, SpanSet>,
 ) -> List<Camera> {
+  claim @can_supply_all(saved, moment, result)
+
   paid_for.map((phone, bytes) => {
     var filmed = saved.footage(@id, phone, moment)
     has_lost = @lapses.get(phone) is some(lapses) and lapses.are_too_many_for(moment)

@@ -154,8 +154,16 @@ pub fn State.phone(self, id: MatchId, name: Name) -> Phone {
   @phones.get((id, name)) else panic("the phone was admitted to the match")
 }
 
+pub spec fn State.has_phone(self, id: MatchId, name: Name) -> Bool {
+  @phones.row((id, name)) is not none
+}
+
 pub fn State.phones_of(self, id: MatchId) -> List<(Name, Phone)> {
-  @phones.all().under(id).map(row => (row.key().1, row.value()))
+  claim every name: Name {
+    @has_phone(id, name) == any (listed, _) in result { listed == name }
+  }
+
+  @phones.all().under(id).to_list().map(((key, phone)) => (key.1, phone))
 }
 
 pub fn State.holds(self, id: MatchId, name: Name, bytes: Span) -> Bool {
