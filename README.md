@@ -46,7 +46,7 @@ A status is `ready`, `uploading`, `waiting` (it was filmed, but needs a phone th
 
 **The index** describes one file from byte 0 on, and can be sent while filming. An `INDEX` line lists frames that follow each other without a break, from time `start` on the phone's own clock. A frame is `milliseconds:bytes`, with a `K` in front for a keyframe, and each line begins with a keyframe. A line starts at the byte where the last one ended, but may skip time, as after a pause. List frames that can only be decoded together as one, and count any header that playback needs as part of its keyframe.
 
-**Uploads.** Between replies, the server may send a phone `SEND offset size`, for at most 256 KiB. The phone answers with that `PIECE`, and only then is asked for another. Its connection is closed, and other phones take over, if it leaves the server waiting for 30 seconds, takes over two minutes to send a piece, or sends three damaged pieces in a row. It can sign in again and carry on.
+**Uploads.** Between replies, the server may send a phone `SEND offset size`, for at most 256 KiB. The phone answers with that `PIECE`, and only then is asked for another. Its connection is closed, and other phones take over, if it leaves the server waiting for 30 seconds, spends two minutes on the piece or on the index ahead of it, or sends three damaged pieces in a row. It can sign in again and carry on. But if it leaves two requests in a row unanswered, the clips that it held up stay with other phones that can supply them.
 
 **Errors.** src/rejection.stet explains each reason, apart from `down`, which means that the disk failed and the request may or may not have been saved. The connection is closed after a refused sign-in, a line that can't be parsed, and `down`, `unasked`, `slow` or `replaced`. A phone's is also closed when its match is deleted.
 

@@ -325,6 +325,38 @@ test "a phone can't hold a clip up by sending more index instead of the piece" {
   })
 }
 
+test "a phone can't hold a clip up by always being partway through a line of its index" {
+  with_two_phones(() => {
+    expect send("north", "INDEX") == ""
+    for i in 0..5 {
+      wait(20s)
+      expect send("north", " {800 + 100 * i} {16 + i} K100:1\nINDEX") == "OK\n"
+    }
+
+    expect receive("south") == ""
+    wait(20s)
+    expect send("north", " 1300 21 K100:1\nINDEX") == "OK\nERR slow\n"
+    expect_south_takes_over()
+  })
+}
+
+test "another phone takes over from one that spends two minutes on a piece" {
+  with_server(() => {
+    open_match()
+    mark("goal", 0, 200)
+    expect join_with_index("north", 10) == "SEND 0 20\n" and join_with_index("south", 11) == ""
+    _ = send("north", piece("north", 0, 20).trim_suffix(file_of("north", 0, 20)))
+    for offset in 0..5 {
+      wait(20s)
+      _ = send("north", file_of("north", offset, 1))
+    }
+
+    expect receive("south") == ""
+    wait(15s)
+    expect receive("south") == "SEND 0 22\n"
+  })
+}
+
 test "another phone takes over from one that sends three damaged pieces in a row" {
   with_two_phones(() => {
     damaged = piece("north", 0, 4).trim_suffix("d") + "x"

@@ -12,8 +12,9 @@ import ./state
 
 const max_line_size = 32 << 10
 
-// A phone that goes past either of these has its connection closed, so that others take over.
+// A phone that goes past any of these has its connection closed, so that others take over.
 const answer_timeout = 30s
+const max_time_on_index = 2m  // while it owes a piece
 const max_damaged_in_a_row = 3
 
 pub fn serve(
@@ -67,12 +68,13 @@ fn next_ask(edit connection: listener.Connection, session: PhoneSession) -> Span
 
 // Takes the phone's index until the piece arrives. Returns none if it's damaged.
 fn read_piece(edit connection: listener.Connection, session: PhoneSession, asked: Span) -> Piece? {
-  // Only time spent waiting for the phone counts, since the piece may be queued behind its index.
+  // The piece may be queued behind the index, so only silence counts against the shorter limit.
   var time_left = answer_timeout
+  deadline = Clock.monotonic() + max_time_on_index
   loop {
     revision = session.revision()
     session.check_current()
-    if time_left <= 0s { fail Rejection.slow }
+    if time_left <= 0s or Clock.monotonic() >= deadline { fail Rejection.slow }
 
     connection.mark_idle()
     began = Clock.monotonic()
