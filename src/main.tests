@@ -274,6 +274,31 @@ test "a clip is still there after its phone has gone and the power has failed" {
   })
 }
 
+test "another match's moments and footage make no difference, even with the same phone and names" {
+  is_first = each(false, true)
+  with_server(() => {
+    if is_first {
+      expect send("devon", "SCORER {token("devon")} semi\n") == "OK\n"
+    }
+
+    open_match()
+    mark("goal", 0, 200)
+    mark("steal", 200, 300)
+    expect join_with_index("north", 2) == "SEND 0 6\n" and upload("north", 0, 6) == "OK\n"
+    if not is_first {
+      expect send("devon", "SCORER {token("devon")} semi\n") == "OK\n"
+    }
+
+    expect send("devon", "LIST\nCLIP goal\nUNMARK steal\n") == "OK 0\nERR unknown\nERR unknown\n"
+    expect send("devon", "MARK goal 0 100\nCLIP goal\n") == "OK\nERR missing\n"
+    expect send("semi", "PHONE {token("north")} semi 0\nINDEX 0 0 K100:3\n")
+      == "OK 0\nOK\nSEND 0 3\n"
+    expect send("semi", piece("south", 0, 3)) == "OK\n"
+    expect send("devon", "CLIP goal\n") == "OK 1\nPART north 0 100 3\nABC"
+    expect clip("goal") == "OK 1\nPART north 0 200 4\nabcd"
+  })
+}
+
 // ## Phones that disappear
 
 // North has been asked for the goal, and south, whose frames are larger, could supply it too.
@@ -516,13 +541,13 @@ test "a clip that's deleted as it's delivered is cut off, with nothing put in it
 
 // Uploads whatever a phone is asked for, starting with the lines in `heard`. Returns the bytes that
 // were accepted.
-fn upload_all(phone: Str, heard: Text) -> List<Span> {
+fn upload_all(phone: Str, heard: Text, connection: Text? = none) -> List<Span> {
   var accepted = List<Span>(), text = heard
   loop {
-    if not text.contains("SEND") { text = receive(phone) }
+    if not text.contains("SEND") { text = receive(connection else phone) }
     ask = text.lines().last_where(line => line.starts_with("SEND")) else return accepted
     [offset, size] = ask.words().filter_map(word => word.to_int()) else panic("a bad SEND")
-    text = upload(phone, offset, size)
+    text = send(connection else phone, piece(phone, offset, size))
     if text.starts_with("OK\n") { accepted.push(Span { start: offset, end: offset + size }) }
   }
 }
@@ -542,6 +567,22 @@ test "when scorers mark and phones join all at once, shared footage is still upl
     )
     expect statuses() == "ready ready"
     expect (from_north + from_south).sum(span => span.size()) == 12
+  })
+}
+
+test "a phone that signs in again just as its piece arrives keeps its clip, which comes out whole" {
+  with_two_phones(() => {
+    (_, greeting) = simulate(
+      only: [],
+      () => tasks.all(
+        () => upload("north", 0, 4),
+        () => send("again", "PHONE {token("north")} final 0\n"),
+      ),
+    )
+
+    _ = upload_all("north", greeting, connection: "again")
+    expect receive("south") == ""
+    expect clip("goal") == "OK 1\nPART north 0 200 4\nabcd"
   })
 }
 
