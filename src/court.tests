@@ -483,3 +483,56 @@ test "a clip that's ready in two parts stays ready, even if one camera could now
   expect game.court.status(game.saved, "m0") == :ready
   expect game.ask(2) is none
 }
+
+test "a moment in the frames that lead up to another clip shares them" {
+  var game = Game()
+  for phone in 0..2 { game.connect(phone) }
+  game.film(0, 0, [true])
+  game.film(1, 0, [true, false, false])
+  game.mark_or_unmark("m0", span(20, 30))
+  game.mark_or_unmark("m1", span(0, 10))
+  expect game.ask(0) is none
+}
+
+// ## Lapses
+
+// The first phone has lost m0 to the second, and could supply a later moment more cheaply too.
+fn game_with_lost_clip() -> Game {
+  var game = Game()
+  for phone in 0..2 {
+    game.connect(phone)
+    game.film(phone, 0, [true, true])
+  }
+
+  game.mark_or_unmark("m0", span(0, 10))
+  for _ in 0..2 {
+    expect game.ask(0) == span(0, 1)
+    game.connect(0)
+  }
+
+  expect game.ask(0) is none
+  game
+}
+
+test "a phone that has lost a clip gets one chance at a new moment" {
+  var game = game_with_lost_clip()
+  game.mark_or_unmark("m1", span(10, 20))
+  expect game.ask(0) == span(1, 2)
+  game.connect(0)
+  expect game.ask(0) is none and game.ask(1) == span(0, 4)
+}
+
+test "a phone that uploads a piece wins back the clip that it had lost" {
+  var game = game_with_lost_clip()
+  game.mark_or_unmark("m1", span(10, 20))
+  expect game.upload(0, 1_000)
+  expect game.ask(0) == span(0, 1) and game.ask(1) is none
+}
+
+test "a piece that's saved late by a phone's old connection leaves its new one in charge" {
+  var game = Game()
+  game.connect(0)
+  game.court.connect(game.saved, "a", SessionId(1))
+  game.court.note_upload(game.saved, "a", SessionId(0))
+  expect game.court.is_current("a", SessionId(1))
+}

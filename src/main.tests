@@ -180,6 +180,35 @@ test "a damaged piece is asked for again" {
   })
 }
 
+test "only damaged pieces in a row count against a phone" {
+  with_server(() => {
+    open_match()
+    expect join_with_index("north", 2) == ""
+    for i in 0..2 {
+      mark("m{i}", 200 * i, 200 * i + 200)
+      expect receive("north") == "SEND {4 * i} 4\n"
+      damaged = piece("north", 4 * i, 4).trim_suffix(file_of("north", 4 * i, 4)) + "????"
+      for _ in 0..2 {
+        expect send("north", damaged) == "ERR checksum\nSEND {4 * i} 4\n"
+      }
+
+      expect upload("north", 4 * i, 4) == "OK\n"
+    }
+  })
+}
+
+test "when a moment is unmarked, one that shared its footage goes back to a cheaper camera" {
+  with_server(() => {
+    open_match()
+    mark("goal", 0, 200)
+    mark("rally", 0, 800)
+    expect join_with_index("south", 300_000) == "SEND 0 262144\n"
+    expect join("north") == "OK 0\n" and send("north", "INDEX 0 0 K200:3\n") == "OK\n"
+    expect send("scorer", "UNMARK rally\n") == "OK\n"
+    expect receive("north") == "SEND 0 3\n"
+  })
+}
+
 test "a piece that wasn't asked for closes the connection" {
   with_server(() => {
     open_match()

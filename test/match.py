@@ -1,6 +1,8 @@
 #!/usr/bin/env python3
 """A whole match at its real size. One phone disappears, and the server is killed partway."""
+import os
 import sys
+import time
 
 sys.dont_write_bytecode = True
 from client import Phone, Scorer, file_bytes, start_server
@@ -37,6 +39,17 @@ def check_clip(scorer, name):
     return phone, range(first, after)
 
 
+def data_size():
+    size = 0
+    for folder, _, names in os.walk("data"):
+        for name in names:
+            try:
+                size += os.path.getsize(os.path.join(folder, name))
+            except FileNotFoundError:
+                pass  # The server has just removed it.
+    return size
+
+
 server = start_server(FRAME_SIZE)
 try:
     scorer = Scorer()
@@ -65,7 +78,17 @@ try:
     needed = {frame for phone, frames in clips if phone == "south" for frame in frames}
     assert sum(size for _, size in from_south) == len(needed) * FRAME_SIZE["south"]
 
+    # The space is freed even if the server is killed before it has begun on that.
+    full_size = data_size()
     scorer.request("DELETE")
+    server.kill()
+    server.wait()
+    server = start_server(FRAME_SIZE)
+    deadline = time.monotonic() + 50
+    while data_size() > full_size / 2:
+        assert time.monotonic() < deadline, "the deleted match still takes up its space"
+        time.sleep(0.5)
+
     server.terminate()
     assert server.wait(20) == 0
 finally:
