@@ -141,11 +141,6 @@ fn Court.wanted_from(self, phone: Name) -> SpanSet {
 
   var wanted = SpanSet()
   for _, clip in @clips {
-    invariant every at: Int {
-      wanted.has(at)
-        == any name, done in @clips { not _rest.has(name) and done.has_byte(phone, at) }
-    }
-
     :parts(parts) = clip.plan else continue
     spec earlier = wanted
     for i, part in parts {
@@ -247,9 +242,6 @@ fn Court.replan(edit self, saved: State, is_affected: fn(Span) -> Bool) {
   spec kept = @clips
   prove every (_, name, moment) in queue { saved.moment(id, name) == moment and not kept.has(name) }
   for (_, name, moment) in queue {
-    invariant @has_only_marked_clips(saved) and @has_every_phone(saved, paid_for)
-    invariant every other, clip in kept { @clips.get(other) == clip }
-
     plan = @plan_for(saved, moment, paid_for)
     add_bytes(edit paid_for, plan)
     @clips[name] = Clip { moment, plan }

@@ -60,6 +60,7 @@ pub fn Footage.within(self, held: SpanSet) -> Footage {
     }
   }
 
+  // The same lemma works the other way round, since every frame of a held shot is kept.
   prove every shot: Shot {
     if @can_play(shot) and held.covers(shot.bytes) { kept.can_play(shot) }
   } by {

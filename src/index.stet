@@ -79,15 +79,7 @@ pub fn footage_of(runs: [Run], wanted: Span) -> Footage {
   claim every run in runs { run.is_in(result, wanted) }
 
   var filmed = Footage()
-  for done, run in runs {
-    invariant every frame in filmed.frames {
-      any other in runs { other.has_frame(frame) }
-    }
-
-    invariant every i in 0..done { runs[i].is_in(filmed, wanted) }
-
-    run.add_to(edit filmed, wanted)
-  }
+  for run in runs { run.add_to(edit filmed, wanted) }
 
   filmed
 }
@@ -101,8 +93,6 @@ fn Run.add_to(self, edit filmed: Footage, wanted: Span) {
   var (first, time, offset) = @seek(wanted.start)
   for done, entry in @entries[first..] {
     invariant time == @time_at(first + done) and offset == @offset_at(first + done)
-    invariant every frame in old filmed.frames { filmed.frames.has(frame) }
-    invariant every frame in filmed.frames { (old filmed.frames).has(frame) or @has_frame(frame) }
     invariant every at in first..first + done {
       any frame in filmed.frames { @is_frame(at, frame) }
     }
@@ -114,7 +104,6 @@ fn Run.add_to(self, edit filmed: Footage, wanted: Span) {
       is_keyframe: entry.is_keyframe,
     })
 
-    prove @is_frame(first + done, filmed.frames[filmed.frames.size - 1])
     time += entry.millis
     offset += entry.size
   }

@@ -146,14 +146,14 @@ pub fn plan(moment: Span, cameras: [Camera]) -> List<Part>? {
 
     earlier = try choose(Span { start: moment.start, end: chosen.shot.time.start }, cameras)
 
+    // Otherwise that shot, which starts sooner, would have been chosen for this part.
+    prove earlier.shot.time.end < end
+
     // The earlier part ends with a whole frame, which may reach a later keyframe of this one.
     camera = cameras[chosen.camera]
     shot = camera.footage.cut(Span { start: earlier.shot.time.end, end })
       else panic("the chosen shot shows all of that")
-    prove earlier.shot.time.end < end
     prove camera.footage.is_smallest(shot, earlier.shot.time.end, end)
-    prove shot.time.end == chosen.shot.time.end
-    prove chosen.shot.time.start <= shot.time.start
     parts.push(Part { phone: camera.phone, shot })
     end = chosen.shot.time.start
     chosen = earlier

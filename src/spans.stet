@@ -111,14 +111,9 @@ pub fn SpanSet.gaps(self, within: Span) -> List<Span> {
   while @first_gap(rest) is some(gap) {
     invariant within.start <= rest.start and rest.end == within.end
     invariant gaps.is_empty() or @has(rest.start)
-    invariant every earlier in gaps { earlier.end <= rest.start }
     invariant every at: Int {
       (any earlier in gaps { earlier.has(at) })
         == (within.start <= at < rest.start and not @has(at))
-    }
-
-    invariant every i in 0..gaps.size {
-      every j in 0..i { gaps[j].end < gaps[i].start }
     }
 
     invariant gaps.sum(earlier => earlier.end - earlier.start)

@@ -169,7 +169,6 @@ pub fn State.phones_of(self, id: MatchId) -> List<(Name, Phone)> {
 pub fn State.holds(self, id: MatchId, name: Name, bytes: Span) -> Bool {
   claim result == every at in bytes.start..bytes.end { @is_held(id, name, at) }
 
-  prove bytes.has(bytes.start)
   @phones.read((id, name), phone => phone.held.covers(bytes)) == true
 }
 
@@ -436,7 +435,6 @@ pub fn State.add_piece(edit self, id: MatchId, name: Name, piece: Piece) {
   // Some of it may be here already, if the phone's old connection was still saving a piece when its
   // new one was asked for this.
   gaps = phone.held.gaps(piece.span)
-  prove every gap in gaps { gap.has(gap.start) and gap.has(gap.end - 1) }
   prove every gap in gaps { piece.span.start <= gap.start and gap.end <= piece.span.end }
   for done, gap in gaps {
     invariant identical(self, State { ..old self, pieces: @pieces })
