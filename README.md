@@ -53,20 +53,42 @@ A status is `ready`, `uploading`, `waiting` (it was filmed, but needs a phone th
 **Quotas.** A scorer may have 1,000 matches. A match may have 16 phones and 500 moments, of up to five minutes each and two hours in all. A phone's index may have 50,000 lines of up to 32 KiB, 2,000,000 frames and 128 GiB of footage, and a frame lasts from 4 ms to a minute.
 
 ## What's proved
-These hold for any frames, moments and byte ranges that the planning functions are given:
-- Each part of a planned clip is one camera's unbroken frames, starts at a keyframe, and overlaps the moment. The parts leave out no instant of it.
-- Planning gives up only if there's an instant of the moment that none of those cameras can play.
-- If one of those cameras has the whole moment, the clip has just one part.
-- The shot that's cut from a camera for a moment has no byte that a shot of all of it could do without.
-- Merging ranges neither adds nor loses a byte. The next piece holds only bytes that are wanted and aren't held, and there's always one until all that's wanted is held.
+**Planning,** for any moment and any cameras that the planner is given:
+- Each part of a clip is one camera's unbroken frames, and starts at a keyframe. The parts are in order, and leave out no instant of the moment.
+- No part could be left out, or cut any smaller from its camera, unless the parts beside it changed. That doesn't make the clip's total the least possible.
+- If one camera has the whole moment, the clip has just one part, and no camera that has it all would add fewer bytes to an upload.
+- Planning gives up only if there's an instant of the moment that none of the cameras can play.
+
+**From the index to the planner:**
+- An index line is saved as it was parsed, with the phone's clock offset added.
+- The planner gets only frames that the phone indexed for that match, with their times, offsets and keyframes unchanged. No frame that the moment could use is lost in reading the index.
+- Of a phone that has gone, just the shots whose bytes it has uploaded can be used, and a new plan uses no others.
+- When a moment is planned as missing, it has an instant that none of the match's phones can play.
+
+**Uploads and clips:**
+- A phone is asked only for bytes that are in a marked moment's planned clip, and that the server doesn't hold. When it's due another piece, there's one as long as any such bytes are left.
+- A piece is accepted just when its size and SHA-256 are right. Its new bytes are saved as they arrived, and what's read back from an offset is what was saved there.
+- A clip is released for delivery only if its parts show the whole moment and all their bytes are held. Planning again leaves a ready clip alone.
+
+**Every change that's saved,** starting from an empty data folder:
+- Each byte that counts as held is in exactly one saved piece, and no other byte is in any. A phone's index lines never overlap in time.
+- Until a match is deleted, it keeps its scorer, its index lines and its pieces, and a phone with some index keeps its clock offset. So sweeping one match never takes these from another.
+
+The proofs take the store's word for what its tables do, and say nothing of a call that panics. Nothing checks data that an earlier version saved.
 
 ## What's only tested
-All that feeds those functions or uses their answers: parsing, clock offsets, finding a moment's frames, which phones are within reach, which bytes are wanted and held, choosing the cheapest camera, and putting parts and bytes in order. Random matches compare most of that with a plain model. Simulations cover races, timeouts, crashes and failing disks. The scripts in test/ run a full-size match, and one at the quotas.
+- Parsing, signing in, quotas, and writing requests, replies and a clip's bytes to the connection.
+- That plans are kept up to date as footage, moments and phones change. That includes giving the planner every camera within reach, `waiting`, and a clip's still being ready after a restart.
+- That another phone takes over from one that hangs up, stalls, sends damaged pieces, or keeps signing in and never answers.
+- Which bytes count as free, and so how overlapping highlights share footage.
+- That a complete clip is delivered, that the piece which holds an offset is found, and that a deleted match's space is freed.
 
-Each piece's size and SHA-256 are checked as it arrives. The server can't tell whether a phone's index or clock offset is true.
+Random matches, with frames that line up and frames that don't, are compared with a plain model after every step. Simulations cover races, timeouts, crashes and failing disks. The scripts in test/ run a full-size match, and one at the quotas.
+
+Where a search of the index or of the pieces stopped is checked on every call. The server can't tell whether a phone's index or clock offset is true.
 
 ## The code
-- **spans**, **footage**, **planner** and **pieces** hold the proved functions.
-- **index** and **state** are what's saved, and **sweeper** frees deleted matches.
+- **spans**, **footage**, **planner** and **pieces** work out shots, clips and pieces, and use no ports.
+- **index** and **state** are what's saved and the rules that it keeps, and **sweeper** frees deleted matches.
 - **court** keeps a match's plans up to date as phones come and go, and **courts** shares that among connections.
 - **talk**, **scorers**, **phones** and **protocol** speak the protocol.
