@@ -61,13 +61,13 @@ A status is `ready`, `uploading`, `waiting` (it was filmed, but needs a phone th
 
 **From the index to the planner:**
 - An index line is saved as it was parsed, with the phone's clock offset added.
-- The planner gets only frames that the phone indexed for that match, with their times, offsets and keyframes unchanged. No frame that the moment could use is lost in reading the index.
+- Reading the index for a moment gives every frame that the moment could use, and only frames that the phone indexed for that match, with their times, offsets and keyframes unchanged. A plan's parts are cut from those.
 - Of a phone that has gone, just the shots whose bytes it has uploaded can be used, and a new plan uses no others.
 - When a moment is planned as missing, it has an instant that none of the match's phones can play.
 
 **Uploads and clips:**
 - A phone is asked only for bytes that are in a marked moment's planned clip, and that the server doesn't hold. When it's due another piece, there's one as long as any such bytes are left.
-- A piece is accepted just when its size and SHA-256 are right. Its new bytes are saved as they arrived, and what's read back from an offset is what was saved there.
+- A piece passes its check just when its size and SHA-256 are right. Its new bytes are saved as they arrived, and what's read back from an offset is what was saved there.
 - A clip is released for delivery only if its parts show the whole moment and all their bytes are held. Planning again leaves a ready clip alone.
 
 **Every change that's saved,** starting from an empty data folder:
@@ -85,7 +85,7 @@ The proofs take the store's word for what its tables do, and say nothing of a ca
 
 Random matches, with frames that line up and frames that don't, are compared with a plain model after every step. Simulations cover races, timeouts, crashes and failing disks. The scripts in test/ run a full-size match, and one at the quotas.
 
-Where a search of the index or of the pieces stopped is checked on every call. The server can't tell whether a phone's index or clock offset is true.
+That a search of the index or the pieces stopped in the right place is checked on every call. The server can't tell whether a phone's index or clock offset is true.
 
 ## The code
 - **spans**, **footage**, **planner** and **pieces** work out shots, clips and pieces, and use no ports.
