@@ -121,6 +121,21 @@ test "a phone is told where its index ends, and has to keep its clock offset" {
   })
 }
 
+test "index that arrives late on a phone's old connection isn't timed by its new clock offset" {
+  with_server(() => {
+    open_match()
+    mark("goal", 5_000, 5_100)
+    expect join("north", 0) == "OK 0\n" and send("north", "INDEX 0 0 K100:2") == ""
+    expect send("again", "PHONE {token("north")} final 5000\n") == "OK 0\n"
+    reply = send("north", "\n")
+    expect statuses() == "missing"
+
+    // The new connection was told that the index is empty, so it has to be.
+    expect reply == "ERR replaced\n"
+    expect send("again", "INDEX -5000 0 K100:2 100:2\n") == "OK\n"
+  })
+}
+
 // ## Moments
 
 test "moments are listed in order of time, and marking one twice is harmless" {
