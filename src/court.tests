@@ -157,7 +157,7 @@ fn Game.index(edit self, phone: Int, pause: Int, entries: [Entry]) {
     offset += entry.size
   }
 
-  filmed = @saved.add_run(@id, phone_names[phone], run)
+  filmed = @saved.add_run(@id, phone_names[phone], clock_offset(phone), run)
   @court.replan_near(@saved, filmed)
 }
 

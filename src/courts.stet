@@ -4,6 +4,7 @@ import shared_state { SharedState, Table, Visitor }
 import tasks
 import server/listener
 import ./court { Court, SessionId }
+import ./index { Millis }
 import ./names { MatchId, Name }
 import ./rejection { Rejection }
 import ./spans { Span }
@@ -58,19 +59,20 @@ pub fn replan_near(id: MatchId, time: Span) {
 pub unique type PhoneSession {
   pub readonly match_id: MatchId,
   pub readonly phone: Name,
+  pub readonly clock_offset: Millis,
   id: SessionId,
 } cleanup end_phone_session(match_id, phone, id)
 
 pub unique type ScorerSession { pub readonly match_id: MatchId }
   cleanup end_scorer_session(match_id)
 
-pub fn begin_phone_session(match_id: MatchId, phone: Name) -> PhoneSession {
+pub fn begin_phone_session(match_id: MatchId, phone: Name, clock_offset: Millis) -> PhoneSession {
   id = shared_state.change(Courts, (all, _) => {
     all.sessions_begun += 1
     SessionId(all.sessions_begun)
   })
 
-  session = PhoneSession { match_id, phone, id }
+  session = PhoneSession { match_id, phone, clock_offset, id }
   change(match_id, (court, saved) => court.connect(saved, phone, id))
   session
 }

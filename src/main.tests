@@ -136,6 +136,25 @@ test "index that arrives late on a phone's old connection isn't timed by its new
   })
 }
 
+test "index that races with a new sign-in is timed by its own connection's clock, or refused" {
+  with_server(() => {
+    open_match()
+    mark("filmed", 0, 100)
+    mark("not-filmed", 5_000, 5_100)
+    expect join("north", 0) == "OK 0\n" and send("again", "PHONE") == ""
+    (_, indexed) = simulate(
+      only: [],
+      () => tasks.all(
+        () => send("again", " {token("north")} final 5000\n"),
+        () => send("north", "INDEX 0 0 K100:2\n"),
+      ),
+    )
+
+    is_saved = indexed.starts_with("OK\n")
+    expect statuses() == if is_saved { "uploading missing" } else { "missing missing" }
+  })
+}
+
 // ## Moments
 
 test "moments are listed in order of time, and marking one twice is harmless" {

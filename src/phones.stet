@@ -29,7 +29,7 @@ pub fn serve(
     (found, saved.phone(found, name).indexed_bytes)
   })
 
-  session = courts.begin_phone_session(id, name)
+  session = courts.begin_phone_session(id, name, clock_offset)
   connection.send("OK {indexed_bytes}\n")
 
   // Staying quiet costs a phone no data. TCP keepalive drops a dead one.
@@ -98,7 +98,7 @@ fn read_request(edit connection: listener.Connection) -> protocol.PhoneRequest {
 
 fn add_run(session: PhoneSession, run: Run) -> Text {
   time = state.save(
-    saved => saved.add_run(session.match_id, session.phone, run)
+    saved => saved.add_run(session.match_id, session.phone, session.clock_offset, run)
   ) catch Rejection(reason) {
     return "ERR {reason.name}\n"
   }

@@ -195,13 +195,14 @@ spec fn State.has_ordered_runs(self, id: MatchId, name: Name) -> Bool {
   }
 }
 
-// Adds a run, which is timed by the phone's own clock, to the end of its index. Returns the run's
-// time on the scorer's clock.
-pub fn State.add_run(edit self, id: MatchId, name: Name, sent: Run) -> Span {
+// Adds a run, which is timed by the phone's own clock, to the end of its index. `clock_offset` is
+// the one that its connection signed in with. Returns the run's time on the scorer's clock.
+pub fn State.add_run(edit self, id: MatchId, name: Name, clock_offset: Millis, sent: Run) -> Span {
   // The run is saved just as it was sent, but on the scorer's clock.
   claim if succeeds {
     (old self).phones.row((id, name)) is some(phone)
-      and result.start == sent.start + phone.clock_offset
+      and phone.clock_offset == clock_offset
+      and result.start == sent.start + clock_offset
       and @runs.row((id, name, result.start)) is some(run)
       and run.start == result.start
       and run.offset == sent.offset

@@ -19,7 +19,7 @@ fn with_phone(clock_offset: Millis = 0) -> (State, MatchId) {
 test "an index is moved onto the scorer's clock, and only the runs that matter are read" {
   var (state, id) = with_phone(-1_000)
   for i in 0..4 {
-    _ = state.add_run(id, "north", run(1_000 + 20 * i, 200 * i, 2))
+    _ = state.add_run(id, "north", -1_000, run(1_000 + 20 * i, 200 * i, 2))
   }
 
   frames = state.footage(id, "north", span(35, 60)).frames
@@ -29,18 +29,18 @@ test "an index is moved onto the scorer's clock, and only the runs that matter a
 
 test "an index only grows at its end, though it may skip some time" {
   var (state, id) = with_phone()
-  expect state.add_run(id, "north", run(0, 0, 2)) == span(0, 20)
-  expect state.add_run(id, "north", run(0, 0, 2)) == span(0, 20)
-  expect state.add_run(id, "north", run(0, 0, 3)) fails :order
-  expect state.add_run(id, "north", run(19, 200, 1)) fails :order
-  expect state.add_run(id, "north", run(20, 201, 1)) fails :order
-  expect state.add_run(id, "north", run(500, 200, 1)) == span(500, 510)
+  expect state.add_run(id, "north", 0, run(0, 0, 2)) == span(0, 20)
+  expect state.add_run(id, "north", 0, run(0, 0, 2)) == span(0, 20)
+  expect state.add_run(id, "north", 0, run(0, 0, 3)) fails :order
+  expect state.add_run(id, "north", 0, run(19, 200, 1)) fails :order
+  expect state.add_run(id, "north", 0, run(20, 201, 1)) fails :order
+  expect state.add_run(id, "north", 0, run(500, 200, 1)) == span(500, 510)
 }
 
 test "a phone can change its clock offset until it has sent some index" {
   var (state, id) = with_phone(5)
   state.admit_phone(id, "north", 7)
-  expect state.add_run(id, "north", run(0, 0, 1)) == span(7, 17)
+  expect state.add_run(id, "north", 7, run(0, 0, 1)) == span(7, 17)
   expect state.admit_phone(id, "north", 5) fails :clock
 }
 
@@ -53,11 +53,11 @@ test "there are quotas on matches, phones and indexes" {
   expect state.admit_phone(id, "another", 0) fails :full
   state.admit_phone(id, "north", 0)
 
-  expect state.add_run(id, "north", run(0, 0, 2_000_001)) fails :full
+  expect state.add_run(id, "north", 0, run(0, 0, 2_000_001)) fails :full
   huge = List.filled(33, Entry { millis: 10, size: 4_294_967_295, is_keyframe: true })
-  expect state.add_run(id, "north", Run { start: 0, offset: 0, entries: huge }) fails :full
-  for i in 0..50_000 { _ = state.add_run(id, "north", run(10 * i, 100 * i, 1)) }
-  expect state.add_run(id, "north", run(500_000, 5_000_000, 1)) fails :full
+  expect state.add_run(id, "north", 0, Run { start: 0, offset: 0, entries: huge }) fails :full
+  for i in 0..50_000 { _ = state.add_run(id, "north", 0, run(10 * i, 100 * i, 1)) }
+  expect state.add_run(id, "north", 0, run(500_000, 5_000_000, 1)) fails :full
 }
 
 test "there are quotas on a moment's length, their total and their number" {
@@ -92,7 +92,10 @@ test "sweeping removes all of a deleted match's rows, and none of another's" {
   state.admit_phone(kept, "north", 0)
   for each_id in [id, kept] {
     state.mark(each_id, "goal", span(0, 10))
-    for i in 0..1_500 { _ = state.add_run(each_id, "north", run(10 * i, 100 * i, 1)) }
+    for i in 0..1_500 {
+      _ = state.add_run(each_id, "north", 0, run(10 * i, 100 * i, 1))
+    }
+
     for i in 0..40 { state.add_piece(each_id, "north", piece(i, "x")) }
   }
 
@@ -107,7 +110,7 @@ test "sweeping removes all of a deleted match's rows, and none of another's" {
 test "a long run is read only from the keyframe before a moment to its end" {
   var (state, id) = with_phone()
   entries = List.filled_by(9, i => Entry { millis: 10, size: 100, is_keyframe: i % 3 == 0 })
-  _ = state.add_run(id, "north", Run { start: 0, offset: 0, entries })
+  _ = state.add_run(id, "north", 0, Run { start: 0, offset: 0, entries })
   frames = state.footage(id, "north", span(each(30, 59), 61)).frames
   expect frames.map(frame => frame.bytes.start) == [300, 400, 500, 600]
 }
