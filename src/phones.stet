@@ -97,6 +97,7 @@ fn read_request(edit connection: listener.Connection) -> protocol.PhoneRequest {
 }
 
 fn add_run(session: PhoneSession, run: Run) -> Text {
+  session.check_current()  // It may have been replaced while the line was arriving.
   time = state.save(
     saved => saved.add_run(session.match_id, session.phone, session.clock_offset, run)
   ) catch Rejection(reason) {

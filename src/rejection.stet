@@ -7,7 +7,7 @@ pub type Rejection =
   | unknown   // There's no such match or moment.
   | exists    // Another moment has that name.
   | long      // The moment is too long to be a highlight.
-  | clock     // The phone has already indexed footage with another clock offset.
+  | clock     // The phone has indexed footage, or signed in again, with another clock offset.
   | order     // These frames don't come next in the phone's index.
   | unasked   // This isn't the piece that the phone was asked for.
   | checksum  // The piece doesn't match its SHA-256.

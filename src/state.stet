@@ -214,7 +214,11 @@ pub fn State.add_run(edit self, id: MatchId, name: Name, clock_offset: Millis, s
 
   @check_match(id)
   var phone = @phone(id, name)
-  start = Millis.of(sent.start + phone.clock_offset) else fail Rejection.syntax
+
+  // The phone may have signed in again since, with another offset.
+  if phone.clock_offset != clock_offset { fail Rejection.clock }
+
+  start = Millis.of(sent.start + clock_offset) else fail Rejection.syntax
   run = Run { ..sent, start }
   if @runs.get((id, name, start)) == run { return run.time() }  // A repeat is harmless.
 
