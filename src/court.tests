@@ -494,6 +494,29 @@ test "a moment in the frames that lead up to another clip shares them" {
   expect game.ask(0) is none
 }
 
+// Two phones film 10 ms frames of these sizes, and only the first frame is a keyframe.
+fn game_with_frames(first_sizes: [u32], second_sizes: [u32]) -> Game {
+  var game = Game()
+  for phone, sizes in [first_sizes, second_sizes] {
+    game.connect(phone)
+    entries =
+      List.filled_by(sizes.size, i => Entry { millis: 10, size: sizes[i], is_keyframe: i == 0 })
+    game.index(phone, 0, entries)
+  }
+
+  game
+}
+
+test "a moment isn't uploaded from one camera when another's upload holds it too" {
+  var game = game_with_frames([7, 30], [10, 10])
+  var moments: List<Span> = [span(0, 10), each(span(0, 20), span(10, 20))]
+  if each(false, true) { moments.reverse() }
+  for i, moment in moments { game.mark_or_unmark(moment_names[i], moment) }
+
+  expect game.ask(0) is none
+  expect game.ask(1) == span(0, 20)
+}
+
 // ## Lapses
 
 // The first phone has lost m0 to the second, and could supply a later moment more cheaply too.
