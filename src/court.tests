@@ -57,10 +57,13 @@ fn ModelPhone.smallest_shot(self, time: Span, reach: Reach) -> Shot? {
   }
 }
 
+fn ModelPhone.has_paid_for(self, at: Int) -> Bool {
+  @uploaded.has(at) or (@asked is some(asked) and is_in(at, asked))
+}
+
 // How many of the shot's bytes are neither uploaded nor on their way.
 fn ModelPhone.cost(self, shot: Shot) -> Int {
-  positions(shot.bytes)
-    .count(at => not (@uploaded.has(at) or (@asked is some(it) and is_in(at, it))))
+  positions(shot.bytes).count(at => not @has_paid_for(at))
 }
 
 fn file_byte(phone: Int, offset: Int) -> u8 { u8.wrap(phone * 85 + offset) }
@@ -278,6 +281,8 @@ fn Game.check_moments(edit self) {
       expect @court.delivery(@saved, name) == :not_ready(status)
     }
   }
+
+  @check_least_upload()
 }
 
 fn phone_of(part: Part) -> Int { phone_names.find(part.phone) else panic("no such phone") }
@@ -311,6 +316,35 @@ fn Game.check_cheapest(self) {
     .filter_map(phone => phone.cost(try phone.smallest_shot(@moments[name], :reachable)))
 
   expect costs.min() == @phones[phone_of(part)].cost(part.shot)
+}
+
+// How many bytes of these parts are neither uploaded nor on their way. A shared one counts once.
+fn Game.cost_of(self, parts: [Part]) -> Int {
+  positions(span(0, 3)).sum(phone => {
+    wanted = parts.filter(part => phone_of(part) == phone).flat_map(it => positions(it.shot.bytes))
+    Set.of(wanted).count(at => not @phones[phone].has_paid_for(at))
+  })
+}
+
+// Tries every choice of cameras for the one-camera clips, and sees that none leaves less to upload.
+// That isn't promised while a phone has lost a moment.
+fn Game.check_least_upload(self) {
+  if @phones.any(phone => phone.lapses >= 2) { return }
+
+  var planned = List<Part>(), choices: List<List<Part>> = [[]]
+  for name, moment in @moments {
+    parts = @parts_of(name)
+    planned.extend(parts)
+    var ways: List<List<Part>> = [parts]
+    for phone, model in @phones {
+      shot = model.smallest_shot(moment, :reachable) else continue
+      ways.push_unique([Part { phone: phone_names[phone], shot }])
+    }
+
+    choices = choices.flat_map(chosen => ways.map(way => chosen + way))
+  }
+
+  expect choices.map(chosen => @cost_of(chosen)).min() == @cost_of(planned)
 }
 
 // Lets the phones upload all that they're asked for. Once no phone can come back and win a clip,
@@ -404,6 +438,38 @@ test "a match agrees with a plain model, and every moment that was filmed ends u
   for name, moment in game.moments {
     expect game.was_ready.has(name) == can_show(game.phones, moment, :filmed)
   }
+}
+
+// In those matches, cameras seldom compete for several moments. Here they all film nearly all the
+// time, and the moments are crowded together.
+test "however highlights overlap, no other choice of cameras would leave less to upload" (
+  seed: u32,
+) {
+  var rng = random.new(seed), game = Game()
+  for phone in 0..3 {
+    game.connect(phone)
+    for _ in 0..2 {
+      entries = List.filled_by(8, i => Entry {
+        millis: u16(4 + rng.below(8)),
+        size: u32(1 + rng.below(6)),
+        is_keyframe: i == 0 or rng.below(4) == 0,
+      })
+
+      game.index(phone, rng.below(2) * rng.below(20), entries)
+    }
+  }
+
+  for _ in 0..30 {
+    start = rng.below(90)
+    game.mark_or_unmark(moment_names[rng.below(4)], span(start, start + 1 + rng.below(50)))
+    game.check_moments()
+    if rng.below(4) == 0 {
+      game.take_step(:uneven, edit rng)
+      game.check_moments()
+    }
+  }
+
+  game.finish_uploads(edit rng)
 }
 
 // This knows nothing of how the Court deals with lapses. The bad phones sign in just before each of
