@@ -16,10 +16,9 @@
 7. When a phone disappears, another that filmed the moment takes over, and clips that were ready stay ready.
 
 ## Other rules
-- Among cameras that have the whole moment, the one with the fewest bytes left to upload is chosen, and then the first by name. Bytes that are held, on their way or needed by another clip count as free.
-- Moments with less choice of camera are planned first. That's a rule of thumb, so a match's total upload isn't always the least possible, and two overlapping highlights may come from different cameras. A moment can even be uploaded from one camera when another's upload for a different moment happens to hold it too.
+- The cameras for all the one-camera clips are chosen together, to leave the fewest bytes to upload. Bytes that are held or on their way at the time count as free. For a moment by itself, a tie goes to the first camera by name. While a phone has lost a clip, the total may not be the least.
 - In a clip of several parts, the last reaches back as far as any camera can, even if the one before it is cheaper, and so on back to the first. Each then starts at its last keyframe before the part ahead of it ends, so two parts can overlap.
-- A clip that isn't ready is planned again when a phone comes or goes, and when footage or moments that overlap it change. A phone that comes back can win its clip back, unless it has lost it.
+- A clip that isn't ready is planned again when a phone comes or goes, and when footage or moments that overlap it change. It may also change camera so that other clips can share more. A phone that comes back can win its clip back, unless it has lost it.
 - A phone loses the clips that it held up when it has left two requests in a row unanswered. It's then asked for one only if the others can't supply it, and such phones take turns. It's forgiven when it uploads a piece, or the server restarts.
 - What a phone uploaded before it went can still be used, as a whole clip or a part of one.
 - `missing` isn't final: it changes if a phone later indexes that time.

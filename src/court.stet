@@ -5,6 +5,7 @@ import ./names { MatchId, Name }
 import ./pieces
 import ./planner { Camera, Part }
 import ./rejection { Rejection }
+import ./sharing { Offers }
 import ./spans { Span, SpanSet }
 import ./state { State }
 
@@ -26,10 +27,13 @@ data Lapses { count: Int = 0, held_up: Set<Span> = Set() }
 // One break in the signal shouldn't move a clip to a costlier camera.
 const forgiven_lapses = 1
 
-// The parts are frozen so that they aren't copied with the Court at each change.
-type Plan = parts(Frozen<List<Part>>) | waiting | missing
+// The parts are frozen so that they aren't copied with the Court at each change. A clip is only
+// `unplanned` partway through `replan`.
+type Plan = parts(Frozen<List<Part>>) | waiting | missing | unplanned
 
-type Clip { moment: Span, plan: Plan }
+// `offers` has a part from each camera that could supply the whole moment. They're kept so that
+// cameras can be chosen again without reading every moment's index.
+type Clip { moment: Span, offers: Frozen<List<Part>>, plan: Plan }
   claim if @plan is :parts(parts) { planner.show_all(parts, @moment) }
 
 // `revision` goes up whenever a phone may have something new to do.
@@ -165,6 +169,7 @@ pub fn Court.status(self, saved: State, name: Name) -> Status {
     :parts(_) => if is_ready(saved, @id, clip) { :ready } else { :uploading }
     :waiting => :waiting
     :missing => :missing
+    :unplanned => panic("every moment has been planned")
   }
 }
 
@@ -225,39 +230,78 @@ fn Court.replan(edit self, saved: State, is_affected: fn(Span) -> Bool) {
   }
 
   id = @id
+  clip_count = @clips.size
   @clips.retain((name, clip) => {
     saved.moment(id, name) == clip.moment
       and (not is_affected(clip.moment) or is_ready(saved, id, clip))
   })
 
   unplanned = saved.moments_of(id).filter(((name, _)) => not @clips.has(name))
-  if unplanned.is_empty() { return }
+  if unplanned.is_empty() and @clips.size == clip_count { return }
   @revision += 1
 
-  // A moment with less choice of camera goes first, so that the others can share its footage.
   var paid_for = @paid_for(saved)
-  var queue =
-    unplanned.map(((name, moment)) => (@choice_count(saved, moment, paid_for), name, moment))
-  queue.sort_by(((count, _, _)) => count)
   spec kept = @clips
-  prove every (_, name, moment) in queue { saved.moment(id, name) == moment and not kept.has(name) }
-  for (_, name, moment) in queue {
-    plan = @plan_for(saved, moment, paid_for)
-    add_bytes(edit paid_for, plan)
-    @clips[name] = Clip { moment, plan }
+  prove every (name, moment) in unplanned {
+    saved.moment(id, name) == moment and not kept.has(name)
   }
+
+  for (name, moment) in unplanned {
+    invariant every other, clip in kept { @clips.get(other) == clip }
+
+    @clips[name] = Clip { moment, offers: @offers_for(saved, moment, paid_for), plan: :unplanned }
+  }
+
+  // A moment that no camera has whole goes first, and makes use of what the others would need
+  // without it.
+  @add_shared_bytes(saved, edit paid_for)
+  @plan_where(saved, edit paid_for, clip => clip.offers.is_empty() and clip.plan is :unplanned)
+
+  // The others can then share its footage. Any of them may have to change camera.
+  paid_for = @paid_for(saved)
+  @add_shared_bytes(saved, edit paid_for)
+  chosen = paid_for
+  @plan_where(saved, edit paid_for, clip => not (clip.offers.is_empty() or is_within(clip, chosen)))
+}
+
+// Plans the clips that are due and aren't ready. Each can share the footage of those before it.
+fn Court.plan_where(
+  edit self,
+  saved: State,
+  edit paid_for: Map<Name, SpanSet>,
+  is_due: fn(Clip) -> Bool,
+) {
+  proved require @has_every_phone(saved, paid_for)
+  claim every name, clip in old @clips {
+    if is_ready(saved, @id, clip) { @clips.get(name) == clip }
+  }
+
+  for name, clip in copy @clips {
+    if not is_due(clip) or is_ready(saved, @id, clip) { continue }
+    plan = @plan_for(saved, clip.moment, paid_for)
+    if plan is :parts(parts) { add_bytes(edit paid_for, parts) }
+    @clips[name] = Clip { ..clip, plan }
+  }
+}
+
+fn is_within(clip: Clip, by_phone: Map<Name, SpanSet>) -> Bool {
+  clip.plan is :parts(parts) and parts.all(part => by_phone[part.phone].covers(part.shot.bytes))
 }
 
 spec fn Court.has_every_phone(self, saved: State, by_phone: Map<Name, SpanSet>) -> Bool {
   every phone: Name { by_phone.has(phone) or not saved.has_phone(@id, phone) }
 }
 
-// For each of the match's phones, the bytes that the server has or is going to get.
+// For each of the match's phones, the bytes that the server has, or will get whichever offers it
+// takes.
 fn Court.paid_for(self, saved: State) -> Map<Name, SpanSet> {
   claim @has_every_phone(saved, result)
 
   var paid_for = Map.of(saved.phones_of(@id), ((name, phone)) => (name, phone.held))
-  for _, clip in @clips { add_bytes(edit paid_for, clip.plan) }
+  for _, clip in @clips {
+    if clip.offers.is_empty() and clip.plan is :parts(parts) { add_bytes(edit paid_for, parts) }
+  }
+
   for phone, link in @links {
     if link.asked is some(span) { paid_for.get_or_insert(phone, SpanSet()).add(span) }
   }
@@ -265,10 +309,26 @@ fn Court.paid_for(self, saved: State) -> Map<Name, SpanSet> {
   paid_for
 }
 
-fn add_bytes(edit by_phone: Map<Name, SpanSet>, plan: Plan) {
+// Adds the fewest bytes that would finish the clips that have offers. The planner then finds those
+// bytes free, and so cuts the clips from them.
+fn Court.add_shared_bytes(self, saved: State, edit paid_for: Map<Name, SpanSet>) {
+  claim every phone, _ in old paid_for { paid_for.has(phone) }
+
+  offers = @clips.filter_map((_, clip) => {
+    if is_ready(saved, @id, clip) {
+      none
+    } else {
+      Offers { moment: clip.moment, parts: clip.offers }
+    }
+  })
+
+  parts = sharing.cheapest_parts(offers, paid_for)
+  add_bytes(edit paid_for, parts)
+}
+
+fn add_bytes(edit by_phone: Map<Name, SpanSet>, parts: [Part]) {
   claim every phone, _ in old by_phone { by_phone.has(phone) }
 
-  :parts(parts) = plan else return
   for part in parts {
     by_phone.get_or_insert(part.phone, SpanSet()).add(part.shot.bytes)
   }
@@ -330,11 +390,16 @@ fn Court.plan_for(self, saved: State, moment: Span, paid_for: Map<Name, SpanSet>
   if planner.plan(moment, all_cameras) is none { :missing } else { :waiting }
 }
 
-// How many cameras could supply the whole moment.
-fn Court.choice_count(self, saved: State, moment: Span, paid_for: Map<Name, SpanSet>) -> Int {
-  @reachable_cameras(saved, moment, paid_for).count(camera => {
-    camera.footage.cut(moment) is some(shot) and shot.time.start <= moment.start
-  })
+fn Court.offers_for(
+  self,
+  saved: State,
+  moment: Span,
+  paid_for: Map<Name, SpanSet>,
+) -> Frozen<List<Part>> {
+  Frozen.of(@reachable_cameras(saved, moment, paid_for).filter_map(camera => {
+    shot = try camera.footage.cut(moment)
+    if shot.time.start <= moment.start { Part { phone: camera.phone, shot } } else { none }
+  }))
 }
 
 // Of a phone that has gone, or has lost the moment, only what it already uploaded can be used.

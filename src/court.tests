@@ -78,6 +78,7 @@ type Game {
   moments: Map<Name, Span> = Map(),
   was_ready: Set<Name> = Set(),
   delivered: Map<Name, List<Part>> = Map(),  // since the last restart
+  withdrawn_at: Int? = none,  // the Court's revision when bytes last stopped being on their way
 }
 
 fn Game.new() -> Game {
@@ -134,6 +135,7 @@ fn Game.clear_lapses(edit self, phone: Int) {
 fn Game.restart(edit self) {
   @court = Court(@id)
   @delivered.clear()
+  @withdrawn_at = none
   for phone in 0..3 {
     @set_connected(phone, false)
     @clear_lapses(phone)
@@ -183,10 +185,17 @@ fn Game.mark_or_unmark(edit self, name: Name, moment: Span) {
   }
 }
 
+fn Game.set_asked(edit self, phone: Int, asked: Span?) {
+  earlier = replace(edit @phones[phone].asked, asked) else return
+  if not positions(earlier).all(at => @phones[phone].has_paid_for(at)) {
+    @withdrawn_at = @court.revision
+  }
+}
+
 // Returns the piece that the phone is asked for, if there is one.
 fn Game.ask(edit self, phone: Int) -> Span? {
   asked = @court.ask(@saved, phone_names[phone], SessionId(0))
-  @phones[phone].asked = asked
+  @set_asked(phone, asked)
   for at in positions(try asked) {
     expect not @phones[phone].uploaded.has(at)
     expect @is_needed(phone, at)
@@ -204,7 +213,7 @@ fn Game.upload(edit self, phone: Int, max_size: Int) -> Bool {
   @saved.add_piece(@id, phone_names[phone], piece)
   @court.note_upload(@saved, phone_names[phone], SessionId(0))
   @phones[phone].uploaded.extend(positions(sent))
-  @phones[phone].asked = none
+  @set_asked(phone, none)
   @clear_lapses(phone)
   true
 }
@@ -327,9 +336,10 @@ fn Game.cost_of(self, parts: [Part]) -> Int {
 }
 
 // Tries every choice of cameras for the one-camera clips, and sees that none leaves less to upload.
-// That isn't promised while a phone has lost a moment.
+// That isn't promised while a phone has lost a moment, or of plans that counted on bytes which then
+// didn't come.
 fn Game.check_least_upload(self) {
-  if @phones.any(phone => phone.lapses >= 2) { return }
+  if @phones.any(phone => phone.lapses >= 2) or @withdrawn_at == @court.revision { return }
 
   var planned = List<Part>(), choices: List<List<Part>> = [[]]
   for name, moment in @moments {

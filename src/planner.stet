@@ -203,7 +203,7 @@ fn choose(time: Span, cameras: [Camera]) -> Choice? {
     }
 
     shot = camera.footage.cut(time) else continue
-    new_bytes = camera.paid_for.gaps(shot.bytes).sum(gap => gap.size())
+    new_bytes = camera.paid_for.gap_size(shot.bytes)
     prove new_bytes == camera.new_bytes(shot)
     prove every other: Shot {
       if other.bytes.start <= shot.bytes.start and shot.bytes.end <= other.bytes.end {

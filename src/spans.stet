@@ -128,3 +128,10 @@ pub fn SpanSet.gaps(self, within: Span) -> List<Span> {
 
   gaps
 }
+
+// Returns how much of `within` the set lacks.
+pub fn SpanSet.gap_size(self, within: Span) -> Int {
+  claim result == @count_lacking(within.start, within.end)
+
+  @gaps(within).sum(gap => gap.size())
+}
