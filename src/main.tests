@@ -322,6 +322,21 @@ test "a later part starts at its last keyframe before the part ahead of it ends"
   })
 }
 
+test "a phone that takes over is asked for just the rest, even if it filmed more" {
+  with_server(() => {
+    open_match()
+    mark("steal", 0, 800)
+    expect join_with_index("north", 2) == "SEND 0 16\n" and upload("north", 0, 16) == "OK\n"
+    close("north")
+    expect join("south") == "OK 0\n"
+    expect send("south", "INDEX 100 0{" K100:3".repeat(8)}\n") == "OK\n"
+    mark("goal", 0, 900)
+    expect receive("south") == "SEND 21 3\n"
+    expect upload("south", 21, 3) == "OK\n"
+    expect clip("goal") == "OK 2\nPART north 0 800 16\nabcdefghijklmnopPART south 800 900 3\nVWA"
+  })
+}
+
 test "a clip is still there after its phone has gone and the power has failed" {
   with_server(() => {
     open_match()
