@@ -1,4 +1,6 @@
+import random
 import ./filming { film, span }
+import ./footage { Frame }
 
 fn camera(phone: Name, picture: Str, frame_size: Int = 100) -> Camera {
   Camera { phone, footage: film(picture, frame_size), paid_for: SpanSet() }
@@ -38,4 +40,82 @@ test "footage on both sides of a hole isn't a clip" {
   expect planned(span(10, 60), [camera("a", "K--"), camera("b", "    K--")]) == "none"
   expect planned(span(10, 60), [camera("a", "K--"), camera("b", "   -K--")]) == "none"
   expect planned(span(10, 60), []) == "none"
+}
+
+// ## A slow search of every clip
+
+fn random_camera(phone: Name, edit rng: random.Rng) -> Camera {
+  var filmed = Footage(), paid_for = SpanSet(), time = rng.below(6), offset = 0
+  for _ in 0..14 {
+    frame = Frame {
+      time: span(time, time + 1 + rng.below(1 + rng.below(9))),
+      bytes: span(offset, offset + 1 + rng.below(6)),
+      is_keyframe: rng.below(2) == 0,
+    }
+
+    if rng.below(7) > 0 { filmed.push(frame) }
+    if rng.below(8) == 0 { paid_for.add(span(offset + 1, offset + 2 + rng.below(20))) }
+    time = frame.time.end
+    offset = frame.bytes.end
+  }
+
+  Camera { phone, footage: filmed, paid_for }
+}
+
+fn all_shots(frames: [Frame]) -> List<Shot> {
+  var shots = List<Shot>()
+  for at, first in frames {
+    var end = first.time.start
+    for last in frames[at..] {
+      if not first.is_keyframe or last.time.start != end { break }
+      end = last.time.end
+      shots.push(Shot {
+        time: span(first.time.start, end),
+        bytes: span(first.bytes.start, last.bytes.end),
+      })
+    }
+  }
+
+  shots
+}
+
+fn price(source: Camera, shot: Shot) -> Int {
+  List
+    .filled_by(shot.bytes.size(), i => shot.bytes.start + i)
+    .count(at => not source.paid_for.covers(span(at, at + 1)))
+}
+
+// The fewest parts that can show the moment, and the fewest new bytes that so many can do it in.
+fn least_clip(moment: Span, cameras: [Camera]) -> (Int, Int)? {
+  shots =
+    cameras.flat_map(it => all_shots(it.footage.frames).map(shot => (shot.time, price(it, shot))))
+  var least_up_to = Map.of_pairs([(moment.start, (0, 0))])
+  for end in moment.start + 1..=moment.end {
+    clips = shots.filter_map(((time, cost)) => {
+      if not (time.start < end <= time.end) { return none }
+      (part_count, total) = try least_up_to.get(max(time.start, moment.start))
+      some((part_count + 1, total + cost))
+    })
+
+    if clips.min() is some(least) { least_up_to[end] = least }
+  }
+
+  least_up_to.get(moment.end)
+}
+
+test "a clip has the fewest parts, and no clip with so few would add less to the uploads" (
+  seed: u32,
+) {
+  var rng = random.new(seed)
+  names: List<Name> = ["a", "b", "c", "d"]
+  cameras = Map.of(names, name => (name, random_camera(name, edit rng)))
+  for _ in 0..10 {
+    start = rng.below(20)
+    moment = span(start, start + 1 + rng.below(35))
+    found = plan(moment, cameras.values()).map(parts => {
+      (Int(parts.size), parts.sum(part => price(cameras[part.phone], part.shot)))
+    })
+
+    expect found == least_clip(moment, cameras.values())
+  }
 }
