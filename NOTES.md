@@ -17,7 +17,7 @@
 
 ## Other rules
 - The cameras for all the one-camera clips are chosen together, to leave the fewest bytes to upload. Bytes that are held or on their way at the time count as free. For a moment by itself, a tie goes to the first camera by name. While a phone has lost a clip, the total may not be the least.
-- In a clip of several parts, the last reaches back as far as any camera can, even if the one before it is cheaper, and so on back to the first. Each then starts at its last keyframe before the part ahead of it ends, so two parts can overlap.
+- A clip of several parts has as few as it can, and changes camera where that adds least to what the other clips need. Each part starts at its last keyframe before the part ahead of it ends, so two parts can overlap.
 - A clip that isn't ready is planned again when a phone comes or goes, and when footage or moments that overlap it change. It may also change camera so that other clips can share more. A phone that comes back can win its clip back, unless it has lost it.
 - A phone loses the clips that it held up when it has left two requests in a row unanswered. It's then asked for one only if the others can't supply it, and such phones take turns. It's forgiven when it uploads a piece, or the server restarts.
 - What a phone uploaded before it went can still be used, as a whole clip or a part of one.

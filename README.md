@@ -88,7 +88,7 @@ Random matches, with frames that line up and frames that don't, are compared wit
 That a search of the index or the pieces stopped in the right place is checked on every call. The server can't tell whether a phone's index or clock offset is true.
 
 ## The code
-- **spans**, **footage**, **planner**, **sharing** and **pieces** work out shots, clips and pieces, and use no ports.
+- **spans**, **footage**, **planner**, **handovers**, **sharing** and **pieces** work out shots, clips and pieces, and use no ports.
 - **index** and **state** are what's saved and the rules that it keeps, and **sweeper** frees deleted matches.
 - **court** keeps a match's plans up to date as phones come and go, and **courts** shares that among connections.
 - **talk**, **scorers**, **phones** and **protocol** speak the protocol.

@@ -7,7 +7,7 @@ pub data Frame { time: Span, bytes: Span, is_keyframe: Bool }
 // A stretch of one camera's frames, from the start of its first to the end of its last.
 pub data Shot { time: Span, bytes: Span }
 
-fn Frame.leads_into(self, next: Frame) -> Bool {
+pub fn Frame.leads_into(self, next: Frame) -> Bool {
   @time.end == next.time.start and @bytes.end == next.bytes.start
 }
 

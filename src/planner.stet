@@ -1,5 +1,6 @@
 // Chooses the cameras and shots that make up a moment's clip.
 import ./footage { Footage, Shot }
+import ./handovers
 import ./names { Name }
 import ./spans { Span, SpanSet }
 
@@ -103,12 +104,19 @@ pub fn plan(moment: Span, cameras: [Camera]) -> List<Part>? {
     }
   }
 
+  whole = try choose(moment, cameras)
+  if whole.shot.time.start <= moment.start {
+    return [Part { phone: cameras[whole.camera].phone, shot: whole.shot }]
+  }
+
   // Working back from the end lets each part stop at the keyframe where the next one starts.
-  // `chosen` has to show the moment up to `end`, and `parts` has the rest, latest first.
-  var parts = List<Part>(), end = moment.end
-  var chosen = try choose(moment, cameras)
+  // `chosen` has to show the moment from `start` up to `end`, and `parts` has the rest, latest
+  // first.
+  starts = handovers.part_starts(moment, cameras)
+  var parts = List<Part>(), end = moment.end, start = start_for(moment, starts, end)
+  var chosen = try choose(Span { start, end }, cameras)
   while chosen.shot.time.start > moment.start {
-    invariant moment.start < end <= moment.end and is_best(chosen, cameras, moment.start, end)
+    invariant moment.start <= start < end <= moment.end and is_best(chosen, cameras, start, end)
     invariant every part in parts { is_from(cameras, part) and part.shot.time.overlaps(moment) }
     invariant every at: Int {
       if chosen.shot.time.end <= at < moment.end {
@@ -136,18 +144,9 @@ pub fn plan(moment: Span, cameras: [Camera]) -> List<Part>? {
       )
     }
 
-    invariant if parts.is_empty() {
-      none_is_cheaper(cameras, moment, cameras[chosen.camera].new_bytes(chosen.shot))
-    }
-
-    invariant if one_can_play(cameras, moment.start, moment.end) {
-      parts.is_empty() and chosen.shot.time.start <= moment.start
-    }
-
-    earlier = try choose(Span { start: moment.start, end: chosen.shot.time.start }, cameras)
-
-    // Otherwise that shot, which starts sooner, would have been chosen for this part.
-    prove earlier.shot.time.end < end
+    start = start_for(moment, starts, chosen.shot.time.start)
+    earlier = try choose(Span { start, end: chosen.shot.time.start }, cameras)
+    if earlier.shot.time.end >= end { panic("the handovers leave no part to spare") }
 
     // The earlier part ends with a whole frame, which may reach a later keyframe of this one.
     camera = cameras[chosen.camera]
@@ -161,6 +160,13 @@ pub fn plan(moment: Span, cameras: [Camera]) -> List<Part>? {
 
   parts.push(Part { phone: cameras[chosen.camera].phone, shot: chosen.shot })
   parts.reversed()
+}
+
+// Beyond a hole nothing is proposed, so each part reaches back as far as it can until that's found.
+fn start_for(moment: Span, starts: Map<Int, Int>, end: Int) -> Int {
+  start = starts.get(end) else moment.start
+  if start < moment.start { panic("the handovers are inside the moment") }
+  start
 }
 
 // A shot, and the position of the camera that it's from.

@@ -133,5 +133,8 @@ pub fn SpanSet.gaps(self, within: Span) -> List<Span> {
 pub fn SpanSet.gap_size(self, within: Span) -> Int {
   claim result == @count_lacking(within.start, within.end)
 
+  // This is asked of single frames, so the usual cases make no list.
+  first = @first_gap(within) else return 0
+  if first == within { return within.size() }
   @gaps(within).sum(gap => gap.size())
 }

@@ -1,0 +1,56 @@
+// Works out where a clip should change camera, when no camera has the whole moment. This only
+// proposes times, and the planner cuts the parts.
+import ./planner { Camera }
+import ./spans { Span }
+
+// A way to show the moment up to some time. The least is the best.
+data Route { part_count: Int, new_bytes: Int, last_part_start: Int }
+
+Route is Ordered
+
+// How many of a camera's frames have been read, and the best route that ends with the last of them.
+data Lane { frames_read: Size = 0, route: Route? = none }
+
+// For each time at which a part could end, returns when that part should start, so that the clip up
+// to there has the fewest parts, and then the fewest new bytes. It stops at a hole.
+pub fn part_starts(moment: Span, cameras: [Camera]) -> Map<Int, Int> {
+  var starts = Map<Int, Int>(), lanes = List.filled(cameras.size, Lane {})
+  var time = moment.start, best = Route { part_count: 0, new_bytes: 0, last_part_start: time }
+  while time < moment.end {
+    changing = Route { ..best, part_count: best.part_count + 1, last_part_start: time }
+    var next_time = moment.end
+    for at, edit lane in lanes {
+      lane.read_through(cameras[at], time, changing)
+      next = cameras[at].footage.frames.get(lane.frames_read) else continue
+      next_time = min(next_time, next.time.start)
+    }
+
+    time = next_time
+    best = best_route(lanes, cameras, time) else break
+    starts[time] = best.last_part_start
+  }
+
+  starts
+}
+
+// Reads the frames that start by `time`. A keyframe can begin a part, by the route `changing`.
+fn Lane.read_through(edit self, camera: Camera, time: Int, changing: Route) {
+  frames = camera.footage.frames
+  while frames.get(@frames_read) is some(frame) and frame.time.start <= time {
+    if @frames_read > 0 and not frames[@frames_read - 1].leads_into(frame) { @route = none }
+    if frame.is_keyframe { @route = min(@route else changing, changing) }
+    if edit @route is some(route) { route.new_bytes += camera.paid_for.gap_size(frame.bytes) }
+    @frames_read += 1
+  }
+}
+
+fn best_route(lanes: [Lane], cameras: [Camera], end: Int) -> Route? {
+  var best: Route? = none
+  for at, lane in lanes {
+    route = lane.route else continue
+    last = cameras[at].footage.frames[lane.frames_read - 1]
+    if last.time.end >= end { best = min(best else route, route) }
+  }
+
+  best
+}
