@@ -213,7 +213,7 @@ pub fn Court.replan_near(edit self, saved: State, time: Span) {
   @replan(saved, moment => moment.overlaps(time))
 }
 
-pub fn Court.replan_all(edit self, saved: State) { @replan(saved, _ => true) }
+fn Court.replan_all(edit self, saved: State) { @replan(saved, _ => true) }
 
 spec fn Court.has_only_marked_clips(self, saved: State) -> Bool {
   every name, clip in @clips { saved.moment(@id, name) == clip.moment }

@@ -54,7 +54,7 @@ pub fn replan_near(id: MatchId, time: Span) {
 
 // ## Sessions
 
-// However a connection ends, its session is dropped and the match is planned again. That also
+// However a connection ends, its session is dropped and the plans are brought up to date. That also
 // covers a change that the connection saved but didn't get to plan for.
 pub unique type PhoneSession {
   pub readonly match_id: MatchId,
@@ -79,13 +79,18 @@ pub fn begin_phone_session(match_id: MatchId, phone: Name, clock_offset: Millis)
 
 pub fn begin_scorer_session(match_id: MatchId) -> ScorerSession { ScorerSession { match_id } }
 
-// These fail only if the match has been deleted, and then there's nothing to plan.
 fn end_phone_session(match_id: MatchId, phone: Name, id: SessionId) {
-  change(match_id, (court, saved) => court.disconnect(saved, phone, id)) catch Rejection(_) {}
+  end_session(match_id, (court, saved) => court.disconnect(saved, phone, id))
 }
 
 fn end_scorer_session(match_id: MatchId) {
-  change(match_id, (court, saved) => court.replan_all(saved)) catch Rejection(_) {}
+  end_session(match_id, (court, saved) => court.plan_new(saved))
+}
+
+// There's nothing to plan if the server is shutting down, or the match has been deleted.
+fn end_session(id: MatchId, apply: pure fn(edit Court, State) uses nothing) {
+  if listener.is_draining() { return }
+  change(id, (court, saved) => apply(edit court, saved)) catch Rejection(_) {}
 }
 
 // Returns the piece to ask this phone for, if there is one.
