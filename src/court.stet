@@ -120,6 +120,7 @@ pub fn Court.ask(edit self, saved: State, phone: Name, session: SessionId) -> Sp
   }
 
   claim if succeeds { @has_only_marked_clips(saved) }
+  claim succeeds == ((old @links).get(phone)?.session == session)
 
   @check_current(phone, session)
 
@@ -187,6 +188,13 @@ pub fn Court.delivery(self, saved: State, name: Name) -> Delivery {
       }
   }
 
+  // And it's never held back once the server has every byte of its parts.
+  claim if @clips.get(name) is some(clip) and clip.plan is :parts(parts) {
+    if every part in parts { saved.holds(@id, part.phone, part.shot.bytes) } {
+      succeeds and result is :ready(delivered) and delivered == parts
+    }
+  }
+
   clip = @clips.get(name) else fail Rejection.unknown
   match (@status(saved, name), clip.plan) {
     (:ready, :parts(parts)) => :ready(parts)
@@ -221,6 +229,7 @@ spec fn Court.has_only_marked_clips(self, saved: State) -> Bool {
 
 fn Court.replan(edit self, saved: State, is_affected: fn(Span) -> Bool) {
   claim @has_only_marked_clips(saved)
+  claim every name: Name { saved.moment(@id, name) is none or @clips.has(name) }
 
   // A clip that's ready is never planned again.
   claim every name, clip in old @clips {
@@ -246,11 +255,18 @@ fn Court.replan(edit self, saved: State, is_affected: fn(Span) -> Bool) {
     saved.moment(id, name) == moment and not kept.has(name)
   }
 
-  for (name, moment) in unplanned {
+  prove every name: Name {
+    if saved.moment(id, name) is some(moment) { kept.has(name) or unplanned.has((name, moment)) }
+  }
+
+  for done, (name, moment) in unplanned {
     invariant every other, clip in kept { @clips.get(other) == clip }
+    invariant every i in 0..done { @clips.has(unplanned[i].0) }
 
     @clips[name] = Clip { moment, offers: @offers_for(saved, moment, paid_for), plan: :unplanned }
   }
+
+  prove every name: Name { saved.moment(id, name) is none or @clips.has(name) }
 
   // A moment that no camera has whole goes first, and makes use of what the others would need
   // without it.
@@ -272,6 +288,7 @@ fn Court.plan_where(
   is_due: fn(Clip) -> Bool,
 ) {
   proved require @has_every_phone(saved, paid_for)
+  claim every name, _ in old @clips { @clips.has(name) }
   claim every name, clip in old @clips {
     if is_ready(saved, @id, clip) { @clips.get(name) == clip }
   }
@@ -363,6 +380,17 @@ fn Court.plan_for(self, saved: State, moment: Span, paid_for: Map<Name, SpanSet>
           if saved.has_phone(@id, phone) and saved.footage(@id, phone, moment).can_play(shot) {
             not shot.time.has(at)
           }
+        }
+      }
+    }
+  }
+
+  // A moment that nobody filmed isn't left waiting for ever.
+  claim if result is :waiting {
+    every at in moment.start..moment.end {
+      any phone: Name {
+        any shot: Shot {
+          saved.footage(@id, phone, moment).can_play(shot) and shot.time.has(at)
         }
       }
     }

@@ -352,6 +352,9 @@ pub fn State.moment(self, id: MatchId, name: Name) -> Span? { @moments.get((id, 
 // They're in order of time.
 pub fn State.moments_of(self, id: MatchId) -> List<(Name, Span)> {
   claim every (name, moment) in result { @moment(id, name) == moment }
+  claim every name: Name {
+    if @moments.row((id, name)) is some(moment) { result.has((name, moment)) }
+  }
 
   var found = @moments.all().under(id).map(row => (row.key().1, row.value()))
   found.sort_by(((_, moment)) => (moment.start, moment.end))
