@@ -593,6 +593,36 @@ test "a moment isn't uploaded from one camera when another's upload holds it too
   expect game.ask(1) == span(0, 20)
 }
 
+test "a clip in parts changes camera early if another clip needs that footage anyway" {
+  var game = Game()
+  for phone in 0..2 {
+    game.connect(phone)
+    game.film(phone, phone, [true, true, true])
+  }
+
+  var moments: List<Span> = [span(0, 40), span(10, 40)]
+  if each(false, true) { moments.reverse() }
+  for i, moment in moments { game.mark_or_unmark(moment_names[i], moment) }
+
+  expect game.ask(0) == span(0, 1) and game.ask(1) == span(0, 6)
+}
+
+test "a clip in parts isn't begun until every phone that it needs is connected" {
+  var game = Game()
+  game.mark_or_unmark("m0", span(0, 20))
+  for phone in 0..2 {
+    game.connect(phone)
+    game.film(phone, phone, [true])
+    expect game.ask(phone) is none
+    game.disconnect(phone)
+  }
+
+  game.connect(0)
+  expect game.ask(0) is none and game.court.status(game.saved, "m0") == :waiting
+  game.connect(1)
+  expect game.ask(0) == span(0, 1) and game.ask(1) == span(0, 2)
+}
+
 // ## Lapses
 
 // The first phone has lost m0 to the second, and could supply a later moment more cheaply too.
