@@ -607,6 +607,17 @@ test "a clip in parts changes camera early if another clip needs that footage an
   expect game.ask(0) == span(0, 1) and game.ask(1) == span(0, 6)
 }
 
+test "two clips in parts share footage" {
+  var game = Game()
+  for phone in 0..3 { game.connect(phone) }
+  game.film(0, 0, [true, true])
+  game.film(1, 2, [true])
+  game.film(2, 2, [true, true])
+  game.mark_or_unmark("m0", span(0, 40))
+  game.mark_or_unmark("m1", span(10, 30))
+  expect game.ask(0) == span(0, 2) and game.ask(1) is none and game.ask(2) == span(0, 6)
+}
+
 test "a clip in parts isn't begun until every phone that it needs is connected" {
   var game = Game()
   game.mark_or_unmark("m0", span(0, 20))

@@ -104,6 +104,15 @@ test "a bad greeting closes the connection" {
   })
 }
 
+test "the server won't start if a phone's token would also make it a scorer" {
+  with_server(() => {
+    send_sigterm()
+    since = checkpoint()
+    start(["PHONES=north:{token("shanice")}"])
+    expect since.exit_codes() == [2]
+  })
+}
+
 // ## Indexes
 
 test "a phone is told where its index ends, and has to keep its clock offset" {
