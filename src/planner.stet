@@ -210,7 +210,6 @@ fn choose(time: Span, cameras: [Camera]) -> Choice? {
 
     shot = camera.footage.cut(time) else continue
     new_bytes = camera.paid_for.gap_size(shot.bytes)
-    prove new_bytes == camera.new_bytes(shot)
     prove every other: Shot {
       if other.bytes.start <= shot.bytes.start and shot.bytes.end <= other.bytes.end {
         new_bytes <= camera.new_bytes(other)

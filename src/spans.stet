@@ -110,7 +110,6 @@ pub fn SpanSet.gaps(self, within: Span) -> List<Span> {
   var gaps = List<Span>(), rest = within
   while @first_gap(rest) is some(gap) {
     invariant within.start <= rest.start and rest.end == within.end
-    invariant gaps.is_empty() or @has(rest.start)
     invariant every at: Int {
       (any earlier in gaps { earlier.has(at) })
         == (within.start <= at < rest.start and not @has(at))

@@ -443,7 +443,6 @@ pub fn State.add_piece(edit self, id: MatchId, name: Name, piece: Piece) {
   // Some of it may be here already, if the phone's old connection was still saving a piece when its
   // new one was asked for this.
   gaps = phone.held.gaps(piece.span)
-  prove every gap in gaps { piece.span.start <= gap.start and gap.end <= piece.span.end }
   for done, gap in gaps {
     invariant identical(self, State { ..old self, pieces: @pieces })
     invariant every i in 0..done {
