@@ -2,9 +2,13 @@
 
 ## Open questions
 - **May a clip use more than one camera?** SPEC.md "prefers a single camera", and calls a moment missing if "no camera covers" it. For now, if no one camera has the whole moment but several have all of it between them, the clip is delivered in parts, each from its own keyframe. The moment is missing only if some instant of it can't be played from any camera.
+- **Should a clip in parts be begun while one of its phones is away?** For now it isn't, so nobody pays for a clip that may never be finished. But then it stays `waiting` if its phones are never connected at the same time. The alternative is to ask each for its part whenever it's there.
+- **May overlapping highlights come from different cameras?** For now they do if that's less to upload, so the same seconds can be uploaded from two angles. The alternative is one camera for both, at a higher cost.
+- **What if a phone can't read one of its pieces?** It has no way to say so, and is asked for that piece first each time. If no other phone has that moment, later clips that only this phone has wait until the scorer unmarks it. The alternative is a reply that withdraws that footage.
 - **When has a phone that keeps signing in "disappeared"?** For now, once it has twice in a row hung up, timed out or signed in again while it owed a piece. It then counts as out of reach for the moments that it held up, so those may come from a costlier camera, or in parts.
 - **Can a phone correct its clock offset?** For now it can't once it has sent some index, since clips that are already cut would then show the wrong play. The scorer has to delete the match and mark it again.
 - **Who may do what?** SPEC.md doesn't say. For now the operator hands out tokens. A match belongs to the scorer who opened it, and any phone with a token may film any match.
+- **Can those who hold tokens be trusted not to slow the server?** For now they are. Every match waits while one is planned, as when a phone comes or goes. That takes 0.1 s for 16 ordinary phones and 500 moments, but took 5 s for a match that was built to be slow, with 50,000 one-frame lines from each phone. The alternatives are lower quotas, or planning in the background.
 
 ## Rules that must always hold
 1. Every clip starts at a keyframe, and shows my whole moment with no hole in it.
@@ -20,6 +24,7 @@
 - A clip of several parts has as few as it can, and changes camera where that adds least to what the other clips need. Each part starts at its last keyframe before the part ahead of it ends, so two parts can overlap.
 - A clip that isn't ready is planned again when a phone comes or goes, and when footage or moments that overlap it change. It may also change camera so that other clips can share more. A phone that comes back can win its clip back, unless it has lost it.
 - A phone loses the clips that it held up when it has left two requests in a row unanswered. It's then asked for one only if the others can't supply it, and such phones take turns. It's forgiven when it uploads a piece, or the server restarts.
+- A moment that the server already has from one camera can still be `uploading`, if it was planned on bytes that another clip is waiting for. That costs no upload.
 - What a phone uploaded before it went can still be used, as a whole clip or a part of one.
 - `missing` isn't final: it changes if a phone later indexes that time.
 - A ready clip doesn't change while the server runs. After a restart it's still ready, but if the server has it complete from several cameras, it may come from another.

@@ -48,27 +48,28 @@ A status is `ready`, `uploading`, `waiting` (it was filmed, but needs a phone th
 
 **Uploads.** Between replies, the server may send a phone `SEND offset size`, for at most 256 KiB. The phone answers with that `PIECE`, and only then is asked for another. Its connection is closed, and other phones take over, if it leaves the server waiting for 30 seconds, spends two minutes on the piece or on the index ahead of it, or sends three damaged pieces in a row. It can sign in again and carry on. But if it leaves two requests in a row unanswered, the clips that it held up stay with other phones that can supply them.
 
-**Errors.** src/rejection.stet explains each reason, apart from `down`, which means that the disk failed and the request may or may not have been saved. The connection is closed after a refused sign-in, a line that can't be parsed, and `down`, `unasked`, `slow` or `replaced`. A phone's is also closed when its match is deleted.
+**Errors.** src/rejection.stet explains each reason, apart from `down`, which means that the disk failed or the server is out of room, and the request may or may not have been saved. The connection is closed after a refused sign-in, a line that can't be parsed, and `down`, `unasked`, `slow` or `replaced`. A phone's is also closed when its match is deleted.
 
 **Quotas.** A scorer may have 1,000 matches. A match may have 16 phones and 500 moments, of up to five minutes each and two hours in all. A phone's index may have 50,000 lines of up to 32 KiB, 2,000,000 frames and 128 GiB of footage, and a frame lasts from 4 ms to a minute.
 
 ## What's proved
 **Planning,** for any moment and any cameras that the planner is given:
-- Each part of a clip is one camera's unbroken frames, and starts at a keyframe. The parts are in order, and leave out no instant of the moment.
-- No part could be left out, or cut any smaller from its camera, unless the parts beside it changed. That doesn't make the clip's total the least possible.
+- Each part of a clip is one camera's unbroken frames, and starts at a keyframe. The parts leave out no instant of the moment.
+- No part could be cut any smaller from its camera, unless the parts beside it changed. That the parts are in order, with none to spare, rests on a check that's made on every call.
 - If one camera has the whole moment, the clip has just one part, and no camera that has it all would add fewer bytes to an upload.
 - Planning gives up only if there's an instant of the moment that none of the cameras can play.
 
 **From the index to the planner:**
-- An index line is saved as it was parsed, with the phone's clock offset added.
+- An index line is saved as it was parsed, with the clock offset added. It's saved only if the offset that its connection gives is the phone's current one.
 - Reading the index for a moment gives every frame that the moment could use, and only frames that the phone indexed for that match, with their times, offsets and keyframes unchanged. A plan's parts are cut from those.
 - Of a phone that has gone, just the shots whose bytes it has uploaded can be used, and a new plan uses no others.
-- When a moment is planned as missing, it has an instant that none of the match's phones can play.
+- When a moment is planned as missing, it has an instant that none of the match's phones can play. When it's planned as waiting, every instant of it was filmed.
+- Planning leaves out no marked moment, and keeps no other.
 
 **Uploads and clips:**
 - A phone is asked only for bytes that are in a marked moment's planned clip, and that the server doesn't hold. When it's due another piece, there's one as long as any such bytes are left.
 - A piece passes its check just when its size and SHA-256 are right. Its new bytes are saved as they arrived, and what's read back from an offset is what was saved there.
-- A clip is released for delivery only if its parts show the whole moment and all their bytes are held. Planning again leaves a ready clip alone.
+- A clip is released for delivery only if its parts show the whole moment and all their bytes are held, and it's always released then. Planning again leaves a ready clip alone.
 
 **Every change that's saved,** starting from an empty data folder:
 - Each byte that counts as held is in exactly one saved piece, and no other byte is in any. A phone's index lines never overlap in time.
@@ -78,12 +79,12 @@ The proofs take the store's word for what its tables do, and say nothing of a ca
 
 ## What's only tested
 - Parsing, signing in, quotas, and writing requests, replies and a clip's bytes to the connection.
-- That plans are kept up to date as footage, moments and phones change. That includes giving the planner every camera within reach, `waiting`, and a clip's still being ready after a restart.
+- That plans are kept up to date as footage, moments and phones change. That includes giving the planner every camera within reach, so that no moment waits needlessly, and a clip's still being ready after a restart.
 - That another phone takes over from one that hangs up, stalls, sends damaged pieces, or keeps signing in and never answers.
-- Which bytes count as free, and so how overlapping highlights share footage.
-- That a complete clip is delivered, that the piece which holds an offset is found, and that a deleted match's space is freed.
+- Which bytes count as free, that the one-camera clips together leave the least to upload, and that a clip in parts changes camera where that's cheapest. The last two are compared with a search of every choice. With both kinds of clip, or several in parts, a match's total may not be the least.
+- That the piece which holds an offset is found, and that a deleted match's space is freed.
 
-Random matches, with frames that line up and frames that don't, are compared with a plain model after every step. Simulations cover races, timeouts, crashes and failing disks. The scripts in test/ run a full-size match, and one at the quotas.
+Random matches, with frames that line up and frames that don't, are compared with a plain model after every step. Simulations cover races, timeouts, crashes and failing disks. The scripts in test/ run a full-size match, one at the quotas, and hang-ups and a shutdown on one that's slow to plan.
 
 That a search of the index or the pieces stopped in the right place is checked on every call. The server can't tell whether a phone's index or clock offset is true.
 
