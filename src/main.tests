@@ -13,7 +13,8 @@ fn token(name: Str) -> Text { "{name}-0123456789abcdef" }
 
 fn with_server(scenario: fn()) {
   scorers = "SCORERS=shanice:{token("shanice")},devon:{token("devon")}"
-  phones = "PHONES=" + ["north", "south", "stand"].map(name => "{name}:{token(name)}").join(",")
+  names = ["north", "south", "east", "west", "stand"]
+  phones = "PHONES=" + names.map(name => "{name}:{token(name)}").join(",")
   scenarios.run(main, settings: ["--listen", "127.0.0.1:8090", scorers, phones], scenario)
 }
 
@@ -582,6 +583,111 @@ test "clients with nothing to say keep their connections, and don't hold up a sh
     since = checkpoint()
     send_sigterm()
     expect since.exit_codes() == [0] and checkpoint().at - since.at < 1_000
+  })
+}
+
+// ## Phones that are never connected together
+
+// An index line with a keyframe every second, and no other frames.
+fn index_line(start: Int, end: Int, frame_size: Int = 100) -> Text {
+  "INDEX {start} 0{" K1000:{frame_size}".repeat((end - start) / 1_000)}\n"
+}
+
+// Signs in a phone that filmed that time. Returns what it's then asked for.
+fn film(phone: Str, start: Int, end: Int, frame_size: Int = 100) -> Text {
+  expect join(phone) == "OK 0\n"
+  reply = send(phone, index_line(start, end, frame_size))
+  expect reply.starts_with("OK\n")
+  reply.trim_prefix("OK\n")
+}
+
+fn leave(phone: Str) {
+  close(phone)
+  wait(100ms)
+}
+
+fn film_and_leave(phone: Str, start: Int, end: Int, frame_size: Int = 100) {
+  expect film(phone, start, end, frame_size) == ""
+  leave(phone)
+}
+
+// Every connection ends, and the scorer signs in again.
+fn restart() {
+  power_loss()
+  start([])
+  for connection in ["scorer", "north", "south", "east"] { close(connection) }
+  open_match()
+}
+
+fn part(phone: Str, start: Int, end: Int, offset: Int, size: Int) -> Text {
+  "PART {phone} {start} {end} {size}\n{file_of(phone, offset, size)}"
+}
+
+// North filmed the start of the goal and south its end, and both have left.
+fn with_split_goal(scenario: fn()) {
+  with_server(() => {
+    open_match()
+    film_and_leave("north", 0, 10_000)
+    film_and_leave("south", 8_000, 20_000)
+    mark("goal", 5_000, 15_000)
+    scenario()
+  })
+}
+
+test "each phone uploads its part of a moment when it's there, even across a restart" {
+  with_split_goal(() => {
+    expect statuses() == "waiting"
+    expect join("north") == "OK 1000\nSEND 500 500\n" and statuses() == "waiting"
+    expect upload("north", 500, 500) == "OK\n" and clip("goal") == "ERR waiting\n"
+    leave("north")
+    expect statuses() == "waiting"
+
+    restart()
+    expect join("south") == "OK 1200\nSEND 200 500\n" and upload("south", 200, 500) == "OK\n"
+    expect clip("goal")
+      == "OK 2\n" + part("north", 5_000, 10_000, 500, 500) + part("south", 10_000, 15_000, 200, 500)
+  })
+}
+
+test "the phone that comes first uploads all that it can show, and the next just the rest" {
+  with_split_goal(() => {
+    expect join("south") == "OK 1200\nSEND 0 700\n" and upload("south", 0, 700) == "OK\n"
+    leave("south")
+    expect statuses() == "waiting"
+
+    restart()
+    expect join("north") == "OK 1000\nSEND 500 300\n" and upload("north", 500, 300) == "OK\n"
+    expect clip("goal")
+      == "OK 2\n" + part("north", 5_000, 8_000, 500, 300) + part("south", 8_000, 15_000, 0, 700)
+  })
+}
+
+test "a stretch isn't held back for an absent phone that would be cheaper" {
+  with_server(() => {
+    open_match()
+    film_and_leave("north", 0, 10_000)
+    film_and_leave("south", 8_000, 20_000, frame_size: 50)
+    film_and_leave("east", 9_000, 20_000)
+    mark("goal", 5_000, 15_000)
+    expect join("east") == "OK 1100\nSEND 0 600\n" and upload("east", 0, 600) == "OK\n"
+    leave("east")
+    expect join("north") == "OK 1000\nSEND 500 400\n" and upload("north", 500, 400) == "OK\n"
+    expect clip("goal")
+      == "OK 2\n" + part("north", 5_000, 9_000, 500, 400) + part("east", 9_000, 15_000, 0, 600)
+  })
+}
+
+test "a moment isn't begun if it's missing, or needs an absent phone that filmed all of it" {
+  with_server(() => {
+    open_match()
+    film_and_leave("west", 0, 20_000)
+    expect film("north", 0, 10_000) == ""
+    mark("goal", 5_000, 15_000)
+    mark("late", 9_000, 25_000)
+    expect statuses() == "waiting missing" and receive("north") == ""
+    expect join("west") == "OK 2000\nSEND 500 1000\n" and upload("west", 500, 1_000) == "OK\n"
+    expect clip("goal") == "OK 1\n" + part("west", 5_000, 15_000, 500, 1_000)
+    expect receive("north") == ""
   })
 }
 
