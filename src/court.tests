@@ -518,6 +518,73 @@ test "phones that keep signing in and never answer can't hold up a clip that oth
   }
 }
 
+// Each phone films one stretch, so that moments often need two or three of them. Then a few things
+// happen at random.
+fn relay_match(edit rng: random.Rng) -> Game {
+  var game = Game(), starts: List<Int> = [0, rng.below(40), 30 + rng.below(30)]
+  rng.shuffle(edit starts)
+  for phone, start in starts {
+    game.connect(phone)
+    entries = List.filled_by(4 + rng.below(8), i => Entry {
+      millis: u16(4 + rng.below(8)),
+      size: u32(1 + rng.below(6)),
+      is_keyframe: i == 0 or rng.below(3) == 0,
+    })
+
+    game.index(phone, start, entries)
+  }
+
+  for name in moment_names {
+    start = rng.below(50)
+    game.mark_or_unmark(name, span(start, start + 10 + rng.below(50)))
+  }
+
+  for _ in 0..rng.below(30) {
+    game.take_step(:uneven, edit rng)
+    game.check_moments()
+  }
+
+  game
+}
+
+type Habit = visits | never_returns | never_answers
+
+// This knows nothing of what the Court asks for. A visitor sends one piece and leaves, and no two
+// are ever there together. A phone that never answers is there all the time.
+test "phones that visit one at a time deliver every moment that they filmed between them" (
+  seed: u32,
+) {
+  var rng = random.new(seed), habits: List<Habit> = [:visits, :visits, each(Habit.all)]
+  rng.shuffle(edit habits)
+  var game = relay_match(edit rng)
+  for phone in 0..3 { game.disconnect(phone) }
+
+  var visitors = copy game.phones
+  for phone, edit model in visitors { model.is_connected = habits[phone] is :visits }
+  due = game.moments.keys().filter(name => can_show(visitors, game.moments[name], :reachable))
+
+  var wasted_rounds = 0
+  while due.any(name => game.court.status(game.saved, name) != :ready) {
+    var has_uploaded = false
+    for phone in 0..3 {
+      if habits[phone] is not :visits { continue }
+      game.connect(phone)
+      if habits.find(:never_answers) is some(silent) {
+        game.connect(silent)
+        _ = game.ask(silent)
+      }
+
+      game.check_moments()
+      if game.upload(phone, 1 + rng.below(20)) { has_uploaded = true }
+      game.check_moments()
+      game.disconnect(phone)
+    }
+
+    if not has_uploaded { wasted_rounds += 1 }
+    expect wasted_rounds <= 3 * habits.count(it => it is :never_answers) * due.size
+  }
+}
+
 // ## Choosing cameras
 
 test "a highlight moves to a costlier camera if it can then share another's footage" {
