@@ -2,7 +2,6 @@
 
 ## Open questions
 - **May a clip use more than one camera?** SPEC.md "prefers a single camera", and calls a moment missing if "no camera covers" it. For now, if no one camera has the whole moment but several have all of it between them, the clip is delivered in parts, each from its own keyframe. The moment is missing only if some instant of it can't be played from any camera.
-- **Should a clip in parts be begun while one of its phones is away?** For now it isn't, so nobody pays for a clip that may never be finished. But then it stays `waiting` if its phones are never connected at the same time. The alternative is to ask each for its part whenever it's there.
 - **May overlapping highlights come from different cameras?** For now they do if that's less to upload, so the same seconds can be uploaded from two angles. The alternative is one camera for both, at a higher cost.
 - **What if a phone can't read one of its pieces?** It has no way to say so, and is asked for that piece first each time. If no other phone has that moment, later clips that only this phone has wait until the scorer unmarks it. The alternative is a reply that withdraws that footage.
 - **When has a phone that keeps signing in "disappeared"?** For now, once it has twice in a row hung up, timed out or signed in again while it owed a piece. It then counts as out of reach for the moments that it held up, so those may come from a costlier camera, or in parts.
@@ -18,10 +17,14 @@
 5. A clip comes from one camera whenever one that can be reached has all of it.
 6. A clip is delivered only when it's complete, and holds exactly the bytes that were filmed.
 7. When a phone disappears, another that filmed the moment takes over, and clips that were ready stay ready.
+8. If the phones that keep coming back and answering filmed all of my moment between them, I get my clip, even if they're never connected together.
 
 ## Other rules
 - The cameras for all the one-camera clips are chosen together, to leave the fewest bytes to upload. Bytes that are held or on their way at the time count as free. For a moment by itself, a tie goes to the first camera by name. While a phone has lost a clip, the total may not be the least.
 - A clip of several parts has as few as it can, and changes camera where that adds least to what the other clips need. Each part starts at its last keyframe before the part ahead of it ends, so two parts can overlap.
+- A `waiting` moment is begun if the phones that filmed only part of it can show all of it between them, counting footage that the server holds. The connected phones are asked for all of it that they can show and the server can't, even if an absent phone would be cheaper. Where several have a stretch, they're chosen as for a clip in parts. Nothing is asked for if the moment can only be finished by an absent phone that filmed all of it.
+- A moment that's `uploading` only from a phone that has lost it is begun in the same way, if a phone that filmed part of it is absent. A phone that has lost a moment is given only the stretches that the other connected phones lack.
+- What was uploaded to begin a moment may go unused, as when a phone that filmed all of it connects.
 - A clip that isn't ready is planned again when a phone comes or goes, and when footage or moments that overlap it change. It may also change camera so that other clips can share more. A phone that comes back can win its clip back, unless it has lost it.
 - A phone loses the clips that it held up when it has left two requests in a row unanswered. It's then asked for one only if the others can't supply it, and such phones take turns. It's forgiven when it uploads a piece, or the server restarts.
 - A moment that the server already has from one camera can still be `uploading`, if it was planned on bytes that another clip is waiting for. That costs no upload.

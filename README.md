@@ -36,7 +36,7 @@ A request is a line of words. Each gets one reply, in order: `OK …` or `ERR re
 | `CLIP name` | `OK n`, and n parts. Each is a line `PART phone start end size`, and then that many bytes. If it isn't ready, `ERR status`. |
 | `DELETE` | `OK`. The match and its footage are removed. |
 
-A status is `ready`, `uploading`, `waiting` (it was filmed, but needs a phone that isn't connected) or `missing` (no phone has indexed it). A clip has one part unless no camera within reach has the whole moment. Each part starts at a keyframe, and its times are on the scorer's clock.
+A status is `ready`, `uploading`, `waiting` (it was filmed, but needs a phone that isn't connected) or `missing` (no phone has indexed it). A clip has one part unless no camera within reach has the whole moment. Each part starts at a keyframe, and its times are on the scorer's clock. Its phones needn't be connected together: each uploads what it can while the moment is `waiting`.
 
 | A phone sends | Reply |
 |-|-|
@@ -89,7 +89,7 @@ Random matches, with frames that line up and frames that don't, are compared wit
 That a search of the index or the pieces stopped in the right place is checked on every call. The server can't tell whether a phone's index or clock offset is true.
 
 ## The code
-- **spans**, **footage**, **planner**, **handovers**, **sharing** and **pieces** work out shots, clips and pieces, and use no ports.
+- **spans**, **footage**, **planner**, **handovers**, **stretches**, **sharing** and **pieces** work out shots, clips and pieces, and use no ports.
 - **index** and **state** are what's saved and the rules that it keeps, and **sweeper** frees deleted matches.
 - **court** keeps a match's plans up to date as phones come and go, and **courts** shares that among connections.
 - **talk**, **scorers**, **phones** and **protocol** speak the protocol.

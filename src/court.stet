@@ -8,6 +8,7 @@ import ./rejection { Rejection }
 import ./sharing { Offers }
 import ./spans { Span, SpanSet }
 import ./state { State }
+import ./stretches { Source }
 
 pub type Status =
   | ready      // The server has the whole clip.
@@ -32,8 +33,9 @@ const forgiven_lapses = 1
 type Plan = parts(Frozen<List<Part>>) | waiting | missing | unplanned
 
 // `offers` has a part from each camera that could supply the whole moment. They're kept so that
-// cameras can be chosen again without reading every moment's index.
-type Clip { moment: Span, offers: Frozen<List<Part>>, plan: Plan }
+// cameras can be chosen again without reading every moment's index. `begun` is what the connected
+// phones upload in the meantime, if the moment needs a phone that's absent or has lost it.
+type Clip { moment: Span, offers: Frozen<List<Part>>, plan: Plan, begun: Frozen<List<Part>> }
   claim if @plan is :parts(parts) { planner.show_all(parts, @moment) }
 
 // `revision` goes up whenever a phone may have something new to do.
@@ -95,6 +97,10 @@ fn Lapses.are_too_many_for(self, moment: Span) -> Bool {
   @count > forgiven_lapses and @held_up.has(moment)
 }
 
+fn Court.has_lost(self, phone: Name, moment: Span) -> Bool {
+  @lapses.get(phone) is some(lapses) and lapses.are_too_many_for(moment)
+}
+
 fn Court.is_current(self, phone: Name, session: SessionId) -> Bool {
   @links.get(phone)?.session == session
 }
@@ -109,13 +115,15 @@ pub fn Court.ask(edit self, saved: State, phone: Name, session: SessionId) -> Sp
   // none.
   claim if succeeds and result is some(piece) {
     every at: Int {
-      if piece.has(at) { @is_wanted(phone, at) and not saved.is_held(@id, phone, at) }
+      if piece.has(at) {
+        @is_wanted(saved, phone, at) and not saved.is_held(@id, phone, at)
+      }
     }
   }
 
   claim if succeeds and result is none {
     every at: Int {
-      if @is_wanted(phone, at) { saved.is_held(@id, phone, at) }
+      if @is_wanted(saved, phone, at) { saved.is_held(@id, phone, at) }
     }
   }
 
@@ -127,39 +135,43 @@ pub fn Court.ask(edit self, saved: State, phone: Name, session: SessionId) -> Sp
   // Another connection may have saved a change to the moments, and not yet planned for it.
   @plan_new(saved)
 
-  asked = pieces.next_piece(@wanted_from(phone), saved.phone(@id, phone).held)
+  asked = pieces.next_piece(@wanted_from(saved, phone), saved.phone(@id, phone).held)
   @links[phone] = Link { session, asked }
   asked
 }
 
-spec fn Clip.has_byte(self, phone: Name, at: Int) -> Bool {
-  @plan is :parts(parts) and any part in parts { part.phone == phone and part.shot.bytes.has(at) }
+spec fn has_byte(parts: [Part], phone: Name, at: Int) -> Bool {
+  any part in parts { part.phone == phone and part.shot.bytes.has(at) }
 }
 
-spec fn Court.is_wanted(self, phone: Name, at: Int) -> Bool {
-  any _, clip in @clips { clip.has_byte(phone, at) }
+spec fn Court.is_wanted(self, saved: State, phone: Name, at: Int) -> Bool {
+  any _, clip in @clips {
+    (clip.plan is :parts(parts) and has_byte(parts, phone, at))
+      or (has_byte(clip.begun, phone, at) and not is_ready(saved, @id, clip))
+  }
 }
 
-// The bytes of a phone's footage that are in any clip.
-fn Court.wanted_from(self, phone: Name) -> SpanSet {
-  claim every at: Int { result.has(at) == @is_wanted(phone, at) }
+// The bytes of a phone's footage that any clip is to use.
+fn Court.wanted_from(self, saved: State, phone: Name) -> SpanSet {
+  claim every at: Int { result.has(at) == @is_wanted(saved, phone, at) }
 
   var wanted = SpanSet()
   for _, clip in @clips {
-    :parts(parts) = clip.plan else continue
-    spec earlier = wanted
-    for i, part in parts {
-      invariant every at: Int {
-        wanted.has(at)
-          == (earlier.has(at)
-            or any j in 0..i { parts[j].phone == phone and parts[j].shot.bytes.has(at) })
-      }
-
-      if part.phone == phone { wanted.add(part.shot.bytes) }
-    }
+    if clip.plan is :parts(parts) { add_bytes_of(edit wanted, parts, phone) }
+    if is_begun(saved, @id, clip) { add_bytes_of(edit wanted, clip.begun, phone) }
   }
 
   wanted
+}
+
+fn add_bytes_of(edit bytes: SpanSet, parts: [Part], phone: Name) {
+  claim every at: Int {
+    bytes.has(at) == ((old bytes).has(at) or has_byte(parts, phone, at))
+  }
+
+  for part in parts {
+    if part.phone == phone { bytes.add(part.shot.bytes) }
+  }
 }
 
 // ## Clips
@@ -206,9 +218,19 @@ fn is_ready(saved: State, id: MatchId, clip: Clip) -> Bool {
   clip.plan is :parts(parts) and parts.all(part => saved.holds(id, part.phone, part.shot.bytes))
 }
 
+// A phone that had lost the moment may finish its clip after all, and then what was begun is
+// dropped.
+fn is_begun(saved: State, id: MatchId, clip: Clip) -> Bool {
+  not (clip.begun.is_empty() or is_ready(saved, id, clip))
+}
+
 fn waits_for(saved: State, id: MatchId, clip: Clip, phone: Name) -> Bool {
-  clip.plan is :parts(parts)
-    and parts.any(part => part.phone == phone and not saved.holds(id, phone, part.shot.bytes))
+  (clip.plan is :parts(parts) and is_owed(saved, id, parts, phone))
+    or (is_begun(saved, id, clip) and is_owed(saved, id, clip.begun, phone))
+}
+
+fn is_owed(saved: State, id: MatchId, parts: [Part], phone: Name) -> Bool {
+  parts.any(part => part.phone == phone and not saved.holds(id, phone, part.shot.bytes))
 }
 
 // ## Planning
@@ -263,7 +285,8 @@ fn Court.replan(edit self, saved: State, is_affected: fn(Span) -> Bool) {
     invariant every other, clip in kept { @clips.get(other) == clip }
     invariant every i in 0..done { @clips.has(unplanned[i].0) }
 
-    @clips[name] = Clip { moment, offers: @offers_for(saved, moment, paid_for), plan: :unplanned }
+    offers = @offers_for(saved, moment, paid_for)
+    @clips[name] = Clip { moment, offers, plan: :unplanned, begun: Frozen.of([]) }
   }
 
   prove every name: Name { saved.moment(id, name) is none or @clips.has(name) }
@@ -297,8 +320,23 @@ fn Court.plan_where(
     if not is_due(clip) or is_ready(saved, @id, clip) { continue }
     plan = @plan_for(saved, clip.moment, paid_for)
     if plan is :parts(parts) { add_bytes(edit paid_for, parts) }
-    @clips[name] = Clip { ..clip, plan }
+
+    var begun = List<Part>()
+    if @is_stalled(saved, clip.moment, plan) {
+      begun = stretches.plan(clip.moment, @sources(saved, clip.moment, paid_for))
+      add_bytes(edit paid_for, begun)
+    }
+
+    @clips[name] = Clip { ..clip, plan, begun: Frozen.of(begun) }
   }
+}
+
+// The plan needs a phone that's absent, or one that has lost the moment and so may never answer.
+fn Court.is_stalled(self, saved: State, moment: Span, plan: Plan) -> Bool {
+  :parts(parts) = plan else return plan is :waiting
+  @lapses.any((phone, lapses) => {
+    lapses.are_too_many_for(moment) and is_owed(saved, @id, parts, phone)
+  })
 }
 
 fn is_within(clip: Clip, by_phone: Map<Name, SpanSet>) -> Bool {
@@ -317,6 +355,7 @@ fn Court.paid_for(self, saved: State) -> Map<Name, SpanSet> {
   var paid_for = Map.of(saved.phones_of(@id), ((name, phone)) => (name, phone.held))
   for _, clip in @clips {
     if clip.offers.is_empty() and clip.plan is :parts(parts) { add_bytes(edit paid_for, parts) }
+    if is_begun(saved, @id, clip) { add_bytes(edit paid_for, clip.begun) }
   }
 
   for phone, link in @links {
@@ -418,6 +457,19 @@ fn Court.plan_for(self, saved: State, moment: Span, paid_for: Map<Name, SpanSet>
   if planner.plan(moment, all_cameras) is none { :missing } else { :waiting }
 }
 
+// The phones that have lost the moment come after the others, and take turns as they do above.
+fn Court.sources(self, saved: State, moment: Span, paid_for: Map<Name, SpanSet>) -> List<Source> {
+  last_resorts = @lapses.keys().filter(phone => @has_lost(phone, moment))
+  paid_for.map((phone, bytes) => {
+    turn = if last_resorts.find(phone) is some(at) { at + 1 } else { 0 }
+    Source {
+      camera: Camera { phone, footage: saved.footage(@id, phone, moment), paid_for: bytes },
+      held: saved.phone(@id, phone).held,
+      turn: if @links.has(phone) { turn } else { none },
+    }
+  })
+}
+
 fn Court.offers_for(
   self,
   saved: State,
@@ -441,8 +493,10 @@ fn Court.reachable_cameras(
 
   paid_for.map((phone, bytes) => {
     var filmed = saved.footage(@id, phone, moment)
-    has_lost = @lapses.get(phone) is some(lapses) and lapses.are_too_many_for(moment)
-    if has_lost or not @links.has(phone) { filmed = filmed.within(saved.phone(@id, phone).held) }
+    if @has_lost(phone, moment) or not @links.has(phone) {
+      filmed = filmed.within(saved.phone(@id, phone).held)
+    }
+
     Camera { phone, footage: filmed, paid_for: bytes }
   })
 }

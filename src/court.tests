@@ -61,11 +61,6 @@ fn ModelPhone.has_paid_for(self, at: Int) -> Bool {
   @uploaded.has(at) or (@asked is some(asked) and is_in(at, asked))
 }
 
-// How many of the shot's bytes are neither uploaded nor on their way.
-fn ModelPhone.cost(self, shot: Shot) -> Int {
-  positions(shot.bytes).count(at => not @has_paid_for(at))
-}
-
 fn file_byte(phone: Int, offset: Int) -> u8 { u8.wrap(phone * 85 + offset) }
 
 // ## The model beside the real thing
@@ -112,11 +107,8 @@ fn Game.set_connected(edit self, phone: Int, is_connected: Bool) {
 fn Game.note_lapse(edit self, phone: Int) {
   if @phones[phone].asked is none { return }
   held_up = @moments.filter_map((name, moment) => {
-    is_waiting = @parts_of(name).any(part => {
-      phone_of(part) == phone
-        and not @phones[phone].uploaded.has_all(Set.of(positions(part.shot.bytes)))
-    })
-
+    parts = @parts_of(name) + @begun_of(name)
+    is_waiting = parts.any(part => phone_of(part) == phone and not @has_uploaded(part))
     if is_waiting or @phones[phone].held_up.has(moment) { moment } else { none }
   })
 
@@ -125,6 +117,10 @@ fn Game.note_lapse(edit self, phone: Int) {
   model.lapses += 1
   model.lapsed_at = latest + 1
   model.held_up = Set.of(held_up)
+}
+
+fn Game.has_uploaded(self, part: Part) -> Bool {
+  @phones[phone_of(part)].uploaded.has_all(Set.of(positions(part.shot.bytes)))
 }
 
 fn Game.clear_lapses(edit self, phone: Int) {
@@ -225,19 +221,45 @@ fn Game.parts_of(self, name: Name) -> List<Part> {
   parts.value
 }
 
+fn Game.begun_of(self, name: Name) -> List<Part> {
+  if @court.status(@saved, name) is :ready { [] } else { @court.clips[name].begun.value }
+}
+
+fn Game.all_begun(self) -> List<Part> { @moments.keys().flat_map(name => @begun_of(name)) }
+
 // Cameras may tie, so the model doesn't guess a clip's parts. It takes them from the Court, and
 // `check_parts` sees that they show the moment once, with nothing to spare.
 fn Game.is_in_clip(self, name: Name, phone: Int, at: Int) -> Bool {
-  @parts_of(name).any(part => part.phone == phone_names[phone] and is_in(at, part.shot.bytes))
+  is_in_parts(@parts_of(name), phone, at)
 }
 
-// The byte is in the clip of a moment that can be finished, and hasn't been.
+fn is_in_parts(parts: [Part], phone: Int, at: Int) -> Bool {
+  parts.any(part => part.phone == phone_names[phone] and is_in(at, part.shot.bytes))
+}
+
+// The byte is for a moment that can be finished or begun, and hasn't been finished.
 fn Game.is_needed(self, phone: Int, at: Int) -> Bool {
   @moments.any((name, moment) => {
-    @is_in_clip(name, phone, at)
-      and not @was_ready.has(name)
-      and can_show(@phones, moment, :reachable)
+    not @was_ready.has(name)
+      and ((@is_in_clip(name, phone, at) and can_show(@phones, moment, :reachable))
+        or (is_in_parts(@begun_of(name), phone, at) and @should_begin(moment)))
   })
+}
+
+// The phones that answer can't finish the moment now. But those that filmed only part of it could,
+// with what the server holds, and one of them is away.
+fn Game.should_begin(self, moment: Span) -> Bool {
+  var in_parts = copy @phones, is_one_away = false
+  for edit phone in in_parts {
+    filmed_part = phone.playable(:filmed).any(time => time.overlaps(moment))
+      and phone.smallest_shot(moment, :filmed) is none
+    if filmed_part and not phone.is_connected { is_one_away = true }
+    phone.is_connected = filmed_part
+  }
+
+  not can_show(@answering(moment), moment, :reachable)
+    and can_show(in_parts, moment, :reachable)
+    and is_one_away
 }
 
 fn can_show(phones: [ModelPhone], moment: Span, reach: Reach) -> Bool {
@@ -245,14 +267,19 @@ fn can_show(phones: [ModelPhone], moment: Span, reach: Reach) -> Bool {
   positions(moment).all(at => playable.any(time => is_in(at, time)))
 }
 
-// The phones as this moment's clip has to see them. One that has lapsed twice and held the moment
-// up counts as gone, unless it's needed.
-fn Game.phones_for(self, moment: Span) -> List<ModelPhone> {
+// A phone that has lapsed twice and held the moment up counts as gone.
+fn Game.answering(self, moment: Span) -> List<ModelPhone> {
   var phones = copy @phones
   for edit phone in phones {
     if phone.lapses >= 2 and phone.held_up.has(moment) { phone.is_connected = false }
   }
 
+  phones
+}
+
+// The phones as this moment's clip has to see them. Those that count as gone are used if needed.
+fn Game.phones_for(self, moment: Span) -> List<ModelPhone> {
+  var phones = @answering(moment)
   for phone in positions(span(0, 3)).sorted_by(it => @phones[it].lapsed_at) {
     if @phones[phone].is_connected
         and not phones[phone].is_connected
@@ -288,6 +315,7 @@ fn Game.check_moments(edit self) {
       _ = @was_ready.add(name)
     } else {
       expect @court.delivery(@saved, name) == :not_ready(status)
+      @check_begun(moment, @begun_of(name))
     }
   }
 
@@ -306,6 +334,35 @@ fn check_parts(phones: [ModelPhone], moment: Span, parts: [Part]) {
   }
 }
 
+// What's asked for and what the server holds show all that the connected phones can. A phone that
+// counts as gone is never relied on for an instant that one which answers can show.
+fn Game.check_begun(self, moment: Span, begun: [Part]) {
+  if not @should_begin(moment) {
+    expect begun.is_empty()
+    return
+  }
+
+  for part in begun {
+    phone = @phones[phone_of(part)]
+    expect phone.is_connected and phone.smallest_shot(part.shot.time, :filmed) == part.shot
+  }
+
+  held = @held_time()
+  for phones in [@phones, @answering(moment)] {
+    asked = begun.filter(part => phones[phone_of(part)].is_connected).map(part => part.shot.time)
+    expect instants(moment, held + asked)
+      == instants(moment, phones.flat_map(phone => phone.playable(:reachable)))
+  }
+}
+
+fn Game.held_time(self) -> List<Span> {
+  @phones.flat_map(phone => ModelPhone { ..phone, is_connected: false }.playable(:reachable))
+}
+
+fn instants(moment: Span, times: [Span]) -> List<Int> {
+  positions(moment).filter(at => times.any(time => is_in(at, time)))
+}
+
 fn Game.check_bytes(self, part: Part) {
   var bytes = List<u8>()
   while bytes.size < part.shot.bytes.size() {
@@ -316,15 +373,19 @@ fn Game.check_bytes(self, part: Part) {
   expect bytes == positions(part.shot.bytes).map(at => file_byte(phone_of(part), at))
 }
 
-// Just after everything has been planned, a clip that's the only one uploading has no footage to
-// share, and so it comes from the cheapest camera.
+// Just after everything has been planned, a clip that's the only one uploading has only begun
+// footage to share, and so it comes from the camera that adds least to that.
 fn Game.check_cheapest(self) {
   [name] = @moments.keys().filter(it => @court.status(@saved, it) is :uploading) else return
   [part] = @parts_of(name) else return
-  costs = @phones_for(@moments[name])
-    .filter_map(phone => phone.cost(try phone.smallest_shot(@moments[name], :reachable)))
+  begun = @all_begun()
+  phones = @phones_for(@moments[name])
+  costs = positions(span(0, 3)).filter_map(phone => {
+    shot = try phones[phone].smallest_shot(@moments[name], :reachable)
+    @cost_of(begun + [Part { phone: phone_names[phone], shot }])
+  })
 
-  expect costs.min() == @phones[phone_of(part)].cost(part.shot)
+  expect costs.min() == @cost_of(begun + [part])
 }
 
 // How many bytes of these parts are neither uploaded nor on their way. A shared one counts once.
@@ -343,7 +404,7 @@ fn Game.check_least_upload(self) {
 
   var planned = List<Part>(), choices: List<List<Part>> = [[]]
   for name, moment in @moments {
-    parts = @parts_of(name)
+    parts = @parts_of(name) + @begun_of(name)
     planned.extend(parts)
     var ways: List<List<Part>> = [parts]
     for phone, model in @phones {
@@ -358,14 +419,20 @@ fn Game.check_least_upload(self) {
 }
 
 // Lets the phones upload all that they're asked for. Once no phone can come back and win a clip,
-// each of those bytes has to end up in a clip that the scorer is given.
+// each of those bytes has to end up in a clip that the scorer is given, unless it's for a moment
+// that can only be begun.
 fn Game.finish_uploads(edit self, edit rng: random.Rng) {
   var earlier = copy @phones
-  while @moments.any((name, _) => @court.status(@saved, name) is :uploading) {
+  while @moments.any((name, _) => @court.status(@saved, name) is :uploading)
+      or @all_begun().any(part => not @has_uploaded(part)) {
     var turns = positions(span(0, 3)).filter(phone => @phones[phone].is_connected)
     rng.shuffle(edit turns)
     var has_uploaded = false
     for phone in turns {
+      for part in @all_begun() {
+        earlier[phone_of(part)].uploaded.extend(positions(part.shot.bytes))
+      }
+
       comes_back = @phones[phone].lapses >= 2
       if not @upload(phone, 1 + rng.below(30)) { continue }
       has_uploaded = true
@@ -557,7 +624,10 @@ test "phones that visit one at a time deliver every moment that they filmed betw
   var rng = random.new(seed), habits: List<Habit> = [:visits, :visits, each(Habit.all)]
   rng.shuffle(edit habits)
   var game = relay_match(edit rng)
-  for phone in 0..3 { game.disconnect(phone) }
+  for phone in 0..3 {
+    game.check_moments()
+    game.disconnect(phone)
+  }
 
   var visitors = copy game.phones
   for phone, edit model in visitors { model.is_connected = habits[phone] is :visits }
@@ -568,7 +638,9 @@ test "phones that visit one at a time deliver every moment that they filmed betw
     var has_uploaded = false
     for phone in 0..3 {
       if habits[phone] is not :visits { continue }
+      game.check_moments()
       game.connect(phone)
+      game.check_moments()
       if habits.find(:never_answers) is some(silent) {
         game.connect(silent)
         _ = game.ask(silent)
@@ -685,20 +757,35 @@ test "two clips in parts share footage" {
   expect game.ask(0) == span(0, 2) and game.ask(1) is none and game.ask(2) == span(0, 6)
 }
 
-test "a clip in parts isn't begun until every phone that it needs is connected" {
+test "a clip in parts isn't begun until all of it has been indexed" {
   var game = Game()
   game.mark_or_unmark("m0", span(0, 20))
-  for phone in 0..2 {
-    game.connect(phone)
-    game.film(phone, phone, [true])
-    expect game.ask(phone) is none
-    game.disconnect(phone)
-  }
-
   game.connect(0)
-  expect game.ask(0) is none and game.court.status(game.saved, "m0") == :waiting
+  game.film(0, 0, [true])
+  expect game.ask(0) is none
+  game.disconnect(0)
+
   game.connect(1)
+  game.film(1, 1, [true])
+  expect game.ask(1) == span(0, 2) and game.court.status(game.saved, "m0") == :waiting
+  game.connect(0)
   expect game.ask(0) == span(0, 1) and game.ask(1) == span(0, 2)
+}
+
+test "connected phones share a stretch in the fewest parts, and then for the fewest bytes" {
+  second_has_all = each(false, true)
+  var game = Game()
+  for phone in 0..3 { game.connect(phone) }
+  game.film(0, 1, [true, true])
+  game.film(1, 0, if second_has_all { [true, true, true][..] } else { [true, true][..] })
+  game.film(2, 3, [true])
+  game.disconnect(2)
+  game.mark_or_unmark("m0", span(0, 40))
+  if second_has_all {
+    expect game.ask(0) is none and game.ask(1) == span(0, 6)
+  } else {
+    expect game.ask(0) == span(0, 2) and game.ask(1) == span(0, 2)
+  }
 }
 
 // ## Lapses
@@ -734,6 +821,37 @@ test "a phone that uploads a piece wins back the clip that it had lost" {
   game.mark_or_unmark("m1", span(10, 20))
   expect game.upload(0, 1_000)
   expect game.ask(0) == span(0, 1) and game.ask(1) is none
+}
+
+// The first phone filmed all of m0 and has lost it. The second has its start, and the third, which
+// is away, its end.
+fn game_with_silent_phone() -> Game {
+  var game = Game()
+  for phone in 0..3 { game.connect(phone) }
+  game.film(0, 0, [true, true])
+  game.film(1, 0, [true])
+  game.film(2, 1, [true])
+  game.disconnect(2)
+  game.mark_or_unmark("m0", span(0, 20))
+  for _ in 0..2 {
+    expect game.ask(1) is none and game.ask(0) == span(0, 2)
+    game.connect(0)
+  }
+
+  game
+}
+
+test "a phone that filmed it all and never answers can't keep the others from beginning a clip" {
+  var game = game_with_silent_phone()
+  expect game.ask(0) == span(0, 2) and game.upload(1, 1_000)
+  game.disconnect(1)
+  game.connect(2)
+  expect game.upload(2, 1_000) and game.court.status(game.saved, "m0") == :ready
+}
+
+test "if that phone answers after all, the others are asked for no more" {
+  var game = game_with_silent_phone()
+  expect game.upload(0, each(1, 2)) and game.ask(1) is none
 }
 
 test "a piece that's saved late by a phone's old connection leaves its new one in charge" {

@@ -93,6 +93,17 @@ pub spec fn Footage.can_play(self, shot: Shot) -> Bool {
   }
 }
 
+// Returns all the time that some shot shows.
+pub fn Footage.playable_time(self) -> SpanSet {
+  var time = SpanSet(), is_playing = false
+  for at, frame in @frames {
+    is_playing = frame.is_keyframe or (is_playing and @frames[at - 1].leads_into(frame))
+    if is_playing { time.add(frame.time) }
+  }
+
+  time
+}
+
 // The shot shows all from `start` up to `end`, and has no byte that another such shot does without.
 pub spec fn Footage.is_smallest(self, shot: Shot, start: Int, end: Int) -> Bool {
   @can_play(shot) and shot.time.start <= start < end <= shot.time.end and every other: Shot {

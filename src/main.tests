@@ -611,11 +611,11 @@ fn film_and_leave(phone: Str, start: Int, end: Int, frame_size: Int = 100) {
   leave(phone)
 }
 
-// Every connection ends, and the scorer signs in again.
+// The power fails, and the scorer signs in again.
 fn restart() {
   power_loss()
   start([])
-  for connection in ["scorer", "north", "south", "east"] { close(connection) }
+  close("scorer")
   open_match()
 }
 

@@ -47,6 +47,10 @@ pub fn SpanSet.add(edit self, span: Span) {
   @spans.remove_range(first + 1, after)
 }
 
+pub fn SpanSet.add_all(edit self, other: SpanSet) {
+  for span in other.spans { @add(span) }
+}
+
 // Returns the first stretch of `within` that the set lacks, or none if it has all of it.
 pub fn SpanSet.first_gap(self, within: Span) -> Span? {
   claim if result is none {
