@@ -83,13 +83,26 @@ fn Court.end_link(edit self, saved: State, phone: Name) {
   @lapses[phone] = lapses
 }
 
-// For when a phone's piece has been saved, which clears its lapses.
-pub fn Court.note_upload(edit self, saved: State, phone: Name, session: SessionId) {
+// For when a phone's piece has been saved. It may show a stretch that another phone was to supply.
+pub fn Court.note_upload(edit self, saved: State, phone: Name, session: SessionId, bytes: Span) {
+  @note_answer(saved, phone, session)
+
+  id = @id
+  if not @clips.any((_, clip) => may_gain_from(saved, id, clip, phone, bytes)) { return }
+  time = saved.time_of(id, phone, bytes)
+  @replan(
+    saved,
+    clip => clip.moment.overlaps(time) and may_gain_from(saved, id, clip, phone, bytes),
+  )
+}
+
+// The phone no longer owes a piece, and its lapses are cleared.
+fn Court.note_answer(edit self, saved: State, phone: Name, session: SessionId) {
   if @is_current(phone, session) { @links[phone] = Link { session } }
 
   lapses = copy @lapses.get(phone) else return
   @lapses.retain((name, _) => name != phone)
-  @replan(saved, moment => lapses.are_too_many_for(moment))
+  @replan(saved, clip => lapses.are_too_many_for(clip.moment))
 }
 
 // The phone has lost this moment, and is only asked for it as a last resort.
@@ -229,6 +242,14 @@ fn waits_for(saved: State, id: MatchId, clip: Clip, phone: Name) -> Bool {
     or (is_begun(saved, id, clip) and is_owed(saved, id, clip.begun, phone))
 }
 
+// Another phone still owes the clip a stretch. But a clip is left alone partway through one of its
+// own stretches, or the rest of that could move to a costlier camera just to save a part.
+fn may_gain_from(saved: State, id: MatchId, clip: Clip, phone: Name, bytes: Span) -> Bool {
+  owed = clip.begun.filter(part => not saved.holds(id, part.phone, part.shot.bytes))
+  owed.any(part => part.phone != phone)
+    and not owed.any(part => part.phone == phone and part.shot.bytes.overlaps(bytes))
+}
+
 fn is_owed(saved: State, id: MatchId, parts: [Part], phone: Name) -> Bool {
   parts.any(part => part.phone == phone and not saved.holds(id, phone, part.shot.bytes))
 }
@@ -240,7 +261,7 @@ pub fn Court.plan_new(edit self, saved: State) { @replan(saved, _ => false) }
 
 // For when the footage or the moments have changed at that time.
 pub fn Court.replan_near(edit self, saved: State, time: Span) {
-  @replan(saved, moment => moment.overlaps(time))
+  @replan(saved, clip => clip.moment.overlaps(time))
 }
 
 fn Court.replan_all(edit self, saved: State) { @replan(saved, _ => true) }
@@ -249,7 +270,7 @@ spec fn Court.has_only_marked_clips(self, saved: State) -> Bool {
   every name, clip in @clips { saved.moment(@id, name) == clip.moment }
 }
 
-fn Court.replan(edit self, saved: State, is_affected: fn(Span) -> Bool) {
+fn Court.replan(edit self, saved: State, is_affected: fn(Clip) -> Bool) {
   claim @has_only_marked_clips(saved)
   claim every name: Name { saved.moment(@id, name) is none or @clips.has(name) }
 
@@ -263,8 +284,7 @@ fn Court.replan(edit self, saved: State, is_affected: fn(Span) -> Bool) {
   id = @id
   clip_count = @clips.size
   @clips.retain((name, clip) => {
-    saved.moment(id, name) == clip.moment
-      and (not is_affected(clip.moment) or is_ready(saved, id, clip))
+    saved.moment(id, name) == clip.moment and (not is_affected(clip) or is_ready(saved, id, clip))
   })
 
   unplanned = saved.moments_of(id).filter(((name, _)) => not @clips.has(name))

@@ -207,7 +207,7 @@ fn Game.upload(edit self, phone: Int, max_size: Int) -> Bool {
   bytes = List.filled_by(sent.size(), i => file_byte(phone, sent.start + i))
   piece = pieces.verify(sent, bytes, sha256.sha256(bytes)) else panic("it's intact")
   @saved.add_piece(@id, phone_names[phone], piece)
-  @court.note_upload(@saved, phone_names[phone], SessionId(0))
+  @court.note_upload(@saved, phone_names[phone], SessionId(0), sent)
   @phones[phone].uploaded.extend(positions(sent))
   @set_asked(phone, none)
   @clear_lapses(phone)
@@ -348,10 +348,25 @@ fn Game.check_begun(self, moment: Span, begun: [Part]) {
   }
 
   held = @held_time()
+  for part in begun {
+    @phones[phone_of(part)].check_is_new(moment, part.shot, held)
+  }
+
   for phones in [@phones, @answering(moment)] {
     asked = begun.filter(part => phones[phone_of(part)].is_connected).map(part => part.shot.time)
     expect instants(moment, held + asked)
       == instants(moment, phones.flat_map(phone => phone.playable(:reachable)))
+  }
+}
+
+// Each frame that's still to come is needed to play some of the moment that the server can't show.
+fn ModelPhone.check_is_new(self, moment: Span, shot: Shot, held: [Span]) {
+  shown = Set.of(instants(moment, held))
+  var is_needed = false
+  for frame in reverse @frames.filter(it => it.time.overlaps(shot.time)) {
+    if instants(moment, [frame.time]).any(at => not shown.has(at)) { is_needed = true }
+    expect is_needed or @uploaded.has_all(Set.of(positions(frame.bytes)))
+    if frame.is_keyframe { is_needed = false }
   }
 }
 
@@ -616,8 +631,8 @@ fn relay_match(edit rng: random.Rng) -> Game {
 
 type Habit = visits | never_returns | never_answers
 
-// This knows nothing of what the Court asks for. A visitor sends one piece and leaves, and no two
-// are ever there together. A phone that never answers is there all the time.
+// Whatever the rules for asking are, the clips have to arrive. A visitor sends one piece and
+// leaves, and no two are ever there together. A phone that never answers is there all the time.
 test "phones that visit one at a time deliver every moment that they filmed between them" (
   seed: u32,
 ) {
@@ -788,6 +803,48 @@ test "connected phones share a stretch in the fewest parts, and then for the few
   }
 }
 
+test "a phone isn't asked for a stretch that another has since uploaded for a different clip" {
+  var game = Game()
+  for phone in 0..3 { game.connect(phone) }
+  game.film(0, 1, [true])
+  game.film(1, 0, [true, true, true])
+  game.film(2, 3, [true])
+  game.mark_or_unmark("m0", span(10, 20))
+  expect game.ask(0) == span(0, 1)
+  game.disconnect(2)
+  game.mark_or_unmark("m1", span(0, 40))
+  expect game.upload(0, 1_000) and game.ask(1) == span(0, 2)
+  expect game.upload(1, 1_000) and game.ask(1) == span(4, 6)
+}
+
+test "a phone keeps its stretch while it uploads it, though another could then show all the rest" {
+  var game = Game()
+  for phone in 0..3 { game.connect(phone) }
+  game.film(0, 0, [true, true])
+  game.film(1, 1, [true, true])
+  game.film(2, 3, [true])
+  game.disconnect(2)
+  game.mark_or_unmark("m0", span(0, 40))
+  expect game.upload(0, 1) and game.ask(0) == span(1, 2) and game.ask(1) == span(2, 4)
+}
+
+test "a stretch isn't asked for if the frames that lead up to a later one show it" {
+  var game = Game()
+  for phone in 0..3 { game.connect(phone) }
+  game.film(0, 0, [true])
+  game.film(1, 0, [true, false, false])
+  game.film(2, 1, [true])
+  game.film(2, 1, [true])
+  game.disconnect(1)
+  game.mark_or_unmark("m0", span(10, 20))
+  expect game.upload(2, 1_000)
+  game.disconnect(2)
+
+  game.connect(1)
+  game.mark_or_unmark("m1", span(0, 40))
+  expect game.ask(0) is none and game.ask(1) == span(0, 6)
+}
+
 // ## Lapses
 
 // The first phone has lost m0 to the second, and could supply a later moment more cheaply too.
@@ -857,7 +914,8 @@ test "if that phone answers after all, the others are asked for no more" {
 test "a piece that's saved late by a phone's old connection leaves its new one in charge" {
   var game = Game()
   game.connect(0)
+  game.film(0, 0, [true])
   game.court.connect(game.saved, "a", SessionId(1))
-  game.court.note_upload(game.saved, "a", SessionId(0))
+  game.court.note_upload(game.saved, "a", SessionId(0), span(0, 1))
   expect game.court.is_current("a", SessionId(1))
 }

@@ -98,8 +98,8 @@ pub fn PhoneSession.ask(self) -> Span? {
   change(@match_id, (court, saved) => court.ask(saved, @phone, @id))
 }
 
-pub fn PhoneSession.note_upload(self) {
-  change(@match_id, (court, saved) => court.note_upload(saved, @phone, @id))
+pub fn PhoneSession.note_upload(self, bytes: Span) {
+  change(@match_id, (court, saved) => court.note_upload(saved, @phone, @id, bytes))
 }
 
 pub fn PhoneSession.check_current(self) {

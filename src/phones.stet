@@ -40,7 +40,7 @@ pub fn serve(
     connection.send("SEND {asked.start} {asked.size()}\n")
     if read_piece(edit connection, session, asked) is some(piece) {
       state.save(saved => saved.add_piece(session.match_id, session.phone, piece))
-      session.note_upload()
+      session.note_upload(asked)
       connection.send("OK\n")
       damaged_in_a_row = 0
     } else {

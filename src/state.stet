@@ -256,6 +256,19 @@ fn State.index_end(self, id: MatchId, name: Name) -> Int? {
   last.value().time().end
 }
 
+// Returns the time of the runs that these indexed bytes are in. No shot of any other time has them.
+pub fn State.time_of(self, id: MatchId, name: Name, bytes: Span) -> Span {
+  var time: Span? = none
+  for row in @runs.all().under((id, name)) {
+    run = row.value()
+    if run.offset >= bytes.end { break }
+    if run.offset <= bytes.start { time = run.time() }
+    if edit time is some(so_far) { so_far.end = run.time().end }
+  }
+
+  time else panic("the bytes have been indexed")
+}
+
 // Returns all of a phone's frames that a clip of `time` could need. Each run begins with a
 // keyframe, so nothing before the run that `time` starts in is among them.
 pub fn State.footage(self, id: MatchId, name: Name, time: Span) -> Footage {

@@ -27,6 +27,14 @@ test "an index is moved onto the scorer's clock, and only the runs that matter a
   expect frames.map(frame => frame.bytes.start) == [200, 300, 400, 500]
 }
 
+test "the time of some bytes is that of the runs which they're in" {
+  var (state, id) = with_phone()
+  for i in 0..4 { _ = state.add_run(id, "north", 0, run(50 * i, 200 * i, 2)) }
+  expect state.time_of(id, "north", span(200, 400)) == span(50, 70)
+  expect state.time_of(id, "north", span(199, 401)) == span(0, 120)
+  expect state.time_of(id, "north", span(799, 800)) == span(150, 170)
+}
+
 test "an index only grows at its end, though it may skip some time" {
   var (state, id) = with_phone()
   expect state.add_run(id, "north", 0, run(0, 0, 2)) == span(0, 20)
