@@ -691,6 +691,74 @@ test "a moment isn't begun if it's missing, or needs an absent phone that filmed
   })
 }
 
+// ## Pieces that can't be read
+
+test "a lost piece holds up no other clip, and isn't asked for again after a restart" {
+  with_server(() => {
+    open_match()
+    expect film("north", 0, 30_000) == ""
+    mark("first", 2_000, 4_000)
+    mark("second", 10_000, 12_000)
+    mark("third", 20_000, 22_000)
+    expect receive("north") == "SEND 200 200\n"
+    expect send("north", "LOST 200 200\n") == "OK\nSEND 1000 200\n"
+    expect upload("north", 1_000, 200) == "OK\nSEND 2000 200\n"
+    expect upload("north", 2_000, 200) == "OK\n"
+    expect statuses() == "missing ready ready"
+
+    restart()
+    close("north")
+    expect join("north") == "OK 3000\n" and send("north", index_line(0, 30_000)) == "OK\n"
+    expect film("south", 0, 5_000) == "SEND 200 200\n" and upload("south", 200, 200) == "OK\n"
+    expect clip("first") == "OK 1\n" + part("south", 2_000, 4_000, 200, 200)
+    expect receive("north") == ""
+  })
+}
+
+test "a lost frame takes those after it with it, up to the next keyframe" {
+  with_server(() => {
+    open_match()
+    expect join("north") == "OK 0\n"
+    expect send("north", "INDEX 0 0 K1000:100 1000:10 1000:10 1000:10 K1000:100 1000:10\n")
+      == "OK\n"
+    mark("a", 0, 2_000)
+    expect receive("north") == "SEND 0 110\n" and upload("north", 0, 110) == "OK\n"
+    mark("b", 0, 3_000)
+    expect receive("north") == "SEND 110 10\n" and send("north", "LOST 110 10\n") == "OK\n"
+    expect statuses() == "ready missing"
+    mark("c", 3_000, 4_000)
+    expect statuses() == "ready missing missing" and receive("north") == ""
+    mark("d", 4_000, 6_000)
+    expect receive("north") == "SEND 130 110\n"
+  })
+}
+
+fn expect_cut_off(phone: Str, line: Text) {
+  reply = write_bytes(phone, line, 1s)
+  expect reply.bytes() == "ERR unasked\n" and reply.is_closed()
+  close(phone)
+}
+
+test "only the piece that's owed can be reported lost, and then another phone takes over" {
+  with_server(() => {
+    open_match()
+    expect film("north", 0, 10_000) == ""
+    expect_cut_off("north", "LOST 0 100\n")
+    expect join("north") == "OK 1000\n"
+    mark("goal", 2_000, 4_000)
+    expect receive("north") == "SEND 200 200\n"
+    expect_cut_off("north", "LOST 200 100\n")
+    expect join("north") == "OK 1000\nSEND 200 200\n"
+
+    expect film("south", 0, 10_000, frame_size: 300) == ""
+    expect send("north", "LOST 200 200\n") == "OK\n"
+    expect receive("south") == "SEND 600 600\n" and upload("south", 600, 600) == "OK\n"
+    expect clip("goal") == "OK 1\n" + part("south", 2_000, 4_000, 600, 600)
+    mark("tip-off", 0, 1_000)
+    expect receive("north") == "SEND 0 100\n"
+  })
+}
+
 // ## Deleting
 
 test "deleting a match sends its phones away, frees its name, and leaves other matches alone" {
