@@ -1,5 +1,6 @@
 // These tests run the real main on a simulated network, disk and clock.
 import codec
+import random
 import sha256
 import tasks
 import server/scenarios {
@@ -756,6 +757,72 @@ test "only the piece that's owed can be reported lost, and then another phone ta
     expect clip("goal") == "OK 1\n" + part("south", 2_000, 4_000, 600, 600)
     mark("tip-off", 0, 1_000)
     expect receive("north") == "SEND 0 100\n"
+  })
+}
+
+// A phone's file has 16 frames of 100 ms and 4 bytes, and a few bytes that can't be read.
+data DamagedFile { keyframes: List<Bool>, unreadable: Set<Int>, reported: Set<Int> = Set() }
+
+fn DamagedFile.new(edit rng: random.Rng) -> DamagedFile {
+  DamagedFile {
+    keyframes: List.filled_by(16, i => i == 0 or rng.below(2) == 0),
+    unreadable: Set.of(List.filled_by(1 + rng.below(3), _ => rng.below(64))),
+  }
+}
+
+// Answers all that north is asked for, starting with what it has `heard`.
+fn DamagedFile.answer_all(edit self, heard: Text) {
+  var text = heard
+  while text.lines().last_where(line => line.starts_with("SEND")) is some(ask) {
+    [offset, size] = ask.words().filter_map(word => word.to_int()) else panic("a bad SEND")
+    asked = Set.of(List.filled_by(size, i => offset + i))
+    expect not @reported.has_any(asked)
+    if @unreadable.has_any(asked) {
+      @reported.add_all(asked)
+      text = send("north", "LOST {offset} {size}\n")
+    } else {
+      text = upload("north", offset, size)
+    }
+
+    expect text.starts_with("OK\n")
+  }
+}
+
+// From the keyframe that the first of these frames needs, no byte has been reported lost.
+fn DamagedFile.can_play(self, frames: Span) -> Bool {
+  keyframe = @keyframes[..frames.start + 1].find_last_where(it => it) else panic("the first is one")
+  not @reported.any(at => keyframe <= at / 4 < frames.end)
+}
+
+test "whichever bytes a phone can't read, it reports them once, and every other clip arrives" (
+  seed: u32,
+) {
+  with_server(() => {
+    var rng = random.new(seed), moments = List<Span>()
+    var file = DamagedFile(edit rng)
+    index = "INDEX 0 0{file.keyframes.map(it => if it { " K100:4" } else { " 100:4" }).join("")}\n"
+    open_match()
+    expect join("north") == "OK 0\n" and send("north", index) == "OK\n"
+    for i in 0..6 {
+      first = rng.below(14)
+      frames = Span { start: first, end: first + 1 + rng.below(3) }
+      moments.push(frames)
+      mark("m{i}", frames.start * 100, frames.end * 100)
+      if rng.below(3) == 0 {
+        restart()
+        close("north")
+        file.answer_all(join("north"))
+        expect send("north", index) == "OK\n"
+      } else if rng.below(2) == 0 {
+        file.answer_all(receive("north"))
+      }
+    }
+
+    file.answer_all(receive("north"))
+    for i, frames in moments {
+      expect clip("m{i}")
+        .starts_with(if file.can_play(frames) { "OK 1\n" } else { "ERR missing\n" })
+    }
   })
 }
 
