@@ -14,7 +14,7 @@ pub type Status =
   | ready      // The server has the whole clip.
   | uploading  // Phones that are connected have the rest.
   | waiting    // It was filmed, but it needs a phone that isn't connected.
-  | missing    // No phone has said that it filmed it.
+  | missing    // No phone filmed it, or the footage has been lost.
 
 pub type SessionId = distinct Int
 
@@ -22,7 +22,7 @@ pub type SessionId = distinct Int
 data Link { session: SessionId, asked: Span? = none }
 
 // A phone lapses if its connection ends, or is replaced, while it owes a piece. This counts its
-// lapses since it last uploaded one, and lists the moments whose clips they held up.
+// lapses since it last answered for one, and lists the moments whose clips they held up.
 data Lapses { count: Int = 0, held_up: Set<Span> = Set() }
 
 // One break in the signal shouldn't move a clip to a costlier camera.
@@ -96,6 +96,12 @@ pub fn Court.note_upload(edit self, saved: State, phone: Name, session: SessionI
   )
 }
 
+// For when a phone's report that it can't read a piece has been saved.
+pub fn Court.note_loss(edit self, saved: State, phone: Name, session: SessionId, bytes: Span) {
+  @note_answer(saved, phone, session)
+  @replan_near(saved, saved.time_of(@id, phone, bytes))
+}
+
 // The phone no longer owes a piece, and its lapses are cleared.
 fn Court.note_answer(edit self, saved: State, phone: Name, session: SessionId) {
   if @is_current(phone, session) { @links[phone] = Link { session } }
@@ -136,8 +142,15 @@ pub fn Court.ask(edit self, saved: State, phone: Name, session: SessionId) -> Sp
 
   claim if succeeds and result is none {
     every at: Int {
-      if @is_wanted(saved, phone, at) { saved.is_held(@id, phone, at) }
+      if @is_wanted(saved, phone, at) {
+        saved.is_held(@id, phone, at) or saved.is_lost(@id, phone, at)
+      }
     }
+  }
+
+  // It's never asked for bytes that it has reported lost, even by a plan that's out of date.
+  claim if succeeds and result is some(piece) {
+    every at in piece.start..piece.end { not saved.is_lost(@id, phone, at) }
   }
 
   claim if succeeds { @has_only_marked_clips(saved) }
@@ -148,7 +161,7 @@ pub fn Court.ask(edit self, saved: State, phone: Name, session: SessionId) -> Sp
   // Another connection may have saved a change to the moments, and not yet planned for it.
   @plan_new(saved)
 
-  asked = pieces.next_piece(@wanted_from(saved, phone), saved.phone(@id, phone).held)
+  asked = pieces.next_piece(@wanted_from(saved, phone), saved.phone(@id, phone).answered())
   @links[phone] = Link { session, asked }
   asked
 }
@@ -410,7 +423,7 @@ fn add_bytes(edit by_phone: Map<Name, SpanSet>, parts: [Part]) {
   }
 }
 
-// The phone has indexed the shot, and either it's connected or the server has the bytes.
+// The phone has the shot, and either it's connected or the server has the bytes.
 spec fn Court.can_supply(self, saved: State, moment: Span, phone: Name, shot: Shot) -> Bool {
   saved.footage(@id, phone, moment).can_play(shot)
     and (@links.has(phone) or saved.holds(@id, phone, shot.bytes))

@@ -14,6 +14,7 @@ const moment_names: List<Name> = ["m0", "m1", "m2", "m3"]
 type ModelPhone {
   frames: List<Frame> = [],
   uploaded: Set<Int> = Set(),
+  withdrawn: Set<Int> = Set(),
   asked: Span? = none,
   is_connected: Bool = false,
   lapses: Int = 0,
@@ -28,8 +29,15 @@ fn positions(stretch: Span) -> List<Int> { List.filled_by(stretch.size(), i => s
 fn is_in(at: Int, stretch: Span) -> Bool { stretch.start <= at < stretch.end }
 
 fn ModelPhone.frames_within(self, reach: Reach) -> List<Frame> {
-  if reach is :filmed or @is_connected { return @frames }
-  @frames.filter(frame => positions(frame.bytes).all(at => @uploaded.has(at)))
+  var filmed = List<Frame>(), is_broken = false
+  for frame in @frames {
+    if frame.is_keyframe { is_broken = false }
+    if positions(frame.bytes).any(at => @withdrawn.has(at)) { is_broken = true }
+    if not is_broken { filmed.push(frame) }
+  }
+
+  if reach is :filmed or @is_connected { return filmed }
+  filmed.filter(frame => positions(frame.bytes).all(at => @uploaded.has(at)))
 }
 
 // The times that can be played, each from a keyframe up to a hole.
@@ -73,7 +81,7 @@ type Game {
   moments: Map<Name, Span> = Map(),
   was_ready: Set<Name> = Set(),
   delivered: Map<Name, List<Part>> = Map(),  // since the last restart
-  withdrawn_at: Int? = none,  // the Court's revision when bytes last stopped being on their way
+  given_up_at: Int? = none,  // the Court's revision when bytes last stopped being on their way
 }
 
 fn Game.new() -> Game {
@@ -131,7 +139,7 @@ fn Game.clear_lapses(edit self, phone: Int) {
 fn Game.restart(edit self) {
   @court = Court(@id)
   @delivered.clear()
-  @withdrawn_at = none
+  @given_up_at = none
   for phone in 0..3 {
     @set_connected(phone, false)
     @clear_lapses(phone)
@@ -184,7 +192,7 @@ fn Game.mark_or_unmark(edit self, name: Name, moment: Span) {
 fn Game.set_asked(edit self, phone: Int, asked: Span?) {
   earlier = replace(edit @phones[phone].asked, asked) else return
   if not positions(earlier).all(at => @phones[phone].has_paid_for(at)) {
-    @withdrawn_at = @court.revision
+    @given_up_at = @court.revision
   }
 }
 
@@ -193,7 +201,7 @@ fn Game.ask(edit self, phone: Int) -> Span? {
   asked = @court.ask(@saved, phone_names[phone], SessionId(0))
   @set_asked(phone, asked)
   for at in positions(try asked) {
-    expect not @phones[phone].uploaded.has(at)
+    expect not @phones[phone].uploaded.has(at) and not @phones[phone].withdrawn.has(at)
     expect @is_needed(phone, at)
   }
 
@@ -212,6 +220,16 @@ fn Game.upload(edit self, phone: Int, max_size: Int) -> Bool {
   @set_asked(phone, none)
   @clear_lapses(phone)
   true
+}
+
+// Reports that the piece which the phone is asked for can't be read.
+fn Game.lose(edit self, phone: Int) {
+  asked = @ask(phone) else return
+  @saved.add_loss(@id, phone_names[phone], asked)
+  @court.note_loss(@saved, phone_names[phone], SessionId(0), asked)
+  @phones[phone].withdrawn.extend(positions(asked))
+  @phones[phone].asked = none
+  @clear_lapses(phone)
 }
 
 // ## What has to hold
@@ -415,7 +433,7 @@ fn Game.cost_of(self, parts: [Part]) -> Int {
 // That isn't promised while a phone has lost a moment, or of plans that counted on bytes which then
 // didn't come.
 fn Game.check_least_upload(self) {
-  if @phones.any(phone => phone.lapses >= 2) or @withdrawn_at == @court.revision { return }
+  if @phones.any(phone => phone.lapses >= 2) or @given_up_at == @court.revision { return }
 
   var planned = List<Part>(), choices: List<List<Part>> = [[]]
   for name, moment in @moments {
@@ -486,7 +504,7 @@ fn Game.film_some(edit self, phone: Int, frames: Frames, edit rng: random.Rng) {
 
 fn Game.take_step(edit self, frames: Frames, edit rng: random.Rng) {
   phone = rng.below(3)
-  action = rng.below(24)
+  action = rng.below(25)
   if action == 0 { @restart() }
   if action == 0 or not @phones[phone].is_connected { return @connect(phone) }
 
@@ -499,6 +517,7 @@ fn Game.take_step(edit self, frames: Frames, edit rng: random.Rng) {
     }
     15..=17 => _ = @ask(phone)
     18 => @connect(phone)
+    19 => @lose(phone)
     else => _ = @upload(phone, 1 + rng.below(9))
   }
 }
@@ -909,6 +928,13 @@ test "a phone that filmed it all and never answers can't keep the others from be
 test "if that phone answers after all, the others are asked for no more" {
   var game = game_with_silent_phone()
   expect game.upload(0, each(1, 2)) and game.ask(1) is none
+}
+
+test "reporting a piece lost counts as an answer, so the phone wins back a clip that it had lost" {
+  var game = game_with_lost_clip()
+  game.mark_or_unmark("m1", span(10, 20))
+  game.lose(0)
+  expect game.ask(0) == span(0, 1) and game.ask(1) == span(2, 4)
 }
 
 test "a piece that's saved late by a phone's old connection leaves its new one in charge" {

@@ -102,6 +102,10 @@ pub fn PhoneSession.note_upload(self, bytes: Span) {
   change(@match_id, (court, saved) => court.note_upload(saved, @phone, @id, bytes))
 }
 
+pub fn PhoneSession.note_loss(self, bytes: Span) {
+  change(@match_id, (court, saved) => court.note_loss(saved, @phone, @id, bytes))
+}
+
 pub fn PhoneSession.check_current(self) {
   change(@match_id, (court, _) => court.check_current(@phone, @id))
 }

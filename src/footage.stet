@@ -29,6 +29,11 @@ pub fn Footage.push(edit self, frame: Frame) {
   @frames.push(frame)
 }
 
+// From the first frame's first byte to the last frame's last.
+pub fn Footage.bytes(self) -> Span? {
+  Span { start: (try @frames.first()).bytes.start, end: (try @frames.last()).bytes.end }
+}
+
 // Returns just the frames whose bytes are all in `held`.
 pub fn Footage.within(self, held: SpanSet) -> Footage {
   claim result.frames == @frames.filter(frame => held.covers(frame.bytes))

@@ -760,6 +760,63 @@ test "only the piece that's owed can be reported lost, and then another phone ta
   })
 }
 
+test "reporting a piece lost ends a run of damaged ones" {
+  with_server(() => {
+    open_match()
+    expect join_with_index("north", 2) == ""
+    for i in 0..2 {
+      mark("m{i}", 200 * i, 200 * i + 200)
+      expect receive("north") == "SEND {4 * i} 4\n"
+      damaged = piece("north", 4 * i, 4).trim_suffix(file_of("north", 4 * i, 4)) + "????"
+      for _ in 0..2 {
+        expect send("north", damaged) == "ERR checksum\nSEND {4 * i} 4\n"
+      }
+
+      expect send("north", "LOST {4 * i} 4\n") == "OK\n"
+    }
+  })
+}
+
+test "a loss that arrives late on a phone's old connection withdraws nothing" {
+  with_two_phones(() => {
+    expect send("north", "LOST 0 4") == ""
+    expect send("again", "PHONE {token("north")} final 0\n") == "OK 16\nSEND 0 4\n"
+    expect send("north", "\n") == "ERR replaced\n" and receive("south") == ""
+  })
+}
+
+test "a piece that one connection uploads as another reports it lost is kept, and used" {
+  with_server(() => {
+    open_match()
+    mark("goal", 0, 200)
+    expect join_with_index("north", 2) == "SEND 0 4\n"
+    expect send("north", piece("north", 0, 4).trim_suffix("d")) == ""
+    expect send("again", "PHONE {token("north")} final 0\n") == "OK 16\nSEND 0 4\n"
+    replies = simulate(
+      only: [],
+      () => tasks.all(() => send("north", "d"), () => send("again", "LOST 0 4\n")),
+    )
+
+    expect replies == ("OK\nERR replaced\n", "OK\n")
+    expect clip("goal") == "OK 1\nPART north 0 200 4\nabcd"
+  })
+}
+
+test "whatever fails, a confirmed loss is kept, and one that wasn't saved is asked for again" {
+  with_server(() => {
+    open_match()
+    mark("goal", 0, 200)
+    expect join_with_index("north", 2) == "SEND 0 4\n"
+    reply = simulate(() => send("north", "LOST 0 4\n"))
+
+    for connection in ["north", "scorer"] { close(connection) }
+    open_match()
+    greeting = join("north")
+    if reply.starts_with("OK\n") { expect greeting == "OK 16\n" }
+    expect (greeting, statuses()) is ("OK 16\n", "missing") | ("OK 16\nSEND 0 4\n", "uploading")
+  })
+}
+
 // A phone's file has 16 frames of 100 ms and 4 bytes, and a few bytes that can't be read.
 data DamagedFile { keyframes: List<Bool>, unreadable: Set<Int>, reported: Set<Int> = Set() }
 

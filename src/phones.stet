@@ -38,16 +38,26 @@ pub fn serve(
   loop {
     asked = next_ask(edit connection, session)
     connection.send("SEND {asked.start} {asked.size()}\n")
-    if read_piece(edit connection, session, asked) is some(piece) {
-      state.save(saved => saved.add_piece(session.match_id, session.phone, piece))
-      session.note_upload(asked)
-      connection.send("OK\n")
-      damaged_in_a_row = 0
-    } else {
-      damaged_in_a_row += 1
-      if damaged_in_a_row == max_damaged_in_a_row { fail Rejection.checksum }
-      connection.send("ERR checksum\n")
+    match read_answer(edit connection, session, asked) {
+      :piece(piece) => {
+        state.save(saved => saved.add_piece(session.match_id, session.phone, piece))
+        session.note_upload(asked)
+      }
+      :lost => {
+        session.check_current()  // It may have been replaced while the line was arriving.
+        state.save(saved => saved.add_loss(session.match_id, session.phone, asked))
+        session.note_loss(asked)
+      }
+      :damaged => {
+        damaged_in_a_row += 1
+        if damaged_in_a_row == max_damaged_in_a_row { fail Rejection.checksum }
+        connection.send("ERR checksum\n")
+        continue
+      }
     }
+
+    connection.send("OK\n")
+    damaged_in_a_row = 0
   }
 }
 
@@ -61,13 +71,15 @@ fn next_ask(edit connection: listener.Connection, session: PhoneSession) -> Span
     if session.wait_for_input(edit connection, revision, forever) is not :input { continue }
     match read_request(edit connection) {
       :index(run) => connection.send(add_run(session, run))
-      :piece(_, _) => fail Rejection.unasked
+      :piece(_, _) | :lost(_) => fail Rejection.unasked
     }
   }
 }
 
-// Takes the phone's index until the piece arrives. Returns none if it's damaged.
-fn read_piece(edit connection: listener.Connection, session: PhoneSession, asked: Span) -> Piece? {
+type Answer = piece(Piece) | lost | damaged
+
+// Takes the phone's index until it answers for the piece that it was asked for.
+fn read_answer(edit connection: listener.Connection, session: PhoneSession, asked: Span) -> Answer {
   // The piece may be queued behind the index, so only silence counts against the shorter limit.
   var time_left = answer_timeout
   deadline = Clock.monotonic() + max_time_on_index
@@ -86,7 +98,12 @@ fn read_piece(edit connection: listener.Connection, session: PhoneSession, asked
       :index(run) => connection.send(add_run(session, run))
       :piece(span, digest) => {
         if span != asked { fail Rejection.unasked }
-        return pieces.verify(asked, connection.read_exact(asked.size()), digest)
+        bytes = connection.read_exact(asked.size())
+        return :piece(pieces.verify(asked, bytes, digest) else return :damaged)
+      }
+      :lost(span) => {
+        if span != asked { fail Rejection.unasked }
+        return :lost
       }
     }
   }

@@ -5,23 +5,23 @@ import ./spans { Span, SpanSet }
 // This is the most that a phone can have to send again when its connection breaks.
 pub const max_piece_size = 256 << 10
 
-// Returns the bytes to ask a phone for next, or none if the server has all that's wanted.
-pub fn next_piece(wanted: SpanSet, held: SpanSet) -> Span? {
-  // A phone never pays for a byte that isn't wanted, or that it has already uploaded.
+// Returns the bytes to ask a phone for next, or none if it has answered for all that's wanted.
+pub fn next_piece(wanted: SpanSet, answered: SpanSet) -> Span? {
+  // A phone never pays for a byte that isn't wanted, or that it has already answered for.
   claim if result is some(piece) {
     piece.size() <= max_piece_size and every at: Int {
-      if piece.has(at) { wanted.has(at) and not held.has(at) }
+      if piece.has(at) { wanted.has(at) and not answered.has(at) }
     }
   }
 
   claim if result is none {
     every at: Int {
-      if wanted.has(at) { held.has(at) }
+      if wanted.has(at) { answered.has(at) }
     }
   }
 
   for span in wanted.spans {
-    gap = held.first_gap(span) else continue
+    gap = answered.first_gap(span) else continue
     return Span { start: gap.start, end: gap.start + min(gap.size(), max_piece_size) }
   }
 

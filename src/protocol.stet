@@ -11,7 +11,7 @@ pub type Greeting =
 
 pub type ScorerRequest = mark(Name, Span) | unmark(Name) | list | clip(Name) | delete
 
-pub type PhoneRequest = index(Run) | piece(Span, digest: List<u8>)
+pub type PhoneRequest = index(Run) | piece(Span, digest: List<u8>) | lost(Span)
 
 pub fn parse_greeting(line: [u8]) -> Greeting? {
   match (try line.utf8()).words().list() {
@@ -44,6 +44,7 @@ pub fn parse_phone_request(line: [u8]) -> PhoneRequest? {
     }
     ["PIECE", offset, size, digest] if digest.size == 64 =>
       :piece(try parse_byte_span(offset, size), try codec.from_hex(digest))
+    ["LOST", offset, size] => :lost(try parse_byte_span(offset, size))
     else => none
   }
 }

@@ -32,6 +32,7 @@ test "no line makes a parser panic" (verb: Bool, rest: Text, numbers: (Int, Int,
   (a, b, c, d) = numbers
   _ = parse_greeting(if verb { "PHONE t m {rest}" } else { rest })
   _ = parse_phone_request("PIECE {a} {b} {"0f".repeat(32)}")
+  _ = parse_phone_request("LOST {a} {b}")
   _ = parse_scorer_request(if verb { "MARK m {a} {b}" } else { rest })
   _ = parse_phone_request(if verb { "INDEX {a} {b} K{c}:{d} {rest}" } else { rest })
 }

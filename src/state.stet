@@ -3,7 +3,7 @@ import server/marks
 import server/rules
 import server/saved_state
 import server/store
-import ./footage { Footage }
+import ./footage { Footage, Shot }
 import ./index { Millis, Run }
 import ./names { MatchId, Name }
 import ./pieces { Piece }
@@ -30,12 +30,19 @@ MatchIndexes is store.Indexes<MatchId, Match> {
 }
 
 // A phone's clock plus `clock_offset` is the scorer's clock. `held` is the bytes that it has
-// uploaded.
+// uploaded, and `lost` is those that it has said it can't read.
 pub data Phone {
   clock_offset: Millis,
   frame_count: Size = 0,
   indexed_bytes: Size = 0,
   held: SpanSet = SpanSet(),
+  lost: SpanSet = SpanSet(),
+}
+
+pub fn Phone.answered(self) -> SpanSet {
+  var bytes = copy @held
+  bytes.add_all(@lost)
+  bytes
 }
 
 data StoredPiece { bytes: List<u8> }
@@ -101,6 +108,7 @@ spec fn State.keeps_phone_of(self, before: State, id: MatchId, name: Name) -> Bo
   keeps_clock and every at: Int {
     key = (id, name, at)
     (@is_held(id, name, at) or not before.is_held(id, name, at))
+      and (@is_lost(id, name, at) or not before.is_lost(id, name, at))
       and (before.runs.row(key) is none or @runs.row(key) == before.runs.row(key))
       and (before.pieces.row(key) is none or @pieces.row(key) == before.pieces.row(key))
   }
@@ -269,9 +277,28 @@ pub fn State.time_of(self, id: MatchId, name: Name, bytes: Span) -> Span {
   time else panic("the bytes have been indexed")
 }
 
+// Returns the phone's frames that a clip of `time` could need, less those with a withdrawn byte.
+// Each of those leaves a hole, and nothing after a hole can be played until the next keyframe.
+pub fn State.footage(self, id: MatchId, name: Name, time: Span) -> Footage {
+  claim every shot: Shot {
+    result.can_play(shot)
+      == (@indexed_footage(id, name, time).can_play(shot)
+        and every at in shot.bytes.start..shot.bytes.end { not @is_withdrawn(id, name, at) })
+  }
+
+  indexed = @indexed_footage(id, name, time)
+  bytes = indexed.bytes() else return indexed
+  phone = @phone(id, name)
+  if phone.lost.first_gap(bytes) == bytes { return indexed }
+
+  var usable = phone.held
+  for gap in phone.lost.gaps(bytes) { usable.add(gap) }
+  indexed.within(usable)
+}
+
 // Returns all of a phone's frames that a clip of `time` could need. Each run begins with a
 // keyframe, so nothing before the run that `time` starts in is among them.
-pub fn State.footage(self, id: MatchId, name: Name, time: Span) -> Footage {
+fn State.indexed_footage(self, id: MatchId, name: Name, time: Span) -> Footage {
   // Each frame is one that this phone indexed for this match.
   claim every frame in result.frames {
     any start: Int {
@@ -494,6 +521,30 @@ pub fn State.first_bytes(self, id: MatchId, name: Name, wanted: Span) -> List<u8
   bytes = row.value().bytes[wanted.start - row.key().2..].first_items(wanted.size())
   if bytes.is_empty() { panic("the bytes are held") }
   bytes
+}
+
+// ## Lost footage
+
+pub spec fn State.is_lost(self, id: MatchId, name: Name, at: Int) -> Bool {
+  @phones.row((id, name)) is some(phone) and phone.lost.has(at)
+}
+
+// A lost byte can be held too, if the phone's old connection was still sending it.
+spec fn State.is_withdrawn(self, id: MatchId, name: Name, at: Int) -> Bool {
+  @is_lost(id, name, at) and not @is_held(id, name, at)
+}
+
+pub fn State.add_loss(edit self, id: MatchId, name: Name, bytes: Span) {
+  claim if succeeds {
+    every at: Int {
+      @is_lost(id, name, at) == ((old self).is_lost(id, name, at) or bytes.has(at))
+    }
+  }
+
+  @check_match(id)
+  var phone = @phone(id, name)
+  phone.lost.add(bytes)
+  @phones.put((id, name), phone)
 }
 
 // ## Deleting
