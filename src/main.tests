@@ -333,6 +333,27 @@ test "a later part starts at its last keyframe before the part ahead of it ends"
   })
 }
 
+test "a cheap camera isn't asked for time that the part before it shows anyway" {
+  with_server(() => {
+    open_match()
+    for (phone, run) in [
+      ("north", "0 0 K40:100"),
+      ("south", "40 0 K60:100"),
+      ("east", "80 0 K20:10"),
+    ] {
+      expect join(phone) == "OK 0\n" and send(phone, "INDEX {run}\n") == "OK\n"
+    }
+
+    mark("goal", 0, 100)
+    for phone in ["north", "south"] {
+      expect receive(phone) == "SEND 0 100\n" and upload(phone, 0, 100) == "OK\n"
+    }
+
+    expect receive("east") == ""
+    expect clip("goal") == "OK 2\n" + part("north", 0, 40, 0, 100) + part("south", 40, 100, 0, 100)
+  })
+}
+
 test "a phone that takes over is asked for just the rest, even if it filmed more" {
   with_server(() => {
     open_match()

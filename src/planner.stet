@@ -109,10 +109,14 @@ pub fn plan(moment: Span, cameras: [Camera]) -> List<Part>? {
     return [Part { phone: cameras[whole.camera].phone, shot: whole.shot }]
   }
 
+  plan_in_parts(moment, cameras, handovers.part_starts(moment, cameras))
+}
+
+// `starts` proposes when a part should start, for each time at which one could end.
+fn plan_in_parts(moment: Span, cameras: [Camera], starts: Map<Int, Int>) -> List<Part>? {
   // Working back from the end lets each part stop at the keyframe where the next one starts.
   // `chosen` has to show the moment from `start` up to `end`, and `parts` has the rest, latest
   // first.
-  starts = handovers.part_starts(moment, cameras)
   var parts = List<Part>(), end = moment.end, start = start_for(moment, starts, end)
   var chosen = try choose(Span { start, end }, cameras)
   while chosen.shot.time.start > moment.start {

@@ -6,8 +6,17 @@ fn camera(phone: Name, picture: Str, frame_size: Int = 100) -> Camera {
   Camera { phone, footage: film(picture, frame_size), paid_for: SpanSet() }
 }
 
-fn planned(moment: Span, cameras: [Camera]) -> Text {
-  parts = plan(moment, cameras) else return "none"
+// Its frame has a byte for each millisecond.
+fn one_frame(phone: Name, start: Int, end: Int) -> Camera {
+  var filmed = Footage()
+  filmed.push(Frame { time: span(start, end), bytes: span(0, end - start), is_keyframe: true })
+  Camera { phone, footage: filmed, paid_for: SpanSet() }
+}
+
+fn planned(moment: Span, cameras: [Camera]) -> Text { describe(plan(moment, cameras)) }
+
+fn describe(clip: List<Part>?) -> Text {
+  parts = clip else return "none"
   parts.map(part => "{part.phone} {part.shot.time.start}-{part.shot.time.end}").join(", ")
 }
 
@@ -40,6 +49,12 @@ test "footage on both sides of a hole isn't a clip" {
   expect planned(span(10, 60), [camera("a", "K--"), camera("b", "    K--")]) == "none"
   expect planned(span(10, 60), [camera("a", "K--"), camera("b", "   -K--")]) == "none"
   expect planned(span(10, 60), []) == "none"
+}
+
+test "a handover that's proposed too late leaves no part to spare" {
+  cameras = [one_frame("north", 0, 40), one_frame("south", 40, 100), one_frame("east", 80, 100)]
+  starts = Map.of([40, 80, 100], end => (end, end - 1))
+  expect describe(plan_in_parts(span(0, 100), cameras, starts)) == "north 0-40, south 40-100"
 }
 
 // ## A slow search of every clip
