@@ -104,6 +104,9 @@ pub fn plan(moment: Span, cameras: [Camera]) -> List<Part>? {
     }
   }
 
+  // None of that rests on a check at run time. Only adding up bytes could panic, by overflowing.
+  claim never panics except [Span.size, prelude.Slice.sum]
+
   whole = try choose(moment, cameras)
   if whole.shot.time.start <= moment.start {
     return [Part { phone: cameras[whole.camera].phone, shot: whole.shot }]

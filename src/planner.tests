@@ -118,6 +118,28 @@ fn least_clip(moment: Span, cameras: [Camera]) -> (Int, Int)? {
   least_up_to.get(moment.end)
 }
 
+test "whatever handovers are proposed, there's a clip if there can be, with no part to spare" (
+  seed: u32,
+) {
+  var rng = random.new(seed)
+  names: List<Name> = ["a", "b", "c", "d"]
+  cameras = names.map(name => random_camera(name, edit rng))
+  for _ in 0..10 {
+    start = rng.below(20)
+    moment = span(start, start + 1 + rng.below(35))
+    starts = Map.of_pairs(List.filled_by(60, end => (Int(end), end + 1 - rng.below(12))))
+    clip = plan_in_parts(moment, cameras, starts)
+    expect (clip is none) == (least_clip(moment, cameras) is none)
+
+    times = (clip else continue).map(part => part.shot.time)
+    for i, time in times {
+      from = times.get(i - 1)?.end else moment.start
+      up_to = times.get(i + 1)?.start else moment.end
+      expect time.start <= from < up_to <= time.end
+    }
+  }
+}
+
 test "a clip has the fewest parts, and no clip with so few would add less to the uploads" (
   seed: u32,
 ) {
