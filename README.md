@@ -58,9 +58,10 @@ A status is `ready`, `uploading`, `waiting` (it was filmed, but needs a phone th
 ## What's proved
 **Planning,** for any moment and any cameras that the planner is given:
 - Each part of a clip is one camera's unbroken frames, and starts at a keyframe. The parts leave out no instant of the moment.
-- No part could be cut any smaller from its camera, unless the parts beside it changed. That the parts are in order, with none to spare, rests on a check that's made on every call.
+- The parts are in order, with none to spare. No part could be cut any smaller from its camera, unless the parts beside it changed.
 - If one camera has the whole moment, the clip has just one part, and no camera that has it all would add fewer bytes to an upload.
 - Planning gives up only if there's an instant of the moment that none of the cameras can play.
+- All that holds whatever handovers are proposed, and planning can't panic unless a count of bytes or parts overflows 64 bits.
 
 **From the index to the planner:**
 - An index line is saved as it was parsed, with the clock offset added. It's saved only if the offset that its connection gives is the phone's current one.

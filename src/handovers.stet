@@ -17,7 +17,7 @@ pub fn part_starts(moment: Span, cameras: [Camera]) -> Map<Int, Int> {
   var starts = Map<Int, Int>(), lanes = List.filled(cameras.size, Lane {})
   var time = moment.start, best = Route { part_count: 0, new_bytes: 0, last_part_start: time }
   while time < moment.end {
-    changing = Route { ..best, part_count: best.part_count + 1, last_part_start: time }
+    changing = Route { ..best, part_count: total(best.part_count, 1), last_part_start: time }
     var next_time = moment.end
     for at, edit lane in lanes {
       lane.read_through(cameras[at], time, changing)
@@ -39,10 +39,16 @@ fn Lane.read_through(edit self, camera: Camera, time: Int, changing: Route) {
   while frames.get(@frames_read) is some(frame) and frame.time.start <= time {
     if @frames_read > 0 and not frames[@frames_read - 1].leads_into(frame) { @route = none }
     if frame.is_keyframe { @route = min(@route else changing, changing) }
-    if edit @route is some(route) { route.new_bytes += camera.paid_for.gap_size(frame.bytes) }
+    if edit @route is some(route) {
+      route.new_bytes = total(route.new_bytes, camera.paid_for.gap_size(frame.bytes))
+    }
+
     @frames_read += 1
   }
 }
+
+// The quotas keep this far from overflow. It's the one thing here that planner.plan lets panic.
+pub fn total(a: Int, b: Int) -> Int { a + b }
 
 fn best_route(lanes: [Lane], cameras: [Camera], end: Int) -> Route? {
   var best: Route? = none

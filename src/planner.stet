@@ -31,6 +31,40 @@ pub spec fn show_all(parts: [Part], moment: Span) -> Bool {
   }
 }
 
+// Each part starts before the one ahead of it has run out.
+spec fn are_in_order(parts: [Part]) -> Bool {
+  every i in 1..parts.size {
+    parts[i - 1].shot.time.start < parts[i].shot.time.start <= parts[i - 1].shot.time.end
+      and parts[i - 1].shot.time.end < parts[i].shot.time.end
+  }
+}
+
+// The parts beside it leave each part some of the moment to show, and it's its camera's smallest
+// shot of that.
+spec fn have_none_to_spare(parts: [Part], moment: Span, cameras: [Camera]) -> Bool {
+  every i, part in parts {
+    is_smallest(
+      cameras,
+      part,
+      if i == 0 { moment.start } else { parts[i - 1].shot.time.end },
+      if i == parts.size - 1 { moment.end } else { parts[i + 1].shot.time.start },
+    )
+  }
+}
+
+// Each part is a camera's unbroken footage from a keyframe, and none is merely near the moment.
+spec fn is_clip(parts: [Part], moment: Span, cameras: [Camera]) -> Bool {
+  (every part in parts { is_from(cameras, part) and part.shot.time.overlaps(moment) })
+    and show_all(parts, moment)
+    and are_in_order(parts)
+    and have_none_to_spare(parts, moment, cameras)
+}
+
+// There's an instant of the moment that no camera can play.
+spec fn has_hole(moment: Span, cameras: [Camera]) -> Bool {
+  any at: Int { moment.has(at) and not one_can_play(cameras, at, at + 1) }
+}
+
 // One camera can play all the time from `start` up to `end`.
 spec fn one_can_play(cameras: [Camera], start: Int, end: Int) -> Bool {
   any camera in cameras {
@@ -59,38 +93,8 @@ spec fn Camera.new_bytes(self, shot: Shot) -> Int {
 
 // Returns a clip's parts in order, or none if these cameras can't show the whole moment.
 pub fn plan(moment: Span, cameras: [Camera]) -> List<Part>? {
-  // Each part is a camera's unbroken footage from a keyframe, and none is merely near the moment.
-  claim if result is some(parts) {
-    every part in parts { is_from(cameras, part) and part.shot.time.overlaps(moment) }
-  }
-
-  claim if result is some(parts) { show_all(parts, moment) }
-
-  // The parts are in order, and each starts before the one ahead of it has run out.
-  claim if result is some(parts) {
-    every i in 1..parts.size {
-      parts[i - 1].shot.time.start < parts[i].shot.time.start <= parts[i - 1].shot.time.end
-        and parts[i - 1].shot.time.end < parts[i].shot.time.end
-    }
-  }
-
-  // The parts beside it leave each part some of the moment to show, and it's its camera's smallest
-  // shot of that.
-  claim if result is some(parts) {
-    every i, part in parts {
-      is_smallest(
-        cameras,
-        part,
-        if i == 0 { moment.start } else { parts[i - 1].shot.time.end },
-        if i == parts.size - 1 { moment.end } else { parts[i + 1].shot.time.start },
-      )
-    }
-  }
-
-  // It gives up only if there's an instant that no camera can play.
-  claim if result is none {
-    any at: Int { moment.has(at) and not one_can_play(cameras, at, at + 1) }
-  }
+  claim if result is some(parts) { is_clip(parts, moment, cameras) }
+  claim if result is none { has_hole(moment, cameras) }
 
   // It never changes camera if one has the whole moment.
   claim if one_can_play(cameras, moment.start, moment.end) {
@@ -104,8 +108,9 @@ pub fn plan(moment: Span, cameras: [Camera]) -> List<Part>? {
     }
   }
 
-  // None of that rests on a check at run time. Only adding up bytes could panic, by overflowing.
-  claim never panics except [Span.size, prelude.Slice.sum]
+  // None of that rests on a check at run time. Only counting bytes or parts could panic, by
+  // overflowing.
+  claim never panics except [Span.size, prelude.Slice.sum, handovers.total]
 
   whole = try choose(moment, cameras)
   if whole.shot.time.start <= moment.start {
@@ -115,8 +120,19 @@ pub fn plan(moment: Span, cameras: [Camera]) -> List<Part>? {
   plan_in_parts(moment, cameras, handovers.part_starts(moment, cameras))
 }
 
-// `starts` proposes when a part should start, for each time at which one could end.
+// `starts` proposes when a part should start, for each time at which one could end. A bad proposal
+// can make the clip cost more, but can't make it wrong.
 fn plan_in_parts(moment: Span, cameras: [Camera], starts: Map<Int, Int>) -> List<Part>? {
+  cut_parts(moment, cameras, starts) else cut_parts(moment, cameras, Map())
+}
+
+// Returns none at a hole, or if `starts` would leave a part to spare.
+fn cut_parts(moment: Span, cameras: [Camera], starts: Map<Int, Int>) -> List<Part>? {
+  claim if result is some(parts) { is_clip(parts, moment, cameras) }
+
+  // A part that reaches back as far as any can is never spare.
+  claim if result is none and starts.is_empty() { has_hole(moment, cameras) }
+
   // Working back from the end lets each part stop at the keyframe where the next one starts.
   // `chosen` has to show the moment from `start` up to `end`, and `parts` has the rest, latest
   // first.
@@ -124,6 +140,7 @@ fn plan_in_parts(moment: Span, cameras: [Camera], starts: Map<Int, Int>) -> List
   var chosen = try choose(Span { start, end }, cameras)
   while chosen.shot.time.start > moment.start {
     invariant moment.start <= start < end <= moment.end and is_best(chosen, cameras, start, end)
+    invariant if starts.is_empty() { start == moment.start }
     invariant every part in parts { is_from(cameras, part) and part.shot.time.overlaps(moment) }
     invariant every at: Int {
       if chosen.shot.time.end <= at < moment.end {
@@ -153,7 +170,7 @@ fn plan_in_parts(moment: Span, cameras: [Camera], starts: Map<Int, Int>) -> List
 
     start = start_for(moment, starts, chosen.shot.time.start)
     earlier = try choose(Span { start, end: chosen.shot.time.start }, cameras)
-    if earlier.shot.time.end >= end { panic("the handovers leave no part to spare") }
+    if earlier.shot.time.end >= end { return none }
 
     // The earlier part ends with a whole frame, which may reach a later keyframe of this one.
     camera = cameras[chosen.camera]
@@ -169,11 +186,9 @@ fn plan_in_parts(moment: Span, cameras: [Camera], starts: Map<Int, Int>) -> List
   parts.reversed()
 }
 
-// Beyond a hole nothing is proposed, so each part reaches back as far as it can until that's found.
+// Without a proposal that's in range, as beyond a hole, a part reaches back as far as it can.
 fn start_for(moment: Span, starts: Map<Int, Int>, end: Int) -> Int {
-  start = starts.get(end) else moment.start
-  if start < moment.start { panic("the handovers are inside the moment") }
-  start
+  if starts.get(end) is some(start) and moment.start <= start < end { start } else { moment.start }
 }
 
 // A shot, and the position of the camera that it's from.
