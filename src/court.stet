@@ -355,7 +355,7 @@ fn Court.plan_where(
     if plan is :parts(parts) { add_bytes(edit paid_for, parts) }
 
     var begun = List<Part>()
-    if @is_stalled(saved, clip.moment, plan) {
+    if @is_stalled(saved, clip.moment, plan) and @has_phone_for(saved, clip.moment) {
       begun = stretches.plan(clip.moment, @sources(saved, clip.moment, paid_for))
       add_bytes(edit paid_for, begun)
     }
@@ -369,6 +369,14 @@ fn Court.is_stalled(self, saved: State, moment: Span, plan: Plan) -> Bool {
   :parts(parts) = plan else return plan is :waiting
   @lapses.any((phone, lapses) => {
     lapses.are_too_many_for(moment) and is_owed(saved, @id, parts, phone)
+  })
+}
+
+// Some connected phone filmed some of the moment. If not, there's no need to read the others'
+// indexes.
+fn Court.has_phone_for(self, saved: State, moment: Span) -> Bool {
+  @links.any((phone, _) => {
+    saved.footage(@id, phone, moment).frames.any(frame => frame.time.overlaps(moment))
   })
 }
 

@@ -9,12 +9,19 @@ data Route { part_count: Int, new_bytes: Int, last_part_start: Int }
 Route is Ordered
 
 // How many of a camera's frames have been read, and the best route that ends with the last of them.
-data Lane { frames_read: Size = 0, route: Route? = none }
+data Lane { frames_read: Size, route: Route? = none }
+
+// A camera may have much more than this moment needs, so this skips to the keyframe before `start`.
+fn Lane.new(camera: Camera, start: Int) -> Lane {
+  frames = camera.footage.frames
+  earlier = frames[..frames.partition_point(frame => frame.time.start <= start)]
+  Lane { frames_read: earlier.find_last_where(frame => frame.is_keyframe) else 0 }
+}
 
 // For each time at which a part could end, returns when that part should start, so that the clip up
 // to there has the fewest parts, and then the fewest new bytes. It stops at a hole.
 pub fn part_starts(moment: Span, cameras: [Camera]) -> Map<Int, Int> {
-  var starts = Map<Int, Int>(), lanes = List.filled(cameras.size, Lane {})
+  var starts = Map<Int, Int>(), lanes = cameras.map(camera => Lane(camera, moment.start))
   var time = moment.start, best = Route { part_count: 0, new_bytes: 0, last_part_start: time }
   while time < moment.end {
     changing = Route { ..best, part_count: total(best.part_count, 1), last_part_start: time }

@@ -73,11 +73,20 @@ class Phone(Client):
         self.name = name
         self.request(f"PHONE {token(name)} final {clock_offset}")
 
-    def upload(self):
-        """Waits to be asked for a piece, sends it, and returns its offset and size."""
+    def next_ask(self):
         while not self.asked:
             self.read_words()
-        (offset, size), self.asked = self.asked, None
+        asked, self.asked = self.asked, None
+        return asked
+
+    def lose(self):
+        """Waits to be asked for a piece, and reports it lost."""
+        offset, size = self.next_ask()
+        self.request(f"LOST {offset} {size}")
+
+    def upload(self):
+        """Waits to be asked for a piece, sends it, and returns its offset and size."""
+        offset, size = self.next_ask()
         body = file_bytes(self.name, offset, size)
         self.request(f"PIECE {offset} {size} {hashlib.sha256(body).hexdigest()}", body)
         return offset, size

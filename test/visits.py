@@ -1,0 +1,60 @@
+#!/usr/bin/env python3
+"""The longest moment, in as many parts as it can have: three phones take turns to film one frame
+each, and are never all connected together. One phone's index is at its quota of lines."""
+import sys
+import time
+
+sys.dont_write_bytecode = True
+from client import Phone, Scorer, start_server
+
+NAMES = ["north", "south", "east"]
+TURNS = 25_000
+
+
+def send_index(phone, first_start, line_count):
+    for first in range(0, line_count, 500):
+        lines = range(first, first + 500)
+        text = "".join(f"INDEX {first_start + 12 * i} {i} K4:1\n" for i in lines)
+        phone.socket.sendall(text.encode())
+        assert all(phone.read_words() == ["OK"] for _ in lines)
+
+
+def visit(names):
+    """Signs the phones in, and returns them with the time that the server took to plan."""
+    began = time.monotonic()
+    phones = [Phone(name) for name in names]
+    statuses = scorer.statuses()
+    return phones, statuses, time.monotonic() - began
+
+
+server = start_server(NAMES)
+try:
+    scorer = Scorer()
+    for turn, name in enumerate(NAMES):
+        phone = Phone(name)
+        send_index(phone, 4 * turn, 50_000 if name == "east" else TURNS)
+        phone.close()
+    scorer.request(f"MARK rally 0 {12 * TURNS}")
+
+    # Each of the 25,000 stretches is in two parts.
+    phones, statuses, to_begin = visit(["north", "south"])
+    assert statuses == ["waiting"]
+    for phone in phones:
+        assert phone.upload() == (0, TURNS)
+        phone.close()
+
+    [east], statuses, to_finish = visit(["east"])
+    assert statuses == ["uploading"] and east.upload() == (0, TURNS)
+    parts = [(name, start, end) for name, start, end, _ in scorer.clip("rally")]
+    assert parts == [(NAMES[i % 3], 4 * i, 4 * i + 4) for i in range(3 * TURNS)]
+
+    # The last line of the longest index takes longest to find.
+    scorer.request(f"MARK late {12 * 50_000 - 4} {12 * 50_000}")
+    began = time.monotonic()
+    east.lose()
+    to_lose = time.monotonic() - began
+    assert scorer.statuses() == ["ready", "missing"]
+
+    print(f"begin: {to_begin:.2f} s, finish: {to_finish:.2f} s, lose: {to_lose:.2f} s")
+finally:
+    server.kill()
