@@ -31,6 +31,12 @@ pub fn Footage.push(edit self, frame: Frame) {
 
 // From the first frame's first byte to the last frame's last.
 pub fn Footage.bytes(self) -> Span? {
+  claim every shot: Shot {
+    if @can_play(shot) {
+      result is some(all) and all.start <= shot.bytes.start and shot.bytes.end <= all.end
+    }
+  }
+
   Span { start: (try @frames.first()).bytes.start, end: (try @frames.last()).bytes.end }
 }
 

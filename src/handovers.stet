@@ -13,6 +13,8 @@ data Lane { frames_read: Size, route: Route? = none }
 
 // A camera may have much more than this moment needs, so this skips to the keyframe before `start`.
 fn Lane.new(camera: Camera, start: Int) -> Lane {
+  claim result.frames_read <= camera.footage.frames.size and result.route is none
+
   frames = camera.footage.frames
   earlier = frames[..frames.partition_point(frame => frame.time.start <= start)]
   Lane { frames_read: earlier.find_last_where(frame => frame.is_keyframe) else 0 }
@@ -24,6 +26,11 @@ pub fn part_starts(moment: Span, cameras: [Camera]) -> Map<Int, Int> {
   var starts = Map<Int, Int>(), lanes = cameras.map(camera => Lane(camera, moment.start))
   var time = moment.start, best = Route { part_count: 0, new_bytes: 0, last_part_start: time }
   while time < moment.end {
+    invariant lanes.size == cameras.size and every at, lane in lanes {
+      lane.frames_read <= cameras[at].footage.frames.size
+        and (lane.route is none or lane.frames_read > 0)
+    }
+
     changing = Route { ..best, part_count: total(best.part_count, 1), last_part_start: time }
     var next_time = moment.end
     for at, edit lane in lanes {

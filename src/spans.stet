@@ -48,6 +48,8 @@ pub fn SpanSet.add(edit self, span: Span) {
 }
 
 pub fn SpanSet.add_all(edit self, other: SpanSet) {
+  claim every at: Int { @has(at) == ((old self).has(at) or other.has(at)) }
+
   for span in other.spans { @add(span) }
 }
 

@@ -40,6 +40,8 @@ pub data Phone {
 }
 
 pub fn Phone.answered(self) -> SpanSet {
+  claim every at: Int { result.has(at) == (@held.has(at) or @lost.has(at)) }
+
   var bytes = copy @held
   bytes.add_all(@lost)
   bytes
@@ -293,6 +295,7 @@ pub fn State.footage(self, id: MatchId, name: Name, time: Span) -> Footage {
 
   var usable = phone.held
   for gap in phone.lost.gaps(bytes) { usable.add(gap) }
+  prove every at in bytes.start..bytes.end { usable.has(at) == not @is_withdrawn(id, name, at) }
   indexed.within(usable)
 }
 
