@@ -104,12 +104,30 @@ pub spec fn Footage.can_play(self, shot: Shot) -> Bool {
   }
 }
 
-// Returns all the time that some shot shows.
+pub spec fn Footage.shows(self, at: Int) -> Bool {
+  any shot: Shot { @can_play(shot) and shot.time.has(at) }
+}
+
+spec fn Footage.can_reach(self, last: Int) -> Bool {
+  any first in 0..=last { @plays_through(first, last) }
+}
+
 pub fn Footage.playable_time(self) -> SpanSet {
+  claim every at: Int { result.has(at) == @shows(at) }
+
   var time = SpanSet(), is_playing = false
   for at, frame in @frames {
+    invariant is_playing == (at > 0 and @can_reach(at - 1))
+    invariant every instant: Int {
+      time.has(instant) == any i in 0..at { @can_reach(i) and @frames[i].time.has(instant) }
+    }
+
     is_playing = frame.is_keyframe or (is_playing and @frames[at - 1].leads_into(frame))
     if is_playing { time.add(frame.time) }
+  }
+
+  prove every instant: Int { time.has(instant) == @shows(instant) } by {
+    shows_frames(self, instant)
   }
 
   time
@@ -221,6 +239,44 @@ proof fn follow_each_other(one: Footage, other: Footage, first: Int, last: Int, 
     and other.frames[at + last - first] == one.frames[last]
 
   if last > first { follow_each_other(one, other, first, last - 1, at) }
+}
+
+// The shots show just the time of the frames that playback can reach.
+proof fn shows_frames(footage: Footage, at: Int) {
+  claim footage.shows(at)
+    == any i in 0..footage.frames.size { footage.can_reach(i) and footage.frames[i].time.has(at) }
+
+  prove every first in 0..footage.frames.size {
+    every last in 0..footage.frames.size {
+      if footage.plays_through(first, last)
+          and footage.frames[first].time.start <= at < footage.frames[last].time.end {
+        footage.shows(at) and any i in 0..footage.frames.size {
+          footage.can_reach(i) and footage.frames[i].time.has(at)
+        }
+      }
+    }
+  } by {
+    has_instant(footage, first, last, at)
+  }
+}
+
+proof fn has_instant(footage: Footage, first: Int, last: Int, at: Int) {
+  require footage.plays_through(first, last),
+    footage.frames[first].time.start <= at < footage.frames[last].time.end
+  claim footage.shows(at)
+  claim any i in first..=last {
+    footage.plays_through(first, i) and footage.frames[i].time.has(at)
+  }
+
+  from = footage.frames[first]
+  to = footage.frames[last]
+  shot = Shot {
+    time: Span { start: from.time.start, end: to.time.end },
+    bytes: Span { start: from.bytes.start, end: to.bytes.end },
+  }
+
+  prove footage.is_shot_of(shot, first, last)
+  if at < to.time.start { has_instant(footage, first, last - 1, at) }
 }
 
 // Each byte of a shot is in one of its frames.

@@ -10,7 +10,7 @@ pub data Camera { phone: Name, footage: Footage, paid_for: SpanSet }
 
 pub data Part { phone: Name, shot: Shot }
 
-spec fn is_from(cameras: [Camera], part: Part) -> Bool {
+pub spec fn is_from(cameras: [Camera], part: Part) -> Bool {
   any camera in cameras {
     camera.phone == part.phone and camera.footage.can_play(part.shot)
   }

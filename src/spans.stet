@@ -96,6 +96,17 @@ pub fn SpanSet.covers(self, span: Span) -> Bool {
   @first_gap(span) is none
 }
 
+pub fn SpanSet.overlaps(self, span: Span) -> Bool {
+  claim result == any at: Int { span.has(at) and @has(at) }
+
+  gap = @first_gap(span)
+  prove if gap != span {
+    @has(span.start) or (gap is some(it) and span.has(it.end) and @has(it.end))
+  }
+
+  gap != span
+}
+
 // How many positions from `start` up to `end` the set lacks.
 pub spec fn SpanSet.count_lacking(self, start: Int, end: Int) -> Int {
   range_list(start, end).count(at => not @has(at))

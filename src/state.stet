@@ -291,7 +291,7 @@ pub fn State.footage(self, id: MatchId, name: Name, time: Span) -> Footage {
   indexed = @indexed_footage(id, name, time)
   bytes = indexed.bytes() else return indexed
   phone = @phone(id, name)
-  if phone.lost.first_gap(bytes) == bytes { return indexed }
+  if not phone.lost.overlaps(bytes) { return indexed }
 
   var usable = phone.held
   for gap in phone.lost.gaps(bytes) { usable.add(gap) }

@@ -1,5 +1,6 @@
 // Chooses what the connected phones should upload of a moment that also needs an absent one, so
 // that its phones never have to be connected together.
+import ./footage { Shot }
 import ./planner { Camera, Part }
 import ./spans { Span, SpanSet }
 
@@ -8,14 +9,84 @@ import ./spans { Span, SpanSet }
 // absent.
 pub data Source { camera: Camera, held: SpanSet, turn: Int? }
 
-// Returns shots of all that the connected phones can show of the moment, and the server can't.
+// The server can show this instant from what has been uploaded.
+spec fn is_held(sources: [Source], at: Int) -> Bool {
+  any source in sources {
+    any shot: Shot {
+      source.camera.footage.can_play(shot) and shot.time.has(at) and source.held.covers(shot.bytes)
+    }
+  }
+}
+
+spec fn Source.filmed_just_part_of(self, moment: Span) -> Bool {
+  (any at: Int { moment.has(at) and @camera.footage.shows(at) })
+    and any at: Int { moment.has(at) and not @camera.footage.shows(at) }
+}
+
+// The phones that filmed only part of the moment can finish it, and one of them is absent. A phone
+// that filmed all of it doesn't count, since it wouldn't need the others' footage.
+spec fn is_worth_beginning(moment: Span, sources: [Source]) -> Bool {
+  (any source in sources { source.turn is none and source.filmed_just_part_of(moment) })
+    and every at: Int {
+      if moment.has(at) {
+        is_held(sources, at) or any source in sources {
+          source.filmed_just_part_of(moment) and source.camera.footage.shows(at)
+        }
+      }
+    }
+}
+
+spec fn show(parts: [Part], at: Int) -> Bool {
+  any part in parts { part.shot.time.has(at) }
+}
+
+// The part is a connected phone's, and shows some of the moment that the server can't.
+spec fn is_useful(part: Part, moment: Span, sources: [Source]) -> Bool {
+  (any source in sources {
+    source.turn is not none
+      and source.camera.phone == part.phone
+      and source.camera.footage.can_play(part.shot)
+  })
+    and any at: Int {
+      moment.has(at) and part.shot.time.has(at) and not is_held(sources, at)
+    }
+}
+
+// Returns the shots to ask for.
 pub fn plan(moment: Span, sources: [Source]) -> List<Part> {
+  claim is_worth_beginning(moment, sources) or result.is_empty()
+  claim every part in result { is_useful(part, moment, sources) }
+
+  // Nothing that a connected phone can show is held back.
+  claim if is_worth_beginning(moment, sources) {
+    every source in sources {
+      every at: Int {
+        if source.turn is not none and moment.has(at) and source.camera.footage.shows(at) {
+          is_held(sources, at) or show(result, at)
+        }
+      }
+    }
+  }
+
   var shown = held_time(sources)
   if not can_begin(moment, sources, shown) { return [] }
 
   var parts = List<Part>(), turns = sources.filter_map(source => source.turn).sorted()
   turns.dedup()
-  for turn in turns {
+  for done, turn in turns {
+    invariant every at: Int { shown.has(at) == (is_held(sources, at) or show(parts, at)) }
+    invariant every part in parts { is_useful(part, moment, sources) }
+    invariant every source in sources {
+      every at: Int {
+        if source.turn is some(earlier)
+            and turns[..done].has(earlier)
+            and moment.has(at)
+            and source.camera.footage.shows(at) {
+          shown.has(at)
+        }
+      }
+    }
+
     cameras = sources.filter_map(source => if source.turn == turn { source.camera } else { none })
     parts.append(cover(moment, cameras, edit shown))
   }
@@ -24,6 +95,8 @@ pub fn plan(moment: Span, sources: [Source]) -> List<Part> {
 }
 
 fn held_time(sources: [Source]) -> SpanSet {
+  claim every at: Int { result.has(at) == is_held(sources, at) }
+
   var time = SpanSet()
   for source in sources {
     time.add_all(source.camera.footage.within(source.held).playable_time())
@@ -32,13 +105,26 @@ fn held_time(sources: [Source]) -> SpanSet {
   time
 }
 
-// The phones that filmed only part of the moment can finish it, and one of them is absent. A phone
-// that filmed all of it doesn't count, since it wouldn't need the others' footage.
 fn can_begin(moment: Span, sources: [Source], held: SpanSet) -> Bool {
+  proved require every at: Int { held.has(at) == is_held(sources, at) }
+  claim result == is_worth_beginning(moment, sources)
+
   var in_parts = copy held, is_one_absent = false
-  for source in sources {
+  for done, source in sources {
+    invariant is_one_absent == any i in 0..done {
+      sources[i].turn is none and sources[i].filmed_just_part_of(moment)
+    }
+
+    invariant every at: Int {
+      in_parts.has(at)
+        == (held.has(at) or any i in 0..done {
+          sources[i].filmed_just_part_of(moment) and sources[i].camera.footage.shows(at)
+        })
+    }
+
     time = source.camera.footage.playable_time()
-    if time.covers(moment) or time.first_gap(moment) == moment { continue }
+    prove source.filmed_just_part_of(moment) == (time.overlaps(moment) and not time.covers(moment))
+    if time.covers(moment) or not time.overlaps(moment) { continue }
     in_parts.add_all(time)
     if source.turn is none { is_one_absent = true }
   }
@@ -46,21 +132,91 @@ fn can_begin(moment: Span, sources: [Source], held: SpanSet) -> Bool {
   is_one_absent and in_parts.covers(moment)
 }
 
+spec fn adds_to(shown: SpanSet, part: Part, moment: Span, cameras: [Camera]) -> Bool {
+  planner.is_from(cameras, part) and any at: Int {
+    moment.has(at) and part.shot.time.has(at) and not shown.has(at)
+  }
+}
+
 // Returns shots of all that these cameras can add to `shown`, and adds it.
 fn cover(moment: Span, cameras: [Camera], edit shown: SpanSet) -> List<Part> {
-  var playable = SpanSet(), skipped = copy shown
-  for camera in cameras { playable.add_all(camera.footage.playable_time()) }
-  for gap in playable.gaps(moment) { skipped.add(gap) }
+  claim every at: Int { shown.has(at) == ((old shown).has(at) or show(result, at)) }
+  claim every camera in cameras {
+    every at: Int {
+      if moment.has(at) and camera.footage.shows(at) { shown.has(at) }
+    }
+  }
+
+  claim every part in result { adds_to(old shown, part, moment, cameras) }
 
   // The later stretches go first, since the frames that lead up to one may show an earlier one.
   var parts = List<Part>()
-  for stretch in reverse skipped.gaps(moment) {
-    for rest in shown.gaps(stretch) {
-      planned = planner.plan(rest, cameras) else panic("the cameras can play all of it")
-      for part in planned { shown.add(part.shot.time) }
+  due = due_stretches(moment, cameras, shown)
+  for next, stretch in reverse due {
+    invariant every at: Int { shown.has(at) == ((old shown).has(at) or show(parts, at)) }
+    invariant every part in parts { adds_to(old shown, part, moment, cameras) }
+    invariant every i in next..due.size {
+      every at: Int {
+        if due[i].has(at) { shown.has(at) }
+      }
+    }
+
+    rest = shown.gaps(stretch)
+    spec before = shown
+    for done, gap in rest {
+      invariant every at: Int { shown.has(at) == ((old shown).has(at) or show(parts, at)) }
+      invariant every part in parts { adds_to(old shown, part, moment, cameras) }
+      invariant every at: Int {
+        if before.has(at) or any i in 0..done { rest[i].has(at) } { shown.has(at) }
+      }
+
+      planned = planner.plan(gap, cameras) else panic("the cameras can play all of it")
+      prove every part in planned {
+        gap.has(max(gap.start, part.shot.time.start))
+          and part.shot.time.has(max(gap.start, part.shot.time.start))
+      }
+
+      prove every part in planned { adds_to(old shown, part, moment, cameras) }
+      add_time(edit shown, planned)
       parts.append(planned)
     }
   }
 
   parts
+}
+
+// The stretches of the moment that some camera can play, and that aren't in `shown`.
+fn due_stretches(moment: Span, cameras: [Camera], shown: SpanSet) -> List<Span> {
+  claim every at: Int {
+    (any stretch in result { stretch.has(at) })
+      == (moment.has(at)
+        and not shown.has(at)
+        and any camera in cameras { camera.footage.shows(at) })
+  }
+
+  var playable = SpanSet(), skipped = copy shown
+  for done, camera in cameras {
+    invariant every at: Int {
+      playable.has(at) == any i in 0..done { cameras[i].footage.shows(at) }
+    }
+
+    playable.add_all(camera.footage.playable_time())
+  }
+
+  prove every at: Int {
+    playable.has(at) == any camera in cameras { camera.footage.shows(at) }
+  }
+
+  for gap in playable.gaps(moment) { skipped.add(gap) }
+  prove every at: Int {
+    skipped.has(at) == (shown.has(at) or (moment.has(at) and not playable.has(at)))
+  }
+
+  skipped.gaps(moment)
+}
+
+fn add_time(edit time: SpanSet, parts: [Part]) {
+  claim every at: Int { time.has(at) == ((old time).has(at) or show(parts, at)) }
+
+  for part in parts { time.add(part.shot.time) }
 }
