@@ -1,6 +1,7 @@
 // Chooses what the connected phones should upload of a moment that also needs an absent one, so
 // that its phones never have to be connected together.
 import ./footage { Shot }
+import ./handovers
 import ./planner { Camera, Part }
 import ./spans { Span, SpanSet }
 
@@ -67,6 +68,8 @@ pub fn plan(moment: Span, sources: [Source]) -> List<Part> {
       }
     }
   }
+
+  claim never panics except [Span.size, prelude.Slice.sum, handovers.total]
 
   var shown = held_time(sources)
   if not can_begin(moment, sources, shown) { return [] }
