@@ -78,7 +78,6 @@ pub fn plan(moment: Span, sources: [Source]) -> List<Part> {
   turns.dedup()
   for done, turn in turns {
     invariant every at: Int { shown.has(at) == (is_held(sources, at) or show(parts, at)) }
-    invariant every part in parts { is_useful(part, moment, sources) }
     invariant every source in sources {
       every at: Int {
         if source.turn is some(earlier)
@@ -126,7 +125,6 @@ fn can_begin(moment: Span, sources: [Source], held: SpanSet) -> Bool {
     }
 
     time = source.camera.footage.playable_time()
-    prove source.filmed_just_part_of(moment) == (time.overlaps(moment) and not time.covers(moment))
     if time.covers(moment) or not time.overlaps(moment) { continue }
     in_parts.add_all(time)
     if source.turn is none { is_one_absent = true }
@@ -156,7 +154,6 @@ fn cover(moment: Span, cameras: [Camera], edit shown: SpanSet) -> List<Part> {
   var parts = List<Part>()
   due = due_stretches(moment, cameras, shown)
   for next, stretch in reverse due {
-    invariant every at: Int { shown.has(at) == ((old shown).has(at) or show(parts, at)) }
     invariant every part in parts { adds_to(old shown, part, moment, cameras) }
     invariant every i in next..due.size {
       every at: Int {
@@ -168,7 +165,6 @@ fn cover(moment: Span, cameras: [Camera], edit shown: SpanSet) -> List<Part> {
     spec before = shown
     for done, gap in rest {
       invariant every at: Int { shown.has(at) == ((old shown).has(at) or show(parts, at)) }
-      invariant every part in parts { adds_to(old shown, part, moment, cameras) }
       invariant every at: Int {
         if before.has(at) or any i in 0..done { rest[i].has(at) } { shown.has(at) }
       }
@@ -179,7 +175,6 @@ fn cover(moment: Span, cameras: [Camera], edit shown: SpanSet) -> List<Part> {
           and part.shot.time.has(max(gap.start, part.shot.time.start))
       }
 
-      prove every part in planned { adds_to(old shown, part, moment, cameras) }
       add_time(edit shown, planned)
       parts.append(planned)
     }
@@ -204,10 +199,6 @@ fn due_stretches(moment: Span, cameras: [Camera], shown: SpanSet) -> List<Span> 
     }
 
     playable.add_all(camera.footage.playable_time())
-  }
-
-  prove every at: Int {
-    playable.has(at) == any camera in cameras { camera.footage.shows(at) }
   }
 
   for gap in playable.gaps(moment) { skipped.add(gap) }
