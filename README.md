@@ -61,34 +61,41 @@ A status is `ready`, `uploading`, `waiting` (it was filmed, but needs a phone th
 - The parts are in order, with none to spare. No part could be cut any smaller from its camera, unless the parts beside it changed.
 - If one camera has the whole moment, the clip has just one part, and no camera that has it all would add fewer bytes to an upload.
 - Planning gives up only if there's an instant of the moment that none of the cameras can play.
-- All that holds whatever handovers are proposed, and planning can't panic unless a count of bytes or parts overflows 64 bits.
+- All that holds whatever handovers are proposed, and the planner can't panic unless a count of bytes or parts overflows 64 bits.
+
+**Beginning a moment,** for any phones that are given:
+- Nothing is chosen unless the phones that filmed only part of it can show all of it, with what the server holds, and one of them is absent.
+- Then every instant that a connected phone can show, and the server can't, is in a chosen shot. Each shot is a connected phone's, and shows some of the moment that the server can't.
 
 **From the index to the planner:**
 - An index line is saved as it was parsed, with the clock offset added. It's saved only if the offset that its connection gives is the phone's current one.
-- Reading the index for a moment gives every frame that the moment could use, and only frames that the phone indexed for that match, with their times, offsets and keyframes unchanged. A plan's parts are cut from those.
+- Reading the index for a moment gives every frame that the moment could use, and only frames that the phone indexed for that match, with their times, offsets and keyframes unchanged.
+- Of the shots that those frames make, just the ones with no withdrawn byte can be used, and a new plan uses no others.
 - Of a phone that has gone, just the shots whose bytes it has uploaded can be used, and a new plan uses no others.
-- When a moment is planned as missing, it has an instant that none of the match's phones can play. When it's planned as waiting, every instant of it was filmed.
+- When a moment is planned as missing, it has an instant that none of the match's phones can play. When it's planned as waiting, every instant of it was filmed, and hasn't been withdrawn.
 - Planning leaves out no marked moment, and keeps no other.
 
 **Uploads and clips:**
-- A phone is asked only for bytes that are in a marked moment's planned clip, and that the server doesn't hold. When it's due another piece, there's one as long as any such bytes are left.
+- A phone is asked only for bytes that are in a marked moment's planned clip, or were chosen to begin one that isn't ready. It's never asked for bytes that the server holds, or has saved as lost. When it's due another piece, there's one as long as any such bytes are left.
 - A piece passes its check just when its size and SHA-256 are right. Its new bytes are saved as they arrived, and what's read back from an offset is what was saved there.
 - A clip is released for delivery only if its parts show the whole moment and all their bytes are held, and it's always released then. Planning again leaves a ready clip alone.
 
 **Every change that's saved,** starting from an empty data folder:
 - Each byte that counts as held is in exactly one saved piece, and no other byte is in any. A phone's index lines never overlap in time.
-- Until a match is deleted, it keeps its scorer, its index lines and its pieces, and a phone with some index keeps its clock offset. So sweeping one match never takes these from another.
+- Until a match is deleted, it keeps its scorer, its index lines, its pieces and its record of lost bytes, and a phone with some index keeps its clock offset. So sweeping one match never takes these from another.
 
-The proofs take the store's word for what its tables do, and say nothing of a call that panics. Nothing checks data that an earlier version saved.
+The proofs take the store's word for what its tables do, and say nothing of a call that panics, apart from the planner's. Nothing checks data that an earlier version saved.
 
 ## What's only tested
 - Parsing, signing in, quotas, and writing requests, replies and a clip's bytes to the connection.
 - That plans are kept up to date as footage, moments and phones change. That includes giving the planner every camera within reach, so that no moment waits needlessly, and a clip's still being ready after a restart.
+- That phones which are never connected together deliver all that they filmed between them. That includes beginning each moment that needs it with the right phones, and choosing among several that have a stretch.
+- That a `LOST` is saved before it's confirmed, and that the moments which needed those bytes are planned again.
 - That another phone takes over from one that hangs up, stalls, sends damaged pieces, or keeps signing in and never answers.
 - Which bytes count as free, that the one-camera clips together leave the least to upload, and that a clip in parts changes camera where that's cheapest. The last two are compared with a search of every choice. With both kinds of clip, or several in parts, a match's total may not be the least.
 - That the piece which holds an offset is found, and that a deleted match's space is freed.
 
-Random matches, with frames that line up and frames that don't, are compared with a plain model after every step. Simulations cover races, timeouts, crashes and failing disks. The scripts in test/ run a full-size match, one at the quotas, and hang-ups and a shutdown on one that's slow to plan.
+Random matches, with frames that line up and frames that don't, are compared with a plain model after every step. Simulations cover races, timeouts, crashes and failing disks. The scripts in test/ run a full-size match, one at the quotas, a moment in 75,000 parts from phones that are never all there, and hang-ups and a shutdown on one that's slow to plan.
 
 That a search of the index or the pieces stopped in the right place is checked on every call. The server can't tell whether a phone's index or clock offset is true.
 

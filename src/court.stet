@@ -116,7 +116,7 @@ fn Lapses.are_too_many_for(self, moment: Span) -> Bool {
   @count > forgiven_lapses and @held_up.has(moment)
 }
 
-fn Court.has_lost(self, phone: Name, moment: Span) -> Bool {
+fn Court.has_lost_moment(self, phone: Name, moment: Span) -> Bool {
   @lapses.get(phone) is some(lapses) and lapses.are_too_many_for(moment)
 }
 
@@ -500,7 +500,7 @@ fn Court.plan_for(self, saved: State, moment: Span, paid_for: Map<Name, SpanSet>
 
 // The phones that have lost the moment come after the others, and take turns as they do above.
 fn Court.sources(self, saved: State, moment: Span, paid_for: Map<Name, SpanSet>) -> List<Source> {
-  last_resorts = @lapses.keys().filter(phone => @has_lost(phone, moment))
+  last_resorts = @lapses.keys().filter(phone => @has_lost_moment(phone, moment))
   paid_for.map((phone, bytes) => {
     turn = if last_resorts.find(phone) is some(at) { at + 1 } else { 0 }
     Source {
@@ -534,7 +534,7 @@ fn Court.reachable_cameras(
 
   paid_for.map((phone, bytes) => {
     var filmed = saved.footage(@id, phone, moment)
-    if @has_lost(phone, moment) or not @links.has(phone) {
+    if @has_lost_moment(phone, moment) or not @links.has(phone) {
       filmed = filmed.within(saved.phone(@id, phone).held)
     }
 

@@ -170,6 +170,8 @@ fn cover(moment: Span, cameras: [Camera], edit shown: SpanSet) -> List<Part> {
       }
 
       planned = planner.plan(gap, cameras) else panic("the cameras can play all of it")
+
+      // Each part shows an instant of the gap, which nothing showed before.
       prove every part in planned {
         gap.has(max(gap.start, part.shot.time.start))
           and part.shot.time.has(max(gap.start, part.shot.time.start))
