@@ -260,7 +260,7 @@ fn waits_for(saved: State, id: MatchId, clip: Clip, phone: Name) -> Bool {
 fn may_gain_from(saved: State, id: MatchId, clip: Clip, phone: Name, bytes: Span) -> Bool {
   owed = clip.begun.filter(part => not saved.holds(id, part.phone, part.shot.bytes))
   owed.any(part => part.phone != phone)
-    and not owed.any(part => part.phone == phone and part.shot.bytes.overlaps(bytes))
+    and not owed.any(part => part.phone == phone and part.shot.bytes.contains(bytes))
 }
 
 fn is_owed(saved: State, id: MatchId, parts: [Part], phone: Name) -> Bool {

@@ -847,6 +847,18 @@ test "a phone keeps its stretch while it uploads it, though another could then s
   expect game.upload(0, 1) and game.ask(0) == span(1, 2) and game.ask(1) == span(2, 4)
 }
 
+test "a piece that's only partly for a clip's own stretch can still spare another phone" {
+  var game = Game()
+  for phone in 0..3 { game.connect(phone) }
+  game.film(0, 0, [true, true])
+  game.film(1, 1, [true, true, true])
+  game.film(2, 4, [true])
+  game.disconnect(2)
+  game.mark_or_unmark("m0", span(0, 50))
+  game.mark_or_unmark("m1", span(10, 50))
+  expect game.upload(1, 3) and game.ask(0) == span(0, 1)
+}
+
 test "a stretch isn't asked for if the frames that lead up to a later one show it" {
   var game = Game()
   for phone in 0..3 { game.connect(phone) }

@@ -10,6 +10,8 @@ pub spec fn Span.has(self, at: Int) -> Bool { @start <= at < @end }
 
 pub fn Span.overlaps(self, other: Span) -> Bool { @start < other.end and other.start < @end }
 
+pub fn Span.contains(self, other: Span) -> Bool { @start <= other.start and other.end <= @end }
+
 pub type SpanSet { pub readonly spans: List<Span> = [] }
   // The spans are in order, and any that would overlap or touch have been merged.
   claim every i in 1..@spans.size { @spans[i - 1].end < @spans[i].start }
