@@ -1,20 +1,25 @@
 # Notes
 
 ## Open questions
-- **Does a piece count if it arrives after it was reported lost?** A phone's old connection can finish sending a piece after its new one has answered `LOST` for it. For now it counts, since bytes that the server holds aren't withdrawn, and the scorer gets the clip. The alternative is to ignore it, since `LOST` is final.
+- **Should another phone take the stretches that one can't afford?** When a `waiting` moment is begun, a phone that can't afford all its stretches is asked for none. For now they aren't offered to the other connected phones, which saves their data but may leave the moment waiting for longer.
 
 ## Rules that must always hold
 1. Every clip starts at a keyframe, and shows my whole moment with no hole in it.
 2. If nobody filmed my moment I'm told that it's missing, and never given other footage. If it was filmed, I'm not told that, unless the footage was reported lost.
 3. My phone is asked only for footage that a marked moment needs.
 4. My phone is never asked again for bytes that the server has accepted, however highlights overlap, and even after a restart.
-5. A clip comes from one camera whenever one that can be reached has all of it.
+5. A clip comes from one camera whenever one that can be reached has all of it, and can afford it.
 6. A clip is delivered only when it's complete, and holds exactly the bytes that were filmed.
-7. When a phone disappears, another that filmed the moment takes over, and clips that were ready stay ready.
-8. If the phones that keep coming back and answering filmed all of my moment between them, I get my clip, even if they're never connected together.
+7. When a phone disappears, another that filmed the moment takes over if the allowances let it, and clips that were ready stay ready.
+8. If the phones that keep coming back and answering filmed all of my moment between them, I get my clip, even if they're never connected together, unless their allowances prevent it.
 9. My phone is never asked again for bytes that it reported lost, even after a restart, and they hold up no clip that doesn't need them.
+10. My phone is never asked for a piece that would take its spending past its allowance, even after a restart.
+11. No phone is asked for anything on a `capped` moment's account.
+12. A moment is never `capped` if one phone filmed all of it, and can afford it after the moments ahead of it.
 
 ## Other rules
+The rules for choosing cameras and beginning moments give the usual plan. README.md says how allowances change it.
+
 - A clip may come in parts, each from its own keyframe, if no one camera within reach has the whole moment but several have all of it between them. A moment is missing only if some instant of it can't be played from any camera.
 - Overlapping highlights may come from different cameras when that's less to upload, so the same seconds can be uploaded from two angles.
 - The cameras for all the one-camera clips are chosen together, to leave the fewest bytes to upload. Bytes that are held or on their way at the time count as free. For a moment by itself, a tie goes to the first camera by name. While a phone has lost a clip, the total may not be the least.
@@ -28,7 +33,14 @@
 - What a phone uploaded before it went can still be used, as a whole clip or a part of one.
 - `missing` isn't final: it changes if a phone later indexes that time.
 - `LOST` on a connection that has been replaced gets `ERR replaced`, and withdraws nothing.
+- A piece that arrives after it was reported lost still counts, as when a phone's old connection finishes sending it after its new one has answered `LOST`.
 - `LOST` ends a run of damaged pieces, as a good piece does.
+- The allowances cover the usual plan if they cover its clips and what it begins of `waiting` moments. What it would begin of a `capped` moment doesn't count.
+- If several phones can't afford their shares of a plan, they're all left out at once. A share that costs nothing can always be afforded, even by a phone that's past its allowance.
+- A moment is begun without the phones that were left out of either of its plans: the one for the connected phones, and the one for every phone. Their free bytes can still be used.
+- Asking for a piece changes no plan by itself. The piece is set aside whenever plans are next made.
+- A piece that a replaced connection was asked for is on its way until it arrives or that connection ends. Meanwhile the new connection is asked for nothing, unless the allowance covers that piece on top of all that the phone is due to upload. A piece that arrives twice is spent twice, though `USAGE` shows it as owed once.
+- `ALLOW` on a connection that has been replaced gets `ERR replaced`, and changes nothing. Like `INDEX`, it gives a phone no more time for a piece that it owes.
 - A ready clip doesn't change while the server runs. After a restart it's still ready, but if the server has it complete from several cameras, it may come from another.
 - Unmarking a moment keeps the footage that was uploaded for it. Only deleting the match frees that.
 - A phone's clock offset is fixed once it has sent some index. To correct it, the scorer has to delete the match and mark it again.
