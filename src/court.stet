@@ -9,6 +9,7 @@ import ./sharing { Offers }
 import ./spans { Span, SpanSet }
 import ./state { State }
 import ./stretches { Source }
+import ./transit { Transit }
 
 pub type Status =
   | ready      // The server has the whole clip.
@@ -17,9 +18,6 @@ pub type Status =
   | missing    // No phone filmed it, or the footage has been lost.
 
 pub type SessionId = distinct Int
-
-// A phone's latest connection, and the piece that's on its way.
-data Link { session: SessionId, asked: Span? = none }
 
 // A phone lapses if its connection ends, or is replaced, while it owes a piece. This counts its
 // lapses since it last answered for one, and lists the moments whose clips they held up.
@@ -42,7 +40,8 @@ type Clip { moment: Span, offers: Frozen<List<Part>>, plan: Plan, begun: Frozen<
 pub type Court {
   id: MatchId,
   pub readonly revision: Int = 0,
-  links: Map<Name, Link> = Map(),
+  links: Map<Name, SessionId> = Map(),  // each connected phone's latest connection
+  transits: Map<Name, Transit> = Map(),
   lapses: Map<Name, Lapses> = Map(),  // in the order that the phones last lapsed
   clips: Map<Name, Clip> = Map(),
 }
@@ -57,18 +56,21 @@ pub fn Court.connect(edit self, saved: State, phone: Name, session: SessionId) {
   @plan_new(saved)
 
   @end_link(saved, phone)
-  @links[phone] = Link { session }
+  @links[phone] = session
   @revision += 1
   @replan_all(saved)
 }
 
 pub fn Court.disconnect(edit self, saved: State, phone: Name, session: SessionId) {
   if @is_current(phone, session) { @end_link(saved, phone) }
+  @settle(phone, session)
   @replan_all(saved)
 }
 
 fn Court.end_link(edit self, saved: State, phone: Name) {
-  if @links.swap_remove(phone)?.asked is none { return }
+  asked = @asked_of(phone)
+  @links.swap_remove(phone)
+  if asked is none { return }
 
   earlier = @lapses.get(phone) else Lapses {}
   var held_up = Set<Span>()
@@ -104,11 +106,23 @@ pub fn Court.note_loss(edit self, saved: State, phone: Name, session: SessionId,
 
 // The phone no longer owes a piece, and its lapses are cleared.
 fn Court.note_answer(edit self, saved: State, phone: Name, session: SessionId) {
-  if @is_current(phone, session) { @links[phone] = Link { session } }
+  @settle(phone, session)
 
   lapses = copy @lapses.get(phone) else return
   @lapses.retain((name, _) => name != phone)
   @replan(saved, clip => lapses.are_too_many_for(clip.moment))
+}
+
+// That connection's piece is no longer on its way.
+fn Court.settle(edit self, phone: Name, session: SessionId) {
+  if edit @transits.get(phone) is some(transit) { transit.settle(session) }
+}
+
+fn Court.transit_of(self, phone: Name) -> Transit { @transits.get(phone) else Transit() }
+
+// The piece that a phone's latest connection owes.
+fn Court.asked_of(self, phone: Name) -> Span? {
+  (try @transits.get(phone)).pieces.get(try @links.get(phone))
 }
 
 // The phone has lost this moment, and is only asked for it as a last resort.
@@ -120,9 +134,9 @@ fn Court.has_lost_moment(self, phone: Name, moment: Span) -> Bool {
   @lapses.get(phone) is some(lapses) and lapses.are_too_many_for(moment)
 }
 
-fn Court.is_current(self, phone: Name, session: SessionId) -> Bool {
-  @links.get(phone)?.session == session
-}
+pub fn Court.is_here(self, phone: Name) -> Bool { @links.has(phone) }
+
+fn Court.is_current(self, phone: Name, session: SessionId) -> Bool { @links.get(phone) == session }
 
 pub fn Court.check_current(self, phone: Name, session: SessionId) {
   if not @is_current(phone, session) { fail Rejection.replaced }
@@ -154,16 +168,27 @@ pub fn Court.ask(edit self, saved: State, phone: Name, session: SessionId) -> Sp
   }
 
   claim if succeeds { @has_only_marked_clips(saved) }
-  claim succeeds == ((old @links).get(phone)?.session == session)
+  claim succeeds == ((old @links).get(phone) == session)
 
   @check_current(phone, session)
+  @settle(phone, session)
 
   // Another connection may have saved a change to the moments, and not yet planned for it.
   @plan_new(saved)
 
-  asked = pieces.next_piece(@wanted_from(saved, phone), saved.phone(@id, phone).answered())
-  @links[phone] = Link { session, asked }
+  asked = try pieces.next_piece(@wanted_from(saved, phone), saved.phone(@id, phone).answered())
+  @transits.get_or_insert(phone, Transit()).add(session, asked)
   asked
+}
+
+// How many bytes a phone is now due to upload, including those on their way.
+pub fn Court.owed_by(self, saved: State, phone: Name) -> Int {
+  if not @is_here(phone) { return 0 }
+
+  coming = @transit_of(phone).bytes()
+  var asked_for = saved.phone(@id, phone).answered()
+  asked_for.add_all(coming)
+  coming.size() + @wanted_from(saved, phone).size_outside(asked_for)
 }
 
 spec fn has_byte(parts: [Part], phone: Name, at: Int) -> Bool {
@@ -399,8 +424,8 @@ fn Court.paid_for(self, saved: State) -> Map<Name, SpanSet> {
     if is_begun(saved, @id, clip) { add_bytes(edit paid_for, clip.begun) }
   }
 
-  for phone, link in @links {
-    if link.asked is some(span) { paid_for.get_or_insert(phone, SpanSet()).add(span) }
+  for phone, _ in @links {
+    if @asked_of(phone) is some(span) { paid_for.get_or_insert(phone, SpanSet()).add(span) }
   }
 
   paid_for

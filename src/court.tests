@@ -17,6 +17,7 @@ type ModelPhone {
   withdrawn: Set<Int> = Set(),
   asked: Span? = none,
   is_connected: Bool = false,
+  session: SessionId = SessionId(0),
   lapses: Int = 0,
   lapsed_at: Int = 0,
   held_up: Set<Span> = Set(),
@@ -95,14 +96,17 @@ fn clock_offset(phone: Int) -> Int { (phone - 1) * 1_234 }
 fn Game.connect(edit self, phone: Int) {
   @note_lapse(phone)
   @saved.admit_phone(@id, phone_names[phone], clock_offset(phone))
-  @court.connect(@saved, phone_names[phone], SessionId(0))
+  replaced = @phones[phone].session
+  @phones[phone].session = SessionId(Int(replaced) + 1)
+  @court.connect(@saved, phone_names[phone], @phones[phone].session)
+  if @phones[phone].asked is not none { @court.disconnect(@saved, phone_names[phone], replaced) }
   @set_connected(phone, true)
   @check_cheapest()
 }
 
 fn Game.disconnect(edit self, phone: Int) {
   @note_lapse(phone)
-  @court.disconnect(@saved, phone_names[phone], SessionId(0))
+  @court.disconnect(@saved, phone_names[phone], @phones[phone].session)
   @set_connected(phone, false)
   @check_cheapest()
 }
@@ -198,7 +202,7 @@ fn Game.set_asked(edit self, phone: Int, asked: Span?) {
 
 // Returns the piece that the phone is asked for, if there is one.
 fn Game.ask(edit self, phone: Int) -> Span? {
-  asked = @court.ask(@saved, phone_names[phone], SessionId(0))
+  asked = @court.ask(@saved, phone_names[phone], @phones[phone].session)
   @set_asked(phone, asked)
   for at in positions(try asked) {
     expect not @phones[phone].uploaded.has(at) and not @phones[phone].withdrawn.has(at)
@@ -215,7 +219,7 @@ fn Game.upload(edit self, phone: Int, max_size: Int) -> Bool {
   bytes = List.filled_by(sent.size(), i => file_byte(phone, sent.start + i))
   piece = pieces.verify(sent, bytes, sha256.sha256(bytes)) else panic("it's intact")
   @saved.add_piece(@id, phone_names[phone], piece)
-  @court.note_upload(@saved, phone_names[phone], SessionId(0), sent)
+  @court.note_upload(@saved, phone_names[phone], @phones[phone].session, sent)
   @phones[phone].uploaded.extend(positions(sent))
   @set_asked(phone, none)
   @clear_lapses(phone)
@@ -226,7 +230,7 @@ fn Game.upload(edit self, phone: Int, max_size: Int) -> Bool {
 fn Game.lose(edit self, phone: Int) {
   asked = @ask(phone) else return
   @saved.add_loss(@id, phone_names[phone], asked)
-  @court.note_loss(@saved, phone_names[phone], SessionId(0), asked)
+  @court.note_loss(@saved, phone_names[phone], @phones[phone].session, asked)
   @phones[phone].withdrawn.extend(positions(asked))
   @phones[phone].asked = none
   @clear_lapses(phone)
@@ -953,7 +957,7 @@ test "a piece that's saved late by a phone's old connection leaves its new one i
   var game = Game()
   game.connect(0)
   game.film(0, 0, [true])
-  game.court.connect(game.saved, "a", SessionId(1))
-  game.court.note_upload(game.saved, "a", SessionId(0), span(0, 1))
-  expect game.court.is_current("a", SessionId(1))
+  game.court.connect(game.saved, "a", SessionId(2))
+  game.court.note_upload(game.saved, "a", SessionId(1), span(0, 1))
+  expect game.court.is_current("a", SessionId(2))
 }

@@ -904,6 +904,53 @@ test "whichever bytes a phone can't read, it reports them once, and every other 
   })
 }
 
+// ## Spending
+
+fn usage() -> Text { send("scorer", "USAGE\n") }
+
+fn upload_damaged(phone: Str, offset: Int, size: Int) -> Text {
+  intact = piece(phone, offset, size)
+  send(phone, "{intact[..intact.size - 1]}?")
+}
+
+test "the scorer sees what each phone has spent and owes, in order of name" {
+  with_server(() => {
+    open_match()
+    expect usage() == "OK 0\n"
+    expect film("west", 0, 10_000) == ""
+    film_and_leave("north", 0, 10_000)
+    mark("a", 0, 2_000)
+    mark("b", 5_000, 8_000)
+    expect usage() == "OK 2\nnorth away 0 0 none\nwest here 0 500 none\n"
+
+    // The piece that's on its way is owed, though nothing needs it now.
+    expect receive("west") == "SEND 0 200\n" and send("scorer", "UNMARK a\n") == "OK\n"
+    expect usage().ends_with("west here 0 500 none\n")
+    expect upload("west", 0, 200) == "OK\nSEND 500 300\n"
+    expect usage().ends_with("west here 200 300 none\n")
+    expect send("west", "LOST 500 300\n") == "OK\n"
+    expect usage().ends_with("west here 200 0 none\n")
+  })
+}
+
+test "each damaged piece is spent, even the last, but one that breaks off isn't" {
+  with_server(() => {
+    open_match()
+    mark("goal", 0, 1_000)
+    expect film("north", 0, 10_000) == "SEND 0 100\n"
+    for _ in 0..3 {
+      expect upload_damaged("north", 0, 100).starts_with("ERR checksum\n")
+    }
+
+    leave("north")
+    expect join("north") == "OK 1000\nSEND 0 100\n"
+    expect send("north", piece("north", 0, 100)[..150]) == ""
+    leave("north")
+    restart()
+    expect usage() == "OK 1\nnorth away 300 0 none\n"
+  })
+}
+
 // ## Deleting
 
 test "deleting a match sends its phones away, frees its name, and leaves other matches alone" {
@@ -914,7 +961,7 @@ test "deleting a match sends its phones away, frees its name, and leaves other m
     expect receive("north") == "ERR unknown\n" and receive("south") == "ERR unknown\n"
 
     expect send("new", "SCORER {token("devon")} final\nLIST\n") == "OK\nOK 0\n"
-    for request in ["LIST", "CLIP goal", "MARK late 1 2", "UNMARK goal", "DELETE"] {
+    for request in ["LIST", "CLIP goal", "MARK late 1 2", "UNMARK goal", "USAGE", "DELETE"] {
       expect send("scorer", "{request}\n") == "ERR unknown\n"
     }
 

@@ -49,6 +49,7 @@ pub fn serve(
         session.note_loss(asked)
       }
       :damaged => {
+        state.save(saved => saved.add_damaged_piece(session.match_id, session.phone, asked))
         damaged_in_a_row += 1
         if damaged_in_a_row == max_damaged_in_a_row { fail Rejection.checksum }
         connection.send("ERR checksum\n")

@@ -9,7 +9,7 @@ pub type Greeting =
   | scorer(token: Text, match_name: Name)
   | phone(token: Text, match_name: Name, clock_offset: Millis)
 
-pub type ScorerRequest = mark(Name, Span) | unmark(Name) | list | clip(Name) | delete
+pub type ScorerRequest = mark(Name, Span) | unmark(Name) | list | clip(Name) | usage | delete
 
 pub type PhoneRequest = index(Run) | piece(Span, digest: List<u8>) | lost(Span)
 
@@ -27,6 +27,7 @@ pub fn parse_scorer_request(line: [u8]) -> ScorerRequest? {
     ["MARK", name, start, end] => :mark(try Name.of(name), try parse_time_span(start, end))
     ["UNMARK", name] => :unmark(try Name.of(name))
     ["LIST"] => :list
+    ["USAGE"] => :usage
     ["DELETE"] => :delete
     ["CLIP", name] => :clip(try Name.of(name))
     else => none

@@ -42,6 +42,7 @@ fn respond(edit connection: listener.Connection, id: MatchId, request: ScorerReq
     }
     :list => connection.send(listing(id))
     :clip(name) => send_clip(edit connection, id, name)
+    :usage => connection.send(usage(id))
     :delete => {
       state.delete_match(id)
       courts.forget(id)
@@ -58,8 +59,22 @@ fn listing(id: MatchId) -> Text {
     })
   })
 
-  "OK {lines.size}\n{lines.join("")}"
+  reply_with(lines)
 }
+
+fn usage(id: MatchId) -> Text {
+  lines = courts.change(id, (court, saved) => {
+    court.plan_new(saved)
+    saved.phones_of(id).map(((name, phone)) => {
+      presence = if court.is_here(name) { "here" } else { "away" }
+      "{name} {presence} {phone.spent()} {court.owed_by(saved, name)} none\n"
+    })
+  })
+
+  reply_with(lines)
+}
+
+fn reply_with(lines: [Text]) -> Text { "OK {lines.size}\n{lines.join("")}" }
 
 fn send_clip(edit connection: listener.Connection, id: MatchId, name: Name) {
   delivery = courts.change(id, (court, saved) => {

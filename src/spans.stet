@@ -24,6 +24,8 @@ pub spec fn SpanSet.has(self, at: Int) -> Bool {
   any span in @spans { span.has(at) }
 }
 
+pub fn SpanSet.size(self) -> Int { @spans.sum(span => span.size()) }
+
 // Each of the first `count` spans is apart from all those before it, and not just from the last.
 proof fn all_apart(spans: [Span], count: Int) {
   require count <= spans.size, every i in 1..spans.size { spans[i - 1].end < spans[i].start }
@@ -155,4 +157,9 @@ pub fn SpanSet.gap_size(self, within: Span) -> Int {
   first = @first_gap(within) else return 0
   if first == within { return within.size() }
   @gaps(within).sum(gap => gap.size())
+}
+
+// Returns how much of this set the other lacks.
+pub fn SpanSet.size_outside(self, other: SpanSet) -> Int {
+  @spans.sum(span => other.gap_size(span))
 }

@@ -37,7 +37,11 @@ pub data Phone {
   indexed_bytes: Size = 0,
   held: SpanSet = SpanSet(),
   lost: SpanSet = SpanSet(),
+  counted_bytes: Size? = none,
 }
+
+// The size of all the pieces that have arrived in full. Older data has no count of those.
+pub fn Phone.spent(self) -> Int { @counted_bytes else @held.size() }
 
 pub fn Phone.answered(self) -> SpanSet {
   claim every at: Int { result.has(at) == (@held.has(at) or @lost.has(at)) }
@@ -506,7 +510,16 @@ pub fn State.add_piece(edit self, id: MatchId, name: Name, piece: Piece) {
     @pieces.insert((id, name, gap.start), StoredPiece { bytes })
   }
 
+  phone.counted_bytes = phone.spent() + piece.span.size()
   phone.held.add(piece.span)
+  @phones.put((id, name), phone)
+}
+
+// A damaged piece isn't kept, but the phone has paid for it.
+pub fn State.add_damaged_piece(edit self, id: MatchId, name: Name, bytes: Span) {
+  @check_match(id)
+  var phone = @phone(id, name)
+  phone.counted_bytes = phone.spent() + bytes.size()
   @phones.put((id, name), phone)
 }
 

@@ -94,6 +94,19 @@ test "where two pieces overlap, the bytes are kept once" {
   expect state.first_bytes(id, "north", span(4, 5)) == "e".bytes
 }
 
+test "every piece is spent in full, on top of what older data holds" {
+  var (state, id) = with_phone()
+  var held = SpanSet()
+  for bytes in [span(0, 2), span(10, 15)] { held.add(bytes) }
+  state.phones.put((id, "north"), Phone { clock_offset: 0, held })
+  expect state.phone(id, "north").spent() == 7
+
+  state.add_piece(id, "north", piece(1, "bcd"))
+  expect state.phone(id, "north").spent() == 10
+  state.add_damaged_piece(id, "north", span(4, 8))
+  expect state.phone(id, "north").spent() == 14
+}
+
 test "sweeping removes all of a deleted match's rows, and none of another's" {
   var (state, id) = with_phone()
   kept = state.open_match("shanice", "semi")
