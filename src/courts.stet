@@ -48,6 +48,8 @@ pub fn forget(id: MatchId) {
   })
 }
 
+pub fn plan_new(id: MatchId) { change(id, (court, saved) => court.plan_new(saved)) }
+
 pub fn replan_near(id: MatchId, time: Span) {
   change(id, (court, saved) => court.replan_near(saved, time))
 }

@@ -63,7 +63,7 @@ fn mark(name: Str, start: Int, end: Int) {
 
 // The status of each moment, in order of time.
 fn statuses() -> Text {
-  send("scorer", "LIST\n").lines()[1..].filter_map(line => line.words().last()).join(" ")
+  send("scorer", "LIST\n").lines()[1..].filter_map(line => line.words().get(3)).join(" ")
 }
 
 // ## Signing in
@@ -176,6 +176,22 @@ test "moments are listed in order of time, and marking one twice is harmless" {
     expect send("scorer", "UNMARK oops\nUNMARK oops\n") == "OK\nERR unknown\n"
     expect send("scorer", "LIST\n") == "OK 2\nsteal 20 80 missing\ngoal 900 950 missing\n"
     expect send("other", "SCORER {token("devon")} semi\nLIST\n") == "OK\nOK 0\n"
+  })
+}
+
+test "a star lasts until it's taken off or its moment is unmarked, even across a restart" {
+  with_server(() => {
+    open_match()
+    for name in ["a", "b", "c"] {
+      mark(name, 1, 2)
+      expect send("scorer", "STAR {name}\nSTAR {name}\n") == "OK\nOK\n"
+    }
+
+    expect send("scorer", "STAR other\nUNSTAR other\n") == "ERR unknown\nERR unknown\n"
+    expect send("scorer", "UNSTAR a\nUNSTAR a\nUNMARK b\n") == "OK\nOK\nOK\n"
+    for name in ["a", "b", "c"] { mark(name, 1, 2) }
+    restart()
+    expect send("scorer", "LIST\n") == "OK 3\na 1 2 missing\nb 1 2 missing\nc 1 2 missing starred\n"
   })
 }
 
@@ -961,7 +977,9 @@ test "deleting a match sends its phones away, frees its name, and leaves other m
     expect receive("north") == "ERR unknown\n" and receive("south") == "ERR unknown\n"
 
     expect send("new", "SCORER {token("devon")} final\nLIST\n") == "OK\nOK 0\n"
-    for request in ["LIST", "CLIP goal", "MARK late 1 2", "UNMARK goal", "USAGE", "DELETE"] {
+    for request in [
+      "LIST", "CLIP goal", "MARK late 1 2", "UNMARK goal", "STAR goal", "USAGE", "DELETE",
+    ] {
       expect send("scorer", "{request}\n") == "ERR unknown\n"
     }
 

@@ -9,7 +9,14 @@ pub type Greeting =
   | scorer(token: Text, match_name: Name)
   | phone(token: Text, match_name: Name, clock_offset: Millis)
 
-pub type ScorerRequest = mark(Name, Span) | unmark(Name) | list | clip(Name) | usage | delete
+pub type ScorerRequest =
+  | mark(Name, Span)
+  | unmark(Name)
+  | set_star(Name, is_starred: Bool)
+  | list
+  | clip(Name)
+  | usage
+  | delete
 
 pub type PhoneRequest = index(Run) | piece(Span, digest: List<u8>) | lost(Span)
 
@@ -26,6 +33,8 @@ pub fn parse_scorer_request(line: [u8]) -> ScorerRequest? {
   match (try line.utf8()).words().list() {
     ["MARK", name, start, end] => :mark(try Name.of(name), try parse_time_span(start, end))
     ["UNMARK", name] => :unmark(try Name.of(name))
+    ["STAR", name] => :set_star(try Name.of(name), is_starred: true)
+    ["UNSTAR", name] => :set_star(try Name.of(name), is_starred: false)
     ["LIST"] => :list
     ["USAGE"] => :usage
     ["DELETE"] => :delete

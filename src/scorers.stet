@@ -40,6 +40,11 @@ fn respond(edit connection: listener.Connection, id: MatchId, request: ScorerReq
       courts.replan_near(id, moment)
       connection.send("OK\n")
     }
+    :set_star(name, is_starred) => {
+      state.save(saved => saved.set_star(id, name, is_starred))
+      courts.plan_new(id)
+      connection.send("OK\n")
+    }
     :list => connection.send(listing(id))
     :clip(name) => send_clip(edit connection, id, name)
     :usage => connection.send(usage(id))
@@ -54,8 +59,10 @@ fn respond(edit connection: listener.Connection, id: MatchId, request: ScorerReq
 fn listing(id: MatchId) -> Text {
   lines = courts.change(id, (court, saved) => {
     court.plan_new(saved)
+    starred = saved.starred(id)
     saved.moments_of(id).map(((name, moment)) => {
-      "{name} {moment.start} {moment.end} {court.status(saved, name).name}\n"
+      star = if starred.has(name) { " starred" } else { "" }
+      "{name} {moment.start} {moment.end} {court.status(saved, name).name}{star}\n"
     })
   })
 

@@ -52,6 +52,7 @@ pub fn Phone.answered(self) -> SpanSet {
 }
 
 data StoredPiece { bytes: List<u8> }
+data Star {}
 
 pub type State {
   matches_opened: Int = 0,
@@ -62,6 +63,7 @@ pub type State {
   // By phone and start. A saved run's start is on the scorer's clock.
   runs: store.Table<(MatchId, Name, Int), Run> = store.Table(),
   moments: store.Table<(MatchId, Name), Span> = store.Table(),
+  stars: store.Table<(MatchId, Name), Star> = store.Table(),
   // By phone and offset. A phone's pieces never overlap, and make up its `held`.
   pieces: store.Table<(MatchId, Name, Int), StoredPiece, store.OnDisk> = store.Table(),
 }
@@ -429,7 +431,18 @@ pub fn State.unmark(edit self, id: MatchId, name: Name) -> Span {
   @check_match(id)
   moment = @moments.get((id, name)) else fail Rejection.unknown
   @moments.remove((id, name))
+  @stars.remove((id, name))
   moment
+}
+
+pub fn State.starred(self, id: MatchId) -> Set<Name> {
+  Set.of(@stars.all().under(id).map(row => row.key().1))
+}
+
+pub fn State.set_star(edit self, id: MatchId, name: Name, is_starred: Bool) {
+  @check_match(id)
+  if not @moments.has((id, name)) { fail Rejection.unknown }
+  if is_starred { @stars.put((id, name), Star {}) } else { @stars.remove((id, name)) }
 }
 
 // ## Uploaded footage
@@ -591,6 +604,7 @@ pub fn State.sweep_batch(edit self) {
   if not @runs.remove_range(:under(id), runs_per_batch).is_empty() { return }
 
   _ = @moments.remove_range(:under(id))
+  _ = @stars.remove_range(:under(id))
   _ = @phones.remove_range(:under(id))
   @deleted.remove(id)
 }

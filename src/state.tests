@@ -113,6 +113,7 @@ test "sweeping removes all of a deleted match's rows, and none of another's" {
   state.admit_phone(kept, "north", 0)
   for each_id in [id, kept] {
     state.mark(each_id, "goal", span(0, 10))
+    state.set_star(each_id, "goal", true)
     for i in 0..1_500 {
       _ = state.add_run(each_id, "north", 0, run(10 * i, 100 * i, 1))
     }
@@ -124,6 +125,7 @@ test "sweeping removes all of a deleted match's rows, and none of another's" {
   while state.has_deleted_matches() { state.sweep_batch() }
   expect state.phones.all().keys() == [(kept, "north")]
   expect state.moments.all().keys() == [(kept, "goal")]
+  expect state.stars.all().keys() == [(kept, "goal")]
   expect state.runs.size() == 1_500 and state.runs.count_under(kept) == 1_500
   expect state.pieces.size() == 40 and state.pieces.count_under(kept) == 40
 }
