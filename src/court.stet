@@ -176,7 +176,18 @@ pub fn Court.ask(edit self, saved: State, phone: Name, session: SessionId) -> Sp
   // Another connection may have saved a change to the moments, and not yet planned for it.
   @plan_new(saved)
 
-  asked = try pieces.next_piece(@wanted_from(saved, phone), saved.phone(@id, phone).answered())
+  row = saved.phone(@id, phone)
+  wanted = @wanted_from(saved, phone)
+  answered = row.answered()
+  asked = try pieces.next_piece(wanted, answered)
+
+  // Plans pay for each byte once, but a replaced connection may still be sending some of these. If
+  // paying twice could cost a clip its place, the phone waits for that connection to end.
+  if row.allowance is some(allowance)
+      and row.spent() + @transit_of(phone).size() + wanted.size_outside(answered) > allowance {
+    return none
+  }
+
   @transits.get_or_insert(phone, Transit()).add(session, asked)
   asked
 }

@@ -967,6 +967,86 @@ test "each damaged piece is spent, even the last, but one that breaks off isn't"
   })
 }
 
+// ## Allowances
+
+// Like `film`, but the phone sets its allowance first, and is asked for nothing.
+fn film_within(allowance: Int, phone: Str, start: Int, end: Int, frame_size: Int = 100) {
+  expect join(phone) == "OK 0\n"
+  expect send(phone, "ALLOW {allowance}\n" + index_line(start, end, frame_size)) == "OK 0\nOK\n"
+}
+
+// North has sent all but the last byte of the goal's 300, and signs in again. The scenario is given
+// what the new connection hears.
+fn with_late_piece(allowance: Int, scenario: fn(Text)) {
+  with_server(() => {
+    open_match()
+    film_within(allowance, "north", 0, 10_000)
+    expect film("south", 0, 10_000, frame_size: 300) == ""
+    mark("goal", 2_000, 5_000)
+    expect receive("north") == "SEND 200 300\n"
+    expect send("north", piece("north", 200, 300).trim_suffix("f")) == ""
+    scenario(send("again", "PHONE {token("north")} final 0\n"))
+  })
+}
+
+test "a piece that an old connection is still sending is set aside from the allowance" {
+  arrives = each(false, true)
+  with_late_piece(599, greeting => {
+    expect greeting == "OK 1000\n" and statuses() == "uploading"
+    if arrives {
+      expect send("north", "f") == "OK\nERR replaced\n" and receive("again") == ""
+    } else {
+      leave("north")
+      expect receive("again") == "SEND 200 300\n"
+      expect send("again", piece("north", 200, 300)) == "OK\n"
+    }
+
+    expect statuses() == "ready"
+    expect usage() == "OK 2\nnorth here 300 0 599\nsouth here 0 0 none\n"
+  })
+}
+
+test "a phone that can afford a piece twice isn't kept waiting for its old connection" {
+  with_late_piece(600, greeting => {
+    expect greeting == "OK 1000\nSEND 200 300\n" and send("north", "f") == "OK\nERR replaced\n"
+    expect send("again", piece("north", 200, 300)) == "OK\n"
+    expect usage() == "OK 2\nnorth here 600 0 600\nsouth here 0 0 none\n"
+  })
+}
+
+test "an allowance that arrives late on a phone's old connection changes nothing" {
+  with_server(() => {
+    open_match()
+    expect join("north") == "OK 0\n" and send("north", "ALLOW none") == ""
+    expect send("again", "PHONE {token("north")} final 0\nALLOW 5\n") == "OK 0\nOK 0\n"
+    expect send("north", "\n") == "ERR replaced\n" and usage() == "OK 1\nnorth here 0 0 5\n"
+  })
+}
+
+test "whatever fails, a confirmed allowance and star are kept, and an answered piece is spent" {
+  is_damaged = each(false, true)
+  with_server(() => {
+    open_match()
+    mark("goal", 0, 200)
+    expect join_with_index("north", 2) == "SEND 0 4\n"
+    (allowed, starred, answer) = simulate(() => {
+      (
+        send("north", "ALLOW 7\n"),
+        send("scorer", "STAR goal\n"),
+        if is_damaged { upload_damaged("north", 0, 4) } else { upload("north", 0, 4) },
+      )
+    })
+
+    for connection in ["north", "scorer"] { close(connection) }
+    open_match()
+    if starred == "OK\n" { expect send("scorer", "LIST\n").ends_with(" starred\n") }
+    if allowed.starts_with("OK 0\n") { expect usage().ends_with(" 7\n") }
+    if answer.starts_with("OK\n") or answer.starts_with("ERR checksum\n") {
+      expect join("north") == "OK 16\n" and usage().starts_with("OK 1\nnorth here 4 ")
+    }
+  })
+}
+
 // ## Deleting
 
 test "deleting a match sends its phones away, frees its name, and leaves other matches alone" {

@@ -8,7 +8,7 @@ import ./pieces { Piece }
 import ./protocol
 import ./rejection { Rejection }
 import ./spans { Span }
-import ./state
+import ./state { Allowance }
 
 const max_line_size = 32 << 10
 
@@ -62,7 +62,7 @@ pub fn serve(
   }
 }
 
-// Takes the phone's index until there's something to ask it for.
+// Takes the phone's index and allowance until there's something to ask it for.
 fn next_ask(edit connection: listener.Connection, session: PhoneSession) -> Span {
   loop {
     revision = session.revision()
@@ -72,6 +72,7 @@ fn next_ask(edit connection: listener.Connection, session: PhoneSession) -> Span
     if session.wait_for_input(edit connection, revision, forever) is not :input { continue }
     match read_request(edit connection) {
       :index(run) => connection.send(add_run(session, run))
+      :allow(allowance) => connection.send(allow(session, allowance))
       :piece(_, _) | :lost(_) => fail Rejection.unasked
     }
   }
@@ -79,7 +80,7 @@ fn next_ask(edit connection: listener.Connection, session: PhoneSession) -> Span
 
 type Answer = piece(Piece) | lost | damaged
 
-// Takes the phone's index until it answers for the piece that it was asked for.
+// Takes the phone's index and allowance until it answers for the piece that it was asked for.
 fn read_answer(edit connection: listener.Connection, session: PhoneSession, asked: Span) -> Answer {
   // The piece may be queued behind the index, so only silence counts against the shorter limit.
   var time_left = answer_timeout
@@ -97,6 +98,7 @@ fn read_answer(edit connection: listener.Connection, session: PhoneSession, aske
 
     match read_request(edit connection) {
       :index(run) => connection.send(add_run(session, run))
+      :allow(allowance) => connection.send(allow(session, allowance))
       :piece(span, digest) => {
         if span != asked { fail Rejection.unasked }
         bytes = connection.read_exact(asked.size())
@@ -124,4 +126,15 @@ fn add_run(session: PhoneSession, run: Run) -> Text {
 
   courts.replan_near(session.match_id, time)
   "OK\n"
+}
+
+fn allow(session: PhoneSession, allowance: Allowance?) -> Text {
+  session.check_current()  // It may have been replaced while the line was arriving.
+  spent = state.save(saved => {
+    saved.set_allowance(session.match_id, session.phone, allowance)
+    saved.phone(session.match_id, session.phone).spent()
+  })
+
+  courts.plan_new(session.match_id)
+  "OK {spent}\n"
 }

@@ -3,6 +3,7 @@ import codec
 import ./index { Entry, FrameMillis, FrameSize, Millis, Run }
 import ./names { Name }
 import ./spans { Span }
+import ./state { Allowance }
 
 // The first line of a connection.
 pub type Greeting =
@@ -18,7 +19,7 @@ pub type ScorerRequest =
   | usage
   | delete
 
-pub type PhoneRequest = index(Run) | piece(Span, digest: List<u8>) | lost(Span)
+pub type PhoneRequest = index(Run) | allow(Allowance?) | piece(Span, digest: List<u8>) | lost(Span)
 
 pub fn parse_greeting(line: [u8]) -> Greeting? {
   match (try line.utf8()).words().list() {
@@ -52,6 +53,8 @@ pub fn parse_phone_request(line: [u8]) -> PhoneRequest? {
       if entries.first()?.is_keyframe != true { return none }
       :index(Run { start: try parse_millis(start), offset: try parse_size(offset), entries })
     }
+    ["ALLOW", "none"] => :allow(none)
+    ["ALLOW", bytes] => :allow(try Allowance.of(try parse_size(bytes)))
     ["PIECE", offset, size, digest] if digest.size == 64 =>
       :piece(try parse_byte_span(offset, size), try codec.from_hex(digest))
     ["LOST", offset, size] => :lost(try parse_byte_span(offset, size))

@@ -28,11 +28,20 @@ test "a moment has to end after it starts" {
   expect parse_scorer_request("MARK goal {each("5 5", "6 5", "5", "5 6 7")}") is none
 }
 
+test "an allowance is none, or from 0 to 10^15" {
+  expect parse_phone_request("ALLOW none") == :allow(none)
+  bytes = each(0, 1_000_000_000_000_000)
+  expect parse_phone_request("ALLOW {bytes}") == :allow(bytes)
+  expect parse_phone_request("ALLOW {each("", "-1", "1000000000000001", "1.5", "NONE", "1 2")}")
+    is none
+}
+
 test "no line makes a parser panic" (verb: Bool, rest: Text, numbers: (Int, Int, Int, Int)) {
   (a, b, c, d) = numbers
   _ = parse_greeting(if verb { "PHONE t m {rest}" } else { rest })
   _ = parse_phone_request("PIECE {a} {b} {"0f".repeat(32)}")
   _ = parse_phone_request("LOST {a} {b}")
+  _ = parse_phone_request("ALLOW {a}")
   _ = parse_scorer_request(if verb { "MARK m {a} {b}" } else { rest })
   _ = parse_phone_request(if verb { "INDEX {a} {b} K{c}:{d} {rest}" } else { rest })
 }

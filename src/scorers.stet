@@ -74,7 +74,8 @@ fn usage(id: MatchId) -> Text {
     court.plan_new(saved)
     saved.phones_of(id).map(((name, phone)) => {
       presence = if court.is_here(name) { "here" } else { "away" }
-      "{name} {presence} {phone.spent()} {court.owed_by(saved, name)} none\n"
+      allowance = if phone.allowance is some(bytes) { "{bytes}" } else { "none" }
+      "{name} {presence} {phone.spent()} {court.owed_by(saved, name)} {allowance}\n"
     })
   })
 

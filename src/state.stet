@@ -29,6 +29,9 @@ MatchIndexes is store.Indexes<MatchId, Match> {
   }
 }
 
+// The most that a phone will upload for one match, in bytes.
+pub type Allowance = Int where 0 <= it <= 1_000_000_000_000_000
+
 // A phone's clock plus `clock_offset` is the scorer's clock. `held` is the bytes that it has
 // uploaded, and `lost` is those that it has said it can't read.
 pub data Phone {
@@ -38,6 +41,7 @@ pub data Phone {
   held: SpanSet = SpanSet(),
   lost: SpanSet = SpanSet(),
   counted_bytes: Size? = none,
+  allowance: Allowance? = none,
 }
 
 // The size of all the pieces that have arrived in full. Older data has no count of those.
@@ -198,6 +202,11 @@ pub fn State.admit_phone(edit self, id: MatchId, name: Name, clock_offset: Milli
     if @phones.count_under(id) >= max_phones_per_match { fail Rejection.full }
     @phones.insert((id, name), Phone { clock_offset })
   }
+}
+
+pub fn State.set_allowance(edit self, id: MatchId, name: Name, allowance: Allowance?) {
+  @check_match(id)
+  @phones.put((id, name), Phone { ..@phone(id, name), allowance })
 }
 
 // Each of the phone's runs is saved under its own start, and ends before the next.

@@ -12,6 +12,9 @@ pub fn Transit.add(edit self, session: SessionId, piece: Span) { @pieces[session
 // For when a connection's piece has arrived, or never will.
 pub fn Transit.settle(edit self, session: SessionId) { @pieces.swap_remove(session) }
 
+// Bytes that are in two pieces count twice, as they will if both arrive.
+pub fn Transit.size(self) -> Int { @pieces.values().sum(piece => piece.size()) }
+
 pub fn Transit.bytes(self) -> SpanSet {
   var bytes = SpanSet()
   for _, piece in @pieces { bytes.add(piece) }
