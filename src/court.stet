@@ -553,10 +553,7 @@ fn Court.offers_for(
   moment: Span,
   paid_for: Map<Name, SpanSet>,
 ) -> Frozen<List<Part>> {
-  Frozen.of(@reachable_cameras(saved, moment, paid_for).filter_map(camera => {
-    shot = try camera.footage.cut(moment)
-    if shot.time.start <= moment.start { Part { phone: camera.phone, shot } } else { none }
-  }))
+  Frozen.of(@reachable_cameras(saved, moment, paid_for).filter_map(camera => camera.offer(moment)))
 }
 
 // Of a phone that has gone, or has lost the moment, only what it already uploaded can be used.

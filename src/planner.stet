@@ -10,6 +10,12 @@ pub data Camera { phone: Name, footage: Footage, paid_for: SpanSet }
 
 pub data Part { phone: Name, shot: Shot }
 
+// The camera's smallest shot of the whole moment, if it has one.
+pub fn Camera.offer(self, moment: Span) -> Part? {
+  shot = try @footage.cut(moment)
+  if shot.time.start <= moment.start { Part { phone: @phone, shot } } else { none }
+}
+
 pub spec fn is_from(cameras: [Camera], part: Part) -> Bool {
   any camera in cameras {
     camera.phone == part.phone and camera.footage.can_play(part.shot)
