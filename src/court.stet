@@ -1,9 +1,13 @@
 // One match as it stands now: which phones are connected, and where each clip is to come from. None
 // of this is saved, since it can be worked out again from what is.
+part turns
+
+import ./budget { Budget }
 import ./footage { Shot }
 import ./names { MatchId, Name }
 import ./pieces
 import ./planner { Camera, Part }
+import ./rationing
 import ./rejection { Rejection }
 import ./sharing { Offers }
 import ./spans { Span, SpanSet }
@@ -15,6 +19,7 @@ pub type Status =
   | ready      // The server has the whole clip.
   | uploading  // Phones that are connected have the rest.
   | waiting    // It was filmed, but it needs a phone that isn't connected.
+  | capped     // It was filmed, but the phones' allowances don't cover it.
   | missing    // No phone filmed it, or the footage has been lost.
 
 pub type SessionId = distinct Int
@@ -28,12 +33,18 @@ const forgiven_lapses = 1
 
 // The parts are frozen so that they aren't copied with the Court at each change. A clip is only
 // `unplanned` partway through `replan`.
-type Plan = parts(Frozen<List<Part>>) | waiting | missing | unplanned
+type Plan = parts(Frozen<List<Part>>) | waiting | capped | missing | unplanned
 
 // `offers` has a part from each camera that could supply the whole moment. They're kept so that
 // cameras can be chosen again without reading every moment's index. `begun` is what the connected
 // phones upload in the meantime, if the moment needs a phone that's absent or has lost it.
-type Clip { moment: Span, offers: Frozen<List<Part>>, plan: Plan, begun: Frozen<List<Part>> }
+type Clip {
+  moment: Span,
+  offers: Frozen<List<Part>>,
+  plan: Plan,
+  begun: Frozen<List<Part>>,
+  is_rationed: Bool = false,
+}
   claim if @plan is :parts(parts) { planner.show_all(parts, @moment) }
 
 // `revision` goes up whenever a phone may have something new to do.
@@ -44,6 +55,8 @@ pub type Court {
   transits: Map<Name, Transit> = Map(),
   lapses: Map<Name, Lapses> = Map(),  // in the order that the phones last lapsed
   clips: Map<Name, Clip> = Map(),
+  terms: Terms? = none,              // as they were when plans were last made
+  settled: List<(Name, Span)> = [],  // the pieces that have stopped being on their way since
 }
 
 pub fn Court.new(id: MatchId) -> Court { Court { id } }
@@ -63,7 +76,7 @@ pub fn Court.connect(edit self, saved: State, phone: Name, session: SessionId) {
 
 pub fn Court.disconnect(edit self, saved: State, phone: Name, session: SessionId) {
   if @is_current(phone, session) { @end_link(saved, phone) }
-  @settle(phone, session)
+  @settle(saved, phone, session)
   @replan_all(saved)
 }
 
@@ -88,6 +101,7 @@ fn Court.end_link(edit self, saved: State, phone: Name) {
 // For when a phone's piece has been saved. It may show a stretch that another phone was to supply.
 pub fn Court.note_upload(edit self, saved: State, phone: Name, session: SessionId, bytes: Span) {
   @note_answer(saved, phone, session)
+  if @terms is not none { @plan_new(saved) }
 
   id = @id
   if not @clips.any((_, clip) => may_gain_from(saved, id, clip, phone, bytes)) { return }
@@ -106,7 +120,7 @@ pub fn Court.note_loss(edit self, saved: State, phone: Name, session: SessionId,
 
 // The phone no longer owes a piece, and its lapses are cleared.
 fn Court.note_answer(edit self, saved: State, phone: Name, session: SessionId) {
-  @settle(phone, session)
+  @settle(saved, phone, session)
 
   lapses = copy @lapses.get(phone) else return
   @lapses.retain((name, _) => name != phone)
@@ -114,8 +128,10 @@ fn Court.note_answer(edit self, saved: State, phone: Name, session: SessionId) {
 }
 
 // That connection's piece is no longer on its way.
-fn Court.settle(edit self, phone: Name, session: SessionId) {
-  if edit @transits.get(phone) is some(transit) { transit.settle(session) }
+fn Court.settle(edit self, saved: State, phone: Name, session: SessionId) {
+  edit transit = @transits.get(phone) else return
+  piece = transit.settle(session, saved.phone(@id, phone).spent()) else return
+  if @terms is not none { @settled.push((phone, piece)) }
 }
 
 fn Court.transit_of(self, phone: Name) -> Transit { @transits.get(phone) else Transit() }
@@ -171,7 +187,7 @@ pub fn Court.ask(edit self, saved: State, phone: Name, session: SessionId) -> Sp
   claim succeeds == ((old @links).get(phone) == session)
 
   @check_current(phone, session)
-  @settle(phone, session)
+  @settle(saved, phone, session)
 
   // Another connection may have saved a change to the moments, and not yet planned for it.
   @plan_new(saved)
@@ -188,7 +204,7 @@ pub fn Court.ask(edit self, saved: State, phone: Name, session: SessionId) -> Sp
     return none
   }
 
-  @transits.get_or_insert(phone, Transit()).add(session, asked)
+  @transits.get_or_insert(phone, Transit()).add(session, asked, row.spent())
   asked
 }
 
@@ -243,6 +259,7 @@ pub fn Court.status(self, saved: State, name: Name) -> Status {
   match clip.plan {
     :parts(_) => if is_ready(saved, @id, clip) { :ready } else { :uploading }
     :waiting => :waiting
+    :capped => :capped
     :missing => :missing
     :unplanned => panic("every moment has been planned")
   }
@@ -305,7 +322,8 @@ fn is_owed(saved: State, id: MatchId, parts: [Part], phone: Name) -> Bool {
 
 // ## Planning
 
-// Plans the moments that have no plan, and forgets those that are no longer marked.
+// Plans the moments that have no plan, forgets those that are no longer marked, and follows any
+// change to allowances, stars or spending.
 pub fn Court.plan_new(edit self, saved: State) { @replan(saved, _ => false) }
 
 // For when the footage or the moments have changed at that time.
@@ -337,19 +355,37 @@ fn Court.replan(edit self, saved: State, is_affected: fn(Clip) -> Bool) {
   })
 
   unplanned = saved.moments_of(id).filter(((name, _)) => not @clips.has(name))
-  if unplanned.is_empty() and @clips.size == clip_count { return }
+  has_changed = not unplanned.is_empty() or @clips.size != clip_count
+  terms = terms_of(saved, id)
+  if not has_changed and terms == @terms and @settled.is_empty() { return }
   @revision += 1
+
+  was_rationed = @unration(saved)
+  if has_changed or was_rationed { @plan_as_usual(saved, unplanned) }
+  if terms is not none { @ration(saved) }
+  @terms = terms
+  @settled.clear()
+}
+
+// Plans as if no phone had an allowance.
+fn Court.plan_as_usual(edit self, saved: State, unplanned: [(Name, Span)]) {
+  proved require @has_only_marked_clips(saved)
+  proved require every (name, moment) in unplanned {
+    saved.moment(@id, name) == moment and not @clips.has(name)
+  }
+
+  proved require every name: Name {
+    if saved.moment(@id, name) is some(moment) { @clips.has(name) or unplanned.has((name, moment)) }
+  }
+
+  claim @has_only_marked_clips(saved)
+  claim every name: Name { saved.moment(@id, name) is none or @clips.has(name) }
+  claim every name, clip in old @clips {
+    if is_ready(saved, @id, clip) { @clips.get(name) == clip }
+  }
 
   var paid_for = @paid_for(saved)
   spec kept = @clips
-  prove every (name, moment) in unplanned {
-    saved.moment(id, name) == moment and not kept.has(name)
-  }
-
-  prove every name: Name {
-    if saved.moment(id, name) is some(moment) { kept.has(name) or unplanned.has((name, moment)) }
-  }
-
   for done, (name, moment) in unplanned {
     invariant every other, clip in kept { @clips.get(other) == clip }
     invariant every i in 0..done { @clips.has(unplanned[i].0) }
@@ -358,7 +394,7 @@ fn Court.replan(edit self, saved: State, is_affected: fn(Clip) -> Bool) {
     @clips[name] = Clip { moment, offers, plan: :unplanned, begun: Frozen.of([]) }
   }
 
-  prove every name: Name { saved.moment(id, name) is none or @clips.has(name) }
+  prove every name: Name { saved.moment(@id, name) is none or @clips.has(name) }
 
   // A moment that no camera has whole goes first, and makes use of what the others would need
   // without it.
@@ -535,14 +571,17 @@ fn Court.plan_for(self, saved: State, moment: Span, paid_for: Map<Name, SpanSet>
 }
 
 // The phones that have lost the moment come after the others, and take turns as they do above.
+fn Court.place_in_line(self, phone: Name, moment: Span) -> Int {
+  last_resorts = @lapses.keys().filter(other => @has_lost_moment(other, moment))
+  if last_resorts.find(phone) is some(at) { at + 1 } else { 0 }
+}
+
 fn Court.sources(self, saved: State, moment: Span, paid_for: Map<Name, SpanSet>) -> List<Source> {
-  last_resorts = @lapses.keys().filter(phone => @has_lost_moment(phone, moment))
   paid_for.map((phone, bytes) => {
-    turn = if last_resorts.find(phone) is some(at) { at + 1 } else { 0 }
     Source {
       camera: Camera { phone, footage: saved.footage(@id, phone, moment), paid_for: bytes },
       held: saved.phone(@id, phone).held,
-      turn: if @links.has(phone) { turn } else { none },
+      turn: if @links.has(phone) { @place_in_line(phone, moment) } else { none },
     }
   })
 }

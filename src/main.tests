@@ -975,6 +975,180 @@ fn film_within(allowance: Int, phone: Str, start: Int, end: Int, frame_size: Int
   expect send(phone, "ALLOW {allowance}\n" + index_line(start, end, frame_size)) == "OK 0\nOK\n"
 }
 
+test "a moment that the allowance doesn't cover is capped, even after a restart, until it does" {
+  with_server(() => {
+    open_match()
+    film_within(500, "north", 0, 30_000)
+    mark("a", 2_000, 5_000)
+    expect receive("north") == "SEND 200 300\n" and upload("north", 200, 300) == "OK\n"
+    mark("b", 10_000, 13_000)
+    expect receive("north") == "" and clip("b") == "ERR capped\n"
+    mark("c", 20_000, 22_000)
+    expect receive("north") == "SEND 2000 200\n" and upload("north", 2_000, 200) == "OK\n"
+    mark("d", 40_000, 41_000)
+    expect statuses() == "ready capped ready missing" and usage() == "OK 1\nnorth here 500 0 500\n"
+
+    restart()
+    expect statuses() == "ready capped ready missing" and usage() == "OK 1\nnorth away 500 0 500\n"
+    close("north")
+    expect join("north") == "OK 3000\n" and send("north", "ALLOW 799\n") == "OK 500\n"
+    expect send("north", "ALLOW 800\n") == "OK 500\nSEND 1000 300\n"
+    expect upload("north", 1_000, 300) == "OK\n" and statuses() == "ready ready ready missing"
+  })
+}
+
+test "shared footage is paid for once, and a costlier camera takes what's left over" {
+  with_server(() => {
+    open_match()
+    film_within(400, "north", 0, 30_000)
+    expect film("south", 0, 30_000, frame_size: 300) == ""
+    mark("a", 2_000, 5_000)
+    expect receive("north") == "SEND 200 300\n"
+    mark("b", 3_000, 6_000)
+    mark("c", 10_000, 12_000)
+    expect receive("south") == "SEND 3000 600\n"
+    expect usage() == "OK 2\nnorth here 0 400 400\nsouth here 0 600 none\n"
+    expect upload("south", 3_000, 600) == "OK\n"
+    expect upload("north", 200, 300) == "OK\nSEND 500 100\n" and upload("north", 500, 100) == "OK\n"
+    expect clip("a") == "OK 1\n" + part("north", 2_000, 5_000, 200, 300)
+    expect clip("b") == "OK 1\n" + part("north", 3_000, 6_000, 300, 300)
+    expect clip("c") == "OK 1\n" + part("south", 10_000, 12_000, 3_000, 600)
+  })
+}
+
+test "a starred moment has the first turn, but its pieces keep their order" {
+  with_server(() => {
+    open_match()
+    film_within(0, "north", 0, 30_000)
+    mark("a", 2_000, 5_000)
+    mark("b", 10_000, 12_000)
+    mark("win", 20_000, 23_000)
+    expect statuses() == "capped capped capped"
+    expect send("scorer", "STAR win\nSTAR other\n") == "OK\nERR unknown\n"
+
+    restart()
+    close("north")
+    expect join("north") == "OK 3000\n" and send("north", "ALLOW 500\n") == "OK 0\nSEND 1000 200\n"
+    expect upload("north", 1_000, 200) == "OK\nSEND 2000 300\n"
+    expect upload("north", 2_000, 300) == "OK\n"
+    expect send("scorer", "LIST\n")
+      == "OK 3\na 2000 5000 capped\nb 10000 12000 ready\nwin 20000 23000 ready starred\n"
+  })
+}
+
+test "starring or unmarking a moment changes the plans of those far away" {
+  with_server(() => {
+    open_match()
+    film_within(500, "north", 0, 30_000)
+    mark("a", 2_000, 4_000)
+    expect receive("north") == "SEND 200 200\n"
+    mark("b", 10_000, 13_000)
+    mark("c", 20_000, 23_000)
+    expect statuses() == "uploading uploading capped"
+    expect send("scorer", "STAR c\n") == "OK\n" and statuses() == "uploading capped uploading"
+    expect send("scorer", "UNSTAR c\n") == "OK\n" and statuses() == "uploading uploading capped"
+    expect send("scorer", "UNMARK b\n") == "OK\n" and statuses() == "uploading uploading"
+    expect upload("north", 200, 200) == "OK\nSEND 2000 300\n"
+  })
+}
+
+test "a phone that spends its allowance on a damaged piece stays connected, and can lift it" {
+  with_server(() => {
+    open_match()
+    film_within(500, "north", 0, 10_000)
+    mark("goal", 2_000, 5_000)
+    expect receive("north") == "SEND 200 300\n"
+    expect upload_damaged("north", 200, 300) == "ERR checksum\n"
+    expect statuses() == "capped" and usage() == "OK 1\nnorth here 300 0 500\n"
+    expect send("north", "ALLOW none\n") == "OK 300\nSEND 200 300\n"
+    expect upload("north", 200, 300) == "OK\n"
+    expect statuses() == "ready" and usage() == "OK 1\nnorth here 600 0 none\n"
+    reply = write_bytes("north", "ALLOW -1\n", 1s)
+    expect reply.bytes() == "ERR syntax\n" and reply.is_closed()
+  })
+}
+
+test "a piece that's on its way is still owed and accepted when the allowance is lowered" {
+  with_server(() => {
+    open_match()
+    expect film("north", 0, 10_000, frame_size: 200_000) == ""
+    mark("goal", 0, 2_000)
+    expect receive("north") == "SEND 0 262144\n" and send("north", "ALLOW 1000\n") == "OK 0\n"
+    expect usage() == "OK 1\nnorth here 0 262144 1000\n" and upload("north", 0, 262_144) == "OK\n"
+    expect statuses() == "capped" and usage() == "OK 1\nnorth here 262144 0 1000\n"
+    expect send("north", "ALLOW 400000\n") == "OK 262144\nSEND 262144 137856\n"
+    expect upload("north", 262_144, 137_856) == "OK\n" and statuses() == "ready"
+  })
+}
+
+test "a clip comes in parts if the camera that has it all can't afford it" {
+  with_server(() => {
+    open_match()
+    film_within(900, "west", 0, 20_000)
+    expect film("north", 0, 10_000, frame_size: 50) == ""
+    film_within(500, "south", 8_000, 20_000)
+    mark("goal", 5_000, 15_000)
+    expect receive("north") == "SEND 250 250\n" and upload("north", 250, 250) == "OK\n"
+    expect receive("south") == "SEND 200 500\n" and upload("south", 200, 500) == "OK\n"
+    expect receive("west") == ""
+    expect clip("goal")
+      == "OK 2\n" + part("north", 5_000, 10_000, 250, 250) + part("south", 10_000, 15_000, 200, 500)
+  })
+}
+
+test "a moment isn't begun while the absent phone that it needs can't afford its share" {
+  with_server(() => {
+    open_match()
+    film_within(100, "south", 8_000, 20_000)
+    leave("south")
+    expect film("north", 0, 10_000, frame_size: 50) == ""
+    mark("goal", 5_000, 15_000)
+    expect statuses() == "capped" and receive("north") == ""
+    leave("north")
+    expect join("south") == "OK 1200\n" and send("south", "ALLOW 700\n") == "OK 0\nSEND 0 700\n"
+    expect upload("south", 0, 700) == "OK\n"
+    leave("south")
+    expect statuses() == "waiting"
+    expect join("north") == "OK 500\nSEND 250 150\n" and upload("north", 250, 150) == "OK\n"
+    expect clip("goal")
+      == "OK 2\n" + part("north", 5_000, 8_000, 250, 150) + part("south", 8_000, 15_000, 0, 700)
+  })
+}
+
+test "nothing is set aside from an absent phone" {
+  with_server(() => {
+    open_match()
+    film_within(300, "north", 0, 30_000)
+    leave("north")
+    mark("a", 2_000, 5_000)
+    mark("b", 10_000, 13_000)
+    mark("c", 20_000, 24_000)
+    expect statuses() == "waiting waiting capped"
+    expect join("north") == "OK 3000\nSEND 200 300\n" and statuses() == "uploading capped capped"
+  })
+}
+
+test "a piece isn't counted twice by those who plan just as it's saved" {
+  with_server(() => {
+    open_match()
+    film_within(500, "north", 0, 30_000)
+    expect film("south", 0, 30_000, frame_size: 300) == ""
+    mark("a", 2_000, 5_000)
+    mark("b", 10_000, 12_000)
+    expect receive("north") == "SEND 200 300\n"
+    replies = simulate(
+      only: [],
+      () => tasks.all(
+        () => send("south", "ALLOW 9000\n"),
+        () => send("scorer", "STAR b\n"),
+        () => upload("north", 200, 300),
+      ),
+    )
+
+    expect replies == ("OK 0\n", "OK\n", "OK\nSEND 1000 200\n") and receive("south") == ""
+  })
+}
+
 // North has sent all but the last byte of the goal's 300, and signs in again. The scenario is given
 // what the new connection hears.
 fn with_late_piece(allowance: Int, scenario: fn(Text)) {
@@ -1042,7 +1216,7 @@ test "whatever fails, a confirmed allowance and star are kept, and an answered p
     if starred == "OK\n" { expect send("scorer", "LIST\n").ends_with(" starred\n") }
     if allowed.starts_with("OK 0\n") { expect usage().ends_with(" 7\n") }
     if answer.starts_with("OK\n") or answer.starts_with("ERR checksum\n") {
-      expect join("north") == "OK 16\n" and usage().starts_with("OK 1\nnorth here 4 ")
+      expect join("north") == "OK 16\n" and usage() == "OK 1\nnorth here 4 0 7\n"
     }
   })
 }

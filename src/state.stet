@@ -209,6 +209,17 @@ pub fn State.set_allowance(edit self, id: MatchId, name: Name, allowance: Allowa
   @phones.put((id, name), Phone { ..@phone(id, name), allowance })
 }
 
+// For each phone that has an allowance, how much of it is unspent. That may be negative.
+pub fn State.balances(self, id: MatchId) -> Map<Name, Int> {
+  var balances = Map<Name, Int>()
+  for row in @phones.all().under(id) {
+    allowance = row.value().allowance else continue
+    balances[row.key().1] = allowance - row.value().spent()
+  }
+
+  balances
+}
+
 // Each of the phone's runs is saved under its own start, and ends before the next.
 spec fn State.has_ordered_runs(self, id: MatchId, name: Name) -> Bool {
   every start: Int {
