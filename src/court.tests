@@ -18,6 +18,8 @@ type ModelPhone {
   asked: Span? = none,
   is_connected: Bool = false,
   session: SessionId = SessionId(0),
+  allowance: state.Allowance? = none,
+  spent: Int = 0,
   lapses: Int = 0,
   lapsed_at: Int = 0,
   held_up: Set<Span> = Set(),
@@ -80,9 +82,11 @@ type Game {
   court: Court,
   phones: List<ModelPhone>,
   moments: Map<Name, Span> = Map(),
+  starred: Set<Name> = Set(),
   was_ready: Set<Name> = Set(),
   delivered: Map<Name, List<Part>> = Map(),  // since the last restart
   given_up_at: Int? = none,  // the Court's revision when bytes last stopped being on their way
+  has_asked_since_plan: Bool = false,  // Asking for a piece changes no plan by itself.
 }
 
 fn Game.new() -> Game {
@@ -112,6 +116,7 @@ fn Game.disconnect(edit self, phone: Int) {
 }
 
 fn Game.set_connected(edit self, phone: Int, is_connected: Bool) {
+  @has_asked_since_plan = false
   @phones[phone].is_connected = is_connected
   @phones[phone].asked = none
 }
@@ -181,7 +186,9 @@ fn Game.film(edit self, phone: Int, pause_ticks: Int, keyframes: [Bool]) {
 }
 
 fn Game.mark_or_unmark(edit self, name: Name, moment: Span) {
+  @has_asked_since_plan = false
   if @moments.swap_remove(name) is some(marked) {
+    _ = @starred.swap_remove(name)
     _ = @saved.unmark(@id, name)
     _ = @was_ready.swap_remove(name)
     _ = @delivered.swap_remove(name)
@@ -194,6 +201,10 @@ fn Game.mark_or_unmark(edit self, name: Name, moment: Span) {
 }
 
 fn Game.set_asked(edit self, phone: Int, asked: Span?) {
+  if asked is not none or @phones[phone].asked is not none {
+    @has_asked_since_plan = asked is not none
+  }
+
   earlier = replace(edit @phones[phone].asked, asked) else return
   if not positions(earlier).all(at => @phones[phone].has_paid_for(at)) {
     @given_up_at = @court.revision
@@ -204,7 +215,12 @@ fn Game.set_asked(edit self, phone: Int, asked: Span?) {
 fn Game.ask(edit self, phone: Int) -> Span? {
   asked = @court.ask(@saved, phone_names[phone], @phones[phone].session)
   @set_asked(phone, asked)
-  for at in positions(try asked) {
+  piece = try asked
+  if @phones[phone].allowance is some(allowance) {
+    expect @phones[phone].spent + piece.size() <= allowance
+  }
+
+  for at in positions(piece) {
     expect not @phones[phone].uploaded.has(at) and not @phones[phone].withdrawn.has(at)
     expect @is_needed(phone, at)
   }
@@ -221,6 +237,7 @@ fn Game.upload(edit self, phone: Int, max_size: Int) -> Bool {
   @saved.add_piece(@id, phone_names[phone], piece)
   @court.note_upload(@saved, phone_names[phone], @phones[phone].session, sent)
   @phones[phone].uploaded.extend(positions(sent))
+  @phones[phone].spent += sent.size()
   @set_asked(phone, none)
   @clear_lapses(phone)
   true
@@ -232,6 +249,7 @@ fn Game.lose(edit self, phone: Int) {
   @saved.add_loss(@id, phone_names[phone], asked)
   @court.note_loss(@saved, phone_names[phone], @phones[phone].session, asked)
   @phones[phone].withdrawn.extend(positions(asked))
+  @has_asked_since_plan = false
   @phones[phone].asked = none
   @clear_lapses(phone)
 }
@@ -247,6 +265,8 @@ fn Game.begun_of(self, name: Name) -> List<Part> {
   if @court.status(@saved, name) is :ready { [] } else { @court.clips[name].begun.value }
 }
 
+fn Game.has_allowances(self) -> Bool { @phones.any(phone => phone.allowance is not none) }
+
 fn Game.all_begun(self) -> List<Part> { @moments.keys().flat_map(name => @begun_of(name)) }
 
 // Cameras may tie, so the model doesn't guess a clip's parts. It takes them from the Court, and
@@ -259,12 +279,15 @@ fn is_in_parts(parts: [Part], phone: Int, at: Int) -> Bool {
   parts.any(part => part.phone == phone_names[phone] and is_in(at, part.shot.bytes))
 }
 
-// The byte is for a moment that can be finished or begun, and hasn't been finished.
+// The byte is for a moment that can be finished or begun, and hasn't been finished. With
+// allowances, it's `check_turns` that knows which should be begun.
 fn Game.is_needed(self, phone: Int, at: Int) -> Bool {
   @moments.any((name, moment) => {
     not @was_ready.has(name)
+      and @court.status(@saved, name) is not :capped
       and ((@is_in_clip(name, phone, at) and can_show(@phones, moment, :reachable))
-        or (is_in_parts(@begun_of(name), phone, at) and @should_begin(moment)))
+        or (is_in_parts(@begun_of(name), phone, at)
+          and (@has_allowances() or @should_begin(moment))))
   })
 }
 
@@ -411,8 +434,9 @@ fn Game.check_bytes(self, part: Part) {
 }
 
 // Just after everything has been planned, a clip that's the only one uploading has only begun
-// footage to share, and so it comes from the camera that adds least to that.
+// footage to share, and so it comes from the camera that adds least to that, if all can afford it.
 fn Game.check_cheapest(self) {
+  if @has_allowances() { return }
   [name] = @moments.keys().filter(it => @court.status(@saved, it) is :uploading) else return
   [part] = @parts_of(name) else return
   begun = @all_begun()

@@ -1,0 +1,293 @@
+// Plays out matches with allowances, and compares the Court with a plain model of taking turns. The
+// model counts single bytes and remembers no plans. For the usual rules, it calls the planner.
+import random
+import ./filming { span }
+import ./footage { Footage }
+
+// ## The model
+
+data ModelClip { status: Status, parts: List<Part> = [], begun: List<Part> = [] }
+
+fn Game.bytes_in(self, parts: [Part], phone: Int) -> Set<Int> {
+  var bytes = copy @phones[phone].uploaded
+  if @phones[phone].asked is some(asked) { bytes.extend(positions(asked)) }
+  for part in parts {
+    if phone_of(part) == phone { bytes.extend(positions(part.shot.bytes)) }
+  }
+
+  bytes
+}
+
+// The phones that can't afford `parts`, on top of those that are `due`.
+fn Game.short_of(self, due: [Part], parts: [Part]) -> List<Int> {
+  positions(span(0, 3)).filter(phone => {
+    model = @phones[phone]
+    allowance = model.allowance else return false
+    bytes = @bytes_in(due + parts, phone)
+    bytes != @bytes_in(due, phone) and model.spent + bytes.size - model.uploaded.size > allowance
+  })
+}
+
+fn span_set(bytes: Set<Int>) -> SpanSet {
+  var set = SpanSet()
+  for at in bytes { set.add(span(at, at + 1)) }
+
+  set
+}
+
+fn Game.camera(self, phone: Int, due: [Part], reach: Reach, is_left_out: Bool) -> Camera {
+  free = @bytes_in(due, phone)
+  var filmed = Footage()
+  for frame in ModelPhone { ..@phones[phone], is_connected: false }.frames_within(reach) {
+    if not is_left_out or positions(frame.bytes).all(at => free.has(at)) { filmed.push(frame) }
+  }
+
+  Camera { phone: phone_names[phone], footage: filmed, paid_for: span_set(free) }
+}
+
+fn ModelPhone.place_for(self, moment: Span) -> Int {
+  if @lapses >= 2 and @held_up.has(moment) { @lapsed_at } else { 0 }
+}
+
+// Returns a clip's parts, or no parts, and the phones that were left out.
+fn Game.fit(self, moment: Span, due: [Part], is_everyone_here: Bool) -> (List<Part>, List<Int>) {
+  var left_out = List<Int>()
+  loop {
+    clips = (@phones.map(it => it.place_for(moment)) + [0]).sorted().filter_map(place => {
+      cameras = positions(span(0, 3)).map(phone => {
+        model = @phones[phone]
+        is_used = (is_everyone_here or model.is_connected) and model.place_for(moment) <= place
+        @camera(phone, due, if is_used { :filmed } else { :reachable }, left_out.has(phone))
+      })
+
+      planner.plan(moment, cameras)
+    })
+
+    parts = clips.first() else return ([], left_out)
+    short = @short_of(due, parts)
+    if short.is_empty() { return (parts, left_out) }
+    left_out.extend(short)
+  }
+}
+
+fn Game.model_turn(self, moment: Span, due: [Part]) -> ModelClip {
+  var (parts, left_out) = @fit(moment, due, false)
+  status: Status = if parts.is_empty() { :waiting } else { :uploading }
+  if parts.is_empty() {
+    (with_everyone, also_left_out) = @fit(moment, due, true)
+    if with_everyone.is_empty() { return ModelClip { status: :capped } }
+    left_out.extend(also_left_out)
+  } else if parts.all(it => @phones[phone_of(it)].place_for(moment) == 0 or @has_uploaded(it)) {
+    return ModelClip { status, parts }
+  }
+
+  sources = positions(span(0, 3)).map(phone => Source {
+    camera: @camera(phone, due + parts, :filmed, left_out.has(phone)),
+    held: span_set(@phones[phone].uploaded),
+    turn: if @phones[phone].is_connected { @phones[phone].place_for(moment) } else { none },
+  })
+
+  begun = stretches.plan(moment, sources)
+  short = @short_of(due + parts, begun)
+  ModelClip { status, parts, begun: begun.filter(part => not short.has(phone_of(part))) }
+}
+
+fn Game.clip_of(self, name: Name) -> ModelClip {
+  ModelClip { status: @court.status(@saved, name), parts: @parts_of(name), begun: @begun_of(name) }
+}
+
+fn Game.turn_order(self) -> List<Name> {
+  @moments.keys()
+    .filter(name => @court.status(@saved, name) is not :ready | :missing)
+    .sorted_by(it => (not @starred.has(it), @moments[it].start, @moments[it].end, it[..]))
+}
+
+// Returns none if the allowances don't cover those plans.
+fn Game.usual_clips(self, usual: Game) -> List<ModelClip>? {
+  var clips = List<ModelClip>(), due = List<Part>()
+  for name in @turn_order() {
+    var clip = usual.clip_of(name)
+    if clip.status is :waiting and @model_turn(@moments[name], due).status is :capped {
+      clip = ModelClip { status: :capped }
+    }
+
+    due += clip.parts + clip.begun
+    clips.push(clip)
+  }
+
+  if @short_of([], due).is_empty() { clips } else { none }
+}
+
+fn Game.clips_by_turns(self) -> List<ModelClip> {
+  var clips = List<ModelClip>()
+  for name in @turn_order() {
+    clips.push(@model_turn(@moments[name], clips.flat_map(it => it.parts + it.begun)))
+  }
+
+  clips
+}
+
+// ## What has to hold
+
+// Cameras may tie, so the usual plans come from lifting every allowance in a copy of the game. The
+// model of a match without allowances then checks those.
+fn Game.check_turns(self) {
+  var usual = copy self
+  for (name, _) in @saved.phones_of(@id) { usual.saved.set_allowance(@id, name, none) }
+  usual.court.plan_new(usual.saved)
+  usual.check_moments()
+
+  expect @turn_order().map(name => @clip_of(name)) == (@usual_clips(usual) else @clips_by_turns())
+}
+
+// These don't depend on how the cameras were chosen.
+fn Game.check_allowances(edit self) {
+  var due = List<Part>()
+  for name, moment in copy @moments {
+    clip = @clip_of(name)
+    due += clip.parts + clip.begun
+    expect (clip.status is :missing) == not can_show(@phones, moment, :filmed)
+    check_parts(@phones, moment, clip.parts)
+    if @delivered.get(name) is some(earlier) {
+      expect clip.status is :ready and clip.parts == earlier
+    }
+
+    if clip.status is :ready {
+      @delivered[name] = clip.parts
+      _ = @was_ready.add(name)
+    }
+  }
+
+  expect @short_of([], due).is_empty()
+  for phone, model in @phones {
+    if not model.is_connected { continue }
+    expect @saved.phone(@id, phone_names[phone]).spent() == model.spent
+    expect @court.owed_by(@saved, phone_names[phone])
+      == @bytes_in(due, phone).size - model.uploaded.size
+  }
+}
+
+// No moment is capped that one phone could supply, after those ahead of it.
+fn Game.check_capped(self) {
+  var due = List<Part>()
+  for name in @turn_order() {
+    clip = @clip_of(name)
+    due += clip.parts + clip.begun
+    if clip.status is not :capped { continue }
+    for phone, model in @phones {
+      shot = model.smallest_shot(@moments[name], :filmed) else continue
+      expect @short_of(due, [Part { phone: phone_names[phone], shot }]) == [phone]
+    }
+  }
+}
+
+// ## Random matches
+
+fn Game.allow(edit self, phone: Int, allowance: state.Allowance?) {
+  if allowance != @phones[phone].allowance { @has_asked_since_plan = false }
+  @phones[phone].allowance = allowance
+  @saved.set_allowance(@id, phone_names[phone], allowance)
+  @court.plan_new(@saved)
+}
+
+fn Game.star_or_unstar(edit self, name: Name) {
+  if not @moments.has(name) { return }
+  if not @starred.add(name) { _ = @starred.swap_remove(name) }
+  @saved.set_star(@id, name, @starred.has(name))
+  @court.plan_new(@saved)
+  @has_asked_since_plan = false
+}
+
+fn Game.damage(edit self, phone: Int) {
+  asked = @ask(phone) else return
+  @saved.add_damaged_piece(@id, phone_names[phone], asked)
+  @phones[phone].spent += asked.size()
+  _ = @ask(phone)
+}
+
+fn Game.take_rationed_step(edit self, edit rng: random.Rng) {
+  phone = rng.below(3)
+  if not @phones[phone].is_connected and rng.below(3) > 0 { return }
+  if not @phones[phone].is_connected { return @connect(phone) }
+
+  match rng.below(16) {
+    0 => @allow(phone, none)
+    1..=3 => @allow(phone, max(@phones[phone].spent + rng.below(35) - 5, 0))
+    4..=5 => @star_or_unstar(moment_names[rng.below(4)])
+    6 => @damage(phone)
+    7..=8 => {
+      start = rng.below(70)
+      @mark_or_unmark(moment_names[rng.below(4)], span(start, start + 1 + rng.below(50)))
+    }
+    9 => {
+      _ = @ask(phone)
+      @connect(phone)
+    }
+    10 => @disconnect(phone)
+    else => @take_step(:uneven, edit rng)
+  }
+}
+
+test "a match with allowances agrees with a plain model, and no upload is left hanging" (
+  seed: u32,
+) {
+  var rng = random.new(seed)
+  var game = relay_match(edit rng)
+  for _ in 0..60 {
+    game.take_rationed_step(edit rng)
+    game.check_allowances()
+    if game.has_asked_since_plan or not game.has_allowances() { continue }
+    game.check_capped()
+    game.check_turns()
+  }
+
+  var has_uploaded = true
+  while has_uploaded {
+    has_uploaded = false
+    for phone in 0..3 {
+      if game.phones[phone].is_connected and game.upload(phone, 1_000) { has_uploaded = true }
+      game.check_allowances()
+    }
+  }
+
+  expect game.turn_order().all(name => game.clip_of(name).status != :uploading)
+}
+
+test "allowances that cover everything change no plan" (frames: Frames, seed: u32) {
+  var rng = random.new(seed)
+  var plain = relay_match(edit rng)
+  var limited = copy plain, same_rng = copy rng
+  for phone in 0..3 { limited.allow(phone, 1_000_000) }
+  for _ in 0..60 {
+    plain.take_step(frames, edit rng)
+    limited.take_step(frames, edit same_rng)
+    for name, _ in plain.moments { expect limited.clip_of(name) == plain.clip_of(name) }
+  }
+}
+
+// ## Examples
+
+test "cameras are still chosen together if the allowances cover that, and else by turns" {
+  var game = game_with_frames([7, 30], [10, 10])
+  game.allow(1, 20)
+  game.mark_or_unmark("m0", span(0, 10))
+  game.mark_or_unmark("m1", span(0, 20))
+  expect game.parts_of("m0")[0].phone == "b" and game.parts_of("m1")[0].phone == "b"
+  game.allow(1, 19)
+  expect game.parts_of("m0")[0].phone == "a" and game.parts_of("m1")[0].phone == "a"
+}
+
+test "a piece that has been saved, but not yet noted, is counted once" {
+  var game = Game()
+  for phone in 0..2 {
+    game.connect(phone)
+    game.film(phone, 0, [true, true, true])
+  }
+
+  game.allow(0, 3)
+  game.mark_or_unmark("m0", span(0, 10))
+  expect game.ask(0) == span(0, 1)
+  game.saved.add_damaged_piece(game.id, "a", span(0, 1))
+  game.mark_or_unmark("m1", span(10, 30))
+  expect game.ask(1) is none
+}
