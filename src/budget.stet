@@ -1,11 +1,15 @@
 // What's left of the phones' allowances, as moments take turns to use them.
 import ./names { Name }
 import ./planner { Part }
-import ./spans { SpanSet }
+import ./spans { Span, SpanSet }
 
 // `free` has each phone's bytes that are held, on their way or due for an earlier turn. `left` has
 // only the phones with an allowance.
-pub data Budget { free: Map<Name, SpanSet> = Map(), left: Map<Name, Size> = Map() }
+pub data Budget {
+  held: Map<Name, SpanSet> = Map(),
+  free: Map<Name, SpanSet> = Map(),
+  left: Map<Name, Size> = Map(),
+}
 
 // What a phone's share of these parts would add to its upload.
 fn Budget.cost(self, phone: Name, parts: [Part]) -> Int {
@@ -30,4 +34,18 @@ pub fn Budget.short_phones(self, parts: [Part]) -> List<Name> {
 pub fn Budget.charge(edit self, parts: [Part]) {
   for phone in @left.keys() { @left[phone] -= @cost(phone, parts) }
   for part in parts { @free[part.phone].add(part.shot.bytes) }
+}
+
+// All that matters about a budget to a moment that can use only `bytes` of this phone's footage.
+pub data Stake { phone: Name, bytes: Span, unheld_size: Int, unpaid: List<Span>, spendable: Int }
+
+pub fn Budget.stake(self, phone: Name, bytes: Span) -> Stake {
+  unpaid = @free[phone].gaps(bytes)
+  full_cost = unpaid.sum(gap => gap.size())
+  spendable = if @left.get(phone) is some(left) { min(left, full_cost) } else { full_cost }
+  Stake { phone, bytes, unheld_size: @held[phone].gap_size(bytes), unpaid, spendable }
+}
+
+pub fn Stake.overlaps(self, by_phone: Map<Name, SpanSet>) -> Bool {
+  by_phone.get(@phone) is some(bytes) and bytes.overlaps(@bytes)
 }

@@ -2,7 +2,7 @@
 // of this is saved, since it can be worked out again from what is.
 part turns
 
-import ./budget { Budget }
+import ./budget { Budget, Stake }
 import ./footage { Shot }
 import ./names { MatchId, Name }
 import ./pieces
@@ -35,6 +35,8 @@ const forgiven_lapses = 1
 // `unplanned` partway through `replan`.
 type Plan = parts(Frozen<List<Part>>) | waiting | capped | missing | unplanned
 
+data Choice { plan: Plan, begun: Frozen<List<Part>> }
+
 // `offers` has a part from each camera that could supply the whole moment. They're kept so that
 // cameras can be chosen again without reading every moment's index. `begun` is what the connected
 // phones upload in the meantime, if the moment needs a phone that's absent or has lost it.
@@ -43,7 +45,8 @@ type Clip {
   offers: Frozen<List<Part>>,
   plan: Plan,
   begun: Frozen<List<Part>>,
-  is_rationed: Bool = false,
+  usual: Choice? = none,       // what it would have without allowances, if they've replaced that
+  turn: Frozen<Turn>? = none,  // its latest
 }
   claim if @plan is :parts(parts) { planner.show_all(parts, @moment) }
 

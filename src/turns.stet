@@ -10,16 +10,47 @@ fn terms_of(saved: State, id: MatchId) -> Terms? {
   if balances.is_empty() { none } else { Terms { balances, starred: saved.starred(id) } }
 }
 
+// What a moment got at its turn, and all that this depended on of the budget. Any change makes
+// every moment take its turn again, and this saves reading the index for most of them.
+data Turn { choice: Choice, stakes: List<Stake> }
+
 // Undoes `ration`. Returns whether that had changed any clip which still isn't ready.
 fn Court.unration(edit self, saved: State) -> Bool {
+  recent = @recent_pieces()
   var was_rationed = false
   for _, edit clip in @clips {
-    if not clip.is_rationed or is_ready(saved, @id, clip) { continue }
-    clip = Clip { ..clip, plan: :unplanned, begun: Frozen.of([]), is_rationed: false }
+    if clip.usual is none or is_ready(saved, @id, clip) { continue }
+    clip = clip.as_usual(recent)
     was_rationed = true
   }
 
   was_rationed
+}
+
+// The pieces that are on their way, or have been since plans were last made.
+fn Court.recent_pieces(self) -> Map<Name, SpanSet> {
+  var recent = Map.of_pairs(@transits.map((phone, transit) => (phone, transit.bytes())))
+  for (phone, piece) in @settled { recent.get_or_insert(phone, SpanSet()).add(piece) }
+
+  recent
+}
+
+// The usual plan didn't foresee the pieces that turns have asked for, and may do better with them.
+// A clip that has offers needn't be marked, since its camera is always chosen again.
+fn Clip.as_usual(self, recent: Map<Name, SpanSet>) -> Clip {
+  var usual = @usual else return self
+  if @offers.is_empty()
+      and @turn is some(turn)
+      and turn.stakes.any(stake => stake.overlaps(recent)) {
+    usual = Choice { plan: :unplanned, begun: Frozen.of([]) }
+  }
+
+  Clip { ..self, plan: usual.plan, begun: usual.begun, usual: none }
+}
+
+fn Clip.following(self, turn: Frozen<Turn>) -> Clip {
+  usual = @usual else Choice { plan: @plan, begun: @begun }
+  Clip { ..self, plan: turn.choice.plan, begun: turn.choice.begun, usual, turn }
 }
 
 fn Court.ration(edit self, saved: State) {
@@ -28,7 +59,8 @@ fn Court.ration(edit self, saved: State) {
 
   var budget = @budget(saved)
   for name in turns {
-    @clips[name] = @take_turn(saved, @clips[name], budget)
+    clip = @clips[name]
+    @clips[name] = clip.following(@take_turn(saved, clip, budget))
     budget.charge(@clips[name].all_parts())
   }
 }
@@ -37,9 +69,14 @@ fn Court.ration(edit self, saved: State) {
 fn Court.try_usual_plans(edit self, saved: State, turns: [Name]) -> Bool {
   var budget = @budget(saved)
   for name in turns {
-    if @clips[name].plan is :waiting {
-      rationed = @take_turn(saved, @clips[name], budget)
-      if rationed.plan is :capped { @clips[name] = rationed }
+    clip = @clips[name]
+    if clip.plan is :waiting {
+      turn = @take_turn(saved, clip, budget)
+      @clips[name] = if turn.choice.plan is :capped {
+        clip.following(turn)
+      } else {
+        Clip { ..clip, turn }
+      }
     }
 
     parts = @clips[name].all_parts()
@@ -72,6 +109,7 @@ fn Court.budget(self, saved: State) -> Budget {
     transit = @transit_of(name)
     var free = phone.held
     free.add_all(transit.bytes())
+    budget.held[name] = phone.held
     budget.free[name] = free
 
     // A phone that's past its allowance can still afford what's free.
@@ -82,7 +120,11 @@ fn Court.budget(self, saved: State) -> Budget {
   budget
 }
 
-fn Court.take_turn(self, saved: State, clip: Clip, budget: Budget) -> Clip {
+fn Court.take_turn(self, saved: State, clip: Clip, budget: Budget) -> Frozen<Turn> {
+  if clip.turn is some(last) and last.stakes.all(it => it == budget.stake(it.phone, it.bytes)) {
+    return last
+  }
+
   moment = clip.moment
   sources = @sources(saved, moment, budget.free)
   (plan, left_out) = @plan_within(moment, sources, budget)
@@ -94,7 +136,11 @@ fn Court.take_turn(self, saved: State, clip: Clip, budget: Budget) -> Clip {
     begun = rationing.begin(moment, sources, rest, left_out)
   }
 
-  Clip { ..clip, plan, begun: Frozen.of(begun), is_rationed: true }
+  stakes = sources.filter_map(source => {
+    budget.stake(source.camera.phone, try source.camera.footage.bytes())
+  })
+
+  Frozen.of(Turn { choice: Choice { plan, begun: Frozen.of(begun) }, stakes })
 }
 
 // Returns a filmed moment's plan, and the phones that were left out of it.

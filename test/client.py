@@ -57,6 +57,12 @@ class Scorer(Client):
         [count] = self.request("LIST")
         return [self.read_words()[3] for _ in range(int(count))]
 
+    def usage(self):
+        """Returns what each phone has spent, and what it owes."""
+        [count] = self.request("USAGE")
+        lines = [self.read_words() for _ in range(int(count))]
+        return {name: (int(spent), int(owed)) for name, _, spent, owed, _ in lines}
+
     def clip(self, name):
         """Returns each part's phone, start, end and bytes."""
         [count] = self.request(f"CLIP {name}")
