@@ -116,9 +116,14 @@ fn Game.disconnect(edit self, phone: Int) {
 }
 
 fn Game.set_connected(edit self, phone: Int, is_connected: Bool) {
-  @has_asked_since_plan = false
+  @note_new_plans()
   @phones[phone].is_connected = is_connected
   @phones[phone].asked = none
+}
+
+fn Game.note_new_plans(edit self) {
+  @has_asked_since_plan = false
+  @given_up_at = none
 }
 
 fn Game.note_lapse(edit self, phone: Int) {
@@ -186,7 +191,7 @@ fn Game.film(edit self, phone: Int, pause_ticks: Int, keyframes: [Bool]) {
 }
 
 fn Game.mark_or_unmark(edit self, name: Name, moment: Span) {
-  @has_asked_since_plan = false
+  @note_new_plans()
   if @moments.swap_remove(name) is some(marked) {
     _ = @starred.swap_remove(name)
     _ = @saved.unmark(@id, name)
@@ -231,7 +236,11 @@ fn Game.ask(edit self, phone: Int) -> Span? {
 // Uploads up to `max_size` bytes of what the phone is asked for. Returns false if that's nothing.
 fn Game.upload(edit self, phone: Int, max_size: Int) -> Bool {
   asked = @ask(phone) else return false
-  sent = span(asked.start, min(asked.end, asked.start + max_size))
+  @deliver(phone, span(asked.start, min(asked.end, asked.start + max_size)))
+  true
+}
+
+fn Game.deliver(edit self, phone: Int, sent: Span) {
   bytes = List.filled_by(sent.size(), i => file_byte(phone, sent.start + i))
   piece = pieces.verify(sent, bytes, sha256.sha256(bytes)) else panic("it's intact")
   @saved.add_piece(@id, phone_names[phone], piece)
@@ -240,7 +249,6 @@ fn Game.upload(edit self, phone: Int, max_size: Int) -> Bool {
   @phones[phone].spent += sent.size()
   @set_asked(phone, none)
   @clear_lapses(phone)
-  true
 }
 
 // Reports that the piece which the phone is asked for can't be read.

@@ -135,6 +135,9 @@ fn Game.check_turns(self) {
   var usual = copy self
   for (name, _) in @saved.phones_of(@id) { usual.saved.set_allowance(@id, name, none) }
   usual.court.plan_new(usual.saved)
+
+  // With allowances, a new revision needn't mean that the usual cameras were chosen again.
+  if @given_up_at is not none { usual.given_up_at = usual.court.revision }
   usual.check_moments()
 
   expect @turn_order().map(name => @clip_of(name)) == (@usual_clips(usual) else @clips_by_turns())
@@ -205,12 +208,20 @@ fn Game.damage(edit self, phone: Int) {
   _ = @ask(phone)
 }
 
+// Unlike `upload`, this sends the piece that's owed even if the plans have moved on. Returns false
+// if the phone has nothing to do.
+fn Game.answer_or_ask(edit self, phone: Int) -> Bool {
+  asked = @phones[phone].asked else return @ask(phone) is not none
+  @deliver(phone, asked)
+  true
+}
+
 fn Game.take_rationed_step(edit self, edit rng: random.Rng) {
   phone = rng.below(3)
   if not @phones[phone].is_connected and rng.below(3) > 0 { return }
   if not @phones[phone].is_connected { return @connect(phone) }
 
-  match rng.below(16) {
+  match rng.below(20) {
     0 => @allow(phone, none)
     1..=3 => @allow(phone, max(@phones[phone].spent + rng.below(35) - 5, 0))
     4..=5 => @star_or_unstar(moment_names[rng.below(4)])
@@ -224,6 +235,7 @@ fn Game.take_rationed_step(edit self, edit rng: random.Rng) {
       @connect(phone)
     }
     10 => @disconnect(phone)
+    11..=14 => _ = @answer_or_ask(phone)
     else => @take_step(:uneven, edit rng)
   }
 }
@@ -241,11 +253,11 @@ test "a match with allowances agrees with a plain model, and no upload is left h
     game.check_turns()
   }
 
-  var has_uploaded = true
-  while has_uploaded {
-    has_uploaded = false
+  var is_busy = true
+  while is_busy {
+    is_busy = false
     for phone in 0..3 {
-      if game.phones[phone].is_connected and game.upload(phone, 1_000) { has_uploaded = true }
+      if game.phones[phone].is_connected and game.answer_or_ask(phone) { is_busy = true }
       game.check_allowances()
     }
   }
