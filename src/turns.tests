@@ -303,3 +303,45 @@ test "a piece that has been saved, but not yet noted, is counted once" {
   game.mark_or_unmark("m1", span(10, 30))
   expect game.ask(1) is none
 }
+
+test "lifting an allowance doesn't move a part back from the phone that's already sending it" {
+  var game = Game()
+  for phone in 0..3 {
+    game.connect(phone)
+    game.film(phone, phone / 2, [true])
+  }
+
+  game.allow(0, 0)
+  game.mark_or_unmark("m0", span(0, 20))
+  expect game.ask(1) == span(0, 2)
+  if each(false, true) { game.deliver(1, span(0, 2)) }
+  game.allow(0, none)
+  expect game.ask(0) is none
+}
+
+test "a moment is begun by a costlier phone if the cheaper one could never afford its share" {
+  var game = Game()
+  for phone in 0..3 {
+    game.connect(phone)
+    game.film(phone, phone / 2, [true])
+  }
+
+  game.allow(0, 0)
+  game.disconnect(2)
+  game.mark_or_unmark("m0", span(0, 20))
+  expect game.clip_of("m0").status == :waiting and game.ask(1) == span(0, 2)
+}
+
+test "a phone that was left out of the connected phones' plan isn't counted on to begin a moment" {
+  var game = Game()
+  for phone in 0..3 { game.connect(phone) }
+  game.film(0, 1, [true, true])
+  game.film(1, 0, [true, true])
+  game.film(2, 2, [true])
+  game.allow(1, 2)
+  game.disconnect(0)
+  game.mark_or_unmark("m0", span(0, 30))
+  expect game.clip_of("m0") == ModelClip { status: :waiting }
+  game.connect(0)
+  expect game.ask(0) == span(0, 2) and game.ask(1) == span(0, 2) and game.ask(2) is none
+}
