@@ -11,22 +11,75 @@ pub data Budget {
   left: Map<Name, Size> = Map(),
 }
 
+pub spec fn Budget.is_free(self, phone: Name, bytes: Span) -> Bool {
+  @free.get(phone) is some(free) and every at in bytes.start..bytes.end { free.has(at) }
+}
+
+pub spec fn Budget.is_share_free(self, phone: Name, parts: [Part]) -> Bool {
+  every part in parts { part.phone != phone or @is_free(phone, part.shot.bytes) }
+}
+
 // What a phone's share of these parts would add to its upload.
 fn Budget.cost(self, phone: Name, parts: [Part]) -> Int {
+  claim if @is_share_free(phone, parts) { result == 0 }
+  claim if parts is [part] {
+    shot = part.shot.bytes
+    result == if part.phone == phone { @free[phone].count_lacking(shot.start, shot.end) } else { 0 }
+  }
+
   var bytes = SpanSet()
-  for part in parts {
+  for done, part in parts {
+    invariant if @is_share_free(phone, parts) {
+      every at: Int {
+        if bytes.has(at) { @free.get(phone) is some(free) and free.has(at) }
+      }
+    }
+
+    invariant if done == 0 { bytes.spans.is_empty() }
+    invariant if done == 1 {
+      if parts[0].phone == phone {
+        bytes.spans == [parts[0].shot.bytes]
+      } else {
+        bytes.spans.is_empty()
+      }
+    }
+
     if part.phone == phone { bytes.add(part.shot.bytes) }
+  }
+
+  prove if @is_share_free(phone, parts) {
+    every span in bytes.spans {
+      @is_free(phone, span) and @free[phone].count_lacking(span.start, span.end) == 0
+    }
   }
 
   bytes.size_outside(@free[phone])
 }
 
+pub spec fn Budget.covers(self, phone: Name, bytes: Span) -> Bool {
+  if @left.get(phone) is some(left) {
+    @free.get(phone) is some(free) and free.count_lacking(bytes.start, bytes.end) <= left
+  } else {
+    true
+  }
+}
+
 pub fn Budget.can_afford(self, phone: Name, parts: [Part]) -> Bool {
+  claim if @is_share_free(phone, parts) { result }
+  claim if parts is [part] {
+    result == (part.phone != phone or @covers(phone, part.shot.bytes))
+  }
+
   @left.get(phone) is not some(left) or @cost(phone, parts) <= left
 }
 
 // The phones that can't afford their whole shares.
 pub fn Budget.short_phones(self, parts: [Part]) -> List<Name> {
+  claim every phone in result { not @is_share_free(phone, parts) }
+  claim if parts is [part] {
+    every phone in result { phone == part.phone and not @covers(phone, part.shot.bytes) }
+  }
+
   @left.keys().filter(phone => not @can_afford(phone, parts))
 }
 

@@ -37,6 +37,15 @@ type Plan = parts(Frozen<List<Part>>) | waiting | capped | missing | unplanned
 
 data Choice { plan: Plan, begun: Frozen<List<Part>> }
 
+// A clip shows its whole moment, and nothing is wanted on a capped moment's account.
+spec fn is_sound(moment: Span, plan: Plan, begun: [Part]) -> Bool {
+  match plan {
+    :parts(parts) => planner.show_all(parts, moment)
+    :capped => begun.is_empty()
+    :waiting | :missing | :unplanned => true
+  }
+}
+
 // `offers` has a part from each camera that could supply the whole moment. They're kept so that
 // cameras can be chosen again without reading every moment's index. `begun` is what the connected
 // phones upload in the meantime, if the moment needs a phone that's absent or has lost it.
@@ -48,7 +57,9 @@ type Clip {
   usual: Choice? = none,       // what it would have without allowances, if they've replaced that
   turn: Frozen<Turn>? = none,  // its latest
 }
-  claim if @plan is :parts(parts) { planner.show_all(parts, @moment) }
+  claim is_sound(@moment, @plan, @begun)
+  claim if @usual is some(usual) { is_sound(@moment, usual.plan, usual.begun) }
+  claim if @turn is some(turn) { is_sound(@moment, turn.choice.plan, turn.choice.begun) }
 
 // `revision` goes up whenever a phone may have something new to do.
 pub type Court {
@@ -164,7 +175,7 @@ pub fn Court.check_current(self, phone: Name, session: SessionId) {
 // Returns the next piece that a phone should upload. Its last one must have been saved or refused.
 pub fn Court.ask(edit self, saved: State, phone: Name, session: SessionId) -> Span? {
   // A phone is asked only for bytes that a clip is waiting for, and is left alone only if there are
-  // none.
+  // none, or its allowance doesn't cover them.
   claim if succeeds and result is some(piece) {
     every at: Int {
       if piece.has(at) {
@@ -173,7 +184,7 @@ pub fn Court.ask(edit self, saved: State, phone: Name, session: SessionId) -> Sp
     }
   }
 
-  claim if succeeds and result is none {
+  claim if succeeds and result is none and @can_pay_for(saved, phone, @wanted_from(saved, phone)) {
     every at: Int {
       if @is_wanted(saved, phone, at) {
         saved.is_held(@id, phone, at) or saved.is_lost(@id, phone, at)
@@ -184,6 +195,15 @@ pub fn Court.ask(edit self, saved: State, phone: Name, session: SessionId) -> Sp
   // It's never asked for bytes that it has reported lost, even by a plan that's out of date.
   claim if succeeds and result is some(piece) {
     every at in piece.start..piece.end { not saved.is_lost(@id, phone, at) }
+  }
+
+  // Its spending would be within its allowance even if every piece that's now on its way arrived.
+  claim if succeeds and result is some(piece) {
+    @transits.get(phone) is some(transit)
+      and transit.pieces.get(session) == piece
+      and if saved.phone(@id, phone).allowance is some(allowance) {
+        saved.phone(@id, phone).spent() + transit.size() <= allowance
+      }
   }
 
   claim if succeeds { @has_only_marked_clips(saved) }
@@ -197,18 +217,19 @@ pub fn Court.ask(edit self, saved: State, phone: Name, session: SessionId) -> Sp
 
   row = saved.phone(@id, phone)
   wanted = @wanted_from(saved, phone)
-  answered = row.answered()
-  asked = try pieces.next_piece(wanted, answered)
-
-  // Plans pay for each byte once, but a replaced connection may still be sending some of these. If
-  // paying twice could cost a clip its place, the phone waits for that connection to end.
-  if row.allowance is some(allowance)
-      and row.spent() + @transit_of(phone).size() + wanted.size_outside(answered) > allowance {
-    return none
-  }
+  asked = try pieces.next_piece(wanted, row.answered())
+  if not @can_pay_for(saved, phone, wanted) { return none }
 
   @transits.get_or_insert(phone, Transit()).add(session, asked, row.spent())
   asked
+}
+
+// Plans pay for each byte once, but a replaced connection may still be sending some of these. If
+// paying twice could cost a clip its place, the phone waits for that connection to end.
+fn Court.can_pay_for(self, saved: State, phone: Name, wanted: SpanSet) -> Bool {
+  row = saved.phone(@id, phone)
+  allowance = row.allowance else return true
+  row.spent() + @transit_of(phone).size() + wanted.size_outside(row.answered()) <= allowance
 }
 
 // How many bytes a phone is now due to upload, including those on their way.
@@ -392,6 +413,7 @@ fn Court.plan_as_usual(edit self, saved: State, unplanned: [(Name, Span)]) {
   for done, (name, moment) in unplanned {
     invariant every other, clip in kept { @clips.get(other) == clip }
     invariant every i in 0..done { @clips.has(unplanned[i].0) }
+    invariant @has_only_marked_clips(saved)
 
     offers = @offers_for(saved, moment, paid_for)
     @clips[name] = Clip { moment, offers, plan: :unplanned, begun: Frozen.of([]) }
@@ -419,10 +441,7 @@ fn Court.plan_where(
   is_due: fn(Clip) -> Bool,
 ) {
   proved require @has_every_phone(saved, paid_for)
-  claim every name, _ in old @clips { @clips.has(name) }
-  claim every name, clip in old @clips {
-    if is_ready(saved, @id, clip) { @clips.get(name) == clip }
-  }
+  claim @keeps_clips_of(old self, saved)
 
   for name, clip in copy @clips {
     if not is_due(clip) or is_ready(saved, @id, clip) { continue }

@@ -14,6 +14,7 @@ pub fn next_piece(wanted: SpanSet, answered: SpanSet) -> Span? {
     }
   }
 
+  claim if result is some(piece) { piece.size() <= wanted.count_outside(answered) }
   claim if result is none {
     every at: Int {
       if wanted.has(at) { answered.has(at) }
@@ -22,6 +23,9 @@ pub fn next_piece(wanted: SpanSet, answered: SpanSet) -> Span? {
 
   for span in wanted.spans {
     gap = answered.first_gap(span) else continue
+    prove answered.count_lacking(gap.start, gap.end) == gap.end - gap.start
+    prove answered.count_lacking(gap.start, gap.end) <= answered.count_lacking(span.start, span.end)
+    prove answered.count_lacking(span.start, span.end) <= wanted.count_outside(answered)
     return Span { start: gap.start, end: gap.start + min(gap.size(), max_piece_size) }
   }
 

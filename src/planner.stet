@@ -72,7 +72,7 @@ spec fn has_hole(moment: Span, cameras: [Camera]) -> Bool {
 }
 
 // One camera can play all the time from `start` up to `end`.
-spec fn one_can_play(cameras: [Camera], start: Int, end: Int) -> Bool {
+pub spec fn one_can_play(cameras: [Camera], start: Int, end: Int) -> Bool {
   any camera in cameras {
     any shot: Shot {
       camera.footage.can_play(shot) and shot.time.start <= start and end <= shot.time.end

@@ -38,6 +38,7 @@ proof fn all_apart(spans: [Span], count: Int) {
 
 pub fn SpanSet.add(edit self, span: Span) {
   claim every at: Int { @has(at) == ((old self).has(at) or span.has(at)) }
+  claim if (old @spans).is_empty() { @spans == [span] }
 
   first = @spans.partition_point(other => other.end < span.start)
   after = @spans.partition_point(other => other.start <= span.end)
@@ -159,7 +160,13 @@ pub fn SpanSet.gap_size(self, within: Span) -> Int {
   @gaps(within).sum(gap => gap.size())
 }
 
+pub spec fn SpanSet.count_outside(self, other: SpanSet) -> Int {
+  @spans.sum(span => other.count_lacking(span.start, span.end))
+}
+
 // Returns how much of this set the other lacks.
 pub fn SpanSet.size_outside(self, other: SpanSet) -> Int {
+  claim result == @count_outside(other)
+
   @spans.sum(span => other.gap_size(span))
 }

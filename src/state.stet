@@ -507,6 +507,10 @@ pub fn State.add_piece(edit self, id: MatchId, name: Name, piece: Piece) {
     }
   }
 
+  claim if succeeds {
+    @phone(id, name).spent() == (old self).phone(id, name).spent() + piece.bytes.size
+  }
+
   // Each new byte is saved as it arrived.
   claim if succeeds {
     every at in piece.span.start..piece.span.end {
@@ -550,6 +554,10 @@ pub fn State.add_piece(edit self, id: MatchId, name: Name, piece: Piece) {
 
 // A damaged piece isn't kept, but the phone has paid for it.
 pub fn State.add_damaged_piece(edit self, id: MatchId, name: Name, bytes: Span) {
+  claim if succeeds {
+    @phone(id, name).spent() == (old self).phone(id, name).spent() + bytes.end - bytes.start
+  }
+
   @check_match(id)
   var phone = @phone(id, name)
   phone.counted_bytes = phone.spent() + bytes.size()

@@ -8,7 +8,7 @@ import ./spans { Span, SpanSet }
 // `camera` has all that a phone filmed of the moment, and `held` is the bytes that it has uploaded.
 // It's asked only for what phones with an earlier `turn` can't show, and has no turn if it's
 // absent.
-pub data Source { camera: Camera, held: SpanSet, turn: Int? }
+pub data Source { camera: Camera, held: SpanSet, turn: Size? }
 
 // The server can show this instant from what has been uploaded.
 spec fn is_held(sources: [Source], at: Int) -> Bool {

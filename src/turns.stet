@@ -14,8 +14,18 @@ fn terms_of(saved: State, id: MatchId) -> Terms? {
 // every moment take its turn again, and this saves reading the index for most of them.
 data Turn { choice: Choice, stakes: List<Stake> }
 
+// It has the same moments, and the clips that were ready are untouched.
+spec fn Court.keeps_clips_of(self, before: Court, saved: State) -> Bool {
+  (every name, clip in @clips { before.clips.get(name)?.moment == clip.moment })
+    and every name, clip in before.clips {
+      @clips.has(name) and if is_ready(saved, @id, clip) { @clips.get(name) == clip }
+    }
+}
+
 // Undoes `ration`. Returns whether that had changed any clip which still isn't ready.
 fn Court.unration(edit self, saved: State) -> Bool {
+  claim @keeps_clips_of(old self, saved)
+
   recent = @recent_pieces()
   var was_rationed = false
   for _, edit clip in @clips {
@@ -49,11 +59,15 @@ fn Clip.as_usual(self, recent: Map<Name, SpanSet>) -> Clip {
 }
 
 fn Clip.following(self, turn: Frozen<Turn>) -> Clip {
+  proved require is_sound(@moment, turn.choice.plan, turn.choice.begun)
+
   usual = @usual else Choice { plan: @plan, begun: @begun }
   Clip { ..self, plan: turn.choice.plan, begun: turn.choice.begun, usual, turn }
 }
 
 fn Court.ration(edit self, saved: State) {
+  claim @keeps_clips_of(old self, saved)
+
   turns = @turns(saved)
   if @try_usual_plans(saved, turns) { return }
 
@@ -67,6 +81,12 @@ fn Court.ration(edit self, saved: State) {
 
 // Returns whether the allowances cover the usual plans, once the capped moments are dropped.
 fn Court.try_usual_plans(edit self, saved: State, turns: [Name]) -> Bool {
+  proved require every name in turns {
+    @clips.get(name) is some(clip) and not is_ready(saved, @id, clip)
+  }
+
+  claim @keeps_clips_of(old self, saved)
+
   var budget = @budget(saved)
   for name in turns {
     clip = @clips[name]
@@ -93,6 +113,10 @@ fn Clip.all_parts(self) -> List<Part> {
 
 // The moments that were filmed and aren't ready: starred first, and then by start, end and name.
 fn Court.turns(self, saved: State) -> List<Name> {
+  claim every name in result {
+    @clips.get(name) is some(clip) and not is_ready(saved, @id, clip)
+  }
+
   starred = saved.starred(@id)
   names: List<Name> = saved.moments_of(@id).filter_map(((name, _)) => {
     clip = @clips[name]
@@ -121,6 +145,8 @@ fn Court.budget(self, saved: State) -> Budget {
 }
 
 fn Court.take_turn(self, saved: State, clip: Clip, budget: Budget) -> Frozen<Turn> {
+  claim is_sound(clip.moment, result.choice.plan, result.choice.begun)
+
   if clip.turn is some(last) and last.stakes.all(it => it == budget.stake(it.phone, it.bytes)) {
     return last
   }
@@ -145,6 +171,13 @@ fn Court.take_turn(self, saved: State, clip: Clip, budget: Budget) -> Frozen<Tur
 
 // Returns a filmed moment's plan, and the phones that were left out of it.
 fn Court.plan_within(self, moment: Span, sources: [Source], budget: Budget) -> (Plan, Set<Name>) {
+  claim if result.0 is :parts(parts) { planner.show_all(parts, moment) }
+
+  // A moment isn't capped if one phone filmed it all and can afford it, even one that's away.
+  claim if result.0 is :capped and rationing.are_consistent(sources, budget) {
+    every source in sources { not rationing.can_supply(source, moment, budget) }
+  }
+
   now = rationing.plan(moment, sources, budget)
   if now.parts is some(parts) { return (:parts(Frozen.of(parts)), now.left_out) }
   if sources.all(source => source.turn is not none) { return (:capped, now.left_out) }
