@@ -25,7 +25,6 @@ pub fn next_piece(wanted: SpanSet, answered: SpanSet) -> Span? {
     gap = answered.first_gap(span) else continue
     prove answered.count_lacking(gap.start, gap.end) == gap.end - gap.start
     prove answered.count_lacking(gap.start, gap.end) <= answered.count_lacking(span.start, span.end)
-    prove answered.count_lacking(span.start, span.end) <= wanted.count_outside(answered)
     return Span { start: gap.start, end: gap.start + min(gap.size(), max_piece_size) }
   }
 

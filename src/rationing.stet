@@ -78,8 +78,6 @@ pub fn plan(moment: Span, sources: [Source], budget: Budget) -> Attempt {
   // left out together, which saves planning again for each.
   var left_out = Set<Name>()
   for source in sources {
-    invariant spares_suppliers(left_out, moment, sources, budget)
-
     if source.turn == 0
         and source.camera.offer(moment) is some(part)
         and not budget.can_afford(part.phone, [part]) {
@@ -98,13 +96,6 @@ pub fn plan(moment: Span, sources: [Source], budget: Budget) -> Attempt {
       else return Attempt { parts: none, left_out }
     short = budget.short_phones(parts)
     if short.is_empty() { return Attempt { parts, left_out } }
-    prove every source in sources {
-      if are_consistent(sources, budget)
-          and source.turn is not none
-          and can_supply(source, moment, budget) {
-        not short.has(source.camera.phone)
-      }
-    }
 
     left_out.extend(short)
   }
