@@ -98,7 +98,3 @@ pub fn Budget.stake(self, phone: Name, bytes: Span) -> Stake {
   spendable = if @left.get(phone) is some(left) { min(left, full_cost) } else { full_cost }
   Stake { phone, bytes, unheld_size: @held[phone].gap_size(bytes), unpaid, spendable }
 }
-
-pub fn Stake.overlaps(self, by_phone: Map<Name, SpanSet>) -> Bool {
-  by_phone.get(@phone) is some(bytes) and bytes.overlaps(@bytes)
-}

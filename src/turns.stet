@@ -14,6 +14,11 @@ fn terms_of(saved: State, id: MatchId) -> Terms? {
 // every moment take its turn again, and this saves reading the index for most of them.
 data Turn { choice: Choice, stakes: List<Stake> }
 
+spec fn Court.has_just_marked_clips(self, saved: State) -> Bool {
+  @has_only_marked_clips(saved)
+    and every name: Name { saved.moment(@id, name) is none or @clips.has(name) }
+}
+
 // It has the same moments, and the clips that were ready are untouched.
 spec fn Court.keeps_clips_of(self, before: Court, saved: State) -> Bool {
   (every name, clip in @clips { before.clips.get(name)?.moment == clip.moment })
@@ -51,7 +56,7 @@ fn Clip.as_usual(self, recent: Map<Name, SpanSet>) -> Clip {
   var usual = @usual else return self
   if @offers.is_empty()
       and @turn is some(turn)
-      and turn.stakes.any(stake => stake.overlaps(recent)) {
+      and turn.stakes.any(stake => has_any(recent, stake.phone, stake.bytes)) {
     usual = Choice { plan: :unplanned, begun: Frozen.of([]) }
   }
 
@@ -66,36 +71,41 @@ fn Clip.following(self, turn: Frozen<Turn>) -> Clip {
 }
 
 fn Court.ration(edit self, saved: State) {
+  proved require @has_just_marked_clips(saved)
   claim @keeps_clips_of(old self, saved)
 
-  turns = @turns(saved)
-  if @try_usual_plans(saved, turns) { return }
+  loop {
+    invariant @keeps_clips_of(old self, saved)
 
-  var budget = @budget(saved)
-  for name in turns {
-    clip = @clips[name]
-    @clips[name] = clip.following(@take_turn(saved, clip, budget))
-    budget.charge(@clips[name].all_parts())
+    var dropped = Map<Name, SpanSet>()
+    is_covered = @try_usual_plans(saved, edit dropped)
+    if @stop_sharing(saved, dropped) {
+      @plan_as_usual(saved, [])
+    } else if is_covered {
+      return
+    } else {
+      return @take_turns(saved)
+    }
   }
 }
 
-// Returns whether the allowances cover the usual plans, once the capped moments are dropped.
-fn Court.try_usual_plans(edit self, saved: State, turns: [Name]) -> Bool {
-  proved require every name in turns {
-    @clips.get(name) is some(clip) and not is_ready(saved, @id, clip)
-  }
-
+// Returns whether the allowances cover the usual plans. It caps the waiting moments that can't be
+// afforded, and adds what was to be begun of them to `dropped`.
+fn Court.try_usual_plans(edit self, saved: State, edit dropped: Map<Name, SpanSet>) -> Bool {
   claim @keeps_clips_of(old self, saved)
 
   var budget = @budget(saved)
-  for name in turns {
+  for name in @turns(saved) {
     clip = @clips[name]
-    if clip.plan is :waiting {
+    if clip.plan is :waiting | :capped {
       turn = @take_turn(saved, clip, budget)
-      @clips[name] = if turn.choice.plan is :capped {
-        clip.following(turn)
+      if turn.choice.plan is :capped {
+        add_bytes(edit dropped, clip.begun)
+        @clips[name] = clip.following(turn)
+      } else if clip.plan is :capped {
+        return false  // It can be afforded only if the others don't share its footage.
       } else {
-        Clip { ..clip, turn }
+        @clips[name] = Clip { ..clip, turn }
       }
     }
 
@@ -105,6 +115,40 @@ fn Court.try_usual_plans(edit self, saved: State, turns: [Name]) -> Bool {
   }
 
   true
+}
+
+// A clip may have been given a costlier camera to share footage that's no longer wanted. Returns
+// whether any has to be chosen again.
+fn Court.stop_sharing(edit self, saved: State, dropped: Map<Name, SpanSet>) -> Bool {
+  claim @keeps_clips_of(old self, saved)
+
+  var was_shared = false
+  for _, edit clip in @clips {
+    shares = clip.all_parts().any(part => has_any(dropped, part.phone, part.shot.bytes))
+    if not shares or is_ready(saved, @id, clip) { continue }
+    if clip.offers.is_empty() {
+      clip = Clip { ..clip, plan: :unplanned, begun: Frozen.of([]) }
+    }
+
+    was_shared = true
+  }
+
+  was_shared
+}
+
+fn has_any(by_phone: Map<Name, SpanSet>, phone: Name, bytes: Span) -> Bool {
+  by_phone.get(phone) is some(set) and set.overlaps(bytes)
+}
+
+fn Court.take_turns(edit self, saved: State) {
+  claim @keeps_clips_of(old self, saved)
+
+  var budget = @budget(saved)
+  for name in @turns(saved) {
+    clip = @clips[name]
+    @clips[name] = clip.following(@take_turn(saved, clip, budget))
+    budget.charge(@clips[name].all_parts())
+  }
 }
 
 fn Clip.all_parts(self) -> List<Part> {

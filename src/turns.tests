@@ -107,8 +107,9 @@ fn Game.usual_clips(self, usual: Game) -> List<ModelClip>? {
   var clips = List<ModelClip>(), due = List<Part>()
   for name in @turn_order() {
     var clip = usual.clip_of(name)
-    if clip.status is :waiting and @model_turn(@moments[name], due).status is :capped {
-      clip = ModelClip { status: :capped }
+    if clip.status is :waiting | :capped {
+      clip.status = @model_turn(@moments[name], due).status
+      if clip.status is :capped { clip.begun.clear() }
     }
 
     due += clip.parts + clip.begun
@@ -140,7 +141,24 @@ fn Game.check_turns(self) {
   if @given_up_at is not none { usual.given_up_at = usual.court.revision }
   usual.check_moments()
 
-  expect @turn_order().map(name => @clip_of(name)) == (@usual_clips(usual) else @clips_by_turns())
+  clips = @turn_order().map(name => @clip_of(name))
+  if clips == (@usual_clips(usual) else @clips_by_turns()) { return }
+
+  // Otherwise a moment that's usually begun had to be dropped, and cameras were chosen again.
+  expect @turn_order().any(name => {
+    not usual.begun_of(name).is_empty() and @is_capped_after(usual, name)
+  })
+
+  if clips == @clips_by_turns() { return }
+  expect @usual_clips(self) == clips
+  if @given_up_at is none { @check_least_upload() }
+}
+
+fn Game.is_capped_after(self, usual: Game, name: Name) -> Bool {
+  order = @turn_order()
+  ahead = order[..order.find(name) else panic("it has a turn")]
+  due = ahead.flat_map(it => usual.parts_of(it) + usual.begun_of(it))
+  @model_turn(@moments[name], due).status is :capped
 }
 
 // These don't depend on how the cameras were chosen.
@@ -344,4 +362,18 @@ test "a phone that was left out of the connected phones' plan isn't counted on t
   expect game.clip_of("m0") == ModelClip { status: :waiting }
   game.connect(0)
   expect game.ask(0) == span(0, 2) and game.ask(1) == span(0, 2) and game.ask(2) is none
+}
+
+test "no clip goes to a costlier camera to share what a capped moment would have begun" {
+  var game = Game()
+  for phone in 0..3 { game.connect(phone) }
+  game.film(0, 1, [true])
+  game.film(1, 0, [true, true])
+  game.film(2, 2, [true])
+  game.allow(2, 0)
+  game.disconnect(2)
+  game.mark_or_unmark("m0", span(0, 30))
+  game.mark_or_unmark("m1", span(10, 20))
+  expect game.clip_of("m0").status == :capped
+  expect game.ask(1) is none and game.ask(0) == span(0, 1)
 }
