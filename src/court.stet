@@ -384,9 +384,9 @@ fn Court.replan(edit self, saved: State, is_affected: fn(Clip) -> Bool) {
   if not has_changed and terms == @terms and @settled.is_empty() { return }
   @revision += 1
 
-  was_rationed = @unration(saved)
-  if has_changed or was_rationed { @plan_as_usual(saved, unplanned) }
-  if terms is not none { @ration(saved) }
+  is_due = @unration(saved) or has_changed
+  if is_due { @plan_as_usual(saved, unplanned) }
+  if terms is not none { @ration(saved, were_just_made: is_due) }
   @terms = terms
   @settled.clear()
 }

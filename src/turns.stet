@@ -70,17 +70,21 @@ fn Clip.following(self, turn: Frozen<Turn>) -> Clip {
   Clip { ..self, plan: turn.choice.plan, begun: turn.choice.begun, usual, turn }
 }
 
-fn Court.ration(edit self, saved: State) {
+// Usual plans that weren't just made may count on a piece that didn't come. So their cameras are
+// chosen again before they're given up.
+fn Court.ration(edit self, saved: State, were_just_made: Bool) {
   proved require @has_just_marked_clips(saved)
   claim @keeps_clips_of(old self, saved)
 
+  var are_fresh = were_just_made
   loop {
     invariant @keeps_clips_of(old self, saved)
 
     var dropped = Map<Name, SpanSet>()
     is_covered = @try_usual_plans(saved, edit dropped)
-    if @stop_sharing(saved, dropped) {
+    if @stop_sharing(saved, dropped) or not (is_covered or are_fresh) {
       @plan_as_usual(saved, [])
+      are_fresh = true
     } else if is_covered {
       return
     } else {

@@ -258,9 +258,7 @@ fn Game.take_rationed_step(edit self, edit rng: random.Rng) {
   }
 }
 
-test "a match with allowances agrees with a plain model, and no upload is left hanging" (
-  seed: u32,
-) {
+fn play_with_allowances(seed: u32) {
   var rng = random.new(seed)
   var game = relay_match(edit rng)
   for _ in 0..60 {
@@ -281,6 +279,16 @@ test "a match with allowances agrees with a plain model, and no upload is left h
   }
 
   expect game.turn_order().all(name => game.clip_of(name).status != :uploading)
+}
+
+test "a match with allowances agrees with a plain model, and no upload is left hanging" (
+  seed: u32,
+) {
+  play_with_allowances(seed)
+}
+
+test "a match whose usual plans counted on a piece that didn't come" {
+  play_with_allowances(4_027_904_954)
 }
 
 test "allowances that cover everything change no plan" (frames: Frames, seed: u32) {
