@@ -82,14 +82,20 @@ fn Court.ration(edit self, saved: State, were_just_made: Bool) {
 
     var dropped = Map<Name, SpanSet>()
     is_covered = @try_usual_plans(saved, edit dropped)
-    if @stop_sharing(saved, dropped) or not (is_covered or are_fresh) {
-      @plan_as_usual(saved, [])
-      are_fresh = true
-    } else if is_covered {
-      return
-    } else {
-      return @take_turns(saved)
+    was_shared = @stop_sharing(saved, dropped)
+    if is_covered and not was_shared { return }
+
+    if are_fresh and not was_shared {
+      turn_count = @turns(saved).size
+      @take_turns(saved)
+      if @turns(saved).size == turn_count { return }
+
+      // A clip was cut from what the server holds, and the others' usual plans may fit without it.
+      _ = @unration(saved)
     }
+
+    @plan_as_usual(saved, [])
+    are_fresh = true
   }
 }
 

@@ -291,6 +291,10 @@ test "a match whose usual plans counted on a piece that didn't come" {
   play_with_allowances(4_027_904_954)
 }
 
+test "a match whose usual plans fit once a turn has made a clip ready" {
+  play_with_allowances(3_502_443_895)
+}
+
 test "allowances that cover everything change no plan" (frames: Frames, seed: u32) {
   var rng = random.new(seed)
   var plain = relay_match(edit rng)
