@@ -35,7 +35,7 @@ The rules for choosing cameras and beginning moments give the usual plan. README
 - `LOST` on a connection that has been replaced gets `ERR replaced`, and withdraws nothing.
 - A piece that arrives after it was reported lost still counts, as when a phone's old connection finishes sending it after its new one has answered `LOST`.
 - `LOST` ends a run of damaged pieces, as a good piece does.
-- The allowances cover the usual plan if they cover its clips and what it begins of `waiting` moments. What it would begin of a `capped` moment doesn't count.
+- The allowances cover the usual plan if they cover its clips and what it begins of `waiting` moments. What it would begin of a `capped` moment doesn't count, and clips that were to share that footage have their cameras chosen again.
 - If several phones can't afford their shares of a plan, they're all left out at once. A share that costs nothing can always be afforded, even by a phone that's past its allowance.
 - A moment is begun without the phones that were left out of either of its plans: the one for the connected phones, and the one for every phone. Their free bytes can still be used.
 - Asking for a piece changes no plan by itself. The piece is set aside whenever plans are next made.

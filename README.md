@@ -32,16 +32,19 @@ A request is a line of words. Each gets one reply, in order: `OK …` or `ERR re
 | `SCORER token match` | `OK`. This comes first, and creates the match if it's new. |
 | `MARK name start end` | `OK`. Repeating it is harmless. |
 | `UNMARK name` | `OK`. No more footage is asked for on its account. |
-| `LIST` | `OK n`, and n lines of `name start end status`. |
+| `STAR name`, `UNSTAR name` | `OK`. A starred moment comes first when allowances run short. Repeating either is harmless. Repeating `MARK` keeps the star, and `UNMARK` drops it. |
+| `LIST` | `OK n`, and n lines of `name start end status`. A starred moment's has a fifth word, `starred`. |
+| `USAGE` | `OK n`, and a line for each phone, in order of name: `phone here\|away spent owed allowance`. Owed is the bytes that it's now due to upload, including any piece on its way, and is 0 while it's away. |
 | `CLIP name` | `OK n`, and n parts. Each is a line `PART phone start end size`, and then that many bytes. If it isn't ready, `ERR status`. |
 | `DELETE` | `OK`. The match and its footage are removed. |
 
-A status is `ready`, `uploading`, `waiting` (it was filmed, but needs a phone that isn't connected) or `missing` (no phone has indexed it, or the footage was lost). A clip has one part unless no camera within reach has the whole moment. Each part starts at a keyframe, and its times are on the scorer's clock. Its phones needn't be connected together: each uploads what it can while the moment is `waiting`.
+A status is `ready`, `uploading`, `waiting` (it was filmed, but needs a phone that isn't connected), `capped` (it was filmed, but the allowances don't cover it) or `missing` (no phone has indexed it, or the footage was lost). A clip has one part unless no camera within reach has the whole moment and can afford it. Each part starts at a keyframe, and its times are on the scorer's clock. Its phones needn't be connected together: each uploads what it can while the moment is `waiting`.
 
 | A phone sends | Reply |
 |-|-|
 | `PHONE token match clock-offset` | `OK offset`, which is where its index ends so far. This comes first. The phone's clock plus `clock-offset` is the scorer's clock. |
 | `INDEX start offset frame…` | `OK`. Repeating it is harmless. |
+| `ALLOW bytes`, `ALLOW none` | `OK spent`. This sets the phone's total for the match, from 0 to 10^15. It starts as `none`, or no limit. |
 | `PIECE offset size sha256`, and then the bytes | `OK`, or `ERR checksum`. The digest is in hex. |
 | `LOST offset size` | `OK`, once it's saved. The phone can't read the piece that it was asked for. |
 
@@ -55,6 +58,19 @@ A status is `ready`, `uploading`, `waiting` (it was filmed, but needs a phone th
 
 **Quotas.** A scorer may have 1,000 matches. A match may have 16 phones and 500 moments, of up to five minutes each and two hours in all. A phone's index may have 50,000 lines of up to 32 KiB, 2,000,000 frames and 128 GiB of footage, and a frame lasts from 4 ms to a minute.
 
+## Allowances
+A phone is never asked for a piece that would take its spending past its allowance. It can send `ALLOW` whenever it could send `INDEX`, and should do so before its index, since it may be asked for a piece as soon as that arrives. A piece that's on its way is set aside first, and is still owed and accepted if the allowance is lowered. A phone that runs out stays connected.
+
+Spent is the size of every piece that was asked for and arrived in full, even if it was damaged. **Index lines and broken-off pieces aren't counted,** and nor are the protocol's other lines or a piece that the server couldn't save, so leave some room in your data plan. In data from before allowances, spent starts as what the server holds from that phone. An earlier release can't open data that this one has written.
+
+If the allowances cover the usual choice of cameras, it stands, but a `capped` moment is never begun. Otherwise the moments that aren't ready take turns: starred first, and then by start, end and name.
+- Each is planned by the usual rules, from what earlier turns left. Bytes that are held, on their way or due for an earlier turn are free.
+- A phone that can't afford its whole share is left out, apart from its free bytes, and the moment is planned again. So a clip may come from a costlier camera, or in parts. **Hand-overs aren't moved to make it fit, and the total may not be the least.**
+- A filmed moment that gets no clip is `waiting` if those steps would find one with every phone connected. Otherwise it's `capped`, and holds nothing up. Absent phones' allowances count for this, but nothing is set aside from them.
+- A `waiting` moment is begun without the phones that were left out. A phone that can't afford all its stretches is asked for none.
+
+Plans follow at once when allowances, stars, spending, moments, footage or phones change, so a partly uploaded clip may lose its place. Ready clips stay as they are. A star doesn't change the order in which a phone is asked for its pieces.
+
 ## What's proved
 **Planning,** for any moment and any cameras that the planner is given:
 - Each part of a clip is one camera's unbroken frames, and starts at a keyframe. The parts leave out no instant of the moment.
@@ -67,18 +83,24 @@ A status is `ready`, `uploading`, `waiting` (it was filmed, but needs a phone th
 - Nothing is chosen unless the phones that filmed only part of it can show all of it, with what the server holds, and one of them is absent.
 - Then every instant that a connected phone can show, and the server can't, is in a chosen shot. Each shot is a connected phone's, and shows some of the moment that the server can't.
 
-**From the index to the planner:**
+**From the index to the planner,** where a usual plan is one that's made without regard to allowances:
 - An index line is saved as it was parsed, with the clock offset added. It's saved only if the offset that its connection gives is the phone's current one.
 - Reading the index for a moment gives every frame that the moment could use, and only frames that the phone indexed for that match, with their times, offsets and keyframes unchanged.
-- Of the shots that those frames make, just the ones with no withdrawn byte can be used, and a new plan uses no others.
-- Of a phone that has gone, just the shots whose bytes it has uploaded can be used, and a new plan uses no others.
-- When a moment is planned as missing, it has an instant that none of the match's phones can play. When it's planned as waiting, every instant of it was filmed, and hasn't been withdrawn.
+- Of the shots that those frames make, just the ones with no withdrawn byte can be used, and a new usual plan uses no others.
+- Of a phone that has gone, just the shots whose bytes it has uploaded can be used, and a new usual plan uses no others.
+- When a moment is planned as missing, it has an instant that none of the match's phones can play. When its usual plan is to wait, every instant of it was filmed, and hasn't been withdrawn.
 - Planning leaves out no marked moment, and keeps no other.
 
 **Uploads and clips:**
 - A phone is asked only for bytes that are in a marked moment's planned clip, or were chosen to begin one that isn't ready. It's never asked for bytes that the server holds, or has saved as lost. When it's due another piece, there's one as long as any such bytes are left.
 - A piece passes its check just when its size and SHA-256 are right. Its new bytes are saved as they arrived, and what's read back from an offset is what was saved there.
 - A clip is released for delivery only if its parts show the whole moment and all their bytes are held, and it's always released then. Planning again leaves a ready clip alone.
+
+**Allowances:**
+- A phone is asked for a piece only if its saved spending, that piece and any others on their way fit its saved allowance. That's checked on every call, whatever the plans say.
+- Saving a piece, whole or damaged, adds just its size to what the phone has spent.
+- A `capped` moment has no clip and nothing begun, so nothing is asked for on its account.
+- For the phones and the budget that a turn is given, it doesn't cap a moment if one of them, here or away, has all of it and can afford it. That takes each phone to be listed once, with its uploads free.
 
 **Every change that's saved,** starting from an empty data folder:
 - Each byte that counts as held is in exactly one saved piece, and no other byte is in any. A phone's index lines never overlap in time.
@@ -93,14 +115,16 @@ The proofs take the store's word for what its tables do, and say nothing of a ca
 - That a `LOST` is saved before it's confirmed, and that the moments which needed those bytes are planned again.
 - That another phone takes over from one that hangs up, stalls, sends damaged pieces, or keeps signing in and never answers.
 - Which bytes count as free, that the one-camera clips together leave the least to upload, and that a clip in parts changes camera where that's cheapest. The last two are compared with a search of every choice. With both kinds of clip, or several in parts, a match's total may not be the least.
+- That moments take turns in the right order and with the right budget, that the usual plans stand when they're covered, and that a turn which is remembered is still right. So "never `capped` if one phone can afford it after the moments ahead" is only tested for a whole match. So are which cameras a turn uses, and that no plan is left unfinished because it overran an allowance.
+- That every piece which arrives is counted, that those on their way are kept track of, and that allowances, stars and spending survive a restart.
 - That the piece which holds an offset is found, and that a deleted match's space is freed.
 
-Random matches, with frames that line up and frames that don't, are compared with a plain model after every step. Simulations cover races, timeouts, crashes and failing disks. The scripts in test/ run a full-size match, one at the quotas, a moment in 75,000 parts from phones that are never all there, and hang-ups and a shutdown on one that's slow to plan.
+Random matches, with frames that line up and frames that don't, are compared with a plain model after every step. Simulations cover races, timeouts, crashes and failing disks. The scripts in test/ run a full-size match, one at the quotas with allowances and without, a moment in 75,000 parts from phones that are never all there, and hang-ups and a shutdown on one that's slow to plan.
 
 That a search of the index or the pieces stopped in the right place is checked on every call. The server can't tell whether a phone's index or clock offset is true.
 
 ## The code
-- **spans**, **footage**, **planner**, **handovers**, **stretches**, **sharing** and **pieces** work out shots, clips and pieces, and use no ports.
+- **spans**, **footage**, **planner**, **handovers**, **stretches**, **sharing**, **budget**, **rationing** and **pieces** work out shots, clips and pieces, and use no ports.
 - **index** and **state** are what's saved and the rules that it keeps, and **sweeper** frees deleted matches.
-- **court** keeps a match's plans up to date as phones come and go, and **courts** shares that among connections.
+- **court** keeps a match's plans up to date as phones come and go, and **turns** fits them to the allowances. **transit** has the pieces that are on their way, and **courts** shares all that among connections.
 - **talk**, **scorers**, **phones** and **protocol** speak the protocol.
