@@ -92,7 +92,7 @@ Plans follow at once when allowances, stars, spending, moments, footage or phone
 - Planning leaves out no marked moment, and keeps no other.
 
 **Uploads and clips:**
-- A phone is asked only for bytes that are in a marked moment's planned clip, or were chosen to begin one that isn't ready. It's never asked for bytes that the server holds, or has saved as lost. When it's due another piece, there's one as long as any such bytes are left.
+- A phone is asked only for bytes that are in a marked moment's planned clip, or were chosen to begin one that isn't ready. It's never asked for bytes that the server holds, or has saved as lost. When it's due another piece, there's one as long as any such bytes are left, and its allowance covers them all.
 - A piece passes its check just when its size and SHA-256 are right. Its new bytes are saved as they arrived, and what's read back from an offset is what was saved there.
 - A clip is released for delivery only if its parts show the whole moment and all their bytes are held, and it's always released then. Planning again leaves a ready clip alone.
 
