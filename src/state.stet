@@ -426,6 +426,12 @@ pub fn State.moments_of(self, id: MatchId) -> List<(Name, Span)> {
   }
 
   var found = @moments.all().under(id).map(row => (row.key().1, row.value()))
+
+  // This keeps the proof's search short.
+  prove every name: Name {
+    if @moments.row((id, name)) is some(moment) { found.has((name, moment)) }
+  }
+
   found.sort_by(((_, moment)) => (moment.start, moment.end))
   found
 }
