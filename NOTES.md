@@ -1,7 +1,7 @@
 # Notes
 
 ## Open questions
-- **Should another phone take the stretches that one can't afford?** When a `waiting` moment is begun, a phone that can't afford all its stretches is asked for none. For now they aren't offered to the other connected phones, which saves their data but may leave the moment waiting for longer.
+- **Should a named camera replace a stand-in that's already ready?** The ticket doesn't say what happens if the named phone can't supply its moment, so rules 2, 5, 7, 8 and 12 decide: another camera stands in, and a ready clip stays. That includes a phone whose index is just a little late. For now the scorer unmarks the moment and marks it again, and only `CLIP` shows whose footage it is.
 
 ## Rules that must always hold
 1. Every clip starts at a keyframe, and shows my whole moment with no hole in it.
@@ -16,14 +16,15 @@
 10. My phone is never asked for a piece that would take its spending past its allowance, even after a restart.
 11. No phone is asked for anything on a `capped` moment's account.
 12. A moment is never `capped` if one phone filmed all of it, and can afford it after the moments ahead of it.
+13. I'm never given another camera just because it's cheaper than the one that I named.
 
 ## Other rules
-The rules for choosing cameras and beginning moments give the usual plan. README.md says how allowances change it.
+The rules for choosing cameras and beginning moments give the usual plan. README.md says how allowances and named cameras change it.
 
 - A clip may come in parts, each from its own keyframe, if no one camera within reach has the whole moment but several have all of it between them. A moment is missing only if some instant of it can't be played from any camera.
 - Overlapping highlights may come from different cameras when that's less to upload, so the same seconds can be uploaded from two angles.
-- The cameras for all the one-camera clips are chosen together, to leave the fewest bytes to upload. Bytes that are held or on their way at the time count as free. For a moment by itself, a tie goes to the first camera by name. While a phone has lost a clip, the total may not be the least.
-- A clip of several parts has as few as it can, and changes camera where that adds least to what the other clips need. Each part starts at its last keyframe before the part ahead of it ends, so two parts can overlap.
+- The cameras for all the one-camera clips are chosen together, to leave the fewest bytes to upload. Bytes that are held or on their way at the time count as free, and so do those of a clip that comes whole from the phone that it names. For a moment by itself, a tie goes to the first camera by name. While a phone has lost a clip, the total may not be the least.
+- A clip of several parts has as few as it can. Any named phone then shows as much as it can, and after that the clip changes camera where that adds least to what the other clips need. Each part starts at its last keyframe before the part ahead of it ends, so two parts can overlap.
 - A `waiting` moment is begun if the phones that filmed only part of it can show all of it between them, counting footage that the server holds. The connected phones are asked for all of it that they can show and the server can't, even if an absent phone would be cheaper. Where several have a stretch, they're chosen as for a clip in parts. Nothing is asked for if the moment can only be finished by an absent phone that filmed all of it.
 - What was uploaded to begin a moment may go unused, as when a phone that filmed all of it connects.
 - A clip that isn't ready is planned again when a phone comes or goes, and when footage or moments that overlap it change. It may also change camera so that other clips can share more. A phone that comes back can win its clip back, unless it has lost it.
@@ -38,10 +39,15 @@ The rules for choosing cameras and beginning moments give the usual plan. README
 - The allowances cover the usual plan if they cover its clips and what it begins of `waiting` moments. What it would begin of a `capped` moment doesn't count, and clips that were to share that footage have their cameras chosen again.
 - If several phones can't afford their shares of a plan, they're all left out at once. A share that costs nothing can always be afforded, even by a phone that's past its allowance.
 - A moment is begun without the phones that were left out of either of its plans: the one for the connected phones, and the one for every phone. Their free bytes can still be used.
+- The stretches that one phone can't afford aren't offered to another.
 - Asking for a piece changes no plan by itself. The piece is set aside whenever plans are next made.
 - A piece that a replaced connection was asked for is on its way until it arrives or that connection ends. Meanwhile the new connection is asked for nothing, unless the allowance covers that piece on top of all that the phone is due to upload. A piece that arrives twice is spent twice, though `USAGE` shows it as owed once.
 - `ALLOW` on a connection that has been replaced gets `ERR replaced`, and changes nothing. Like `INDEX`, it gives a phone no more time for a piece that it owes.
 - A ready clip doesn't change while the server runs. After a restart it's still ready, but if the server has it complete from several cameras, it may come from another.
+- A named phone supplies the whole clip if it filmed all of the moment, is within reach, and can afford it at the moment's turn. Otherwise the moment is planned by the other rules, and other cameras stand in. That's so if the phone is away, has lost the clip, has reported the footage lost or hasn't indexed it yet. It wins the clip back if it can supply it before a stand-in is ready.
+- A ready stand-in is kept, even after a restart, once `LIST` or `CLIP` has shown it as ready or a phone has uploaded its last piece. Until then it's planned again when the named phone signs in, so a restart or a break in the signal needn't hand the moment to footage that the server happened to hold. Keeping it is saved first, so that `LIST` or `CLIP` gets `ERR down` if the disk fails.
+- If the allowances leave no clip in which the named phone shows as much as it can, the clip is planned as if none were named.
+- To begin a `waiting` moment, a named phone isn't asked for a stretch that the server can already show. It's asked if it's there when the clip can be finished.
 - Unmarking a moment keeps the footage that was uploaded for it. Only deleting the match frees that.
 - A phone's clock offset is fixed once it has sent some index. To correct it, the scorer has to delete the match and mark it again.
 - The operator hands out tokens. A match belongs to the scorer who opened it, and any phone with a token may film any match.
