@@ -1221,6 +1221,49 @@ test "whatever fails, a confirmed allowance and star are kept, and an answered p
   })
 }
 
+// ## Named cameras
+
+// North and south have filmed the first 30 seconds, and south's frames are three times the size.
+fn with_two_cameras(scenario: fn()) {
+  with_server(() => {
+    open_match()
+    expect film("north", 0, 30_000, 100) == "" and film("south", 0, 30_000, 300) == ""
+    scenario()
+  })
+}
+
+fn mark_from(phone: Str, name: Str, start: Int, end: Int) {
+  expect send("scorer", "MARK {name} {start} {end} {phone}\n") == "OK\n"
+}
+
+fn listing() -> Text { send("scorer", "LIST\n") }
+
+test "a mark can name one phone that has signed in, and can't be repeated with another choice" {
+  with_two_cameras(() => {
+    expect send("scorer", "MARK goal 2000 5000 west\n") == "ERR unknown\n"
+    expect send("scorer", "MARK goal 0 300001 west\n") == "ERR long\n"
+    expect listing() == "OK 0\n"
+    for _ in 0..2 { mark_from("south", "goal", 2_000, 5_000) }
+    expect send("scorer", "MARK goal 2000 5000\n") == "ERR exists\n"
+    expect send("scorer", "MARK goal 2000 5000 north\n") == "ERR exists\n"
+
+    reply = write_bytes("scorer", "MARK other 0 1000 south north\n", 1s)
+    expect reply.bytes() == "ERR syntax\n" and reply.is_closed()
+  })
+}
+
+test "the named phone is listed until its moment is unmarked, even across a restart" {
+  with_server(() => {
+    open_match()
+    film_and_leave("south", 5_000, 6_000)
+    for name in ["a", "b", "c"] { mark_from("south", name, 1, 2) }
+    expect send("scorer", "STAR a\nUNMARK c\nMARK c 1 2\n") == "OK\nOK\nOK\n"
+    restart()
+    expect listing()
+      == "OK 3\na 1 2 missing starred from:south\nb 1 2 missing from:south\nc 1 2 missing\n"
+  })
+}
+
 // ## Deleting
 
 test "deleting a match sends its phones away, frees its name, and leaves other matches alone" {

@@ -11,7 +11,7 @@ pub type Greeting =
   | phone(token: Text, match_name: Name, clock_offset: Millis)
 
 pub type ScorerRequest =
-  | mark(Name, Span)
+  | mark(Name, Span, phone: Name?)
   | unmark(Name)
   | set_star(Name, is_starred: Bool)
   | list
@@ -32,7 +32,10 @@ pub fn parse_greeting(line: [u8]) -> Greeting? {
 
 pub fn parse_scorer_request(line: [u8]) -> ScorerRequest? {
   match (try line.utf8()).words().list() {
-    ["MARK", name, start, end] => :mark(try Name.of(name), try parse_time_span(start, end))
+    ["MARK", name, start, end] =>
+      :mark(try Name.of(name), try parse_time_span(start, end), phone: none)
+    ["MARK", name, start, end, phone] =>
+      :mark(try Name.of(name), try parse_time_span(start, end), phone: try Name.of(phone))
     ["UNMARK", name] => :unmark(try Name.of(name))
     ["STAR", name] => :set_star(try Name.of(name), is_starred: true)
     ["UNSTAR", name] => :set_star(try Name.of(name), is_starred: false)

@@ -24,8 +24,15 @@ test "an index line is refused if it's malformed or out of range" {
 }
 
 test "a moment has to end after it starts" {
-  expect parse_scorer_request("MARK goal -5 5") == :mark("goal", Span { start: -5, end: 5 })
-  expect parse_scorer_request("MARK goal {each("5 5", "6 5", "5", "5 6 7")}") is none
+  expect parse_scorer_request("MARK goal -5 5")
+    == :mark("goal", Span { start: -5, end: 5 }, phone: none)
+  expect parse_scorer_request("MARK goal {each("5 5", "6 5", "5", "5 5 south")}") is none
+}
+
+test "a moment may name one phone" {
+  expect parse_scorer_request("MARK goal 5 6 7")
+    == :mark("goal", Span { start: 5, end: 6 }, phone: "7")
+  expect parse_scorer_request("MARK goal 5 6 {each("7 8", "from:south", "s".repeat(65))}") is none
 }
 
 test "an allowance is none, or from 0 to 10^15" {

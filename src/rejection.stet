@@ -4,7 +4,7 @@ pub type Rejection =
   | token     // The token isn't known.
   | later     // The server is busy, or this address has tried too many wrong tokens.
   | denied    // The match belongs to another scorer.
-  | unknown   // There's no such match or moment.
+  | unknown   // There's no such match or moment, or that phone has never signed in to it.
   | exists    // Another moment has that name.
   | long      // The moment is too long to be a highlight.
   | clock     // The phone has indexed footage, or signed in again, with another clock offset.

@@ -30,8 +30,8 @@ pub fn serve(edit connection: listener.Connection, match_name: Name, scorer: Str
 
 fn respond(edit connection: listener.Connection, id: MatchId, request: ScorerRequest) {
   match request {
-    :mark(name, moment) => {
-      state.save(saved => saved.mark(id, name, moment))
+    :mark(name, moment, phone) => {
+      state.save(saved => saved.mark(id, name, moment, phone))
       courts.replan_near(id, moment)
       connection.send("OK\n")
     }
@@ -62,7 +62,8 @@ fn listing(id: MatchId) -> Text {
     starred = saved.starred(id)
     saved.moments_of(id).map(((name, moment)) => {
       star = if starred.has(name) { " starred" } else { "" }
-      "{name} {moment.start} {moment.end} {court.status(saved, name).name}{star}\n"
+      from = if saved.named_phone(id, name) is some(phone) { " from:{phone}" } else { "" }
+      "{name} {moment.start} {moment.end} {court.status(saved, name).name}{star}{from}\n"
     })
   })
 

@@ -58,6 +58,9 @@ pub fn Phone.answered(self) -> SpanSet {
 data StoredPiece { bytes: List<u8> }
 data Star {}
 
+// The phone that a moment's clip is to come from.
+data NamedCamera { phone: Name }
+
 pub type State {
   matches_opened: Int = 0,
   matches: store.Table<MatchId, Match, store.InMemory, MatchIndexes> = store.Table(),
@@ -68,6 +71,7 @@ pub type State {
   runs: store.Table<(MatchId, Name, Int), Run> = store.Table(),
   moments: store.Table<(MatchId, Name), Span> = store.Table(),
   stars: store.Table<(MatchId, Name), Star> = store.Table(),
+  named_cameras: store.Table<(MatchId, Name), NamedCamera> = store.Table(),
   // By phone and offset. A phone's pieces never overlap, and make up its `held`.
   pieces: store.Table<(MatchId, Name, Int), StoredPiece, store.OnDisk> = store.Table(),
 }
@@ -436,10 +440,14 @@ pub fn State.moments_of(self, id: MatchId) -> List<(Name, Span)> {
   found
 }
 
-pub fn State.mark(edit self, id: MatchId, name: Name, moment: Span) {
+pub fn State.named_phone(self, id: MatchId, name: Name) -> Name? {
+  @named_cameras.get((id, name))?.phone
+}
+
+pub fn State.mark(edit self, id: MatchId, name: Name, moment: Span, phone: Name? = none) {
   @check_match(id)
   if @moments.get((id, name)) is some(marked) {
-    if marked != moment { fail Rejection.exists }
+    if marked != moment or @named_phone(id, name) != phone { fail Rejection.exists }
     return
   }
 
@@ -450,6 +458,11 @@ pub fn State.mark(edit self, id: MatchId, name: Name, moment: Span) {
     fail Rejection.full
   }
 
+  if phone is some(named) {
+    if not @phones.has((id, named)) { fail Rejection.unknown }
+    @named_cameras.insert((id, name), NamedCamera { phone: named })
+  }
+
   @moments.insert((id, name), moment)
 }
 
@@ -458,6 +471,7 @@ pub fn State.unmark(edit self, id: MatchId, name: Name) -> Span {
   moment = @moments.get((id, name)) else fail Rejection.unknown
   @moments.remove((id, name))
   @stars.remove((id, name))
+  @named_cameras.remove((id, name))
   moment
 }
 
@@ -639,6 +653,7 @@ pub fn State.sweep_batch(edit self) {
 
   _ = @moments.remove_range(:under(id))
   _ = @stars.remove_range(:under(id))
+  _ = @named_cameras.remove_range(:under(id))
   _ = @phones.remove_range(:under(id))
   @deleted.remove(id)
 }

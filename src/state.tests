@@ -79,6 +79,15 @@ test "there are quotas on a moment's length, their total and their number" {
   expect state.mark(id, "another", span(0, 1)) fails :full
 }
 
+test "a named phone has to be in this match, but the other errors come first" {
+  var (state, id) = with_phone()
+  state.admit_phone(state.open_match("shanice", "semi"), "west", 0)
+  expect state.mark(id, "m0", span(0, 10), "west") fails :unknown
+  for i in 0..24 { state.mark(id, "m{i}", span(0, 300_000), "north") }
+  expect state.mark(id, "m0", span(0, 300_000), "west") fails :exists
+  expect state.mark(id, "another", span(0, 1), "west") fails :full
+}
+
 fn piece(offset: Int, text: Str) -> Piece {
   pieces.verify(span(offset, offset + text.size), copy text.bytes, sha256.sha256(text))
     else panic("it's intact")
@@ -112,7 +121,7 @@ test "sweeping removes all of a deleted match's rows, and none of another's" {
   kept = state.open_match("shanice", "semi")
   state.admit_phone(kept, "north", 0)
   for each_id in [id, kept] {
-    state.mark(each_id, "goal", span(0, 10))
+    state.mark(each_id, "goal", span(0, 10), "north")
     state.set_star(each_id, "goal", true)
     for i in 0..1_500 {
       _ = state.add_run(each_id, "north", 0, run(10 * i, 100 * i, 1))
@@ -126,6 +135,7 @@ test "sweeping removes all of a deleted match's rows, and none of another's" {
   expect state.phones.all().keys() == [(kept, "north")]
   expect state.moments.all().keys() == [(kept, "goal")]
   expect state.stars.all().keys() == [(kept, "goal")]
+  expect state.named_cameras.all().keys() == [(kept, "goal")]
   expect state.runs.size() == 1_500 and state.runs.count_under(kept) == 1_500
   expect state.pieces.size() == 40 and state.pieces.count_under(kept) == 40
 }
