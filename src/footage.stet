@@ -108,6 +108,13 @@ pub spec fn Footage.shows(self, at: Int) -> Bool {
   any shot: Shot { @can_play(shot) and shot.time.has(at) }
 }
 
+// One shot shows all of `time`.
+pub spec fn Footage.has_whole(self, time: Span) -> Bool {
+  any shot: Shot {
+    @can_play(shot) and shot.time.start <= time.start and time.end <= shot.time.end
+  }
+}
+
 spec fn Footage.can_reach(self, last: Int) -> Bool {
   any first in 0..=last { @plays_through(first, last) }
 }

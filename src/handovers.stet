@@ -3,8 +3,9 @@
 import ./planner { Camera }
 import ./spans { Span }
 
-// A way to show the moment up to some time. The least is the best.
-data Route { part_count: Int, new_bytes: Int, last_part_start: Int }
+// A way to show the moment up to some time. The least is the best. `unnamed_millis` is how much of
+// the whole moment it hasn't shown from a named camera.
+data Route { part_count: Int, unnamed_millis: Int, new_bytes: Int, last_part_start: Int }
 
 Route is Ordered
 
@@ -21,10 +22,18 @@ fn Lane.new(camera: Camera, start: Int) -> Lane {
 }
 
 // For each time at which a part could end, returns when that part should start, so that the clip up
-// to there has the fewest parts, and then the fewest new bytes. It stops at a hole.
+// to there has the fewest parts, then the most time from a named camera, and then the fewest new
+// bytes. It stops at a hole.
 pub fn part_starts(moment: Span, cameras: [Camera]) -> Map<Int, Int> {
   var starts = Map<Int, Int>(), lanes = cameras.map(camera => Lane(camera, moment.start))
-  var time = moment.start, best = Route { part_count: 0, new_bytes: 0, last_part_start: time }
+  var time = moment.start
+  var best = Route {
+    part_count: 0,
+    unnamed_millis: moment.size(),
+    new_bytes: 0,
+    last_part_start: time,
+  }
+
   while time < moment.end {
     invariant lanes.size == cameras.size and every at, lane in lanes {
       lane.frames_read <= cameras[at].footage.frames.size
@@ -34,7 +43,7 @@ pub fn part_starts(moment: Span, cameras: [Camera]) -> Map<Int, Int> {
     changing = Route { ..best, part_count: total(best.part_count, 1), last_part_start: time }
     var next_time = moment.end
     for at, edit lane in lanes {
-      lane.read_through(cameras[at], time, changing)
+      lane.read_through(cameras[at], moment, time, changing)
       next = cameras[at].footage.frames.get(lane.frames_read) else continue
       next_time = min(next_time, next.time.start)
     }
@@ -48,13 +57,16 @@ pub fn part_starts(moment: Span, cameras: [Camera]) -> Map<Int, Int> {
 }
 
 // Reads the frames that start by `time`. A keyframe can begin a part, by the route `changing`.
-fn Lane.read_through(edit self, camera: Camera, time: Int, changing: Route) {
+fn Lane.read_through(edit self, camera: Camera, moment: Span, time: Int, changing: Route) {
   frames = camera.footage.frames
   while frames.get(@frames_read) is some(frame) and frame.time.start <= time {
     if @frames_read > 0 and not frames[@frames_read - 1].leads_into(frame) { @route = none }
     if frame.is_keyframe { @route = min(@route else changing, changing) }
     if edit @route is some(route) {
       route.new_bytes = total(route.new_bytes, camera.paid_for.gap_size(frame.bytes))
+      if camera.is_named and frame.time.overlap_with(moment) is some(shown) {
+        route.unnamed_millis = total(route.unnamed_millis, -shown.size())
+      }
     }
 
     @frames_read += 1

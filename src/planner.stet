@@ -5,8 +5,8 @@ import ./names { Name }
 import ./spans { Span, SpanSet }
 
 // `paid_for` is the bytes that would add nothing to the phone's upload, because the server has them
-// or is getting them anyway.
-pub data Camera { phone: Name, footage: Footage, paid_for: SpanSet }
+// or is getting them anyway. A camera that the scorer named is preferred, whatever it costs.
+pub data Camera { phone: Name, footage: Footage, paid_for: SpanSet, is_named: Bool = false }
 
 pub data Part { phone: Name, shot: Shot }
 
@@ -93,6 +93,11 @@ spec fn none_is_cheaper(cameras: [Camera], time: Span, new_bytes: Int) -> Bool {
   }
 }
 
+// A camera that the scorer named can play all of `time`.
+pub spec fn named_can_play(cameras: [Camera], time: Span) -> Bool {
+  any camera in cameras { camera.is_named and camera.footage.has_whole(time) }
+}
+
 spec fn Camera.new_bytes(self, shot: Shot) -> Int {
   @paid_for.count_lacking(shot.bytes.start, shot.bytes.end)
 }
@@ -107,10 +112,15 @@ pub fn plan(moment: Span, cameras: [Camera]) -> List<Part>? {
     result is some(parts) and parts.size == 1
   }
 
-  // And then that camera is the cheapest of those that do.
+  // And then that camera is the one that was named, or failing that, the cheapest of those that do.
   claim if result is some([part]) {
     any camera in cameras {
-      camera.phone == part.phone and none_is_cheaper(cameras, moment, camera.new_bytes(part.shot))
+      camera.phone == part.phone
+        and if named_can_play(cameras, moment) {
+          camera.is_named and camera.footage.can_play(part.shot)
+        } else {
+          none_is_cheaper(cameras, moment, camera.new_bytes(part.shot))
+        }
     }
   }
 
@@ -143,7 +153,7 @@ fn cut_parts(moment: Span, cameras: [Camera], starts: Map<Int, Int>) -> List<Par
   // `chosen` has to show the moment from `start` up to `end`, and `parts` has the rest, latest
   // first.
   var parts = List<Part>(), end = moment.end, start = start_for(moment, starts, end)
-  var chosen = try choose(Span { start, end }, cameras)
+  var chosen = try choose_part(moment, Span { start, end }, cameras)
   while chosen.shot.time.start > moment.start {
     invariant moment.start <= start < end <= moment.end and is_best(chosen, cameras, start, end)
     invariant if starts.is_empty() { start == moment.start }
@@ -175,7 +185,7 @@ fn cut_parts(moment: Span, cameras: [Camera], starts: Map<Int, Int>) -> List<Par
     }
 
     start = start_for(moment, starts, chosen.shot.time.start)
-    earlier = try choose(Span { start, end: chosen.shot.time.start }, cameras)
+    earlier = try choose_part(moment, Span { start, end: chosen.shot.time.start }, cameras)
     if earlier.shot.time.end >= end { return none }
 
     // The earlier part ends with a whole frame, which may reach a later keyframe of this one.
@@ -216,22 +226,39 @@ spec fn is_best(choice: Choice, cameras: [Camera], start: Int, end: Int) -> Bool
     }
 }
 
-// Chooses the shot that shows most of the end of `time`. Among those, it's the one that adds the
-// fewest bytes to an upload, and then the first.
-fn choose(time: Span, cameras: [Camera]) -> Choice? {
+// A cheaper shot that starts before its handover could take time from a named camera's part.
+fn choose_part(moment: Span, time: Span, cameras: [Camera]) -> Choice? {
+  keeps_start = time.start > moment.start and cameras.any(camera => camera.is_named)
+  choose(time, cameras, keeps_start)
+}
+
+// Chooses the shot that shows most of the end of `time`. Among those, it's a named camera's, then
+// with `keeps_start` one that starts no earlier than `time`, then the one that adds the fewest
+// bytes to an upload, and then the first.
+fn choose(time: Span, cameras: [Camera], keeps_start: Bool = false) -> Choice? {
   claim if result is some(choice) { is_best(choice, cameras, time.start, time.end) }
   claim if one_can_play(cameras, time.end - 1, time.end) { result is not none }
   claim if result is some(choice) {
-    none_is_cheaper(cameras, time, cameras[choice.camera].new_bytes(choice.shot))
+    if named_can_play(cameras, time) {
+      cameras[choice.camera].is_named
+    } else {
+      keeps_start or none_is_cheaper(cameras, time, cameras[choice.camera].new_bytes(choice.shot))
+    }
   }
 
-  var best: Choice? = none, best_rank = (0, 0)
+  var best: Choice? = none, best_rank = (0, false, false, 0)
   for at, camera in cameras {
     invariant if best is some(choice) {
       is_best(choice, cameras[..at], time.start, time.end)
         and best_rank.0 == max(choice.shot.time.start, time.start)
-        and best_rank.1 == cameras[choice.camera].new_bytes(choice.shot)
-        and none_is_cheaper(cameras[..at], time, best_rank.1)
+        and best_rank.1 == not cameras[choice.camera].is_named
+        and (keeps_start or not best_rank.2)
+        and best_rank.3 == cameras[choice.camera].new_bytes(choice.shot)
+        and if named_can_play(cameras[..at], time) {
+          cameras[choice.camera].is_named
+        } else {
+          keeps_start or none_is_cheaper(cameras[..at], time, best_rank.3)
+        }
     } else {
       not one_can_play(cameras[..at], time.end - 1, time.end)
     }
@@ -244,7 +271,8 @@ fn choose(time: Span, cameras: [Camera]) -> Choice? {
       }
     }
 
-    rank = (max(shot.time.start, time.start), new_bytes)
+    is_early = keeps_start and shot.time.start < time.start
+    rank = (max(shot.time.start, time.start), not camera.is_named, is_early, new_bytes)
     if best is none or rank < best_rank {
       best = Choice { camera: at, shot }
       best_rank = rank

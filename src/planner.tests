@@ -57,6 +57,30 @@ test "a handover that's proposed too late leaves no part to spare" {
   expect describe(plan_in_parts(span(0, 100), cameras, starts)) == "north 0-40, south 40-100"
 }
 
+fn named(take unnamed: Camera) -> Camera { Camera { ..unnamed, is_named: true } }
+
+test "a named camera that has the whole moment is chosen, even if another is free" {
+  var free = camera("a", "K--K--")
+  free.paid_for.add(span(0, 600))
+  expect planned(span(40, 60), [free, named(camera("b", "K-----", 1_000))]) == "b 0-60"
+}
+
+test "a named camera that has just part of a moment doesn't split a clip that another has whole" {
+  cameras = [named(camera("a", "KKK", 1)), camera("b", "KKKK", 3), camera("c", "KKKK", 2)]
+  expect planned(span(0, 40), cameras) == "c 0-40"
+}
+
+test "in a clip in parts, a named camera shows as much as it can" {
+  cheap = [camera("a", "KKKK", 1), camera("b", "  KKKK", 1)]
+  expect planned(span(0, 60), cheap + [named(camera("c", "KKKK"))]) == "c 0-40, b 40-60"
+  expect planned(span(0, 60), cheap + [named(camera("c", " KKKKK"))]) == "a 0-10, c 10-60"
+}
+
+test "a named camera's part isn't cut short to let a cheaper camera follow it" {
+  cameras = [camera("a", " K---", 1), camera("b", "   K-", 9), named(camera("c", "KKK"))]
+  expect planned(span(0, 50), cameras) == "c 0-30, b 30-50"
+}
+
 // ## A slow search of every clip
 
 fn random_camera(phone: Name, edit rng: random.Rng) -> Camera {
@@ -123,7 +147,8 @@ test "whatever handovers are proposed, there's a clip if there can be, with no p
 ) {
   var rng = random.new(seed)
   names: List<Name> = ["a", "b", "c", "d"]
-  cameras = names.map(name => random_camera(name, edit rng))
+  var cameras = names.map(name => random_camera(name, edit rng))
+  cameras[0].is_named = each(false, true)
   for _ in 0..10 {
     start = rng.below(20)
     moment = span(start, start + 1 + rng.below(35))
@@ -154,5 +179,56 @@ test "a clip has the fewest parts, and no clip with so few would add less to the
     })
 
     expect found == least_clip(moment, cameras.values())
+  }
+}
+
+// These cameras' frames line up, so a handover never falls partway through one.
+fn lined_up_camera(phone: Name, edit rng: random.Rng) -> Camera {
+  letters = List.filled_by(12, _ => ["K", "K", "K", "-", "-", " "][rng.below(6)])
+  camera(phone, letters.join(""), 1 + rng.below(5))
+}
+
+// The least is the best: the parts, the named camera's time as a negative number, and the bytes.
+fn rank(source: Camera, shot: Shot, moment: Span) -> (Int, Int, Int) {
+  millis = min(shot.time.end, moment.end) - max(shot.time.start, moment.start)
+  (1, if source.is_named { -millis } else { 0 }, price(source, shot))
+}
+
+fn sum_of(ranks: [(Int, Int, Int)]) -> (Int, Int, Int) {
+  (ranks.sum(it => it.0), ranks.sum(it => it.1), ranks.sum(it => it.2))
+}
+
+// Time that a part shows after the next has started doesn't count, since it's footage to spare.
+fn best_rank(moment: Span, cameras: [Camera]) -> (Int, Int, Int)? {
+  var best_up_to = Map.of_pairs([(moment.start, (0, 0, 0))])
+  for end in moment.start + 1..=moment.end {
+    if end % 10 != 0 and end != moment.end { continue }
+    clips = cameras.flat_map(source => all_shots(source.footage.frames).filter_map(shot => {
+      if not (shot.time.start < end <= shot.time.end) { return none }
+      earlier = try best_up_to.get(max(shot.time.start, moment.start))
+      some(sum_of([earlier, rank(source, shot, span(moment.start, end))]))
+    }))
+
+    if clips.min() is some(best) { best_up_to[end] = best }
+  }
+
+  best_up_to.get(moment.end)
+}
+
+test "no clip with so few parts has more from the named camera, or as much for fewer bytes" (
+  seed: u32,
+) {
+  var rng = random.new(seed)
+  names: List<Name> = ["a", "b", "c", "d"]
+  var cameras = Map.of(names, name => (name, lined_up_camera(name, edit rng)))
+  cameras[names[rng.below(4)]].is_named = true
+  for _ in 0..10 {
+    start = rng.below(40)
+    moment = span(start, start + 1 + rng.below(80))
+    found = plan(moment, cameras.values()).map(parts => {
+      sum_of(parts.map(part => rank(cameras[part.phone], part.shot, moment)))
+    })
+
+    expect found == best_rank(moment, cameras.values())
   }
 }
