@@ -51,6 +51,7 @@ spec fn is_sound(moment: Span, plan: Plan, begun: [Part]) -> Bool {
 // phones upload in the meantime, if the moment needs a phone that's absent or has lost it.
 type Clip {
   moment: Span,
+  named: Name?,  // the phone that the scorer wants it from
   offers: Frozen<List<Part>>,
   plan: Plan,
   begun: Frozen<List<Part>>,
@@ -358,7 +359,12 @@ pub fn Court.replan_near(edit self, saved: State, time: Span) {
 fn Court.replan_all(edit self, saved: State) { @replan(saved, _ => true) }
 
 spec fn Court.has_only_marked_clips(self, saved: State) -> Bool {
-  every name, clip in @clips { saved.moment(@id, name) == clip.moment }
+  every name, clip in @clips { is_marked(saved, @id, name, clip) }
+}
+
+// A moment may have been unmarked, and then marked with another time or phone.
+fn is_marked(saved: State, id: MatchId, name: Name, clip: Clip) -> Bool {
+  saved.moment(id, name) == clip.moment and saved.named_phone(id, name) == clip.named
 }
 
 fn Court.replan(edit self, saved: State, is_affected: fn(Clip) -> Bool) {
@@ -367,15 +373,13 @@ fn Court.replan(edit self, saved: State, is_affected: fn(Clip) -> Bool) {
 
   // A clip that's ready is never planned again.
   claim every name, clip in old @clips {
-    if saved.moment(@id, name) == clip.moment and is_ready(saved, @id, clip) {
-      @clips.get(name) == clip
-    }
+    if is_marked(saved, @id, name, clip) and is_ready(saved, @id, clip) { @clips.get(name) == clip }
   }
 
   id = @id
   clip_count = @clips.size
   @clips.retain((name, clip) => {
-    saved.moment(id, name) == clip.moment and (not is_affected(clip) or is_ready(saved, id, clip))
+    is_marked(saved, id, name, clip) and (not is_affected(clip) or is_ready(saved, id, clip))
   })
 
   unplanned = saved.moments_of(id).filter(((name, _)) => not @clips.has(name))
@@ -415,8 +419,9 @@ fn Court.plan_as_usual(edit self, saved: State, unplanned: [(Name, Span)]) {
     invariant every i in 0..done { @clips.has(unplanned[i].0) }
     invariant @has_only_marked_clips(saved)
 
+    named = saved.named_phone(@id, name)
     offers = @offers_for(saved, moment, paid_for)
-    @clips[name] = Clip { moment, offers, plan: :unplanned, begun: Frozen.of([]) }
+    @clips[name] = Clip { moment, named, offers, plan: :unplanned, begun: Frozen.of([]) }
   }
 
   prove every name: Name { saved.moment(@id, name) is none or @clips.has(name) }
@@ -445,12 +450,12 @@ fn Court.plan_where(
 
   for name, clip in copy @clips {
     if not is_due(clip) or is_ready(saved, @id, clip) { continue }
-    plan = @plan_for(saved, clip.moment, paid_for)
+    plan = @plan_for(saved, clip.moment, clip.named, paid_for)
     if plan is :parts(parts) { add_bytes(edit paid_for, parts) }
 
     var begun = List<Part>()
     if @is_stalled(saved, clip.moment, plan) and @has_phone_for(saved, clip.moment) {
-      begun = stretches.plan(clip.moment, @sources(saved, clip.moment, paid_for))
+      begun = stretches.plan(clip.moment, @sources(saved, clip.moment, clip.named, paid_for))
       add_bytes(edit paid_for, begun)
     }
 
@@ -500,21 +505,28 @@ fn Court.paid_for(self, saved: State) -> Map<Name, SpanSet> {
   paid_for
 }
 
-// Adds the fewest bytes that would finish the clips that have offers. The planner then finds those
-// bytes free, and so cuts the clips from them.
+// Adds the offers of named phones, and the fewest bytes that would then finish the other clips that
+// have offers. The planner then finds those bytes free, and so cuts the clips from them.
 fn Court.add_shared_bytes(self, saved: State, edit paid_for: Map<Name, SpanSet>) {
   claim every phone, _ in old paid_for { paid_for.has(phone) }
 
-  offers = @clips.filter_map((_, clip) => {
-    if is_ready(saved, @id, clip) {
-      none
+  var offers = List<Offers>()
+  for _, clip in @clips {
+    if is_ready(saved, @id, clip) { continue }
+    if clip.named_offer() is some(part) {
+      add_bytes(edit paid_for, [part])
     } else {
-      Offers { moment: clip.moment, parts: clip.offers }
+      offers.push(Offers { moment: clip.moment, parts: clip.offers })
     }
-  })
+  }
 
   parts = sharing.cheapest_parts(offers, paid_for)
   add_bytes(edit paid_for, parts)
+}
+
+fn Clip.named_offer(self) -> Part? {
+  named = try @named
+  @offers.first_where(part => part.phone == named)
 }
 
 fn add_bytes(edit by_phone: Map<Name, SpanSet>, parts: [Part]) {
@@ -539,7 +551,13 @@ spec fn Court.can_supply_all(self, saved: State, moment: Span, cameras: [Camera]
   }
 }
 
-fn Court.plan_for(self, saved: State, moment: Span, paid_for: Map<Name, SpanSet>) -> Plan {
+fn Court.plan_for(
+  self,
+  saved: State,
+  moment: Span,
+  named: Name?,
+  paid_for: Map<Name, SpanSet>,
+) -> Plan {
   proved require @has_every_phone(saved, paid_for)
   claim if result is :parts(parts) { planner.show_all(parts, moment) }
   claim if result is :parts(parts) {
@@ -570,7 +588,7 @@ fn Court.plan_for(self, saved: State, moment: Span, paid_for: Map<Name, SpanSet>
     }
   }
 
-  var cameras = @reachable_cameras(saved, moment, paid_for)
+  var cameras = @reachable_cameras(saved, moment, named, paid_for)
   if planner.plan(moment, cameras) is some(parts) { return :parts(Frozen.of(parts)) }
 
   // The phones that have lost this moment take turns, so that one that never answers can't shut out
@@ -598,10 +616,17 @@ fn Court.place_in_line(self, phone: Name, moment: Span) -> Int {
   if last_resorts.find(phone) is some(at) { at + 1 } else { 0 }
 }
 
-fn Court.sources(self, saved: State, moment: Span, paid_for: Map<Name, SpanSet>) -> List<Source> {
+fn Court.sources(
+  self,
+  saved: State,
+  moment: Span,
+  named: Name?,
+  paid_for: Map<Name, SpanSet>,
+) -> List<Source> {
   paid_for.map((phone, bytes) => {
+    filmed = saved.footage(@id, phone, moment)
     Source {
-      camera: Camera { phone, footage: saved.footage(@id, phone, moment), paid_for: bytes },
+      camera: Camera { phone, footage: filmed, paid_for: bytes, is_named: named == phone },
       held: saved.phone(@id, phone).held,
       turn: if @links.has(phone) { @place_in_line(phone, moment) } else { none },
     }
@@ -614,7 +639,8 @@ fn Court.offers_for(
   moment: Span,
   paid_for: Map<Name, SpanSet>,
 ) -> Frozen<List<Part>> {
-  Frozen.of(@reachable_cameras(saved, moment, paid_for).filter_map(camera => camera.offer(moment)))
+  cameras = @reachable_cameras(saved, moment, none, paid_for)
+  Frozen.of(cameras.filter_map(camera => camera.offer(moment)))
 }
 
 // Of a phone that has gone, or has lost the moment, only what it already uploaded can be used.
@@ -622,6 +648,7 @@ fn Court.reachable_cameras(
   self,
   saved: State,
   moment: Span,
+  named: Name?,
   paid_for: Map<Name, SpanSet>,
 ) -> List<Camera> {
   claim @can_supply_all(saved, moment, result)
@@ -632,6 +659,6 @@ fn Court.reachable_cameras(
       filmed = filmed.within(saved.phone(@id, phone).held)
     }
 
-    Camera { phone, footage: filmed, paid_for: bytes }
+    Camera { phone, footage: filmed, paid_for: bytes, is_named: named == phone }
   })
 }

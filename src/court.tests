@@ -83,16 +83,18 @@ type Game {
   phones: List<ModelPhone>,
   moments: Map<Name, Span> = Map(),
   starred: Set<Name> = Set(),
+  named: Map<Name, Int> = Map(),
+  names_phones: Bool = false,  // whether random marks may
   was_ready: Set<Name> = Set(),
   delivered: Map<Name, List<Part>> = Map(),  // since the last restart
   given_up_at: Int? = none,  // the Court's revision when bytes last stopped being on their way
   has_asked_since_plan: Bool = false,  // Asking for a piece changes no plan by itself.
 }
 
-fn Game.new() -> Game {
+fn Game.new(names_phones: Bool = false) -> Game {
   var saved = State()
   id = saved.open_match("shanice", "final")
-  Game { saved, id, court: Court(id), phones: List.filled(3, ModelPhone {}) }
+  Game { saved, id, court: Court(id), phones: List.filled(3, ModelPhone {}), names_phones }
 }
 
 fn clock_offset(phone: Int) -> Int { (phone - 1) * 1_234 }
@@ -190,17 +192,19 @@ fn Game.film(edit self, phone: Int, pause_ticks: Int, keyframes: [Bool]) {
   @index(phone, pause_ticks * 10, entries)
 }
 
-fn Game.mark_or_unmark(edit self, name: Name, moment: Span) {
+fn Game.mark_or_unmark(edit self, name: Name, moment: Span, phone: Int? = none) {
   @note_new_plans()
   if @moments.swap_remove(name) is some(marked) {
     _ = @starred.swap_remove(name)
+    _ = @named.swap_remove(name)
     _ = @saved.unmark(@id, name)
     _ = @was_ready.swap_remove(name)
     _ = @delivered.swap_remove(name)
     @court.replan_near(@saved, marked)
   } else {
     @moments[name] = moment
-    @saved.mark(@id, name, moment)
+    if phone is some(named) { @named[name] = named }
+    @saved.mark(@id, name, moment, phone.map(named => phone_names[named]))
     @court.replan_near(@saved, moment)
   }
 }
@@ -344,6 +348,14 @@ fn Game.phones_for(self, moment: Span) -> List<ModelPhone> {
   phones
 }
 
+// The whole clip from the phone that the moment names, if that's within reach.
+fn Game.named_part(self, name: Name) -> Part? {
+  phone = try @named.get(name)
+  moment = @moments[name]
+  shot = try @phones_for(moment)[phone].smallest_shot(moment, :reachable)
+  Part { phone: phone_names[phone], shot }
+}
+
 fn Game.check_moments(edit self) {
   for name, moment in copy @moments {
     status = @court.status(@saved, name)
@@ -356,6 +368,8 @@ fn Game.check_moments(edit self) {
     check_parts(phones, moment, parts)
     if @was_ready.has(name) {
       expect status == :ready
+    } else if @named_part(name) is some(part) {
+      expect parts == [part]
     } else if phones.any(phone => phone.smallest_shot(moment, :reachable) is not none) {
       expect parts.size == 1
     }
@@ -447,6 +461,7 @@ fn Game.check_cheapest(self) {
   if @has_allowances() { return }
   [name] = @moments.keys().filter(it => @court.status(@saved, it) is :uploading) else return
   [part] = @parts_of(name) else return
+  if @named_part(name) is not none { return }
   begun = @all_begun()
   phones = @phones_for(@moments[name])
   costs = positions(span(0, 3)).filter_map(phone => {
@@ -465,9 +480,9 @@ fn Game.cost_of(self, parts: [Part]) -> Int {
   })
 }
 
-// Tries every choice of cameras for the one-camera clips, and sees that none leaves less to upload.
-// That isn't promised while a phone has lost a moment, or of plans that counted on bytes which then
-// didn't come.
+// Tries every choice of cameras for the one-camera clips that no named phone supplies, and sees
+// that none leaves less to upload. That isn't promised while a phone has lost a moment, or of plans
+// that counted on bytes which then didn't come.
 fn Game.check_least_upload(self) {
   if @phones.any(phone => phone.lapses >= 2) or @given_up_at == @court.revision { return }
 
@@ -477,6 +492,7 @@ fn Game.check_least_upload(self) {
     planned.extend(parts)
     var ways: List<List<Part>> = [parts]
     for phone, model in @phones {
+      if @named_part(name) is not none { break }
       shot = model.smallest_shot(moment, :reachable) else continue
       ways.push_unique([Part { phone: phone_names[phone], shot }])
     }
@@ -538,6 +554,13 @@ fn Game.film_some(edit self, phone: Int, frames: Frames, edit rng: random.Rng) {
   @index(phone, rng.below(2) * rng.below(30), entries)
 }
 
+// Returns the phone for a mark to name, if any. It has to have signed in.
+fn Game.draw_phone(self, edit rng: random.Rng) -> Int? {
+  if not @names_phones { return none }
+  phone = rng.below(5)
+  if (try @phones.get(phone)).session == SessionId(0) { none } else { phone }
+}
+
 fn Game.take_step(edit self, frames: Frames, edit rng: random.Rng) {
   phone = rng.below(3)
   action = rng.below(25)
@@ -549,7 +572,11 @@ fn Game.take_step(edit self, frames: Frames, edit rng: random.Rng) {
     4..=10 => @film_some(phone, frames, edit rng)
     11..=14 => {
       start = rng.below(200)
-      @mark_or_unmark(moment_names[rng.below(4)], span(start, start + 1 + rng.below(70)))
+      @mark_or_unmark(
+        moment_names[rng.below(4)],
+        span(start, start + 1 + rng.below(70)),
+        @draw_phone(edit rng),
+      )
     }
     15..=17 => _ = @ask(phone)
     18 => @connect(phone)
@@ -560,7 +587,7 @@ fn Game.take_step(edit self, frames: Frames, edit rng: random.Rng) {
 
 // Plays some of a match, and then connects every phone.
 fn random_match(frames: Frames, edit rng: random.Rng) -> Game {
-  var game = Game()
+  var game = Game(names_phones: each(false, true))
   for _ in 0..100 {
     game.take_step(frames, edit rng)
     game.check_moments()
@@ -592,7 +619,7 @@ test "a match agrees with a plain model, and every moment that was filmed ends u
 test "however highlights overlap, no other choice of cameras would leave less to upload" (
   seed: u32,
 ) {
-  var rng = random.new(seed), game = Game()
+  var rng = random.new(seed), game = Game(names_phones: each(false, true))
   for phone in 0..3 {
     game.connect(phone)
     for _ in 0..2 {
@@ -608,7 +635,11 @@ test "however highlights overlap, no other choice of cameras would leave less to
 
   for _ in 0..30 {
     start = rng.below(90)
-    game.mark_or_unmark(moment_names[rng.below(4)], span(start, start + 1 + rng.below(50)))
+    game.mark_or_unmark(
+      moment_names[rng.below(4)],
+      span(start, start + 1 + rng.below(50)),
+      game.draw_phone(edit rng),
+    )
     game.check_moments()
     if rng.below(4) == 0 {
       game.take_step(:uneven, edit rng)
@@ -657,8 +688,8 @@ test "phones that keep signing in and never answer can't hold up a clip that oth
 
 // Each phone films one stretch, so that moments often need two or three of them. Then a few things
 // happen at random.
-fn relay_match(edit rng: random.Rng) -> Game {
-  var game = Game(), starts: List<Int> = [0, rng.below(40), 30 + rng.below(30)]
+fn relay_match(edit rng: random.Rng, names_phones: Bool = false) -> Game {
+  var game = Game(names_phones), starts: List<Int> = [0, rng.below(40), 30 + rng.below(30)]
   rng.shuffle(edit starts)
   for phone, start in starts {
     game.connect(phone)
@@ -673,7 +704,7 @@ fn relay_match(edit rng: random.Rng) -> Game {
 
   for name in moment_names {
     start = rng.below(50)
-    game.mark_or_unmark(name, span(start, start + 10 + rng.below(50)))
+    game.mark_or_unmark(name, span(start, start + 10 + rng.below(50)), game.draw_phone(edit rng))
   }
 
   for _ in 0..rng.below(30) {
@@ -693,7 +724,7 @@ test "phones that visit one at a time deliver every moment that they filmed betw
 ) {
   var rng = random.new(seed), habits: List<Habit> = [:visits, :visits, each(Habit.all)]
   rng.shuffle(edit habits)
-  var game = relay_match(edit rng)
+  var game = relay_match(edit rng, names_phones: each(false, true))
   for phone in 0..3 {
     game.check_moments()
     game.disconnect(phone)
@@ -910,6 +941,47 @@ test "a stretch isn't asked for if the frames that lead up to a later one show i
   game.connect(1)
   game.mark_or_unmark("m1", span(0, 40))
   expect game.ask(0) is none and game.ask(1) == span(0, 6)
+}
+
+// ## Named cameras
+
+test "a named moment keeps its camera inside one that names none, or names another" {
+  var game = game_with_frames([1, 1, 1], [5, 5, 5])
+  game.mark_or_unmark("m0", span(0, 30), each(none, some(0)))
+  game.mark_or_unmark("m1", span(0, 10), 1)
+  expect game.ask(0) == span(0, 3) and game.ask(1) == span(0, 5)
+}
+
+test "two moments share footage though a named one lies between them" {
+  var game = Game()
+  for phone in 0..3 { game.connect(phone) }
+  game.film(0, 2, [true])
+  game.film(1, 0, [true, false, false, false, false])
+  game.index(2, 0, List.filled(5, Entry { millis: 10, size: 6, is_keyframe: true }))
+  game.mark_or_unmark("m0", span(10, 20))
+  game.mark_or_unmark("m1", span(20, 30), 0)
+  game.mark_or_unmark("m2", span(30, 40))
+  expect game.ask(0) == span(0, 1) and game.ask(1) == span(0, 8) and game.ask(2) is none
+}
+
+test "a named phone is asked for its part of a moment, whether or not the rest is within reach" {
+  var game = Game()
+  for phone in 0..3 { game.connect(phone) }
+  game.film(0, 0, [true, true])
+  game.film(1, 0, [true, true])
+  game.film(2, 2, [true])
+  if each(false, true) { game.disconnect(2) }
+  game.mark_or_unmark("m0", span(0, 30), 1)
+  expect game.ask(0) is none and game.ask(1) == span(0, 4)
+}
+
+test "a ready clip is dropped if its moment is marked again from another phone before any plan" {
+  var game = game_with_frames([1], [5])
+  game.mark_or_unmark("m0", span(0, 10))
+  expect game.upload(0, 1_000)
+  _ = game.saved.unmark(game.id, "m0")
+  game.saved.mark(game.id, "m0", span(0, 10), "b")
+  expect game.court.ask(game.saved, "b", game.phones[1].session) == span(0, 5)
 }
 
 // ## Lapses

@@ -1264,6 +1264,102 @@ test "the named phone is listed until its moment is unmarked, even across a rest
   })
 }
 
+// The phone is asked for just that piece, and uploads it.
+fn expect_upload(phone: Str, offset: Int, size: Int) {
+  expect receive(phone) == "SEND {offset} {size}\n" and upload(phone, offset, size) == "OK\n"
+}
+
+test "a clip comes from the named phone, though another is cheaper" {
+  with_two_cameras(() => {
+    mark_from("south", "goal", 2_000, 5_000)
+    expect_upload("south", 600, 900)
+    expect receive("north") == ""
+    expect clip("goal") == "OK 1\n" + part("south", 2_000, 5_000, 600, 900)
+    expect listing() == "OK 1\ngoal 2000 5000 ready from:south\n"
+    expect send("scorer", "STAR goal\n") == "OK\n"
+    expect listing() == "OK 1\ngoal 2000 5000 ready starred from:south\n"
+  })
+}
+
+// The goal is ready from north. Then it's marked again from south, which has been asked for it.
+fn with_goal_marked_again(scenario: fn()) {
+  with_two_cameras(() => {
+    mark("goal", 2_000, 5_000)
+    expect_upload("north", 200, 300)
+    expect statuses() == "ready"
+    expect send("scorer", "MARK goal 2000 5000 south\nUNMARK goal\n") == "ERR exists\nOK\n"
+    mark_from("south", "goal", 2_000, 5_000)
+    expect receive("south") == "SEND 600 900\n" and statuses() == "uploading"
+    scenario()
+  })
+}
+
+test "a clip comes from the named phone though the server has another's, even after a restart" {
+  with_goal_marked_again(() => {
+    expect upload("south", 600, 900) == "OK\n"
+    expect clip("goal") == "OK 1\n" + part("south", 2_000, 5_000, 600, 900)
+    restart()
+    expect clip("goal") == "OK 1\n" + part("south", 2_000, 5_000, 600, 900)
+    expect listing() == "OK 1\ngoal 2000 5000 ready from:south\n"
+  })
+}
+
+test "moments that name no phone share a named one's footage, if that's cheaper" {
+  with_two_cameras(() => {
+    mark_from("south", "goal", 2_000, 8_000)
+    expect receive("south") == "SEND 600 1800\n"
+    mark("pass", 3_000, 6_000)
+    expect receive("north") == "" and upload("south", 600, 1_800) == "OK\n"
+    expect clip("pass") == "OK 1\n" + part("south", 3_000, 6_000, 900, 900)
+    mark("late", 7_000, 12_000)
+    expect_upload("north", 700, 500)
+    expect listing().ends_with("\nlate 7000 12000 ready\n")
+  })
+}
+
+test "the same time can be marked from two phones, and each one's footage is uploaded once" {
+  with_two_cameras(() => {
+    mark_from("north", "near", 2_000, 5_000)
+    expect_upload("north", 200, 300)
+    mark_from("south", "far", 2_000, 5_000)
+    expect_upload("south", 600, 900)
+    mark_from("south", "more", 4_000, 6_000)
+    expect_upload("south", 1_500, 300)
+    expect clip("near") == "OK 1\n" + part("north", 2_000, 5_000, 200, 300)
+    expect clip("far") == "OK 1\n" + part("south", 2_000, 5_000, 600, 900)
+    expect clip("more") == "OK 1\n" + part("south", 4_000, 6_000, 1_200, 600)
+  })
+}
+
+test "another camera stands in for a named phone that hangs up, stalls or has lost the footage" {
+  with_two_cameras(() => {
+    mark_from("south", "goal", 2_000, 5_000)
+    expect receive("south") == "SEND 600 900\n"
+    match each(0, 1, 2) {
+      0 => leave("south")
+      1 => wait(31s)
+      else => expect send("south", "LOST 600 900\n") == "OK\n"
+    }
+
+    expect_upload("north", 200, 300)
+    expect listing() == "OK 1\ngoal 2000 5000 ready from:south\n"
+    expect clip("goal") == "OK 1\n" + part("north", 2_000, 5_000, 200, 300)
+  })
+}
+
+test "a moment isn't missing if the named phone hasn't indexed it, and that can still win it" {
+  with_server(() => {
+    open_match()
+    expect film("north", 0, 30_000) == "" and join("south") == "OK 0\n"
+    mark_from("south", "goal", 2_000, 5_000)
+    expect receive("north") == "SEND 200 300\n" and statuses() == "uploading"
+    expect send("south", index_line(0, 30_000, 300)) == "OK\nSEND 600 900\n"
+    expect upload("north", 200, 300) == "OK\n" and statuses() == "uploading"
+    expect upload("south", 600, 900) == "OK\n"
+    expect clip("goal") == "OK 1\n" + part("south", 2_000, 5_000, 600, 900)
+  })
+}
+
 // ## Deleting
 
 test "deleting a match sends its phones away, frees its name, and leaves other matches alone" {

@@ -21,7 +21,9 @@ spec fn Court.has_just_marked_clips(self, saved: State) -> Bool {
 
 // It has the same moments, and the clips that were ready are untouched.
 spec fn Court.keeps_clips_of(self, before: Court, saved: State) -> Bool {
-  (every name, clip in @clips { before.clips.get(name)?.moment == clip.moment })
+  (every name, clip in @clips {
+    before.clips.get(name) is some(was) and was.moment == clip.moment and was.named == clip.named
+  })
     and every name, clip in before.clips {
       @clips.has(name) and if is_ready(saved, @id, clip) { @clips.get(name) == clip }
     }
@@ -206,7 +208,7 @@ fn Court.take_turn(self, saved: State, clip: Clip, budget: Budget) -> Frozen<Tur
   }
 
   moment = clip.moment
-  sources = @sources(saved, moment, budget.free)
+  sources = @sources(saved, moment, clip.named, budget.free)
   (plan, left_out) = @plan_within(moment, sources, budget)
 
   var begun = List<Part>()
