@@ -1360,6 +1360,36 @@ test "a moment isn't missing if the named phone hasn't indexed it, and that can 
   })
 }
 
+test "a named moment is planned at its turn, and a capped one ahead of it stays capped" {
+  with_server(() => {
+    open_match()
+    film_within(300, "north", 0, 30_000, 100)
+    film_within(900, "south", 0, 30_000, 300)
+    mark("big", 10_000, 20_000)
+    expect statuses() == "capped"
+    mark_from("south", "goal", 22_000, 25_000)
+    expect_upload("south", 6_600, 900)
+    expect receive("north") == "" and statuses() == "capped ready"
+    expect usage() == "OK 2\nnorth here 0 0 300\nsouth here 900 0 900\n"
+  })
+}
+
+test "a moment isn't capped if its named phone is spent on earlier turns, and a star wins it back" {
+  with_server(() => {
+    open_match()
+    film_within(600, "north", 0, 30_000, 100)
+    film_within(1_200, "south", 0, 30_000, 300)
+    mark_from("south", "first", 0, 1_000)
+    mark_from("south", "second", 10_000, 13_000)
+    mark_from("south", "goal", 20_000, 23_000)
+    expect receive("south") == "SEND 0 300\n" and receive("north") == "SEND 2000 300\n"
+    expect send("scorer", "STAR goal\n") == "OK\n"
+    expect upload("south", 0, 300) == "OK\nSEND 6000 900\n"
+    expect upload("north", 2_000, 300) == "OK\nSEND 1000 300\n"
+    expect statuses() == "ready uploading uploading"
+  })
+}
+
 // ## Deleting
 
 test "deleting a match sends its phones away, frees its name, and leaves other matches alone" {

@@ -60,12 +60,37 @@ proof fn smallest_is_cheapest(source: Source, shot: Shot, moment: Span, budget: 
   }
 }
 
+// Giving a named camera as much as it can show moves the handovers, and that alone mustn't cost the
+// moment its clip.
 pub fn plan(moment: Span, sources: [Source], budget: Budget) -> Attempt {
   claim if result.parts is some(parts) {
     planner.show_all(parts, moment) and budget.short_phones(parts).is_empty()
   }
 
   // There's always a clip if one phone that's within reach has it all, and can afford that.
+  claim every source in sources {
+    if source.turn is not none
+        and can_supply(source, moment, budget)
+        and are_consistent(sources, budget) {
+      result.parts is not none
+    }
+  }
+
+  attempt = fit(moment, sources, budget)
+  if attempt.parts is not none or not sources.any(source => source.camera.is_named) {
+    return attempt
+  }
+
+  unnamed =
+    sources.map(source => Source { ..source, camera: Camera { ..source.camera, is_named: false } })
+  fit(moment, unnamed, budget)
+}
+
+fn fit(moment: Span, sources: [Source], budget: Budget) -> Attempt {
+  claim if result.parts is some(parts) {
+    planner.show_all(parts, moment) and budget.short_phones(parts).is_empty()
+  }
+
   claim every source in sources {
     if source.turn is not none
         and can_supply(source, moment, budget)
@@ -195,5 +220,6 @@ fn camera_of(source: Source, budget: Budget, left_out: Set<Name>) -> Camera {
     phone,
     footage: if left_out.has(phone) { filmed.within(free) } else { filmed },
     paid_for: free,
+    is_named: source.camera.is_named,
   }
 }

@@ -58,3 +58,20 @@ test "a moment is begun without the phones that were left out" {
   expect describe(begin(span(0, 40), sources, budget_of([]), Set.of(["a"]))) == "b 0-20"
   expect begin(span(0, 40), sources, budget_of([]), Set.of(["c"])).is_empty()
 }
+
+fn named(take unnamed: Source) -> Source {
+  Source { ..unnamed, camera: Camera { ..unnamed.camera, is_named: true } }
+}
+
+test "a named phone supplies a clip just if it can afford all of it" {
+  sources = [source("a", "KKKK", 1), named(source("b", "KKKK", 2))]
+  expect planned(sources, budget_of([("b", 8)])) == "b 0-40"
+  expect planned(sources, budget_of([("b", 7)])) == "a 0-40"
+}
+
+test "naming a phone doesn't lose a clip in parts that the allowances would have covered" {
+  sources = [source("a", "KKK", 1), named(source("b", " KKK", 2))]
+  expect planned(sources, budget_of([("b", 6)])) == "a 0-10, b 10-40"
+  expect planned(sources, budget_of([("b", 5)])) == "a 0-30, b 30-40"
+  expect planned(sources, budget_of([("b", 1)])) == "no clip"
+}

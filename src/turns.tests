@@ -35,14 +35,26 @@ fn span_set(bytes: Set<Int>) -> SpanSet {
   set
 }
 
-fn Game.camera(self, phone: Int, due: [Part], reach: Reach, is_left_out: Bool) -> Camera {
+fn Game.camera(
+  self,
+  phone: Int,
+  named: Int?,
+  due: [Part],
+  reach: Reach,
+  is_left_out: Bool,
+) -> Camera {
   free = @bytes_in(due, phone)
   var filmed = Footage()
   for frame in ModelPhone { ..@phones[phone], is_connected: false }.frames_within(reach) {
     if not is_left_out or positions(frame.bytes).all(at => free.has(at)) { filmed.push(frame) }
   }
 
-  Camera { phone: phone_names[phone], footage: filmed, paid_for: span_set(free) }
+  Camera {
+    phone: phone_names[phone],
+    footage: filmed,
+    paid_for: span_set(free),
+    is_named: named == phone,
+  }
 }
 
 fn ModelPhone.place_for(self, moment: Span) -> Int {
@@ -50,19 +62,26 @@ fn ModelPhone.place_for(self, moment: Span) -> Int {
 }
 
 // Returns a clip's parts, or no parts, and the phones that were left out.
-fn Game.fit(self, moment: Span, due: [Part], is_everyone_here: Bool) -> (List<Part>, List<Int>) {
+fn Game.fit(
+  self,
+  moment: Span,
+  named: Int?,
+  due: [Part],
+  is_everyone_here: Bool,
+) -> (List<Part>, List<Int>) {
   var left_out = List<Int>()
   loop {
     clips = (@phones.map(it => it.place_for(moment)) + [0]).sorted().filter_map(place => {
       cameras = positions(span(0, 3)).map(phone => {
         model = @phones[phone]
         is_used = (is_everyone_here or model.is_connected) and model.place_for(moment) <= place
-        @camera(phone, due, if is_used { :filmed } else { :reachable }, left_out.has(phone))
+        @camera(phone, named, due, if is_used { :filmed } else { :reachable }, left_out.has(phone))
       })
 
       planner.plan(moment, cameras)
     })
 
+    if clips.is_empty() and named is not none { return @fit(moment, none, due, is_everyone_here) }
     parts = clips.first() else return ([], left_out)
     short = @short_of(due, parts)
     if short.is_empty() { return (parts, left_out) }
@@ -70,11 +89,13 @@ fn Game.fit(self, moment: Span, due: [Part], is_everyone_here: Bool) -> (List<Pa
   }
 }
 
-fn Game.model_turn(self, moment: Span, due: [Part]) -> ModelClip {
-  var (parts, left_out) = @fit(moment, due, false)
+fn Game.model_turn(self, name: Name, due: [Part]) -> ModelClip {
+  moment = @moments[name]
+  named = @named.get(name)
+  var (parts, left_out) = @fit(moment, named, due, false)
   status: Status = if parts.is_empty() { :waiting } else { :uploading }
   if parts.is_empty() {
-    (with_everyone, also_left_out) = @fit(moment, due, true)
+    (with_everyone, also_left_out) = @fit(moment, named, due, true)
     if with_everyone.is_empty() { return ModelClip { status: :capped } }
     left_out.extend(also_left_out)
   } else if parts.all(it => @phones[phone_of(it)].place_for(moment) == 0 or @has_uploaded(it)) {
@@ -82,7 +103,7 @@ fn Game.model_turn(self, moment: Span, due: [Part]) -> ModelClip {
   }
 
   sources = positions(span(0, 3)).map(phone => Source {
-    camera: @camera(phone, due + parts, :filmed, left_out.has(phone)),
+    camera: @camera(phone, named, due + parts, :filmed, left_out.has(phone)),
     held: span_set(@phones[phone].uploaded),
     turn: if @phones[phone].is_connected { @phones[phone].place_for(moment) } else { none },
   })
@@ -108,7 +129,7 @@ fn Game.usual_clips(self, usual: Game) -> List<ModelClip>? {
   for name in @turn_order() {
     var clip = usual.clip_of(name)
     if clip.status is :waiting | :capped {
-      clip.status = @model_turn(@moments[name], due).status
+      clip.status = @model_turn(name, due).status
       if clip.status is :capped { clip.begun.clear() }
     }
 
@@ -122,7 +143,7 @@ fn Game.usual_clips(self, usual: Game) -> List<ModelClip>? {
 fn Game.clips_by_turns(self) -> List<ModelClip> {
   var clips = List<ModelClip>()
   for name in @turn_order() {
-    clips.push(@model_turn(@moments[name], clips.flat_map(it => it.parts + it.begun)))
+    clips.push(@model_turn(name, clips.flat_map(it => it.parts + it.begun)))
   }
 
   clips
@@ -158,7 +179,7 @@ fn Game.is_capped_after(self, usual: Game, name: Name) -> Bool {
   order = @turn_order()
   ahead = order[..order.find(name) else panic("it has a turn")]
   due = ahead.flat_map(it => usual.parts_of(it) + usual.begun_of(it))
-  @model_turn(@moments[name], due).status is :capped
+  @model_turn(name, due).status is :capped
 }
 
 // These don't depend on how the cameras were chosen.
@@ -199,6 +220,19 @@ fn Game.check_capped(self) {
       shot = model.smallest_shot(@moments[name], :filmed) else continue
       expect @short_of(due, [Part { phone: phone_names[phone], shot }]) == [phone]
     }
+  }
+}
+
+// No moment has a stand-in that its named phone could supply, after those ahead of it.
+fn Game.check_stand_ins(self) {
+  var due = List<Part>()
+  for name in @turn_order() {
+    clip = @clip_of(name)
+    if @named_part(name) is some(part) and @phones[phone_of(part)].place_for(@moments[name]) == 0 {
+      expect clip.parts == [part] or @short_of(due, [part]) == [phone_of(part)]
+    }
+
+    due += clip.parts + clip.begun
   }
 }
 
@@ -246,7 +280,11 @@ fn Game.take_rationed_step(edit self, edit rng: random.Rng) {
     6 => @damage(phone)
     7..=8 => {
       start = rng.below(70)
-      @mark_or_unmark(moment_names[rng.below(4)], span(start, start + 1 + rng.below(50)))
+      @mark_or_unmark(
+        moment_names[rng.below(4)],
+        span(start, start + 1 + rng.below(50)),
+        @draw_phone(edit rng),
+      )
     }
     9 => {
       _ = @ask(phone)
@@ -258,14 +296,15 @@ fn Game.take_rationed_step(edit self, edit rng: random.Rng) {
   }
 }
 
-fn play_with_allowances(seed: u32) {
+fn play_with_allowances(seed: u32, names_phones: Bool = false) {
   var rng = random.new(seed)
-  var game = relay_match(edit rng)
+  var game = relay_match(edit rng, names_phones)
   for _ in 0..60 {
     game.take_rationed_step(edit rng)
     game.check_allowances()
     if game.has_asked_since_plan or not game.has_allowances() { continue }
     game.check_capped()
+    game.check_stand_ins()
     game.check_turns()
   }
 
@@ -287,6 +326,10 @@ test "a match with allowances agrees with a plain model, and no upload is left h
   play_with_allowances(seed)
 }
 
+test "so does a match with allowances and named cameras" (seed: u32) {
+  play_with_allowances(seed, names_phones: true)
+}
+
 test "a match whose usual plans counted on a piece that didn't come" {
   play_with_allowances(4_027_904_954)
 }
@@ -297,7 +340,7 @@ test "a match whose usual plans fit once a turn has made a clip ready" {
 
 test "allowances that cover everything change no plan" (frames: Frames, seed: u32) {
   var rng = random.new(seed)
-  var plain = relay_match(edit rng)
+  var plain = relay_match(edit rng, names_phones: each(false, true))
   var limited = copy plain, same_rng = copy rng
   for phone in 0..3 { limited.allow(phone, 1_000_000) }
   for _ in 0..60 {
