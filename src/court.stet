@@ -83,6 +83,11 @@ pub fn Court.connect(edit self, saved: State, phone: Name, session: SessionId) {
   // After a restart, this finds the clips that were ready before the phone can be given their work.
   @plan_new(saved)
 
+  // A moment that names it may be ready only because it was away, and the server held other
+  // footage.
+  id = @id
+  @clips.retain((name, clip) => clip.named != phone or not has_new_stand_in(saved, id, name, clip))
+
   @end_link(saved, phone)
   @links[phone] = session
   @revision += 1
@@ -320,6 +325,27 @@ pub fn Court.delivery(self, saved: State, name: Name) -> Delivery {
 
 fn is_ready(saved: State, id: MatchId, clip: Clip) -> Bool {
   clip.plan is :parts(parts) and parts.all(part => saved.holds(id, part.phone, part.shot.bytes))
+}
+
+// The clip is ready with footage from a phone that it doesn't name, and that isn't yet to be kept.
+fn has_new_stand_in(saved: State, id: MatchId, name: Name, clip: Clip) -> Bool {
+  clip.named is some(named)
+    and clip.plan is :parts(parts)
+    and parts.any(part => part.phone != named)
+    and is_ready(saved, id, clip)
+    and not saved.keeps_stand_in(id, name)
+}
+
+pub fn Court.new_stand_ins(self, saved: State) -> List<Name> {
+  @clips.filter_map((name, clip) => if has_new_stand_in(saved, @id, name, clip) {
+    name
+  } else {
+    none
+  })
+}
+
+pub fn Court.uses_any(self, name: Name, phone: Name, bytes: Span) -> Bool {
+  @clips[name].all_parts().any(part => part.phone == phone and part.shot.bytes.overlaps(bytes))
 }
 
 // A phone that had lost the moment may finish its clip after all, and then what was begun is

@@ -86,6 +86,7 @@ type Game {
   named: Map<Name, Int> = Map(),
   names_phones: Bool = false,  // whether random marks may
   was_ready: Set<Name> = Set(),
+  unseen: Set<Name> = Set(),  // those that a restart made ready, until the scorer is shown them
   delivered: Map<Name, List<Part>> = Map(),  // since the last restart
   given_up_at: Int? = none,  // the Court's revision when bytes last stopped being on their way
   has_asked_since_plan: Bool = false,  // Asking for a piece changes no plan by itself.
@@ -107,6 +108,7 @@ fn Game.connect(edit self, phone: Int) {
   @court.connect(@saved, phone_names[phone], @phones[phone].session)
   if @phones[phone].asked is not none { @court.disconnect(@saved, phone_names[phone], replaced) }
   @set_connected(phone, true)
+  @was_ready.retain(name => not (@unseen.has(name) and @named.get(name) == phone))
   @check_cheapest()
 }
 
@@ -163,8 +165,13 @@ fn Game.restart(edit self) {
 
   // No phone is within reach, so a moment that can be shown is one that the server has.
   for name, moment in copy @moments {
-    if can_show(@phones, moment, :reachable) { _ = @was_ready.add(name) }
+    if can_show(@phones, moment, :reachable) and @was_ready.add(name) { _ = @unseen.add(name) }
   }
+}
+
+fn Game.show_scorer(edit self) {
+  for name in @court.new_stand_ins(@saved) { @saved.keep_stand_in(@id, name) }
+  @unseen.clear()
 }
 
 fn Game.index(edit self, phone: Int, pause: Int, entries: [Entry]) {
@@ -357,6 +364,7 @@ fn Game.named_part(self, name: Name) -> Part? {
 }
 
 fn Game.check_moments(edit self) {
+  @show_scorer()
   for name, moment in copy @moments {
     status = @court.status(@saved, name)
     expect (status == :missing) == not can_show(@phones, moment, :filmed)

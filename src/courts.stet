@@ -54,6 +54,24 @@ pub fn replan_near(id: MatchId, time: Span) {
   change(id, (court, saved) => court.replan_near(saved, time))
 }
 
+// Returns what `describe` has to tell the scorer of the moments that `is_shown` picks. A clip
+// that's shown as ready has to stay so, and that's saved first if it has a stand-in.
+pub fn report<T: Owned>(
+  id: MatchId,
+  is_shown: pure fn(Name) -> Bool uses nothing,
+  describe: pure fn(Court, State) -> T fails Rejection uses nothing,
+) -> T {
+  loop {
+    (stand_ins, description) = change(id, (court, saved) => {
+      court.plan_new(saved)
+      (court.new_stand_ins(saved).filter(name => is_shown(name)), describe(court, saved))
+    })
+
+    if stand_ins.is_empty() { return description }
+    state.keep_stand_ins(id, stand_ins)
+  }
+}
+
 // ## Sessions
 
 // However a connection ends, its session is dropped and the plans are brought up to date. That also
@@ -100,8 +118,14 @@ pub fn PhoneSession.ask(self) -> Span? {
   change(@match_id, (court, saved) => court.ask(saved, @phone, @id))
 }
 
+// A stand-in that this piece finished is kept, so that the upload isn't wasted.
 pub fn PhoneSession.note_upload(self, bytes: Span) {
-  change(@match_id, (court, saved) => court.note_upload(saved, @phone, @id, bytes))
+  finished = change(@match_id, (court, saved) => {
+    court.note_upload(saved, @phone, @id, bytes)
+    court.new_stand_ins(saved).filter(name => court.uses_any(name, @phone, bytes))
+  })
+
+  if not finished.is_empty() { state.keep_stand_ins(@match_id, finished) }
 }
 
 pub fn PhoneSession.note_loss(self, bytes: Span) {

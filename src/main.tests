@@ -1390,6 +1390,74 @@ test "a moment isn't capped if its named phone is spent on earlier turns, and a 
   })
 }
 
+test "a named phone that comes back is still asked, though the server has another's footage" {
+  with_goal_marked_again(() => {
+    if each(false, true) { restart() }
+    for phone in ["south", "north"] { leave(phone) }
+    expect join("north") == "OK 3000\n"
+    mark("pass", 20_000, 21_000)
+    expect_upload("north", 2_000, 100)
+    expect clip("pass").starts_with("OK 1\n")
+
+    expect join("south") == "OK 9000\nSEND 600 900\n" and statuses() == "uploading ready"
+    expect upload("south", 600, 900) == "OK\n"
+    expect clip("goal") == "OK 1\n" + part("south", 2_000, 5_000, 600, 900)
+  })
+}
+
+// South comes back, and is too late for the goal.
+fn expect_north_stays() {
+  expect join("south") == "OK 9000\n"
+  expect clip("goal") == "OK 1\n" + part("north", 2_000, 5_000, 200, 300)
+}
+
+test "a stand-in that the scorer has been shown stays ready, until the moment is marked again" {
+  with_goal_marked_again(() => {
+    leave("south")
+    expect send("scorer", each("LIST\n", "CLIP goal\n")).starts_with("OK 1\n")
+    if each(false, true) { restart() }
+    expect_north_stays()
+
+    expect send("scorer", "UNMARK goal\n") == "OK\n"
+    mark_from("south", "goal", 2_000, 5_000)
+    expect receive("south") == "SEND 600 900\n"
+  })
+}
+
+test "a stand-in that a phone has uploaded stays ready, though the scorer hasn't looked" {
+  with_two_cameras(() => {
+    leave("south")
+    mark_from("south", "goal", 2_000, 5_000)
+    expect_upload("north", 200, 300)
+    if each(false, true) { restart() }
+    expect_north_stays()
+  })
+}
+
+test "a scorer who looks just as the named phone comes back is never shown a clip that's taken back" {
+  with_goal_marked_again(() => {
+    leave("south")
+    (shown, greeting) = simulate(only: [], () => tasks.all(() => statuses(), () => join("south")))
+    expect statuses() == shown
+    expect greeting == if shown == "ready" { "OK 9000\n" } else { "OK 9000\nSEND 600 900\n" }
+  })
+}
+
+test "whatever fails, a confirmed mark keeps its phone, and a stand-in that was shown stays ready" {
+  with_goal_marked_again(() => {
+    leave("south")
+    (listed, marked) = simulate(() => (listing(), send("scorer", "MARK late 40000 41000 north\n")))
+
+    close("scorer")
+    open_match()
+    if listed.starts_with("OK 1\n") { expect_north_stays() }
+
+    if marked == "OK\n" {
+      expect listing().ends_with("\nlate 40000 41000 missing from:north\n")
+    }
+  })
+}
+
 // ## Deleting
 
 test "deleting a match sends its phones away, frees its name, and leaves other matches alone" {

@@ -57,15 +57,18 @@ fn respond(edit connection: listener.Connection, id: MatchId, request: ScorerReq
 }
 
 fn listing(id: MatchId) -> Text {
-  lines = courts.change(id, (court, saved) => {
-    court.plan_new(saved)
-    starred = saved.starred(id)
-    saved.moments_of(id).map(((name, moment)) => {
-      star = if starred.has(name) { " starred" } else { "" }
-      from = if saved.named_phone(id, name) is some(phone) { " from:{phone}" } else { "" }
-      "{name} {moment.start} {moment.end} {court.status(saved, name).name}{star}{from}\n"
-    })
-  })
+  lines = courts.report(
+    id,
+    _ => true,
+    (court, saved) => {
+      starred = saved.starred(id)
+      saved.moments_of(id).map(((name, moment)) => {
+        star = if starred.has(name) { " starred" } else { "" }
+        from = if saved.named_phone(id, name) is some(phone) { " from:{phone}" } else { "" }
+        "{name} {moment.start} {moment.end} {court.status(saved, name).name}{star}{from}\n"
+      })
+    },
+  )
 
   reply_with(lines)
 }
@@ -86,11 +89,7 @@ fn usage(id: MatchId) -> Text {
 fn reply_with(lines: [Text]) -> Text { "OK {lines.size}\n{lines.join("")}" }
 
 fn send_clip(edit connection: listener.Connection, id: MatchId, name: Name) {
-  delivery = courts.change(id, (court, saved) => {
-    court.plan_new(saved)
-    court.delivery(saved, name)
-  })
-
+  delivery = courts.report(id, it => it == name, (court, saved) => court.delivery(saved, name))
   match delivery {
     :not_ready(status) => connection.send("ERR {status.name}\n")
     :ready(parts) => {

@@ -58,8 +58,9 @@ pub fn Phone.answered(self) -> SpanSet {
 data StoredPiece { bytes: List<u8> }
 data Star {}
 
-// The phone that a moment's clip is to come from.
-data NamedCamera { phone: Name }
+// The phone that a moment's clip is to come from. `keeps_stand_in` says that the clip is ready with
+// another's footage, and has to stay ready. Held bytes alone can't tell that after a restart.
+data NamedCamera { phone: Name, keeps_stand_in: Bool = false }
 
 pub type State {
   matches_opened: Int = 0,
@@ -473,6 +474,23 @@ pub fn State.unmark(edit self, id: MatchId, name: Name) -> Span {
   @stars.remove((id, name))
   @named_cameras.remove((id, name))
   moment
+}
+
+pub fn State.keeps_stand_in(self, id: MatchId, name: Name) -> Bool {
+  @named_cameras.get((id, name))?.keeps_stand_in == true
+}
+
+// Clips can still be fetched when there's no room for other changes.
+pub fn keep_stand_ins(id: MatchId, names: [Name]) {
+  database.change(rules.no_caller(), (state, tx) => {
+    tx.allow_when_full()
+    for name in names { state.keep_stand_in(id, name) }
+  })
+}
+
+pub fn State.keep_stand_in(edit self, id: MatchId, name: Name) {
+  camera = @named_cameras.get((id, name)) else return  // It has just been unmarked.
+  @named_cameras.put((id, name), NamedCamera { ..camera, keeps_stand_in: true })
 }
 
 pub fn State.starred(self, id: MatchId) -> Set<Name> {

@@ -184,6 +184,7 @@ fn Game.is_capped_after(self, usual: Game, name: Name) -> Bool {
 
 // These don't depend on how the cameras were chosen.
 fn Game.check_allowances(edit self) {
+  @show_scorer()
   var due = List<Part>()
   for name, moment in copy @moments {
     clip = @clip_of(name)
