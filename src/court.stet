@@ -389,7 +389,7 @@ spec fn Court.has_only_marked_clips(self, saved: State) -> Bool {
 }
 
 // A moment may have been unmarked, and then marked with another time or phone.
-fn is_marked(saved: State, id: MatchId, name: Name, clip: Clip) -> Bool {
+spec fn is_marked(saved: State, id: MatchId, name: Name, clip: Clip) -> Bool {
   saved.moment(id, name) == clip.moment and saved.named_phone(id, name) == clip.named
 }
 
@@ -404,8 +404,11 @@ fn Court.replan(edit self, saved: State, is_affected: fn(Clip) -> Bool) {
 
   id = @id
   clip_count = @clips.size
+  named_phones = saved.named_phones(id)
   @clips.retain((name, clip) => {
-    is_marked(saved, id, name, clip) and (not is_affected(clip) or is_ready(saved, id, clip))
+    saved.moment(id, name) == clip.moment
+      and named_phones.get(name) == clip.named
+      and (not is_affected(clip) or is_ready(saved, id, clip))
   })
 
   unplanned = saved.moments_of(id).filter(((name, _)) => not @clips.has(name))

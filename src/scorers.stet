@@ -62,9 +62,10 @@ fn listing(id: MatchId) -> Text {
     _ => true,
     (court, saved) => {
       starred = saved.starred(id)
+      named_phones = saved.named_phones(id)
       saved.moments_of(id).map(((name, moment)) => {
         star = if starred.has(name) { " starred" } else { "" }
-        from = if saved.named_phone(id, name) is some(phone) { " from:{phone}" } else { "" }
+        from = if named_phones.get(name) is some(phone) { " from:{phone}" } else { "" }
         "{name} {moment.start} {moment.end} {court.status(saved, name).name}{star}{from}\n"
       })
     },

@@ -445,6 +445,13 @@ pub fn State.named_phone(self, id: MatchId, name: Name) -> Name? {
   @named_cameras.get((id, name))?.phone
 }
 
+// Planning looks at every moment for each piece, and this spares it a search of the table for each.
+pub fn State.named_phones(self, id: MatchId) -> Map<Name, Name> {
+  claim every name: Name { result.get(name) == @named_phone(id, name) }
+
+  Map.of_pairs(@named_cameras.all().under(id).map(row => (row.key().1, row.value().phone)))
+}
+
 pub fn State.mark(edit self, id: MatchId, name: Name, moment: Span, phone: Name? = none) {
   @check_match(id)
   if @moments.get((id, name)) is some(marked) {
