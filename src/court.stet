@@ -572,6 +572,13 @@ spec fn Court.can_supply(self, saved: State, moment: Span, phone: Name, shot: Sh
     and (@links.has(phone) or saved.holds(@id, phone, shot.bytes))
 }
 
+spec fn Court.can_ask_for_whole(self, saved: State, moment: Span, phone: Name) -> Bool {
+  saved.has_phone(@id, phone)
+    and saved.footage(@id, phone, moment).has_whole(moment)
+    and @links.has(phone)
+    and not @has_lost_moment(phone, moment)
+}
+
 spec fn Court.can_supply_all(self, saved: State, moment: Span, cameras: [Camera]) -> Bool {
   every camera in cameras {
     every shot: Shot {
@@ -591,6 +598,11 @@ fn Court.plan_for(
   claim if result is :parts(parts) { planner.show_all(parts, moment) }
   claim if result is :parts(parts) {
     every part in parts { @can_supply(saved, moment, part.phone, part.shot) }
+  }
+
+  // No other camera is used if the named phone has it all and is within reach, whatever's paid for.
+  claim if named is some(phone) and @can_ask_for_whole(saved, moment, phone) {
+    result is :parts(parts) and parts.size == 1 and parts[0].phone == phone
   }
 
   // A moment is missing only if there's an instant of it that none of the match's phones can play.
@@ -636,7 +648,9 @@ fn Court.plan_for(
     Camera { phone, footage: saved.footage(@id, phone, moment), paid_for: bytes }
   })
 
-  if planner.plan(moment, all_cameras) is none { :missing } else { :waiting }
+  parts = planner.plan(moment, all_cameras) else return :missing
+  prove every part in parts { saved.footage(@id, part.phone, moment).can_play(part.shot) }
+  :waiting
 }
 
 // The phones that have lost the moment come after the others, and take turns as they do above.
@@ -681,6 +695,12 @@ fn Court.reachable_cameras(
   paid_for: Map<Name, SpanSet>,
 ) -> List<Camera> {
   claim @can_supply_all(saved, moment, result)
+  claim every camera in result { camera.is_named == (named == camera.phone) }
+  claim if named is some(phone)
+      and paid_for.has(phone)
+      and @can_ask_for_whole(saved, moment, phone) {
+    planner.named_can_play(result, moment)
+  }
 
   paid_for.map((phone, bytes) => {
     var filmed = saved.footage(@id, phone, moment)

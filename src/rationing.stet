@@ -27,6 +27,18 @@ pub spec fn are_consistent(sources: [Source], budget: Budget) -> Bool {
   }
 }
 
+spec fn named_can_supply(sources: [Source], moment: Span, budget: Budget) -> Bool {
+  are_consistent(sources, budget) and any source in sources {
+    source.camera.is_named and source.turn == 0 and can_supply(source, moment, budget)
+  }
+}
+
+spec fn is_from_named(parts: [Part], sources: [Source]) -> Bool {
+  parts.size == 1 and any source in sources {
+    source.camera.is_named and source.camera.phone == parts[0].phone
+  }
+}
+
 spec fn has_free_uploads(source: Source, budget: Budget) -> Bool {
   budget.free.get(source.camera.phone) is some(free)
     and every at: Int { free.has(at) or not source.held.has(at) }
@@ -76,6 +88,11 @@ pub fn plan(moment: Span, sources: [Source], budget: Budget) -> Attempt {
     }
   }
 
+  // If that's a named phone, and it needn't wait its turn, no other camera is used.
+  claim if named_can_supply(sources, moment, budget) {
+    result.parts is some(parts) and is_from_named(parts, sources)
+  }
+
   attempt = fit(moment, sources, budget)
   if attempt.parts is not none or not sources.any(source => source.camera.is_named) {
     return attempt
@@ -97,6 +114,10 @@ fn fit(moment: Span, sources: [Source], budget: Budget) -> Attempt {
         and are_consistent(sources, budget) {
       result.parts is not none
     }
+  }
+
+  claim if named_can_supply(sources, moment, budget) {
+    result.parts is some(parts) and is_from_named(parts, sources)
   }
 
   // A phone that has it all is tried before any clip in parts. So those that can't afford it are
@@ -158,6 +179,15 @@ fn plan_without(
     }
   }
 
+  claim every source in sources {
+    if source.camera.is_named
+        and source.turn == 0
+        and can_supply(source, moment, budget)
+        and not left_out.has(source.camera.phone) {
+      result is some(parts) and is_from_named(parts, sources)
+    }
+  }
+
   last_turn = sources.filter_map(source => source.turn).max() else 0
   for turn in 0..last_turn + 1 {
     invariant every source in sources {
@@ -196,7 +226,7 @@ fn plan_without(
 
 // Of a phone that's absent, or hasn't joined in yet, only what it already uploaded can be used.
 fn camera_at(turn: Int, source: Source, budget: Budget, left_out: Set<Name>) -> Camera {
-  claim result.phone == source.camera.phone
+  claim result.phone == source.camera.phone and result.is_named == source.camera.is_named
   claim if source.turn is some(own) and own <= turn and not left_out.has(result.phone) {
     result.footage == source.camera.footage
   } else {

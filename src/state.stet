@@ -449,7 +449,18 @@ pub fn State.named_phone(self, id: MatchId, name: Name) -> Name? {
 pub fn State.named_phones(self, id: MatchId) -> Map<Name, Name> {
   claim every name: Name { result.get(name) == @named_phone(id, name) }
 
-  Map.of_pairs(@named_cameras.all().under(id).map(row => (row.key().1, row.value().phone)))
+  var phones = Map<Name, Name>()
+  for row in @named_cameras.all().under(id) {
+    invariant every name: Name {
+      phones.get(name)
+        == if _rest.rows_left().get((id, name)) is none { @named_phone(id, name) } else { none }
+    }
+
+    prove @named_cameras.row((id, row.key().1)) == row.value()
+    phones[row.key().1] = row.value().phone
+  }
+
+  phones
 }
 
 pub fn State.mark(edit self, id: MatchId, name: Name, moment: Span, phone: Name? = none) {
