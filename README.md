@@ -31,9 +31,10 @@ A request is a line of words. Each gets one reply, in order: `OK …` or `ERR re
 |-|-|
 | `SCORER token match` | `OK`. This comes first, and creates the match if it's new. |
 | `MARK name start end` | `OK`. Repeating it is harmless. |
+| `MARK name start end phone` | The same, and the clip is to come from that phone. It must have signed in to this match at some time, or the reply is `ERR unknown`. Changing, adding or leaving off the phone gets `ERR exists`, so unmark the moment first. |
 | `UNMARK name` | `OK`. No more footage is asked for on its account. |
 | `STAR name`, `UNSTAR name` | `OK`. A starred moment comes first when allowances run short. Repeating either is harmless. Repeating `MARK` keeps the star, and `UNMARK` drops it. |
-| `LIST` | `OK n`, and n lines of `name start end status`. A starred moment's has a fifth word, `starred`. |
+| `LIST` | `OK n`, and n lines of `name start end status`. A starred moment's has a fifth word, `starred`. One that names a phone ends with `from:phone`. |
 | `USAGE` | `OK n`, and a line for each phone, in order of name: `phone here\|away spent owed allowance`. Owed is the bytes that it's now due to upload, including any piece on its way, and is 0 while it's away. |
 | `CLIP name` | `OK n`, and n parts. Each is a line `PART phone start end size`, and then that many bytes. If it isn't ready, `ERR status`. |
 | `DELETE` | `OK`. The match and its footage are removed. |
@@ -71,11 +72,18 @@ If the allowances cover the usual choice of cameras, it stands, but a `capped` m
 
 Plans follow at once when allowances, stars, spending, moments, footage or phones change, so a partly uploaded clip may lose its place. Ready clips stay as they are. A star doesn't change the order in which a phone is asked for its pieces.
 
+## Named cameras
+A moment that names a phone gets its clip from that phone, even if another camera is cheaper or the server already holds the moment from another. Other moments count that footage as free, or with allowances that run short, those with a later turn do. Naming a phone doesn't star the moment or change its place in the turns.
+
+**Another camera stands in if that phone can't supply the whole moment:** it's away or has stopped answering, hasn't indexed all of it, has reported it lost, or can't afford it at the moment's turn. The moment is then planned as any other, except that a clip in parts has as much from the named phone as so few parts allow. `LIST` still shows the phone that was named, and `CLIP` shows whose footage it is.
+
+The named phone wins the clip back if it can supply it before the stand-in is ready. It also does so by signing in, as after a restart, if the stand-in is footage that the server already held and the scorer hasn't been shown it as ready. Otherwise the clip stays as it is, so to try for the named phone again, unmark the moment and mark it again.
+
 ## What's proved
 **Planning,** for any moment and any cameras that the planner is given:
 - Each part of a clip is one camera's unbroken frames, and starts at a keyframe. The parts leave out no instant of the moment.
 - The parts are in order, with none to spare. No part could be cut any smaller from its camera, unless the parts beside it changed.
-- If one camera has the whole moment, the clip has just one part, and no camera that has it all would add fewer bytes to an upload.
+- If one camera has the whole moment, the clip has just one part. That's from the named camera if it has it all, and otherwise no camera that has it all would add fewer bytes to an upload.
 - Planning gives up only if there's an instant of the moment that none of the cameras can play.
 - All that holds whatever handovers are proposed, and the planner can't panic unless a count of bytes or parts overflows 64 bits.
 
@@ -89,18 +97,19 @@ Plans follow at once when allowances, stars, spending, moments, footage or phone
 - Of the shots that those frames make, just the ones with no withdrawn byte can be used, and a new usual plan uses no others.
 - Of a phone that has gone, just the shots whose bytes it has uploaded can be used, and a new usual plan uses no others.
 - When a moment is planned as missing, it has an instant that none of the match's phones can play. When its usual plan is to wait, every instant of it was filmed, and hasn't been withdrawn.
-- Planning leaves out no marked moment, and keeps no other.
+- A new usual plan is one part from the named phone, if that has all of the moment, is connected and hasn't lost the clip by failing to answer.
+- Planning leaves out no marked moment, and keeps no other. Each has the time and the named phone that were saved.
 
 **Uploads and clips:**
 - A phone is asked only for bytes that are in a marked moment's planned clip, or were chosen to begin one that isn't ready. It's never asked for bytes that the server holds, or has saved as lost. When it's due another piece, there's one as long as any such bytes are left, and its allowance covers them all.
 - A piece passes its check just when its size and SHA-256 are right. Its new bytes are saved as they arrived, and what's read back from an offset is what was saved there.
-- A clip is released for delivery only if its parts show the whole moment and all their bytes are held, and it's always released then. Planning again leaves a ready clip alone.
+- A clip is released for delivery only if its parts show the whole moment and all their bytes are held, and it's always released then. Planning again leaves a ready clip alone. That doesn't cover the stand-ins that a named phone takes back when it signs in.
 
 **Allowances:**
 - A phone is asked for a piece only if its saved spending, that piece and any others on their way fit its saved allowance. That's checked on every call, whatever the plans say.
 - Saving a piece, whole or damaged, adds just its size to what the phone has spent.
 - A `capped` moment has no clip and nothing begun, so nothing is asked for on its account.
-- For the phones and the budget that a turn is given, it doesn't cap a moment if one of them, here or away, has all of it and can afford it. That takes each phone to be listed once, with its uploads free.
+- For the phones and the budget that a turn is given, it doesn't cap a moment if one of them, here or away, has all of it and can afford it. If that's the named phone, and it's connected and hasn't lost the clip, the clip is one part from it. Both take each phone to be listed once, with its uploads free.
 
 **Every change that's saved,** starting from an empty data folder:
 - Each byte that counts as held is in exactly one saved piece, and no other byte is in any. A phone's index lines never overlap in time.
@@ -114,12 +123,13 @@ The proofs take the store's word for what its tables do, and say nothing of a ca
 - That phones which are never connected together deliver all that they filmed between them. That includes beginning each moment that needs it with the right phones, and choosing among several that have a stretch.
 - That a `LOST` is saved before it's confirmed, and that the moments which needed those bytes are planned again.
 - That another phone takes over from one that hangs up, stalls, sends damaged pieces, or keeps signing in and never answers.
+- That a named phone is saved with its mark and given to each turn, and that its moment is planned again when it becomes able to supply it. So "never another camera just because it's cheaper" is only tested for a whole match. So are its share of a clip in parts, and which stand-ins are kept and which are taken back.
 - Which bytes count as free, that the one-camera clips together leave the least to upload, and that a clip in parts changes camera where that's cheapest. The last two are compared with a search of every choice. With both kinds of clip, or several in parts, a match's total may not be the least.
 - That moments take turns in the right order and with the right budget, that the usual plans stand when they're covered, and that a turn which is remembered is still right. So "never `capped` if one phone can afford it after the moments ahead" is only tested for a whole match. So are which cameras a turn uses, and that no plan is left unfinished because it overran an allowance.
 - That every piece which arrives is counted, that those on their way are kept track of, and that allowances, stars and spending survive a restart.
 - That the piece which holds an offset is found, and that a deleted match's space is freed.
 
-Random matches, with frames that line up and frames that don't, are compared with a plain model after every step. Simulations cover races, timeouts, crashes and failing disks. The scripts in test/ run a full-size match, one at the quotas with allowances and without, a moment in 75,000 parts from phones that are never all there, and hang-ups and a shutdown on one that's slow to plan.
+Random matches, with frames that line up and frames that don't, and with named phones and without, are compared with a plain model after every step. Simulations cover races, timeouts, crashes and failing disks. The scripts in test/ run a full-size match, one at the quotas with allowances, with named phones and with neither, a moment in 75,000 parts from phones that are never all there, and hang-ups and a shutdown on one that's slow to plan.
 
 That a search of the index or the pieces stopped in the right place is checked on every call. The server can't tell whether a phone's index or clock offset is true.
 
