@@ -411,6 +411,9 @@ fn Court.replan(edit self, saved: State, is_affected: fn(Clip) -> Bool) {
       and (not is_affected(clip) or is_ready(saved, id, clip))
   })
 
+  // This keeps the proof's search short.
+  prove @has_only_marked_clips(saved)
+
   unplanned = saved.moments_of(id).filter(((name, _)) => not @clips.has(name))
   has_changed = not unplanned.is_empty() or @clips.size != clip_count
   terms = terms_of(saved, id)
@@ -445,6 +448,8 @@ fn Court.plan_as_usual(edit self, saved: State, unplanned: [(Name, Span)]) {
   spec kept = @clips
   for done, (name, moment) in unplanned {
     invariant every other, clip in kept { @clips.get(other) == clip }
+
+    // Each moment that's done has a clip.
     invariant every i in 0..done { @clips.has(unplanned[i].0) }
     invariant @has_only_marked_clips(saved)
 
@@ -453,6 +458,7 @@ fn Court.plan_as_usual(edit self, saved: State, unplanned: [(Name, Span)]) {
     @clips[name] = Clip { moment, named, offers, plan: :unplanned, begun: Frozen.of([]) }
   }
 
+  // Every moment now has its clip, and the rest only changes their plans.
   prove every name: Name { saved.moment(@id, name) is none or @clips.has(name) }
 
   // A moment that no camera has whole goes first, and makes use of what the others would need

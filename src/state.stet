@@ -584,6 +584,7 @@ pub fn State.add_piece(edit self, id: MatchId, name: Name, piece: Piece) {
   // new one was asked for this.
   gaps = phone.held.gaps(piece.span)
   for done, gap in gaps {
+    // Only the pieces change.
     invariant identical(self, State { ..old self, pieces: @pieces })
     invariant every i in 0..done {
       @pieces.row((id, name, gaps[i].start)) is some(saved)

@@ -32,6 +32,7 @@ spec fn Court.keeps_clips_of(self, before: Court, saved: State) -> Bool {
 // Undoes `ration`. Returns whether that had changed any clip which still isn't ready.
 fn Court.unration(edit self, saved: State) -> Bool {
   claim @keeps_clips_of(old self, saved)
+  claim if (old self).has_only_marked_clips(saved) { @has_only_marked_clips(saved) }
 
   recent = @recent_pieces()
   var was_rationed = false
