@@ -43,9 +43,8 @@ The rules for choosing cameras and beginning moments give the usual plan. README
 - Asking for a piece changes no plan by itself. The piece is set aside whenever plans are next made.
 - A piece that a replaced connection was asked for is on its way until it arrives or that connection ends. Meanwhile the new connection is asked for nothing, unless the allowance covers that piece on top of all that the phone is due to upload. A piece that arrives twice is spent twice, though `USAGE` shows it as owed once.
 - `ALLOW` on a connection that has been replaced gets `ERR replaced`, and changes nothing. Like `INDEX`, it gives a phone no more time for a piece that it owes.
-- A ready clip doesn't change while the server runs. After a restart it's still ready, but if the server has it complete from several cameras, it may come from another.
-- A named phone supplies the whole clip if it filmed all of the moment, is within reach, and can afford it at the moment's turn. Otherwise the moment is planned by the other rules, and other cameras stand in. That's so if the phone is away, has lost the clip, has reported the footage lost or hasn't indexed it yet. It wins the clip back if it can supply it before a stand-in is ready.
-- A ready stand-in is kept, even after a restart, once `LIST` or `CLIP` has shown it as ready or a phone has uploaded its last piece. Until then it's planned again when the named phone signs in, so a restart or a break in the signal needn't hand the moment to footage that the server happened to hold. Keeping it is saved first, so that `LIST` or `CLIP` gets `ERR down` if the disk fails.
+- A ready clip doesn't change while the server runs, unless it's a stand-in that isn't yet kept. After a restart it's still ready, but if the server has it complete from several cameras, it may come from another.
+- A ready stand-in is kept, even after a restart, once `LIST` or `CLIP` has shown it as ready or a phone has uploaded its last piece. That's saved before the reply, which is `ERR down` if the disk fails. Until then, it's planned again when the named phone signs in.
 - If the allowances leave no clip in which the named phone shows as much as it can, the clip is planned as if none were named.
 - To begin a `waiting` moment, a named phone isn't asked for a stretch that the server can already show. It's asked if it's there when the clip can be finished.
 - Unmarking a moment keeps the footage that was uploaded for it. Only deleting the match frees that.

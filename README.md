@@ -73,9 +73,9 @@ If the allowances cover the usual choice of cameras, it stands, but a `capped` m
 Plans follow at once when allowances, stars, spending, moments, footage or phones change, so a partly uploaded clip may lose its place. Ready clips stay as they are. A star doesn't change the order in which a phone is asked for its pieces.
 
 ## Named cameras
-A moment that names a phone gets its clip from that phone, even if another camera is cheaper or the server already holds the moment from another. Other moments count that footage as free, or with allowances that run short, those with a later turn do. Naming a phone doesn't star the moment or change its place in the turns.
+A moment that names a phone gets its clip from that phone, even if another camera is cheaper or the server already holds the moment from another. That footage is free to other moments, though only to the later ones when they take turns. Naming a phone doesn't star the moment or change its place in the turns.
 
-**Another camera stands in if that phone can't supply the whole moment:** it's away or has stopped answering, hasn't indexed all of it, has reported it lost, or can't afford it at the moment's turn. The moment is then planned as any other, except that a clip in parts has as much from the named phone as so few parts allow. `LIST` still shows the phone that was named, and `CLIP` shows whose footage it is.
+**Another camera stands in if that phone can't supply the whole moment:** it's away or has stopped answering, hasn't indexed all of it, has reported it lost, or can't afford it at the moment's turn. The moment is then planned as any other. If its clip is in parts, they're as few as can be, and the named phone shows as much as that allows. `LIST` still shows the phone that was named, and `CLIP` shows whose footage it is.
 
 The named phone wins the clip back if it can supply it before the stand-in is ready. It also does so by signing in, as after a restart, if the stand-in is footage that the server already held and the scorer hasn't been shown it as ready. Otherwise the clip stays as it is, so to try for the named phone again, unmark the moment and mark it again.
 
