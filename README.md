@@ -80,28 +80,31 @@ A moment that names a phone gets its clip from that phone, even if another camer
 The named phone wins the clip back if it can supply it before the stand-in is ready. It also does so by signing in, as after a restart, if the stand-in is footage that the server already held and the scorer hasn't been shown it as ready. Otherwise the clip stays as it is, so to try for the named phone again, unmark the moment and mark it again.
 
 ## What's proved
+Most of these rules are proved of one step, for whatever that step is given. How the steps are joined is mostly just tested, as the next section says.
+
 **Planning,** for any moment and any cameras that the planner is given:
 - Each part of a clip is one camera's unbroken frames, and starts at a keyframe. The parts leave out no instant of the moment.
 - The parts are in order, with none to spare. No part could be cut any smaller from its camera, unless the parts beside it changed.
 - If one camera has the whole moment, the clip has just one part. That's from the named camera if it has it all, and otherwise no camera that has it all would add fewer bytes to an upload.
 - Planning gives up only if there's an instant of the moment that none of the cameras can play.
-- All that holds whatever handovers are proposed, and the planner can't panic unless a count of bytes or parts overflows 64 bits.
+- The planner can't panic unless a count of bytes or parts overflows 64 bits.
 
-**Beginning a moment,** for any phones that are given:
+**Beginning a `waiting` moment,** before allowances are applied. A shot is one camera's unbroken frames, from a keyframe.
 - Nothing is chosen unless the phones that filmed only part of it can show all of it, with what the server holds, and one of them is absent.
 - Then every instant that a connected phone can show, and the server can't, is in a chosen shot. Each shot is a connected phone's, and shows some of the moment that the server can't.
 
-**From the index to the planner,** where a usual plan is one that's made without regard to allowances:
+**From the index to the planner,** where a usual plan is a moment's clip as it's planned without regard to allowances:
 - An index line is saved as it was parsed, with the clock offset added. It's saved only if the offset that its connection gives is the phone's current one.
 - Reading the index for a moment gives every frame that the moment could use, and only frames that the phone indexed for that match, with their times, offsets and keyframes unchanged.
-- Of the shots that those frames make, just the ones with no withdrawn byte can be used, and a new usual plan uses no others.
-- Of a phone that has gone, just the shots whose bytes it has uploaded can be used, and a new usual plan uses no others.
-- When a moment is planned as missing, it has an instant that none of the match's phones can play. When its usual plan is to wait, every instant of it was filmed, and hasn't been withdrawn.
-- A new usual plan is one part from the named phone, if that has all of the moment, is connected and hasn't lost the clip by failing to answer.
-- Planning leaves out no marked moment, and keeps no other. Each has the time and the named phone that were saved.
+- Lost bytes rule out just the shots that need them.
+- A new usual plan uses no withdrawn byte. From a phone that has gone, it uses only what has been uploaded.
+- When a moment's usual plan is `missing`, it has an instant that none of the match's phones can play. When it's `waiting`, every instant of it was filmed, and hasn't been withdrawn.
+- A new usual plan is one part from the named phone, if that has all of the moment, is connected and isn't being passed over for failing to answer.
+- The moments to be planned are just those that are marked, each with the time and the named phone that were saved.
 
 **Uploads and clips:**
-- A phone is asked only for bytes that are in a marked moment's planned clip, or were chosen to begin one that isn't ready. It's never asked for bytes that the server holds, or has saved as lost. When it's due another piece, there's one as long as any such bytes are left, and its allowance covers them all.
+- A phone is asked only for bytes that are in a marked moment's planned clip, or were chosen to begin one that isn't ready. It's never asked for bytes that the server holds, or has saved as lost.
+- When a phone is due another piece, there's one as long as any such bytes are left, unless the check of its allowance refuses.
 - A piece passes its check just when its size and SHA-256 are right. Its new bytes are saved as they arrived, and what's read back from an offset is what was saved there.
 - A clip is released for delivery only if its parts show the whole moment and all their bytes are held, and it's always released then. Planning again leaves a ready clip alone. That doesn't cover the stand-ins that a named phone takes back when it signs in.
 
@@ -109,7 +112,8 @@ The named phone wins the clip back if it can supply it before the stand-in is re
 - A phone is asked for a piece only if its saved spending, that piece and any others on their way fit its saved allowance. That's checked on every call, whatever the plans say.
 - Saving a piece, whole or damaged, adds just its size to what the phone has spent.
 - A `capped` moment has no clip and nothing begun, so nothing is asked for on its account.
-- For the phones and the budget that a turn is given, it doesn't cap a moment if one of them, here or away, has all of it and can afford it. If that's the named phone, and it's connected and hasn't lost the clip, the clip is one part from it. Both take each phone to be listed once, with its uploads free.
+- A moment isn't capped at its turn if one phone, here or away, has all of it and can afford it from what that turn is given.
+- If that's the named phone, and it's connected and isn't being passed over, the turn's planner chooses one part from it. This rule and the last assume that the turn is given each phone once, with its uploads counted as free.
 
 **Every change that's saved,** starting from an empty data folder:
 - Each byte that counts as held is in exactly one saved piece, and no other byte is in any. A phone's index lines never overlap in time.
@@ -119,14 +123,16 @@ The proofs take the store's word for what its tables do, and say nothing of a ca
 
 ## What's only tested
 - Parsing, signing in, quotas, and writing requests, replies and a clip's bytes to the connection.
+- That every marked moment gets a plan, and that what the planner chose is what's kept and delivered. So a delivered clip is proved to show its whole moment, but it's only tested that it still starts at a keyframe.
 - That plans are kept up to date as footage, moments and phones change. That includes giving the planner every camera within reach, so that no moment waits needlessly, and a clip's still being ready after a restart.
 - That phones which are never connected together deliver all that they filmed between them. That includes beginning each moment that needs it with the right phones, and choosing among several that have a stretch.
 - That a `LOST` is saved before it's confirmed, and that the moments which needed those bytes are planned again.
-- That another phone takes over from one that hangs up, stalls, sends damaged pieces, or keeps signing in and never answers.
-- That a named phone is saved with its mark and given to each turn, and that its moment is planned again when it becomes able to supply it. So "never another camera just because it's cheaper" is only tested for a whole match. So are its share of a clip in parts, and which stand-ins are kept and which are taken back.
+- That another phone takes over from one that hangs up, stalls, sends damaged pieces, or keeps signing in and never answers. So is which phones are passed over for failing to answer, and for which moments. The proofs would hold even if a phone were passed over wrongly.
+- That a named phone is saved with its mark and given to each plan and turn, and that its moment is planned again when it becomes able to supply it. So "never another camera just because it's cheaper" is only tested for a whole match. So are its share of a clip in parts, and which stand-ins are kept and which are taken back.
 - Which bytes count as free, that the one-camera clips together leave the least to upload, and that a clip in parts changes camera where that's cheapest. The last two are compared with a search of every choice. With both kinds of clip, or several in parts, a match's total may not be the least.
-- That moments take turns in the right order and with the right budget, that the usual plans stand when they're covered, and that a turn which is remembered is still right. So "never `capped` if one phone can afford it after the moments ahead" is only tested for a whole match. So are which cameras a turn uses, and that no plan is left unfinished because it overran an allowance.
-- That every piece which arrives is counted, that those on their way are kept track of, and that allowances, stars and spending survive a restart.
+- That moments take turns in the right order and with the right phones, footage and budget, that the usual plans stand when they're covered, and that a turn which is remembered is still right. So "never `capped` if one phone can afford it after the moments ahead" is only tested for a whole match. So are which cameras a turn uses, and that no plan is left unfinished because it overran an allowance.
+- That the check of an allowance doesn't refuse a phone that can pay, or has no limit.
+- That every piece which arrives is counted, that those on their way are kept track of and added up, and that allowances, stars and spending survive a restart.
 - That the piece which holds an offset is found, and that a deleted match's space is freed.
 
 Random matches, with frames that line up and frames that don't, and with named phones and without, are compared with a plain model after every step. Simulations cover races, timeouts, crashes and failing disks. The scripts in test/ run a full-size match, one at the quotas with allowances, with named phones and with neither, a moment in 75,000 parts from phones that are never all there, and hang-ups and a shutdown on one that's slow to plan.
