@@ -37,3 +37,38 @@ README.md or NOTES.md allows each of these, but each could hurt a user. In the f
 - A 60 MB clip, and `DELETE` during its delivery.
 - Eight phones with 80 minutes of index each, allowances and 500 overlapping named moments. A phone's whole index took under 10 seconds, and a sign-in under half a second. A match that's built to be slow wasn't tried.
 - Data files cut in half. The server refuses a damaged table. With a cut log, it warns and starts from what's left.
+
+## 2027-01-08, a second look
+This looked where the review above didn't: slow matches, slow links, a failing disk, upgrades and footage of a real size. Two more bugs were found. Both need a large match with long moments, though one that's within the quotas. Everything below was seen in the built server, over TCP, on four cores. A slower machine would meet both bugs with less.
+
+### Bugs
+**1. In a match that's slow to plan, a ready clip can't be fetched, and a phone that has gone is never replaced.** NOTES.md allows such a match to take seconds, but not these results.
+
+In both inputs, 16 phones, p00 to p15, connect and send `ALLOW 1000000`. They film from a two-hour match at 250 frames a second, with an `INDEX` line for each second: `K4:500`, and 249 of `4:500`. The scorer marks 23 five-minute moments end to end, from `MARK m0 0 300000 p00` on, all naming p00. All 23 are `capped`.
+- Input A: p00 filmed just the first second of every five minutes, and the others filmed all the rest. Before those moments, `MARK first 0 1000` was uploaded, and `CLIP first` delivers it. The server restarts, and the scorer sends `CLIP first`.
+- Right answer: `PART p00 0 1000 125000`. By NOTES.md, a ready clip is still ready after a restart.
+- What it did: it closed the connection after 20 seconds, with no reply. So did `LIST`, and each phone's sign-in. Another scorer's `LIST`, of an empty match, waited 10 seconds. The clip came back only after eight `UNMARK`s, of which seven got no reply.
+- Input B: the even phones skip second 100 of every five minutes, and the odd ones skip second 200. p15 hangs up and signs in again. Then p00 hangs up, and the scorer sends `MARK goal 5000 6000`.
+- Right answer: p00 is `away`, and one of the 15 connected phones is asked for the goal, by rule 7. The server does this if the same match is filmed at 50 frames a second, or if no phone is named.
+- What it did: `USAGE` went on showing p00 as `here`, and owing 125000. The goal was still `uploading` 140 seconds later, far past the 30-second limit.
+
+**2. An index that comes after the marks can take minutes, and the phone is then cut off as `slow`.**
+- Input: eight phones each send `ALLOW 100000000`, and film two hours at 50 frames a second. Each second is one `INDEX` line. Phone k, from 0, has frames of 5000 + 500k bytes, and skips second 7k of each minute. Seven send their indexes and leave. The scorer marks 24 five-minute moments, end to end. The eighth then signs in, writes its 7,080 lines (3 MB), and writes the piece that it's asked for behind them. It has written everything within 7 seconds.
+- Right answer: `OK` to every line and to the piece, in seconds. Such an index takes under 3 seconds before the marks. README.md's two minutes are a limit on the time that the phone spends, and this phone kept nobody waiting.
+- What it did: it answered 5,531 lines in 120 seconds, sent `ERR slow`, and closed the connection. The piece that the phone had paid for was neither saved nor counted.
+- With one hour marked in five-minute moments, the index took 62 seconds, against 0.4 before the marks. With four phones at 25 frames a second it took 17. With moments of 20 or 30 seconds it took 1 to 4.
+
+### For the owner to decide
+README.md or NOTES.md allows each of these, but each could hurt a user.
+1. **Should phones be asked for pieces while the disk can't save them?** With writes failing, each piece got `ERR down`, and each sign-in succeeded. A phone with `ALLOW 1000000` that kept signing in sent the same 262,144 bytes 11 times, or 2.9 MB, and none of it counted as spent. A second phone was drawn in and sent 9 pieces. Nothing but the disk's recovery ends that.
+2. **Should pieces get smaller on a poor signal?** At 2,000 bytes a second, a phone was cut off with no reply after 238,000 bytes of a full piece. It was asked for the whole piece again, and cut off again, so it pays and never delivers. At 2,500 bytes a second it succeeded.
+3. **Should the 30 seconds add up across index lines?** A phone that owed a piece sent its index a line at a time, 100 ms after each `OK`, as on a mobile link. It got `ERR slow` after 300 lines and 30 seconds, though it was never silent for long. README.md reads as if it had two minutes. A phone that doesn't wait for each `OK` isn't cut off at 30.
+4. **Should a restart settle for a clip in parts?** The server holds north's 0–6000 and south's 6000–10000. West has all of `MARK goal 4000 8000`, and is asked for it. The server restarts, and west is the first to sign in. It's asked for nothing, and the clip is in two parts, though the scorer had never seen it as ready.
+5. **Should `ERR clock` say which offset is wanted?** A phone indexed with offset 1000, and came back having measured 1001. It was refused, and its moment stayed `waiting`. No request gives the saved offset, so a phone that has forgotten it is shut out of the match.
+
+### What was tried, and showed nothing
+- About 16,300 random matches of two to six phones, checked for rules 5, 8, 12 and 13, and for plans left out of date. Each ended with phones visiting one at a time, while others kept signing in and never answered. The checks of rules 5 and 13 left out phones that had dropped twice, which the review above covers.
+- A match with 3.3 GB of clips in 500 moments, from four phones. It uploaded in a minute, in about 100 MB of memory. After a kill, every clip's bytes were right. `DELETE` brought the data folder down to 98 MB within 20 seconds.
+- Data from before `LOST` and allowances, and from before named cameras. Both open and carry on, and those releases then refuse the newer data.
+- A second server on the same folder, which is refused. A folder reached through a link, and one replaced while in use, which gives `ERR down`. Recovery once a failing disk works again. Nothing that had been confirmed was lost.
+- A 30 MB clip read over 150 seconds, connections idle for as long, 501 marks in one write, and lines cut short by a hang-up.
