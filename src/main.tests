@@ -1458,6 +1458,52 @@ test "whatever fails, a confirmed mark keeps its phone, and a stand-in that was 
   })
 }
 
+fn south_drops_twice() {
+  expect receive("south") == "SEND 600 900\n"
+  leave("south")
+  expect join("south") == "OK 9000\nSEND 600 900\n"
+  leave("south")
+  expect join("south") == "OK 9000\n"
+}
+
+// The goal names south, which is connected but has lost it to north.
+fn with_goal_lost(scenario: fn()) {
+  with_two_cameras(() => {
+    mark_from("south", "goal", 2_000, 5_000)
+    south_drops_twice()
+    expect_upload("north", 200, 300)
+    expect clip("goal") == "OK 1\n" + part("north", 2_000, 5_000, 200, 300)
+    scenario()
+  })
+}
+
+test "a moment that's marked afresh tries its named phone, though that lost the old mark" {
+  with_goal_lost(() => {
+    expect send("scorer", "UNMARK goal\n") == "OK\n"
+    mark_from("south", "goal", 2_000, 5_000)
+    expect statuses() == "uploading"
+    expect_upload("south", 600, 900)
+    expect clip("goal") == "OK 1\n" + part("south", 2_000, 5_000, 600, 900)
+  })
+}
+
+test "another name for the same time is a new mark, and a repeated one isn't" {
+  with_goal_lost(() => {
+    mark_from("south", "goal", 2_000, 5_000)
+    expect receive("south") == ""
+    mark_from("south", "other", 2_000, 5_000)
+    if each(true, false) {
+      expect_upload("south", 600, 900)
+      expect clip("other") == "OK 1\n" + part("south", 2_000, 5_000, 600, 900)
+    } else {
+      south_drops_twice()
+      expect clip("other") == "OK 1\n" + part("north", 2_000, 5_000, 200, 300)
+    }
+
+    expect clip("goal") == "OK 1\n" + part("north", 2_000, 5_000, 200, 300)
+  })
+}
+
 // ## Deleting
 
 test "deleting a match sends its phones away, frees its name, and leaves other matches alone" {
