@@ -22,7 +22,12 @@ type ModelPhone {
   spent: Int = 0,
   lapses: Int = 0,
   lapsed_at: Int = 0,
-  held_up: Set<Span> = Set(),
+  lapses_before: Map<Name, Int> = Map(),  // how many of them came before each mark
+  held_up: Set<Name> = Set(),
+}
+
+fn ModelPhone.has_lost(self, name: Name) -> Bool {
+  @held_up.has(name) and @lapses - (@lapses_before.get(name) else 0) >= 2
 }
 
 type Reach = filmed | reachable
@@ -132,17 +137,16 @@ fn Game.note_new_plans(edit self) {
 
 fn Game.note_lapse(edit self, phone: Int) {
   if @phones[phone].asked is none { return }
-  held_up = @moments.filter_map((name, moment) => {
+  held_up = @moments.keys().filter(name => {
     parts = @parts_of(name) + @begun_of(name)
-    is_waiting = parts.any(part => phone_of(part) == phone and not @has_uploaded(part))
-    if is_waiting or @phones[phone].held_up.has(moment) { moment } else { none }
+    parts.any(part => phone_of(part) == phone and not @has_uploaded(part))
   })
 
   latest = @phones.map(it => it.lapsed_at).max() else 0
   edit model = @phones[phone]
   model.lapses += 1
   model.lapsed_at = latest + 1
-  model.held_up = Set.of(held_up)
+  model.held_up.extend(held_up)
 }
 
 fn Game.has_uploaded(self, part: Part) -> Bool {
@@ -151,6 +155,7 @@ fn Game.has_uploaded(self, part: Part) -> Bool {
 
 fn Game.clear_lapses(edit self, phone: Int) {
   @phones[phone].lapses = 0
+  @phones[phone].lapses_before.clear()
   @phones[phone].held_up.clear()
 }
 
@@ -201,19 +206,30 @@ fn Game.film(edit self, phone: Int, pause_ticks: Int, keyframes: [Bool]) {
 
 fn Game.mark_or_unmark(edit self, name: Name, moment: Span, phone: Int? = none) {
   @note_new_plans()
-  if @moments.swap_remove(name) is some(marked) {
-    _ = @starred.swap_remove(name)
-    _ = @named.swap_remove(name)
-    _ = @saved.unmark(@id, name)
-    _ = @was_ready.swap_remove(name)
-    _ = @delivered.swap_remove(name)
+  if @moments.has(name) {
+    marked = @save_unmark(name)
     @court.replan_near(@saved, marked)
-  } else {
-    @moments[name] = moment
-    if phone is some(named) { @named[name] = named }
-    @saved.mark(@id, name, moment, phone.map(named => phone_names[named]))
-    @court.replan_near(@saved, moment)
+    return
   }
+
+  @moments[name] = moment
+  if phone is some(named) { @named[name] = named }
+  for edit model in @phones {
+    model.lapses_before[name] = model.lapses
+    _ = model.held_up.swap_remove(name)
+  }
+
+  @saved.mark(@id, name, moment, phone.map(named => phone_names[named]))
+  @court.replan_near(@saved, moment)
+}
+
+fn Game.save_unmark(edit self, name: Name) -> Span {
+  _ = @moments.swap_remove(name)
+  _ = @starred.swap_remove(name)
+  _ = @named.swap_remove(name)
+  _ = @was_ready.swap_remove(name)
+  _ = @delivered.swap_remove(name)
+  @saved.unmark(@id, name)
 }
 
 fn Game.set_asked(edit self, phone: Int, asked: Span?) {
@@ -305,14 +321,14 @@ fn Game.is_needed(self, phone: Int, at: Int) -> Bool {
     not @was_ready.has(name)
       and @court.status(@saved, name) is not :capped
       and ((@is_in_clip(name, phone, at) and can_show(@phones, moment, :reachable))
-        or (is_in_parts(@begun_of(name), phone, at)
-          and (@has_allowances() or @should_begin(moment))))
+        or (is_in_parts(@begun_of(name), phone, at) and (@has_allowances() or @should_begin(name))))
   })
 }
 
 // The phones that answer can't finish the moment now. But those that filmed only part of it could,
 // with what the server holds, and one of them is away.
-fn Game.should_begin(self, moment: Span) -> Bool {
+fn Game.should_begin(self, name: Name) -> Bool {
+  moment = @moments[name]
   var in_parts = copy @phones, is_one_away = false
   for edit phone in in_parts {
     filmed_part = phone.playable(:filmed).any(time => time.overlaps(moment))
@@ -321,7 +337,7 @@ fn Game.should_begin(self, moment: Span) -> Bool {
     phone.is_connected = filmed_part
   }
 
-  not can_show(@answering(moment), moment, :reachable)
+  not can_show(@answering(name), moment, :reachable)
     and can_show(in_parts, moment, :reachable)
     and is_one_away
 }
@@ -331,23 +347,23 @@ fn can_show(phones: [ModelPhone], moment: Span, reach: Reach) -> Bool {
   positions(moment).all(at => playable.any(time => is_in(at, time)))
 }
 
-// A phone that has lapsed twice and held the moment up counts as gone.
-fn Game.answering(self, moment: Span) -> List<ModelPhone> {
+// A phone that has held a mark up, and lapsed twice since it was made, counts as gone.
+fn Game.answering(self, name: Name) -> List<ModelPhone> {
   var phones = copy @phones
   for edit phone in phones {
-    if phone.lapses >= 2 and phone.held_up.has(moment) { phone.is_connected = false }
+    if phone.has_lost(name) { phone.is_connected = false }
   }
 
   phones
 }
 
 // The phones as this moment's clip has to see them. Those that count as gone are used if needed.
-fn Game.phones_for(self, moment: Span) -> List<ModelPhone> {
-  var phones = @answering(moment)
+fn Game.phones_for(self, name: Name) -> List<ModelPhone> {
+  var phones = @answering(name)
   for phone in positions(span(0, 3)).sorted_by(it => @phones[it].lapsed_at) {
     if @phones[phone].is_connected
         and not phones[phone].is_connected
-        and not can_show(phones, moment, :reachable) {
+        and not can_show(phones, @moments[name], :reachable) {
       phones[phone].is_connected = true
     }
   }
@@ -359,7 +375,7 @@ fn Game.phones_for(self, moment: Span) -> List<ModelPhone> {
 fn Game.named_part(self, name: Name) -> Part? {
   phone = try @named.get(name)
   moment = @moments[name]
-  shot = try @phones_for(moment)[phone].smallest_shot(moment, :reachable)
+  shot = try @phones_for(name)[phone].smallest_shot(moment, :reachable)
   Part { phone: phone_names[phone], shot }
 }
 
@@ -372,7 +388,7 @@ fn Game.check_moments(edit self) {
 
     parts = @parts_of(name)
     expect parts.is_empty() == (status is :missing | :waiting)
-    phones = @phones_for(moment)
+    phones = @phones_for(name)
     check_parts(phones, moment, parts)
     if @was_ready.has(name) {
       expect status == :ready
@@ -390,7 +406,7 @@ fn Game.check_moments(edit self) {
       _ = @was_ready.add(name)
     } else {
       expect @court.delivery(@saved, name) == :not_ready(status)
-      @check_begun(moment, @begun_of(name))
+      @check_begun(name, @begun_of(name))
     }
   }
 
@@ -411,8 +427,9 @@ fn check_parts(phones: [ModelPhone], moment: Span, parts: [Part]) {
 
 // What's asked for and what the server holds show all that the connected phones can. A phone that
 // counts as gone is never relied on for an instant that one which answers can show.
-fn Game.check_begun(self, moment: Span, begun: [Part]) {
-  if not @should_begin(moment) {
+fn Game.check_begun(self, name: Name, begun: [Part]) {
+  moment = @moments[name]
+  if not @should_begin(name) {
     expect begun.is_empty()
     return
   }
@@ -427,7 +444,7 @@ fn Game.check_begun(self, moment: Span, begun: [Part]) {
     @phones[phone_of(part)].check_is_new(moment, part.shot, held)
   }
 
-  for phones in [@phones, @answering(moment)] {
+  for phones in [@phones, @answering(name)] {
     asked = begun.filter(part => phones[phone_of(part)].is_connected).map(part => part.shot.time)
     expect instants(moment, held + asked)
       == instants(moment, phones.flat_map(phone => phone.playable(:reachable)))
@@ -471,7 +488,7 @@ fn Game.check_cheapest(self) {
   [part] = @parts_of(name) else return
   if @named_part(name) is not none { return }
   begun = @all_begun()
-  phones = @phones_for(@moments[name])
+  phones = @phones_for(name)
   costs = positions(span(0, 3)).filter_map(phone => {
     shot = try phones[phone].smallest_shot(@moments[name], :reachable)
     @cost_of(begun + [Part { phone: phone_names[phone], shot }])
@@ -1012,12 +1029,40 @@ fn game_with_lost_clip() -> Game {
   game
 }
 
-test "a phone that has lost a clip gets one chance at a new moment" {
+test "a phone that has lost a clip gets two chances at a new moment, as any other does" {
   var game = game_with_lost_clip()
   game.mark_or_unmark("m1", span(10, 20))
-  expect game.ask(0) == span(1, 2)
-  game.connect(0)
+  for _ in 0..2 {
+    expect game.ask(0) == span(1, 2)
+    game.connect(0)
+  }
+
   expect game.ask(0) is none and game.ask(1) == span(0, 4)
+}
+
+// This knows nothing of how lapses are counted. There are few names and times, so a new mark often
+// looks like an old one. Two scorers' connections can replace a mark before either has planned.
+test "whatever came before, a new mark's named phone is asked, and keeps it through one break" (
+  seed: u32,
+) {
+  var rng = random.new(seed), game = Game()
+  for phone in 0..3 {
+    game.connect(phone)
+    game.film(phone, 0, [true, true])
+  }
+
+  for _ in 0..12 {
+    name = moment_names[rng.below(3)]
+    start = 10 * rng.below(2)
+    phone = rng.below(3)
+    if game.moments.has(name) { _ = game.save_unmark(name) }
+    if rng.below(2) == 0 { game.court.plan_new(game.saved) }
+    game.mark_or_unmark(name, span(start, start + 10), phone)
+    for _ in 0..1 + rng.below(2) {
+      expect game.parts_of(name).map(phone_of) == [phone] and game.ask(phone) is not none
+      game.connect(phone)
+    }
+  }
 }
 
 test "a phone that uploads a piece wins back the clip that it had lost" {

@@ -57,31 +57,31 @@ fn Game.camera(
   }
 }
 
-fn ModelPhone.place_for(self, moment: Span) -> Int {
-  if @lapses >= 2 and @held_up.has(moment) { @lapsed_at } else { 0 }
+fn ModelPhone.place_for(self, name: Name) -> Int {
+  if @has_lost(name) { @lapsed_at } else { 0 }
 }
 
 // Returns a clip's parts, or no parts, and the phones that were left out.
 fn Game.fit(
   self,
-  moment: Span,
+  name: Name,
   named: Int?,
   due: [Part],
   is_everyone_here: Bool,
 ) -> (List<Part>, List<Int>) {
   var left_out = List<Int>()
   loop {
-    clips = (@phones.map(it => it.place_for(moment)) + [0]).sorted().filter_map(place => {
+    clips = (@phones.map(it => it.place_for(name)) + [0]).sorted().filter_map(place => {
       cameras = positions(span(0, 3)).map(phone => {
         model = @phones[phone]
-        is_used = (is_everyone_here or model.is_connected) and model.place_for(moment) <= place
+        is_used = (is_everyone_here or model.is_connected) and model.place_for(name) <= place
         @camera(phone, named, due, if is_used { :filmed } else { :reachable }, left_out.has(phone))
       })
 
-      planner.plan(moment, cameras)
+      planner.plan(@moments[name], cameras)
     })
 
-    if clips.is_empty() and named is not none { return @fit(moment, none, due, is_everyone_here) }
+    if clips.is_empty() and named is not none { return @fit(name, none, due, is_everyone_here) }
     parts = clips.first() else return ([], left_out)
     short = @short_of(due, parts)
     if short.is_empty() { return (parts, left_out) }
@@ -92,20 +92,20 @@ fn Game.fit(
 fn Game.model_turn(self, name: Name, due: [Part]) -> ModelClip {
   moment = @moments[name]
   named = @named.get(name)
-  var (parts, left_out) = @fit(moment, named, due, false)
+  var (parts, left_out) = @fit(name, named, due, false)
   status: Status = if parts.is_empty() { :waiting } else { :uploading }
   if parts.is_empty() {
-    (with_everyone, also_left_out) = @fit(moment, named, due, true)
+    (with_everyone, also_left_out) = @fit(name, named, due, true)
     if with_everyone.is_empty() { return ModelClip { status: :capped } }
     left_out.extend(also_left_out)
-  } else if parts.all(it => @phones[phone_of(it)].place_for(moment) == 0 or @has_uploaded(it)) {
+  } else if parts.all(it => @phones[phone_of(it)].place_for(name) == 0 or @has_uploaded(it)) {
     return ModelClip { status, parts }
   }
 
   sources = positions(span(0, 3)).map(phone => Source {
     camera: @camera(phone, named, due + parts, :filmed, left_out.has(phone)),
     held: span_set(@phones[phone].uploaded),
-    turn: if @phones[phone].is_connected { @phones[phone].place_for(moment) } else { none },
+    turn: if @phones[phone].is_connected { @phones[phone].place_for(name) } else { none },
   })
 
   begun = stretches.plan(moment, sources)
@@ -229,7 +229,7 @@ fn Game.check_stand_ins(self) {
   var due = List<Part>()
   for name in @turn_order() {
     clip = @clip_of(name)
-    if @named_part(name) is some(part) and @phones[phone_of(part)].place_for(@moments[name]) == 0 {
+    if @named_part(name) is some(part) and @phones[phone_of(part)].place_for(name) == 0 {
       expect clip.parts == [part] or @short_of(due, [part]) == [phone_of(part)]
     }
 
