@@ -1,7 +1,7 @@
 # Notes
 
 ## Open questions
-- **Should a named camera replace a stand-in that's already ready?** The ticket doesn't say what happens if the named phone can't supply its moment, so rules 2, 5, 7, 8 and 12 decide: another camera stands in, and a ready clip stays. That includes a phone whose index is just a little late. For now the scorer unmarks the moment and marks it again, and only `CLIP` shows whose footage it is.
+None.
 
 ## Rules that must always hold
 1. Every clip starts at a keyframe, and shows my whole moment with no hole in it.
@@ -17,6 +17,7 @@
 11. No phone is asked for anything on a `capped` moment's account.
 12. A moment is never `capped` if one phone filmed all of it, and can afford it after the moments ahead of it.
 13. I'm never given another camera just because it's cheaper than the one that I named.
+14. When I mark a moment afresh, earlier breaks in my named phone's signal don't count against it.
 
 ## Other rules
 The rules for choosing cameras and beginning moments give the usual plan. README.md says how allowances and named cameras change it.
@@ -29,6 +30,7 @@ The rules for choosing cameras and beginning moments give the usual plan. README
 - What was uploaded to begin a moment may go unused, as when a phone that filmed all of it connects.
 - A clip that isn't ready is planned again when a phone comes or goes, and when footage or moments that overlap it change. It may also change camera so that other clips can share more. A phone that comes back can win its clip back, unless it has lost it.
 - A phone has disappeared once it has left two requests in a row unanswered, by hanging up, timing out or signing in again. It loses the clips that it held up, so those may come from a costlier camera, or in parts. It's then asked for one only if the others can't supply it, and such phones take turns. It's forgiven when it uploads a piece or reports one lost, or the server restarts.
+- A phone loses a mark only if it has left two requests unanswered since that mark was made. So a new mark starts afresh, whatever its name and times, and whether or not it names a phone. Repeating `MARK` of a moment that's still marked isn't a new mark.
 - A moment that depends on a phone which has lost it is still `uploading` while that phone is connected. But if a phone that filmed part of it is absent, it's also begun as a `waiting` one is, and the phone that lost it gets only the stretches that the other connected phones lack.
 - A moment that the server already has from one camera can still be `uploading`, if it was planned on bytes that another clip is waiting for. That costs no upload.
 - What a phone uploaded before it went can still be used, as a whole clip or a part of one.
@@ -45,6 +47,7 @@ The rules for choosing cameras and beginning moments give the usual plan. README
 - `ALLOW` on a connection that has been replaced gets `ERR replaced`, and changes nothing. Like `INDEX`, it gives a phone no more time for a piece that it owes.
 - A ready clip doesn't change while the server runs, unless it's a stand-in that isn't yet kept. After a restart it's still ready, but if the server has it complete from several cameras, it may come from another.
 - A ready stand-in is kept, even after a restart, once `LIST` or `CLIP` has shown it as ready or a phone has uploaded its last piece. That's saved before the reply, which is `ERR down` if the disk fails. Until then, it's planned again when the named phone signs in.
+- A named camera doesn't replace a stand-in that's ready and kept, even if its index was just a little late. The scorer unmarks the moment and marks it again.
 - If the allowances leave no clip in which the named phone shows as much as it can, the clip is planned as if none were named.
 - To begin a `waiting` moment, a named phone isn't asked for a stretch that the server can already show. It's asked if it's there when the clip can be finished.
 - Unmarking a moment keeps the footage that was uploaded for it. Only deleting the match frees that.

@@ -4,7 +4,7 @@ part turns
 
 import ./budget { Budget, Stake }
 import ./footage { Shot }
-import ./names { MatchId, Name }
+import ./names { MarkId, MatchId, Name }
 import ./pieces
 import ./planner { Camera, Part }
 import ./rationing
@@ -24,9 +24,10 @@ pub type Status =
 
 pub type SessionId = distinct Int
 
-// A phone lapses if its connection ends, or is replaced, while it owes a piece. This counts its
-// lapses since it last answered for one, and lists the moments whose clips they held up.
-data Lapses { count: Int = 0, held_up: Set<Span> = Set() }
+// A phone lapses if its connection ends, or is replaced, while it owes a piece. These are its
+// lapses since it last answered for one: how many came after each mark, and the marks that they
+// held up.
+data Lapses { counts: Map<MarkId, Int> = Map(), held_up: Set<MarkId> = Set() }
 
 // One break in the signal shouldn't move a clip to a costlier camera.
 const forgiven_lapses = 1
@@ -50,11 +51,12 @@ spec fn is_sound(moment: Span, plan: Plan, begun: [Part]) -> Bool {
 // cameras can be chosen again without reading every moment's index. `begun` is what the connected
 // phones upload in the meantime, if the moment needs a phone that's absent or has lost it.
 type Clip {
+  mark: MarkId,
   moment: Span,
   named: Name?,  // the phone that the scorer wants it from
-  offers: Frozen<List<Part>>,
-  plan: Plan,
-  begun: Frozen<List<Part>>,
+  offers: Frozen<List<Part>> = Frozen.of([]),
+  plan: Plan = :unplanned,
+  begun: Frozen<List<Part>> = Frozen.of([]),
   usual: Choice? = none,       // what it would have without allowances, if they've replaced that
   turn: Frozen<Turn>? = none,  // its latest
 }
@@ -68,7 +70,7 @@ pub type Court {
   pub readonly revision: Int = 0,
   links: Map<Name, SessionId> = Map(),  // each connected phone's latest connection
   transits: Map<Name, Transit> = Map(),
-  lapses: Map<Name, Lapses> = Map(),  // in the order that the phones last lapsed
+  lapses: Map<Name, Frozen<Lapses>> = Map(),  // in the order that the phones last lapsed
   clips: Map<Name, Clip> = Map(),
   terms: Terms? = none,              // as they were when plans were last made
   settled: List<(Name, Span)> = [],  // the pieces that have stopped being on their way since
@@ -82,13 +84,13 @@ pub fn Court.new(id: MatchId) -> Court { Court { id } }
 pub fn Court.connect(edit self, saved: State, phone: Name, session: SessionId) {
   // After a restart, this finds the clips that were ready before the phone can be given their work.
   @plan_new(saved)
+  @end_link(saved, phone)
 
   // A moment that names it may be ready only because it was away, and the server held other
   // footage.
   id = @id
   @clips.retain((name, clip) => clip.named != phone or not has_new_stand_in(saved, id, name, clip))
 
-  @end_link(saved, phone)
   @links[phone] = session
   @revision += 1
   @replan_all(saved)
@@ -105,17 +107,17 @@ fn Court.end_link(edit self, saved: State, phone: Name) {
   @links.swap_remove(phone)
   if asked is none { return }
 
-  earlier = @lapses.get(phone) else Lapses {}
-  var held_up = Set<Span>()
+  earlier = @lapses.get(phone)?.value else Lapses {}
+  var lapses = Lapses {}
   for _, clip in @clips {
-    if earlier.held_up.has(clip.moment) or waits_for(saved, @id, clip, phone) {
-      _ = held_up.add(clip.moment)
+    lapses.counts[clip.mark] = (earlier.counts.get(clip.mark) else 0) + 1
+    if earlier.held_up.has(clip.mark) or waits_for(saved, @id, clip, phone) {
+      _ = lapses.held_up.add(clip.mark)
     }
   }
 
-  lapses = Lapses { count: earlier.count + 1, held_up }
   @lapses.retain((name, _) => name != phone)
-  @lapses[phone] = lapses
+  @lapses[phone] = Frozen.of(lapses)
 }
 
 // For when a phone's piece has been saved. It may show a stretch that another phone was to supply.
@@ -144,7 +146,7 @@ fn Court.note_answer(edit self, saved: State, phone: Name, session: SessionId) {
 
   lapses = copy @lapses.get(phone) else return
   @lapses.retain((name, _) => name != phone)
-  @replan(saved, clip => lapses.are_too_many_for(clip.moment))
+  @replan(saved, clip => lapses.are_too_many_for(clip.mark))
 }
 
 // That connection's piece is no longer on its way.
@@ -162,12 +164,12 @@ fn Court.asked_of(self, phone: Name) -> Span? {
 }
 
 // The phone has lost this moment, and is only asked for it as a last resort.
-fn Lapses.are_too_many_for(self, moment: Span) -> Bool {
-  @count > forgiven_lapses and @held_up.has(moment)
+fn Lapses.are_too_many_for(self, mark: MarkId) -> Bool {
+  @held_up.has(mark) and @counts[mark] > forgiven_lapses
 }
 
-fn Court.has_lost_moment(self, phone: Name, moment: Span) -> Bool {
-  @lapses.get(phone) is some(lapses) and lapses.are_too_many_for(moment)
+fn Court.has_lost_moment(self, phone: Name, mark: MarkId) -> Bool {
+  @lapses.get(phone) is some(lapses) and lapses.are_too_many_for(mark)
 }
 
 pub fn Court.is_here(self, phone: Name) -> Bool { @links.has(phone) }
@@ -388,9 +390,11 @@ spec fn Court.has_only_marked_clips(self, saved: State) -> Bool {
   every name, clip in @clips { is_marked(saved, @id, name, clip) }
 }
 
-// A moment may have been unmarked, and then marked with another time or phone.
+// A moment may have been unmarked, and then marked again.
 spec fn is_marked(saved: State, id: MatchId, name: Name, clip: Clip) -> Bool {
-  saved.moment(id, name) == clip.moment and saved.named_phone(id, name) == clip.named
+  saved.mark_id(id, name) == clip.mark
+    and saved.moment(id, name) == clip.moment
+    and saved.named_phone(id, name) == clip.named
 }
 
 fn Court.replan(edit self, saved: State, is_affected: fn(Clip) -> Bool) {
@@ -406,7 +410,8 @@ fn Court.replan(edit self, saved: State, is_affected: fn(Clip) -> Bool) {
   clip_count = @clips.size
   named_phones = saved.named_phones(id)
   @clips.retain((name, clip) => {
-    saved.moment(id, name) == clip.moment
+    saved.mark_id(id, name) == clip.mark
+      and saved.moment(id, name) == clip.moment
       and named_phones.get(name) == clip.named
       and (not is_affected(clip) or is_ready(saved, id, clip))
   })
@@ -453,9 +458,8 @@ fn Court.plan_as_usual(edit self, saved: State, unplanned: [(Name, Span)]) {
     invariant every i in 0..done { @clips.has(unplanned[i].0) }
     invariant @has_only_marked_clips(saved)
 
-    named = saved.named_phone(@id, name)
-    offers = @offers_for(saved, moment, paid_for)
-    @clips[name] = Clip { moment, named, offers, plan: :unplanned, begun: Frozen.of([]) }
+    clip = Clip { mark: saved.mark_id(@id, name), moment, named: saved.named_phone(@id, name) }
+    @clips[name] = Clip { ..clip, offers: @offers_for(saved, clip, paid_for) }
   }
 
   // Every moment now has its clip, and the rest only changes their plans.
@@ -485,12 +489,12 @@ fn Court.plan_where(
 
   for name, clip in copy @clips {
     if not is_due(clip) or is_ready(saved, @id, clip) { continue }
-    plan = @plan_for(saved, clip.moment, clip.named, paid_for)
+    plan = @plan_for(saved, clip, paid_for)
     if plan is :parts(parts) { add_bytes(edit paid_for, parts) }
 
     var begun = List<Part>()
-    if @is_stalled(saved, clip.moment, plan) and @has_phone_for(saved, clip.moment) {
-      begun = stretches.plan(clip.moment, @sources(saved, clip.moment, clip.named, paid_for))
+    if @is_stalled(saved, clip.mark, plan) and @has_phone_for(saved, clip.moment) {
+      begun = stretches.plan(clip.moment, @sources(saved, clip, paid_for))
       add_bytes(edit paid_for, begun)
     }
 
@@ -499,10 +503,10 @@ fn Court.plan_where(
 }
 
 // The plan needs a phone that's absent, or one that has lost the moment and so may never answer.
-fn Court.is_stalled(self, saved: State, moment: Span, plan: Plan) -> Bool {
+fn Court.is_stalled(self, saved: State, mark: MarkId, plan: Plan) -> Bool {
   :parts(parts) = plan else return plan is :waiting
   @lapses.any((phone, lapses) => {
-    lapses.are_too_many_for(moment) and is_owed(saved, @id, parts, phone)
+    lapses.are_too_many_for(mark) and is_owed(saved, @id, parts, phone)
   })
 }
 
@@ -578,11 +582,11 @@ spec fn Court.can_supply(self, saved: State, moment: Span, phone: Name, shot: Sh
     and (@links.has(phone) or saved.holds(@id, phone, shot.bytes))
 }
 
-spec fn Court.can_ask_for_whole(self, saved: State, moment: Span, phone: Name) -> Bool {
+spec fn Court.can_ask_for_whole(self, saved: State, clip: Clip, phone: Name) -> Bool {
   saved.has_phone(@id, phone)
-    and saved.footage(@id, phone, moment).has_whole(moment)
+    and saved.footage(@id, phone, clip.moment).has_whole(clip.moment)
     and @links.has(phone)
-    and not @has_lost_moment(phone, moment)
+    and not @has_lost_moment(phone, clip.mark)
 }
 
 spec fn Court.can_supply_all(self, saved: State, moment: Span, cameras: [Camera]) -> Bool {
@@ -593,30 +597,24 @@ spec fn Court.can_supply_all(self, saved: State, moment: Span, cameras: [Camera]
   }
 }
 
-fn Court.plan_for(
-  self,
-  saved: State,
-  moment: Span,
-  named: Name?,
-  paid_for: Map<Name, SpanSet>,
-) -> Plan {
+fn Court.plan_for(self, saved: State, clip: Clip, paid_for: Map<Name, SpanSet>) -> Plan {
   proved require @has_every_phone(saved, paid_for)
-  claim if result is :parts(parts) { planner.show_all(parts, moment) }
+  claim if result is :parts(parts) { planner.show_all(parts, clip.moment) }
   claim if result is :parts(parts) {
-    every part in parts { @can_supply(saved, moment, part.phone, part.shot) }
+    every part in parts { @can_supply(saved, clip.moment, part.phone, part.shot) }
   }
 
   // No other camera is used if the named phone has it all and is within reach, whatever's paid for.
-  claim if named is some(phone) and @can_ask_for_whole(saved, moment, phone) {
+  claim if clip.named is some(phone) and @can_ask_for_whole(saved, clip, phone) {
     result is :parts(parts) and parts.size == 1 and parts[0].phone == phone
   }
 
   // A moment is missing only if there's an instant of it that none of the match's phones can play.
   claim if result is :missing {
     any at: Int {
-      moment.has(at) and every phone: Name {
+      clip.moment.has(at) and every phone: Name {
         every shot: Shot {
-          if saved.has_phone(@id, phone) and saved.footage(@id, phone, moment).can_play(shot) {
+          if saved.has_phone(@id, phone) and saved.footage(@id, phone, clip.moment).can_play(shot) {
             not shot.time.has(at)
           }
         }
@@ -626,58 +624,55 @@ fn Court.plan_for(
 
   // A moment that nobody filmed isn't left waiting for ever.
   claim if result is :waiting {
-    every at in moment.start..moment.end {
+    every at in clip.moment.start..clip.moment.end {
       any phone: Name {
         any shot: Shot {
-          saved.footage(@id, phone, moment).can_play(shot) and shot.time.has(at)
+          saved.footage(@id, phone, clip.moment).can_play(shot) and shot.time.has(at)
         }
       }
     }
   }
 
-  var cameras = @reachable_cameras(saved, moment, named, paid_for)
-  if planner.plan(moment, cameras) is some(parts) { return :parts(Frozen.of(parts)) }
+  var cameras = @reachable_cameras(saved, clip, paid_for)
+  if planner.plan(clip.moment, cameras) is some(parts) { return :parts(Frozen.of(parts)) }
 
   // The phones that have lost this moment take turns, so that one that never answers can't shut out
   // one that now would.
   for phone, lapses in @lapses {
-    invariant @can_supply_all(saved, moment, cameras)
+    invariant @can_supply_all(saved, clip.moment, cameras)
 
-    if not (lapses.are_too_many_for(moment) and @links.has(phone)) { continue }
+    if not (lapses.are_too_many_for(clip.mark) and @links.has(phone)) { continue }
     at = cameras.find_where(camera => camera.phone == phone) else panic("it's in the match")
-    cameras[at].footage = saved.footage(@id, phone, moment)
+    cameras[at].footage = saved.footage(@id, phone, clip.moment)
 
-    if planner.plan(moment, cameras) is some(parts) { return :parts(Frozen.of(parts)) }
+    if planner.plan(clip.moment, cameras) is some(parts) { return :parts(Frozen.of(parts)) }
   }
 
   all_cameras = paid_for.map((phone, bytes) => {
-    Camera { phone, footage: saved.footage(@id, phone, moment), paid_for: bytes }
+    Camera { phone, footage: saved.footage(@id, phone, clip.moment), paid_for: bytes }
   })
 
-  parts = planner.plan(moment, all_cameras) else return :missing
-  prove every part in parts { saved.footage(@id, part.phone, moment).can_play(part.shot) }
+  parts = planner.plan(clip.moment, all_cameras) else return :missing
+  prove every part in parts {
+    saved.footage(@id, part.phone, clip.moment).can_play(part.shot)
+  }
+
   :waiting
 }
 
 // The phones that have lost the moment come after the others, and take turns as they do above.
-fn Court.place_in_line(self, phone: Name, moment: Span) -> Int {
-  last_resorts = @lapses.keys().filter(other => @has_lost_moment(other, moment))
+fn Court.place_in_line(self, phone: Name, mark: MarkId) -> Int {
+  last_resorts = @lapses.keys().filter(other => @has_lost_moment(other, mark))
   if last_resorts.find(phone) is some(at) { at + 1 } else { 0 }
 }
 
-fn Court.sources(
-  self,
-  saved: State,
-  moment: Span,
-  named: Name?,
-  paid_for: Map<Name, SpanSet>,
-) -> List<Source> {
+fn Court.sources(self, saved: State, clip: Clip, paid_for: Map<Name, SpanSet>) -> List<Source> {
   paid_for.map((phone, bytes) => {
-    filmed = saved.footage(@id, phone, moment)
+    filmed = saved.footage(@id, phone, clip.moment)
     Source {
-      camera: Camera { phone, footage: filmed, paid_for: bytes, is_named: named == phone },
+      camera: Camera { phone, footage: filmed, paid_for: bytes, is_named: clip.named == phone },
       held: saved.phone(@id, phone).held,
-      turn: if @links.has(phone) { @place_in_line(phone, moment) } else { none },
+      turn: if @links.has(phone) { @place_in_line(phone, clip.mark) } else { none },
     }
   })
 }
@@ -685,35 +680,34 @@ fn Court.sources(
 fn Court.offers_for(
   self,
   saved: State,
-  moment: Span,
+  clip: Clip,
   paid_for: Map<Name, SpanSet>,
 ) -> Frozen<List<Part>> {
-  cameras = @reachable_cameras(saved, moment, none, paid_for)
-  Frozen.of(cameras.filter_map(camera => camera.offer(moment)))
+  cameras = @reachable_cameras(saved, clip, paid_for)
+  Frozen.of(cameras.filter_map(camera => camera.offer(clip.moment)))
 }
 
 // Of a phone that has gone, or has lost the moment, only what it already uploaded can be used.
 fn Court.reachable_cameras(
   self,
   saved: State,
-  moment: Span,
-  named: Name?,
+  clip: Clip,
   paid_for: Map<Name, SpanSet>,
 ) -> List<Camera> {
-  claim @can_supply_all(saved, moment, result)
-  claim every camera in result { camera.is_named == (named == camera.phone) }
-  claim if named is some(phone)
+  claim @can_supply_all(saved, clip.moment, result)
+  claim every camera in result { camera.is_named == (clip.named == camera.phone) }
+  claim if clip.named is some(phone)
       and paid_for.has(phone)
-      and @can_ask_for_whole(saved, moment, phone) {
-    planner.named_can_play(result, moment)
+      and @can_ask_for_whole(saved, clip, phone) {
+    planner.named_can_play(result, clip.moment)
   }
 
   paid_for.map((phone, bytes) => {
-    var filmed = saved.footage(@id, phone, moment)
-    if @has_lost_moment(phone, moment) or not @links.has(phone) {
+    var filmed = saved.footage(@id, phone, clip.moment)
+    if @has_lost_moment(phone, clip.mark) or not @links.has(phone) {
       filmed = filmed.within(saved.phone(@id, phone).held)
     }
 
-    Camera { phone, footage: filmed, paid_for: bytes, is_named: named == phone }
+    Camera { phone, footage: filmed, paid_for: bytes, is_named: clip.named == phone }
   })
 }

@@ -5,3 +5,6 @@ fn is_name_byte(byte: u8) -> Bool { byte is 'a'..='z' | 'A'..='Z' | '0'..='9' | 
 
 // A match's name can be used again once it's deleted, but its id can't.
 pub type MatchId = distinct Int
+
+// A moment that's unmarked and marked again has the same name, and a new number.
+pub data MarkId { name: Name, number: Int }

@@ -5,7 +5,7 @@ import server/saved_state
 import server/store
 import ./footage { Footage, Shot }
 import ./index { Millis, Run }
-import ./names { MatchId, Name }
+import ./names { MarkId, MatchId, Name }
 import ./pieces { Piece }
 import ./rejection { Rejection }
 import ./spans { Span, SpanSet }
@@ -57,6 +57,7 @@ pub fn Phone.answered(self) -> SpanSet {
 
 data StoredPiece { bytes: List<u8> }
 data Star {}
+data MarkNumber { number: Int }
 
 // The phone that a moment's clip is to come from. `keeps_stand_in` says that the clip is ready with
 // another's footage, and has to stay ready. Held bytes alone can't tell that after a restart.
@@ -64,6 +65,7 @@ data NamedCamera { phone: Name, keeps_stand_in: Bool = false }
 
 pub type State {
   matches_opened: Int = 0,
+  marks_made: Int = 0,
   matches: store.Table<MatchId, Match, store.InMemory, MatchIndexes> = store.Table(),
   // The matches that are gone, but whose other rows are still to be removed.
   deleted: store.Table<MatchId, Match> = store.Table(),
@@ -71,6 +73,7 @@ pub type State {
   // By phone and start. A saved run's start is on the scorer's clock.
   runs: store.Table<(MatchId, Name, Int), Run> = store.Table(),
   moments: store.Table<(MatchId, Name), Span> = store.Table(),
+  mark_numbers: store.Table<(MatchId, Name), MarkNumber> = store.Table(),
   stars: store.Table<(MatchId, Name), Star> = store.Table(),
   named_cameras: store.Table<(MatchId, Name), NamedCamera> = store.Table(),
   // By phone and offset. A phone's pieces never overlap, and make up its `held`.
@@ -441,6 +444,11 @@ pub fn State.moments_of(self, id: MatchId) -> List<(Name, Span)> {
   found
 }
 
+// A mark in older data has no number.
+pub fn State.mark_id(self, id: MatchId, name: Name) -> MarkId {
+  MarkId { name, number: @mark_numbers.get((id, name))?.number else 0 }
+}
+
 pub fn State.named_phone(self, id: MatchId, name: Name) -> Name? {
   @named_cameras.get((id, name))?.phone
 }
@@ -483,12 +491,15 @@ pub fn State.mark(edit self, id: MatchId, name: Name, moment: Span, phone: Name?
   }
 
   @moments.insert((id, name), moment)
+  @marks_made += 1
+  @mark_numbers.insert((id, name), MarkNumber { number: @marks_made })
 }
 
 pub fn State.unmark(edit self, id: MatchId, name: Name) -> Span {
   @check_match(id)
   moment = @moments.get((id, name)) else fail Rejection.unknown
   @moments.remove((id, name))
+  @mark_numbers.remove((id, name))
   @stars.remove((id, name))
   @named_cameras.remove((id, name))
   moment
@@ -689,6 +700,7 @@ pub fn State.sweep_batch(edit self) {
   if not @runs.remove_range(:under(id), runs_per_batch).is_empty() { return }
 
   _ = @moments.remove_range(:under(id))
+  _ = @mark_numbers.remove_range(:under(id))
   _ = @stars.remove_range(:under(id))
   _ = @named_cameras.remove_range(:under(id))
   _ = @phones.remove_range(:under(id))

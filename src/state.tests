@@ -134,6 +134,7 @@ test "sweeping removes all of a deleted match's rows, and none of another's" {
   while state.has_deleted_matches() { state.sweep_batch() }
   expect state.phones.all().keys() == [(kept, "north")]
   expect state.moments.all().keys() == [(kept, "goal")]
+  expect state.mark_numbers.all().keys() == [(kept, "goal")]
   expect state.stars.all().keys() == [(kept, "goal")]
   expect state.named_cameras.all().keys() == [(kept, "goal")]
   expect state.runs.size() == 1_500 and state.runs.count_under(kept) == 1_500

@@ -22,7 +22,10 @@ spec fn Court.has_just_marked_clips(self, saved: State) -> Bool {
 // It has the same moments, and the clips that were ready are untouched.
 spec fn Court.keeps_clips_of(self, before: Court, saved: State) -> Bool {
   (every name, clip in @clips {
-    before.clips.get(name) is some(was) and was.moment == clip.moment and was.named == clip.named
+    before.clips.get(name) is some(was)
+      and was.mark == clip.mark
+      and was.moment == clip.moment
+      and was.named == clip.named
   })
     and every name, clip in before.clips {
       @clips.has(name) and if is_ready(saved, @id, clip) { @clips.get(name) == clip }
@@ -209,11 +212,11 @@ fn Court.take_turn(self, saved: State, clip: Clip, budget: Budget) -> Frozen<Tur
   }
 
   moment = clip.moment
-  sources = @sources(saved, moment, clip.named, budget.free)
-  (plan, left_out) = @plan_within(moment, sources, budget)
+  sources = @sources(saved, clip, budget.free)
+  (plan, left_out) = @plan_within(clip.mark, moment, sources, budget)
 
   var begun = List<Part>()
-  if @is_stalled(saved, moment, plan) {
+  if @is_stalled(saved, clip.mark, plan) {
     var rest = copy budget
     if plan is :parts(parts) { rest.charge(parts) }
     begun = rationing.begin(moment, sources, rest, left_out)
@@ -227,7 +230,13 @@ fn Court.take_turn(self, saved: State, clip: Clip, budget: Budget) -> Frozen<Tur
 }
 
 // Returns a filmed moment's plan, and the phones that were left out of it.
-fn Court.plan_within(self, moment: Span, sources: [Source], budget: Budget) -> (Plan, Set<Name>) {
+fn Court.plan_within(
+  self,
+  mark: MarkId,
+  moment: Span,
+  sources: [Source],
+  budget: Budget,
+) -> (Plan, Set<Name>) {
   claim if result.0 is :parts(parts) { planner.show_all(parts, moment) }
 
   // A moment isn't capped if one phone filmed it all and can afford it, even one that's away.
@@ -240,7 +249,7 @@ fn Court.plan_within(self, moment: Span, sources: [Source], budget: Budget) -> (
   if sources.all(source => source.turn is not none) { return (:capped, now.left_out) }
 
   everyone =
-    sources.map(source => Source { ..source, turn: @place_in_line(source.camera.phone, moment) })
+    sources.map(source => Source { ..source, turn: @place_in_line(source.camera.phone, mark) })
   later = rationing.plan(moment, everyone, budget)
   (if later.parts is none { :capped } else { :waiting }, now.left_out.union(later.left_out))
 }
