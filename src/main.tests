@@ -1504,6 +1504,38 @@ test "another name for the same time is a new mark, and a repeated one isn't" {
   })
 }
 
+// ## A failing disk
+
+test "once a piece can't be saved, no phone is asked for another until the disk recovers" {
+  with_server(() => {
+    open_match()
+    film_within(1_000_000, "north", 0, 9_000, 200_000)
+    film_within(1_000_000, "south", 0, 9_000, 300_000)
+    for phone in ["north", "south"] { leave(phone) }
+    mark("goal", 0, 2_000)
+    set_disk_fault(:full)
+    expect join("north") == "OK 1800000\nSEND 0 262144\n"
+    expect upload("north", 0, 262_144) == "ERR down\n"
+    leave("north")
+    for _ in 0..10 {
+      for (phone, indexed) in [("north", 1_800_000), ("south", 2_700_000)] {
+        expect join(phone) == "OK {indexed}\n" and receive(phone) == ""
+        leave(phone)
+      }
+    }
+
+    expect join("north") == "OK 1800000\n"
+    wait(3m)
+    expect receive("north") == "" and statuses() == "uploading"
+    set_disk_fault(:ok)
+    expect write_bytes("north", "", 30s).bytes() == "SEND 0 262144\n"
+    expect upload("north", 0, 262_144) == "OK\nSEND 262144 137856\n"
+    expect upload("north", 262_144, 137_856) == "OK\n"
+    expect clip("goal") == "OK 1\n" + part("north", 0, 2_000, 0, 400_000)
+    expect usage() == "OK 2\nnorth here 400000 0 1000000\nsouth away 0 0 1000000\n"
+  })
+}
+
 // ## Deleting
 
 test "deleting a match sends its phones away, frees its name, and leaves other matches alone" {

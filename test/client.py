@@ -28,9 +28,12 @@ class Client:
         self.input = self.socket.makefile("rb")
         self.asked = None
 
-    def request(self, line, body=b""):
+    def request(self, line):
         """Returns the words that follow OK in the reply."""
-        self.socket.sendall(line.encode() + b"\n" + body)
+        self.socket.sendall(line.encode() + b"\n")
+        return self.read_reply(line)
+
+    def read_reply(self, line):
         while (words := self.read_words())[0] == "SEND":
             pass
         assert words[0] == "OK", f"{line[:40]} gave {words}"
@@ -93,9 +96,14 @@ class Phone(Client):
     def upload(self):
         """Waits to be asked for a piece, sends it, and returns its offset and size."""
         offset, size = self.next_ask()
-        body = file_bytes(self.name, offset, size)
-        self.request(f"PIECE {offset} {size} {hashlib.sha256(body).hexdigest()}", body)
+        self.socket.sendall(piece(self.name, offset, size))
+        self.read_reply("PIECE")
         return offset, size
+
+
+def piece(name, offset, size):
+    body = file_bytes(name, offset, size)
+    return f"PIECE {offset} {size} {hashlib.sha256(body).hexdigest()}\n".encode() + body
 
 
 def file_bytes(name, offset, size):
