@@ -1536,6 +1536,52 @@ test "once a piece can't be saved, no phone is asked for another until the disk 
   })
 }
 
+type Unsaved = whole_piece | damaged_piece | loss | index | allowance | star
+
+// South owes the goal's piece, and the disk fails as the server tries to save this.
+fn fail_to_save(unsaved: Unsaved) {
+  set_disk_fault(:full)
+  expect "ERR down\n" == match unsaved {
+    :whole_piece => upload("south", 600, 900)
+    :damaged_piece => upload_damaged("south", 600, 900)
+    :loss => send("south", "LOST 600 900\n")
+    :index => send("south", "INDEX 30000 9000 K1000:300\n" + piece("south", 600, 900))
+    :allowance => send("south", "ALLOW 900\n" + piece("south", 600, 900))
+    :star => send("scorer", "STAR goal\n")
+  }
+}
+
+test "whatever the disk fails to save, no phone in any match pays for that or loses a clip by it" {
+  failures = [each(Unsaved.all), each(Unsaved.all)]
+  with_two_cameras(() => {
+    expect send("devon", "SCORER {token("devon")} semi\nMARK a 0 100\nMARK b 200 300\n")
+      == "OK\nOK\nOK\n"
+    for i, phone in ["east", "west"] {
+      expect send(phone, "PHONE {token(phone)} semi 0\nINDEX {200 * i} 0 K100:3\n")
+        == "OK 0\nOK\nSEND 0 3\n"
+      leave(phone)
+    }
+
+    mark_from("south", "goal", 2_000, 5_000)
+    expect receive("south") == "SEND 600 900\n"
+    for i, other in ["east", "west"] {
+      fail_to_save(failures[i])
+      expect send(other, "PHONE {token(other)} semi 0\n") == "OK 3\n"
+      if failures[i] is :star { fail_to_save(:whole_piece) }
+      for connection in ["south", "scorer"] { leave(connection) }
+      open_match()
+      expect join("south") == "OK 9000\n"
+      wait(40s)
+      for phone in ["north", "south", other] { expect receive(phone) == "" }
+      expect statuses() == "uploading"
+
+      set_disk_fault(:ok)
+      expect write_bytes("south", "", 30s).bytes() == "SEND 600 900\n" and receive("north") == ""
+      expect_upload(other, 0, 3)
+    }
+  })
+}
+
 // ## Deleting
 
 test "deleting a match sends its phones away, frees its name, and leaves other matches alone" {
