@@ -18,6 +18,7 @@ None.
 12. A moment is never `capped` if one phone filmed all of it, and can afford it after the moments ahead of it.
 13. I'm never given another camera just because it's cheaper than the one that I named.
 14. When I mark a moment afresh, earlier breaks in my named phone's signal don't count against it.
+15. My phone isn't asked to upload while the server knows that it can't save the piece.
 
 ## Other rules
 The rules for choosing cameras and beginning moments give the usual plan. README.md says how allowances and named cameras change it.
@@ -29,7 +30,7 @@ The rules for choosing cameras and beginning moments give the usual plan. README
 - A `waiting` moment is begun if the phones that filmed only part of it can show all of it between them, counting footage that the server holds. The connected phones are asked for all of it that they can show and the server can't, even if an absent phone would be cheaper. Where several have a stretch, they're chosen as for a clip in parts. Nothing is asked for if the moment can only be finished by an absent phone that filmed all of it.
 - What was uploaded to begin a moment may go unused, as when a phone that filmed all of it connects.
 - A clip that isn't ready is planned again when a phone comes or goes, and when footage or moments that overlap it change. It may also change camera so that other clips can share more. A phone that comes back can win its clip back, unless it has lost it.
-- A phone has disappeared once it has left two requests in a row unanswered, by hanging up, timing out or signing in again. It loses the clips that it held up, so those may come from a costlier camera, or in parts. It's then asked for one only if the others can't supply it, and such phones take turns. It's forgiven when it uploads a piece or reports one lost, or the server restarts.
+- A phone has disappeared once it has left two requests in a row unanswered, by hanging up, timing out or signing in again. It loses the clips that it held up, so those may come from a costlier camera, or in parts. It's then asked for one only if the others can't supply it, and such phones take turns. It's forgiven when it uploads a piece, reports one lost or gets `ERR down` while it owes one, or the server restarts.
 - A phone loses a mark only if it has left two requests unanswered since that mark was made. So a new mark starts afresh, whatever its name and times, and whether or not it names a phone. Repeating `MARK` of a moment that's still marked isn't a new mark.
 - A moment that depends on a phone which has lost it is still `uploading` while that phone is connected. But if a phone that filmed part of it is absent, it's also begun as a `waiting` one is, and the phone that lost it gets only the stretches that the other connected phones lack.
 - A moment that the server already has from one camera can still be `uploading`, if it was planned on bytes that another clip is waiting for. That costs no upload.

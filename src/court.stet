@@ -141,7 +141,7 @@ pub fn Court.note_loss(edit self, saved: State, phone: Name, session: SessionId,
 }
 
 // The phone no longer owes a piece, and its lapses are cleared.
-fn Court.note_answer(edit self, saved: State, phone: Name, session: SessionId) {
+pub fn Court.note_answer(edit self, saved: State, phone: Name, session: SessionId) {
   @settle(saved, phone, session)
 
   lapses = copy @lapses.get(phone) else return
@@ -217,12 +217,7 @@ pub fn Court.ask(edit self, saved: State, phone: Name, session: SessionId) -> Sp
   claim if succeeds { @has_only_marked_clips(saved) }
   claim succeeds == ((old @links).get(phone) == session)
 
-  @check_current(phone, session)
-  @settle(saved, phone, session)
-
-  // Another connection may have saved a change to the moments, and not yet planned for it.
-  @plan_new(saved)
-
+  @prepare_to_ask(saved, phone, session)
   row = saved.phone(@id, phone)
   wanted = @wanted_from(saved, phone)
   asked = try pieces.next_piece(wanted, row.answered())
@@ -231,6 +226,17 @@ pub fn Court.ask(edit self, saved: State, phone: Name, session: SessionId) -> Sp
   @transits.get_or_insert(phone, Transit()).add(session, asked, row.spent())
   asked
 }
+
+// This is all that's done for a phone while nothing may be asked of it.
+pub fn Court.prepare_to_ask(edit self, saved: State, phone: Name, session: SessionId) {
+  @check_current(phone, session)
+  @settle(saved, phone, session)
+
+  // Another connection may have saved a change to the moments, and not yet planned for it.
+  @plan_new(saved)
+}
+
+pub fn Court.wake_phones(edit self) { @revision += 1 }
 
 // Plans pay for each byte once, but a replaced connection may still be sending some of these. If
 // paying twice could cost a clip its place, the phone waits for that connection to end.

@@ -6,6 +6,7 @@ import server/listener
 import ./court { Court, SessionId }
 import ./index { Millis }
 import ./names { MatchId, Name }
+import ./outages { Outage }
 import ./rejection { Rejection }
 import ./spans { Span }
 import ./state { database, State }
@@ -45,6 +46,16 @@ pub fn forget(id: MatchId) {
   shared_state.change(Courts, (all, tx) => {
     all.by_match.remove(id)
     tx.wake_all(replanned.derive(Int(id)))
+  })
+}
+
+// Has every match's phones look again for something to upload.
+pub fn wake_phones() {
+  shared_state.change(Courts, (all, tx) => {
+    for id in all.by_match.keys() {
+      all.by_match.at_to_edit(id).wake_phones()
+      tx.wake_all(replanned.derive(Int(id)))
+    }
   })
 }
 
@@ -115,6 +126,11 @@ fn end_session(id: MatchId, apply: pure fn(edit Court, State) uses nothing) {
 
 // Returns the piece to ask this phone for, if there is one.
 pub fn PhoneSession.ask(self) -> Span? {
+  if Outage.is_on() {
+    change(@match_id, (court, saved) => court.prepare_to_ask(saved, @phone, @id))
+    return none
+  }
+
   change(@match_id, (court, saved) => court.ask(saved, @phone, @id))
 }
 
@@ -130,6 +146,11 @@ pub fn PhoneSession.note_upload(self, bytes: Span) {
 
 pub fn PhoneSession.note_loss(self, bytes: Span) {
   change(@match_id, (court, saved) => court.note_loss(saved, @phone, @id, bytes))
+}
+
+// For when the server fails a phone that owes a piece. That counts as an answer, and not a lapse.
+pub fn PhoneSession.excuse(self) {
+  end_session(@match_id, (court, saved) => court.note_answer(saved, @phone, @id))
 }
 
 pub fn PhoneSession.check_current(self) {

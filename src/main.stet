@@ -10,6 +10,7 @@ import server/listener
 import server/saved_state
 import server/saved_state_disk
 import ./courts { Courts }
+import ./outages { Outage }
 import ./state { database }
 import ./sweeper
 import ./talk
@@ -27,7 +28,7 @@ fn run_listener(address: net.Address, tokens: talk.Tokens) {
     port => Console.line("listening on {address.line_with_port(port)}"),
     connection => talk.handle_connection(edit connection, tokens),
     talk.send_goodbye,
-    background: sweeper.run,
+    background: () => { _ = tasks.all(sweeper.run, outages.run) },
   )
   if not has_listened { tasks.quit(1) }
 }
@@ -37,7 +38,9 @@ fn main() {
   options = cli.read<Options>("highlights")
   tokens = talk.read_tokens()
   data: Path = options.data?.path() else "data"
-  with saved_state.Store = saved_state_disk.open_in(database, data), Courts = courts.new() {
+  with saved_state.Store = saved_state_disk.open_in(database, data),
+      Courts = courts.new(),
+      Outage = outages.new() {
     database.upkeep().run(() => run_listener(options.listen, tokens))
   }
 }

@@ -522,6 +522,7 @@ test "a phone's leaving is noticed even while the disk is failing" {
     set_disk_fault(:error)
     expect upload("north", 0, 4) == "ERR down\n"
     set_disk_fault(:ok)
+    wait(5s)
     expect_south_takes_over()
   })
 }

@@ -1,5 +1,6 @@
 // Talks to a phone that has signed in. It takes the phone's index, and asks it for one piece of
 // footage at a time.
+import error
 import server/listener
 import ./courts { PhoneSession }
 import ./index { Millis, Run }
@@ -38,27 +39,19 @@ pub fn serve(
   loop {
     asked = next_ask(edit connection, session)
     connection.send("SEND {asked.start} {asked.size()}\n")
-    match read_answer(edit connection, session, asked) {
-      :piece(piece) => {
-        state.save(saved => saved.add_piece(session.match_id, session.phone, piece))
-        session.note_upload(asked)
-      }
-      :lost => {
-        session.check_current()  // It may have been replaced while the line was arriving.
-        state.save(saved => saved.add_loss(session.match_id, session.phone, asked))
-        session.note_loss(asked)
-      }
-      :damaged => {
-        state.save(saved => saved.add_damaged_piece(session.match_id, session.phone, asked))
-        damaged_in_a_row += 1
-        if damaged_in_a_row == max_damaged_in_a_row { fail Rejection.checksum }
-        connection.send("ERR checksum\n")
-        continue
-      }
+    answer = take_answer(edit connection, session, asked) catch error.Error(failure) {
+      session.excuse()
+      fail failure
     }
 
-    connection.send("OK\n")
-    damaged_in_a_row = 0
+    if answer is :damaged {
+      damaged_in_a_row += 1
+      if damaged_in_a_row == max_damaged_in_a_row { fail Rejection.checksum }
+      connection.send("ERR checksum\n")
+    } else {
+      damaged_in_a_row = 0
+      connection.send("OK\n")
+    }
   }
 }
 
@@ -79,6 +72,24 @@ fn next_ask(edit connection: listener.Connection, session: PhoneSession) -> Span
 }
 
 type Answer = piece(Piece) | lost | damaged
+
+fn take_answer(edit connection: listener.Connection, session: PhoneSession, asked: Span) -> Answer {
+  answer = read_answer(edit connection, session, asked)
+  match answer {
+    :piece(piece) => {
+      state.save(saved => saved.add_piece(session.match_id, session.phone, piece))
+      session.note_upload(asked)
+    }
+    :lost => {
+      session.check_current()  // It may have been replaced while the line was arriving.
+      state.save(saved => saved.add_loss(session.match_id, session.phone, asked))
+      session.note_loss(asked)
+    }
+    :damaged => state.save(saved => saved.add_damaged_piece(session.match_id, session.phone, asked))
+  }
+
+  answer
+}
 
 // Takes the phone's index and allowance until it answers for the piece that it was asked for.
 fn read_answer(edit connection: listener.Connection, session: PhoneSession, asked: Span) -> Answer {

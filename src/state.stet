@@ -6,6 +6,7 @@ import server/store
 import ./footage { Footage, Shot }
 import ./index { Millis, Run }
 import ./names { MarkId, MatchId, Name }
+import ./outages
 import ./pieces { Piece }
 import ./rejection { Rejection }
 import ./spans { Span, SpanSet }
@@ -78,6 +79,7 @@ pub type State {
   named_cameras: store.Table<(MatchId, Name), NamedCamera> = store.Table(),
   // By phone and offset. A phone's pieces never overlap, and make up its `held`.
   pieces: store.Table<(MatchId, Name, Int), StoredPiece, store.OnDisk> = store.Table(),
+  trial_pieces: store.Table<Int, StoredPiece, store.OnDisk> = store.Table(),
 }
 
 pub State is store.Tables
@@ -141,7 +143,21 @@ pub const database = saved_state.Database<State>.new()
 pub fn save<T: Copy + Owned>(
   apply: pure fn(edit State) -> T fails Rejection allowing marks.Rows,
 ) -> T {
-  database.change(rules.no_caller(), (state, _) => apply(edit state))
+  change((state, _) => apply(edit state))
+}
+
+fn change<T: Copy + Owned, E: Copy + Owned>(apply: saved_state.Edit<State, T, E>) -> T {
+  outages.watch(() => database.change(rules.no_caller(), apply))
+}
+
+// Fails unless a full piece can be saved. It's noise, and a new row, so that it needs as much room
+// as footage does.
+pub fn save_trial_piece() {
+  piece = StoredPiece { bytes: Random.bytes(pieces.max_piece_size) }
+  save(saved => saved.trial_pieces.insert(saved.trial_pieces.size(), piece))
+  save(saved => {
+    for key in saved.trial_pieces.all().keys() { saved.trial_pieces.remove(key) }
+  })
 }
 
 // ## Matches
@@ -511,7 +527,7 @@ pub fn State.keeps_stand_in(self, id: MatchId, name: Name) -> Bool {
 
 // Clips can still be fetched when there's no room for other changes.
 pub fn keep_stand_ins(id: MatchId, names: [Name]) {
-  database.change(rules.no_caller(), (state, tx) => {
+  change((state, tx) => {
     tx.allow_when_full()
     for name in names { state.keep_stand_in(id, name) }
   })
@@ -681,7 +697,7 @@ const runs_per_batch = 1_000
 // Saves the deletion, even if there's no room for other changes. `sweep_batch` then frees the
 // space.
 pub fn delete_match(id: MatchId) {
-  database.change(rules.no_caller(), (state, tx) => {
+  change((state, tx) => {
     tx.allow_when_full()
     state.delete(id)
   })
