@@ -5,6 +5,7 @@ import sha256
 import tasks
 import server/scenarios {
   checkpoint, close, power_loss, send_sigterm, set_disk_fault, start, wait, write_bytes,
+  write_bytes_until,
 }
 import ./spans { Span }
 
@@ -1580,6 +1581,18 @@ test "whatever the disk fails to save, no phone in any match pays for that or lo
       expect write_bytes("south", "", 30s).bytes() == "SEND 600 900\n" and receive("north") == ""
       expect_upload(other, 0, 3)
     }
+  })
+}
+
+// ## A slow server
+
+test "a piece is accepted however long the server takes over the index ahead of it" {
+  with_two_phones(() => {
+    set_disk_fault(:slow(10s))
+    index = List.filled_by(15, i => "INDEX {800 + 100 * i} {16 + i} K100:1\n").join("")
+    reply =
+      write_bytes_until("north", index + piece("north", 0, 4), 9m, it => it.bytes().size >= 48)
+    expect reply.bytes() == "OK\n".repeat(16)
   })
 }
 

@@ -3,6 +3,7 @@ import hashlib
 import os
 import socket
 import subprocess
+import threading
 
 PORT = int(os.environ["PORT"])
 
@@ -33,6 +34,13 @@ class Client:
         self.socket.sendall(line.encode() + b"\n")
         return self.read_reply(line)
 
+    def request_all(self, lines):
+        """Writes the lines without waiting for their replies."""
+        text = "".join(f"{line}\n" for line in lines).encode()
+        threading.Thread(target=self.socket.sendall, args=[text], daemon=True).start()
+        for line in lines:
+            self.read_reply(line)
+
     def read_reply(self, line):
         while (words := self.read_words())[0] == "SEND":
             pass
@@ -45,6 +53,13 @@ class Client:
         if words[0] == "SEND":
             self.asked = (int(words[1]), int(words[2]))
         return words
+
+    def hang_up(self):
+        """Closes the connection, and returns what the server sent before it noticed."""
+        self.socket.shutdown(socket.SHUT_WR)
+        rest = self.input.read()
+        self.close()
+        return rest
 
     def close(self):
         self.input.close()

@@ -3,7 +3,6 @@
 for a piece, which a simulated disk's faults can't do."""
 import resource
 import shutil
-import socket
 import sys
 import time
 
@@ -20,9 +19,7 @@ def limit_files(size):
 def visit(name):
     phone = Phone(name)
     time.sleep(0.3)
-    phone.socket.shutdown(socket.SHUT_WR)
-    assert phone.input.read() == b"", f"{name} was asked for a piece"
-    phone.close()
+    assert phone.hang_up() == b"", f"{name} was asked for a piece"
 
 
 for room in [0, 200_000]:
