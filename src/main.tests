@@ -1596,6 +1596,41 @@ test "a piece is accepted however long the server takes over the index ahead of 
   })
 }
 
+// Work takes no time in a scene, so this stands in for a long plan.
+fn hold_server(time: Duration) {
+  scenarios.main_host().pause(time)
+  wait(time)
+}
+
+test "wherever a phone is in its answer, the server's other work leaves it its 30 seconds" {
+  answer = "INDEX 800 16 K100:1\n" + piece("north", 0, 4)
+  sent = each(0, 5, 20, 30, answer.size - 2)
+  held_for = each(15s, 40s, 150s)
+  answers = each(true, false)
+  with_two_phones(() => {
+    heard = send("north", answer[..sent])
+    hold_server(held_for)
+    wait(25s)
+    expect receive("south") == ""
+    if answers {
+      expect heard + send("north", answer[sent..]) == "OK\nOK\n"
+      expect clip("goal") == "OK 1\nPART north 0 200 4\nabcd"
+    } else {
+      wait(5s)
+      expect_south_takes_over()
+    }
+  })
+}
+
+test "nor does that work use up the time to sign in" {
+  with_two_phones(() => {
+    expect send("east", each("", " ")) == ""
+    hold_server(each(40s, 150s))
+    wait(25s)
+    expect join("east") == "OK 0\n"
+  })
+}
+
 // ## Deleting
 
 test "deleting a match sends its phones away, frees its name, and leaves other matches alone" {

@@ -1,8 +1,10 @@
 #!/usr/bin/env python3
 """A phone sends two hours of index after it has all been marked, in five-minute moments that need
 the seven phones which have left."""
+import shutil
 import sys
 import time
+from concurrent.futures import ThreadPoolExecutor
 
 sys.dont_write_bytecode = True
 from client import Phone, Scorer, start_server
@@ -17,23 +19,44 @@ def index_of(k):
     return [f"INDEX {second * 1_000} {i * 50 * size}{frames}" for i, second in enumerate(seconds)]
 
 
-server = start_server(NAMES)
-try:
-    scorer = Scorer()
-    for k, name in enumerate(NAMES[:7]):
-        phone = Phone(name)
-        phone.request_all(["ALLOW 100000000"] + index_of(k))
-        phone.close()
-    scorer.request_all([f"MARK m{i} {i * 300_000} {(i + 1) * 300_000}" for i in range(24)])
+def send_index(phones, waits):
+    def send(phone):
+        lines = index_of(NAMES.index(phone.name))
+        if waits:
+            for line in lines:
+                phone.request(line)
+        else:
+            phone.request_all(lines)
 
-    began = time.monotonic()
-    late = Phone("p07")
-    late.request_all(["ALLOW 100000000"] + index_of(7))
-    _, size = late.upload()
-    seconds = time.monotonic() - began
-    print(f"index: {seconds:.2f} s")
-    assert seconds < 20 and scorer.usage()["p07"][0] == size
-    late.hang_up()
-    assert scorer.statuses() == ["waiting"] * 24
-finally:
-    server.kill()
+    with ThreadPoolExecutor() as pool:
+        list(pool.map(send, phones))
+
+
+# It's as quick for a phone that waits for each reply and owes no piece, and for several at once.
+for late_count, allowance, waits in [(1, 100_000_000, False), (1, 0, True), (3, 0, False)]:
+    server = start_server(NAMES)
+    try:
+        scorer = Scorer()
+        for k, name in enumerate(NAMES[:-late_count]):
+            phone = Phone(name)
+            phone.request_all(["ALLOW 100000000"] + index_of(k))
+            phone.close()
+        scorer.request_all([f"MARK m{i} {i * 300_000} {(i + 1) * 300_000}" for i in range(24)])
+
+        began = time.monotonic()
+        phones = [Phone(name) for name in NAMES[-late_count:]]
+        for phone in phones:
+            phone.request(f"ALLOW {allowance}")
+        send_index(phones, waits)
+        spent = phones[-1].upload()[1] if allowance else 0
+        seconds = time.monotonic() - began
+        print(f"{late_count} late: {seconds:.2f} s")
+        assert seconds < 20 * late_count and scorer.usage()["p07"][0] == spent
+
+        for phone in phones:
+            phone.hang_up()
+        assert scorer.statuses() == ["waiting"] * 24
+    finally:
+        server.kill()
+        server.wait()
+    shutil.rmtree("data")
