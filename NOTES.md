@@ -19,7 +19,7 @@ None.
 13. I'm never given another camera just because it's cheaper than the one that I named.
 14. When I mark a moment afresh, earlier breaks in my named phone's signal don't count against it.
 15. My phone isn't asked to upload while the server knows that it can't save the piece.
-
+16. The server's own slowness never cuts me off, or changes what I get.
 ## Other rules
 The rules for choosing cameras and beginning moments give the usual plan. README.md says how allowances and named cameras change it.
 

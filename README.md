@@ -51,7 +51,7 @@ A status is `ready`, `uploading`, `waiting` (it was filmed, but needs a phone th
 
 **The index** describes one file from byte 0 on, and can be sent while filming. An `INDEX` line lists frames that follow each other without a break, from time `start` on the phone's own clock. A frame is `milliseconds:bytes`, with a `K` in front for a keyframe, and each line begins with a keyframe. A line starts at the byte where the last one ended, but may skip time, as after a pause. List frames that can only be decoded together as one, and count any header that playback needs as part of its keyframe.
 
-**Uploads.** Between replies, the server may send a phone `SEND offset size`, for at most 256 KiB. The phone answers with that `PIECE` or with `LOST`, and only then is asked for another. Its connection is closed, and other phones take over, if it leaves the server waiting for 30 seconds, spends two minutes on the piece or on the index ahead of it, or sends three damaged pieces in a row. It can sign in again and carry on. But if it leaves two requests in a row unanswered, the clips that it held up stay with other phones that can supply them. That doesn't count against it for a later mark.
+**Uploads.** Between replies, the server may send a phone `SEND offset size`, for at most 256 KiB. The phone answers with that `PIECE` or with `LOST`, and only then is asked for another. Its connection is closed, and other phones take over, if it leaves the server waiting for 30 seconds, spends two minutes on the piece or on the index ahead of it, or sends three damaged pieces in a row. Those times count only what the server spends waiting for that phone, and not its own work. It can sign in again and carry on. But if it leaves two requests in a row unanswered, the clips that it held up stay with other phones that can supply them. That doesn't count against it for a later mark.
 
 **`LOST` is final,** so send it only when trying again wouldn't help. The whole piece is withdrawn for the life of the match, apart from any bytes that the server holds, and repeating its index line brings nothing back. A frame with a withdrawn byte counts as never filmed by that phone, and so do the frames after it, up to the next keyframe that's whole. Moments that needed them are planned again, and may become `missing`. Ready clips stay as they are. The phone keeps its connection and its other clips, and its index ends where it did. `LOST` with other numbers, or when no piece is owed, gets `ERR unasked` and withdraws nothing.
 

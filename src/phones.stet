@@ -5,6 +5,7 @@ import server/listener
 import ./courts { PhoneSession }
 import ./index { Millis, Run }
 import ./names { Name }
+import ./patience
 import ./pieces { Piece }
 import ./protocol
 import ./rejection { Rejection }
@@ -13,8 +14,7 @@ import ./state { Allowance }
 
 const max_line_size = 32 << 10
 
-// A phone that goes past any of these has its connection closed, so that others take over.
-const answer_timeout = 30s
+// A phone that goes past these, or the limits in patience, is cut off so that others take over.
 const max_time_on_index = 2m  // while it owes a piece
 const max_damaged_in_a_row = 3
 
@@ -63,7 +63,7 @@ fn next_ask(edit connection: listener.Connection, session: PhoneSession) -> Span
 
     connection.mark_idle()
     if session.wait_for_input(edit connection, revision, forever) is not :input { continue }
-    match read_request(edit connection) {
+    match parse(patience.read_line(edit connection, max_line_size)) {
       :index(run) => connection.send(add_run(session, run))
       :allow(allowance) => connection.send(allow(session, allowance))
       :piece(_, _) | :lost(_) => fail Rejection.unasked
@@ -94,25 +94,31 @@ fn take_answer(edit connection: listener.Connection, session: PhoneSession, aske
 // Takes the phone's index and allowance until it answers for the piece that it was asked for.
 fn read_answer(edit connection: listener.Connection, session: PhoneSession, asked: Span) -> Answer {
   // The piece may be queued behind the index, so only silence counts against the shorter limit.
-  var time_left = answer_timeout
-  deadline = Clock.monotonic() + max_time_on_index
+  var silence = 0s, time_on_lines = 0s
   loop {
     revision = session.revision()
     session.check_current()
-    if time_left <= 0s or Clock.monotonic() >= deadline { fail Rejection.slow }
+    if silence + time_on_lines >= max_time_on_index { fail Rejection.slow }
 
     connection.mark_idle()
-    began = Clock.monotonic()
-    outcome = session.wait_for_input(edit connection, revision, time_left)
-    time_left -= Clock.monotonic() - began
-    if outcome is not :input { continue }
+    outcome = patience.wait_a_step(
+      edit silence,
+      timeout => session.wait_for_input(edit connection, revision, timeout),
+    )
+    if outcome is not :input {
+      if silence >= patience.max_silence { fail Rejection.slow }
+      continue
+    }
 
-    match read_request(edit connection) {
+    var request = patience.Request()
+    line = request.read_line(edit connection, max_line_size)
+    time_on_lines += request.waited
+    match parse(line) {
       :index(run) => connection.send(add_run(session, run))
       :allow(allowance) => connection.send(allow(session, allowance))
       :piece(span, digest) => {
         if span != asked { fail Rejection.unasked }
-        bytes = connection.read_exact(asked.size())
+        bytes = request.read_exact(edit connection, asked.size())
         return :piece(pieces.verify(asked, bytes, digest) else return :damaged)
       }
       :lost(span) => {
@@ -123,8 +129,8 @@ fn read_answer(edit connection: listener.Connection, session: PhoneSession, aske
   }
 }
 
-fn read_request(edit connection: listener.Connection) -> protocol.PhoneRequest {
-  protocol.parse_phone_request(connection.read_line(max_line_size)) else fail Rejection.syntax
+fn parse(line: [u8]) -> protocol.PhoneRequest {
+  protocol.parse_phone_request(line) else fail Rejection.syntax
 }
 
 fn add_run(session: PhoneSession, run: Run) -> Text {

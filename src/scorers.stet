@@ -3,6 +3,7 @@ import server/listener
 import server/store
 import ./courts
 import ./names { MatchId, Name }
+import ./patience
 import ./planner { Part }
 import ./protocol { ScorerRequest }
 import ./rejection { Rejection }
@@ -20,7 +21,8 @@ pub fn serve(edit connection: listener.Connection, match_name: Name, scorer: Str
   connection.idle_timeout = forever
   loop {
     connection.mark_idle()
-    line = connection.read_line(max_line_size)
+    _ = connection.peek(1)
+    line = patience.read_line(edit connection, max_line_size)
     request = protocol.parse_scorer_request(line) else fail Rejection.syntax
     respond(edit connection, session.match_id, request) catch Rejection(reason) {
       connection.send("ERR {reason.name}\n")

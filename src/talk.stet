@@ -5,6 +5,7 @@ import server/auth_throttle
 import server/config
 import server/listener
 import ./names { Name }
+import ./patience
 import ./phones
 import ./protocol
 import ./rejection { Rejection }
@@ -32,9 +33,8 @@ pub fn read_tokens() -> Tokens {
 }
 
 pub const options: listener.Options = listener.Options {
-  idle_timeout: 30s,
-  read_timeout: 30s,
-  request_read_timeout: 2m,
+  idle_timeout: patience.max_silence,
+  read_timeout: patience.max_silence,
   shutdown_timeout: 4s,
   files_per_connection: 0,
   memory_per_connection: 1 << 20,
@@ -56,7 +56,7 @@ pub fn handle_connection(edit connection: listener.Connection, tokens: Tokens) {
 
 fn serve(edit connection: listener.Connection, tokens: Tokens) {
   connection.mark_idle()
-  line = connection.read_line(max_greeting_size)
+  line = patience.read_line(edit connection, max_greeting_size)
   match protocol.parse_greeting(line) else fail Rejection.syntax {
     :scorer(token, match_name) => {
       name = owner_of(token, tokens.scorers, connection)
