@@ -74,6 +74,7 @@ pub type Court {
   clips: Map<Name, Clip> = Map(),
   terms: Terms? = none,              // as they were when plans were last made
   settled: List<(Name, Span)> = [],  // the pieces that have stopped being on their way since
+  put_off: SpanSet = SpanSet(),      // the times whose new index the next plans have to take in
 }
 
 pub fn Court.new(id: MatchId) -> Court { Court { id } }
@@ -217,7 +218,12 @@ pub fn Court.ask(edit self, saved: State, phone: Name, session: SessionId) -> Sp
   claim if succeeds { @has_only_marked_clips(saved) }
   claim succeeds == ((old @links).get(phone) == session)
 
-  @prepare_to_ask(saved, phone, session)
+  @check_current(phone, session)
+  @settle(saved, phone, session)
+
+  // Another connection may have saved a change to the moments, and not yet planned for it.
+  @plan_new(saved)
+
   row = saved.phone(@id, phone)
   wanted = @wanted_from(saved, phone)
   asked = try pieces.next_piece(wanted, row.answered())
@@ -227,13 +233,11 @@ pub fn Court.ask(edit self, saved: State, phone: Name, session: SessionId) -> Sp
   asked
 }
 
-// This is all that's done for a phone while nothing may be asked of it.
-pub fn Court.prepare_to_ask(edit self, saved: State, phone: Name, session: SessionId) {
+// Takes the place of `ask` while nothing may be asked for. Plans that were put off stay so.
+pub fn Court.ask_nothing(edit self, saved: State, phone: Name, session: SessionId) {
   @check_current(phone, session)
   @settle(saved, phone, session)
-
-  // Another connection may have saved a change to the moments, and not yet planned for it.
-  @plan_new(saved)
+  if not @is_behind() { @plan_new(saved) }
 }
 
 pub fn Court.wake_phones(edit self) { @revision += 1 }
@@ -390,6 +394,11 @@ pub fn Court.replan_near(edit self, saved: State, time: Span) {
   @replan(saved, clip => clip.moment.overlaps(time))
 }
 
+// Like `replan_near`, but it's left until plans are next made.
+pub fn Court.replan_later(edit self, time: Span) { @put_off.add(time) }
+
+pub fn Court.is_behind(self) -> Bool { not @put_off.spans.is_empty() }
+
 fn Court.replan_all(edit self, saved: State) { @replan(saved, _ => true) }
 
 spec fn Court.has_only_marked_clips(self, saved: State) -> Bool {
@@ -412,6 +421,10 @@ fn Court.replan(edit self, saved: State, is_affected: fn(Clip) -> Bool) {
     if is_marked(saved, @id, name, clip) and is_ready(saved, @id, clip) { @clips.get(name) == clip }
   }
 
+  // Phones aren't asked for anything while the plans are behind.
+  if @is_behind() { @revision += 1 }
+  put_off = replace(edit @put_off, SpanSet())
+
   id = @id
   clip_count = @clips.size
   named_phones = saved.named_phones(id)
@@ -419,7 +432,7 @@ fn Court.replan(edit self, saved: State, is_affected: fn(Clip) -> Bool) {
     saved.mark_id(id, name) == clip.mark
       and saved.moment(id, name) == clip.moment
       and named_phones.get(name) == clip.named
-      and (not is_affected(clip) or is_ready(saved, id, clip))
+      and (not (is_affected(clip) or put_off.overlaps(clip.moment)) or is_ready(saved, id, clip))
   })
 
   // This keeps the proof's search short.

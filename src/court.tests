@@ -89,7 +89,8 @@ type Game {
   moments: Map<Name, Span> = Map(),
   starred: Set<Name> = Set(),
   named: Map<Name, Int> = Map(),
-  names_phones: Bool = false,  // whether random marks may
+  names_phones: Bool = false,    // whether random marks may
+  puts_off_plans: Bool = false,  // for new index
   was_ready: Set<Name> = Set(),
   unseen: Set<Name> = Set(),  // those that a restart made ready, until the scorer is shown them
   delivered: Map<Name, List<Part>> = Map(),  // since the last restart
@@ -195,7 +196,7 @@ fn Game.index(edit self, phone: Int, pause: Int, entries: [Entry]) {
   }
 
   filmed = @saved.add_run(@id, phone_names[phone], clock_offset(phone), run)
-  @court.replan_near(@saved, filmed)
+  if @puts_off_plans { @court.replan_later(filmed) } else { @court.replan_near(@saved, filmed) }
 }
 
 // Films in ticks of 10 ms, so that all cameras' frames line up. A later phone's frames are larger.
@@ -637,6 +638,23 @@ test "a match agrees with a plain model, and every moment that was filmed ends u
   for name, moment in game.moments {
     expect game.was_ready.has(name) == can_show(game.phones, moment, :filmed)
   }
+}
+
+test "one plan for many lines of index agrees with the model too, and wakes the phones" (
+  frames: Frames,
+  seed: u32,
+) {
+  var rng = random.new(seed)
+  var game = relay_match(edit rng, names_phones: true)
+  for phone in 0..3 { game.connect(phone) }
+  game.puts_off_plans = true
+  for _ in 0..1 + rng.below(8) { game.film_some(rng.below(3), frames, edit rng) }
+  revision = game.court.revision
+  expect game.court.is_behind()
+
+  game.court.plan_new(game.saved)
+  expect not game.court.is_behind() and game.court.revision > revision
+  game.check_moments()
 }
 
 // In those matches, cameras seldom compete for several moments. Here they all film nearly all the

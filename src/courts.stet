@@ -65,6 +65,14 @@ pub fn replan_near(id: MatchId, time: Span) {
   change(id, (court, saved) => court.replan_near(saved, time))
 }
 
+pub fn is_behind(id: MatchId) -> Bool {
+  shared_state.read(Courts, all => all.by_match.get(id)?.is_behind() == true)
+}
+
+pub fn that_are_behind() -> List<MatchId> {
+  shared_state.read(Courts, all => all.by_match.keys_where((_, court) => court.is_behind()))
+}
+
 // Returns what `describe` has to tell the scorer of the moments that `is_shown` picks. A clip
 // that's shown as ready has to stay so, and that's saved first if it has a stand-in.
 pub fn report<T: Owned>(
@@ -126,8 +134,8 @@ fn end_session(id: MatchId, apply: pure fn(edit Court, State) uses nothing) {
 
 // Returns the piece to ask this phone for, if there is one.
 pub fn PhoneSession.ask(self) -> Span? {
-  if Outage.is_on() {
-    change(@match_id, (court, saved) => court.prepare_to_ask(saved, @phone, @id))
+  if Outage.is_on() or is_behind(@match_id) {
+    change(@match_id, (court, saved) => court.ask_nothing(saved, @phone, @id))
     return none
   }
 

@@ -11,6 +11,7 @@ import server/saved_state
 import server/saved_state_disk
 import ./courts { Courts }
 import ./outages { Outage }
+import ./pacing { Pace }
 import ./state { database }
 import ./sweeper
 import ./talk
@@ -28,7 +29,7 @@ fn run_listener(address: net.Address, tokens: talk.Tokens) {
     port => Console.line("listening on {address.line_with_port(port)}"),
     connection => talk.handle_connection(edit connection, tokens),
     talk.send_goodbye,
-    background: () => { _ = tasks.all(sweeper.run, outages.run) },
+    background: () => { _ = tasks.all(sweeper.run, outages.run, pacing.run) },
   )
   if not has_listened { tasks.quit(1) }
 }
@@ -40,7 +41,8 @@ fn main() {
   data: Path = options.data?.path() else "data"
   with saved_state.Store = saved_state_disk.open_in(database, data),
       Courts = courts.new(),
-      Outage = outages.new() {
+      Outage = outages.new(),
+      Pace = pacing.new() {
     database.upkeep().run(() => run_listener(options.listen, tokens))
   }
 }

@@ -5,6 +5,7 @@ import server/listener
 import ./courts { PhoneSession }
 import ./index { Millis, Run }
 import ./names { Name }
+import ./pacing
 import ./patience
 import ./pieces { Piece }
 import ./protocol
@@ -77,6 +78,8 @@ fn take_answer(edit connection: listener.Connection, session: PhoneSession, aske
   answer = read_answer(edit connection, session, asked)
   match answer {
     :piece(piece) => {
+      // Or it could finish a stand-in, though the named phone's index had come first.
+      if courts.is_behind(session.match_id) { courts.plan_new(session.match_id) }
       state.save(saved => saved.add_piece(session.match_id, session.phone, piece))
       session.note_upload(asked)
     }
@@ -141,7 +144,7 @@ fn add_run(session: PhoneSession, run: Run) -> Text {
     return "ERR {reason.name}\n"
   }
 
-  courts.replan_near(session.match_id, time)
+  pacing.note_index(session.match_id, time)
   "OK\n"
 }
 

@@ -36,7 +36,8 @@ try:
 
     phones = [Phone(name) for name in NAMES]
     for phone in phones:
-        one_plan = seconds(lambda: phone.request("INDEX 0 0 K4:1" + " 4:1" * 8_179))
+        phone.request("INDEX 0 0 K4:1" + " 4:1" * 8_179)
+    one_plan = seconds(lambda: scorer.request("MARK m0 32000 32700"))
 
     polls, shutdown = seconds(poll), seconds(shut_down)
     print(f"one plan: {one_plan:.2f} s, 30 polls: {polls:.2f} s, shutdown: {shutdown:.2f} s")

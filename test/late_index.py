@@ -60,3 +60,14 @@ for late_count, allowance, waits in [(1, 100_000_000, False), (1, 0, True), (3, 
         server.kill()
         server.wait()
     shutil.rmtree("data")
+
+# A plan that was put off is still made if nobody sends anything more.
+server = start_server(NAMES)
+try:
+    marks = [f"MARK m{i} 6900000 7200000" for i in range(23)] + ["MARK last 7199000 7200000"]
+    Scorer().request_all(marks)
+    phone = Phone("p00")
+    phone.request_all(index_of(0))
+    assert phone.next_ask() == (7_079 * 250_000, 250_000)
+finally:
+    server.kill()
