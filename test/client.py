@@ -95,7 +95,7 @@ class Phone(Client):
     def __init__(self, name, clock_offset=0):
         super().__init__()
         self.name = name
-        self.request(f"PHONE {token(name)} final {clock_offset}")
+        self.indexed = int(self.request(f"PHONE {token(name)} final {clock_offset}")[0])
 
     def next_ask(self):
         while not self.asked:
