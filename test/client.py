@@ -6,6 +6,7 @@ import subprocess
 import threading
 
 PORT = int(os.environ["PORT"])
+TIMEOUT = 60
 
 
 def token(name):
@@ -24,8 +25,8 @@ def start_server(phone_names):
 
 
 class Client:
-    def __init__(self):
-        self.socket = socket.create_connection(("127.0.0.1", PORT), timeout=60)
+    def __init__(self, address="127.0.0.1"):
+        self.socket = socket.create_connection(("127.0.0.1", PORT), TIMEOUT, (address, 0))
         self.input = self.socket.makefile("rb")
         self.asked = None
 
@@ -67,9 +68,9 @@ class Client:
 
 
 class Scorer(Client):
-    def __init__(self):
+    def __init__(self, match="final"):
         super().__init__()
-        self.request(f"SCORER {token('scorer')} final")
+        self.request(f"SCORER {token('scorer')} {match}")
 
     def statuses(self):
         [count] = self.request("LIST")
@@ -92,10 +93,10 @@ class Scorer(Client):
 
 
 class Phone(Client):
-    def __init__(self, name, clock_offset=0):
+    def __init__(self, name, clock_offset=0, match="final"):
         super().__init__()
         self.name = name
-        self.indexed = int(self.request(f"PHONE {token(name)} final {clock_offset}")[0])
+        self.indexed = int(self.request(f"PHONE {token(name)} {match} {clock_offset}")[0])
 
     def next_ask(self):
         while not self.asked:
