@@ -54,6 +54,7 @@ The rules for choosing cameras and beginning moments give the usual plan. README
 - Unmarking a moment keeps the footage that was uploaded for it. Only deleting the match frees that.
 - A phone's clock offset is fixed once it has sent some index. To correct it, the scorer has to delete the match and mark it again.
 - The operator hands out tokens. A match belongs to the scorer who opened it, and any phone with a token may film any match.
-- Token holders are trusted not to slow the server. Every match waits while one is planned, as when a phone comes or goes, and a match that's built to be slow can take seconds each time.
+- Token holders are trusted not to slow the server. Every match waits while one is planned, as when a phone comes or goes, and a match that's built to be slow can take a minute or more each time. Replies and takeovers are then late, but they still come.
+- While index lines arrive faster than they can be planned for, a `SEND` in that match may come about a second late, after the replies to later lines.
 - A phone keeps its place among a match's 16 after it disconnects.
 - If a clip can't be read partway through its delivery, the connection is reset.

@@ -1,6 +1,7 @@
 // Signs a connection in, and hands it to the code for a scorer or a phone.
 import error
 import net
+import tasks
 import server/auth_throttle
 import server/config
 import server/listener
@@ -33,6 +34,9 @@ pub fn read_tokens() -> Tokens {
 }
 
 pub const options: listener.Options = listener.Options {
+  // The quotas bound a plan, and one that was stopped would only be begun again by the next
+  // request.
+  limits: tasks.Limits { cpu: :per_slice(forever) },
   idle_timeout: patience.max_silence,
   read_timeout: patience.max_silence,
   shutdown_timeout: 4s,
