@@ -59,7 +59,7 @@ try:
         caller.socket.sendall(f"SCORER {token('scorer')} semi\nSTAR large\n".encode())
     for caller in callers[10:]:
         caller.close()
-    assert phones[2].next_ask() == (500_000, 125_000)
+    assert phones[2].read_words() == ["SEND", "500000", "125000"]
     print(f"one plan: {time.monotonic() - began:.0f} s")
 
     time.sleep(20)

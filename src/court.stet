@@ -3,7 +3,7 @@
 part turns
 
 import ./budget { Budget, Stake }
-import ./footage { Shot }
+import ./footage { Footage, Shot }
 import ./names { MarkId, MatchId, Name }
 import ./pieces
 import ./planner { Camera, Part }
@@ -662,13 +662,13 @@ fn Court.plan_for(self, saved: State, clip: Clip, paid_for: Map<Name, SpanSet>) 
 
     if not (lapses.are_too_many_for(clip.mark) and @links.has(phone)) { continue }
     at = cameras.find_where(camera => camera.phone == phone) else panic("it's in the match")
-    cameras[at].footage = saved.footage(@id, phone, clip.moment)
+    cameras[at].footage = Frozen.of(saved.footage(@id, phone, clip.moment))
 
     if planner.plan(clip.moment, cameras) is some(parts) { return :parts(Frozen.of(parts)) }
   }
 
   all_cameras = paid_for.map((phone, bytes) => {
-    Camera { phone, footage: saved.footage(@id, phone, clip.moment), paid_for: bytes }
+    Camera { phone, footage: Frozen.of(saved.footage(@id, phone, clip.moment)), paid_for: bytes }
   })
 
   parts = planner.plan(clip.moment, all_cameras) else return :missing
@@ -689,7 +689,12 @@ fn Court.sources(self, saved: State, clip: Clip, paid_for: Map<Name, SpanSet>) -
   paid_for.map((phone, bytes) => {
     filmed = saved.footage(@id, phone, clip.moment)
     Source {
-      camera: Camera { phone, footage: filmed, paid_for: bytes, is_named: clip.named == phone },
+      camera: Camera {
+        phone,
+        footage: Frozen.of(filmed),
+        paid_for: bytes,
+        is_named: clip.named == phone,
+      },
       held: saved.phone(@id, phone).held,
       turn: if @links.has(phone) { @place_in_line(phone, clip.mark) } else { none },
     }
@@ -702,11 +707,13 @@ fn Court.offers_for(
   clip: Clip,
   paid_for: Map<Name, SpanSet>,
 ) -> Frozen<List<Part>> {
-  cameras = @reachable_cameras(saved, clip, paid_for)
-  Frozen.of(cameras.filter_map(camera => camera.offer(clip.moment)))
+  offers = paid_for.filter_map((phone, _) => {
+    Part { phone, shot: try @reachable_footage(saved, clip, phone).cut_whole(clip.moment) }
+  })
+
+  Frozen.of(offers)
 }
 
-// Of a phone that has gone, or has lost the moment, only what it already uploaded can be used.
 fn Court.reachable_cameras(
   self,
   saved: State,
@@ -722,11 +729,21 @@ fn Court.reachable_cameras(
   }
 
   paid_for.map((phone, bytes) => {
-    var filmed = saved.footage(@id, phone, clip.moment)
-    if @has_lost_moment(phone, clip.mark) or not @links.has(phone) {
-      filmed = filmed.within(saved.phone(@id, phone).held)
-    }
-
-    Camera { phone, footage: filmed, paid_for: bytes, is_named: clip.named == phone }
+    filmed = @reachable_footage(saved, clip, phone)
+    Camera { phone, footage: Frozen.of(filmed), paid_for: bytes, is_named: clip.named == phone }
   })
+}
+
+// Of a phone that has gone, or has lost the moment, only what it already uploaded can be used.
+fn Court.reachable_footage(self, saved: State, clip: Clip, phone: Name) -> Footage {
+  if @links.has(phone) and not @has_lost_moment(phone, clip.mark) {
+    return saved.footage(@id, phone, clip.moment)
+  }
+
+  held = saved.phone(@id, phone).held
+  if held.spans.is_empty() {
+    Footage()
+  } else {
+    saved.footage(@id, phone, clip.moment).within(held)
+  }
 }

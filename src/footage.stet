@@ -11,7 +11,9 @@ pub fn Frame.leads_into(self, next: Frame) -> Bool {
   @time.end == next.time.start and @bytes.end == next.bytes.start
 }
 
-pub type Footage { pub readonly frames: List<Frame> = [] }
+// A new group of frames begins at each keyframe, and after each hole. `groups` has their positions,
+// so that planning needn't look at every frame.
+pub type Footage { pub readonly frames: List<Frame> = [], pub readonly groups: List<Span> = [] }
   // The frames are in order, though there may be holes between them.
   claim every i in 0..@frames.size {
     every j in 0..i {
@@ -20,11 +22,29 @@ pub type Footage { pub readonly frames: List<Frame> = [] }
     }
   }
 
+  claim (@groups.last()?.end else 0) == @frames.size
+  claim every at, group in @groups {
+    group.start == (if at == 0 { 0 } else { @groups[at - 1].end })
+      and 0 <= group.start
+      and group.end <= @frames.size
+      and every i in group.start + 1..group.end {
+        not @frames[i].is_keyframe and @frames[i - 1].leads_into(@frames[i])
+      }
+  }
+
 pub fn Footage.new() -> Footage { Footage {} }
+
+pub fn Footage.reserve(edit self, frame_count: Int) { @frames.reserve(frame_count) }
 
 pub fn Footage.push(edit self, frame: Frame) {
   require @frames.last() is not some(last)
     or (last.time.end <= frame.time.start and last.bytes.end <= frame.bytes.start)
+
+  if not frame.is_keyframe and @frames.last() is some(last) and last.leads_into(frame) {
+    @groups[@groups.size - 1].end += 1
+  } else {
+    @groups.push(Span { start: @frames.size, end: @frames.size + 1 })
+  }
 
   @frames.push(frame)
 }
@@ -50,6 +70,8 @@ pub fn Footage.within(self, held: SpanSet) -> Footage {
   }
 
   var kept = Footage()
+  if @bytes() is some(all) and not held.overlaps(all) { return kept }
+
   for frame in @frames {
     if held.covers(frame.bytes) { kept.push(frame) }
   }
@@ -177,6 +199,11 @@ pub fn Footage.cut(self, time: Span) -> Shot? {
   }
 }
 
+pub fn Footage.cut_whole(self, time: Span) -> Shot? {
+  shot = try @cut(time)
+  if shot.time.start <= time.start { shot } else { none }
+}
+
 // Of the keyframes that play through frame `last`, returns the latest that's at or before `start`,
 // or failing that, the earliest.
 fn Footage.keyframe_for(self, start: Int, last: Int) -> Int? {
@@ -193,22 +220,26 @@ fn Footage.keyframe_for(self, start: Int, last: Int) -> Int? {
     }
   }
 
-  var earliest: Int? = none, at = last
+  var earliest: Int? = none, group = @groups.partition_point(it => it.end <= last)
   loop {
+    invariant 0 <= group < @groups.size and @groups[group].start <= last
+    invariant every i in @groups[group].start..last { @frames[i].leads_into(@frames[i + 1]) }
+
     // Every keyframe that has been passed was too late, and `earliest` is the first of them.
-    invariant every i in at + 1..=last {
+    invariant every i in @groups[group].start + 1..=last {
       if @frames[i].is_keyframe {
         @frames[i].time.start > start and earliest is some(first) and first <= i
       }
     }
 
+    at = @groups[group].start
     if @frames[at].is_keyframe {
       if @frames[at].time.start <= start { return at }
       earliest = at
     }
 
     if at == 0 or not @frames[at - 1].leads_into(@frames[at]) { return earliest }
-    at -= 1
+    group -= 1
   }
 }
 

@@ -1,5 +1,6 @@
 // Works out where a clip should change camera, when no camera has the whole moment. This only
 // proposes times, and the planner cuts the parts.
+import ./footage { Frame }
 import ./planner { Camera }
 import ./spans { Span }
 
@@ -9,16 +10,17 @@ data Route { part_count: Int, unnamed_millis: Int, new_bytes: Int, last_part_sta
 
 Route is Ordered
 
-// How many of a camera's frames have been read, and the best route that ends with the last of them.
-data Lane { frames_read: Size, route: Route? = none }
+// How many of a camera's groups of frames have begun, the best route into the last of them, and
+// that route as far as the time that has been reached.
+data Lane { groups_begun: Size, entry: Route? = none, route: Route? = none }
 
-// A camera may have much more than this moment needs, so this skips to the keyframe before `start`.
+// A camera may have much more than this moment needs, so this skips to the group that has `start`.
 fn Lane.new(camera: Camera, start: Int) -> Lane {
-  claim result.frames_read <= camera.footage.frames.size and result.route is none
+  claim result.groups_begun <= camera.footage.groups.size and result.entry is none
 
-  frames = camera.footage.frames
-  earlier = frames[..frames.partition_point(frame => frame.time.start <= start)]
-  Lane { frames_read: earlier.find_last_where(frame => frame.is_keyframe) else 0 }
+  filmed = camera.footage
+  begun = filmed.groups.partition_point(group => filmed.frames[group.start].time.start <= start)
+  Lane { groups_begun: max(begun - 1, 0) }
 }
 
 // For each time at which a part could end, returns when that part should start, so that the clip up
@@ -36,52 +38,74 @@ pub fn part_starts(moment: Span, cameras: [Camera]) -> Map<Int, Int> {
 
   while time < moment.end {
     invariant lanes.size == cameras.size and every at, lane in lanes {
-      lane.frames_read <= cameras[at].footage.frames.size
-        and (lane.route is none or lane.frames_read > 0)
+      lane.groups_begun <= cameras[at].footage.groups.size
+        and (lane.entry is none or lane.groups_begun > 0)
     }
 
     changing = Route { ..best, part_count: total(best.part_count, 1), last_part_start: time }
     var next_time = moment.end
     for at, edit lane in lanes {
-      lane.read_through(cameras[at], moment, time, changing)
-      next = cameras[at].footage.frames.get(lane.frames_read) else continue
+      lane.begin_group(cameras[at], time, changing)
+      next = lane.next_frame(cameras[at]) else continue
       next_time = min(next_time, next.time.start)
     }
 
     time = next_time
-    best = best_route(lanes, cameras, time) else break
+    for at, edit lane in lanes { lane.route = lane.route_to(cameras[at], moment, time) }
+    best = best_route(lanes) else break
     starts[time] = best.last_part_start
   }
 
   starts
 }
 
-// Reads the frames that start by `time`. A keyframe can begin a part, by the route `changing`.
-fn Lane.read_through(edit self, camera: Camera, moment: Span, time: Int, changing: Route) {
-  frames = camera.footage.frames
-  while frames.get(@frames_read) is some(frame) and frame.time.start <= time {
-    if @frames_read > 0 and not frames[@frames_read - 1].leads_into(frame) { @route = none }
-    if frame.is_keyframe { @route = min(@route else changing, changing) }
-    if edit @route is some(route) {
-      route.new_bytes = total(route.new_bytes, camera.paid_for.gap_size(frame.bytes))
-      if camera.is_named and frame.time.overlap_with(moment) is some(shown) {
-        route.unnamed_millis = total(route.unnamed_millis, -shown.size())
-      }
-    }
+// The first frame of the next group.
+fn Lane.next_frame(self, camera: Camera) -> Frame? {
+  camera.footage.frames[(try camera.footage.groups.get(@groups_begun)).start]
+}
 
-    @frames_read += 1
+// Begins the next group if it starts by `time`. A keyframe can begin a part, by the route
+// `changing`.
+fn Lane.begin_group(edit self, camera: Camera, time: Int, changing: Route) {
+  frame = @next_frame(camera) else return
+  if frame.time.start > time { return }
+
+  at = camera.footage.groups[@groups_begun].start
+  staying = if at > 0 and camera.footage.frames[at - 1].leads_into(frame) { @route } else { none }
+  @entry = if frame.is_keyframe { min(staying else changing, changing) } else { none }
+  @groups_begun += 1
+}
+
+// The best route that shows the instant before `end` from the group that was last begun.
+fn Lane.route_to(self, camera: Camera, moment: Span, end: Int) -> Route? {
+  var route = try @entry
+  group = camera.footage.groups[@groups_begun - 1]
+  frames = camera.footage.frames[group.start..group.end]
+  var last = try frames.last()
+  if last.time.end < end { return none }
+  if last.time.start >= end {
+    last = frames[frames.partition_point(frame => frame.time.end < end)]
   }
+
+  bytes = Span { start: frames[0].bytes.start, end: last.bytes.end }
+  route.new_bytes = total(route.new_bytes, camera.paid_for.gap_size(bytes))
+
+  time = Span { start: frames[0].time.start, end: last.time.end }
+  if camera.is_named and time.overlap_with(moment) is some(shown) {
+    route.unnamed_millis = total(route.unnamed_millis, -shown.size())
+  }
+
+  route
 }
 
 // The quotas keep this far from overflow. It's the one thing here that planner.plan lets panic.
 pub fn total(a: Int, b: Int) -> Int { a + b }
 
-fn best_route(lanes: [Lane], cameras: [Camera], end: Int) -> Route? {
+fn best_route(lanes: [Lane]) -> Route? {
   var best: Route? = none
-  for at, lane in lanes {
+  for lane in lanes {
     route = lane.route else continue
-    last = cameras[at].footage.frames[lane.frames_read - 1]
-    if last.time.end >= end { best = min(best else route, route) }
+    best = min(best else route, route)
   }
 
   best

@@ -79,6 +79,7 @@ pub fn footage_of(runs: [Run], wanted: Span) -> Footage {
   claim every run in runs { run.is_in(result, wanted) }
 
   var filmed = Footage()
+  filmed.reserve(runs.sum(run => run.entries.size))
   for run in runs { run.add_to(edit filmed, wanted) }
 
   filmed

@@ -5,15 +5,15 @@ import ./names { Name }
 import ./spans { Span, SpanSet }
 
 // `paid_for` is the bytes that would add nothing to the phone's upload, because the server has them
-// or is getting them anyway. A camera that the scorer named is preferred, whatever it costs.
-pub data Camera { phone: Name, footage: Footage, paid_for: SpanSet, is_named: Bool = false }
+// or is getting them anyway. A camera that the scorer named is preferred, whatever it costs. The
+// footage is frozen so that a moment can be planned many times without copying it.
+pub data Camera { phone: Name, footage: Frozen<Footage>, paid_for: SpanSet, is_named: Bool = false }
 
 pub data Part { phone: Name, shot: Shot }
 
 // The camera's smallest shot of the whole moment, if it has one.
 pub fn Camera.offer(self, moment: Span) -> Part? {
-  shot = try @footage.cut(moment)
-  if shot.time.start <= moment.start { Part { phone: @phone, shot } } else { none }
+  Part { phone: @phone, shot: try @footage.cut_whole(moment) }
 }
 
 pub spec fn is_from(cameras: [Camera], part: Part) -> Bool {

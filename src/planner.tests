@@ -3,14 +3,14 @@ import ./filming { film, span }
 import ./footage { Frame }
 
 fn camera(phone: Name, picture: Str, frame_size: Int = 100) -> Camera {
-  Camera { phone, footage: film(picture, frame_size), paid_for: SpanSet() }
+  Camera { phone, footage: Frozen.of(film(picture, frame_size)), paid_for: SpanSet() }
 }
 
 // Its frame has a byte for each millisecond.
 fn one_frame(phone: Name, start: Int, end: Int) -> Camera {
   var filmed = Footage()
   filmed.push(Frame { time: span(start, end), bytes: span(0, end - start), is_keyframe: true })
-  Camera { phone, footage: filmed, paid_for: SpanSet() }
+  Camera { phone, footage: Frozen.of(filmed), paid_for: SpanSet() }
 }
 
 fn planned(moment: Span, cameras: [Camera]) -> Text { describe(plan(moment, cameras)) }
@@ -98,7 +98,7 @@ fn random_camera(phone: Name, edit rng: random.Rng) -> Camera {
     offset = frame.bytes.end
   }
 
-  Camera { phone, footage: filmed, paid_for }
+  Camera { phone, footage: Frozen.of(filmed), paid_for }
 }
 
 fn all_shots(frames: [Frame]) -> List<Shot> {

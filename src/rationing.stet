@@ -238,7 +238,7 @@ fn camera_at(turn: Int, source: Source, budget: Budget, left_out: Set<Name>) -> 
   }
 
   if source.turn is some(own) and own <= turn { return camera_of(source, budget, left_out) }
-  Camera { ..source.camera, footage: source.camera.footage.within(source.held) }
+  Camera { ..source.camera, footage: Frozen.of(source.camera.footage.within(source.held)) }
 }
 
 // Of a phone that's left out, only its free bytes can be used.
@@ -248,7 +248,7 @@ fn camera_of(source: Source, budget: Budget, left_out: Set<Name>) -> Camera {
   free = budget.free[phone]
   Camera {
     phone,
-    footage: if left_out.has(phone) { filmed.within(free) } else { filmed },
+    footage: if left_out.has(phone) { Frozen.of(filmed.within(free)) } else { filmed },
     paid_for: free,
     is_named: source.camera.is_named,
   }

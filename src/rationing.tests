@@ -2,7 +2,7 @@ import ./filming { film, span }
 import ./spans { SpanSet }
 
 fn source(phone: Name, picture: Str, frame_size: Int, turn: Size? = 0) -> Source {
-  camera = Camera { phone, footage: film(picture, frame_size), paid_for: SpanSet() }
+  camera = Camera { phone, footage: Frozen.of(film(picture, frame_size)), paid_for: SpanSet() }
   Source { camera, held: SpanSet(), turn }
 }
 

@@ -51,7 +51,7 @@ fn Game.camera(
 
   Camera {
     phone: phone_names[phone],
-    footage: filmed,
+    footage: Frozen.of(filmed),
     paid_for: span_set(free),
     is_named: named == phone,
   }

@@ -24,6 +24,13 @@ def start_server(phone_names):
     return server
 
 
+def work_done(server):
+    """The server's processor time in seconds, which scripts that run beside it don't add to."""
+    with open(f"/proc/{server.pid}/stat") as file:
+        user, system = file.read().rpartition(")")[2].split()[11:13]
+    return (int(user) + int(system)) / os.sysconf("SC_CLK_TCK")
+
+
 class Client:
     def __init__(self, address="127.0.0.1"):
         self.socket = socket.create_connection(("127.0.0.1", PORT), TIMEOUT, (address, 0))
