@@ -1460,6 +1460,25 @@ test "whatever fails, a confirmed mark keeps its phone, and a stand-in that was 
   })
 }
 
+test "a cheaper camera's long frame takes no time from the named phone" {
+  with_server(() => {
+    open_match()
+    for (phone, run) in [
+      ("east", "0 0 K1000:500"),
+      ("north", "0 0 K3000:200"),
+      ("south", "1000 0 K2000:300 K2000:300"),
+    ] {
+      expect join(phone) == "OK 0\n" and send(phone, "INDEX {run}\n") == "OK\n"
+    }
+
+    mark_from("south", "goal", 0, 5_000)
+    expect_upload("east", 0, 500)
+    expect_upload("south", 0, 600)
+    expect clip("goal")
+      == "OK 2\n" + part("east", 0, 1_000, 0, 500) + part("south", 1_000, 5_000, 0, 600)
+  })
+}
+
 fn south_drops_twice() {
   expect receive("south") == "SEND 600 900\n"
   leave("south")
