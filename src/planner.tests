@@ -188,6 +188,27 @@ fn lined_up_camera(phone: Name, edit rng: random.Rng) -> Camera {
   camera(phone, letters.join(""), 1 + rng.below(5))
 }
 
+// One of these cameras' frames can outlast several of another's keyframes.
+fn uneven_camera(phone: Name, edit rng: random.Rng) -> Camera {
+  longest = [8, 20, 40][rng.below(3)]
+  var filmed = Footage(), time = 0, offset = 0
+  while time < 120 {
+    frame = Frame {
+      time: span(time, time + 2 + rng.below(longest)),
+      bytes: span(offset, offset + 1 + rng.below(4)),
+      is_keyframe: rng.below(4) > 0,
+    }
+
+    if rng.below(5) > 0 { filmed.push(frame) }
+    time = frame.time.end
+    offset = frame.bytes.end
+  }
+
+  var paid_for = SpanSet()
+  if rng.below(3) == 0 { paid_for.add(span(0, 1 + rng.below(offset))) }
+  Camera { phone, footage: Frozen.of(filmed), paid_for }
+}
+
 // The least is the best: the parts, the named camera's time as a negative number, and the bytes.
 fn rank(source: Camera, shot: Shot, moment: Span) -> (Int, Int, Int) {
   millis = min(shot.time.end, moment.end) - max(shot.time.start, moment.start)
@@ -198,21 +219,34 @@ fn sum_of(ranks: [(Int, Int, Int)]) -> (Int, Int, Int) {
   (ranks.sum(it => it.0), ranks.sum(it => it.1), ranks.sum(it => it.2))
 }
 
-// Time that a part shows after the next has started doesn't count, since it's footage to spare.
-fn best_rank(moment: Span, cameras: [Camera]) -> (Int, Int, Int)? {
-  var best_up_to = Map.of_pairs([(moment.start, (0, 0, 0))])
-  for end in moment.start + 1..=moment.end {
-    if end % 10 != 0 and end != moment.end { continue }
-    clips = cameras.flat_map(source => all_shots(source.footage.frames).filter_map(shot => {
-      if not (shot.time.start < end <= shot.time.end) { return none }
-      earlier = try best_up_to.get(max(shot.time.start, moment.start))
-      some(sum_of([earlier, rank(source, shot, span(moment.start, end))]))
-    }))
+// Each way to go on from a clip that ends with one of `ends`, which hold their best ranks. A part
+// stops with the frame in which the next one starts, and the next starts at its last keyframe by
+// then.
+fn add_part(
+  ends: [(Span, (Int, Int, Int))],
+  moment: Span,
+  cameras: [Camera],
+) -> List<(Span, (Int, Int, Int))> {
+  cameras.flat_map(source => all_shots(source.footage.frames).filter_map(shot => {
+    frames = source.footage.frames.filter(frame => shot.time.contains(frame.time))
+    spare_from = frames[1..].first_where(frame => frame.is_keyframe)?.time.start else shot.time.end
+    ranks = ends.filter_map(((last_frame, so_far)) => {
+      if last_frame.start < shot.time.start <= last_frame.end < spare_from { so_far } else { none }
+    })
 
-    if clips.min() is some(best) { best_up_to[end] = best }
+    some((frames[frames.size - 1].time, sum_of([try ranks.min(), rank(source, shot, moment)])))
+  }))
+}
+
+fn best_rank(moment: Span, cameras: [Camera]) -> (Int, Int, Int)? {
+  var ends: List<(Span, (Int, Int, Int))> = [(span(-1, moment.start), (0, 0, 0))]
+  while not ends.is_empty() {
+    ends = add_part(ends, moment, cameras)
+    finished = ends.filter(it => it.0.end >= moment.end)
+    if not finished.is_empty() { return finished.map(it => it.1).min() }
   }
 
-  best_up_to.get(moment.end)
+  none
 }
 
 test "no clip with so few parts has more from the named camera, or as much for fewer bytes" (
@@ -220,7 +254,14 @@ test "no clip with so few parts has more from the named camera, or as much for f
 ) {
   var rng = random.new(seed)
   names: List<Name> = ["a", "b", "c", "d"]
-  var cameras = Map.of(names, name => (name, lined_up_camera(name, edit rng)))
+  is_lined_up = each(true, false)
+  var cameras = Map.of(names, name => {
+    (
+      name,
+      if is_lined_up { lined_up_camera(name, edit rng) } else { uneven_camera(name, edit rng) },
+    )
+  })
+
   cameras[names[rng.below(4)]].is_named = true
   for _ in 0..10 {
     start = rng.below(40)
