@@ -26,7 +26,7 @@ The rules for choosing cameras and beginning moments give the usual plan. README
 - A clip may come in parts, each from its own keyframe, if no one camera within reach has the whole moment but several have all of it between them. A moment is missing only if some instant of it can't be played from any camera.
 - Overlapping highlights may come from different cameras when that's less to upload, so the same seconds can be uploaded from two angles.
 - The cameras for all the one-camera clips are chosen together, to leave the fewest bytes to upload. Bytes that are held or on their way at the time count as free, and so do those of a clip that comes whole from the phone that it names. For a moment by itself, a tie goes to the first camera by name. While a phone has lost a clip, the total may not be the least.
-- A clip of several parts has as few as it can. Any named phone then shows as much as it can, and after that the clip changes camera where that adds least to what the other clips need. Each part starts at its last keyframe before the part ahead of it ends, so two parts can overlap.
+- A clip of several parts has as few as it can. Any named phone then shows as much as it can, whatever the prices and the lengths of the frames, and after that the clip changes camera where that adds least to what the other clips need. Each part starts at its last keyframe before the part ahead of it ends, so two parts can overlap.
 - A `waiting` moment is begun if the phones that filmed only part of it can show all of it between them, counting footage that the server holds. The connected phones are asked for all of it that they can show and the server can't, even if an absent phone would be cheaper. Where several have a stretch, they're chosen as for a clip in parts. Nothing is asked for if the moment can only be finished by an absent phone that filmed all of it.
 - What was uploaded to begin a moment may go unused, as when a phone that filmed all of it connects.
 - A clip that isn't ready is planned again when a phone comes or goes, and when footage or moments that overlap it change. It may also change camera so that other clips can share more. A phone that comes back can win its clip back, unless it has lost it.

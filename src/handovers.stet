@@ -1,12 +1,18 @@
 // Works out where a clip should change camera, when no camera has the whole moment. This only
-// proposes times, and the planner cuts the parts.
-import ./footage { Frame }
+// proposes parts, and the planner cuts them.
 import ./planner { Camera }
 import ./spans { Span }
 
 // A way to show the moment up to some time. The least is the best. `unnamed_millis` is how much of
 // the whole moment it hasn't shown from a named camera.
-data Route { part_count: Int, unnamed_millis: Int, new_bytes: Int, last_part_start: Int }
+data Route {
+  part_count: Int,
+  unnamed_millis: Int,
+  new_bytes: Int,
+  last_part_start: Int,
+  last_camera: Int = 0,
+  end: Int,
+}
 
 Route is Ordered
 
@@ -23,17 +29,24 @@ fn Lane.new(camera: Camera, start: Int) -> Lane {
   Lane { groups_begun: max(begun - 1, 0) }
 }
 
-// For each time at which a part could end, returns when that part should start, so that the clip up
-// to there has the fewest parts, then the most time from a named camera, and then the fewest new
-// bytes. It stops at a hole.
-pub fn part_starts(moment: Span, cameras: [Camera]) -> Map<Int, Int> {
-  var starts = Map<Int, Int>(), lanes = cameras.map(camera => Lane(camera, moment.start))
+// A time at which a part could end, and whether a named camera's part is to follow it.
+pub data Handover { time: Int, is_to_named: Bool = false }
+
+// When a part should start, and the position of its camera.
+pub data Proposal { start: Int, camera: Int? = none }
+
+// Proposes the part ahead of each handover, so that the clip up to there has the fewest parts, then
+// the most time from a named camera, and then the fewest new bytes. It stops at a hole.
+pub fn propose(moment: Span, cameras: [Camera]) -> Map<Handover, Proposal> {
+  var proposals = Map<Handover, Proposal>()
+  var lanes = cameras.map(camera => Lane(camera, moment.start))
   var time = moment.start
   var best = Route {
     part_count: 0,
     unnamed_millis: moment.size(),
     new_bytes: 0,
     last_part_start: time,
+    end: time,
   }
 
   while time < moment.end {
@@ -42,37 +55,53 @@ pub fn part_starts(moment: Span, cameras: [Camera]) -> Map<Int, Int> {
         and (lane.entry is none or lane.groups_begun > 0)
     }
 
-    changing = Route { ..best, part_count: total(best.part_count, 1), last_part_start: time }
     var next_time = moment.end
-    for at, edit lane in lanes {
-      lane.begin_group(cameras[at], time, changing)
-      next = lane.next_frame(cameras[at]) else continue
-      next_time = min(next_time, next.time.start)
+    for at, camera in cameras {
+      if lanes[at].next_time(camera) is some(group) and group.start <= time {
+        var ahead = some(best)
+
+        // A frame that outlasted this group would move the named part's start to its next keyframe.
+        if camera.is_named and time > moment.start {
+          ahead = best_route(lanes, route => route.end < group.end)
+          if ahead is some(route) {
+            proposals[Handover { time, is_to_named: true }] = route.proposal()
+          }
+        }
+
+        lanes[at].begin_group(camera, ahead.map(route => route.changing_to(at, time)))
+      }
+
+      if lanes[at].next_time(camera) is some(group) { next_time = min(next_time, group.start) }
     }
 
     time = next_time
     for at, edit lane in lanes { lane.route = lane.route_to(cameras[at], moment, time) }
-    best = best_route(lanes) else break
-    starts[time] = best.last_part_start
+    best = best_route(lanes, _ => true) else break
+    proposals[Handover { time }] = best.proposal()
   }
 
-  starts
+  proposals
 }
 
-// The first frame of the next group.
-fn Lane.next_frame(self, camera: Camera) -> Frame? {
-  camera.footage.frames[(try camera.footage.groups.get(@groups_begun)).start]
+fn Route.proposal(self) -> Proposal { Proposal { start: @last_part_start, camera: @last_camera } }
+
+fn Route.changing_to(self, camera: Int, time: Int) -> Route {
+  Route { ..self, part_count: total(@part_count, 1), last_part_start: time, last_camera: camera }
 }
 
-// Begins the next group if it starts by `time`. A keyframe can begin a part, by the route
-// `changing`.
-fn Lane.begin_group(edit self, camera: Camera, time: Int, changing: Route) {
-  frame = @next_frame(camera) else return
-  if frame.time.start > time { return }
+// The time that the next group shows.
+fn Lane.next_time(self, camera: Camera) -> Span? {
+  group = try camera.footage.groups.get(@groups_begun)
+  frames = camera.footage.frames
+  Span { start: frames[group.start].time.start, end: frames[group.end - 1].time.end }
+}
 
+// A group that starts with a keyframe can carry on a part, or begin one by the route `changing`.
+fn Lane.begin_group(edit self, camera: Camera, changing: Route?) {
+  frames = camera.footage.frames
   at = camera.footage.groups[@groups_begun].start
-  staying = if at > 0 and camera.footage.frames[at - 1].leads_into(frame) { @route } else { none }
-  @entry = if frame.is_keyframe { min(staying else changing, changing) } else { none }
+  staying = if at > 0 and frames[at - 1].leads_into(frames[at]) { @route } else { none }
+  @entry = if frames[at].is_keyframe { better(staying, changing) } else { none }
   @groups_begun += 1
 }
 
@@ -87,6 +116,7 @@ fn Lane.route_to(self, camera: Camera, moment: Span, end: Int) -> Route? {
     last = frames[frames.partition_point(frame => frame.time.end < end)]
   }
 
+  route.end = last.time.end
   bytes = Span { start: frames[0].bytes.start, end: last.bytes.end }
   route.new_bytes = total(route.new_bytes, camera.paid_for.gap_size(bytes))
 
@@ -101,12 +131,15 @@ fn Lane.route_to(self, camera: Camera, moment: Span, end: Int) -> Route? {
 // The quotas keep this far from overflow. It's the one thing here that planner.plan lets panic.
 pub fn total(a: Int, b: Int) -> Int { a + b }
 
-fn best_route(lanes: [Lane]) -> Route? {
+fn best_route(lanes: [Lane], is_allowed: fn(Route) -> Bool) -> Route? {
   var best: Route? = none
   for lane in lanes {
-    route = lane.route else continue
-    best = min(best else route, route)
+    if lane.route is some(route) and is_allowed(route) { best = better(best, route) }
   }
 
   best
+}
+
+fn better(one: Route?, other: Route?) -> Route? {
+  min(one else return other, other else return one)
 }

@@ -1,6 +1,6 @@
 // Chooses the cameras and shots that make up a moment's clip.
 import ./footage { Footage, Shot }
-import ./handovers
+import ./handovers { Handover, Proposal }
 import ./names { Name }
 import ./spans { Span, SpanSet }
 
@@ -133,30 +133,36 @@ pub fn plan(moment: Span, cameras: [Camera]) -> List<Part>? {
     return [Part { phone: cameras[whole.camera].phone, shot: whole.shot }]
   }
 
-  plan_in_parts(moment, cameras, handovers.part_starts(moment, cameras))
+  plan_in_parts(moment, cameras, handovers.propose(moment, cameras))
 }
 
-// `starts` proposes when a part should start, for each time at which one could end. A bad proposal
-// can make the clip cost more, but can't make it wrong.
-fn plan_in_parts(moment: Span, cameras: [Camera], starts: Map<Int, Int>) -> List<Part>? {
-  cut_parts(moment, cameras, starts) else cut_parts(moment, cameras, Map())
+// A bad proposal can make the clip cost more or show less of a named camera, but it's still a clip.
+fn plan_in_parts(
+  moment: Span,
+  cameras: [Camera],
+  proposals: Map<Handover, Proposal>,
+) -> List<Part>? {
+  cut_parts(moment, cameras, proposals) else cut_parts(moment, cameras, Map())
 }
 
-// Returns none at a hole, or if `starts` would leave a part to spare.
-fn cut_parts(moment: Span, cameras: [Camera], starts: Map<Int, Int>) -> List<Part>? {
+// Returns none at a hole, or if the proposals would leave a part to spare.
+fn cut_parts(moment: Span, cameras: [Camera], proposals: Map<Handover, Proposal>) -> List<Part>? {
   claim if result is some(parts) { is_clip(parts, moment, cameras) }
 
   // A part that reaches back as far as any can is never spare.
-  claim if result is none and starts.is_empty() { has_hole(moment, cameras) }
+  claim if result is none and proposals.is_empty() { has_hole(moment, cameras) }
 
   // Working back from the end lets each part stop at the keyframe where the next one starts.
   // `chosen` has to show the moment from `start` up to `end`, and `parts` has the rest, latest
   // first.
-  var parts = List<Part>(), end = moment.end, start = start_for(moment, starts, end)
-  var chosen = try choose_part(moment, Span { start, end }, cameras)
+  var parts = List<Part>()
+  var end = moment.end
+  var proposal = proposal_for(moment, proposals, Handover { time: end })
+  var chosen = try choose_part(proposal, end, cameras)
   while chosen.shot.time.start > moment.start {
-    invariant moment.start <= start < end <= moment.end and is_best(chosen, cameras, start, end)
-    invariant if starts.is_empty() { start == moment.start }
+    invariant moment.start <= proposal.start < end <= moment.end
+      and is_best(chosen, cameras, proposal.start, end)
+    invariant if proposals.is_empty() { proposal.start == moment.start }
     invariant every part in parts { is_from(cameras, part) and part.shot.time.overlaps(moment) }
     invariant every at: Int {
       if chosen.shot.time.end <= at < moment.end {
@@ -184,12 +190,13 @@ fn cut_parts(moment: Span, cameras: [Camera], starts: Map<Int, Int>) -> List<Par
       )
     }
 
-    start = start_for(moment, starts, chosen.shot.time.start)
-    earlier = try choose_part(moment, Span { start, end: chosen.shot.time.start }, cameras)
+    camera = cameras[chosen.camera]
+    handover = Handover { time: chosen.shot.time.start, is_to_named: camera.is_named }
+    proposal = proposal_for(moment, proposals, handover)
+    earlier = try choose_part(proposal, handover.time, cameras)
     if earlier.shot.time.end >= end { return none }
 
     // The earlier part ends with a whole frame, which may reach a later keyframe of this one.
-    camera = cameras[chosen.camera]
     shot = camera.footage.cut(Span { start: earlier.shot.time.end, end })
       else panic("the chosen shot shows all of that")
     prove camera.footage.is_smallest(shot, earlier.shot.time.end, end)
@@ -203,8 +210,12 @@ fn cut_parts(moment: Span, cameras: [Camera], starts: Map<Int, Int>) -> List<Par
 }
 
 // Without a proposal that's in range, as beyond a hole, a part reaches back as far as it can.
-fn start_for(moment: Span, starts: Map<Int, Int>, end: Int) -> Int {
-  if starts.get(end) is some(start) and moment.start <= start < end { start } else { moment.start }
+fn proposal_for(moment: Span, proposals: Map<Handover, Proposal>, handover: Handover) -> Proposal {
+  if proposals.get(handover) is some(proposal) and moment.start <= proposal.start < handover.time {
+    proposal
+  } else {
+    Proposal { start: moment.start }
+  }
 }
 
 // A shot, and the position of the camera that it's from.
@@ -226,23 +237,24 @@ spec fn is_best(choice: Choice, cameras: [Camera], start: Int, end: Int) -> Bool
     }
 }
 
-// A cheaper shot that starts before its handover could take time from a named camera's part.
-fn choose_part(moment: Span, time: Span, cameras: [Camera]) -> Choice? {
-  keeps_start = time.start > moment.start and cameras.any(camera => camera.is_named)
-  choose(time, cameras, keeps_start)
+// Another camera's shot could start earlier or end later, and so take time from a named one's part.
+fn choose_part(proposal: Proposal, end: Int, cameras: [Camera]) -> Choice? {
+  preferred = if cameras.any(camera => camera.is_named) { proposal.camera } else { none }
+  choose(Span { start: proposal.start, end }, cameras, preferred)
 }
 
 // Chooses the shot that shows most of the end of `time`. Among those, it's a named camera's, then
-// with `keeps_start` one that starts no earlier than `time`, then the one that adds the fewest
+// the `preferred` camera's, then the one that adds the fewest
 // bytes to an upload, and then the first.
-fn choose(time: Span, cameras: [Camera], keeps_start: Bool = false) -> Choice? {
+fn choose(time: Span, cameras: [Camera], preferred: Int? = none) -> Choice? {
   claim if result is some(choice) { is_best(choice, cameras, time.start, time.end) }
   claim if one_can_play(cameras, time.end - 1, time.end) { result is not none }
   claim if result is some(choice) {
     if named_can_play(cameras, time) {
       cameras[choice.camera].is_named
     } else {
-      keeps_start or none_is_cheaper(cameras, time, cameras[choice.camera].new_bytes(choice.shot))
+      preferred is not none
+        or none_is_cheaper(cameras, time, cameras[choice.camera].new_bytes(choice.shot))
     }
   }
 
@@ -252,12 +264,12 @@ fn choose(time: Span, cameras: [Camera], keeps_start: Bool = false) -> Choice? {
       is_best(choice, cameras[..at], time.start, time.end)
         and best_rank.0 == max(choice.shot.time.start, time.start)
         and best_rank.1 == not cameras[choice.camera].is_named
-        and (keeps_start or not best_rank.2)
+        and (preferred is not none or best_rank.2)
         and best_rank.3 == cameras[choice.camera].new_bytes(choice.shot)
         and if named_can_play(cameras[..at], time) {
           cameras[choice.camera].is_named
         } else {
-          keeps_start or none_is_cheaper(cameras[..at], time, best_rank.3)
+          preferred is not none or none_is_cheaper(cameras[..at], time, best_rank.3)
         }
     } else {
       not one_can_play(cameras[..at], time.end - 1, time.end)
@@ -271,8 +283,7 @@ fn choose(time: Span, cameras: [Camera], keeps_start: Bool = false) -> Choice? {
       }
     }
 
-    is_early = keeps_start and shot.time.start < time.start
-    rank = (max(shot.time.start, time.start), not camera.is_named, is_early, new_bytes)
+    rank = (max(shot.time.start, time.start), not camera.is_named, preferred != at, new_bytes)
     if best is none or rank < best_rank {
       best = Choice { camera: at, shot }
       best_rank = rank

@@ -53,7 +53,7 @@ test "footage on both sides of a hole isn't a clip" {
 
 test "a handover that's proposed too late leaves no part to spare" {
   cameras = [one_frame("north", 0, 40), one_frame("south", 40, 100), one_frame("east", 80, 100)]
-  starts = Map.of([40, 80, 100], end => (end, end - 1))
+  starts = Map.of([40, 80, 100], end => (Handover { time: end }, Proposal { start: end - 1 }))
   expect describe(plan_in_parts(span(0, 100), cameras, starts)) == "north 0-40, south 40-100"
 }
 
@@ -152,7 +152,11 @@ test "whatever handovers are proposed, there's a clip if there can be, with no p
   for _ in 0..10 {
     start = rng.below(20)
     moment = span(start, start + 1 + rng.below(35))
-    starts = Map.of_pairs(List.filled_by(60, end => (Int(end), end + 1 - rng.below(12))))
+    starts = Map.of_pairs(List.filled_by(120, i => {
+      handover = Handover { time: i / 2, is_to_named: i % 2 == 0 }
+      (handover, Proposal { start: handover.time + 1 - rng.below(12), camera: rng.below(5) })
+    }))
+
     clip = plan_in_parts(moment, cameras, starts)
     expect (clip is none) == (least_clip(moment, cameras) is none)
 
