@@ -166,7 +166,7 @@ fn Court.asked_of(self, phone: Name) -> Span? {
 
 // The phone has lost this moment, and is only asked for it as a last resort.
 fn Lapses.are_too_many_for(self, mark: MarkId) -> Bool {
-  @held_up.has(mark) and @counts[mark] > forgiven_lapses
+  @held_up.has(mark) and @counts.get(mark) is some(count) and count > forgiven_lapses
 }
 
 fn Court.has_lost_moment(self, phone: Name, mark: MarkId) -> Bool {
@@ -668,7 +668,8 @@ fn Court.plan_for(self, saved: State, clip: Clip, paid_for: Map<Name, SpanSet>) 
   }
 
   all_cameras = paid_for.map((phone, bytes) => {
-    Camera { phone, footage: Frozen.of(saved.footage(@id, phone, clip.moment)), paid_for: bytes }
+    filmed = saved.footage(@id, phone, clip.moment)
+    Camera { phone, footage: Frozen.of(filmed), paid_for: bytes }
   })
 
   parts = planner.plan(clip.moment, all_cameras) else return :missing
