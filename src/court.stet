@@ -348,9 +348,9 @@ fn has_new_stand_in(saved: State, id: MatchId, name: Name, clip: Clip) -> Bool {
     and not saved.keeps_stand_in(id, name)
 }
 
-pub fn Court.new_stand_ins(self, saved: State) -> List<Name> {
+pub fn Court.new_stand_ins(self, saved: State) -> List<MarkId> {
   @clips.filter_map((name, clip) => if has_new_stand_in(saved, @id, name, clip) {
-    name
+    clip.mark
   } else {
     none
   })

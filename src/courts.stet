@@ -83,7 +83,7 @@ pub fn report<T: Owned>(
   loop {
     (stand_ins, description) = change(id, (court, saved) => {
       court.plan_new(saved)
-      (court.new_stand_ins(saved).filter(name => is_shown(name)), describe(court, saved))
+      (court.new_stand_ins(saved).filter(mark => is_shown(mark.name)), describe(court, saved))
     })
 
     if stand_ins.is_empty() { return description }
@@ -146,7 +146,7 @@ pub fn PhoneSession.ask(self) -> Span? {
 pub fn PhoneSession.note_upload(self, bytes: Span) {
   finished = change(@match_id, (court, saved) => {
     court.note_upload(saved, @phone, @id, bytes)
-    court.new_stand_ins(saved).filter(name => court.uses_any(name, @phone, bytes))
+    court.new_stand_ins(saved).filter(mark => court.uses_any(mark.name, @phone, bytes))
   })
 
   if not finished.is_empty() { state.keep_stand_ins(@match_id, finished) }

@@ -526,16 +526,18 @@ pub fn State.keeps_stand_in(self, id: MatchId, name: Name) -> Bool {
 }
 
 // Clips can still be fetched when there's no room for other changes.
-pub fn keep_stand_ins(id: MatchId, names: [Name]) {
+pub fn keep_stand_ins(id: MatchId, kept: [MarkId]) {
   change((state, tx) => {
     tx.allow_when_full()
-    for name in names { state.keep_stand_in(id, name) }
+    for mark in kept { state.keep_stand_in(id, mark) }
   })
 }
 
-pub fn State.keep_stand_in(edit self, id: MatchId, name: Name) {
-  camera = @named_cameras.get((id, name)) else return  // It has just been unmarked.
-  @named_cameras.put((id, name), NamedCamera { ..camera, keeps_stand_in: true })
+pub fn State.keep_stand_in(edit self, id: MatchId, mark: MarkId) {
+  // It may have just been unmarked, or even marked afresh.
+  if @mark_id(id, mark.name) != mark { return }
+  camera = @named_cameras.get((id, mark.name)) else return
+  @named_cameras.put((id, mark.name), NamedCamera { ..camera, keeps_stand_in: true })
 }
 
 pub fn State.starred(self, id: MatchId) -> Set<Name> {

@@ -88,6 +88,16 @@ test "a named phone has to be in this match, but the other errors come first" {
   expect state.mark(id, "another", span(0, 1), "west") fails :full
 }
 
+test "a new mark doesn't keep a stand-in that was shown for the old one" {
+  var (state, id) = with_phone()
+  state.mark(id, "goal", span(0, 10), "north")
+  shown = state.mark_id(id, "goal")
+  _ = state.unmark(id, "goal")
+  state.mark(id, "goal", span(0, 10), "north")
+  state.keep_stand_in(id, shown)
+  expect not state.keeps_stand_in(id, "goal")
+}
+
 fn piece(offset: Int, text: Str) -> Piece {
   pieces.verify(span(offset, offset + text.size), copy text.bytes, sha256.sha256(text))
     else panic("it's intact")
