@@ -31,6 +31,7 @@ The rules for choosing cameras and beginning moments give the usual plan. README
 - What was uploaded to begin a moment may go unused, as when a phone that filmed all of it connects.
 - A clip that isn't ready is planned again when a phone comes or goes, and when footage or moments that overlap it change. It may also change camera so that other clips can share more. A phone that comes back can win its clip back, unless it has lost it.
 - A phone has disappeared once it has left two requests in a row unanswered, by hanging up, timing out or signing in again. It loses the clips that it held up, so those may come from a costlier camera, or in parts. It's then asked for one only if the others can't supply it, and such phones take turns. It's forgiven when it uploads a piece, reports one lost or gets `ERR down` while it owes one, or the server restarts.
+- A phone that owes a piece and keeps sending other lines without a pause isn't cut off. For rule 8, each 50,000 of them, which is a whole index, counts as a request left unanswered.
 - A phone loses a mark only if it has left two requests unanswered since that mark was made. So a new mark starts afresh, whatever its name and times, and whether or not it names a phone. Repeating `MARK` of a moment that's still marked isn't a new mark.
 - A moment that depends on a phone which has lost it is still `uploading` while that phone is connected. But if a phone that filmed part of it is absent, it's also begun as a `waiting` one is, and the phone that lost it gets only the stretches that the other connected phones lack.
 - A moment that the server already has from one camera can still be `uploading`, if it was planned on bytes that another clip is waiting for. That costs no upload.

@@ -24,8 +24,8 @@ pub type Status =
 
 pub type SessionId = distinct Int
 
-// A phone lapses if its connection ends, or is replaced, while it owes a piece. These are its
-// lapses since it last answered for one: how many came after each mark, and the marks that they
+// A phone that owes a piece lapses if it stalls, or its connection ends or is replaced. These are
+// its lapses since it last answered for one: how many came after each mark, and the marks that they
 // held up.
 data Lapses { counts: Map<MarkId, Int> = Map(), held_up: Set<MarkId> = Set() }
 
@@ -106,8 +106,16 @@ pub fn Court.disconnect(edit self, saved: State, phone: Name, session: SessionId
 fn Court.end_link(edit self, saved: State, phone: Name) {
   asked = @asked_of(phone)
   @links.swap_remove(phone)
-  if asked is none { return }
+  if asked is not none { @add_lapse(saved, phone) }
+}
 
+// For when a phone stays connected, and keeps sending other lines in place of its answer.
+pub fn Court.note_stall(edit self, saved: State, phone: Name) {
+  @add_lapse(saved, phone)
+  @replan_all(saved)
+}
+
+fn Court.add_lapse(edit self, saved: State, phone: Name) {
   earlier = @lapses.get(phone)?.value else Lapses {}
   var lapses = Lapses {}
   for _, clip in @clips {

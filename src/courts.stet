@@ -156,6 +156,10 @@ pub fn PhoneSession.note_loss(self, bytes: Span) {
   change(@match_id, (court, saved) => court.note_loss(saved, @phone, @id, bytes))
 }
 
+pub fn PhoneSession.note_stall(self) {
+  change(@match_id, (court, saved) => court.note_stall(saved, @phone))
+}
+
 // For when the server fails a phone that owes a piece. That counts as an answer, and not a lapse.
 pub fn PhoneSession.excuse(self) {
   end_session(@match_id, (court, saved) => court.note_answer(saved, @phone, @id))

@@ -97,7 +97,7 @@ fn take_answer(edit connection: listener.Connection, session: PhoneSession, aske
 // Takes the phone's index and allowance until it answers for the piece that it was asked for.
 fn read_answer(edit connection: listener.Connection, session: PhoneSession, asked: Span) -> Answer {
   // The piece may be queued behind the index, so only silence counts against the shorter limit.
-  var silence = 0s, time_on_lines = 0s
+  var silence = 0s, time_on_lines = 0s, line_count = 0
   loop {
     revision = session.revision()
     session.check_current()
@@ -129,6 +129,11 @@ fn read_answer(edit connection: listener.Connection, session: PhoneSession, aske
         return :lost
       }
     }
+
+    // A phone that repeats itself without a pause reaches no time limit, but mustn't hold a clip
+    // up.
+    line_count += 1
+    if line_count % state.max_runs_per_phone == 0 { session.note_stall() }
   }
 }
 

@@ -3,11 +3,10 @@
 the seven phones which have left."""
 import shutil
 import sys
-import time
 from concurrent.futures import ThreadPoolExecutor
 
 sys.dont_write_bytecode = True
-from client import Phone, Scorer, start_server
+from client import Phone, Scorer, start_server, work_done
 
 NAMES = [f"p{k:02}" for k in range(8)]
 
@@ -43,13 +42,13 @@ for late_count, allowance, waits in [(1, 100_000_000, False), (1, 0, True), (3, 
             phone.close()
         scorer.request_all([f"MARK m{i} {i * 300_000} {(i + 1) * 300_000}" for i in range(24)])
 
-        began = time.monotonic()
+        began = work_done(server)
         phones = [Phone(name) for name in NAMES[-late_count:]]
         for phone in phones:
             phone.request(f"ALLOW {allowance}")
         send_index(phones, waits)
         spent = phones[-1].upload()[1] if allowance else 0
-        seconds = time.monotonic() - began
+        seconds = work_done(server) - began
         print(f"{late_count} late: {seconds:.2f} s")
         assert seconds < 20 * late_count and scorer.usage()["p07"][0] == spent
 
@@ -68,6 +67,15 @@ try:
     Scorer().request_all(marks)
     phone = Phone("p00")
     phone.request_all(index_of(0))
-    assert phone.next_ask() == (7_079 * 250_000, 250_000)
+    while not phone.asked:
+        phone.read_words()
+    assert phone.asked == (7_079 * 250_000, 250_000)
+
+    # A phone that never pauses isn't cut off, but it can't hold a clip up for ever.
+    other = Phone("p01")
+    other.request("INDEX 7199000 0 K1000:300000")
+    phone.request_all(index_of(0)[:1] * 100_000)
+    assert other.next_ask() == (0, 262_144)
+    phone.upload()
 finally:
     server.kill()
