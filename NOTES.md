@@ -1,7 +1,7 @@
 # Notes
 
 ## Open questions
-None.
+- **Should `ERR down` leave a phone connected?** The ticket says that no phone loses a clip because its piece couldn't be saved, and README.md says that `down` closes the connection. For now it's closed, and nothing counts against the phone. But until it signs in again it's away, so another camera can stand in, as at any break.
 
 ## Rules that must always hold
 1. Every clip starts at a keyframe, and shows my whole moment with no hole in it.

@@ -51,7 +51,7 @@ A status is `ready`, `uploading`, `waiting` (it was filmed, but needs a phone th
 
 **The index** describes one file from byte 0 on, and can be sent while filming. An `INDEX` line lists frames that follow each other without a break, from time `start` on the phone's own clock. A frame is `milliseconds:bytes`, with a `K` in front for a keyframe, and each line begins with a keyframe. A line starts at the byte where the last one ended, but may skip time, as after a pause. List frames that can only be decoded together as one, and count any header that playback needs as part of its keyframe.
 
-**Uploads.** Between replies, the server may send a phone `SEND offset size`, for at most 256 KiB. The phone answers with that `PIECE` or with `LOST`, and only then is asked for another. Its connection is closed, and other phones take over, if it leaves the server waiting for 30 seconds, spends two minutes on the piece or on the index ahead of it, or sends three damaged pieces in a row. Those times count only what the server spends waiting for that phone, and not its own work. It can sign in again and carry on. But if it leaves two requests in a row unanswered, the clips that it held up stay with other phones that can supply them. That doesn't count against it for a later mark.
+**Uploads.** Between replies, the server may send a phone `SEND offset size`, for at most 256 KiB. The phone answers with that `PIECE` or with `LOST`, and only then is asked for another. Its connection is closed, and other phones take over, if it leaves the server waiting for 30 seconds, spends two minutes on the piece or on the index ahead of it, or sends three damaged pieces in a row. Those times count only what the server spends waiting for that phone, and not its own work, though a wait can include spells of under 20 ms that it spends on others. It can sign in again and carry on. But if it leaves two requests in a row unanswered, the clips that it held up stay with other phones that can supply them. That doesn't count against it for a later mark.
 
 **`LOST` is final,** so send it only when trying again wouldn't help. The whole piece is withdrawn for the life of the match, apart from any bytes that the server holds, and repeating its index line brings nothing back. A frame with a withdrawn byte counts as never filmed by that phone, and so do the frames after it, up to the next keyframe that's whole. Moments that needed them are planned again, and may become `missing`. Ready clips stay as they are. The phone keeps its connection and its other clips, and its index ends where it did. `LOST` with other numbers, or when no piece is owed, gets `ERR unasked` and withdraws nothing.
 
@@ -106,7 +106,7 @@ Most of these rules are proved of one step, for whatever that step is given. How
 
 **Uploads and clips:**
 - A phone is asked only for bytes that are in a marked moment's planned clip, or were chosen to begin one that isn't ready. It's never asked for bytes that the server holds, or has saved as lost.
-- When a phone is due another piece, there's one as long as any such bytes are left, unless the check of its allowance refuses.
+- When a phone is due another piece, there's one as long as any such bytes are left, unless the check of its allowance refuses. None is due while uploads are paused, or a plan for new index has been put off.
 - A piece passes its check just when its size and SHA-256 are right. Its new bytes are saved as they arrived, and what's read back from an offset is what was saved there.
 - A clip is released for delivery only if its parts show the whole moment and all their bytes are held, and it's always released then. Planning again leaves a ready clip alone. That doesn't cover the stand-ins that a named phone takes back when it signs in.
 
@@ -135,14 +135,17 @@ The proofs take the store's word for what its tables do, and say nothing of a ca
 - That moments take turns in the right order and with the right phones, footage and budget, that the usual plans stand when they're covered, and that a turn which is remembered is still right. So "never `capped` if one phone can afford it after the moments ahead" is only tested for a whole match. So are which cameras a turn uses, and that no plan is left unfinished because it overran an allowance.
 - That the check of an allowance doesn't refuse a phone that can pay, or has no limit.
 - That every piece which arrives is counted, that those on their way are kept track of and added up, and that allowances, stars and spending survive a restart.
+- That a new mark starts afresh, whatever its phones did before.
+- That no phone is asked for a piece while the disk is known to be failing, that uploads carry on once it recovers, and that a failed save doesn't count against a phone.
+- That the time limits leave out the server's own work, that a slow plan runs to its end, and that one which was put off for more index is made.
 - That the piece which holds an offset is found, and that a deleted match's space is freed.
 
-Random matches, with frames that line up and frames that don't, and with named phones and without, are compared with a plain model after every step. Simulations cover races, timeouts, crashes and failing disks. The scripts in test/ run a full-size match, one at the quotas with allowances, with named phones and with neither, a moment in 75,000 parts from phones that are never all there, and hang-ups and a shutdown on one that's slow to plan.
+Random matches, with frames that line up and frames that don't, and with named phones and without, are compared with a plain model after every step. Simulations cover races, timeouts, crashes and failing disks. The scripts in test/ run a full-size match, one at the quotas with allowances, with named phones and with neither, a moment in 75,000 parts from phones that are never all there, an index that comes after the marks, a disk that's short of room, and hang-ups, restarts and a shutdown on matches that are slow to plan. Those in slow/ take minutes, and are run by hand.
 
 That a search of the index or the pieces stopped in the right place is checked on every call. The server can't tell whether a phone's index or clock offset is true.
 
 ## The code
 - **spans**, **footage**, **planner**, **handovers**, **stretches**, **sharing**, **budget**, **rationing** and **pieces** work out shots, clips and pieces, and use no ports.
-- **index** and **state** are what's saved and the rules that it keeps, and **sweeper** frees deleted matches.
-- **court** keeps a match's plans up to date as phones come and go, and **turns** fits them to the allowances. **transit** has the pieces that are on their way, and **courts** shares all that among connections.
-- **talk**, **scorers**, **phones** and **protocol** speak the protocol.
+- **index** and **state** are what's saved and the rules that it keeps. **sweeper** frees deleted matches, and **outages** pauses uploads while the disk is failing.
+- **court** keeps a match's plans up to date as phones come and go, and **turns** fits them to the allowances. **transit** has the pieces that are on their way, and **courts** shares all that among connections. **pacing** decides when to plan for new index.
+- **talk**, **scorers**, **phones** and **protocol** speak the protocol, and **patience** times the waits for clients.
