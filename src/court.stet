@@ -443,8 +443,11 @@ fn Court.replan(edit self, saved: State, is_affected: fn(Clip) -> Bool) {
       and (not (is_affected(clip) or put_off.overlaps(clip.moment)) or is_ready(saved, id, clip))
   })
 
-  // This keeps the proof's search short.
+  // These keep the proof's search short.
   prove @has_only_marked_clips(saved)
+  prove every name, clip in old @clips {
+    if is_marked(saved, id, name, clip) and is_ready(saved, id, clip) { @clips.get(name) == clip }
+  }
 
   unplanned = saved.moments_of(id).filter(((name, _)) => not @clips.has(name))
   has_changed = not unplanned.is_empty() or @clips.size != clip_count

@@ -223,7 +223,6 @@ fn Footage.keyframe_for(self, start: Int, last: Int) -> Int? {
   var earliest: Int? = none, group = @groups.partition_point(it => it.end <= last)
   loop {
     invariant 0 <= group < @groups.size and @groups[group].start <= last
-    invariant every i in @groups[group].start..last { @frames[i].leads_into(@frames[i + 1]) }
 
     // Every keyframe that has been passed was too late, and `earliest` is the first of them.
     invariant every i in @groups[group].start + 1..=last {
