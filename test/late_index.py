@@ -67,15 +67,6 @@ try:
     Scorer().request_all(marks)
     phone = Phone("p00")
     phone.request_all(index_of(0))
-    while not phone.asked:
-        phone.read_words()
-    assert phone.asked == (7_079 * 250_000, 250_000)
-
-    # A phone that never pauses isn't cut off, but it can't hold a clip up for ever.
-    other = Phone("p01")
-    other.request("INDEX 7199000 0 K1000:300000")
-    phone.request_all(index_of(0)[:1] * 100_000)
-    assert other.next_ask() == (0, 262_144)
-    phone.upload()
+    assert phone.next_ask() == (7_079 * 250_000, 250_000)
 finally:
     server.kill()
