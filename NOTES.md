@@ -1,8 +1,5 @@
 # Notes
 
-## Open questions
-- **Should `ERR down` leave a phone connected?** The ticket says that no phone loses a clip because its piece couldn't be saved, and README.md says that `down` closes the connection. For now it's closed, and nothing counts against the phone. But until it signs in again it's away, so another camera can stand in, as at any break.
-
 ## Rules that must always hold
 1. Every clip starts at a keyframe, and shows my whole moment with no hole in it.
 2. If nobody filmed my moment I'm told that it's missing, and never given other footage. If it was filmed, I'm not told that, unless the footage was reported lost.

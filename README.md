@@ -57,7 +57,7 @@ A status is `ready`, `uploading`, `waiting` (it was filmed, but needs a phone th
 
 **Errors.** src/rejection.stet explains each reason, apart from `down`, which means that the disk failed or the server is out of room, and the request may or may not have been saved. The connection is closed after a refused sign-in, a line that can't be parsed, and `down`, `unasked`, `slow` or `replaced`. A phone's is also closed when its match is deleted.
 
-**A failing disk pauses uploads.** Once a piece or any other change can't be saved, no phone in any match is asked for a piece until the server can save a full one again. It tries one of its own every five seconds. Pieces that were already asked for may still arrive, and a restart ends the pause. The pause itself cuts no phone off and changes no status, and a request that ends in `ERR down` doesn't count as one that the phone left unanswered.
+**A failing disk pauses uploads.** Once a piece or any other change can't be saved, no phone in any match is asked for a piece until the server can save a full one again. It tries one of its own every five seconds. Pieces that were already asked for may still arrive, and a restart ends the pause. The pause itself cuts no phone off and changes no status. `ERR down` closes the connection, and doesn't count against the phone. Until that phone signs in again it's away, so another camera can stand in and be kept, as at any break.
 
 **Quotas.** A scorer may have 1,000 matches. A match may have 16 phones and 500 moments, of up to five minutes each and two hours in all. A phone's index may have 50,000 lines of up to 32 KiB, 2,000,000 frames and 128 GiB of footage, and a frame lasts from 4 ms to a minute.
 
