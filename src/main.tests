@@ -1,71 +1,19 @@
 // These tests run the real main on a simulated network, disk and clock.
-import codec
 import random
-import sha256
 import tasks
 import server/scenarios {
   checkpoint, close, power_loss, send_sigterm, set_disk_fault, start, wait, write_bytes,
   write_bytes_until,
 }
+import ./scenes/helpers {
+  clip, expect_cut_off, expect_south_takes_over, expect_upload, file_of, film, film_and_leave,
+  film_within, index_line, join, join_with_index, leave, listing, mark, mark_from, open_match, part,
+  piece, receive, restart, send, statuses, token, upload, upload_all, upload_damaged, usage,
+  with_server, with_two_cameras, with_two_phones,
+}
 import ./spans { Span }
 
 with scenarios
-
-fn token(name: Str) -> Text { "{name}-0123456789abcdef" }
-
-fn with_server(scenario: fn()) {
-  scorers = "SCORERS=shanice:{token("shanice")},devon:{token("devon")}"
-  names = ["north", "south", "east", "west", "stand"]
-  phones = "PHONES=" + names.map(name => "{name}:{token(name)}").join(",")
-  scenarios.run(main, settings: ["--listen", "127.0.0.1:8090", scorers, phones], scenario)
-}
-
-// Sends text on the named connection, which stays open, and returns what arrives within a second.
-fn send(connection: Str, text: Str) -> Text {
-  write_bytes(connection, text, 1s).bytes().utf8_lossy()
-}
-
-fn open_match() {
-  expect send("scorer", "SCORER {token("shanice")} final\n") == "OK\n"
-}
-
-// Signs a phone in, on a connection of the same name.
-fn join(phone: Str, clock_offset: Int = 0) -> Text {
-  send(phone, "PHONE {token(phone)} final {clock_offset}\n")
-}
-
-fn receive(connection: Str) -> Text { send(connection, "") }
-
-// Each byte of a phone's file is a letter that depends on the phone and the offset.
-fn file_of(phone: Str, offset: Int, size: Int) -> Text {
-  alphabet = if phone == "north" { "abcdefghijklmnopqrstuvwxyz" } else { "ABCDEFGHIJKLMNOPQRSTUVW" }
-  alphabet.repeat(size / alphabet.size + 2)[offset % alphabet.size..][..size]
-}
-
-fn piece(phone: Str, offset: Int, size: Int) -> Text {
-  bytes = file_of(phone, offset, size)
-  "PIECE {offset} {size} {codec.hex(sha256.sha256(bytes))}\n{bytes}"
-}
-
-fn upload(phone: Str, offset: Int, size: Int) -> Text { send(phone, piece(phone, offset, size)) }
-
-// Signs in a phone that filmed the first 800 ms. It has a frame every 100 ms, and every other one
-// is a keyframe. Returns what the phone is then asked for.
-fn join_with_index(phone: Str, frame_size: Int) -> Text {
-  expect join(phone) == "OK 0\n"
-  reply = send(phone, "INDEX 0 0{" K100:{frame_size} 100:{frame_size}".repeat(4)}\n")
-  expect reply.starts_with("OK\n")
-  reply.trim_prefix("OK\n")
-}
-
-fn mark(name: Str, start: Int, end: Int) {
-  expect send("scorer", "MARK {name} {start} {end}\n") == "OK\n"
-}
-
-// The status of each moment, in order of time.
-fn statuses() -> Text {
-  send("scorer", "LIST\n").lines()[1..].filter_map(line => line.words().get(3)).join(" ")
-}
 
 // ## Signing in
 
@@ -297,8 +245,6 @@ test "after a power failure, an upload goes on from the last piece that was acce
 
 // ## Clips
 
-fn clip(name: Str) -> Text { send("scorer", "CLIP {name}\n") }
-
 test "a clip is delivered once it's complete, cut from the pieces that it shares" {
   with_server(() => {
     open_match()
@@ -427,23 +373,6 @@ test "another match's moments and footage make no difference, even with the same
 }
 
 // ## Phones that disappear
-
-// North has been asked for the goal, and south, whose frames are larger, could supply it too.
-fn with_two_phones(scenario: fn()) {
-  with_server(() => {
-    open_match()
-    mark("goal", 0, 200)
-    expect join_with_index("north", 2) == "SEND 0 4\n"
-    expect join_with_index("south", 3) == ""
-    scenario()
-  })
-}
-
-fn expect_south_takes_over() {
-  expect receive("south") == "SEND 0 6\n"
-  expect upload("south", 0, 6) == "OK\n"
-  expect clip("goal") == "OK 1\nPART south 0 200 6\nABCDEF"
-}
 
 test "another phone takes over from one that hangs up partway through a piece" {
   with_two_phones(() => {
@@ -628,41 +557,6 @@ test "clients with nothing to say keep their connections, and don't hold up a sh
 
 // ## Phones that are never connected together
 
-// An index line with a keyframe every second, and no other frames.
-fn index_line(start: Int, end: Int, frame_size: Int = 100) -> Text {
-  "INDEX {start} 0{" K1000:{frame_size}".repeat((end - start) / 1_000)}\n"
-}
-
-// Signs in a phone that filmed that time. Returns what it's then asked for.
-fn film(phone: Str, start: Int, end: Int, frame_size: Int = 100) -> Text {
-  expect join(phone) == "OK 0\n"
-  reply = send(phone, index_line(start, end, frame_size))
-  expect reply.starts_with("OK\n")
-  reply.trim_prefix("OK\n")
-}
-
-fn leave(phone: Str) {
-  close(phone)
-  wait(100ms)
-}
-
-fn film_and_leave(phone: Str, start: Int, end: Int, frame_size: Int = 100) {
-  expect film(phone, start, end, frame_size) == ""
-  leave(phone)
-}
-
-// The power fails, and the scorer signs in again.
-fn restart() {
-  power_loss()
-  start([])
-  close("scorer")
-  open_match()
-}
-
-fn part(phone: Str, start: Int, end: Int, offset: Int, size: Int) -> Text {
-  "PART {phone} {start} {end} {size}\n{file_of(phone, offset, size)}"
-}
-
 // North filmed the start of the goal and south its end, and both have left.
 fn with_split_goal(scenario: fn()) {
   with_server(() => {
@@ -771,12 +665,6 @@ test "a lost frame takes those after it with it, up to the next keyframe" {
     mark("d", 4_000, 6_000)
     expect receive("north") == "SEND 130 110\n"
   })
-}
-
-fn expect_cut_off(phone: Str, line: Text) {
-  reply = write_bytes(phone, line, 1s)
-  expect reply.bytes() == "ERR unasked\n" and reply.is_closed()
-  close(phone)
 }
 
 test "only the piece that's owed can be reported lost, and then another phone takes over" {
@@ -924,13 +812,6 @@ test "whichever bytes a phone can't read, it reports them once, and every other 
 
 // ## Spending
 
-fn usage() -> Text { send("scorer", "USAGE\n") }
-
-fn upload_damaged(phone: Str, offset: Int, size: Int) -> Text {
-  intact = piece(phone, offset, size)
-  send(phone, "{intact[..intact.size - 1]}?")
-}
-
 test "the scorer sees what each phone has spent and owes, in order of name" {
   with_server(() => {
     open_match()
@@ -970,12 +851,6 @@ test "each damaged piece is spent, even the last, but one that breaks off isn't"
 }
 
 // ## Allowances
-
-// Like `film`, but the phone sets its allowance first, and is asked for nothing.
-fn film_within(allowance: Int, phone: Str, start: Int, end: Int, frame_size: Int = 100) {
-  expect join(phone) == "OK 0\n"
-  expect send(phone, "ALLOW {allowance}\n" + index_line(start, end, frame_size)) == "OK 0\nOK\n"
-}
 
 test "a moment that the allowance doesn't cover is capped, even after a restart, until it does" {
   with_server(() => {
@@ -1225,21 +1100,6 @@ test "whatever fails, a confirmed allowance and star are kept, and an answered p
 
 // ## Named cameras
 
-// North and south have filmed the first 30 seconds, and south's frames are three times the size.
-fn with_two_cameras(scenario: fn()) {
-  with_server(() => {
-    open_match()
-    expect film("north", 0, 30_000, 100) == "" and film("south", 0, 30_000, 300) == ""
-    scenario()
-  })
-}
-
-fn mark_from(phone: Str, name: Str, start: Int, end: Int) {
-  expect send("scorer", "MARK {name} {start} {end} {phone}\n") == "OK\n"
-}
-
-fn listing() -> Text { send("scorer", "LIST\n") }
-
 test "a mark can name one phone that has signed in, and can't be repeated with another choice" {
   with_two_cameras(() => {
     expect send("scorer", "MARK goal 2000 5000 west\n") == "ERR unknown\n"
@@ -1264,11 +1124,6 @@ test "the named phone is listed until its moment is unmarked, even across a rest
     expect listing()
       == "OK 3\na 1 2 missing starred from:south\nb 1 2 missing from:south\nc 1 2 missing\n"
   })
-}
-
-// The phone is asked for just that piece, and uploads it.
-fn expect_upload(phone: Str, offset: Int, size: Int) {
-  expect receive(phone) == "SEND {offset} {size}\n" and upload(phone, offset, size) == "OK\n"
 }
 
 test "a clip comes from the named phone, though another is cheaper" {
@@ -1692,19 +1547,6 @@ test "a clip that's deleted as it's delivered is cut off, with nothing put in it
 }
 
 // ## Races and failures
-
-// Uploads whatever a phone is asked for, starting with the lines in `heard`. Returns the bytes that
-// were accepted.
-fn upload_all(phone: Str, heard: Text, connection: Text? = none) -> List<Span> {
-  var accepted = List<Span>(), text = heard
-  loop {
-    if not text.contains("SEND") { text = receive(connection else phone) }
-    ask = text.lines().last_where(line => line.starts_with("SEND")) else return accepted
-    [offset, size] = ask.words().filter_map(word => word.to_int()) else panic("a bad SEND")
-    text = send(connection else phone, piece(phone, offset, size))
-    if text.starts_with("OK\n") { accepted.push(Span { start: offset, end: offset + size }) }
-  }
-}
 
 test "when scorers mark and phones join all at once, shared footage is still uploaded once" {
   with_server(() => {

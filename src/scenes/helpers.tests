@@ -1,0 +1,180 @@
+// What the scenes share. A scene runs the real main on a simulated network, disk and clock.
+import codec
+import sha256
+import server/scenarios { close, power_loss, start, wait, write_bytes }
+import ../main
+import ../spans { Span }
+
+// ## The server and its connections
+
+pub fn token(name: Str) -> Text { "{name}-0123456789abcdef" }
+
+pub fn with_server(scenario: fn()) {
+  scorers = "SCORERS=shanice:{token("shanice")},devon:{token("devon")}"
+  names = ["north", "south", "east", "west", "stand"]
+  phones = "PHONES=" + names.map(name => "{name}:{token(name)}").join(",")
+  scenarios.run(main.main, settings: ["--listen", "127.0.0.1:8090", scorers, phones], scenario)
+}
+
+// The power fails, and the scorer signs in again.
+pub fn restart() {
+  power_loss()
+  start([])
+  close("scorer")
+  open_match()
+}
+
+// Sends text on the named connection, which stays open, and returns what arrives within a second.
+pub fn send(connection: Str, text: Str) -> Text {
+  write_bytes(connection, text, 1s).bytes().utf8_lossy()
+}
+
+pub fn receive(connection: Str) -> Text { send(connection, "") }
+
+pub fn leave(phone: Str) {
+  close(phone)
+  wait(100ms)
+}
+
+pub fn expect_cut_off(phone: Str, line: Text) {
+  reply = write_bytes(phone, line, 1s)
+  expect reply.bytes() == "ERR unasked\n" and reply.is_closed()
+  close(phone)
+}
+
+// ## The scorer
+
+pub fn open_match() {
+  expect send("scorer", "SCORER {token("shanice")} final\n") == "OK\n"
+}
+
+pub fn mark(name: Str, start: Int, end: Int) {
+  expect send("scorer", "MARK {name} {start} {end}\n") == "OK\n"
+}
+
+pub fn mark_from(phone: Str, name: Str, start: Int, end: Int) {
+  expect send("scorer", "MARK {name} {start} {end} {phone}\n") == "OK\n"
+}
+
+pub fn listing() -> Text { send("scorer", "LIST\n") }
+
+// The status of each moment, in order of time.
+pub fn statuses() -> Text {
+  send("scorer", "LIST\n").lines()[1..].filter_map(line => line.words().get(3)).join(" ")
+}
+
+pub fn usage() -> Text { send("scorer", "USAGE\n") }
+
+pub fn clip(name: Str) -> Text { send("scorer", "CLIP {name}\n") }
+
+pub fn part(phone: Str, start: Int, end: Int, offset: Int, size: Int) -> Text {
+  "PART {phone} {start} {end} {size}\n{file_of(phone, offset, size)}"
+}
+
+// ## Phones and their indexes
+
+// Signs a phone in, on a connection of the same name.
+pub fn join(phone: Str, clock_offset: Int = 0) -> Text {
+  send(phone, "PHONE {token(phone)} final {clock_offset}\n")
+}
+
+// An index line with a keyframe every second, and no other frames.
+pub fn index_line(start: Int, end: Int, frame_size: Int = 100) -> Text {
+  "INDEX {start} 0{" K1000:{frame_size}".repeat((end - start) / 1_000)}\n"
+}
+
+// Signs in a phone that filmed that time. Returns what it's then asked for.
+pub fn film(phone: Str, start: Int, end: Int, frame_size: Int = 100) -> Text {
+  expect join(phone) == "OK 0\n"
+  reply = send(phone, index_line(start, end, frame_size))
+  expect reply.starts_with("OK\n")
+  reply.trim_prefix("OK\n")
+}
+
+// Like `film`, but the phone sets its allowance first, and is asked for nothing.
+pub fn film_within(allowance: Int, phone: Str, start: Int, end: Int, frame_size: Int = 100) {
+  expect join(phone) == "OK 0\n"
+  expect send(phone, "ALLOW {allowance}\n" + index_line(start, end, frame_size)) == "OK 0\nOK\n"
+}
+
+pub fn film_and_leave(phone: Str, start: Int, end: Int, frame_size: Int = 100) {
+  expect film(phone, start, end, frame_size) == ""
+  leave(phone)
+}
+
+// Signs in a phone that filmed the first 800 ms. It has a frame every 100 ms, and every other one
+// is a keyframe. Returns what the phone is then asked for.
+pub fn join_with_index(phone: Str, frame_size: Int) -> Text {
+  expect join(phone) == "OK 0\n"
+  reply = send(phone, "INDEX 0 0{" K100:{frame_size} 100:{frame_size}".repeat(4)}\n")
+  expect reply.starts_with("OK\n")
+  reply.trim_prefix("OK\n")
+}
+
+// ## Uploads
+
+// Each byte of a phone's file is a letter that depends on the phone and the offset.
+pub fn file_of(phone: Str, offset: Int, size: Int) -> Text {
+  alphabet = if phone == "north" { "abcdefghijklmnopqrstuvwxyz" } else { "ABCDEFGHIJKLMNOPQRSTUVW" }
+  alphabet.repeat(size / alphabet.size + 2)[offset % alphabet.size..][..size]
+}
+
+pub fn piece(phone: Str, offset: Int, size: Int) -> Text {
+  bytes = file_of(phone, offset, size)
+  "PIECE {offset} {size} {codec.hex(sha256.sha256(bytes))}\n{bytes}"
+}
+
+pub fn upload(phone: Str, offset: Int, size: Int) -> Text {
+  send(phone, piece(phone, offset, size))
+}
+
+pub fn upload_damaged(phone: Str, offset: Int, size: Int) -> Text {
+  intact = piece(phone, offset, size)
+  send(phone, "{intact[..intact.size - 1]}?")
+}
+
+// The phone is asked for just that piece, and uploads it.
+pub fn expect_upload(phone: Str, offset: Int, size: Int) {
+  expect receive(phone) == "SEND {offset} {size}\n" and upload(phone, offset, size) == "OK\n"
+}
+
+// Uploads whatever a phone is asked for, starting with the lines in `heard`. Returns the bytes that
+// were accepted.
+pub fn upload_all(phone: Str, heard: Text, connection: Text? = none) -> List<Span> {
+  var accepted = List<Span>(), text = heard
+  loop {
+    if not text.contains("SEND") { text = receive(connection else phone) }
+    ask = text.lines().last_where(line => line.starts_with("SEND")) else return accepted
+    [offset, size] = ask.words().filter_map(word => word.to_int()) else panic("a bad SEND")
+    text = send(connection else phone, piece(phone, offset, size))
+    if text.starts_with("OK\n") { accepted.push(Span { start: offset, end: offset + size }) }
+  }
+}
+
+// ## Matches to start from
+
+// North has been asked for the goal, and south, whose frames are larger, could supply it too.
+pub fn with_two_phones(scenario: fn()) {
+  with_server(() => {
+    open_match()
+    mark("goal", 0, 200)
+    expect join_with_index("north", 2) == "SEND 0 4\n"
+    expect join_with_index("south", 3) == ""
+    scenario()
+  })
+}
+
+pub fn expect_south_takes_over() {
+  expect receive("south") == "SEND 0 6\n"
+  expect upload("south", 0, 6) == "OK\n"
+  expect clip("goal") == "OK 1\nPART south 0 200 6\nABCDEF"
+}
+
+// North and south have filmed the first 30 seconds, and south's frames are three times the size.
+pub fn with_two_cameras(scenario: fn()) {
+  with_server(() => {
+    open_match()
+    expect film("north", 0, 30_000, 100) == "" and film("south", 0, 30_000, 300) == ""
+    scenario()
+  })
+}
