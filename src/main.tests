@@ -7,9 +7,9 @@ import server/scenarios {
 }
 import ./scenes/helpers {
   clip, expect_cut_off, expect_south_takes_over, expect_upload, file_of, film, film_and_leave,
-  film_within, index_line, join, join_with_index, leave, listing, mark, mark_from, open_match, part,
-  piece, receive, restart, send, statuses, token, upload, upload_all, upload_damaged, usage,
-  with_server, with_two_cameras, with_two_phones,
+  eight_frames, keyframes, join, leave, listing, mark, open_match, part, piece, receive, restart,
+  send, statuses, token, upload, upload_all, upload_damaged, usage, with_server, with_two_cameras,
+  with_two_phones,
 }
 import ./spans { Span }
 
@@ -86,7 +86,7 @@ test "index that arrives late on a phone's old connection isn't timed by its new
     open_match()
     mark("goal", 5_000, 5_100)
     expect join("north", 0) == "OK 0\n" and send("north", "INDEX 0 0 K100:2") == ""
-    expect send("again", "PHONE {token("north")} final 5000\n") == "OK 0\n"
+    expect join("north", 5_000, connection: "again") == "OK 0\n"
     reply = send("north", "\n")
     expect statuses() == "missing"
 
@@ -166,7 +166,7 @@ test "overlapping highlights are asked for as one range, and a later one adds on
     open_match()
     mark("steal", 250, 450)
     mark("goal", 400, 550)
-    expect join_with_index("north", 10) == "SEND 20 40\n"
+    expect film("north", eight_frames(10)) == "SEND 20 40\n"
     expect upload("north", 20, 40) == "OK\n"
     expect statuses() == "ready ready"
 
@@ -183,7 +183,7 @@ test "a damaged piece is asked for again" {
   with_server(() => {
     open_match()
     mark("goal", 0, 100)
-    expect join_with_index("north", 10) == "SEND 0 10\n"
+    expect film("north", eight_frames(10)) == "SEND 0 10\n"
     expect send("north", piece("north", 0, 10).replace("ij", "ji")) == "ERR checksum\nSEND 0 10\n"
     expect statuses() == "uploading"
     expect upload("north", 0, 10) == "OK\n"
@@ -193,7 +193,7 @@ test "a damaged piece is asked for again" {
 test "only damaged pieces in a row count against a phone" {
   with_server(() => {
     open_match()
-    expect join_with_index("north", 2) == ""
+    expect film("north", eight_frames(2)) == ""
     for i in 0..2 {
       mark("m{i}", 200 * i, 200 * i + 200)
       expect receive("north") == "SEND {4 * i} 4\n"
@@ -212,8 +212,8 @@ test "when a moment is unmarked, one that shared its footage goes back to a chea
     open_match()
     mark("goal", 0, 200)
     mark("rally", 0, 800)
-    expect join_with_index("south", 300_000) == "SEND 0 262144\n"
-    expect join("north") == "OK 0\n" and send("north", "INDEX 0 0 K200:3\n") == "OK\n"
+    expect film("south", eight_frames(300_000)) == "SEND 0 262144\n"
+    expect film("north", "INDEX 0 0 K200:3\n") == ""
     expect send("scorer", "UNMARK rally\n") == "OK\n"
     expect receive("north") == "SEND 0 3\n"
   })
@@ -223,7 +223,7 @@ test "a piece that wasn't asked for closes the connection" {
   with_server(() => {
     open_match()
     mark("goal", 0, 100)
-    expect join_with_index("north", 10) == "SEND 0 10\n"
+    expect film("north", eight_frames(10)) == "SEND 0 10\n"
     reply = write_bytes("north", piece("north", 0, 11), 1s)
     expect reply.bytes() == "ERR unasked\n" and reply.is_closed()
     expect statuses() == "waiting"
@@ -234,7 +234,7 @@ test "after a power failure, an upload goes on from the last piece that was acce
   with_server(() => {
     open_match()
     mark("goal", 0, 300)
-    expect join_with_index("north", 100_000) == "SEND 0 262144\n"
+    expect film("north", eight_frames(100_000)) == "SEND 0 262144\n"
     expect upload("north", 0, 262_144) == "OK\nSEND 262144 37856\n"
     power_loss()
     start([])
@@ -251,7 +251,7 @@ test "a clip is delivered once it's complete, cut from the pieces that it shares
     mark("steal", 250, 450)
     expect clip("goal") == "ERR unknown\n"
     expect clip("steal") == "ERR missing\n"
-    expect join_with_index("north", 2) == "SEND 4 6\n"
+    expect film("north", eight_frames(2)) == "SEND 4 6\n"
     mark("goal", 400, 650)
     expect upload("north", 4, 6) == "OK\nSEND 10 4\n"
     expect clip("goal") == "ERR uploading\n"
@@ -266,7 +266,7 @@ test "a moment that runs a millisecond past the footage is missing, and nothing 
     open_match()
     mark("early", -1, 100)
     mark("late", 700, 801)
-    expect join_with_index("north", 2) == ""
+    expect film("north", eight_frames(2)) == ""
     expect clip("early") == "ERR missing\n" and clip("late") == "ERR missing\n"
   })
 }
@@ -287,8 +287,8 @@ test "two phones with different clocks share a moment that neither has whole" {
 test "a later part starts at its last keyframe before the part ahead of it ends" {
   with_server(() => {
     open_match()
-    expect join("north") == "OK 0\n" and send("north", "INDEX 0 0 K50:5\n") == "OK\n"
-    expect join("south") == "OK 0\n" and send("south", "INDEX 40 0 K5:100 K55:5\n") == "OK\n"
+    expect film("north", "INDEX 0 0 K50:5\n") == ""
+    expect film("south", "INDEX 40 0 K5:100 K55:5\n") == ""
     mark("goal", 0, 100)
     expect receive("north") == "SEND 0 5\n" and receive("south") == "SEND 100 5\n"
     expect upload("north", 0, 5) == "OK\n" and upload("south", 100, 5) == "OK\n"
@@ -304,7 +304,7 @@ test "a cheap camera isn't asked for time that the part before it shows anyway" 
       ("south", "40 0 K60:100"),
       ("east", "80 0 K20:10"),
     ] {
-      expect join(phone) == "OK 0\n" and send(phone, "INDEX {run}\n") == "OK\n"
+      expect film(phone, "INDEX {run}\n") == ""
     }
 
     mark("goal", 0, 100)
@@ -321,10 +321,9 @@ test "a phone that takes over is asked for just the rest, even if it filmed more
   with_server(() => {
     open_match()
     mark("steal", 0, 800)
-    expect join_with_index("north", 2) == "SEND 0 16\n" and upload("north", 0, 16) == "OK\n"
+    expect film("north", eight_frames(2)) == "SEND 0 16\n" and upload("north", 0, 16) == "OK\n"
     close("north")
-    expect join("south") == "OK 0\n"
-    expect send("south", "INDEX 100 0{" K100:3".repeat(8)}\n") == "OK\n"
+    expect film("south", "INDEX 100 0{" K100:3".repeat(8)}\n") == ""
     mark("goal", 0, 900)
     expect receive("south") == "SEND 21 3\n"
     expect upload("south", 21, 3) == "OK\n"
@@ -336,12 +335,12 @@ test "a clip is still there after its phone has gone and the power has failed" {
   with_server(() => {
     open_match()
     mark("goal", 250, 300)
-    expect join_with_index("north", 2) == "SEND 4 2\n"
+    expect film("north", eight_frames(2)) == "SEND 4 2\n"
     expect upload("north", 4, 2) == "OK\n"
     power_loss()
     start([])
     close("scorer")
-    expect join_with_index("south", 1) == ""
+    expect film("south", eight_frames(1)) == ""
     open_match()
     expect clip("goal") == "OK 1\nPART north 200 300 2\nef"
   })
@@ -357,7 +356,7 @@ test "another match's moments and footage make no difference, even with the same
     open_match()
     mark("goal", 0, 200)
     mark("steal", 200, 300)
-    expect join_with_index("north", 2) == "SEND 0 6\n" and upload("north", 0, 6) == "OK\n"
+    expect film("north", eight_frames(2)) == "SEND 0 6\n" and upload("north", 0, 6) == "OK\n"
     if not is_first {
       expect send("devon", "SCORER {token("devon")} semi\n") == "OK\n"
     }
@@ -425,7 +424,8 @@ test "another phone takes over from one that spends two minutes on a piece" {
   with_server(() => {
     open_match()
     mark("goal", 0, 200)
-    expect join_with_index("north", 10) == "SEND 0 20\n" and join_with_index("south", 11) == ""
+    expect film("north", eight_frames(10)) == "SEND 0 20\n"
+    expect film("south", eight_frames(11)) == ""
     _ = send("north", piece("north", 0, 20).trim_suffix(file_of("north", 0, 20)))
     for offset in 0..5 {
       wait(20s)
@@ -459,7 +459,7 @@ test "a phone's leaving is noticed even while the disk is failing" {
 
 test "a phone that signs in again takes over from its old connection" {
   with_two_phones(() => {
-    expect send("again", "PHONE {token("north")} final 0\n") == "OK 16\nSEND 0 4\n"
+    expect join("north", connection: "again") == "OK 16\nSEND 0 4\n"
     expect receive("north") == "ERR replaced\n"
     close("north")
     expect send("again", piece("north", 0, 4)) == "OK\n"
@@ -478,7 +478,7 @@ fn north_lapses(lapse: Lapse, connection: Str, new_connection: Str) -> Text {
     :signs_in_again => wait(20s)
   }
 
-  send(new_connection, "PHONE {token("north")} final 0\n").cut('\n').1 else "no reply"
+  join("north", connection: new_connection).cut('\n').1 else "no reply"
 }
 
 test "a cheap phone that keeps signing in and never answers loses its clip for good" {
@@ -486,8 +486,8 @@ test "a cheap phone that keeps signing in and never answers loses its clip for g
   with_server(() => {
     open_match()
     mark("goal", 0, 600)
-    expect join_with_index("north", 2) == "SEND 0 12\n"
-    expect join_with_index("south", 100_000) == ""
+    expect film("north", eight_frames(2)) == "SEND 0 12\n"
+    expect film("south", eight_frames(100_000)) == ""
     expect north_lapses(lapse, "north", "north-1") == "SEND 0 12\n"
 
     // If north was gone for a while, south has already been asked.
@@ -504,10 +504,10 @@ test "a phone that has lost a clip is still asked for one that only it has, and 
   with_server(() => {
     open_match()
     mark("goal", 0, 600)
-    expect join_with_index("north", 2) == "SEND 0 12\n"
+    expect film("north", eight_frames(2)) == "SEND 0 12\n"
     expect north_lapses(:hangs_up, "north", "north-1") == "SEND 0 12\n"
     expect north_lapses(:hangs_up, "north-1", "north") == "SEND 0 12\n"
-    expect join_with_index("south", 100_000) == "SEND 0 262144\n"
+    expect film("south", eight_frames(100_000)) == "SEND 0 262144\n"
 
     expect upload("north", 0, 12) == "OK\n"
     expect clip("goal") == "OK 1\nPART north 0 600 12\nabcdefghijkl"
@@ -518,8 +518,8 @@ test "a phone on a bad signal keeps its clip as long as it gets a piece through 
   with_server(() => {
     open_match()
     mark("goal", 0, 600)
-    expect join_with_index("north", 100_000) == "SEND 0 262144\n"
-    expect join_with_index("south", 200_000) == ""
+    expect film("north", eight_frames(100_000)) == "SEND 0 262144\n"
+    expect film("south", eight_frames(200_000)) == ""
     expect north_lapses(:signs_in_again, "north", "north-1") == "SEND 0 262144\n"
     expect send("north-1", piece("north", 0, 262_144)) == "OK\nSEND 262144 262144\n"
     expect north_lapses(:signs_in_again, "north-1", "north-2") == "SEND 262144 262144\n"
@@ -531,7 +531,7 @@ test "what a phone uploaded before it went is used if no other has the whole mom
   with_server(() => {
     open_match()
     mark("goal", 0, 400)
-    expect join_with_index("north", 100_000) == "SEND 0 262144\n"
+    expect film("north", eight_frames(100_000)) == "SEND 0 262144\n"
     expect join("south", 200) == "OK 0\n" and send("south", "INDEX 0 0 K200:3\n") == "OK\n"
     _ = upload("north", 0, 262_144)
     close("north")
@@ -544,7 +544,7 @@ test "what a phone uploaded before it went is used if no other has the whole mom
 test "clients with nothing to say keep their connections, and don't hold up a shutdown" {
   with_server(() => {
     open_match()
-    expect join_with_index("north", 2) == ""
+    expect film("north", eight_frames(2)) == ""
     wait(30m, jumps: 10)
     mark("goal", 0, 200)
     expect receive("north") == "SEND 0 4\n"
@@ -561,8 +561,8 @@ test "clients with nothing to say keep their connections, and don't hold up a sh
 fn with_split_goal(scenario: fn()) {
   with_server(() => {
     open_match()
-    film_and_leave("north", 0, 10_000)
-    film_and_leave("south", 8_000, 20_000)
+    film_and_leave("north", keyframes(0, 10_000))
+    film_and_leave("south", keyframes(8_000, 20_000))
     mark("goal", 5_000, 15_000)
     scenario()
   })
@@ -599,9 +599,9 @@ test "the phone that comes first uploads all that it can show, and the next just
 test "a stretch isn't held back for an absent phone that would be cheaper" {
   with_server(() => {
     open_match()
-    film_and_leave("north", 0, 10_000)
-    film_and_leave("south", 8_000, 20_000, frame_size: 50)
-    film_and_leave("east", 9_000, 20_000)
+    film_and_leave("north", keyframes(0, 10_000))
+    film_and_leave("south", keyframes(8_000, 20_000, frame_size: 50))
+    film_and_leave("east", keyframes(9_000, 20_000))
     mark("goal", 5_000, 15_000)
     expect join("east") == "OK 1100\nSEND 0 600\n" and upload("east", 0, 600) == "OK\n"
     leave("east")
@@ -614,8 +614,8 @@ test "a stretch isn't held back for an absent phone that would be cheaper" {
 test "a moment isn't begun if it's missing, or needs an absent phone that filmed all of it" {
   with_server(() => {
     open_match()
-    film_and_leave("west", 0, 20_000)
-    expect film("north", 0, 10_000) == ""
+    film_and_leave("west", keyframes(0, 20_000))
+    expect film("north", keyframes(0, 10_000)) == ""
     mark("goal", 5_000, 15_000)
     mark("late", 9_000, 25_000)
     expect statuses() == "waiting missing" and receive("north") == ""
@@ -630,7 +630,7 @@ test "a moment isn't begun if it's missing, or needs an absent phone that filmed
 test "a lost piece holds up no other clip, and isn't asked for again after a restart" {
   with_server(() => {
     open_match()
-    expect film("north", 0, 30_000) == ""
+    expect film("north", keyframes(0, 30_000)) == ""
     mark("first", 2_000, 4_000)
     mark("second", 10_000, 12_000)
     mark("third", 20_000, 22_000)
@@ -642,8 +642,9 @@ test "a lost piece holds up no other clip, and isn't asked for again after a res
 
     restart()
     close("north")
-    expect join("north") == "OK 3000\n" and send("north", index_line(0, 30_000)) == "OK\n"
-    expect film("south", 0, 5_000) == "SEND 200 200\n" and upload("south", 200, 200) == "OK\n"
+    expect join("north") == "OK 3000\n" and send("north", keyframes(0, 30_000)) == "OK\n"
+    expect film("south", keyframes(0, 5_000)) == "SEND 200 200\n"
+      and upload("south", 200, 200) == "OK\n"
     expect clip("first") == "OK 1\n" + part("south", 2_000, 4_000, 200, 200)
     expect receive("north") == ""
   })
@@ -652,9 +653,7 @@ test "a lost piece holds up no other clip, and isn't asked for again after a res
 test "a lost frame takes those after it with it, up to the next keyframe" {
   with_server(() => {
     open_match()
-    expect join("north") == "OK 0\n"
-    expect send("north", "INDEX 0 0 K1000:100 1000:10 1000:10 1000:10 K1000:100 1000:10\n")
-      == "OK\n"
+    expect film("north", "INDEX 0 0 K1000:100 1000:10 1000:10 1000:10 K1000:100 1000:10\n") == ""
     mark("a", 0, 2_000)
     expect receive("north") == "SEND 0 110\n" and upload("north", 0, 110) == "OK\n"
     mark("b", 0, 3_000)
@@ -670,7 +669,7 @@ test "a lost frame takes those after it with it, up to the next keyframe" {
 test "only the piece that's owed can be reported lost, and then another phone takes over" {
   with_server(() => {
     open_match()
-    expect film("north", 0, 10_000) == ""
+    expect film("north", keyframes(0, 10_000)) == ""
     expect_cut_off("north", "LOST 0 100\n")
     expect join("north") == "OK 1000\n"
     mark("goal", 2_000, 4_000)
@@ -678,7 +677,7 @@ test "only the piece that's owed can be reported lost, and then another phone ta
     expect_cut_off("north", "LOST 200 100\n")
     expect join("north") == "OK 1000\nSEND 200 200\n"
 
-    expect film("south", 0, 10_000, frame_size: 300) == ""
+    expect film("south", keyframes(0, 10_000, frame_size: 300)) == ""
     expect send("north", "LOST 200 200\n") == "OK\n"
     expect receive("south") == "SEND 600 600\n" and upload("south", 600, 600) == "OK\n"
     expect clip("goal") == "OK 1\n" + part("south", 2_000, 4_000, 600, 600)
@@ -690,7 +689,7 @@ test "only the piece that's owed can be reported lost, and then another phone ta
 test "reporting a piece lost ends a run of damaged ones" {
   with_server(() => {
     open_match()
-    expect join_with_index("north", 2) == ""
+    expect film("north", eight_frames(2)) == ""
     for i in 0..2 {
       mark("m{i}", 200 * i, 200 * i + 200)
       expect receive("north") == "SEND {4 * i} 4\n"
@@ -707,7 +706,7 @@ test "reporting a piece lost ends a run of damaged ones" {
 test "a loss that arrives late on a phone's old connection withdraws nothing" {
   with_two_phones(() => {
     expect send("north", "LOST 0 4") == ""
-    expect send("again", "PHONE {token("north")} final 0\n") == "OK 16\nSEND 0 4\n"
+    expect join("north", connection: "again") == "OK 16\nSEND 0 4\n"
     expect send("north", "\n") == "ERR replaced\n" and receive("south") == ""
   })
 }
@@ -716,9 +715,9 @@ test "a piece that one connection uploads as another reports it lost is kept, an
   with_server(() => {
     open_match()
     mark("goal", 0, 200)
-    expect join_with_index("north", 2) == "SEND 0 4\n"
+    expect film("north", eight_frames(2)) == "SEND 0 4\n"
     expect send("north", piece("north", 0, 4).trim_suffix("d")) == ""
-    expect send("again", "PHONE {token("north")} final 0\n") == "OK 16\nSEND 0 4\n"
+    expect join("north", connection: "again") == "OK 16\nSEND 0 4\n"
     replies = simulate(
       only: [],
       () => tasks.all(() => send("north", "d"), () => send("again", "LOST 0 4\n")),
@@ -733,7 +732,7 @@ test "whatever fails, a confirmed loss is kept, and one that wasn't saved is ask
   with_server(() => {
     open_match()
     mark("goal", 0, 200)
-    expect join_with_index("north", 2) == "SEND 0 4\n"
+    expect film("north", eight_frames(2)) == "SEND 0 4\n"
     reply = simulate(() => send("north", "LOST 0 4\n"))
 
     for connection in ["north", "scorer"] { close(connection) }
@@ -786,7 +785,7 @@ test "whichever bytes a phone can't read, it reports them once, and every other 
     var file = DamagedFile(edit rng)
     index = "INDEX 0 0{file.keyframes.map(it => if it { " K100:4" } else { " 100:4" }).join("")}\n"
     open_match()
-    expect join("north") == "OK 0\n" and send("north", index) == "OK\n"
+    expect film("north", index) == ""
     for i in 0..6 {
       first = rng.below(14)
       frames = Span { start: first, end: first + 1 + rng.below(3) }
@@ -816,8 +815,8 @@ test "the scorer sees what each phone has spent and owes, in order of name" {
   with_server(() => {
     open_match()
     expect usage() == "OK 0\n"
-    expect film("west", 0, 10_000) == ""
-    film_and_leave("north", 0, 10_000)
+    expect film("west", keyframes(0, 10_000)) == ""
+    film_and_leave("north", keyframes(0, 10_000))
     mark("a", 0, 2_000)
     mark("b", 5_000, 8_000)
     expect usage() == "OK 2\nnorth away 0 0 none\nwest here 0 500 none\n"
@@ -836,7 +835,7 @@ test "each damaged piece is spent, even the last, but one that breaks off isn't"
   with_server(() => {
     open_match()
     mark("goal", 0, 1_000)
-    expect film("north", 0, 10_000) == "SEND 0 100\n"
+    expect film("north", keyframes(0, 10_000)) == "SEND 0 100\n"
     for _ in 0..3 {
       expect upload_damaged("north", 0, 100).starts_with("ERR checksum\n")
     }
@@ -855,7 +854,7 @@ test "each damaged piece is spent, even the last, but one that breaks off isn't"
 test "a moment that the allowance doesn't cover is capped, even after a restart, until it does" {
   with_server(() => {
     open_match()
-    film_within(500, "north", 0, 30_000)
+    expect film("north", keyframes(0, 30_000), allowance: 500) == ""
     mark("a", 2_000, 5_000)
     expect receive("north") == "SEND 200 300\n" and upload("north", 200, 300) == "OK\n"
     mark("b", 10_000, 13_000)
@@ -877,8 +876,8 @@ test "a moment that the allowance doesn't cover is capped, even after a restart,
 test "shared footage is paid for once, and a costlier camera takes what's left over" {
   with_server(() => {
     open_match()
-    film_within(400, "north", 0, 30_000)
-    expect film("south", 0, 30_000, frame_size: 300) == ""
+    expect film("north", keyframes(0, 30_000), allowance: 400) == ""
+    expect film("south", keyframes(0, 30_000, frame_size: 300)) == ""
     mark("a", 2_000, 5_000)
     expect receive("north") == "SEND 200 300\n"
     mark("b", 3_000, 6_000)
@@ -896,7 +895,7 @@ test "shared footage is paid for once, and a costlier camera takes what's left o
 test "a starred moment has the first turn, but its pieces keep their order" {
   with_server(() => {
     open_match()
-    film_within(0, "north", 0, 30_000)
+    expect film("north", keyframes(0, 30_000), allowance: 0) == ""
     mark("a", 2_000, 5_000)
     mark("b", 10_000, 12_000)
     mark("win", 20_000, 23_000)
@@ -916,7 +915,7 @@ test "a starred moment has the first turn, but its pieces keep their order" {
 test "starring or unmarking a moment changes the plans of those far away" {
   with_server(() => {
     open_match()
-    film_within(500, "north", 0, 30_000)
+    expect film("north", keyframes(0, 30_000), allowance: 500) == ""
     mark("a", 2_000, 4_000)
     expect receive("north") == "SEND 200 200\n"
     mark("b", 10_000, 13_000)
@@ -932,7 +931,7 @@ test "starring or unmarking a moment changes the plans of those far away" {
 test "a phone that spends its allowance on a damaged piece stays connected, and can lift it" {
   with_server(() => {
     open_match()
-    film_within(500, "north", 0, 10_000)
+    expect film("north", keyframes(0, 10_000), allowance: 500) == ""
     mark("goal", 2_000, 5_000)
     expect receive("north") == "SEND 200 300\n"
     expect upload_damaged("north", 200, 300) == "ERR checksum\n"
@@ -948,7 +947,7 @@ test "a phone that spends its allowance on a damaged piece stays connected, and 
 test "a piece that's on its way is still owed and accepted when the allowance is lowered" {
   with_server(() => {
     open_match()
-    expect film("north", 0, 10_000, frame_size: 200_000) == ""
+    expect film("north", keyframes(0, 10_000, frame_size: 200_000)) == ""
     mark("goal", 0, 2_000)
     expect receive("north") == "SEND 0 262144\n" and send("north", "ALLOW 1000\n") == "OK 0\n"
     expect usage() == "OK 1\nnorth here 0 262144 1000\n" and upload("north", 0, 262_144) == "OK\n"
@@ -961,9 +960,9 @@ test "a piece that's on its way is still owed and accepted when the allowance is
 test "a clip comes in parts if the camera that has it all can't afford it" {
   with_server(() => {
     open_match()
-    film_within(900, "west", 0, 20_000)
-    expect film("north", 0, 10_000, frame_size: 50) == ""
-    film_within(500, "south", 8_000, 20_000)
+    expect film("west", keyframes(0, 20_000), allowance: 900) == ""
+    expect film("north", keyframes(0, 10_000, frame_size: 50)) == ""
+    expect film("south", keyframes(8_000, 20_000), allowance: 500) == ""
     mark("goal", 5_000, 15_000)
     expect receive("north") == "SEND 250 250\n" and upload("north", 250, 250) == "OK\n"
     expect receive("south") == "SEND 200 500\n" and upload("south", 200, 500) == "OK\n"
@@ -976,9 +975,8 @@ test "a clip comes in parts if the camera that has it all can't afford it" {
 test "a moment isn't begun while the absent phone that it needs can't afford its share" {
   with_server(() => {
     open_match()
-    film_within(100, "south", 8_000, 20_000)
-    leave("south")
-    expect film("north", 0, 10_000, frame_size: 50) == ""
+    film_and_leave("south", keyframes(8_000, 20_000), allowance: 100)
+    expect film("north", keyframes(0, 10_000, frame_size: 50)) == ""
     mark("goal", 5_000, 15_000)
     expect statuses() == "capped" and receive("north") == ""
     leave("north")
@@ -995,8 +993,7 @@ test "a moment isn't begun while the absent phone that it needs can't afford its
 test "nothing is set aside from an absent phone" {
   with_server(() => {
     open_match()
-    film_within(300, "north", 0, 30_000)
-    leave("north")
+    film_and_leave("north", keyframes(0, 30_000), allowance: 300)
     mark("a", 2_000, 5_000)
     mark("b", 10_000, 13_000)
     mark("c", 20_000, 24_000)
@@ -1008,8 +1005,8 @@ test "nothing is set aside from an absent phone" {
 test "a piece isn't counted twice by those who plan just as it's saved" {
   with_server(() => {
     open_match()
-    film_within(500, "north", 0, 30_000)
-    expect film("south", 0, 30_000, frame_size: 300) == ""
+    expect film("north", keyframes(0, 30_000), allowance: 500) == ""
+    expect film("south", keyframes(0, 30_000, frame_size: 300)) == ""
     mark("a", 2_000, 5_000)
     mark("b", 10_000, 12_000)
     expect receive("north") == "SEND 200 300\n"
@@ -1031,12 +1028,12 @@ test "a piece isn't counted twice by those who plan just as it's saved" {
 fn with_late_piece(allowance: Int, scenario: fn(Text)) {
   with_server(() => {
     open_match()
-    film_within(allowance, "north", 0, 10_000)
-    expect film("south", 0, 10_000, frame_size: 300) == ""
+    expect film("north", keyframes(0, 10_000), allowance) == ""
+    expect film("south", keyframes(0, 10_000, frame_size: 300)) == ""
     mark("goal", 2_000, 5_000)
     expect receive("north") == "SEND 200 300\n"
     expect send("north", piece("north", 200, 300).trim_suffix("f")) == ""
-    scenario(send("again", "PHONE {token("north")} final 0\n"))
+    scenario(join("north", connection: "again"))
   })
 }
 
@@ -1079,7 +1076,7 @@ test "whatever fails, a confirmed allowance and star are kept, and an answered p
   with_server(() => {
     open_match()
     mark("goal", 0, 200)
-    expect join_with_index("north", 2) == "SEND 0 4\n"
+    expect film("north", eight_frames(2)) == "SEND 0 4\n"
     (allowed, starred, answer) = simulate(() => {
       (
         send("north", "ALLOW 7\n"),
@@ -1105,7 +1102,7 @@ test "a mark can name one phone that has signed in, and can't be repeated with a
     expect send("scorer", "MARK goal 2000 5000 west\n") == "ERR unknown\n"
     expect send("scorer", "MARK goal 0 300001 west\n") == "ERR long\n"
     expect listing() == "OK 0\n"
-    for _ in 0..2 { mark_from("south", "goal", 2_000, 5_000) }
+    for _ in 0..2 { mark("goal", 2_000, 5_000, from: "south") }
     expect send("scorer", "MARK goal 2000 5000\n") == "ERR exists\n"
     expect send("scorer", "MARK goal 2000 5000 north\n") == "ERR exists\n"
 
@@ -1117,8 +1114,8 @@ test "a mark can name one phone that has signed in, and can't be repeated with a
 test "the named phone is listed until its moment is unmarked, even across a restart" {
   with_server(() => {
     open_match()
-    film_and_leave("south", 5_000, 6_000)
-    for name in ["a", "b", "c"] { mark_from("south", name, 1, 2) }
+    film_and_leave("south", keyframes(5_000, 6_000))
+    for name in ["a", "b", "c"] { mark(name, 1, 2, from: "south") }
     expect send("scorer", "STAR a\nUNMARK c\nMARK c 1 2\n") == "OK\nOK\nOK\n"
     restart()
     expect listing()
@@ -1128,7 +1125,7 @@ test "the named phone is listed until its moment is unmarked, even across a rest
 
 test "a clip comes from the named phone, though another is cheaper" {
   with_two_cameras(() => {
-    mark_from("south", "goal", 2_000, 5_000)
+    mark("goal", 2_000, 5_000, from: "south")
     expect_upload("south", 600, 900)
     expect receive("north") == ""
     expect clip("goal") == "OK 1\n" + part("south", 2_000, 5_000, 600, 900)
@@ -1145,7 +1142,7 @@ fn with_goal_marked_again(scenario: fn()) {
     expect_upload("north", 200, 300)
     expect statuses() == "ready"
     expect send("scorer", "MARK goal 2000 5000 south\nUNMARK goal\n") == "ERR exists\nOK\n"
-    mark_from("south", "goal", 2_000, 5_000)
+    mark("goal", 2_000, 5_000, from: "south")
     expect receive("south") == "SEND 600 900\n" and statuses() == "uploading"
     scenario()
   })
@@ -1163,7 +1160,7 @@ test "a clip comes from the named phone though the server has another's, even af
 
 test "moments that name no phone share a named one's footage, if that's cheaper" {
   with_two_cameras(() => {
-    mark_from("south", "goal", 2_000, 8_000)
+    mark("goal", 2_000, 8_000, from: "south")
     expect receive("south") == "SEND 600 1800\n"
     mark("pass", 3_000, 6_000)
     expect receive("north") == "" and upload("south", 600, 1_800) == "OK\n"
@@ -1176,11 +1173,11 @@ test "moments that name no phone share a named one's footage, if that's cheaper"
 
 test "the same time can be marked from two phones, and each one's footage is uploaded once" {
   with_two_cameras(() => {
-    mark_from("north", "near", 2_000, 5_000)
+    mark("near", 2_000, 5_000, from: "north")
     expect_upload("north", 200, 300)
-    mark_from("south", "far", 2_000, 5_000)
+    mark("far", 2_000, 5_000, from: "south")
     expect_upload("south", 600, 900)
-    mark_from("south", "more", 4_000, 6_000)
+    mark("more", 4_000, 6_000, from: "south")
     expect_upload("south", 1_500, 300)
     expect clip("near") == "OK 1\n" + part("north", 2_000, 5_000, 200, 300)
     expect clip("far") == "OK 1\n" + part("south", 2_000, 5_000, 600, 900)
@@ -1190,7 +1187,7 @@ test "the same time can be marked from two phones, and each one's footage is upl
 
 test "another camera stands in for a named phone that hangs up, stalls or has lost the footage" {
   with_two_cameras(() => {
-    mark_from("south", "goal", 2_000, 5_000)
+    mark("goal", 2_000, 5_000, from: "south")
     expect receive("south") == "SEND 600 900\n"
     match each(0, 1, 2) {
       0 => leave("south")
@@ -1207,10 +1204,10 @@ test "another camera stands in for a named phone that hangs up, stalls or has lo
 test "a moment isn't missing if the named phone hasn't indexed it, and that can still win it" {
   with_server(() => {
     open_match()
-    expect film("north", 0, 30_000) == "" and join("south") == "OK 0\n"
-    mark_from("south", "goal", 2_000, 5_000)
+    expect film("north", keyframes(0, 30_000)) == "" and join("south") == "OK 0\n"
+    mark("goal", 2_000, 5_000, from: "south")
     expect receive("north") == "SEND 200 300\n" and statuses() == "uploading"
-    expect send("south", index_line(0, 30_000, 300)) == "OK\nSEND 600 900\n"
+    expect send("south", keyframes(0, 30_000, 300)) == "OK\nSEND 600 900\n"
     expect upload("north", 200, 300) == "OK\n" and statuses() == "uploading"
     expect upload("south", 600, 900) == "OK\n"
     expect clip("goal") == "OK 1\n" + part("south", 2_000, 5_000, 600, 900)
@@ -1220,11 +1217,11 @@ test "a moment isn't missing if the named phone hasn't indexed it, and that can 
 test "a named moment is planned at its turn, and a capped one ahead of it stays capped" {
   with_server(() => {
     open_match()
-    film_within(300, "north", 0, 30_000, 100)
-    film_within(900, "south", 0, 30_000, 300)
+    expect film("north", keyframes(0, 30_000, 100), allowance: 300) == ""
+    expect film("south", keyframes(0, 30_000, 300), allowance: 900) == ""
     mark("big", 10_000, 20_000)
     expect statuses() == "capped"
-    mark_from("south", "goal", 22_000, 25_000)
+    mark("goal", 22_000, 25_000, from: "south")
     expect_upload("south", 6_600, 900)
     expect receive("north") == "" and statuses() == "capped ready"
     expect usage() == "OK 2\nnorth here 0 0 300\nsouth here 900 0 900\n"
@@ -1234,11 +1231,11 @@ test "a named moment is planned at its turn, and a capped one ahead of it stays 
 test "a moment isn't capped if its named phone is spent on earlier turns, and a star wins it back" {
   with_server(() => {
     open_match()
-    film_within(600, "north", 0, 30_000, 100)
-    film_within(1_200, "south", 0, 30_000, 300)
-    mark_from("south", "first", 0, 1_000)
-    mark_from("south", "second", 10_000, 13_000)
-    mark_from("south", "goal", 20_000, 23_000)
+    expect film("north", keyframes(0, 30_000, 100), allowance: 600) == ""
+    expect film("south", keyframes(0, 30_000, 300), allowance: 1_200) == ""
+    mark("first", 0, 1_000, from: "south")
+    mark("second", 10_000, 13_000, from: "south")
+    mark("goal", 20_000, 23_000, from: "south")
     expect receive("south") == "SEND 0 300\n" and receive("north") == "SEND 2000 300\n"
     expect send("scorer", "STAR goal\n") == "OK\n"
     expect upload("south", 0, 300) == "OK\nSEND 6000 900\n"
@@ -1276,7 +1273,7 @@ test "a stand-in that the scorer has been shown stays ready, until the moment is
     expect_north_stays()
 
     expect send("scorer", "UNMARK goal\n") == "OK\n"
-    mark_from("south", "goal", 2_000, 5_000)
+    mark("goal", 2_000, 5_000, from: "south")
     expect receive("south") == "SEND 600 900\n"
   })
 }
@@ -1284,7 +1281,7 @@ test "a stand-in that the scorer has been shown stays ready, until the moment is
 test "a stand-in that a phone has uploaded stays ready, though the scorer hasn't looked" {
   with_two_cameras(() => {
     leave("south")
-    mark_from("south", "goal", 2_000, 5_000)
+    mark("goal", 2_000, 5_000, from: "south")
     expect_upload("north", 200, 300)
     if each(false, true) { restart() }
     expect_north_stays()
@@ -1323,10 +1320,10 @@ test "a cheaper camera's long frame takes no time from the named phone" {
       ("north", "0 0 K3000:200"),
       ("south", "1000 0 K2000:300 K2000:300"),
     ] {
-      expect join(phone) == "OK 0\n" and send(phone, "INDEX {run}\n") == "OK\n"
+      expect film(phone, "INDEX {run}\n") == ""
     }
 
-    mark_from("south", "goal", 0, 5_000)
+    mark("goal", 0, 5_000, from: "south")
     expect_upload("east", 0, 500)
     expect_upload("south", 0, 600)
     expect clip("goal")
@@ -1345,7 +1342,7 @@ fn south_drops_twice() {
 // The goal names south, which is connected but has lost it to north.
 fn with_goal_lost(scenario: fn()) {
   with_two_cameras(() => {
-    mark_from("south", "goal", 2_000, 5_000)
+    mark("goal", 2_000, 5_000, from: "south")
     south_drops_twice()
     expect_upload("north", 200, 300)
     expect clip("goal") == "OK 1\n" + part("north", 2_000, 5_000, 200, 300)
@@ -1356,7 +1353,7 @@ fn with_goal_lost(scenario: fn()) {
 test "a moment that's marked afresh tries its named phone, though that lost the old mark" {
   with_goal_lost(() => {
     expect send("scorer", "UNMARK goal\n") == "OK\n"
-    mark_from("south", "goal", 2_000, 5_000)
+    mark("goal", 2_000, 5_000, from: "south")
     expect statuses() == "uploading"
     expect_upload("south", 600, 900)
     expect clip("goal") == "OK 1\n" + part("south", 2_000, 5_000, 600, 900)
@@ -1365,9 +1362,9 @@ test "a moment that's marked afresh tries its named phone, though that lost the 
 
 test "another name for the same time is a new mark, and a repeated one isn't" {
   with_goal_lost(() => {
-    mark_from("south", "goal", 2_000, 5_000)
+    mark("goal", 2_000, 5_000, from: "south")
     expect receive("south") == ""
-    mark_from("south", "other", 2_000, 5_000)
+    mark("other", 2_000, 5_000, from: "south")
     if each(true, false) {
       expect_upload("south", 600, 900)
       expect clip("other") == "OK 1\n" + part("south", 2_000, 5_000, 600, 900)
@@ -1385,8 +1382,8 @@ test "another name for the same time is a new mark, and a repeated one isn't" {
 test "once a piece can't be saved, no phone is asked for another until the disk recovers" {
   with_server(() => {
     open_match()
-    film_within(1_000_000, "north", 0, 9_000, 200_000)
-    film_within(1_000_000, "south", 0, 9_000, 300_000)
+    expect film("north", keyframes(0, 9_000, 200_000), allowance: 1_000_000) == ""
+    expect film("south", keyframes(0, 9_000, 300_000), allowance: 1_000_000) == ""
     for phone in ["north", "south"] { leave(phone) }
     mark("goal", 0, 2_000)
     set_disk_fault(:full)
@@ -1438,7 +1435,7 @@ test "whatever the disk fails to save, no phone in any match pays for that or lo
       leave(phone)
     }
 
-    mark_from("south", "goal", 2_000, 5_000)
+    mark("goal", 2_000, 5_000, from: "south")
     expect receive("south") == "SEND 600 900\n"
     for i, other in ["east", "west"] {
       fail_to_save(failures[i])
@@ -1530,7 +1527,7 @@ test "a clip that's deleted as it's delivered is cut off, with nothing put in it
   with_server(() => {
     open_match()
     mark("goal", 0, 600)
-    expect join_with_index("north", 100_000) == "SEND 0 262144\n"
+    expect film("north", eight_frames(100_000)) == "SEND 0 262144\n"
     for offset in 0..600_000 by 262_144 {
       _ = upload("north", offset, min(262_144, 600_000 - offset))
     }
@@ -1557,8 +1554,8 @@ test "when scorers mark and phones join all at once, shared footage is still upl
       () => tasks.all(
         () => mark("steal", 0, 400),
         () => { expect send("other", "MARK goal 200 600\n") == "OK\n" },
-        () => upload_all("north", join_with_index("north", 2)),
-        () => upload_all("south", join_with_index("south", 2)),
+        () => upload_all("north", film("north", eight_frames(2))),
+        () => upload_all("south", film("south", eight_frames(2))),
       ),
     )
     expect statuses() == "ready ready"
@@ -1570,10 +1567,7 @@ test "a phone that signs in again just as its piece arrives keeps its clip, whic
   with_two_phones(() => {
     (_, greeting) = simulate(
       only: [],
-      () => tasks.all(
-        () => upload("north", 0, 4),
-        () => send("again", "PHONE {token("north")} final 0\n"),
-      ),
+      () => tasks.all(() => upload("north", 0, 4), () => join("north", connection: "again")),
     )
 
     _ = upload_all("north", greeting, connection: "again")
@@ -1586,7 +1580,7 @@ test "whatever fails, an accepted piece isn't asked for again, and the clip come
   with_server(() => {
     open_match()
     mark("goal", 0, 200)
-    expect join_with_index("north", 2) == "SEND 0 4\n"
+    expect film("north", eight_frames(2)) == "SEND 0 4\n"
     reply = simulate(() => upload("north", 0, 4))
 
     for connection in ["north", "scorer"] { close(connection) }

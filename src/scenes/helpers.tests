@@ -48,12 +48,9 @@ pub fn open_match() {
   expect send("scorer", "SCORER {token("shanice")} final\n") == "OK\n"
 }
 
-pub fn mark(name: Str, start: Int, end: Int) {
-  expect send("scorer", "MARK {name} {start} {end}\n") == "OK\n"
-}
-
-pub fn mark_from(phone: Str, name: Str, start: Int, end: Int) {
-  expect send("scorer", "MARK {name} {start} {end} {phone}\n") == "OK\n"
+pub fn mark(name: Str, start: Int, end: Int, from: Text? = none) {
+  phone = if from is some(named) { " {named}" } else { "" }
+  expect send("scorer", "MARK {name} {start} {end}{phone}\n") == "OK\n"
 }
 
 pub fn listing() -> Text { send("scorer", "LIST\n") }
@@ -73,42 +70,33 @@ pub fn part(phone: Str, start: Int, end: Int, offset: Int, size: Int) -> Text {
 
 // ## Phones and their indexes
 
-// Signs a phone in, on a connection of the same name.
-pub fn join(phone: Str, clock_offset: Int = 0) -> Text {
-  send(phone, "PHONE {token(phone)} final {clock_offset}\n")
+// Signs a phone in. Its connection has the same name, unless it's given another.
+pub fn join(phone: Str, clock_offset: Int = 0, connection: Text? = none) -> Text {
+  send(connection else phone, "PHONE {token(phone)} final {clock_offset}\n")
 }
 
 // An index line with a keyframe every second, and no other frames.
-pub fn index_line(start: Int, end: Int, frame_size: Int = 100) -> Text {
+pub fn keyframes(start: Int, end: Int, frame_size: Int = 100) -> Text {
   "INDEX {start} 0{" K1000:{frame_size}".repeat((end - start) / 1_000)}\n"
 }
 
-// Signs in a phone that filmed that time. Returns what it's then asked for.
-pub fn film(phone: Str, start: Int, end: Int, frame_size: Int = 100) -> Text {
+// An index line for the first 800 ms, in which every other frame is a keyframe.
+pub fn eight_frames(frame_size: Int) -> Text {
+  "INDEX 0 0{" K100:{frame_size} 100:{frame_size}".repeat(4)}\n"
+}
+
+// A new phone signs in, sets any allowance and sends its index. Returns what it's then asked for.
+pub fn film(phone: Str, index_line: Str, allowance: Int? = none) -> Text {
   expect join(phone) == "OK 0\n"
-  reply = send(phone, index_line(start, end, frame_size))
+  if allowance is some(bytes) { expect send(phone, "ALLOW {bytes}\n") == "OK 0\n" }
+  reply = send(phone, index_line)
   expect reply.starts_with("OK\n")
   reply.trim_prefix("OK\n")
 }
 
-// Like `film`, but the phone sets its allowance first, and is asked for nothing.
-pub fn film_within(allowance: Int, phone: Str, start: Int, end: Int, frame_size: Int = 100) {
-  expect join(phone) == "OK 0\n"
-  expect send(phone, "ALLOW {allowance}\n" + index_line(start, end, frame_size)) == "OK 0\nOK\n"
-}
-
-pub fn film_and_leave(phone: Str, start: Int, end: Int, frame_size: Int = 100) {
-  expect film(phone, start, end, frame_size) == ""
+pub fn film_and_leave(phone: Str, index_line: Str, allowance: Int? = none) {
+  expect film(phone, index_line, allowance) == ""
   leave(phone)
-}
-
-// Signs in a phone that filmed the first 800 ms. It has a frame every 100 ms, and every other one
-// is a keyframe. Returns what the phone is then asked for.
-pub fn join_with_index(phone: Str, frame_size: Int) -> Text {
-  expect join(phone) == "OK 0\n"
-  reply = send(phone, "INDEX 0 0{" K100:{frame_size} 100:{frame_size}".repeat(4)}\n")
-  expect reply.starts_with("OK\n")
-  reply.trim_prefix("OK\n")
 }
 
 // ## Uploads
@@ -158,8 +146,8 @@ pub fn with_two_phones(scenario: fn()) {
   with_server(() => {
     open_match()
     mark("goal", 0, 200)
-    expect join_with_index("north", 2) == "SEND 0 4\n"
-    expect join_with_index("south", 3) == ""
+    expect film("north", eight_frames(2)) == "SEND 0 4\n"
+    expect film("south", eight_frames(3)) == ""
     scenario()
   })
 }
@@ -174,7 +162,8 @@ pub fn expect_south_takes_over() {
 pub fn with_two_cameras(scenario: fn()) {
   with_server(() => {
     open_match()
-    expect film("north", 0, 30_000, 100) == "" and film("south", 0, 30_000, 300) == ""
+    expect film("north", keyframes(0, 30_000, 100)) == ""
+    expect film("south", keyframes(0, 30_000, 300)) == ""
     scenario()
   })
 }
