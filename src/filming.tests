@@ -1,5 +1,6 @@
-// Makes footage for tests.
+// Makes footage for tests, and describes the clips that are cut from it.
 import ./footage { Footage, Frame }
+import ./planner { Part }
 import ./spans { Span }
 
 pub fn span(start: Int, end: Int) -> Span { Span { start, end } }
@@ -19,4 +20,9 @@ pub fn film(picture: Str, frame_size: Int = 100) -> Footage {
   }
 
   filmed
+}
+
+// Each part's phone and time, as in "a 0-30, b 30-40".
+pub fn describe(parts: [Part]) -> Text {
+  parts.map(part => "{part.phone} {part.shot.time.start}-{part.shot.time.end}").join(", ")
 }

@@ -6,10 +6,10 @@ import server/scenarios {
   write_bytes_until,
 }
 import ./scenes/helpers {
-  clip, expect_cut_off, expect_south_takes_over, expect_upload, file_of, film, film_and_leave,
-  eight_frames, keyframes, join, leave, listing, mark, open_match, part, piece, receive, restart,
-  send, statuses, token, upload, upload_all, upload_damaged, usage, with_server, with_two_cameras,
-  with_two_phones,
+  answer_all, clip, expect_cut_off, expect_south_takes_over, expect_upload, file_of, film,
+  film_and_leave, eight_frames, keyframes, join, leave, listing, mark, open_match, part, piece,
+  receive, restart, send, statuses, token, upload, upload_all, upload_damaged, usage, with_server,
+  with_30_seconds_filmed, with_north_owing_goal,
 }
 import ./spans { Span }
 
@@ -123,7 +123,7 @@ test "moments are listed in order of time, and marking one twice is harmless" {
     expect send("scorer", "MARK goal 900 950\nMARK steal 20 80\nMARK oops 1 2\n") == "OK\nOK\nOK\n"
     expect send("scorer", "MARK goal 900 950\nMARK goal 900 951\n") == "OK\nERR exists\n"
     expect send("scorer", "UNMARK oops\nUNMARK oops\n") == "OK\nERR unknown\n"
-    expect send("scorer", "LIST\n") == "OK 2\nsteal 20 80 missing\ngoal 900 950 missing\n"
+    expect listing() == "OK 2\nsteal 20 80 missing\ngoal 900 950 missing\n"
     expect send("other", "SCORER {token("devon")} semi\nLIST\n") == "OK\nOK 0\n"
   })
 }
@@ -140,7 +140,7 @@ test "a star lasts until it's taken off or its moment is unmarked, even across a
     expect send("scorer", "UNSTAR a\nUNSTAR a\nUNMARK b\n") == "OK\nOK\nOK\n"
     for name in ["a", "b", "c"] { mark(name, 1, 2) }
     restart()
-    expect send("scorer", "LIST\n") == "OK 3\na 1 2 missing\nb 1 2 missing\nc 1 2 missing starred\n"
+    expect listing() == "OK 3\na 1 2 missing\nb 1 2 missing\nc 1 2 missing starred\n"
   })
 }
 
@@ -184,7 +184,7 @@ test "a damaged piece is asked for again" {
     open_match()
     mark("goal", 0, 100)
     expect film("north", eight_frames(10)) == "SEND 0 10\n"
-    expect send("north", piece("north", 0, 10).replace("ij", "ji")) == "ERR checksum\nSEND 0 10\n"
+    expect upload_damaged("north", 0, 10) == "ERR checksum\nSEND 0 10\n"
     expect statuses() == "uploading"
     expect upload("north", 0, 10) == "OK\n"
   })
@@ -197,9 +197,8 @@ test "only damaged pieces in a row count against a phone" {
     for i in 0..2 {
       mark("m{i}", 200 * i, 200 * i + 200)
       expect receive("north") == "SEND {4 * i} 4\n"
-      damaged = piece("north", 4 * i, 4).trim_suffix(file_of("north", 4 * i, 4)) + "????"
       for _ in 0..2 {
-        expect send("north", damaged) == "ERR checksum\nSEND {4 * i} 4\n"
+        expect upload_damaged("north", 4 * i, 4) == "ERR checksum\nSEND {4 * i} 4\n"
       }
 
       expect upload("north", 4 * i, 4) == "OK\n"
@@ -224,8 +223,7 @@ test "a piece that wasn't asked for closes the connection" {
     open_match()
     mark("goal", 0, 100)
     expect film("north", eight_frames(10)) == "SEND 0 10\n"
-    reply = write_bytes("north", piece("north", 0, 11), 1s)
-    expect reply.bytes() == "ERR unasked\n" and reply.is_closed()
+    expect_cut_off("north", piece("north", 0, 11), "unasked")
     expect statuses() == "waiting"
   })
 }
@@ -308,9 +306,7 @@ test "a cheap camera isn't asked for time that the part before it shows anyway" 
     }
 
     mark("goal", 0, 100)
-    for phone in ["north", "south"] {
-      expect receive(phone) == "SEND 0 100\n" and upload(phone, 0, 100) == "OK\n"
-    }
+    for phone in ["north", "south"] { expect_upload(phone, 0, 100) }
 
     expect receive("east") == ""
     expect clip("goal") == "OK 2\n" + part("north", 0, 40, 0, 100) + part("south", 40, 100, 0, 100)
@@ -374,7 +370,7 @@ test "another match's moments and footage make no difference, even with the same
 // ## Phones that disappear
 
 test "another phone takes over from one that hangs up partway through a piece" {
-  with_two_phones(() => {
+  with_north_owing_goal(() => {
     _ = send("north", piece("north", 0, 4).trim_suffix("cd"))
     close("north")
     expect_south_takes_over()
@@ -383,7 +379,7 @@ test "another phone takes over from one that hangs up partway through a piece" {
 
 test "another phone takes over from one that goes silent, before a piece or partway through it" {
   sent = each("", "PIE", piece("north", 0, 4).trim_suffix("cd"))
-  with_two_phones(() => {
+  with_north_owing_goal(() => {
     _ = send("north", sent)
     wait(25s)
     expect receive("south") == ""
@@ -393,7 +389,7 @@ test "another phone takes over from one that goes silent, before a piece or part
 }
 
 test "a phone can't hold a clip up by sending more index instead of the piece" {
-  with_two_phones(() => {
+  with_north_owing_goal(() => {
     for i in 0..2 {
       wait(10s)
       expect send("north", "INDEX {800 + 100 * i} {16 + i} K100:1\n") == "OK\n"
@@ -406,7 +402,7 @@ test "a phone can't hold a clip up by sending more index instead of the piece" {
 }
 
 test "a phone can't hold a clip up by always being partway through a line of its index" {
-  with_two_phones(() => {
+  with_north_owing_goal(() => {
     expect send("north", "INDEX") == ""
     for i in 0..5 {
       wait(20s)
@@ -439,16 +435,18 @@ test "another phone takes over from one that spends two minutes on a piece" {
 }
 
 test "another phone takes over from one that sends three damaged pieces in a row" {
-  with_two_phones(() => {
-    damaged = piece("north", 0, 4).trim_suffix("d") + "x"
-    for _ in 0..2 { expect send("north", damaged) == "ERR checksum\nSEND 0 4\n" }
-    expect send("north", damaged) == "ERR checksum\n"
+  with_north_owing_goal(() => {
+    for _ in 0..2 {
+      expect upload_damaged("north", 0, 4) == "ERR checksum\nSEND 0 4\n"
+    }
+
+    expect upload_damaged("north", 0, 4) == "ERR checksum\n"
     expect_south_takes_over()
   })
 }
 
 test "a phone's leaving is noticed even while the disk is failing" {
-  with_two_phones(() => {
+  with_north_owing_goal(() => {
     set_disk_fault(:error)
     expect upload("north", 0, 4) == "ERR down\n"
     set_disk_fault(:ok)
@@ -458,7 +456,7 @@ test "a phone's leaving is noticed even while the disk is failing" {
 }
 
 test "a phone that signs in again takes over from its old connection" {
-  with_two_phones(() => {
+  with_north_owing_goal(() => {
     expect join("north", connection: "again") == "OK 16\nSEND 0 4\n"
     expect receive("north") == "ERR replaced\n"
     close("north")
@@ -535,7 +533,7 @@ test "what a phone uploaded before it went is used if no other has the whole mom
     expect join("south", 200) == "OK 0\n" and send("south", "INDEX 0 0 K200:3\n") == "OK\n"
     _ = upload("north", 0, 262_144)
     close("north")
-    expect receive("south") == "SEND 0 3\n" and upload("south", 0, 3) == "OK\n"
+    expect_upload("south", 0, 3)
     expect clip("goal")
       == "OK 2\nPART north 0 200 200000\n{file_of("north", 0, 200_000)}PART south 200 400 3\nABC"
   })
@@ -655,7 +653,7 @@ test "a lost frame takes those after it with it, up to the next keyframe" {
     open_match()
     expect film("north", "INDEX 0 0 K1000:100 1000:10 1000:10 1000:10 K1000:100 1000:10\n") == ""
     mark("a", 0, 2_000)
-    expect receive("north") == "SEND 0 110\n" and upload("north", 0, 110) == "OK\n"
+    expect_upload("north", 0, 110)
     mark("b", 0, 3_000)
     expect receive("north") == "SEND 110 10\n" and send("north", "LOST 110 10\n") == "OK\n"
     expect statuses() == "ready missing"
@@ -670,16 +668,16 @@ test "only the piece that's owed can be reported lost, and then another phone ta
   with_server(() => {
     open_match()
     expect film("north", keyframes(0, 10_000)) == ""
-    expect_cut_off("north", "LOST 0 100\n")
+    expect_cut_off("north", "LOST 0 100\n", "unasked")
     expect join("north") == "OK 1000\n"
     mark("goal", 2_000, 4_000)
     expect receive("north") == "SEND 200 200\n"
-    expect_cut_off("north", "LOST 200 100\n")
+    expect_cut_off("north", "LOST 200 100\n", "unasked")
     expect join("north") == "OK 1000\nSEND 200 200\n"
 
     expect film("south", keyframes(0, 10_000, frame_size: 300)) == ""
     expect send("north", "LOST 200 200\n") == "OK\n"
-    expect receive("south") == "SEND 600 600\n" and upload("south", 600, 600) == "OK\n"
+    expect_upload("south", 600, 600)
     expect clip("goal") == "OK 1\n" + part("south", 2_000, 4_000, 600, 600)
     mark("tip-off", 0, 1_000)
     expect receive("north") == "SEND 0 100\n"
@@ -693,9 +691,8 @@ test "reporting a piece lost ends a run of damaged ones" {
     for i in 0..2 {
       mark("m{i}", 200 * i, 200 * i + 200)
       expect receive("north") == "SEND {4 * i} 4\n"
-      damaged = piece("north", 4 * i, 4).trim_suffix(file_of("north", 4 * i, 4)) + "????"
       for _ in 0..2 {
-        expect send("north", damaged) == "ERR checksum\nSEND {4 * i} 4\n"
+        expect upload_damaged("north", 4 * i, 4) == "ERR checksum\nSEND {4 * i} 4\n"
       }
 
       expect send("north", "LOST {4 * i} 4\n") == "OK\n"
@@ -704,7 +701,7 @@ test "reporting a piece lost ends a run of damaged ones" {
 }
 
 test "a loss that arrives late on a phone's old connection withdraws nothing" {
-  with_two_phones(() => {
+  with_north_owing_goal(() => {
     expect send("north", "LOST 0 4") == ""
     expect join("north", connection: "again") == "OK 16\nSEND 0 4\n"
     expect send("north", "\n") == "ERR replaced\n" and receive("south") == ""
@@ -753,22 +750,19 @@ fn DamagedFile.new(edit rng: random.Rng) -> DamagedFile {
   }
 }
 
-// Answers all that north is asked for, starting with what it has `heard`.
-fn DamagedFile.answer_all(edit self, heard: Text) {
-  var text = heard
-  while text.lines().last_where(line => line.starts_with("SEND")) is some(ask) {
-    [offset, size] = ask.words().filter_map(word => word.to_int()) else panic("a bad SEND")
-    asked = Set.of(List.filled_by(size, i => offset + i))
-    expect not @reported.has_any(asked)
-    if @unreadable.has_any(asked) {
-      @reported.add_all(asked)
-      text = send("north", "LOST {offset} {size}\n")
-    } else {
-      text = upload("north", offset, size)
-    }
-
-    expect text.starts_with("OK\n")
+// North uploads the piece, or reports it lost. Returns the reply.
+fn DamagedFile.answer(edit self, asked: Span) -> Text {
+  offsets = Set.of(List.filled_by(asked.size(), i => asked.start + i))
+  expect not @reported.has_any(offsets)
+  reply = if @unreadable.has_any(offsets) {
+    @reported.add_all(offsets)
+    send("north", "LOST {asked.start} {asked.size()}\n")
+  } else {
+    upload("north", asked.start, asked.size())
   }
+
+  expect reply.starts_with("OK\n")
+  reply
 }
 
 // From the keyframe that the first of these frames needs, no byte has been reported lost.
@@ -794,14 +788,14 @@ test "whichever bytes a phone can't read, it reports them once, and every other 
       if rng.below(3) == 0 {
         restart()
         close("north")
-        file.answer_all(join("north"))
+        answer_all(join("north"), asked => file.answer(asked))
         expect send("north", index) == "OK\n"
       } else if rng.below(2) == 0 {
-        file.answer_all(receive("north"))
+        answer_all(receive("north"), asked => file.answer(asked))
       }
     }
 
-    file.answer_all(receive("north"))
+    answer_all(receive("north"), asked => file.answer(asked))
     for i, frames in moments {
       expect clip("m{i}")
         .starts_with(if file.can_play(frames) { "OK 1\n" } else { "ERR missing\n" })
@@ -856,11 +850,11 @@ test "a moment that the allowance doesn't cover is capped, even after a restart,
     open_match()
     expect film("north", keyframes(0, 30_000), allowance: 500) == ""
     mark("a", 2_000, 5_000)
-    expect receive("north") == "SEND 200 300\n" and upload("north", 200, 300) == "OK\n"
+    expect_upload("north", 200, 300)
     mark("b", 10_000, 13_000)
     expect receive("north") == "" and clip("b") == "ERR capped\n"
     mark("c", 20_000, 22_000)
-    expect receive("north") == "SEND 2000 200\n" and upload("north", 2_000, 200) == "OK\n"
+    expect_upload("north", 2_000, 200)
     mark("d", 40_000, 41_000)
     expect statuses() == "ready capped ready missing" and usage() == "OK 1\nnorth here 500 0 500\n"
 
@@ -907,7 +901,7 @@ test "a starred moment has the first turn, but its pieces keep their order" {
     expect join("north") == "OK 3000\n" and send("north", "ALLOW 500\n") == "OK 0\nSEND 1000 200\n"
     expect upload("north", 1_000, 200) == "OK\nSEND 2000 300\n"
     expect upload("north", 2_000, 300) == "OK\n"
-    expect send("scorer", "LIST\n")
+    expect listing()
       == "OK 3\na 2000 5000 capped\nb 10000 12000 ready\nwin 20000 23000 ready starred\n"
   })
 }
@@ -939,8 +933,7 @@ test "a phone that spends its allowance on a damaged piece stays connected, and 
     expect send("north", "ALLOW none\n") == "OK 300\nSEND 200 300\n"
     expect upload("north", 200, 300) == "OK\n"
     expect statuses() == "ready" and usage() == "OK 1\nnorth here 600 0 none\n"
-    reply = write_bytes("north", "ALLOW -1\n", 1s)
-    expect reply.bytes() == "ERR syntax\n" and reply.is_closed()
+    expect_cut_off("north", "ALLOW -1\n", "syntax")
   })
 }
 
@@ -964,8 +957,8 @@ test "a clip comes in parts if the camera that has it all can't afford it" {
     expect film("north", keyframes(0, 10_000, frame_size: 50)) == ""
     expect film("south", keyframes(8_000, 20_000), allowance: 500) == ""
     mark("goal", 5_000, 15_000)
-    expect receive("north") == "SEND 250 250\n" and upload("north", 250, 250) == "OK\n"
-    expect receive("south") == "SEND 200 500\n" and upload("south", 200, 500) == "OK\n"
+    expect_upload("north", 250, 250)
+    expect_upload("south", 200, 500)
     expect receive("west") == ""
     expect clip("goal")
       == "OK 2\n" + part("north", 5_000, 10_000, 250, 250) + part("south", 10_000, 15_000, 200, 500)
@@ -1087,7 +1080,7 @@ test "whatever fails, a confirmed allowance and star are kept, and an answered p
 
     for connection in ["north", "scorer"] { close(connection) }
     open_match()
-    if starred == "OK\n" { expect send("scorer", "LIST\n").ends_with(" starred\n") }
+    if starred == "OK\n" { expect listing().ends_with(" starred\n") }
     if allowed.starts_with("OK 0\n") { expect usage().ends_with(" 7\n") }
     if answer.starts_with("OK\n") or answer.starts_with("ERR checksum\n") {
       expect join("north") == "OK 16\n" and usage() == "OK 1\nnorth here 4 0 7\n"
@@ -1098,7 +1091,7 @@ test "whatever fails, a confirmed allowance and star are kept, and an answered p
 // ## Named cameras
 
 test "a mark can name one phone that has signed in, and can't be repeated with another choice" {
-  with_two_cameras(() => {
+  with_30_seconds_filmed(() => {
     expect send("scorer", "MARK goal 2000 5000 west\n") == "ERR unknown\n"
     expect send("scorer", "MARK goal 0 300001 west\n") == "ERR long\n"
     expect listing() == "OK 0\n"
@@ -1106,8 +1099,7 @@ test "a mark can name one phone that has signed in, and can't be repeated with a
     expect send("scorer", "MARK goal 2000 5000\n") == "ERR exists\n"
     expect send("scorer", "MARK goal 2000 5000 north\n") == "ERR exists\n"
 
-    reply = write_bytes("scorer", "MARK other 0 1000 south north\n", 1s)
-    expect reply.bytes() == "ERR syntax\n" and reply.is_closed()
+    expect_cut_off("scorer", "MARK other 0 1000 south north\n", "syntax")
   })
 }
 
@@ -1124,7 +1116,7 @@ test "the named phone is listed until its moment is unmarked, even across a rest
 }
 
 test "a clip comes from the named phone, though another is cheaper" {
-  with_two_cameras(() => {
+  with_30_seconds_filmed(() => {
     mark("goal", 2_000, 5_000, from: "south")
     expect_upload("south", 600, 900)
     expect receive("north") == ""
@@ -1137,7 +1129,7 @@ test "a clip comes from the named phone, though another is cheaper" {
 
 // The goal is ready from north. Then it's marked again from south, which has been asked for it.
 fn with_goal_marked_again(scenario: fn()) {
-  with_two_cameras(() => {
+  with_30_seconds_filmed(() => {
     mark("goal", 2_000, 5_000)
     expect_upload("north", 200, 300)
     expect statuses() == "ready"
@@ -1159,7 +1151,7 @@ test "a clip comes from the named phone though the server has another's, even af
 }
 
 test "moments that name no phone share a named one's footage, if that's cheaper" {
-  with_two_cameras(() => {
+  with_30_seconds_filmed(() => {
     mark("goal", 2_000, 8_000, from: "south")
     expect receive("south") == "SEND 600 1800\n"
     mark("pass", 3_000, 6_000)
@@ -1172,7 +1164,7 @@ test "moments that name no phone share a named one's footage, if that's cheaper"
 }
 
 test "the same time can be marked from two phones, and each one's footage is uploaded once" {
-  with_two_cameras(() => {
+  with_30_seconds_filmed(() => {
     mark("near", 2_000, 5_000, from: "north")
     expect_upload("north", 200, 300)
     mark("far", 2_000, 5_000, from: "south")
@@ -1186,7 +1178,7 @@ test "the same time can be marked from two phones, and each one's footage is upl
 }
 
 test "another camera stands in for a named phone that hangs up, stalls or has lost the footage" {
-  with_two_cameras(() => {
+  with_30_seconds_filmed(() => {
     mark("goal", 2_000, 5_000, from: "south")
     expect receive("south") == "SEND 600 900\n"
     match each(0, 1, 2) {
@@ -1279,7 +1271,7 @@ test "a stand-in that the scorer has been shown stays ready, until the moment is
 }
 
 test "a stand-in that a phone has uploaded stays ready, though the scorer hasn't looked" {
-  with_two_cameras(() => {
+  with_30_seconds_filmed(() => {
     leave("south")
     mark("goal", 2_000, 5_000, from: "south")
     expect_upload("north", 200, 300)
@@ -1341,7 +1333,7 @@ fn south_drops_twice() {
 
 // The goal names south, which is connected but has lost it to north.
 fn with_goal_lost(scenario: fn()) {
-  with_two_cameras(() => {
+  with_30_seconds_filmed(() => {
     mark("goal", 2_000, 5_000, from: "south")
     south_drops_twice()
     expect_upload("north", 200, 300)
@@ -1426,7 +1418,7 @@ fn fail_to_save(unsaved: Unsaved) {
 
 test "whatever the disk fails to save, no phone in any match pays for that or loses a clip by it" {
   failures = [each(Unsaved.all), each(Unsaved.all)]
-  with_two_cameras(() => {
+  with_30_seconds_filmed(() => {
     expect send("devon", "SCORER {token("devon")} semi\nMARK a 0 100\nMARK b 200 300\n")
       == "OK\nOK\nOK\n"
     for i, phone in ["east", "west"] {
@@ -1458,7 +1450,7 @@ test "whatever the disk fails to save, no phone in any match pays for that or lo
 // ## A slow server
 
 test "a piece is accepted however long the server takes over the index ahead of it" {
-  with_two_phones(() => {
+  with_north_owing_goal(() => {
     set_disk_fault(:slow(10s))
     index = List.filled_by(15, i => "INDEX {800 + 100 * i} {16 + i} K100:1\n").join("")
     reply =
@@ -1478,7 +1470,7 @@ test "wherever a phone is in its answer, the server's other work leaves it its 3
   sent = each(0, 5, 20, 30, answer.size - 2)
   held_for = each(15s, 40s, 150s)
   answers = each(true, false)
-  with_two_phones(() => {
+  with_north_owing_goal(() => {
     heard = send("north", answer[..sent])
     hold_server(held_for)
     wait(25s)
@@ -1494,7 +1486,7 @@ test "wherever a phone is in its answer, the server's other work leaves it its 3
 }
 
 test "nor does that work use up the time to sign in" {
-  with_two_phones(() => {
+  with_north_owing_goal(() => {
     expect send("east", each("", " ")) == ""
     hold_server(each(40s, 150s))
     wait(25s)
@@ -1505,7 +1497,7 @@ test "nor does that work use up the time to sign in" {
 // ## Deleting
 
 test "deleting a match sends its phones away, frees its name, and leaves other matches alone" {
-  with_two_phones(() => {
+  with_north_owing_goal(() => {
     expect send("other", "SCORER {token("devon")} semi\nMARK goal 1 2\n") == "OK\nOK\n"
     expect upload("north", 0, 4) == "OK\n"
     expect send("scorer", "DELETE\n") == "OK\n"
@@ -1564,7 +1556,7 @@ test "when scorers mark and phones join all at once, shared footage is still upl
 }
 
 test "a phone that signs in again just as its piece arrives keeps its clip, which comes out whole" {
-  with_two_phones(() => {
+  with_north_owing_goal(() => {
     (_, greeting) = simulate(
       only: [],
       () => tasks.all(() => upload("north", 0, 4), () => join("north", connection: "again")),
@@ -1602,9 +1594,7 @@ test "whatever fails, a confirmed mark and a confirmed index are kept" {
 
     for connection in ["north", "scorer"] { close(connection) }
     open_match()
-    if marked == "OK\n" {
-      expect send("scorer", "LIST\n").starts_with("OK 1\ngoal 0 100 ")
-    }
+    if marked == "OK\n" { expect listing().starts_with("OK 1\ngoal 0 100 ") }
 
     if indexed == "OK\n" { expect join("north").starts_with("OK 2\n") }
   })

@@ -1,5 +1,5 @@
 import random
-import ./filming { film, span }
+import ./filming { describe, film, span }
 import ./footage { Frame }
 
 fn camera(phone: Name, picture: Str, frame_size: Int = 100) -> Camera {
@@ -13,11 +13,8 @@ fn one_frame(phone: Name, start: Int, end: Int) -> Camera {
   Camera { phone, footage: Frozen.of(filmed), paid_for: SpanSet() }
 }
 
-fn planned(moment: Span, cameras: [Camera]) -> Text { describe(plan(moment, cameras)) }
-
-fn describe(clip: List<Part>?) -> Text {
-  parts = clip else return "none"
-  parts.map(part => "{part.phone} {part.shot.time.start}-{part.shot.time.end}").join(", ")
+fn planned(moment: Span, cameras: [Camera]) -> Text {
+  describe(plan(moment, cameras) else return "none")
 }
 
 test "the camera with the fewest bytes to send is chosen" {
@@ -54,7 +51,8 @@ test "footage on both sides of a hole isn't a clip" {
 test "a handover that's proposed too late leaves no part to spare" {
   cameras = [one_frame("north", 0, 40), one_frame("south", 40, 100), one_frame("east", 80, 100)]
   starts = Map.of([40, 80, 100], end => (Handover { time: end }, Proposal { start: end - 1 }))
-  expect describe(plan_in_parts(span(0, 100), cameras, starts)) == "north 0-40, south 40-100"
+  expect plan_in_parts(span(0, 100), cameras, starts).map(parts => describe(parts))
+    == "north 0-40, south 40-100"
 }
 
 fn named(take unnamed: Camera) -> Camera { Camera { ..unnamed, is_named: true } }

@@ -1,4 +1,4 @@
-import ./filming { film, span }
+import ./filming { describe, film, span }
 import ./spans { SpanSet }
 
 fn source(phone: Name, picture: Str, frame_size: Int, turn: Size? = 0) -> Source {
@@ -9,10 +9,6 @@ fn source(phone: Name, picture: Str, frame_size: Int, turn: Size? = 0) -> Source
 fn budget_of(take left: List<(Name, Size)>) -> Budget {
   phones: List<Name> = ["a", "b", "c", "d"]
   Budget { free: Map.of(phones, phone => (phone, SpanSet())), left: Map.of_pairs(left) }
-}
-
-fn describe(parts: [Part]) -> Text {
-  parts.map(part => "{part.phone} {part.shot.time.start}-{part.shot.time.end}").join(", ")
 }
 
 fn planned(sources: [Source], budget: Budget) -> Text {

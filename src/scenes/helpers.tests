@@ -36,10 +36,10 @@ pub fn leave(phone: Str) {
   wait(100ms)
 }
 
-pub fn expect_cut_off(phone: Str, line: Text) {
-  reply = write_bytes(phone, line, 1s)
-  expect reply.bytes() == "ERR unasked\n" and reply.is_closed()
-  close(phone)
+pub fn expect_cut_off(connection: Str, request: Text, reason: Str) {
+  reply = write_bytes(connection, request, 1s)
+  expect reply.bytes() == "ERR {reason}\n" and reply.is_closed()
+  close(connection)
 }
 
 // ## The scorer
@@ -126,23 +126,36 @@ pub fn expect_upload(phone: Str, offset: Int, size: Int) {
   expect receive(phone) == "SEND {offset} {size}\n" and upload(phone, offset, size) == "OK\n"
 }
 
-// Uploads whatever a phone is asked for, starting with the lines in `heard`. Returns the bytes that
-// were accepted.
-pub fn upload_all(phone: Str, heard: Text, connection: Text? = none) -> List<Span> {
-  var accepted = List<Span>(), text = heard
-  loop {
-    if not text.contains("SEND") { text = receive(connection else phone) }
-    ask = text.lines().last_where(line => line.starts_with("SEND")) else return accepted
+// Calls `answer` for the last SEND in `heard`, and then for that in each reply which it returns.
+pub fn answer_all(heard: Text, answer: fn(Span) -> Text) {
+  var text = heard
+  while text.lines().last_where(line => line.starts_with("SEND")) is some(ask) {
     [offset, size] = ask.words().filter_map(word => word.to_int()) else panic("a bad SEND")
-    text = send(connection else phone, piece(phone, offset, size))
-    if text.starts_with("OK\n") { accepted.push(Span { start: offset, end: offset + size }) }
+    text = answer(Span { start: offset, end: offset + size })
   }
+}
+
+// Uploads whatever a phone is asked for, starting with the lines in `heard`, until a second passes
+// without a SEND. Returns the bytes that were accepted.
+pub fn upload_all(phone: Str, heard: Text, connection: Text? = none) -> List<Span> {
+  var accepted = List<Span>()
+  answer_all(wait_for_ask(connection else phone, heard), asked => {
+    reply = send(connection else phone, piece(phone, asked.start, asked.size()))
+    if reply.starts_with("OK\n") { accepted.push(asked) }
+    wait_for_ask(connection else phone, reply)
+  })
+
+  accepted
+}
+
+fn wait_for_ask(connection: Str, heard: Text) -> Text {
+  if heard.contains("SEND") { heard } else { receive(connection) }
 }
 
 // ## Matches to start from
 
 // North has been asked for the goal, and south, whose frames are larger, could supply it too.
-pub fn with_two_phones(scenario: fn()) {
+pub fn with_north_owing_goal(scenario: fn()) {
   with_server(() => {
     open_match()
     mark("goal", 0, 200)
@@ -159,7 +172,7 @@ pub fn expect_south_takes_over() {
 }
 
 // North and south have filmed the first 30 seconds, and south's frames are three times the size.
-pub fn with_two_cameras(scenario: fn()) {
+pub fn with_30_seconds_filmed(scenario: fn()) {
   with_server(() => {
     open_match()
     expect film("north", keyframes(0, 30_000, 100)) == ""
