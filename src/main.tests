@@ -3,9 +3,9 @@
 import tasks
 import server/scenarios { checkpoint, close, power_loss, send_sigterm, start, wait, write_bytes }
 import ./scenes/helpers {
-  clip, eight_frames, expect_cut_off, expect_upload, file_of, film, join, listing, mark, open_match,
-  part, piece, receive, restart, send, statuses, token, upload, upload_all, upload_damaged,
-  with_north_owing_goal, with_server,
+  clip, eight_frames, expect_cut_off, expect_upload, file_of, film, join, keyframes, listing, mark,
+  open_match, part, piece, receive, restart, send, statuses, token, upload, upload_all,
+  upload_damaged, with_north_owing_goal, with_server,
 }
 
 with scenarios
@@ -334,6 +334,27 @@ test "a clip is still there after its phone has gone and the power has failed" {
     expect film("south", eight_frames(1)) == ""
     open_match()
     expect clip("goal") == "OK 1\nPART north 200 300 2\nef"
+  })
+}
+
+test "a restart settles for parts that the server holds, though one camera was asked for it all" {
+  with_server(() => {
+    open_match()
+    expect film("north", keyframes(0, 6_000, 100)) == ""
+    expect film("south", keyframes(6_000, 10_000, 300)) == ""
+    mark("a", 0, 6_000)
+    expect_upload("north", 0, 600)
+    mark("b", 6_000, 10_000)
+    expect_upload("south", 0, 1_200)
+    expect film("west", keyframes(0, 10_000, 100)) == ""
+    mark("goal", 4_000, 8_000)
+    expect receive("west") == "SEND 400 400\n"
+
+    restart()
+    close("west")
+    expect join("west") == "OK 1000\n"
+    expect clip("goal")
+      == "OK 2\n" + part("north", 4_000, 6_000, 400, 200) + part("south", 6_000, 8_000, 0, 600)
   })
 }
 

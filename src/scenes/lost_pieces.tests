@@ -5,7 +5,7 @@ import server/scenarios { close }
 import ../spans { Span }
 import ./helpers {
   answer_all, clip, eight_frames, expect_cut_off, expect_upload, film, join, keyframes, mark,
-  open_match, part, piece, receive, restart, send, statuses, upload, upload_damaged,
+  open_match, part, piece, receive, restart, send, statuses, upload, upload_damaged, usage,
   with_north_owing_goal, with_server,
 }
 
@@ -78,6 +78,18 @@ test "a lost frame takes those after it with it, up to the next keyframe" {
     expect statuses() == "ready missing missing" and receive("north") == ""
     mark("d", 4_000, 6_000)
     expect receive("north") == "SEND 130 110\n"
+  })
+}
+
+test "two moments that shared a lost piece are both missing, and nothing is spent" {
+  with_server(() => {
+    open_match()
+    expect film("north", keyframes(0, 30_000), allowance: 0) == ""
+    mark("a", 2_000, 5_000)
+    mark("b", 5_000, 8_000)
+    expect send("north", "ALLOW none\n") == "OK 0\nSEND 200 600\n"
+    expect send("north", "LOST 200 600\n") == "OK\n"
+    expect statuses() == "missing missing" and usage() == "OK 1\nnorth here 0 0 none\n"
   })
 }
 

@@ -218,6 +218,37 @@ test "a stand-in that a phone has uploaded stays ready, though the scorer hasn't
   })
 }
 
+test "an index that comes after the stand-in is ready wins nothing, until it's marked again" {
+  with_server(() => {
+    open_match()
+    expect film("north", keyframes(0, 30_000, 100)) == ""
+    expect film("south", keyframes(0, 5_000, 300)) == ""
+    mark("goal", 2_000, 6_000, from: "south")
+    expect_upload("north", 200, 400)
+    expect send("south", "INDEX 5000 1500 K1000:300\n") == "OK\n"
+    expect clip("goal") == "OK 1\n" + part("north", 2_000, 6_000, 200, 400)
+
+    expect send("scorer", "UNMARK goal\n") == "OK\n"
+    mark("goal", 2_000, 6_000, from: "south")
+    expect_upload("south", 600, 1_200)
+    expect clip("goal") == "OK 1\n" + part("south", 2_000, 6_000, 600, 1_200)
+  })
+}
+
+test "a stand-in that's kept can still change camera after a restart" {
+  with_30_seconds_filmed(() => {
+    leave("south")
+    mark("goal", 2_000, 5_000, from: "south")
+    expect_upload("north", 200, 300)
+    expect join("south") == "OK 9000\n"
+    mark("wide", 1_000, 6_000, from: "south")
+    expect_upload("south", 300, 1_500)
+    expect clip("goal") == "OK 1\n" + part("north", 2_000, 5_000, 200, 300)
+    restart()
+    expect clip("goal") == "OK 1\n" + part("south", 2_000, 5_000, 600, 900)
+  })
+}
+
 test "a scorer who looks just as the named phone comes back is never shown a clip that's taken back" {
   with_goal_marked_again(() => {
     leave("south")

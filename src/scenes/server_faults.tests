@@ -1,8 +1,8 @@
 // Scenes in which the server's disk fails, or its own work keeps clients waiting.
 import server/scenarios { set_disk_fault, wait, write_bytes, write_bytes_until }
 import ./helpers {
-  clip, expect_south_takes_over, expect_upload, film, join, keyframes, leave, mark, open_match,
-  part, piece, receive, send, statuses, token, upload, upload_damaged, usage,
+  clip, expect_cut_off, expect_south_takes_over, expect_upload, film, join, keyframes, leave, mark,
+  open_match, part, piece, receive, send, statuses, token, upload, upload_damaged, usage,
   with_30_seconds_filmed, with_north_owing_goal, with_server,
 }
 
@@ -89,6 +89,43 @@ test "whatever the disk fails to save, no phone in any match pays for that or lo
       expect write_bytes("south", "", 30s).bytes() == "SEND 600 900\n" and receive("north") == ""
       expect_upload(other, 0, 3)
     }
+  })
+}
+
+test "ERR down closes the named phone's connection, so another camera can stand in and be kept" {
+  with_30_seconds_filmed(() => {
+    mark("goal", 2_000, 5_000, from: "south")
+    expect receive("south") == "SEND 600 900\n"
+    set_disk_fault(:full)
+    expect_cut_off("south", piece("south", 600, 900), "down")
+    expect usage() == "OK 2\nnorth here 0 300 none\nsouth away 0 0 none\n"
+    wait(10s)
+    expect receive("north") == ""
+
+    set_disk_fault(:ok)
+    wait(5s)
+    expect_upload("north", 200, 300)
+    expect join("south") == "OK 9000\n"
+    expect clip("goal") == "OK 1\n" + part("north", 2_000, 5_000, 200, 300)
+  })
+}
+
+test "while the disk is failing, ready clips are delivered, and a takeover waits" {
+  with_30_seconds_filmed(() => {
+    mark("a", 2_000, 5_000)
+    expect_upload("north", 200, 300)
+    mark("b", 10_000, 12_000)
+    expect receive("north") == "SEND 1000 200\n"
+    set_disk_fault(:full)
+    expect_cut_off("north", piece("north", 1_000, 200), "down")
+    expect clip("a") == "OK 1\n" + part("north", 2_000, 5_000, 200, 300)
+    expect clip("b") == "ERR uploading\n"
+    wait(10s)
+    expect receive("south") == ""
+
+    set_disk_fault(:ok)
+    wait(5s)
+    expect receive("south") == "SEND 3000 600\n"
   })
 }
 
