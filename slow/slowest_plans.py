@@ -9,7 +9,7 @@ import time
 sys.dont_write_bytecode = True
 sys.path.append(str(pathlib.Path(__file__).resolve().parent.parent / "test"))
 import client
-from client import Client, Phone, Scorer, file_bytes, piece, start_server, token
+from client import Client, Phone, Scorer, Server, file_bytes, piece, token
 
 client.TIMEOUT = 900
 NAMES = [f"p{k:02}" for k in range(16)]
@@ -21,8 +21,7 @@ def film(phone, seconds):
     phone.request_all(lines)
 
 
-server = start_server(NAMES)
-try:
+with Server(NAMES):
     other = Scorer("semi")
     bystanders = [Phone(name, match="semi") for name in NAMES[:4]]
     for k, phone in enumerate(bystanders):
@@ -71,5 +70,3 @@ try:
     assert other.read_words()[0] == "PART" and other.input.read(LARGE) == file_bytes("p00", 0, LARGE)
     phones[2].upload()
     assert scorer.clip("goal") == [("p02", 5_000, 6_000, file_bytes("p02", 500_000, 125_000))]
-finally:
-    server.kill()

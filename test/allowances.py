@@ -5,7 +5,7 @@ import sys
 import time
 
 sys.dont_write_bytecode = True
-from client import Phone, Scorer, start_server
+from client import Phone, Scorer, Server
 
 NAMES = [f"phone{i:02}" for i in range(16)]
 FRAMES_PER_LINE = 8_180
@@ -37,8 +37,7 @@ def sign_in(name):
     phones[name] = Phone(name)
 
 
-server = start_server(NAMES)
-try:
+with Server(NAMES) as server:
     scorer = Scorer()
     phones, sent = {name: Phone(name) for name in NAMES}, dict.fromkeys(NAMES, 0)
     for phone in phones.values():
@@ -57,12 +56,8 @@ try:
     assert set(statuses) == {"ready", "capped"} and statuses[499] == "ready"
     assert all(ALLOWANCE - 12_000 < size <= ALLOWANCE for size in sent.values())
 
-    server.kill()
-    server.wait()
-    server = start_server(NAMES)
+    server.kill_and_restart()
     scorer = Scorer()
     timed("plan with every phone away", scorer.statuses)
     assert scorer.statuses() == statuses
     assert scorer.usage() == {name: (size, 0) for name, size in sent.items()}
-finally:
-    server.kill()

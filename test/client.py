@@ -1,8 +1,10 @@
 """What the scripts share: the built server, and a scorer and a phone to talk to it."""
 import hashlib
 import os
+import shutil
 import socket
 import subprocess
+import tempfile
 import threading
 
 PORT = int(os.environ["PORT"])
@@ -13,22 +15,46 @@ def token(name):
     return f"{name}-0123456789abcdef"
 
 
-def start_server(phone_names):
-    tokens = {
-        "SCORERS": f"scorer:{token('scorer')}",
-        "PHONES": ",".join(f"{name}:{token(name)}" for name in phone_names),
-    }
-    command = [os.environ["PROGRAM"], "--listen", f"127.0.0.1:{PORT}", "--data", "data"]
-    server = subprocess.Popen(command, env=os.environ | tokens, stdout=subprocess.PIPE)
-    assert server.stdout.readline().startswith(b"listening"), "the server didn't start"
-    return server
+class Server:
+    """Runs the built server for the length of a `with` block, on a new data folder."""
 
+    def __init__(self, phone_names):
+        self.tokens = {
+            "SCORERS": f"scorer:{token('scorer')}",
+            "PHONES": ",".join(f"{name}:{token(name)}" for name in phone_names),
+        }
 
-def work_done(server):
-    """The server's processor time in seconds, which scripts that run beside it don't add to."""
-    with open(f"/proc/{server.pid}/stat") as file:
-        user, system = file.read().rpartition(")")[2].split()[11:13]
-    return (int(user) + int(system)) / os.sysconf("SC_CLK_TCK")
+    def __enter__(self):
+        self.data = tempfile.mkdtemp(prefix="data-", dir=".")
+        self._start()
+        return self
+
+    def __exit__(self, *_):
+        self._kill()
+        shutil.rmtree(self.data)
+
+    def _start(self):
+        command = [os.environ["PROGRAM"], "--listen", f"127.0.0.1:{PORT}", "--data", self.data]
+        self.process = subprocess.Popen(command, env=os.environ | self.tokens, stdout=subprocess.PIPE)
+        assert self.process.stdout.readline().startswith(b"listening"), "the server didn't start"
+
+    def _kill(self):
+        self.process.kill()
+        self.process.wait()
+
+    def kill_and_restart(self):
+        self._kill()
+        self._start()
+
+    def shut_down(self, timeout):
+        self.process.terminate()
+        assert self.process.wait(timeout) == 0
+
+    def work_done(self):
+        """Its processor time in seconds, which scripts that run beside it don't add to."""
+        with open(f"/proc/{self.process.pid}/stat") as file:
+            user, system = file.read().rpartition(")")[2].split()[11:13]
+        return (int(user) + int(system)) / os.sysconf("SC_CLK_TCK")
 
 
 class Client:

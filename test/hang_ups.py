@@ -5,7 +5,7 @@ import sys
 import time
 
 sys.dont_write_bytecode = True
-from client import Phone, Scorer, start_server
+from client import Phone, Scorer, Server
 
 NAMES = [f"phone{i:02}" for i in range(16)]
 
@@ -24,12 +24,10 @@ def poll():
 
 
 def shut_down():
-    server.terminate()
-    assert server.wait(120) == 0
+    server.shut_down(timeout=120)
 
 
-server = start_server(NAMES)
-try:
+with Server(NAMES) as server:
     scorer = Scorer()
     for i in range(500):
         scorer.request(f"MARK m{i} 32000 32700")
@@ -43,5 +41,3 @@ try:
     print(f"one plan: {one_plan:.2f} s, 30 polls: {polls:.2f} s, shutdown: {shutdown:.2f} s")
     assert polls < 2 + 4 * one_plan, "a scorer who hangs up holds up the server"
     assert shutdown < 2 + 4 * one_plan, "the shutdown is slow"
-finally:
-    server.kill()

@@ -1,12 +1,11 @@
 #!/usr/bin/env python3
 """A phone sends two hours of index after it has all been marked, in five-minute moments that need
 the seven phones which have left."""
-import shutil
 import sys
 from concurrent.futures import ThreadPoolExecutor
 
 sys.dont_write_bytecode = True
-from client import Phone, Scorer, start_server, work_done
+from client import Phone, Scorer, Server
 
 NAMES = [f"p{k:02}" for k in range(8)]
 
@@ -33,8 +32,7 @@ def send_index(phones, waits):
 
 # It's as quick for a phone that waits for each reply and owes no piece, and for several at once.
 for late_count, allowance, waits in [(1, 100_000_000, False), (1, 0, True), (3, 0, False)]:
-    server = start_server(NAMES)
-    try:
+    with Server(NAMES) as server:
         scorer = Scorer()
         for k, name in enumerate(NAMES[:-late_count]):
             phone = Phone(name)
@@ -42,31 +40,24 @@ for late_count, allowance, waits in [(1, 100_000_000, False), (1, 0, True), (3, 
             phone.close()
         scorer.request_all([f"MARK m{i} {i * 300_000} {(i + 1) * 300_000}" for i in range(24)])
 
-        began = work_done(server)
+        began = server.work_done()
         phones = [Phone(name) for name in NAMES[-late_count:]]
         for phone in phones:
             phone.request(f"ALLOW {allowance}")
         send_index(phones, waits)
         spent = phones[-1].upload()[1] if allowance else 0
-        seconds = work_done(server) - began
+        seconds = server.work_done() - began
         print(f"{late_count} late: {seconds:.2f} s")
         assert seconds < 20 * late_count and scorer.usage()["p07"][0] == spent
 
         for phone in phones:
             phone.hang_up()
         assert scorer.statuses() == ["waiting"] * 24
-    finally:
-        server.kill()
-        server.wait()
-    shutil.rmtree("data")
 
 # A plan that was put off is still made if nobody sends anything more.
-server = start_server(NAMES)
-try:
+with Server(NAMES) as server:
     marks = [f"MARK m{i} 6900000 7200000" for i in range(23)] + ["MARK last 7199000 7200000"]
     Scorer().request_all(marks)
     phone = Phone("p00")
     phone.request_all(index_of(0))
     assert phone.next_ask() == (7_079 * 250_000, 250_000)
-finally:
-    server.kill()

@@ -5,7 +5,7 @@ import sys
 import time
 
 sys.dont_write_bytecode = True
-from client import Phone, Scorer, file_bytes, start_server
+from client import Phone, Scorer, Server, file_bytes
 
 NAMES = [f"phone{i:02}" for i in range(16)]
 FRAMES_PER_LINE = 8_180
@@ -25,8 +25,7 @@ def send_index(phone):
         phone.request(f"INDEX {line * FRAMES_PER_LINE * 4} {line * FRAMES_PER_LINE}{frames}")
 
 
-server = start_server(NAMES)
-try:
+with Server(NAMES):
     scorer = Scorer()
     phones = [Phone(name) for name in NAMES]
     timed("index", lambda: [send_index(phone) for phone in phones])
@@ -43,5 +42,3 @@ try:
     [(name, start, end, body)] = scorer.clip("m499")
     assert (name, start, end) == (NAMES[1], 219 * FRAMES_PER_LINE * 4, 7_200_000)
     assert body == file_bytes(name, start // 4, (end - start) // 4)
-finally:
-    server.kill()

@@ -5,7 +5,7 @@ import sys
 import time
 
 sys.dont_write_bytecode = True
-from client import Phone, Scorer, file_bytes, start_server
+from client import Phone, Scorer, Server, file_bytes
 
 # Each phone films an hour at 25 frames a second, with a keyframe every two seconds.
 KICKOFF = 1_800_000_000_000
@@ -39,9 +39,9 @@ def check_clip(scorer, name):
     return phone, range(first, after)
 
 
-def data_size():
+def data_size(server):
     size = 0
-    for folder, _, names in os.walk("data"):
+    for folder, _, names in os.walk(server.data):
         for name in names:
             try:
                 size += os.path.getsize(os.path.join(folder, name))
@@ -50,8 +50,7 @@ def data_size():
     return size
 
 
-server = start_server(FRAME_SIZE)
-try:
+with Server(FRAME_SIZE) as server:
     scorer = Scorer()
     north, south = (Phone(name, CLOCK_OFFSET[name]) for name in FRAME_SIZE)
     send_index(north)
@@ -65,9 +64,7 @@ try:
     north.close()
     from_south = [south.upload() for _ in range(50)]
 
-    server.kill()
-    server.wait()
-    server = start_server(FRAME_SIZE)
+    server.kill_and_restart()
     scorer, south = Scorer(), Phone("south", CLOCK_OFFSET["south"])
     while "uploading" in scorer.statuses():
         from_south.append(south.upload())
@@ -79,17 +76,12 @@ try:
     assert sum(size for _, size in from_south) == len(needed) * FRAME_SIZE["south"]
 
     # The space is freed even if the server is killed before it has begun on that.
-    full_size = data_size()
+    full_size = data_size(server)
     scorer.request("DELETE")
-    server.kill()
-    server.wait()
-    server = start_server(FRAME_SIZE)
+    server.kill_and_restart()
     deadline = time.monotonic() + 50
-    while data_size() > full_size / 2:
+    while data_size(server) > full_size / 2:
         assert time.monotonic() < deadline, "the deleted match still takes up its space"
         time.sleep(0.5)
 
-    server.terminate()
-    assert server.wait(20) == 0
-finally:
-    server.kill()
+    server.shut_down(timeout=20)

@@ -5,7 +5,7 @@ import sys
 import time
 
 sys.dont_write_bytecode = True
-from client import Phone, Scorer, file_bytes, start_server
+from client import Phone, Scorer, Server, file_bytes
 
 NAMES = [f"phone{i:02}" for i in range(16)]
 FRAMES_PER_LINE = 8_180
@@ -38,8 +38,7 @@ def check_clips():
         assert body == file_bytes(name, start // 4, (end - start) // 4)
 
 
-server = start_server(NAMES)
-try:
+with Server(NAMES) as server:
     scorer = Scorer()
     phones = {name: Phone(name) for name in NAMES}
     for phone in phones.values():
@@ -53,12 +52,8 @@ try:
     timed("upload", upload_all)
     timed("clips", check_clips)
 
-    server.kill()
-    server.wait()
-    server = start_server(NAMES)
+    server.kill_and_restart()
     scorer = Scorer()
     phones[NAMES[14]] = timed("sign in after a restart", lambda: Phone(NAMES[14]))
     assert scorer.statuses() == ["ready"] * 500
     check_clips()
-finally:
-    server.kill()

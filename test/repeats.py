@@ -3,10 +3,9 @@
 import sys
 
 sys.dont_write_bytecode = True
-from client import Phone, Scorer, start_server
+from client import Phone, Scorer, Server
 
-server = start_server(["north", "south"])
-try:
+with Server(["north", "south"]):
     scorer, north, south = Scorer(), Phone("north"), Phone("south")
     north.request("INDEX 0 0 K1000:100")
     south.request("INDEX 0 0 K1000:300")
@@ -18,5 +17,3 @@ try:
     north.request("INDEX 0 0 K1000:100")
     assert south.next_ask() == (0, 300)
     assert north.upload() == (0, 100) and scorer.statuses() == ["ready"]
-finally:
-    server.kill()

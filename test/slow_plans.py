@@ -4,12 +4,11 @@ after another is left out. There are 16 phones, at 250 frames a second.
 
 To save time on the index, the moments are all the same five minutes, which is as slow to plan.
 slow/two_hours.py runs this with them end to end, and times it by the clock."""
-import shutil
 import sys
 import time
 
 sys.dont_write_bytecode = True
-from client import Phone, Scorer, file_bytes, start_server, work_done
+from client import Phone, Scorer, Server, file_bytes
 
 NAMES = [f"p{k:02}" for k in range(16)]
 FRAMES = " K4:500" + " 4:500" * 249
@@ -20,7 +19,7 @@ MARKS = [f"MARK m{i} {i * STEP} {i * STEP + 300_000} p00" for i in range(23)]
 
 
 def now():
-    return time.monotonic() if IS_FULL_SIZE else work_done(server)
+    return time.monotonic() if IS_FULL_SIZE else server.work_done()
 
 
 def promptly(what, action):
@@ -41,29 +40,21 @@ def film(has_second):
     return phones
 
 
-server = start_server(NAMES)
-try:
+with Server(NAMES) as server:
     scorer = Scorer()
     phones = film(lambda k, second: (k == 0) == (second == 0))
     scorer.request("MARK first 0 1000")
     phones[0].upload()
     scorer.request_all(MARKS)
 
-    server.kill()
-    server.wait()
-    server = start_server(NAMES)
+    server.kill_and_restart()
     scorer = Scorer()
     clip = promptly("clip", lambda: scorer.clip("first"))
     assert clip == [("p00", 0, 1_000, file_bytes("p00", 0, 125_000))]
     assert promptly("list", scorer.statuses) == ["ready"] + ["capped"] * 23
     assert promptly("sign in", lambda: Phone("p01")).indexed == INDEXED
-finally:
-    server.kill()
-    server.wait()
 
-shutil.rmtree("data")
-server = start_server(NAMES)
-try:
+with Server(NAMES) as server:
     scorer = Scorer()
     phones = film(lambda k, second: second != (200 if k % 2 else 100))
     scorer.request_all(MARKS)
@@ -80,5 +71,3 @@ try:
     promptly("upload", phones[1].upload)
     clip = promptly("clip", lambda: scorer.clip("goal"))
     assert clip == [("p01", 5_000, 6_000, file_bytes("p01", 625_000, 125_000))]
-finally:
-    server.kill()

@@ -5,7 +5,7 @@ import sys
 import time
 
 sys.dont_write_bytecode = True
-from client import Phone, Scorer, start_server
+from client import Phone, Scorer, Server
 
 NAMES = ["north", "south", "east"]
 TURNS = 25_000
@@ -27,8 +27,7 @@ def visit(names):
     return phones, statuses, time.monotonic() - began
 
 
-server = start_server(NAMES)
-try:
+with Server(NAMES):
     scorer = Scorer()
     for turn, name in enumerate(NAMES):
         phone = Phone(name)
@@ -56,5 +55,3 @@ try:
     assert scorer.statuses() == ["ready", "missing"]
 
     print(f"begin: {to_begin:.2f} s, finish: {to_finish:.2f} s, lose: {to_lose:.2f} s")
-finally:
-    server.kill()
