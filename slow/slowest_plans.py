@@ -9,7 +9,7 @@ import time
 sys.dont_write_bytecode = True
 sys.path.append(str(pathlib.Path(__file__).resolve().parent.parent / "test"))
 import client
-from client import Client, Phone, Scorer, Server, file_bytes, piece, token
+from client import Client, Phone, Scorer, Server, file_bytes, piece, timed, token
 
 client.TIMEOUT = 900
 NAMES = [f"p{k:02}" for k in range(16)]
@@ -50,16 +50,15 @@ with Server(NAMES):
     callers = [Client()]
     time.sleep(1)
 
-    began = time.monotonic()
-    phones[1].close()
-    time.sleep(1)
-    callers += [Client(address=f"127.0.0.{i}") for i in range(1, 20)]
-    for caller in callers[1:]:
-        caller.socket.sendall(f"SCORER {token('scorer')} semi\nSTAR large\n".encode())
-    for caller in callers[10:]:
-        caller.close()
-    assert phones[2].read_words() == ["SEND", "500000", "125000"]
-    print(f"one plan: {time.monotonic() - began:.0f} s")
+    with timed("one plan"):
+        phones[1].close()
+        time.sleep(1)
+        callers += [Client(address=f"127.0.0.{i}") for i in range(1, 20)]
+        for caller in callers[1:]:
+            caller.socket.sendall(f"SCORER {token('scorer')} semi\nSTAR large\n".encode())
+        for caller in callers[10:]:
+            caller.close()
+        assert phones[2].read_words() == ["SEND", "500000", "125000"]
 
     time.sleep(20)
     callers[0].request(f"SCORER {token('scorer')} semi")

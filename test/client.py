@@ -1,4 +1,5 @@
-"""What the scripts share: the built server, and a scorer and a phone to talk to it."""
+"""What the scripts share: the built server, a scorer and a phone to talk to it, and a timer."""
+import contextlib
 import hashlib
 import os
 import shutil
@@ -6,6 +7,8 @@ import socket
 import subprocess
 import tempfile
 import threading
+import time
+import types
 
 PORT = int(os.environ["PORT"])
 TIMEOUT = 60
@@ -13,6 +16,17 @@ TIMEOUT = 60
 
 def token(name):
     return f"{name}-0123456789abcdef"
+
+
+@contextlib.contextmanager
+def timed(what, clock=time.monotonic, limit=float("inf")):
+    """Prints how many seconds a `with` block takes, and leaves that in its value's `seconds`."""
+    timing = types.SimpleNamespace()
+    began = clock()
+    yield timing
+    timing.seconds = clock() - began
+    print(f"{what}: {timing.seconds:.2f} s")
+    assert timing.seconds < limit, f"{what} should take under {limit} s"
 
 
 class Server:
@@ -35,7 +49,8 @@ class Server:
 
     def _start(self):
         command = [os.environ["PROGRAM"], "--listen", f"127.0.0.1:{PORT}", "--data", self.data]
-        self.process = subprocess.Popen(command, env=os.environ | self.tokens, stdout=subprocess.PIPE)
+        env = os.environ | self.tokens
+        self.process = subprocess.Popen(command, env=env, stdout=subprocess.PIPE)
         assert self.process.stdout.readline().startswith(b"listening"), "the server didn't start"
 
     def _kill(self):
@@ -148,6 +163,14 @@ class Phone(Client):
         self.socket.sendall(piece(self.name, offset, size))
         self.read_reply("PIECE")
         return offset, size
+
+
+def upload_all(scorer, phones):
+    """Has the phones, by name, upload all that they owe. Returns how many bytes each sent."""
+    sent = dict.fromkeys(phones, 0)
+    while owing := [name for name, (_, owed) in scorer.usage().items() if owed]:
+        sent[owing[0]] += phones[owing[0]].upload()[1]
+    return sent
 
 
 def piece(name, offset, size):

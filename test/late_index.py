@@ -5,7 +5,7 @@ import sys
 from concurrent.futures import ThreadPoolExecutor
 
 sys.dont_write_bytecode = True
-from client import Phone, Scorer, Server
+from client import Phone, Scorer, Server, timed
 
 NAMES = [f"p{k:02}" for k in range(8)]
 
@@ -40,15 +40,13 @@ for late_count, allowance, waits in [(1, 100_000_000, False), (1, 0, True), (3, 
             phone.close()
         scorer.request_all([f"MARK m{i} {i * 300_000} {(i + 1) * 300_000}" for i in range(24)])
 
-        began = server.work_done()
-        phones = [Phone(name) for name in NAMES[-late_count:]]
-        for phone in phones:
-            phone.request(f"ALLOW {allowance}")
-        send_index(phones, waits)
-        spent = phones[-1].upload()[1] if allowance else 0
-        seconds = server.work_done() - began
-        print(f"{late_count} late: {seconds:.2f} s")
-        assert seconds < 20 * late_count and scorer.usage()["p07"][0] == spent
+        with timed(f"{late_count} late", server.work_done, limit=20 * late_count):
+            phones = [Phone(name) for name in NAMES[-late_count:]]
+            for phone in phones:
+                phone.request(f"ALLOW {allowance}")
+            send_index(phones, waits)
+            spent = phones[-1].upload()[1] if allowance else 0
+        assert scorer.usage()["p07"][0] == spent
 
         for phone in phones:
             phone.hang_up()

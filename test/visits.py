@@ -2,10 +2,9 @@
 """The longest moment, in as many parts as it can have: three phones take turns to film one frame
 each, and are never all connected together. One phone's index is at its quota of lines."""
 import sys
-import time
 
 sys.dont_write_bytecode = True
-from client import Phone, Scorer, Server
+from client import Phone, Scorer, Server, timed
 
 NAMES = ["north", "south", "east"]
 TURNS = 25_000
@@ -19,14 +18,6 @@ def send_index(phone, first_start, line_count):
         assert all(phone.read_words() == ["OK"] for _ in lines)
 
 
-def visit(names):
-    """Signs the phones in, and returns them with the time that the server took to plan."""
-    began = time.monotonic()
-    phones = [Phone(name) for name in names]
-    statuses = scorer.statuses()
-    return phones, statuses, time.monotonic() - began
-
-
 with Server(NAMES):
     scorer = Scorer()
     for turn, name in enumerate(NAMES):
@@ -36,22 +27,22 @@ with Server(NAMES):
     scorer.request(f"MARK rally 0 {12 * TURNS}")
 
     # Each of the 25,000 stretches is in two parts.
-    phones, statuses, to_begin = visit(["north", "south"])
-    assert statuses == ["waiting"]
+    with timed("begin"):
+        phones = [Phone("north"), Phone("south")]
+        assert scorer.statuses() == ["waiting"]
     for phone in phones:
         assert phone.upload() == (0, TURNS)
         phone.close()
 
-    [east], statuses, to_finish = visit(["east"])
-    assert statuses == ["uploading"] and east.upload() == (0, TURNS)
+    with timed("finish"):
+        east = Phone("east")
+        assert scorer.statuses() == ["uploading"]
+    assert east.upload() == (0, TURNS)
     parts = [(name, start, end) for name, start, end, _ in scorer.clip("rally")]
     assert parts == [(NAMES[i % 3], 4 * i, 4 * i + 4) for i in range(3 * TURNS)]
 
     # The last line of the longest index takes longest to find.
     scorer.request(f"MARK late {12 * 50_000 - 4} {12 * 50_000}")
-    began = time.monotonic()
-    east.lose()
-    to_lose = time.monotonic() - began
+    with timed("lose"):
+        east.lose()
     assert scorer.statuses() == ["ready", "missing"]
-
-    print(f"begin: {to_begin:.2f} s, finish: {to_finish:.2f} s, lose: {to_lose:.2f} s")
