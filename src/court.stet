@@ -49,7 +49,7 @@ spec fn is_sound(moment: Span, plan: Plan, begun: [Part]) -> Bool {
 
 // `offers` has a part from each camera that could supply the whole moment. They're kept so that
 // cameras can be chosen again without reading every moment's index. `begun` is what the connected
-// phones upload in the meantime, if the moment needs a phone that's absent or has lost it.
+// phones upload in the meantime, if the moment needs a phone that's absent or passed over.
 type Clip {
   mark: MarkId,
   moment: Span,
@@ -84,7 +84,7 @@ pub fn Court.new(id: MatchId) -> Court { Court { id } }
 // A phone's new connection takes over from its old one, which may not have been seen to end yet.
 pub fn Court.connect(edit self, saved: State, phone: Name, session: SessionId) {
   // After a restart, this finds the clips that were ready before the phone can be given their work.
-  @plan_new(saved)
+  @update_plans(saved)
   @end_link(saved, phone)
 
   // A moment that names it may be ready only because it was away, and the server held other
@@ -132,7 +132,7 @@ fn Court.add_lapse(edit self, saved: State, phone: Name) {
 // For when a phone's piece has been saved. It may show a stretch that another phone was to supply.
 pub fn Court.note_upload(edit self, saved: State, phone: Name, session: SessionId, bytes: Span) {
   @note_answer(saved, phone, session)
-  if @terms is not none { @plan_new(saved) }
+  if @terms is not none { @update_plans(saved) }
 
   id = @id
   if not @clips.any((_, clip) => may_gain_from(saved, id, clip, phone, bytes)) { return }
@@ -172,12 +172,12 @@ fn Court.asked_of(self, phone: Name) -> Span? {
   (try @transits.get(phone)).pieces.get(try @links.get(phone))
 }
 
-// The phone has lost this moment, and is only asked for it as a last resort.
+// The phone is passed over for this moment, and is only asked for it as a last resort.
 fn Lapses.are_too_many_for(self, mark: MarkId) -> Bool {
   @held_up.has(mark) and @counts.get(mark) is some(count) and count > forgiven_lapses
 }
 
-fn Court.has_lost_moment(self, phone: Name, mark: MarkId) -> Bool {
+fn Court.is_passed_over(self, phone: Name, mark: MarkId) -> Bool {
   @lapses.get(phone) is some(lapses) and lapses.are_too_many_for(mark)
 }
 
@@ -223,14 +223,14 @@ pub fn Court.ask(edit self, saved: State, phone: Name, session: SessionId) -> Sp
       }
   }
 
-  claim if succeeds { @has_only_marked_clips(saved) }
+  claim if succeeds { @has_no_stale_clips(saved) }
   claim succeeds == ((old @links).get(phone) == session)
 
   @check_current(phone, session)
   @settle(saved, phone, session)
 
   // Another connection may have saved a change to the moments, and not yet planned for it.
-  @plan_new(saved)
+  @update_plans(saved)
 
   row = saved.phone(@id, phone)
   wanted = @wanted_from(saved, phone)
@@ -245,7 +245,7 @@ pub fn Court.ask(edit self, saved: State, phone: Name, session: SessionId) -> Sp
 pub fn Court.ask_nothing(edit self, saved: State, phone: Name, session: SessionId) {
   @check_current(phone, session)
   @settle(saved, phone, session)
-  if not @is_behind() { @plan_new(saved) }
+  if not @is_behind() { @update_plans(saved) }
 }
 
 pub fn Court.wake_phones(edit self) { @revision += 1 }
@@ -368,8 +368,7 @@ pub fn Court.uses_any(self, name: Name, phone: Name, bytes: Span) -> Bool {
   @clips[name].all_parts().any(part => part.phone == phone and part.shot.bytes.overlaps(bytes))
 }
 
-// A phone that had lost the moment may finish its clip after all, and then what was begun is
-// dropped.
+// A phone that was passed over may finish its clip after all, and then what was begun is dropped.
 fn is_begun(saved: State, id: MatchId, clip: Clip) -> Bool {
   not (clip.begun.is_empty() or is_ready(saved, id, clip))
 }
@@ -393,9 +392,9 @@ fn is_owed(saved: State, id: MatchId, parts: [Part], phone: Name) -> Bool {
 
 // ## Planning
 
-// Plans the moments that have no plan, forgets those that are no longer marked, and follows any
-// change to allowances, stars or spending.
-pub fn Court.plan_new(edit self, saved: State) { @replan(saved, _ => false) }
+// Plans the moments that have no plan, forgets those that are no longer marked, takes in any index
+// whose plans were put off, and follows any change to allowances, stars or spending.
+pub fn Court.update_plans(edit self, saved: State) { @replan(saved, _ => false) }
 
 // For when the footage or the moments have changed at that time.
 pub fn Court.replan_near(edit self, saved: State, time: Span) {
@@ -409,8 +408,12 @@ pub fn Court.is_behind(self) -> Bool { not @put_off.spans.is_empty() }
 
 fn Court.replan_all(edit self, saved: State) { @replan(saved, _ => true) }
 
-spec fn Court.has_only_marked_clips(self, saved: State) -> Bool {
+spec fn Court.has_no_stale_clips(self, saved: State) -> Bool {
   every name, clip in @clips { is_marked(saved, @id, name, clip) }
+}
+
+spec fn Court.has_every_moment(self, saved: State) -> Bool {
+  every name: Name { saved.moment(@id, name) is none or @clips.has(name) }
 }
 
 // A moment may have been unmarked, and then marked again.
@@ -421,8 +424,8 @@ spec fn is_marked(saved: State, id: MatchId, name: Name, clip: Clip) -> Bool {
 }
 
 fn Court.replan(edit self, saved: State, is_affected: fn(Clip) -> Bool) {
-  claim @has_only_marked_clips(saved)
-  claim every name: Name { saved.moment(@id, name) is none or @clips.has(name) }
+  claim @has_no_stale_clips(saved)
+  claim @has_every_moment(saved)
 
   // A clip that's ready is never planned again.
   claim every name, clip in old @clips {
@@ -444,7 +447,7 @@ fn Court.replan(edit self, saved: State, is_affected: fn(Clip) -> Bool) {
   })
 
   // These keep the proof's search short.
-  prove @has_only_marked_clips(saved)
+  prove @has_no_stale_clips(saved)
   prove every name, clip in old @clips {
     if is_marked(saved, id, name, clip) and is_ready(saved, id, clip) { @clips.get(name) == clip }
   }
@@ -464,7 +467,7 @@ fn Court.replan(edit self, saved: State, is_affected: fn(Clip) -> Bool) {
 
 // Plans as if no phone had an allowance.
 fn Court.plan_as_usual(edit self, saved: State, unplanned: [(Name, Span)]) {
-  proved require @has_only_marked_clips(saved)
+  proved require @has_no_stale_clips(saved)
   proved require every (name, moment) in unplanned {
     saved.moment(@id, name) == moment and not @clips.has(name)
   }
@@ -473,8 +476,8 @@ fn Court.plan_as_usual(edit self, saved: State, unplanned: [(Name, Span)]) {
     if saved.moment(@id, name) is some(moment) { @clips.has(name) or unplanned.has((name, moment)) }
   }
 
-  claim @has_only_marked_clips(saved)
-  claim every name: Name { saved.moment(@id, name) is none or @clips.has(name) }
+  claim @has_no_stale_clips(saved)
+  claim @has_every_moment(saved)
   claim every name, clip in old @clips {
     if is_ready(saved, @id, clip) { @clips.get(name) == clip }
   }
@@ -486,14 +489,14 @@ fn Court.plan_as_usual(edit self, saved: State, unplanned: [(Name, Span)]) {
 
     // Each moment that's done has a clip.
     invariant every i in 0..done { @clips.has(unplanned[i].0) }
-    invariant @has_only_marked_clips(saved)
+    invariant @has_no_stale_clips(saved)
 
     clip = Clip { mark: saved.mark_id(@id, name), moment, named: saved.named_phone(@id, name) }
     @clips[name] = Clip { ..clip, offers: @offers_for(saved, clip, paid_for) }
   }
 
   // Every moment now has its clip, and the rest only changes their plans.
-  prove every name: Name { saved.moment(@id, name) is none or @clips.has(name) }
+  prove @has_every_moment(saved)
 
   // A moment that no camera has whole goes first, and makes use of what the others would need
   // without it.
@@ -532,7 +535,7 @@ fn Court.plan_where(
   }
 }
 
-// The plan needs a phone that's absent, or one that has lost the moment and so may never answer.
+// The plan needs a phone that's absent, or one that's passed over and so may never answer.
 fn Court.is_stalled(self, saved: State, mark: MarkId, plan: Plan) -> Bool {
   :parts(parts) = plan else return plan is :waiting
   @lapses.any((phone, lapses) => {
@@ -616,7 +619,7 @@ spec fn Court.can_ask_for_whole(self, saved: State, clip: Clip, phone: Name) -> 
   saved.has_phone(@id, phone)
     and saved.footage(@id, phone, clip.moment).has_whole(clip.moment)
     and @links.has(phone)
-    and not @has_lost_moment(phone, clip.mark)
+    and not @is_passed_over(phone, clip.mark)
 }
 
 spec fn Court.can_supply_all(self, saved: State, moment: Span, cameras: [Camera]) -> Bool {
@@ -666,8 +669,8 @@ fn Court.plan_for(self, saved: State, clip: Clip, paid_for: Map<Name, SpanSet>) 
   var cameras = @reachable_cameras(saved, clip, paid_for)
   if planner.plan(clip.moment, cameras) is some(parts) { return :parts(Frozen.of(parts)) }
 
-  // The phones that have lost this moment take turns, so that one that never answers can't shut out
-  // one that now would.
+  // The phones that are passed over join in one at a time, so that one that never answers can't
+  // shut out one that now would.
   for phone, lapses in @lapses {
     invariant @can_supply_all(saved, clip.moment, cameras)
 
@@ -691,9 +694,9 @@ fn Court.plan_for(self, saved: State, clip: Clip, paid_for: Map<Name, SpanSet>) 
   :waiting
 }
 
-// The phones that have lost the moment come after the others, and take turns as they do above.
+// The phones that are passed over come after the others, in the order that they join in above.
 fn Court.place_in_line(self, phone: Name, mark: MarkId) -> Int {
-  last_resorts = @lapses.keys().filter(other => @has_lost_moment(other, mark))
+  last_resorts = @lapses.keys().filter(other => @is_passed_over(other, mark))
   if last_resorts.find(phone) is some(at) { at + 1 } else { 0 }
 }
 
@@ -746,9 +749,9 @@ fn Court.reachable_cameras(
   })
 }
 
-// Of a phone that has gone, or has lost the moment, only what it already uploaded can be used.
+// Of a phone that has gone, or is passed over, only what it already uploaded can be used.
 fn Court.reachable_footage(self, saved: State, clip: Clip, phone: Name) -> Footage {
-  if @links.has(phone) and not @has_lost_moment(phone, clip.mark) {
+  if @links.has(phone) and not @is_passed_over(phone, clip.mark) {
     return saved.footage(@id, phone, clip.moment)
   }
 

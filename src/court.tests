@@ -26,7 +26,7 @@ type ModelPhone {
   held_up: Set<Name> = Set(),
 }
 
-fn ModelPhone.has_lost(self, name: Name) -> Bool {
+fn ModelPhone.is_passed_over(self, name: Name) -> Bool {
   @held_up.has(name) and @lapses - (@lapses_before.get(name) else 0) >= 2
 }
 
@@ -352,7 +352,7 @@ fn can_show(phones: [ModelPhone], moment: Span, reach: Reach) -> Bool {
 fn Game.answering(self, name: Name) -> List<ModelPhone> {
   var phones = copy @phones
   for edit phone in phones {
-    if phone.has_lost(name) { phone.is_connected = false }
+    if phone.is_passed_over(name) { phone.is_connected = false }
   }
 
   phones
@@ -507,7 +507,7 @@ fn Game.cost_of(self, parts: [Part]) -> Int {
 }
 
 // Tries every choice of cameras for the one-camera clips that no named phone supplies, and sees
-// that none leaves less to upload. That isn't promised while a phone has lost a moment, or of plans
+// that none leaves less to upload. That isn't promised while a phone is passed over, or of plans
 // that counted on bytes which then didn't come.
 fn Game.check_least_upload(self) {
   if @phones.any(phone => phone.lapses >= 2) or @given_up_at == @court.revision { return }
@@ -536,10 +536,10 @@ fn Game.finish_uploads(edit self, edit rng: random.Rng) {
   var earlier = copy @phones
   while @moments.any((name, _) => @court.status(@saved, name) is :uploading)
       or @all_begun().any(part => not @has_uploaded(part)) {
-    var turns = positions(span(0, 3)).filter(phone => @phones[phone].is_connected)
-    rng.shuffle(edit turns)
+    var order = positions(span(0, 3)).filter(phone => @phones[phone].is_connected)
+    rng.shuffle(edit order)
     var has_uploaded = false
-    for phone in turns {
+    for phone in order {
       for part in @all_begun() {
         earlier[phone_of(part)].uploaded.extend(positions(part.shot.bytes))
       }
@@ -652,7 +652,7 @@ test "one plan for many lines of index agrees with the model too, and wakes the 
   revision = game.court.revision
   expect game.court.is_behind()
 
-  game.court.plan_new(game.saved)
+  game.court.update_plans(game.saved)
   expect not game.court.is_behind() and game.court.revision > revision
   game.check_moments()
 }
@@ -694,7 +694,7 @@ test "however highlights overlap, no other choice of cameras would leave less to
 }
 
 // This knows nothing of how the Court deals with lapses. The bad phones sign in just before each of
-// the good ones' turns, when it does most harm.
+// the good ones' uploads, when it does most harm.
 test "phones that keep signing in and never answer can't hold up a clip that others can supply" (
   frames: Frames,
   is_bad: [Bool; 3],
@@ -1029,8 +1029,8 @@ test "a ready clip is dropped if its moment is marked again from another phone b
 
 // ## Lapses
 
-// The first phone has lost m0 to the second, and could supply a later moment more cheaply too.
-fn game_with_lost_clip() -> Game {
+// The first phone is passed over for m0, and could supply a later moment more cheaply too.
+fn game_with_phone_passed_over() -> Game {
   var game = Game()
   for phone in 0..2 {
     game.connect(phone)
@@ -1047,8 +1047,8 @@ fn game_with_lost_clip() -> Game {
   game
 }
 
-test "a phone that has lost a clip gets two chances at a new moment, as any other does" {
-  var game = game_with_lost_clip()
+test "a phone that's passed over for a clip gets two chances at a new moment, as any other does" {
+  var game = game_with_phone_passed_over()
   game.mark_or_unmark("m1", span(10, 20))
   for _ in 0..2 {
     expect game.ask(0) == span(1, 2)
@@ -1074,7 +1074,7 @@ test "whatever came before, a new mark's named phone is asked, and keeps it thro
     start = 10 * rng.below(2)
     phone = rng.below(3)
     if game.moments.has(name) { _ = game.save_unmark(name) }
-    if rng.below(2) == 0 { game.court.plan_new(game.saved) }
+    if rng.below(2) == 0 { game.court.update_plans(game.saved) }
     game.mark_or_unmark(name, span(start, start + 10), phone)
     for _ in 0..1 + rng.below(2) {
       expect game.parts_of(name).map(phone_of) == [phone] and game.ask(phone) is not none
@@ -1083,15 +1083,15 @@ test "whatever came before, a new mark's named phone is asked, and keeps it thro
   }
 }
 
-test "a phone that uploads a piece wins back the clip that it had lost" {
-  var game = game_with_lost_clip()
+test "a phone that uploads a piece wins back the clip that it was passed over for" {
+  var game = game_with_phone_passed_over()
   game.mark_or_unmark("m1", span(10, 20))
   expect game.upload(0, 1_000)
   expect game.ask(0) == span(0, 1) and game.ask(1) is none
 }
 
-// The first phone filmed all of m0 and has lost it. The second has its start, and the third, which
-// is away, its end.
+// The first phone filmed all of m0 and is passed over. The second has its start, and the third,
+// which is away, its end.
 fn game_with_silent_phone() -> Game {
   var game = Game()
   for phone in 0..3 { game.connect(phone) }
@@ -1121,8 +1121,8 @@ test "if that phone answers after all, the others are asked for no more" {
   expect game.upload(0, each(1, 2)) and game.ask(1) is none
 }
 
-test "reporting a piece lost counts as an answer, so the phone wins back a clip that it had lost" {
-  var game = game_with_lost_clip()
+test "reporting a piece lost counts as an answer, so the phone is no longer passed over" {
+  var game = game_with_phone_passed_over()
   game.mark_or_unmark("m1", span(10, 20))
   game.lose(0)
   expect game.ask(0) == span(0, 1) and game.ask(1) == span(2, 4)

@@ -41,6 +41,12 @@ pub fn change<T: Owned>(
   })
 }
 
+// Like `change`, but does nothing if the server is shutting down or the match has been deleted.
+fn change_unless_over(id: MatchId, apply: pure fn(edit Court, State) uses nothing) {
+  if listener.is_draining() { return }
+  change(id, (court, saved) => apply(edit court, saved)) catch Rejection(_) {}
+}
+
 // Drops a deleted match's Court. Its phones wake, and find that it's gone.
 pub fn forget(id: MatchId) {
   shared_state.change(Courts, (all, tx) => {
@@ -59,7 +65,7 @@ pub fn wake_phones() {
   })
 }
 
-pub fn plan_new(id: MatchId) { change(id, (court, saved) => court.plan_new(saved)) }
+pub fn update_plans(id: MatchId) { change(id, (court, saved) => court.update_plans(saved)) }
 
 pub fn replan_near(id: MatchId, time: Span) {
   change(id, (court, saved) => court.replan_near(saved, time))
@@ -82,7 +88,7 @@ pub fn report<T: Owned>(
 ) -> T {
   loop {
     (stand_ins, description) = change(id, (court, saved) => {
-      court.plan_new(saved)
+      court.update_plans(saved)
       (court.new_stand_ins(saved).filter(mark => is_shown(mark.name)), describe(court, saved))
     })
 
@@ -119,17 +125,11 @@ pub fn begin_phone_session(match_id: MatchId, phone: Name, clock_offset: Millis)
 pub fn begin_scorer_session(match_id: MatchId) -> ScorerSession { ScorerSession { match_id } }
 
 fn end_phone_session(match_id: MatchId, phone: Name, id: SessionId) {
-  end_session(match_id, (court, saved) => court.disconnect(saved, phone, id))
+  change_unless_over(match_id, (court, saved) => court.disconnect(saved, phone, id))
 }
 
 fn end_scorer_session(match_id: MatchId) {
-  end_session(match_id, (court, saved) => court.plan_new(saved))
-}
-
-// There's nothing to plan if the server is shutting down, or the match has been deleted.
-fn end_session(id: MatchId, apply: pure fn(edit Court, State) uses nothing) {
-  if listener.is_draining() { return }
-  change(id, (court, saved) => apply(edit court, saved)) catch Rejection(_) {}
+  change_unless_over(match_id, (court, saved) => court.update_plans(saved))
 }
 
 // Returns the piece to ask this phone for, if there is one.
@@ -162,7 +162,7 @@ pub fn PhoneSession.note_stall(self) {
 
 // For when the server fails a phone that owes a piece. That counts as an answer, and not a lapse.
 pub fn PhoneSession.excuse(self) {
-  end_session(@match_id, (court, saved) => court.note_answer(saved, @phone, @id))
+  change_unless_over(@match_id, (court, saved) => court.note_answer(saved, @phone, @id))
 }
 
 pub fn PhoneSession.check_current(self) {

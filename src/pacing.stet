@@ -44,7 +44,7 @@ pub fn run() {
       and tasks.sleep(Pace.rest_left(Clock.monotonic())) is :woke {
     began = Clock.monotonic()
     for id in courts.that_are_behind() {
-      tasks.isolated(() => courts.plan_new(id) catch Rejection(_) {}) catch e {
+      tasks.isolated(() => courts.update_plans(id) catch Rejection(_) {}) catch e {
         Log.line("can't plan for a new index: {e}")
         _ = tasks.sleep(max_rest)
       }

@@ -79,7 +79,7 @@ fn take_answer(edit connection: listener.Connection, session: PhoneSession, aske
   match answer {
     :piece(piece) => {
       // Or it could finish a stand-in, though the named phone's index had come first.
-      if courts.is_behind(session.match_id) { courts.plan_new(session.match_id) }
+      if courts.is_behind(session.match_id) { courts.update_plans(session.match_id) }
       state.save(saved => saved.add_piece(session.match_id, session.phone, piece))
       session.note_upload(asked)
     }
@@ -160,6 +160,6 @@ fn allow(session: PhoneSession, allowance: Allowance?) -> Text {
     saved.phone(session.match_id, session.phone).spent()
   })
 
-  courts.plan_new(session.match_id)
+  courts.update_plans(session.match_id)
   "OK {spent}\n"
 }

@@ -219,26 +219,27 @@ fn proposal_for(moment: Span, proposals: Map<Handover, Proposal>, handover: Hand
 }
 
 // A shot, and the position of the camera that it's from.
-data Choice { camera: Int, shot: Shot }
+data Candidate { camera: Int, shot: Shot }
 
-// The choice shows the instant before `end`, and no shot that does reaches back nearer to `start`.
-spec fn is_best(choice: Choice, cameras: [Camera], start: Int, end: Int) -> Bool {
+// The candidate shows the instant before `end`, and no shot that does reaches back nearer to
+// `start`.
+spec fn is_best(candidate: Candidate, cameras: [Camera], start: Int, end: Int) -> Bool {
   start < end
-    and 0 <= choice.camera < cameras.size
-    and cameras[choice.camera].footage.can_play(choice.shot)
-    and cameras[choice.camera].footage.cut(Span { start, end }) == choice.shot
-    and choice.shot.time.start < end <= choice.shot.time.end
+    and 0 <= candidate.camera < cameras.size
+    and cameras[candidate.camera].footage.can_play(candidate.shot)
+    and cameras[candidate.camera].footage.cut(Span { start, end }) == candidate.shot
+    and candidate.shot.time.start < end <= candidate.shot.time.end
     and every camera in cameras {
       every other: Shot {
         if camera.footage.can_play(other) and other.time.start < end <= other.time.end {
-          choice.shot.time.start <= max(start, other.time.start)
+          candidate.shot.time.start <= max(start, other.time.start)
         }
       }
     }
 }
 
 // Another camera's shot could start earlier or end later, and so take time from a named one's part.
-fn choose_part(proposal: Proposal, end: Int, cameras: [Camera]) -> Choice? {
+fn choose_part(proposal: Proposal, end: Int, cameras: [Camera]) -> Candidate? {
   preferred = if cameras.any(camera => camera.is_named) { proposal.camera } else { none }
   choose(Span { start: proposal.start, end }, cameras, preferred)
 }
@@ -246,28 +247,28 @@ fn choose_part(proposal: Proposal, end: Int, cameras: [Camera]) -> Choice? {
 // Chooses the shot that shows most of the end of `time`. Among those, it's a named camera's, then
 // the `preferred` camera's, then the one that adds the fewest
 // bytes to an upload, and then the first.
-fn choose(time: Span, cameras: [Camera], preferred: Int? = none) -> Choice? {
-  claim if result is some(choice) { is_best(choice, cameras, time.start, time.end) }
+fn choose(time: Span, cameras: [Camera], preferred: Int? = none) -> Candidate? {
+  claim if result is some(candidate) { is_best(candidate, cameras, time.start, time.end) }
   claim if one_can_play(cameras, time.end - 1, time.end) { result is not none }
-  claim if result is some(choice) {
+  claim if result is some(candidate) {
     if named_can_play(cameras, time) {
-      cameras[choice.camera].is_named
+      cameras[candidate.camera].is_named
     } else {
       preferred is not none
-        or none_is_cheaper(cameras, time, cameras[choice.camera].new_bytes(choice.shot))
+        or none_is_cheaper(cameras, time, cameras[candidate.camera].new_bytes(candidate.shot))
     }
   }
 
-  var best: Choice? = none, best_rank = (0, false, false, 0)
+  var best: Candidate? = none, best_rank = (0, false, false, 0)
   for at, camera in cameras {
-    invariant if best is some(choice) {
-      is_best(choice, cameras[..at], time.start, time.end)
-        and best_rank.0 == max(choice.shot.time.start, time.start)
-        and best_rank.1 == not cameras[choice.camera].is_named
+    invariant if best is some(candidate) {
+      is_best(candidate, cameras[..at], time.start, time.end)
+        and best_rank.0 == max(candidate.shot.time.start, time.start)
+        and best_rank.1 == not cameras[candidate.camera].is_named
         and (preferred is not none or best_rank.2)
-        and best_rank.3 == cameras[choice.camera].new_bytes(choice.shot)
+        and best_rank.3 == cameras[candidate.camera].new_bytes(candidate.shot)
         and if named_can_play(cameras[..at], time) {
-          cameras[choice.camera].is_named
+          cameras[candidate.camera].is_named
         } else {
           preferred is not none or none_is_cheaper(cameras[..at], time, best_rank.3)
         }
@@ -285,7 +286,7 @@ fn choose(time: Span, cameras: [Camera], preferred: Int? = none) -> Choice? {
 
     rank = (max(shot.time.start, time.start), not camera.is_named, preferred != at, new_bytes)
     if best is none or rank < best_rank {
-      best = Choice { camera: at, shot }
+      best = Candidate { camera: at, shot }
       best_rank = rank
     }
   }

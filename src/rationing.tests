@@ -36,7 +36,7 @@ test "a phone that's left out still supplies the bytes that an earlier turn paid
   expect planned(sources, budget) == "a 0-20, b 20-40"
 }
 
-test "a phone that has lost the moment is used only if the others can't afford it" {
+test "a phone that's passed over is used only if the others can't afford it" {
   sources = [source("a", "KKKK", 1, turn: 1), source("b", "KKKK", 2)]
   expect planned(sources, budget_of([("b", 8)])) == "b 0-40"
   expect planned(sources, budget_of([("b", 7)])) == "a 0-40"

@@ -44,7 +44,7 @@ fn respond(edit connection: listener.Connection, id: MatchId, request: ScorerReq
     }
     :set_star(name, is_starred) => {
       state.save(saved => saved.set_star(id, name, is_starred))
-      courts.plan_new(id)
+      courts.update_plans(id)
       connection.send("OK\n")
     }
     :list => connection.send(listing(id))
@@ -78,7 +78,7 @@ fn listing(id: MatchId) -> Text {
 
 fn usage(id: MatchId) -> Text {
   lines = courts.change(id, (court, saved) => {
-    court.plan_new(saved)
+    court.update_plans(saved)
     saved.phones_of(id).map(((name, phone)) => {
       presence = if court.is_here(name) { "here" } else { "away" }
       allowance = if phone.allowance is some(bytes) { "{bytes}" } else { "none" }

@@ -14,11 +14,6 @@ fn terms_of(saved: State, id: MatchId) -> Terms? {
 // every moment take its turn again, and this saves reading the index for most of them.
 data Turn { choice: Choice, stakes: List<Stake> }
 
-spec fn Court.has_just_marked_clips(self, saved: State) -> Bool {
-  @has_only_marked_clips(saved)
-    and every name: Name { saved.moment(@id, name) is none or @clips.has(name) }
-}
-
 // It has the same moments, and the clips that were ready are untouched.
 spec fn Court.keeps_clips_of(self, before: Court, saved: State) -> Bool {
   (every name, clip in @clips {
@@ -35,7 +30,7 @@ spec fn Court.keeps_clips_of(self, before: Court, saved: State) -> Bool {
 // Undoes `ration`. Returns whether that had changed any clip which still isn't ready.
 fn Court.unration(edit self, saved: State) -> Bool {
   claim @keeps_clips_of(old self, saved)
-  claim if (old self).has_only_marked_clips(saved) { @has_only_marked_clips(saved) }
+  claim if (old self).has_no_stale_clips(saved) { @has_no_stale_clips(saved) }
 
   recent = @recent_pieces()
   var was_rationed = false
@@ -79,7 +74,7 @@ fn Clip.following(self, turn: Frozen<Turn>) -> Clip {
 // Usual plans that weren't just made may count on a piece that didn't come. So their cameras are
 // chosen again before they're given up.
 fn Court.ration(edit self, saved: State, were_just_made: Bool) {
-  proved require @has_just_marked_clips(saved)
+  proved require @has_no_stale_clips(saved) and @has_every_moment(saved)
   claim @keeps_clips_of(old self, saved)
 
   var are_fresh = were_just_made
@@ -92,9 +87,9 @@ fn Court.ration(edit self, saved: State, were_just_made: Bool) {
     if is_covered and not was_shared { return }
 
     if are_fresh and not was_shared {
-      turn_count = @turns(saved).size
+      turn_count = @turn_order(saved).size
       @take_turns(saved)
-      if @turns(saved).size == turn_count { return }
+      if @turn_order(saved).size == turn_count { return }
 
       // A clip was cut from what the server holds, and the others' usual plans may fit without it.
       _ = @unration(saved)
@@ -111,7 +106,7 @@ fn Court.try_usual_plans(edit self, saved: State, edit dropped: Map<Name, SpanSe
   claim @keeps_clips_of(old self, saved)
 
   var budget = @budget(saved)
-  for name in @turns(saved) {
+  for name in @turn_order(saved) {
     clip = @clips[name]
     if clip.plan is :waiting | :capped {
       turn = @take_turn(saved, clip, budget)
@@ -160,7 +155,7 @@ fn Court.take_turns(edit self, saved: State) {
   claim @keeps_clips_of(old self, saved)
 
   var budget = @budget(saved)
-  for name in @turns(saved) {
+  for name in @turn_order(saved) {
     clip = @clips[name]
     @clips[name] = clip.following(@take_turn(saved, clip, budget))
     budget.charge(@clips[name].all_parts())
@@ -172,7 +167,7 @@ fn Clip.all_parts(self) -> List<Part> {
 }
 
 // The moments that were filmed and aren't ready: starred first, and then by start, end and name.
-fn Court.turns(self, saved: State) -> List<Name> {
+fn Court.turn_order(self, saved: State) -> List<Name> {
   claim every name in result {
     @clips.get(name) is some(clip) and not is_ready(saved, @id, clip)
   }

@@ -58,7 +58,7 @@ fn Game.camera(
 }
 
 fn ModelPhone.place_for(self, name: Name) -> Int {
-  if @has_lost(name) { @lapsed_at } else { 0 }
+  if @is_passed_over(name) { @lapsed_at } else { 0 }
 }
 
 // Returns a clip's parts, or no parts, and the phones that were left out.
@@ -156,7 +156,7 @@ fn Game.clips_by_turns(self) -> List<ModelClip> {
 fn Game.check_turns(self) {
   var usual = copy self
   for (name, _) in @saved.phones_of(@id) { usual.saved.set_allowance(@id, name, none) }
-  usual.court.plan_new(usual.saved)
+  usual.court.update_plans(usual.saved)
 
   // With allowances, a new revision needn't mean that the usual cameras were chosen again.
   if @given_up_at is not none { usual.given_up_at = usual.court.revision }
@@ -243,14 +243,14 @@ fn Game.allow(edit self, phone: Int, allowance: state.Allowance?) {
   if allowance != @phones[phone].allowance { @has_asked_since_plan = false }
   @phones[phone].allowance = allowance
   @saved.set_allowance(@id, phone_names[phone], allowance)
-  @court.plan_new(@saved)
+  @court.update_plans(@saved)
 }
 
 fn Game.star_or_unstar(edit self, name: Name) {
   if not @moments.has(name) { return }
   if not @starred.add(name) { _ = @starred.swap_remove(name) }
   @saved.set_star(@id, name, @starred.has(name))
-  @court.plan_new(@saved)
+  @court.update_plans(@saved)
   @has_asked_since_plan = false
 }
 

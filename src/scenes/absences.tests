@@ -150,7 +150,7 @@ test "a cheap phone that keeps signing in and never answers loses its clip for g
   })
 }
 
-test "a phone that has lost a clip is still asked for one that only it has, and can win it back" {
+test "a phone that's passed over is still asked for a clip that only it has, and can win it back" {
   with_server(() => {
     open_match()
     mark("goal", 0, 600)

@@ -36,8 +36,8 @@ fn south_drops_twice() {
   expect join("south") == "OK 9000\n"
 }
 
-// The goal names south, which is connected but has lost it to north.
-fn with_goal_lost(scenario: fn()) {
+// The goal names south, which is connected but passed over, so north has stood in.
+fn with_south_passed_over(scenario: fn()) {
   with_30_seconds_filmed(() => {
     mark("goal", 2_000, 5_000, from: "south")
     south_drops_twice()
@@ -292,8 +292,8 @@ test "a cheaper camera's long frame takes no time from the named phone" {
   })
 }
 
-test "a moment that's marked afresh tries its named phone, though that lost the old mark" {
-  with_goal_lost(() => {
+test "a moment that's marked afresh tries its named phone, though that was passed over before" {
+  with_south_passed_over(() => {
     expect send("scorer", "UNMARK goal\n") == "OK\n"
     mark("goal", 2_000, 5_000, from: "south")
     expect statuses() == "uploading"
@@ -303,7 +303,7 @@ test "a moment that's marked afresh tries its named phone, though that lost the 
 }
 
 test "another name for the same time is a new mark, and a repeated one isn't" {
-  with_goal_lost(() => {
+  with_south_passed_over(() => {
     mark("goal", 2_000, 5_000, from: "south")
     expect receive("south") == ""
     mark("other", 2_000, 5_000, from: "south")
