@@ -4,6 +4,7 @@ part turns
 
 import ./budget { Budget, Stake }
 import ./footage { Footage, Shot }
+import ./lineup { Source }
 import ./names { MarkId, MatchId, Name }
 import ./pieces
 import ./planner { Camera, Part }
@@ -12,7 +13,7 @@ import ./rejection { Rejection }
 import ./sharing { Offers }
 import ./spans { Span, SpanSet }
 import ./state { State }
-import ./stretches { Source }
+import ./stretches
 import ./transit { Transit }
 
 pub type Status =
@@ -711,7 +712,8 @@ fn Court.sources(self, saved: State, clip: Clip, paid_for: Map<Name, SpanSet>) -
         is_named: clip.named == phone,
       },
       held: saved.phone(@id, phone).held,
-      turn: if @links.has(phone) { @place_in_line(phone, clip.mark) } else { none },
+      is_here: @is_here(phone),
+      place: @place_in_line(phone, clip.mark),
     }
   })
 }

@@ -1,10 +1,11 @@
 // Plans one moment by the usual rules, leaving out the phones that can't afford their shares.
 import ./budget { Budget }
 import ./footage { Shot }
+import ./lineup { Source }
 import ./names { Name }
 import ./planner { Camera, Part }
 import ./spans { Span }
-import ./stretches { Source }
+import ./stretches
 
 // `parts` is none if there's no clip without the phones that had to be left out.
 pub data Attempt { parts: List<Part>?, left_out: Set<Name> }
@@ -29,7 +30,7 @@ pub spec fn are_consistent(sources: [Source], budget: Budget) -> Bool {
 
 spec fn named_can_supply(sources: [Source], moment: Span, budget: Budget) -> Bool {
   are_consistent(sources, budget) and any source in sources {
-    source.camera.is_named and source.turn == 0 and can_supply(source, moment, budget)
+    source.camera.is_named and source.is_at(0) and can_supply(source, moment, budget)
   }
 }
 
@@ -56,9 +57,7 @@ spec fn spares_suppliers(
   budget: Budget,
 ) -> Bool {
   every source in sources {
-    if are_consistent(sources, budget)
-        and source.turn is not none
-        and left_out.has(source.camera.phone) {
+    if are_consistent(sources, budget) and source.is_here and left_out.has(source.camera.phone) {
       not can_supply(source, moment, budget)
     }
   }
@@ -81,14 +80,12 @@ pub fn plan(moment: Span, sources: [Source], budget: Budget) -> Attempt {
 
   // There's always a clip if one phone that's within reach has it all, and can afford that.
   claim every source in sources {
-    if source.turn is not none
-        and can_supply(source, moment, budget)
-        and are_consistent(sources, budget) {
+    if source.is_here and can_supply(source, moment, budget) and are_consistent(sources, budget) {
       result.parts is not none
     }
   }
 
-  // If that's a named phone, and it needn't wait its turn, no other camera is used.
+  // If that's a named phone, and it isn't passed over, no other camera is used.
   claim if named_can_supply(sources, moment, budget) {
     result.parts is some(parts) and is_from_named(parts, sources)
   }
@@ -109,9 +106,7 @@ fn fit(moment: Span, sources: [Source], budget: Budget) -> Attempt {
   }
 
   claim every source in sources {
-    if source.turn is not none
-        and can_supply(source, moment, budget)
-        and are_consistent(sources, budget) {
+    if source.is_here and can_supply(source, moment, budget) and are_consistent(sources, budget) {
       result.parts is not none
     }
   }
@@ -124,7 +119,7 @@ fn fit(moment: Span, sources: [Source], budget: Budget) -> Attempt {
   // left out together, which saves planning again for each.
   var left_out = Set<Name>()
   for source in sources {
-    if source.turn == 0
+    if source.is_at(0)
         and source.camera.offer(moment) is some(part)
         and not budget.can_afford(part.phone, [part]) {
       prove not can_supply(source, moment, budget) by {
@@ -165,7 +160,7 @@ fn plan_without(
   claim if result is some(parts) { planner.show_all(parts, moment) }
   claim every source in sources {
     if are_consistent(sources, budget)
-        and source.turn is not none
+        and source.is_here
         and can_supply(source, moment, budget)
         and not left_out.has(source.camera.phone) {
       result is some(parts)
@@ -181,25 +176,24 @@ fn plan_without(
 
   claim every source in sources {
     if source.camera.is_named
-        and source.turn == 0
+        and source.is_at(0)
         and can_supply(source, moment, budget)
         and not left_out.has(source.camera.phone) {
       result is some(parts) and is_from_named(parts, sources)
     }
   }
 
-  last_turn = sources.filter_map(source => source.turn).max() else 0
-  for turn in 0..last_turn + 1 {
+  last_place = lineup.places_of(sources).last() else 0
+  for place in 0..last_place + 1 {
     invariant every source in sources {
-      if source.turn is some(own) and own < turn and not left_out.has(source.camera.phone) {
+      if source.is_here and source.place < place and not left_out.has(source.camera.phone) {
         not can_supply(source, moment, budget)
       }
     }
 
-    cameras = sources.map(source => camera_at(turn, source, budget, left_out))
+    cameras = sources.map(source => camera_at(place, source, budget, left_out))
     prove every i, source in sources {
-      if source.turn is some(own)
-          and own <= turn
+      if source.has_joined_by(place)
           and not left_out.has(source.camera.phone)
           and can_supply(source, moment, budget) {
         cameras[i].footage == source.camera.footage
@@ -225,9 +219,9 @@ fn plan_without(
 }
 
 // Of a phone that's absent, or hasn't joined in yet, only what it already uploaded can be used.
-fn camera_at(turn: Int, source: Source, budget: Budget, left_out: Set<Name>) -> Camera {
+fn camera_at(place: Int, source: Source, budget: Budget, left_out: Set<Name>) -> Camera {
   claim result.phone == source.camera.phone and result.is_named == source.camera.is_named
-  claim if source.turn is some(own) and own <= turn and not left_out.has(result.phone) {
+  claim if source.has_joined_by(place) and not left_out.has(result.phone) {
     result.footage == source.camera.footage
   } else {
     every shot: Shot {
@@ -237,7 +231,7 @@ fn camera_at(turn: Int, source: Source, budget: Budget, left_out: Set<Name>) -> 
     }
   }
 
-  if source.turn is some(own) and own <= turn { return camera_of(source, budget, left_out) }
+  if source.has_joined_by(place) { return camera_of(source, budget, left_out) }
   Camera { ..source.camera, footage: Frozen.of(source.camera.footage.within(source.held)) }
 }
 

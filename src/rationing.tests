@@ -1,9 +1,15 @@
 import ./filming { describe, film, span }
 import ./spans { SpanSet }
 
-fn source(phone: Name, picture: Str, frame_size: Int, turn: Size? = 0) -> Source {
+fn source(
+  phone: Name,
+  picture: Str,
+  frame_size: Int,
+  is_here: Bool = true,
+  place: Size = 0,
+) -> Source {
   camera = Camera { phone, footage: Frozen.of(film(picture, frame_size)), paid_for: SpanSet() }
-  Source { camera, held: SpanSet(), turn }
+  Source { camera, held: SpanSet(), is_here, place }
 }
 
 fn budget_of(take left: List<(Name, Size)>) -> Budget {
@@ -37,20 +43,20 @@ test "a phone that's left out still supplies the bytes that an earlier turn paid
 }
 
 test "a phone that's passed over is used only if the others can't afford it" {
-  sources = [source("a", "KKKK", 1, turn: 1), source("b", "KKKK", 2)]
+  sources = [source("a", "KKKK", 1, place: 1), source("b", "KKKK", 2)]
   expect planned(sources, budget_of([("b", 8)])) == "b 0-40"
   expect planned(sources, budget_of([("b", 7)])) == "a 0-40"
 }
 
 test "a phone that can't afford all its stretches is asked for none, and the others keep theirs" {
-  sources = [source("a", "K K", 1), source("b", " K", 2), source("c", "   K", 3, turn: none)]
+  sources = [source("a", "K K", 1), source("b", " K", 2), source("c", "   K", 3, is_here: false)]
   expect describe(begin(span(0, 40), sources, budget_of([("a", 2)]), Set()))
     == "a 0-10, b 10-20, a 20-30"
   expect describe(begin(span(0, 40), sources, budget_of([("a", 1)]), Set())) == "b 10-20"
 }
 
 test "a moment is begun without the phones that were left out" {
-  sources = [source("a", "KK", 1), source("b", "KK", 2), source("c", "  KK", 3, turn: none)]
+  sources = [source("a", "KK", 1), source("b", "KK", 2), source("c", "  KK", 3, is_here: false)]
   expect describe(begin(span(0, 40), sources, budget_of([]), Set.of(["a"]))) == "b 0-20"
   expect begin(span(0, 40), sources, budget_of([]), Set.of(["c"])).is_empty()
 }

@@ -2,13 +2,9 @@
 // that its phones never have to be connected together.
 import ./footage { Shot }
 import ./handovers
+import ./lineup { Source }
 import ./planner { Camera, Part }
 import ./spans { Span, SpanSet }
-
-// `camera` has all that a phone filmed of the moment, and `held` is the bytes that it has uploaded.
-// It's asked only for what phones with an earlier `turn` can't show, and has no turn if it's
-// absent.
-pub data Source { camera: Camera, held: SpanSet, turn: Size? }
 
 // The server can show this instant from what has been uploaded.
 spec fn is_held(sources: [Source], at: Int) -> Bool {
@@ -19,19 +15,19 @@ spec fn is_held(sources: [Source], at: Int) -> Bool {
   }
 }
 
-spec fn Source.filmed_just_part_of(self, moment: Span) -> Bool {
-  (any at: Int { moment.has(at) and @camera.footage.shows(at) })
-    and any at: Int { moment.has(at) and not @camera.footage.shows(at) }
+spec fn filmed_just_part(source: Source, moment: Span) -> Bool {
+  (any at: Int { moment.has(at) and source.camera.footage.shows(at) })
+    and any at: Int { moment.has(at) and not source.camera.footage.shows(at) }
 }
 
 // The phones that filmed only part of the moment can finish it, and one of them is absent. A phone
 // that filmed all of it doesn't count, since it wouldn't need the others' footage.
 spec fn is_worth_beginning(moment: Span, sources: [Source]) -> Bool {
-  (any source in sources { source.turn is none and source.filmed_just_part_of(moment) })
+  (any source in sources { not source.is_here and filmed_just_part(source, moment) })
     and every at: Int {
       if moment.has(at) {
         is_held(sources, at) or any source in sources {
-          source.filmed_just_part_of(moment) and source.camera.footage.shows(at)
+          filmed_just_part(source, moment) and source.camera.footage.shows(at)
         }
       }
     }
@@ -44,7 +40,7 @@ spec fn show(parts: [Part], at: Int) -> Bool {
 // The part is a connected phone's, and shows some of the moment that the server can't.
 spec fn is_useful(part: Part, moment: Span, sources: [Source]) -> Bool {
   (any source in sources {
-    source.turn is not none
+    source.is_here
       and source.camera.phone == part.phone
       and source.camera.footage.can_play(part.shot)
   })
@@ -62,7 +58,7 @@ pub fn plan(moment: Span, sources: [Source]) -> List<Part> {
   claim if is_worth_beginning(moment, sources) {
     every source in sources {
       every at: Int {
-        if source.turn is not none and moment.has(at) and source.camera.footage.shows(at) {
+        if source.is_here and moment.has(at) and source.camera.footage.shows(at) {
           is_held(sources, at) or show(result, at)
         }
       }
@@ -74,14 +70,14 @@ pub fn plan(moment: Span, sources: [Source]) -> List<Part> {
   var shown = held_time(sources)
   if not can_begin(moment, sources, shown) { return [] }
 
-  var parts = List<Part>(), turns = sources.filter_map(source => source.turn).sorted()
-  turns.dedup()
-  for done, turn in turns {
+  var parts = List<Part>()
+  places = lineup.places_of(sources)
+  for done, place in places {
     invariant every at: Int { shown.has(at) == (is_held(sources, at) or show(parts, at)) }
     invariant every source in sources {
       every at: Int {
-        if source.turn is some(earlier)
-            and turns[..done].has(earlier)
+        if source.is_here
+            and places[..done].has(source.place)
             and moment.has(at)
             and source.camera.footage.shows(at) {
           shown.has(at)
@@ -89,7 +85,7 @@ pub fn plan(moment: Span, sources: [Source]) -> List<Part> {
       }
     }
 
-    cameras = sources.filter_map(source => if source.turn == turn { source.camera } else { none })
+    cameras = sources.filter_map(source => if source.is_at(place) { source.camera } else { none })
     parts.append(cover(moment, cameras, edit shown))
   }
 
@@ -114,20 +110,20 @@ fn can_begin(moment: Span, sources: [Source], held: SpanSet) -> Bool {
   var in_parts = copy held, is_one_absent = false
   for done, source in sources {
     invariant is_one_absent == any i in 0..done {
-      sources[i].turn is none and sources[i].filmed_just_part_of(moment)
+      not sources[i].is_here and filmed_just_part(sources[i], moment)
     }
 
     invariant every at: Int {
       in_parts.has(at)
         == (held.has(at) or any i in 0..done {
-          sources[i].filmed_just_part_of(moment) and sources[i].camera.footage.shows(at)
+          filmed_just_part(sources[i], moment) and sources[i].camera.footage.shows(at)
         })
     }
 
     time = source.camera.footage.playable_time()
     if time.covers(moment) or not time.overlaps(moment) { continue }
     in_parts.add_all(time)
-    if source.turn is none { is_one_absent = true }
+    if not source.is_here { is_one_absent = true }
   }
 
   is_one_absent and in_parts.covers(moment)

@@ -208,7 +208,7 @@ fn Court.take_turn(self, saved: State, clip: Clip, budget: Budget) -> Frozen<Tur
 
   moment = clip.moment
   sources = @sources(saved, clip, budget.free)
-  (plan, left_out) = @plan_within(clip.mark, moment, sources, budget)
+  (plan, left_out) = plan_within(moment, sources, budget)
 
   var begun = List<Part>()
   if @is_stalled(saved, clip.mark, plan) {
@@ -225,13 +225,7 @@ fn Court.take_turn(self, saved: State, clip: Clip, budget: Budget) -> Frozen<Tur
 }
 
 // Returns a filmed moment's plan, and the phones that were left out of it.
-fn Court.plan_within(
-  self,
-  mark: MarkId,
-  moment: Span,
-  sources: [Source],
-  budget: Budget,
-) -> (Plan, Set<Name>) {
+fn plan_within(moment: Span, sources: [Source], budget: Budget) -> (Plan, Set<Name>) {
   claim if result.0 is :parts(parts) { planner.show_all(parts, moment) }
 
   // A moment isn't capped if one phone filmed it all and can afford it, even one that's away.
@@ -241,10 +235,9 @@ fn Court.plan_within(
 
   now = rationing.plan(moment, sources, budget)
   if now.parts is some(parts) { return (:parts(Frozen.of(parts)), now.left_out) }
-  if sources.all(source => source.turn is not none) { return (:capped, now.left_out) }
+  if sources.all(source => source.is_here) { return (:capped, now.left_out) }
 
-  everyone =
-    sources.map(source => Source { ..source, turn: @place_in_line(source.camera.phone, mark) })
+  everyone = sources.map(source => Source { ..source, is_here: true })
   later = rationing.plan(moment, everyone, budget)
   (if later.parts is none { :capped } else { :waiting }, now.left_out.union(later.left_out))
 }

@@ -105,7 +105,8 @@ fn Game.model_turn(self, name: Name, due: [Part]) -> ModelClip {
   sources = positions(span(0, 3)).map(phone => Source {
     camera: @camera(phone, named, due + parts, :filmed, left_out.has(phone)),
     held: span_set(@phones[phone].uploaded),
-    turn: if @phones[phone].is_connected { @phones[phone].place_for(name) } else { none },
+    is_here: @phones[phone].is_connected,
+    place: @phones[phone].place_for(name),
   })
 
   begun = stretches.plan(moment, sources)
