@@ -35,35 +35,39 @@ const forgiven_lapses = 1
 
 // The parts are frozen so that they aren't copied with the Court at each change. A clip is only
 // `unplanned` partway through `replan`.
-type Plan = parts(Frozen<List<Part>>) | waiting | capped | missing | unplanned
+type Outcome = parts(Frozen<List<Part>>) | waiting | capped | missing | unplanned
 
-data Choice { plan: Plan, begun: Frozen<List<Part>> }
+// `begun` is what the connected phones upload in the meantime, if the moment needs a phone that's
+// absent or passed over.
+data Plan { outcome: Outcome, begun: Frozen<List<Part>> = Frozen.of([]) }
+
+fn Plan.all_parts(self) -> List<Part> {
+  if @outcome is :parts(parts) { parts.value + @begun.value } else { @begun.value }
+}
 
 // A clip shows its whole moment, and nothing is wanted on a capped moment's account.
-spec fn is_sound(moment: Span, plan: Plan, begun: [Part]) -> Bool {
-  match plan {
+spec fn is_sound(moment: Span, plan: Plan) -> Bool {
+  match plan.outcome {
     :parts(parts) => planner.show_all(parts, moment)
-    :capped => begun.is_empty()
+    :capped => plan.begun.is_empty()
     :waiting | :missing | :unplanned => true
   }
 }
 
 // `offers` has a part from each camera that could supply the whole moment. They're kept so that
-// cameras can be chosen again without reading every moment's index. `begun` is what the connected
-// phones upload in the meantime, if the moment needs a phone that's absent or passed over.
+// cameras can be chosen again without reading every moment's index.
 type Clip {
   mark: MarkId,
   moment: Span,
   named: Name?,  // the phone that the scorer wants it from
   offers: Frozen<List<Part>> = Frozen.of([]),
-  plan: Plan = :unplanned,
-  begun: Frozen<List<Part>> = Frozen.of([]),
-  usual: Choice? = none,       // what it would have without allowances, if they've replaced that
+  plan: Plan = Plan { outcome: :unplanned },
+  usual: Plan? = none,         // what it would have without allowances, if they've replaced that
   turn: Frozen<Turn>? = none,  // its latest
 }
-  claim is_sound(@moment, @plan, @begun)
-  claim if @usual is some(usual) { is_sound(@moment, usual.plan, usual.begun) }
-  claim if @turn is some(turn) { is_sound(@moment, turn.choice.plan, turn.choice.begun) }
+  claim is_sound(@moment, @plan)
+  claim if @usual is some(usual) { is_sound(@moment, usual) }
+  claim if @turn is some(turn) { is_sound(@moment, turn.plan) }
 
 // `revision` goes up whenever a phone may have something new to do.
 pub type Court {
@@ -275,8 +279,8 @@ spec fn has_byte(parts: [Part], phone: Name, at: Int) -> Bool {
 
 spec fn Court.is_wanted(self, saved: State, phone: Name, at: Int) -> Bool {
   any _, clip in @clips {
-    (clip.plan is :parts(parts) and has_byte(parts, phone, at))
-      or (has_byte(clip.begun, phone, at) and not is_ready(saved, @id, clip))
+    (clip.plan.outcome is :parts(parts) and has_byte(parts, phone, at))
+      or (has_byte(clip.plan.begun, phone, at) and not is_ready(saved, @id, clip))
   }
 }
 
@@ -286,8 +290,8 @@ fn Court.wanted_from(self, saved: State, phone: Name) -> SpanSet {
 
   var wanted = SpanSet()
   for _, clip in @clips {
-    if clip.plan is :parts(parts) { add_bytes_of(edit wanted, parts, phone) }
-    if is_begun(saved, @id, clip) { add_bytes_of(edit wanted, clip.begun, phone) }
+    if clip.plan.outcome is :parts(parts) { add_bytes_of(edit wanted, parts, phone) }
+    if is_begun(saved, @id, clip) { add_bytes_of(edit wanted, clip.plan.begun, phone) }
   }
 
   wanted
@@ -307,7 +311,7 @@ fn add_bytes_of(edit bytes: SpanSet, parts: [Part], phone: Name) {
 
 pub fn Court.status(self, saved: State, name: Name) -> Status {
   clip = @clips.get(name) else panic("every moment has been planned")
-  match clip.plan {
+  match clip.plan.outcome {
     :parts(_) => if is_ready(saved, @id, clip) { :ready } else { :uploading }
     :waiting => :waiting
     :capped => :capped
@@ -331,27 +335,28 @@ pub fn Court.delivery(self, saved: State, name: Name) -> Delivery {
   }
 
   // And it's never held back once the server has every byte of its parts.
-  claim if @clips.get(name) is some(clip) and clip.plan is :parts(parts) {
+  claim if @clips.get(name) is some(clip) and clip.plan.outcome is :parts(parts) {
     if every part in parts { saved.holds(@id, part.phone, part.shot.bytes) } {
       succeeds and result is :ready(delivered) and delivered == parts
     }
   }
 
   clip = @clips.get(name) else fail Rejection.unknown
-  match (@status(saved, name), clip.plan) {
+  match (@status(saved, name), clip.plan.outcome) {
     (:ready, :parts(parts)) => :ready(parts)
     (status, _) => :not_ready(status)
   }
 }
 
 fn is_ready(saved: State, id: MatchId, clip: Clip) -> Bool {
-  clip.plan is :parts(parts) and parts.all(part => saved.holds(id, part.phone, part.shot.bytes))
+  clip.plan.outcome is :parts(parts)
+    and parts.all(part => saved.holds(id, part.phone, part.shot.bytes))
 }
 
 // The clip is ready with footage from a phone that it doesn't name, and that isn't yet to be kept.
 fn has_new_stand_in(saved: State, id: MatchId, name: Name, clip: Clip) -> Bool {
   clip.named is some(named)
-    and clip.plan is :parts(parts)
+    and clip.plan.outcome is :parts(parts)
     and parts.any(part => part.phone != named)
     and is_ready(saved, id, clip)
     and not saved.keeps_stand_in(id, name)
@@ -366,23 +371,23 @@ pub fn Court.new_stand_ins(self, saved: State) -> List<MarkId> {
 }
 
 pub fn Court.uses_any(self, name: Name, phone: Name, bytes: Span) -> Bool {
-  @clips[name].all_parts().any(part => part.phone == phone and part.shot.bytes.overlaps(bytes))
+  @clips[name].plan.all_parts().any(part => part.phone == phone and part.shot.bytes.overlaps(bytes))
 }
 
 // A phone that was passed over may finish its clip after all, and then what was begun is dropped.
 fn is_begun(saved: State, id: MatchId, clip: Clip) -> Bool {
-  not (clip.begun.is_empty() or is_ready(saved, id, clip))
+  not (clip.plan.begun.is_empty() or is_ready(saved, id, clip))
 }
 
 fn waits_for(saved: State, id: MatchId, clip: Clip, phone: Name) -> Bool {
-  (clip.plan is :parts(parts) and is_owed(saved, id, parts, phone))
-    or (is_begun(saved, id, clip) and is_owed(saved, id, clip.begun, phone))
+  (clip.plan.outcome is :parts(parts) and is_owed(saved, id, parts, phone))
+    or (is_begun(saved, id, clip) and is_owed(saved, id, clip.plan.begun, phone))
 }
 
 // Another phone still owes the clip a stretch. But a clip is left alone partway through one of its
 // own stretches, or the rest of that could move to a costlier camera just to save a part.
 fn may_gain_from(saved: State, id: MatchId, clip: Clip, phone: Name, bytes: Span) -> Bool {
-  owed = clip.begun.filter(part => not saved.holds(id, part.phone, part.shot.bytes))
+  owed = clip.plan.begun.filter(part => not saved.holds(id, part.phone, part.shot.bytes))
   owed.any(part => part.phone != phone)
     and not owed.any(part => part.phone == phone and part.shot.bytes.contains(bytes))
 }
@@ -502,7 +507,11 @@ fn Court.plan_as_usual(edit self, saved: State, unplanned: [(Name, Span)]) {
   // A moment that no camera has whole goes first, and makes use of what the others would need
   // without it.
   @add_shared_bytes(saved, edit paid_for)
-  @plan_where(saved, edit paid_for, clip => clip.offers.is_empty() and clip.plan is :unplanned)
+  @plan_where(
+    saved,
+    edit paid_for,
+    clip => clip.offers.is_empty() and clip.plan.outcome is :unplanned,
+  )
 
   // The others can then share its footage. Any of them may have to change camera.
   paid_for = @paid_for(saved)
@@ -523,22 +532,22 @@ fn Court.plan_where(
 
   for name, clip in copy @clips {
     if not is_due(clip) or is_ready(saved, @id, clip) { continue }
-    plan = @plan_for(saved, clip, paid_for)
-    if plan is :parts(parts) { add_bytes(edit paid_for, parts) }
+    outcome = @plan_for(saved, clip, paid_for)
+    if outcome is :parts(parts) { add_bytes(edit paid_for, parts) }
 
     var begun = List<Part>()
-    if @is_stalled(saved, clip.mark, plan) and @has_phone_for(saved, clip.moment) {
+    if @is_stalled(saved, clip.mark, outcome) and @has_phone_for(saved, clip.moment) {
       begun = stretches.plan(clip.moment, @sources(saved, clip, paid_for))
       add_bytes(edit paid_for, begun)
     }
 
-    @clips[name] = Clip { ..clip, plan, begun: Frozen.of(begun) }
+    @clips[name] = Clip { ..clip, plan: Plan { outcome, begun: Frozen.of(begun) } }
   }
 }
 
 // The plan needs a phone that's absent, or one that's passed over and so may never answer.
-fn Court.is_stalled(self, saved: State, mark: MarkId, plan: Plan) -> Bool {
-  :parts(parts) = plan else return plan is :waiting
+fn Court.is_stalled(self, saved: State, mark: MarkId, outcome: Outcome) -> Bool {
+  :parts(parts) = outcome else return outcome is :waiting
   @lapses.any((phone, lapses) => {
     lapses.are_too_many_for(mark) and is_owed(saved, @id, parts, phone)
   })
@@ -553,7 +562,8 @@ fn Court.has_phone_for(self, saved: State, moment: Span) -> Bool {
 }
 
 fn is_within(clip: Clip, by_phone: Map<Name, SpanSet>) -> Bool {
-  clip.plan is :parts(parts) and parts.all(part => by_phone[part.phone].covers(part.shot.bytes))
+  clip.plan.outcome is :parts(parts)
+    and parts.all(part => by_phone[part.phone].covers(part.shot.bytes))
 }
 
 spec fn Court.has_every_phone(self, saved: State, by_phone: Map<Name, SpanSet>) -> Bool {
@@ -567,8 +577,11 @@ fn Court.paid_for(self, saved: State) -> Map<Name, SpanSet> {
 
   var paid_for = Map.of(saved.phones_of(@id), ((name, phone)) => (name, phone.held))
   for _, clip in @clips {
-    if clip.offers.is_empty() and clip.plan is :parts(parts) { add_bytes(edit paid_for, parts) }
-    if is_begun(saved, @id, clip) { add_bytes(edit paid_for, clip.begun) }
+    if clip.offers.is_empty() and clip.plan.outcome is :parts(parts) {
+      add_bytes(edit paid_for, parts)
+    }
+
+    if is_begun(saved, @id, clip) { add_bytes(edit paid_for, clip.plan.begun) }
   }
 
   for phone, _ in @links {
@@ -631,7 +644,7 @@ spec fn Court.can_supply_all(self, saved: State, moment: Span, cameras: [Camera]
   }
 }
 
-fn Court.plan_for(self, saved: State, clip: Clip, paid_for: Map<Name, SpanSet>) -> Plan {
+fn Court.plan_for(self, saved: State, clip: Clip, paid_for: Map<Name, SpanSet>) -> Outcome {
   proved require @has_every_phone(saved, paid_for)
   claim if result is :parts(parts) { planner.show_all(parts, clip.moment) }
   claim if result is :parts(parts) {

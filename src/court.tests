@@ -293,12 +293,12 @@ fn Game.lose(edit self, phone: Int) {
 // ## What has to hold
 
 fn Game.parts_of(self, name: Name) -> List<Part> {
-  some(:parts(parts)) = @court.clips.get(name)?.plan else return []
+  some(:parts(parts)) = @court.clips.get(name)?.plan.outcome else return []
   parts.value
 }
 
 fn Game.begun_of(self, name: Name) -> List<Part> {
-  if @court.status(@saved, name) is :ready { [] } else { @court.clips[name].begun.value }
+  if @court.status(@saved, name) is :ready { [] } else { @court.clips[name].plan.begun.value }
 }
 
 fn Game.has_allowances(self) -> Bool { @phones.any(phone => phone.allowance is not none) }

@@ -12,7 +12,7 @@ fn terms_of(saved: State, id: MatchId) -> Terms? {
 
 // What a moment got at its turn, and all that this depended on of the budget. Any change makes
 // every moment take its turn again, and this saves reading the index for most of them.
-data Turn { choice: Choice, stakes: List<Stake> }
+data Turn { plan: Plan, stakes: List<Stake> }
 
 // It has the same moments, and the clips that were ready are untouched.
 spec fn Court.keeps_clips_of(self, before: Court, saved: State) -> Bool {
@@ -58,17 +58,16 @@ fn Clip.as_usual(self, recent: Map<Name, SpanSet>) -> Clip {
   if @offers.is_empty()
       and @turn is some(turn)
       and turn.stakes.any(stake => has_any(recent, stake.phone, stake.bytes)) {
-    usual = Choice { plan: :unplanned, begun: Frozen.of([]) }
+    usual = Plan { outcome: :unplanned }
   }
 
-  Clip { ..self, plan: usual.plan, begun: usual.begun, usual: none }
+  Clip { ..self, plan: usual, usual: none }
 }
 
 fn Clip.following(self, turn: Frozen<Turn>) -> Clip {
-  proved require is_sound(@moment, turn.choice.plan, turn.choice.begun)
+  proved require is_sound(@moment, turn.plan)
 
-  usual = @usual else Choice { plan: @plan, begun: @begun }
-  Clip { ..self, plan: turn.choice.plan, begun: turn.choice.begun, usual, turn }
+  Clip { ..self, plan: turn.plan, usual: @usual else @plan, turn }
 }
 
 // Usual plans that weren't just made may count on a piece that didn't come. So their cameras are
@@ -108,19 +107,19 @@ fn Court.try_usual_plans(edit self, saved: State, edit dropped: Map<Name, SpanSe
   var budget = @budget(saved)
   for name in @turn_order(saved) {
     clip = @clips[name]
-    if clip.plan is :waiting | :capped {
+    if clip.plan.outcome is :waiting | :capped {
       turn = @take_turn(saved, clip, budget)
-      if turn.choice.plan is :capped {
-        add_bytes(edit dropped, clip.begun)
+      if turn.plan.outcome is :capped {
+        add_bytes(edit dropped, clip.plan.begun)
         @clips[name] = clip.following(turn)
-      } else if clip.plan is :capped {
+      } else if clip.plan.outcome is :capped {
         return false  // It can be afforded only if the others don't share its footage.
       } else {
         @clips[name] = Clip { ..clip, turn }
       }
     }
 
-    parts = @clips[name].all_parts()
+    parts = @clips[name].plan.all_parts()
     if not budget.short_phones(parts).is_empty() { return false }
     budget.charge(parts)
   }
@@ -135,11 +134,9 @@ fn Court.stop_sharing(edit self, saved: State, dropped: Map<Name, SpanSet>) -> B
 
   var was_shared = false
   for _, edit clip in @clips {
-    shares = clip.all_parts().any(part => has_any(dropped, part.phone, part.shot.bytes))
+    shares = clip.plan.all_parts().any(part => has_any(dropped, part.phone, part.shot.bytes))
     if not shares or is_ready(saved, @id, clip) { continue }
-    if clip.offers.is_empty() {
-      clip = Clip { ..clip, plan: :unplanned, begun: Frozen.of([]) }
-    }
+    if clip.offers.is_empty() { clip = Clip { ..clip, plan: Plan { outcome: :unplanned } } }
 
     was_shared = true
   }
@@ -158,12 +155,8 @@ fn Court.take_turns(edit self, saved: State) {
   for name in @turn_order(saved) {
     clip = @clips[name]
     @clips[name] = clip.following(@take_turn(saved, clip, budget))
-    budget.charge(@clips[name].all_parts())
+    budget.charge(@clips[name].plan.all_parts())
   }
-}
-
-fn Clip.all_parts(self) -> List<Part> {
-  if @plan is :parts(parts) { parts.value + @begun.value } else { @begun.value }
 }
 
 // The moments that were filmed and aren't ready: starred first, and then by start, end and name.
@@ -175,7 +168,7 @@ fn Court.turn_order(self, saved: State) -> List<Name> {
   starred = saved.starred(@id)
   names: List<Name> = saved.moments_of(@id).filter_map(((name, _)) => {
     clip = @clips[name]
-    if clip.plan is :missing or is_ready(saved, @id, clip) { none } else { name }
+    if clip.plan.outcome is :missing or is_ready(saved, @id, clip) { none } else { name }
   })
 
   names.sorted_by(name => not starred.has(name))
@@ -200,7 +193,7 @@ fn Court.budget(self, saved: State) -> Budget {
 }
 
 fn Court.take_turn(self, saved: State, clip: Clip, budget: Budget) -> Frozen<Turn> {
-  claim is_sound(clip.moment, result.choice.plan, result.choice.begun)
+  claim is_sound(clip.moment, result.plan)
 
   if clip.turn is some(last) and last.stakes.all(it => it == budget.stake(it.phone, it.bytes)) {
     return last
@@ -208,12 +201,12 @@ fn Court.take_turn(self, saved: State, clip: Clip, budget: Budget) -> Frozen<Tur
 
   moment = clip.moment
   sources = @sources(saved, clip, budget.free)
-  (plan, left_out) = plan_within(moment, sources, budget)
+  (outcome, left_out) = plan_within(moment, sources, budget)
 
   var begun = List<Part>()
-  if @is_stalled(saved, clip.mark, plan) {
+  if @is_stalled(saved, clip.mark, outcome) {
     var rest = copy budget
-    if plan is :parts(parts) { rest.charge(parts) }
+    if outcome is :parts(parts) { rest.charge(parts) }
     begun = rationing.begin(moment, sources, rest, left_out)
   }
 
@@ -221,11 +214,11 @@ fn Court.take_turn(self, saved: State, clip: Clip, budget: Budget) -> Frozen<Tur
     budget.stake(source.camera.phone, try source.camera.footage.bytes())
   })
 
-  Frozen.of(Turn { choice: Choice { plan, begun: Frozen.of(begun) }, stakes })
+  Frozen.of(Turn { plan: Plan { outcome, begun: Frozen.of(begun) }, stakes })
 }
 
-// Returns a filmed moment's plan, and the phones that were left out of it.
-fn plan_within(moment: Span, sources: [Source], budget: Budget) -> (Plan, Set<Name>) {
+// Returns a filmed moment's outcome, and the phones that were left out of it.
+fn plan_within(moment: Span, sources: [Source], budget: Budget) -> (Outcome, Set<Name>) {
   claim if result.0 is :parts(parts) { planner.show_all(parts, moment) }
 
   // A moment isn't capped if one phone filmed it all and can afford it, even one that's away.
