@@ -4,6 +4,7 @@ part turns
 
 import ./budget { Budget, Stake }
 import ./footage { Footage, Shot }
+import ./lapses { Lapses }
 import ./lineup { Source }
 import ./names { MarkId, MatchId, Name }
 import ./pieces
@@ -24,14 +25,6 @@ pub type Status =
   | missing    // No phone filmed it, or the footage has been lost.
 
 pub type SessionId = distinct Int
-
-// A phone that owes a piece lapses if it stalls, or its connection ends or is replaced. These are
-// its lapses since it last answered for one: how many came after each mark, and the marks that they
-// held up.
-data Lapses { counts: Map<MarkId, Int> = Map(), held_up: Set<MarkId> = Set() }
-
-// One break in the signal shouldn't move a clip to a costlier camera.
-const forgiven_lapses = 1
 
 // The parts are frozen so that they aren't copied with the Court at each change. A clip is only
 // `unplanned` partway through `replan`.
@@ -75,7 +68,7 @@ pub type Court {
   pub readonly revision: Int = 0,
   links: Map<Name, SessionId> = Map(),  // each connected phone's latest connection
   transits: Map<Name, Transit> = Map(),
-  lapses: Map<Name, Frozen<Lapses>> = Map(),  // in the order that the phones last lapsed
+  lapses: Lapses = Lapses(),
   clips: Map<Name, Clip> = Map(),
   terms: Terms? = none,              // as they were when plans were last made
   settled: List<(Name, Span)> = [],  // the pieces that have stopped being on their way since
@@ -121,17 +114,8 @@ pub fn Court.note_stall(edit self, saved: State, phone: Name) {
 }
 
 fn Court.add_lapse(edit self, saved: State, phone: Name) {
-  earlier = @lapses.get(phone)?.value else Lapses {}
-  var lapses = Lapses {}
-  for _, clip in @clips {
-    lapses.counts[clip.mark] = (earlier.counts.get(clip.mark) else 0) + 1
-    if earlier.held_up.has(clip.mark) or waits_for(saved, @id, clip, phone) {
-      _ = lapses.held_up.add(clip.mark)
-    }
-  }
-
-  @lapses.retain((name, _) => name != phone)
-  @lapses[phone] = Frozen.of(lapses)
+  marks = @clips.map((_, clip) => (clip.mark, waits_for(saved, @id, clip, phone)))
+  @lapses.add(phone, marks)
 }
 
 // For when a phone's piece has been saved. It may show a stretch that another phone was to supply.
@@ -158,9 +142,10 @@ pub fn Court.note_loss(edit self, saved: State, phone: Name, session: SessionId,
 pub fn Court.note_answer(edit self, saved: State, phone: Name, session: SessionId) {
   @settle(saved, phone, session)
 
-  lapses = copy @lapses.get(phone) else return
-  @lapses.retain((name, _) => name != phone)
-  @replan(saved, clip => lapses.are_too_many_for(clip.mark))
+  if not @lapses.has_any(phone) { return }
+  earlier = copy @lapses
+  @lapses.clear(phone)
+  @replan(saved, clip => earlier.is_passed_over(phone, clip.mark))
 }
 
 // That connection's piece is no longer on its way.
@@ -175,15 +160,6 @@ fn Court.transit_of(self, phone: Name) -> Transit { @transits.get(phone) else Tr
 // The piece that a phone's latest connection owes.
 fn Court.asked_of(self, phone: Name) -> Span? {
   (try @transits.get(phone)).pieces.get(try @links.get(phone))
-}
-
-// The phone is passed over for this moment, and is only asked for it as a last resort.
-fn Lapses.are_too_many_for(self, mark: MarkId) -> Bool {
-  @held_up.has(mark) and @counts.get(mark) is some(count) and count > forgiven_lapses
-}
-
-fn Court.is_passed_over(self, phone: Name, mark: MarkId) -> Bool {
-  @lapses.get(phone) is some(lapses) and lapses.are_too_many_for(mark)
 }
 
 pub fn Court.is_here(self, phone: Name) -> Bool { @links.has(phone) }
@@ -548,9 +524,7 @@ fn Court.plan_where(
 // The plan needs a phone that's absent, or one that's passed over and so may never answer.
 fn Court.is_stalled(self, saved: State, mark: MarkId, outcome: Outcome) -> Bool {
   :parts(parts) = outcome else return outcome is :waiting
-  @lapses.any((phone, lapses) => {
-    lapses.are_too_many_for(mark) and is_owed(saved, @id, parts, phone)
-  })
+  @lapses.passed_over(mark).any(phone => is_owed(saved, @id, parts, phone))
 }
 
 // Some connected phone filmed some of the moment. If not, there's no need to read the others'
@@ -633,7 +607,7 @@ spec fn Court.can_ask_for_whole(self, saved: State, clip: Clip, phone: Name) -> 
   saved.has_phone(@id, phone)
     and saved.footage(@id, phone, clip.moment).has_whole(clip.moment)
     and @links.has(phone)
-    and not @is_passed_over(phone, clip.mark)
+    and not @lapses.is_passed_over(phone, clip.mark)
 }
 
 spec fn Court.can_supply_all(self, saved: State, moment: Span, cameras: [Camera]) -> Bool {
@@ -685,10 +659,10 @@ fn Court.plan_for(self, saved: State, clip: Clip, paid_for: Map<Name, SpanSet>) 
 
   // The phones that are passed over join in one at a time, so that one that never answers can't
   // shut out one that now would.
-  for phone, lapses in @lapses {
+  for phone in @lapses.passed_over(clip.mark) {
     invariant @can_supply_all(saved, clip.moment, cameras)
 
-    if not (lapses.are_too_many_for(clip.mark) and @links.has(phone)) { continue }
+    if not @links.has(phone) { continue }
     at = cameras.find_where(camera => camera.phone == phone) else panic("it's in the match")
     cameras[at].footage = Frozen.of(saved.footage(@id, phone, clip.moment))
 
@@ -708,12 +682,6 @@ fn Court.plan_for(self, saved: State, clip: Clip, paid_for: Map<Name, SpanSet>) 
   :waiting
 }
 
-// The phones that are passed over come after the others, in the order that they join in above.
-fn Court.place_in_line(self, phone: Name, mark: MarkId) -> Int {
-  last_resorts = @lapses.keys().filter(other => @is_passed_over(other, mark))
-  if last_resorts.find(phone) is some(at) { at + 1 } else { 0 }
-}
-
 fn Court.sources(self, saved: State, clip: Clip, paid_for: Map<Name, SpanSet>) -> List<Source> {
   paid_for.map((phone, bytes) => {
     filmed = saved.footage(@id, phone, clip.moment)
@@ -726,7 +694,7 @@ fn Court.sources(self, saved: State, clip: Clip, paid_for: Map<Name, SpanSet>) -
       },
       held: saved.phone(@id, phone).held,
       is_here: @is_here(phone),
-      place: @place_in_line(phone, clip.mark),
+      place: @lapses.place_in_line(phone, clip.mark),
     }
   })
 }
@@ -766,7 +734,7 @@ fn Court.reachable_cameras(
 
 // Of a phone that has gone, or is passed over, only what it already uploaded can be used.
 fn Court.reachable_footage(self, saved: State, clip: Clip, phone: Name) -> Footage {
-  if @links.has(phone) and not @is_passed_over(phone, clip.mark) {
+  if @links.has(phone) and not @lapses.is_passed_over(phone, clip.mark) {
     return saved.footage(@id, phone, clip.moment)
   }
 
