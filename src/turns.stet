@@ -14,19 +14,6 @@ fn terms_of(saved: State, id: MatchId) -> Terms? {
 // every moment take its turn again, and this saves reading the index for most of them.
 data Turn { plan: Plan, stakes: List<Stake> }
 
-// It has the same moments, and the clips that were ready are untouched.
-spec fn Court.keeps_clips_of(self, before: Court, saved: State) -> Bool {
-  (every name, clip in @clips {
-    before.clips.get(name) is some(was)
-      and was.mark == clip.mark
-      and was.moment == clip.moment
-      and was.named == clip.named
-  })
-    and every name, clip in before.clips {
-      @clips.has(name) and if is_ready(saved, @id, clip) { @clips.get(name) == clip }
-    }
-}
-
 // Undoes `ration`. Returns whether that had changed any clip which still isn't ready.
 fn Court.unration(edit self, saved: State) -> Bool {
   claim @keeps_clips_of(old self, saved)
