@@ -1,6 +1,6 @@
 // The phones that could supply a moment, and the order in which they're asked.
-import ./planner { Camera }
-import ./spans { SpanSet }
+import ./planner { Camera, Part }
+import ./spans { Span, SpanSet }
 
 // `camera` has all that a phone filmed of the moment, and `held` is the bytes that it has uploaded.
 // A phone is asked only for what those ahead of it in line can't show. They all share place 0,
@@ -11,10 +11,44 @@ pub fn Source.is_at(self, place: Int) -> Bool { @is_here and @place == place }
 
 pub fn Source.has_joined_by(self, place: Int) -> Bool { @is_here and @place <= place }
 
+pub fn Source.unnamed(self) -> Source {
+  Source { ..self, camera: Camera { ..@camera, is_named: false } }
+}
+
+// Of a phone that's absent, or hasn't joined in yet, only what it already uploaded can be used.
+pub fn Source.camera_at(self, place: Int) -> Camera {
+  if @has_joined_by(place) { return @camera }
+  Camera { ..@camera, footage: Frozen.of(@camera.footage.within(@held)) }
+}
+
+// If not, `camera_at` has no footage, whatever the phone filmed.
+pub fn Source.may_help_at(self, place: Int) -> Bool {
+  @has_joined_by(place) or not @held.spans.is_empty()
+}
+
 // The places of the connected phones, in order.
 pub fn places_of(sources: [Source]) -> List<Size> {
   var places =
     sources.filter_map(source => if source.is_here { source.place } else { none }).sorted()
   places.dedup()
   places
+}
+
+// Returns a clip's parts, or none if the connected phones and the uploads can't show the moment.
+pub fn plan(moment: Span, sources: [Source]) -> List<Part>? {
+  plan_at(0, moment, sources) else plan_with_last_resorts(moment, sources)
+}
+
+// The phones that are passed over join in one at a time, so that one that never answers can't shut
+// out one that now would.
+pub fn plan_with_last_resorts(moment: Span, sources: [Source]) -> List<Part>? {
+  for place in places_of(sources) {
+    if place > 0 and plan_at(place, moment, sources) is some(parts) { return parts }
+  }
+
+  none
+}
+
+fn plan_at(place: Int, moment: Span, sources: [Source]) -> List<Part>? {
+  planner.plan(moment, sources.map(source => source.camera_at(place)))
 }

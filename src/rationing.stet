@@ -95,9 +95,7 @@ pub fn plan(moment: Span, sources: [Source], budget: Budget) -> Attempt {
     return attempt
   }
 
-  unnamed =
-    sources.map(source => Source { ..source, camera: Camera { ..source.camera, is_named: false } })
-  fit(moment, unnamed, budget)
+  fit(moment, sources.map(source => source.unnamed()), budget)
 }
 
 fn fit(moment: Span, sources: [Source], budget: Budget) -> Attempt {
@@ -144,13 +142,11 @@ fn fit(moment: Span, sources: [Source], budget: Budget) -> Attempt {
 
 // Returns the shots to begin a moment with. A phone that can't afford all of its own gets none.
 pub fn begin(moment: Span, sources: [Source], budget: Budget, left_out: Set<Name>) -> List<Part> {
-  usable = sources.map(source => Source { ..source, camera: camera_of(source, budget, left_out) })
-  parts = stretches.plan(moment, usable)
+  parts = stretches.plan(moment, sources.map(source => limited(source, budget, left_out)))
   short = budget.short_phones(parts)
   parts.filter(part => not short.has(part.phone))
 }
 
-// The phones that have lost the moment join in one at a time, as they do in a usual plan.
 fn plan_without(
   left_out: Set<Name>,
   moment: Span,
@@ -183,67 +179,14 @@ fn plan_without(
     }
   }
 
-  last_place = lineup.places_of(sources).last() else 0
-  for place in 0..last_place + 1 {
-    invariant every source in sources {
-      if source.is_here and source.place < place and not left_out.has(source.camera.phone) {
-        not can_supply(source, moment, budget)
-      }
-    }
-
-    cameras = sources.map(source => camera_at(place, source, budget, left_out))
-    prove every i, source in sources {
-      if source.has_joined_by(place)
-          and not left_out.has(source.camera.phone)
-          and can_supply(source, moment, budget) {
-        cameras[i].footage == source.camera.footage
-          and planner.one_can_play(cameras, moment.start, moment.end)
-      }
-    }
-
-    parts = planner.plan(moment, cameras) else continue
-    prove parts.size > 0 by { prove moment.has(moment.start) }
-    prove every i in 0..sources.size {
-      if are_consistent(sources, budget)
-          and cameras[i].footage.is_smallest(parts[0].shot, moment.start, moment.end) {
-        is_no_dearer(sources[i], parts[0].shot, moment, budget)
-      }
-    } by {
-      smallest_is_cheapest(sources[i], parts[0].shot, moment, budget)
-    }
-
-    return parts
-  }
-
-  none
-}
-
-// Of a phone that's absent, or hasn't joined in yet, only what it already uploaded can be used.
-fn camera_at(place: Int, source: Source, budget: Budget, left_out: Set<Name>) -> Camera {
-  claim result.phone == source.camera.phone and result.is_named == source.camera.is_named
-  claim if source.has_joined_by(place) and not left_out.has(result.phone) {
-    result.footage == source.camera.footage
-  } else {
-    every shot: Shot {
-      if result.footage.can_play(shot) and has_free_uploads(source, budget) {
-        budget.is_free(result.phone, shot.bytes)
-      }
-    }
-  }
-
-  if source.has_joined_by(place) { return camera_of(source, budget, left_out) }
-  Camera { ..source.camera, footage: Frozen.of(source.camera.footage.within(source.held)) }
+  lineup.plan(moment, sources.map(source => limited(source, budget, left_out)))
 }
 
 // Of a phone that's left out, only its free bytes can be used.
-fn camera_of(source: Source, budget: Budget, left_out: Set<Name>) -> Camera {
+fn limited(source: Source, budget: Budget, left_out: Set<Name>) -> Source {
   phone = source.camera.phone
   filmed = source.camera.footage
   free = budget.free[phone]
-  Camera {
-    phone,
-    footage: if left_out.has(phone) { Frozen.of(filmed.within(free)) } else { filmed },
-    paid_for: free,
-    is_named: source.camera.is_named,
-  }
+  usable = if left_out.has(phone) { Frozen.of(filmed.within(free)) } else { filmed }
+  Source { ..source, camera: Camera { ..source.camera, footage: usable, paid_for: free } }
 }

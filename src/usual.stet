@@ -62,16 +62,10 @@ fn Court.plan_where(
 
   for name, clip in copy @clips {
     if not is_due(clip) or is_ready(saved, @id, clip) { continue }
-    outcome = @plan_for(saved, clip, paid_for)
-    if outcome is :parts(parts) { add_bytes(edit paid_for, parts) }
-
-    var begun = List<Part>()
-    if @is_stalled(saved, clip.mark, outcome) and @has_phone_for(saved, clip.moment) {
-      begun = stretches.plan(clip.moment, @sources(saved, clip, paid_for))
-      add_bytes(edit paid_for, begun)
-    }
-
-    @clips[name] = Clip { ..clip, plan: Plan { outcome, begun: Frozen.of(begun) } }
+    plan = @plan_for(saved, clip, paid_for)
+    if plan.outcome is :parts(parts) { add_bytes(edit paid_for, parts) }
+    add_bytes(edit paid_for, plan.begun)
+    @clips[name] = Clip { ..clip, plan }
   }
 }
 
@@ -160,20 +154,20 @@ spec fn Court.can_supply_all(self, saved: State, moment: Span, cameras: [Camera]
   }
 }
 
-fn Court.plan_for(self, saved: State, clip: Clip, paid_for: Map<Name, SpanSet>) -> Outcome {
+fn Court.plan_for(self, saved: State, clip: Clip, paid_for: Map<Name, SpanSet>) -> Plan {
   proved require @has_every_phone(saved, paid_for)
-  claim if result is :parts(parts) { planner.show_all(parts, clip.moment) }
-  claim if result is :parts(parts) {
+  claim if result.outcome is :parts(parts) { planner.show_all(parts, clip.moment) }
+  claim if result.outcome is :parts(parts) {
     every part in parts { @can_supply(saved, clip.moment, part.phone, part.shot) }
   }
 
   // No other camera is used if the named phone has it all and is within reach, whatever's paid for.
   claim if clip.named is some(phone) and @can_ask_for_whole(saved, clip, phone) {
-    result is :parts(parts) and parts.size == 1 and parts[0].phone == phone
+    result.outcome is :parts(parts) and parts.size == 1 and parts[0].phone == phone
   }
 
   // A moment is missing only if there's an instant of it that none of the match's phones can play.
-  claim if result is :missing {
+  claim if result.outcome is :missing {
     any at: Int {
       clip.moment.has(at) and every phone: Name {
         every shot: Shot {
@@ -186,7 +180,7 @@ fn Court.plan_for(self, saved: State, clip: Clip, paid_for: Map<Name, SpanSet>) 
   }
 
   // A moment that nobody filmed isn't left waiting for ever.
-  claim if result is :waiting {
+  claim if result.outcome is :waiting {
     every at in clip.moment.start..clip.moment.end {
       any phone: Name {
         any shot: Shot {
@@ -196,32 +190,25 @@ fn Court.plan_for(self, saved: State, clip: Clip, paid_for: Map<Name, SpanSet>) 
     }
   }
 
-  var cameras = @reachable_cameras(saved, clip, paid_for)
-  if planner.plan(clip.moment, cameras) is some(parts) { return :parts(Frozen.of(parts)) }
-
-  // The phones that are passed over join in one at a time, so that one that never answers can't
-  // shut out one that now would.
-  for phone in @lapses.passed_over(clip.mark) {
-    invariant @can_supply_all(saved, clip.moment, cameras)
-
-    if not @links.has(phone) { continue }
-    at = cameras.find_where(camera => camera.phone == phone) else panic("it's in the match")
-    cameras[at].footage = Frozen.of(saved.footage(@id, phone, clip.moment))
-
-    if planner.plan(clip.moment, cameras) is some(parts) { return :parts(Frozen.of(parts)) }
+  if planner.plan(clip.moment, @reachable_cameras(saved, clip, paid_for)) is some(parts) {
+    return Plan { outcome: :parts(Frozen.of(parts)) }
   }
 
-  all_cameras = paid_for.map((phone, bytes) => {
-    filmed = saved.footage(@id, phone, clip.moment)
-    Camera { phone, footage: Frozen.of(filmed), paid_for: bytes }
-  })
+  sources = @sources(saved, clip, paid_for)
+  outcome = fallback(clip.moment, sources)
+  if not @is_stalled(saved, clip.mark, outcome) { return Plan { outcome } }
+  Plan { outcome, begun: Frozen.of(begin(clip.moment, sources, outcome)) }
+}
 
-  parts = planner.plan(clip.moment, all_cameras) else return :missing
-  prove every part in parts {
-    saved.footage(@id, part.phone, clip.moment).can_play(part.shot)
+// The outcome of a moment that can't be finished by the phones at the front of the line.
+fn fallback(moment: Span, sources: [Source]) -> Outcome {
+  if lineup.plan_with_last_resorts(moment, sources) is some(parts) {
+    return :parts(Frozen.of(parts))
   }
 
-  :waiting
+  // Any clip will do to show that it was filmed, and naming no camera finds one sooner.
+  cameras = sources.map(source => source.unnamed().camera)
+  if planner.plan(moment, cameras) is none { :missing } else { :waiting }
 }
 
 // The plan needs a phone that's absent, or one that's passed over and so may never answer.
@@ -230,42 +217,70 @@ fn Court.is_stalled(self, saved: State, mark: MarkId, outcome: Outcome) -> Bool 
   @lapses.passed_over(mark).any(phone => is_owed(saved, @id, parts, phone))
 }
 
-// Some connected phone filmed some of the moment. If not, there's no need to read the others'
-// indexes.
-fn Court.has_phone_for(self, saved: State, moment: Span) -> Bool {
-  @links.any((phone, _) => {
-    saved.footage(@id, phone, moment).frames.any(frame => frame.time.overlaps(moment))
+// What the connected phones are to upload of a stalled moment. Its own parts' bytes are free.
+fn begin(moment: Span, take sources: List<Source>, outcome: Outcome) -> List<Part> {
+  // This only saves going through the absent phones' frames.
+  is_one_here = sources.any(source => {
+    source.is_here and source.camera.footage.frames.any(frame => frame.time.overlaps(moment))
   })
-}
 
-fn Court.sources(self, saved: State, clip: Clip, paid_for: Map<Name, SpanSet>) -> List<Source> {
-  paid_for.map((phone, bytes) => {
-    filmed = saved.footage(@id, phone, clip.moment)
-    Source {
-      camera: Camera {
-        phone,
-        footage: Frozen.of(filmed),
-        paid_for: bytes,
-        is_named: clip.named == phone,
-      },
-      held: saved.phone(@id, phone).held,
-      is_here: @is_here(phone),
-      place: @lapses.place_in_line(phone, clip.mark),
+  if not is_one_here { return [] }
+
+  if outcome is :parts(parts) {
+    for edit source in sources {
+      add_bytes_of(edit source.camera.paid_for, parts, source.camera.phone)
     }
-  })
+  }
+
+  stretches.plan(moment, sources)
 }
 
-fn Court.offers_for(
+// ## Reading the indexes
+
+// Reading is most of the work of a plan, and most plans need only what's usable at the front of the
+// line.
+type Reading = always | if_reachable
+
+fn Court.source(
   self,
   saved: State,
   clip: Clip,
-  paid_for: Map<Name, SpanSet>,
-) -> Frozen<List<Part>> {
-  offers = paid_for.filter_map((phone, _) => {
-    Part { phone, shot: try @reachable_footage(saved, clip, phone).cut_whole(clip.moment) }
-  })
+  phone: Name,
+  paid_for: SpanSet,
+  reading: Reading,
+) -> Source {
+  var source = Source {
+    camera: Camera {
+      phone,
+      footage: Frozen.of(Footage()),
+      paid_for,
+      is_named: clip.named == phone,
+    },
+    held: saved.phone(@id, phone).held,
+    is_here: @is_here(phone),
+    place: @lapses.place_in_line(phone, clip.mark),
+  }
 
-  Frozen.of(offers)
+  if reading is :always or source.may_help_at(0) {
+    source.camera.footage = Frozen.of(saved.footage(@id, phone, clip.moment))
+  }
+
+  source
+}
+
+fn Court.sources(self, saved: State, clip: Clip, paid_for: Map<Name, SpanSet>) -> List<Source> {
+  paid_for.map((phone, bytes) => @source(saved, clip, phone, bytes, :always))
+}
+
+// What can be had from a phone without waiting for it, or asking it as a last resort.
+fn Court.reachable_camera(
+  self,
+  saved: State,
+  clip: Clip,
+  phone: Name,
+  paid_for: SpanSet,
+) -> Camera {
+  @source(saved, clip, phone, paid_for, :if_reachable).camera_at(0)
 }
 
 fn Court.reachable_cameras(
@@ -282,22 +297,18 @@ fn Court.reachable_cameras(
     planner.named_can_play(result, clip.moment)
   }
 
-  paid_for.map((phone, bytes) => {
-    filmed = @reachable_footage(saved, clip, phone)
-    Camera { phone, footage: Frozen.of(filmed), paid_for: bytes, is_named: clip.named == phone }
-  })
+  paid_for.map((phone, bytes) => @reachable_camera(saved, clip, phone, bytes))
 }
 
-// Of a phone that has gone, or is passed over, only what it already uploaded can be used.
-fn Court.reachable_footage(self, saved: State, clip: Clip, phone: Name) -> Footage {
-  if @links.has(phone) and not @lapses.is_passed_over(phone, clip.mark) {
-    return saved.footage(@id, phone, clip.moment)
-  }
+fn Court.offers_for(
+  self,
+  saved: State,
+  clip: Clip,
+  paid_for: Map<Name, SpanSet>,
+) -> Frozen<List<Part>> {
+  offers = paid_for.filter_map((phone, bytes) => {
+    @reachable_camera(saved, clip, phone, bytes).offer(clip.moment)
+  })
 
-  held = saved.phone(@id, phone).held
-  if held.spans.is_empty() {
-    Footage()
-  } else {
-    saved.footage(@id, phone, clip.moment).within(held)
-  }
+  Frozen.of(offers)
 }
