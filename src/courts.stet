@@ -180,6 +180,7 @@ pub fn PhoneSession.wait_for_input(
   revision: Int?,
   timeout: Duration,
 ) -> listener.InputWaitResult {
+  connection.mark_idle()
   connection.wait_for_input_or(
     replanned.derive(Int(@match_id)),
     timeout,

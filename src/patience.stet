@@ -2,9 +2,15 @@
 // connection runs on one core, so any wait can be drawn out by another's plan.
 import runtime
 import server/listener { Connection }
+import ./rejection { Rejection }
 
 pub const max_silence = 30s
 const max_time_on_request = 2m
+const max_time_before_answer = 2m  // on the lines that a phone sends while it owes a piece
+
+// A phone that repeats itself without a pause reaches no time limit, but mustn't hold a clip up. An
+// honest one's whole index may come ahead of its answer, and that has no more lines than this.
+const lines_per_stall = 50_000
 
 // Waits are made in steps, so a machine that's frozen can cost a client only one.
 const step = 1s
@@ -15,7 +21,7 @@ fn now() -> MonotonicTime {
 }
 
 // Calls `wait` with the timeout for one step, and adds the time that counts to `silence`.
-pub fn wait_a_step<T: Owned>(
+fn wait_a_step<T: Owned>(
   edit silence: Duration,
   wait: fn(Duration) -> T fails listener.EndReason,
 ) -> T {
@@ -26,12 +32,11 @@ pub fn wait_a_step<T: Owned>(
   outcome
 }
 
-// One request as it arrives.
-pub type Request { pub readonly waited: Duration = 0s }
+// ## One request, as it arrives
 
-pub fn Request.new() -> Request { Request {} }
+type Request { waited: Duration = 0s }
 
-pub fn Request.read_line(edit self, edit connection: Connection, max_size: Int) -> List<u8> {
+fn Request.read_line(edit self, edit connection: Connection, max_size: Int) -> List<u8> {
   while not connection.buffered().has('\n') and connection.buffered_size() <= max_size {
     @read_more(edit connection)
   }
@@ -39,7 +44,7 @@ pub fn Request.read_line(edit self, edit connection: Connection, max_size: Int) 
   connection.read_line(max_size)
 }
 
-pub fn Request.read_exact(edit self, edit connection: Connection, size: Int) -> List<u8> {
+fn Request.read_exact(edit self, edit connection: Connection, size: Int) -> List<u8> {
   while connection.buffered_size() < size { @read_more(edit connection) }
 
   connection.read_exact(size)
@@ -47,7 +52,7 @@ pub fn Request.read_exact(edit self, edit connection: Connection, size: Int) -> 
 
 // For a request that's just one line.
 pub fn read_line(edit connection: Connection, max_size: Int) -> List<u8> {
-  var request = Request()
+  var request = Request {}
   request.read_line(edit connection, max_size)
 }
 
@@ -72,3 +77,43 @@ fn fills_within(edit connection: Connection, timeout: Duration) -> Bool {
   connection.read_timeout = read_timeout
   connection.buffered_size() > size
 }
+
+// ## A phone's answer to SEND
+
+// It may be queued behind the phone's index, so only the `silence` between lines counts against the
+// shorter limit. That adds up from one line to the next.
+pub type AnswerWait {
+  silence: Duration = 0s,
+  time_on_lines: Duration = 0s,
+  line_count: Int = 0,
+  latest: Request = Request {},
+}
+
+pub fn AnswerWait.new() -> AnswerWait { AnswerWait {} }
+
+// Calls `wait` for one step, and returns whether a line has begun. Fails once the time is up.
+pub fn AnswerWait.wait_for_line(
+  edit self,
+  wait: fn(Duration) -> listener.InputWaitResult fails listener.EndReason,
+) -> Bool {
+  if @silence + @time_on_lines >= max_time_before_answer { fail Rejection.slow }
+  if wait_a_step(edit @silence, wait) is :input { return true }
+  if @silence >= max_silence { fail Rejection.slow }
+  false
+}
+
+pub fn AnswerWait.read_line(edit self, edit connection: Connection, max_size: Int) -> List<u8> {
+  @latest = Request {}
+  line = @latest.read_line(edit connection, max_size)
+  @time_on_lines += @latest.waited
+  @line_count += 1
+  line
+}
+
+// Reads the bytes that follow the latest line, and share its time limit.
+pub fn AnswerWait.read_bytes(edit self, edit connection: Connection, size: Int) -> List<u8> {
+  @latest.read_exact(edit connection, size)
+}
+
+// For when the latest line wasn't the answer. Returns whether that makes a stall.
+pub fn AnswerWait.has_just_stalled(self) -> Bool { @line_count % lines_per_stall == 0 }

@@ -8,15 +8,14 @@ import ./names { Name }
 import ./pacing
 import ./patience
 import ./pieces { Piece }
-import ./protocol
+import ./protocol { AnswerLine }
 import ./rejection { Rejection }
 import ./spans { Span }
 import ./state { Allowance }
 
 const max_line_size = 32 << 10
 
-// A phone that goes past these, or the limits in patience, is cut off so that others take over.
-const max_time_on_index = 2m  // while it owes a piece
+// A phone that goes past this, or the limits in patience, is cut off so that others take over.
 const max_damaged_in_a_row = 3
 
 pub fn serve(
@@ -56,19 +55,15 @@ pub fn serve(
   }
 }
 
-// Takes the phone's index and allowance until there's something to ask it for.
+// Serves the phone's other lines until there's something to ask it for.
 fn next_ask(edit connection: listener.Connection, session: PhoneSession) -> Span {
   loop {
     revision = session.revision()
     if session.ask() is some(span) { return span }
-
-    connection.mark_idle()
     if session.wait_for_input(edit connection, revision, forever) is not :input { continue }
-    match parse(patience.read_line(edit connection, max_line_size)) {
-      :index(run) => connection.send(add_run(session, run))
-      :allow(allowance) => connection.send(allow(session, allowance))
-      :piece(_, _) | :lost(_) => fail Rejection.unasked
-    }
+
+    line = patience.read_line(edit connection, max_line_size)
+    if serve_line(edit connection, session, line) is not none { fail Rejection.unasked }
   }
 }
 
@@ -94,51 +89,41 @@ fn take_answer(edit connection: listener.Connection, session: PhoneSession, aske
   answer
 }
 
-// Takes the phone's index and allowance until it answers for the piece that it was asked for.
+// Serves the phone's other lines until it answers for the piece that it was asked for.
 fn read_answer(edit connection: listener.Connection, session: PhoneSession, asked: Span) -> Answer {
-  // The piece may be queued behind the index, so only silence counts against the shorter limit.
-  var silence = 0s, time_on_lines = 0s, line_count = 0
+  var wait = patience.AnswerWait()
   loop {
     revision = session.revision()
     session.check_current()
-    if silence + time_on_lines >= max_time_on_index { fail Rejection.slow }
+    has_begun = wait.wait_for_line(step => session.wait_for_input(edit connection, revision, step))
+    if not has_begun { continue }
 
-    connection.mark_idle()
-    outcome = patience.wait_a_step(
-      edit silence,
-      timeout => session.wait_for_input(edit connection, revision, timeout),
-    )
-    if outcome is not :input {
-      if silence >= patience.max_silence { fail Rejection.slow }
-      continue
-    }
-
-    var request = patience.Request()
-    line = request.read_line(edit connection, max_line_size)
-    time_on_lines += request.waited
-    match parse(line) {
-      :index(run) => connection.send(add_run(session, run))
-      :allow(allowance) => connection.send(allow(session, allowance))
-      :piece(span, digest) => {
-        if span != asked { fail Rejection.unasked }
-        bytes = request.read_exact(edit connection, asked.size())
+    line = wait.read_line(edit connection, max_line_size)
+    match serve_line(edit connection, session, line) {
+      some(:piece(span, digest)) if span == asked => {
+        bytes = wait.read_bytes(edit connection, asked.size())
         return :piece(pieces.verify(asked, bytes, digest) else return :damaged)
       }
-      :lost(span) => {
-        if span != asked { fail Rejection.unasked }
-        return :lost
-      }
+      some(:lost(span)) if span == asked => return :lost
+      some(_) => fail Rejection.unasked
+      none => if wait.has_just_stalled() { session.note_stall() }
     }
-
-    // A phone that repeats itself without a pause reaches no time limit, but mustn't hold a clip
-    // up.
-    line_count += 1
-    if line_count % state.max_runs_per_phone == 0 { session.note_stall() }
   }
 }
 
-fn parse(line: [u8]) -> protocol.PhoneRequest {
-  protocol.parse_phone_request(line) else fail Rejection.syntax
+// Replies to an INDEX or an ALLOW, which may come at any time. An answer is returned instead.
+fn serve_line(
+  edit connection: listener.Connection,
+  session: PhoneSession,
+  line: [u8],
+) -> AnswerLine? {
+  match protocol.parse_phone_request(line) else fail Rejection.syntax {
+    :index(run) => connection.send(add_run(session, run))
+    :allow(allowance) => connection.send(allow(session, allowance))
+    :answer(answer) => return answer
+  }
+
+  none
 }
 
 fn add_run(session: PhoneSession, run: Run) -> Text {

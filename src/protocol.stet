@@ -19,7 +19,10 @@ pub type ScorerRequest =
   | usage
   | delete
 
-pub type PhoneRequest = index(Run) | allow(Allowance?) | piece(Span, digest: List<u8>) | lost(Span)
+pub type PhoneRequest = index(Run) | allow(Allowance?) | answer(AnswerLine)
+
+// A phone's answer to SEND. A piece's bytes follow its line.
+pub type AnswerLine = piece(Span, digest: List<u8>) | lost(Span)
 
 pub fn parse_greeting(line: [u8]) -> Greeting? {
   match (try line.utf8()).words().list() {
@@ -59,8 +62,8 @@ pub fn parse_phone_request(line: [u8]) -> PhoneRequest? {
     ["ALLOW", "none"] => :allow(none)
     ["ALLOW", bytes] => :allow(try Allowance.of(try parse_size(bytes)))
     ["PIECE", offset, size, digest] if digest.size == 64 =>
-      :piece(try parse_byte_span(offset, size), try codec.from_hex(digest))
-    ["LOST", offset, size] => :lost(try parse_byte_span(offset, size))
+      :answer(:piece(try parse_byte_span(offset, size), try codec.from_hex(digest)))
+    ["LOST", offset, size] => :answer(:lost(try parse_byte_span(offset, size)))
     else => none
   }
 }

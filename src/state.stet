@@ -13,7 +13,7 @@ import ./spans { Span, SpanSet }
 
 const max_matches_per_scorer = 1_000
 const max_phones_per_match = 16
-pub const max_runs_per_phone = 50_000
+const max_runs_per_phone = 50_000
 const max_frames_per_phone = 2_000_000
 const max_bytes_per_phone = 128 << 30
 const max_moments_per_match = 500

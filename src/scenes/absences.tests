@@ -67,6 +67,18 @@ test "a phone can't hold a clip up by sending more index instead of the piece" {
   })
 }
 
+test "a phone's short silences add up to its 30 seconds while it owes a piece" {
+  with_north_owing_goal(() => {
+    for i in 0..29 {
+      wait(900ms)  // Reading the reply takes the rest of a second.
+      expect send("north", "INDEX {800 + 100 * i} {16 + i} K100:1\n") == "OK\n"
+    }
+
+    expect receive("north") == "ERR slow\n"
+    expect_south_takes_over()
+  })
+}
+
 test "a phone can't hold a clip up by always being partway through a line of its index" {
   with_north_owing_goal(() => {
     expect send("north", "INDEX") == ""
