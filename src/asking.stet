@@ -13,7 +13,16 @@ spec fn Court.is_wanted(self, saved: State, phone: Name, at: Int) -> Bool {
 }
 
 // Returns the next piece that a phone should upload. Its last one must have been saved or refused.
-pub fn Court.ask(edit self, saved: State, phone: Name, session: SessionId) -> Span? {
+pub fn Court.ask(
+  edit self,
+  saved: State,
+  phone: Name,
+  session: SessionId,
+  is_paused: Bool = false,
+) -> Span? {
+  // Nothing is due while uploads are paused, or plans have been put off.
+  claim if succeeds and (is_paused or (old self).is_behind()) { result is none }
+
   // A phone is asked only for bytes that a clip is waiting for, and is left alone only if there are
   // none, or its allowance doesn't cover them.
   claim if succeeds and result is some(piece) {
@@ -24,7 +33,10 @@ pub fn Court.ask(edit self, saved: State, phone: Name, session: SessionId) -> Sp
     }
   }
 
-  claim if succeeds and result is none and @can_pay_for(saved, phone, @wanted_from(saved, phone)) {
+  claim if succeeds
+      and result is none
+      and not (is_paused or (old self).is_behind())
+      and @can_pay_for(saved, phone, @wanted_from(saved, phone)) {
     every at: Int {
       if @is_wanted(saved, phone, at) {
         saved.is_held(@id, phone, at) or saved.is_lost(@id, phone, at)
@@ -46,14 +58,18 @@ pub fn Court.ask(edit self, saved: State, phone: Name, session: SessionId) -> Sp
       }
   }
 
-  claim if succeeds { @has_no_stale_clips(saved) }
+  claim if succeeds and not (old self).is_behind() { @has_no_stale_clips(saved) }
   claim succeeds == ((old @links).get(phone) == session)
 
   @check_current(phone, session)
   @settle(saved, phone, session)
 
+  // This is called after every line of index, so catching up here would put nothing off.
+  if @is_behind() { return none }
+
   // Another connection may have saved a change to the moments, and not yet planned for it.
   @update_plans(saved)
+  if is_paused { return none }
 
   row = saved.phone(@id, phone)
   wanted = @wanted_from(saved, phone)
@@ -62,13 +78,6 @@ pub fn Court.ask(edit self, saved: State, phone: Name, session: SessionId) -> Sp
 
   @transits.get_or_insert(phone, Transit()).add(session, asked, row.spent())
   asked
-}
-
-// Takes the place of `ask` while nothing may be asked for. Plans that were put off stay so.
-pub fn Court.ask_nothing(edit self, saved: State, phone: Name, session: SessionId) {
-  @check_current(phone, session)
-  @settle(saved, phone, session)
-  if not @is_behind() { @update_plans(saved) }
 }
 
 // Plans pay for each byte once, but a replaced connection may still be sending some of these. If

@@ -650,7 +650,7 @@ test "one plan for many lines of index agrees with the model too, and wakes the 
   game.puts_off_plans = true
   for _ in 0..1 + rng.below(8) { game.film_some(rng.below(3), frames, edit rng) }
   revision = game.court.revision
-  expect game.court.is_behind()
+  expect game.ask(rng.below(3)) is none and game.court.is_behind()
 
   game.court.update_plans(game.saved)
   expect not game.court.is_behind() and game.court.revision > revision

@@ -134,12 +134,8 @@ fn end_scorer_session(match_id: MatchId) {
 
 // Returns the piece to ask this phone for, if there is one.
 pub fn PhoneSession.ask(self) -> Span? {
-  if Outage.is_on() or is_behind(@match_id) {
-    change(@match_id, (court, saved) => court.ask_nothing(saved, @phone, @id))
-    return none
-  }
-
-  change(@match_id, (court, saved) => court.ask(saved, @phone, @id))
+  is_paused = Outage.is_on()
+  change(@match_id, (court, saved) => court.ask(saved, @phone, @id, is_paused))
 }
 
 // A stand-in that this piece finished is kept, so that the upload isn't wasted.

@@ -1,6 +1,10 @@
 // Plans for new index. A long moment is too slow to plan again for each of thousands of lines, so
 // once that takes much of the server's time, it rests, and one plan covers the lines since the
 // last.
+//
+// A plan that's put off is made when the rest ends (`run`), before a piece is saved (`catch_up`),
+// or along with any other plan for that match, as for a scorer's request or a phone's coming or
+// going.
 import tasks
 import ./courts
 import ./names { MatchId }
@@ -38,13 +42,18 @@ pub fn note_index(id: MatchId, time: Span) {
   }
 }
 
+// Makes the plans that were put off in this match, if there are any.
+pub fn catch_up(id: MatchId) {
+  if courts.is_behind(id) { courts.update_plans(id) }
+}
+
 // Makes the plans that were put off, if nothing else has called for them by the end of the rest.
 pub fn run() {
   while put_off.wait_until(() => not courts.that_are_behind().is_empty())
       and tasks.sleep(Pace.rest_left(Clock.monotonic())) is :woke {
     began = Clock.monotonic()
     for id in courts.that_are_behind() {
-      tasks.isolated(() => courts.update_plans(id) catch Rejection(_) {}) catch e {
+      tasks.isolated(() => catch_up(id) catch Rejection(_) {}) catch e {
         Log.line("can't plan for a new index: {e}")
         _ = tasks.sleep(max_rest)
       }

@@ -73,8 +73,9 @@ fn take_answer(edit connection: listener.Connection, session: PhoneSession, aske
   answer = read_answer(edit connection, session, asked)
   match answer {
     :piece(piece) => {
-      // Or it could finish a stand-in, though the named phone's index had come first.
-      if courts.is_behind(session.match_id) { courts.update_plans(session.match_id) }
+      // A named phone's index may have won a clip that this piece would finish. Once that clip was
+      // ready it couldn't be planned again, and this phone would stand in for no reason.
+      pacing.catch_up(session.match_id)
       state.save(saved => saved.add_piece(session.match_id, session.phone, piece))
       session.note_upload(asked)
     }

@@ -1,4 +1,8 @@
 // Decides which of a match's plans are out of date, and has them made again.
+//
+// Whoever saves a change then calls one of these. All but `replan_later` leave the plans up to
+// date. That one leaves the court behind until any other is called, and no phone is asked for a
+// piece meanwhile. pacing.stet decides when to use it.
 part of court
 
 // Plans the moments that have no plan, forgets those that are no longer marked, takes in any index
@@ -48,13 +52,14 @@ spec fn Court.keeps_clips_of(self, before: Court, saved: State) -> Bool {
 fn Court.replan(edit self, saved: State, is_affected: fn(Clip) -> Bool) {
   claim @has_no_stale_clips(saved)
   claim @has_every_moment(saved)
+  claim not @is_behind()
 
   // A clip that's ready is never planned again.
   claim every name, clip in old @clips {
     if is_marked(saved, @id, name, clip) and is_ready(saved, @id, clip) { @clips.get(name) == clip }
   }
 
-  // Phones aren't asked for anything while the plans are behind.
+  // The phones have been asked for nothing since it fell behind, so they have to look again.
   if @is_behind() { @revision += 1 }
   put_off = replace(edit @put_off, SpanSet())
 
