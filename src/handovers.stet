@@ -3,18 +3,23 @@
 import ./planner { Camera }
 import ./spans { Span }
 
-// A way to show the moment up to some time. The least is the best. `unnamed_millis` is how much of
-// the whole moment it hasn't shown from a named camera.
-data Route {
+// What a clip should have least of. These are compared in order, so each only settles a tie in
+// those above it.
+data Cost {
   part_count: Int,
-  unnamed_millis: Int,
+  unnamed_millis: Int,  // how much of the whole moment isn't shown from a named camera
   new_bytes: Int,
-  last_part_start: Int,
-  last_camera: Int = 0,
-  end: Int,
 }
 
-Route is Ordered
+Cost is Ordered
+
+// A way to show the moment up to some time. `end` is when its last frame ends, which may be later.
+data Route { cost: Cost, last_part_start: Int, last_camera: Int = 0, end: Int }
+
+// If they cost the same, the earlier handover wins, and then the first camera.
+fn Route.is_better_than(self, other: Route) -> Bool {
+  (@cost, @last_part_start, @last_camera) < (other.cost, other.last_part_start, other.last_camera)
+}
 
 // How many of a camera's groups of frames have begun, the best route into the last of them, and
 // that route as far as the time that has been reached.
@@ -35,20 +40,14 @@ pub data Handover { time: Int, is_to_named: Bool = false }
 // When a part should start, and the position of its camera.
 pub data Proposal { start: Int, camera: Int? = none }
 
-// Proposes the part ahead of each handover, so that the clip up to there has the fewest parts, then
-// the most time from a named camera, and then the fewest new bytes. It stops at a hole.
+// Proposes the part ahead of each handover, so that the clip up to there has the least `Cost`. It
+// goes through the times at which any camera begins a group of frames, and stops at a hole.
 pub fn propose(moment: Span, cameras: [Camera]) -> Map<Handover, Proposal> {
   var proposals = Map<Handover, Proposal>()
   var lanes = cameras.map(camera => Lane(camera, moment.start))
   var time = moment.start
-  var best = Route {
-    part_count: 0,
-    unnamed_millis: moment.size(),
-    new_bytes: 0,
-    last_part_start: time,
-    end: time,
-  }
-
+  cost = Cost { part_count: 0, unnamed_millis: moment.size(), new_bytes: 0 }
+  var best = Route { cost, last_part_start: time, end: time }
   while time < moment.end {
     invariant lanes.size == cameras.size and every at, lane in lanes {
       lane.groups_begun <= cameras[at].footage.groups.size
@@ -57,21 +56,13 @@ pub fn propose(moment: Span, cameras: [Camera]) -> Map<Handover, Proposal> {
 
     var next_time = moment.end
     for at, camera in cameras {
-      if lanes[at].next_time(camera) is some(group) and group.start <= time {
-        var ahead = some(best)
-
-        // A frame that outlasted this group would move the named part's start to its next keyframe.
-        if camera.is_named and time > moment.start {
-          ahead = best_route(lanes, route => route.end < group.end)
-          if ahead is some(route) {
-            proposals[Handover { time, is_to_named: true }] = route.proposal()
-          }
-        }
-
+      if lanes[at].next_group(camera) is some(group) and group.start <= time {
+        is_to_named = camera.is_named and time > moment.start
+        ahead = if is_to_named { lead_into_named(edit proposals, lanes, group) } else { best }
         lanes[at].begin_group(camera, ahead.map(route => route.changing_to(at, time)))
       }
 
-      if lanes[at].next_time(camera) is some(group) { next_time = min(next_time, group.start) }
+      if lanes[at].next_group(camera) is some(group) { next_time = min(next_time, group.start) }
     }
 
     time = next_time
@@ -83,14 +74,24 @@ pub fn propose(moment: Span, cameras: [Camera]) -> Map<Handover, Proposal> {
   proposals
 }
 
+// Proposes the part ahead of a named camera's group, and returns its route. That has to end within
+// the group, since a frame that outlasted it would move the named part's start to its next
+// keyframe.
+fn lead_into_named(edit proposals: Map<Handover, Proposal>, lanes: [Lane], group: Span) -> Route? {
+  ahead = try best_route(lanes, route => route.end < group.end)
+  proposals[Handover { time: group.start, is_to_named: true }] = ahead.proposal()
+  ahead
+}
+
 fn Route.proposal(self) -> Proposal { Proposal { start: @last_part_start, camera: @last_camera } }
 
 fn Route.changing_to(self, camera: Int, time: Int) -> Route {
-  Route { ..self, part_count: total(@part_count, 1), last_part_start: time, last_camera: camera }
+  cost = Cost { ..@cost, part_count: total(@cost.part_count, 1) }
+  Route { ..self, cost, last_part_start: time, last_camera: camera }
 }
 
 // The time that the next group shows.
-fn Lane.next_time(self, camera: Camera) -> Span? {
+fn Lane.next_group(self, camera: Camera) -> Span? {
   group = try camera.footage.groups.get(@groups_begun)
   frames = camera.footage.frames
   Span { start: frames[group.start].time.start, end: frames[group.end - 1].time.end }
@@ -118,11 +119,11 @@ fn Lane.route_to(self, camera: Camera, moment: Span, end: Int) -> Route? {
 
   route.end = last.time.end
   bytes = Span { start: frames[0].bytes.start, end: last.bytes.end }
-  route.new_bytes = total(route.new_bytes, camera.paid_for.gap_size(bytes))
+  route.cost.new_bytes = total(route.cost.new_bytes, camera.paid_for.gap_size(bytes))
 
   time = Span { start: frames[0].time.start, end: last.time.end }
   if camera.is_named and time.overlap_with(moment) is some(shown) {
-    route.unnamed_millis = total(route.unnamed_millis, -shown.size())
+    route.cost.unnamed_millis = total(route.cost.unnamed_millis, -shown.size())
   }
 
   route
@@ -141,5 +142,7 @@ fn best_route(lanes: [Lane], is_allowed: fn(Route) -> Bool) -> Route? {
 }
 
 fn better(one: Route?, other: Route?) -> Route? {
-  min(one else return other, other else return one)
+  first = one else return other
+  second = other else return one
+  if second.is_better_than(first) { second } else { first }
 }
