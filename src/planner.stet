@@ -158,7 +158,7 @@ fn cut_parts(moment: Span, cameras: [Camera], proposals: Map<Handover, Proposal>
   var parts = List<Part>()
   var end = moment.end
   var proposal = proposal_for(moment, proposals, Handover { time: end })
-  var chosen = try choose_part(proposal, end, cameras)
+  var chosen = try choose(Span { start: proposal.start, end }, cameras, proposal.camera)
   while chosen.shot.time.start > moment.start {
     invariant moment.start <= proposal.start < end <= moment.end
       and is_best(chosen, cameras, proposal.start, end)
@@ -193,7 +193,8 @@ fn cut_parts(moment: Span, cameras: [Camera], proposals: Map<Handover, Proposal>
     camera = cameras[chosen.camera]
     handover = Handover { time: chosen.shot.time.start, is_to_named: camera.is_named }
     proposal = proposal_for(moment, proposals, handover)
-    earlier = try choose_part(proposal, handover.time, cameras)
+    ahead = Span { start: proposal.start, end: handover.time }
+    earlier = try choose(ahead, cameras, proposal.camera)
     if earlier.shot.time.end >= end { return none }
 
     // The earlier part ends with a whole frame, which may reach a later keyframe of this one.
@@ -238,39 +239,49 @@ spec fn is_best(candidate: Candidate, cameras: [Camera], start: Int, end: Int) -
     }
 }
 
-// Another camera's shot could start earlier or end later, and so take time from a named one's part.
-fn choose_part(proposal: Proposal, end: Int, cameras: [Camera]) -> Candidate? {
-  preferred = if cameras.any(camera => camera.is_named) { proposal.camera } else { none }
-  choose(Span { start: proposal.start, end }, cameras, preferred)
+// The shot with the least rank is chosen. These are compared in order, and false is less than true.
+data Rank {
+  shown_from: Int,  // how far back it reaches into the time that's wanted
+  is_unnamed: Bool,
+  is_unproposed: Bool,
+  new_bytes: Int,
 }
 
-// Chooses the shot that shows most of the end of `time`. Among those, it's a named camera's, then
-// the `preferred` camera's, then the one that adds the fewest
-// bytes to an upload, and then the first.
-fn choose(time: Span, cameras: [Camera], preferred: Int? = none) -> Candidate? {
+Rank is Ordered
+
+spec fn has_named(cameras: [Camera]) -> Bool {
+  any camera in cameras { camera.is_named }
+}
+
+// Chooses a shot of the end of `time` by its `Rank`. A tie goes to the first camera.
+fn choose(time: Span, cameras: [Camera], proposed: Int? = none) -> Candidate? {
   claim if result is some(candidate) { is_best(candidate, cameras, time.start, time.end) }
   claim if one_can_play(cameras, time.end - 1, time.end) { result is not none }
   claim if result is some(candidate) {
     if named_can_play(cameras, time) {
       cameras[candidate.camera].is_named
     } else {
-      preferred is not none
+      (proposed is not none and has_named(cameras))
         or none_is_cheaper(cameras, time, cameras[candidate.camera].new_bytes(candidate.shot))
     }
   }
 
-  var best: Candidate? = none, best_rank = (0, false, false, 0)
+  // The proposed camera comes before a cheaper one only if some camera is named. Another's shot
+  // could then start earlier or end later, and so take time from the named one's part.
+  follows_proposal = proposed is not none and cameras.any(camera => camera.is_named)
+
+  var best: (Candidate, Rank)? = none
   for at, camera in cameras {
-    invariant if best is some(candidate) {
+    invariant if best is some((candidate, rank)) {
       is_best(candidate, cameras[..at], time.start, time.end)
-        and best_rank.0 == max(candidate.shot.time.start, time.start)
-        and best_rank.1 == not cameras[candidate.camera].is_named
-        and (preferred is not none or best_rank.2)
-        and best_rank.3 == cameras[candidate.camera].new_bytes(candidate.shot)
+        and rank.shown_from == max(candidate.shot.time.start, time.start)
+        and rank.is_unnamed == not cameras[candidate.camera].is_named
+        and (follows_proposal or not rank.is_unproposed)
+        and rank.new_bytes == cameras[candidate.camera].new_bytes(candidate.shot)
         and if named_can_play(cameras[..at], time) {
           cameras[candidate.camera].is_named
         } else {
-          preferred is not none or none_is_cheaper(cameras[..at], time, best_rank.3)
+          follows_proposal or none_is_cheaper(cameras[..at], time, rank.new_bytes)
         }
     } else {
       not one_can_play(cameras[..at], time.end - 1, time.end)
@@ -284,12 +295,18 @@ fn choose(time: Span, cameras: [Camera], preferred: Int? = none) -> Candidate? {
       }
     }
 
-    rank = (max(shot.time.start, time.start), not camera.is_named, preferred != at, new_bytes)
-    if best is none or rank < best_rank {
-      best = Candidate { camera: at, shot }
-      best_rank = rank
+    rank = Rank {
+      shown_from: max(shot.time.start, time.start),
+      is_unnamed: not camera.is_named,
+      is_unproposed: follows_proposal and proposed != at,
+      new_bytes,
+    }
+
+    if best is not some((_, least)) or rank < least {
+      best = (Candidate { camera: at, shot }, rank)
     }
   }
 
-  best
+  (candidate, _) = try best
+  candidate
 }
