@@ -1,4 +1,5 @@
-// What's left of the phones' allowances, as moments take turns to use them.
+// What's left of the phones' allowances, as moments take turns to use them. The usual plans are
+// made from a budget that has no allowances.
 import ./names { Name }
 import ./planner { Part }
 import ./spans { Span, SpanSet }

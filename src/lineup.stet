@@ -11,19 +11,13 @@ pub fn Source.is_at(self, place: Int) -> Bool { @is_here and @place == place }
 
 pub fn Source.has_joined_by(self, place: Int) -> Bool { @is_here and @place <= place }
 
-pub fn Source.unnamed(self) -> Source {
-  Source { ..self, camera: Camera { ..@camera, is_named: false } }
-}
-
 // Of a phone that's absent, or hasn't joined in yet, only what it already uploaded can be used.
-pub fn Source.camera_at(self, place: Int) -> Camera {
-  if @has_joined_by(place) { return @camera }
-  Camera { ..@camera, footage: Frozen.of(@camera.footage.within(@held)) }
-}
+pub fn camera_at(place: Int, take source: Source) -> Camera {
+  if not (source.has_joined_by(place) or source.camera.footage.frames.is_empty()) {
+    source.camera.footage = Frozen.of(source.camera.footage.within(source.held))
+  }
 
-// If not, `camera_at` has no footage, whatever the phone filmed.
-pub fn Source.may_help_at(self, place: Int) -> Bool {
-  @has_joined_by(place) or not @held.spans.is_empty()
+  source.camera
 }
 
 // The places of the connected phones, in order.
@@ -50,5 +44,5 @@ pub fn plan_with_last_resorts(moment: Span, sources: [Source]) -> List<Part>? {
 }
 
 fn plan_at(place: Int, moment: Span, sources: [Source]) -> List<Part>? {
-  planner.plan(moment, sources.map(source => source.camera_at(place)))
+  planner.plan(moment, sources.map(source => camera_at(place, source)))
 }

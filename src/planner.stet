@@ -16,6 +16,8 @@ pub fn Camera.offer(self, moment: Span) -> Part? {
   Part { phone: @phone, shot: try @footage.cut_whole(moment) }
 }
 
+pub fn Camera.unnamed(self) -> Camera { Camera { ..self, is_named: false } }
+
 pub spec fn is_from(cameras: [Camera], part: Part) -> Bool {
   any camera in cameras {
     camera.phone == part.phone and camera.footage.can_play(part.shot)

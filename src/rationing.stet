@@ -95,7 +95,8 @@ pub fn plan(moment: Span, sources: [Source], budget: Budget) -> Attempt {
     return attempt
   }
 
-  fit(moment, sources.map(source => source.unnamed()), budget)
+  unnamed = sources.map(source => Source { ..source, camera: source.camera.unnamed() })
+  fit(moment, unnamed, budget)
 }
 
 fn fit(moment: Span, sources: [Source], budget: Budget) -> Attempt {
@@ -184,9 +185,10 @@ fn plan_without(
 
 // Of a phone that's left out, only its free bytes can be used.
 fn limited(source: Source, budget: Budget, left_out: Set<Name>) -> Source {
-  phone = source.camera.phone
-  filmed = source.camera.footage
-  free = budget.free[phone]
-  usable = if left_out.has(phone) { Frozen.of(filmed.within(free)) } else { filmed }
-  Source { ..source, camera: Camera { ..source.camera, footage: usable, paid_for: free } }
+  var camera = Camera { ..source.camera, paid_for: budget.free[source.camera.phone] }
+  if left_out.has(camera.phone) {
+    camera.footage = Frozen.of(camera.footage.within(camera.paid_for))
+  }
+
+  Source { ..source, camera }
 }

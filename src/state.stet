@@ -340,9 +340,9 @@ pub fn State.footage(self, id: MatchId, name: Name, time: Span) -> Footage {
 
   indexed = @indexed_footage(id, name, time)
   bytes = indexed.bytes() else return indexed
-  phone = @phone(id, name)
-  if not phone.lost.overlaps(bytes) { return indexed }
+  if @phones.read((id, name), row => row.lost.overlaps(bytes)) == false { return indexed }
 
+  phone = @phone(id, name)
   var usable = phone.held
   for gap in phone.lost.gaps(bytes) { usable.add(gap) }
   prove every at in bytes.start..bytes.end { usable.has(at) == not @is_withdrawn(id, name, at) }

@@ -187,7 +187,7 @@ fn Court.take_turn(self, saved: State, clip: Clip, budget: Budget) -> Frozen<Tur
   }
 
   moment = clip.moment
-  sources = @sources(saved, clip, budget.free)
+  sources = @sources(saved, clip, budget)
   (outcome, left_out) = plan_within(moment, sources, budget)
 
   var begun = List<Part>()

@@ -18,7 +18,7 @@ fn Court.plan_as_usual(edit self, saved: State, unplanned: [(Name, Span)]) {
     if is_ready(saved, @id, clip) { @clips.get(name) == clip }
   }
 
-  var paid_for = @paid_for(saved)
+  var budget = @unlimited_budget(saved)
   spec kept = @clips
   for done, (name, moment) in unplanned {
     invariant every other, clip in kept { @clips.get(other) == clip }
@@ -28,7 +28,7 @@ fn Court.plan_as_usual(edit self, saved: State, unplanned: [(Name, Span)]) {
     invariant @has_no_stale_clips(saved)
 
     clip = Clip { mark: saved.mark_id(@id, name), moment, named: saved.named_phone(@id, name) }
-    @clips[name] = Clip { ..clip, offers: @offers_for(saved, clip, paid_for) }
+    @clips[name] = Clip { ..clip, offers: @offers_for(saved, clip, budget) }
   }
 
   // Every moment now has its clip, and the rest only changes their plans.
@@ -36,35 +36,30 @@ fn Court.plan_as_usual(edit self, saved: State, unplanned: [(Name, Span)]) {
 
   // A moment that no camera has whole goes first, and makes use of what the others would need
   // without it.
-  @add_shared_bytes(saved, edit paid_for)
+  @add_shared_bytes(saved, edit budget.free)
   @plan_where(
     saved,
-    edit paid_for,
+    edit budget,
     clip => clip.offers.is_empty() and clip.plan.outcome is :unplanned,
   )
 
   // The others can then share its footage. Any of them may have to change camera.
-  paid_for = @paid_for(saved)
-  @add_shared_bytes(saved, edit paid_for)
-  chosen = paid_for
-  @plan_where(saved, edit paid_for, clip => not (clip.offers.is_empty() or is_within(clip, chosen)))
+  budget = @unlimited_budget(saved)
+  @add_shared_bytes(saved, edit budget.free)
+  chosen = budget.free
+  @plan_where(saved, edit budget, clip => not (clip.offers.is_empty() or is_within(clip, chosen)))
 }
 
 // Plans the clips that are due and aren't ready. Each can share the footage of those before it.
-fn Court.plan_where(
-  edit self,
-  saved: State,
-  edit paid_for: Map<Name, SpanSet>,
-  is_due: fn(Clip) -> Bool,
-) {
-  proved require @has_every_phone(saved, paid_for)
+fn Court.plan_where(edit self, saved: State, edit budget: Budget, is_due: fn(Clip) -> Bool) {
+  proved require @has_every_phone(saved, budget)
   claim @keeps_clips_of(old self, saved)
 
   for name, clip in copy @clips {
     if not is_due(clip) or is_ready(saved, @id, clip) { continue }
-    plan = @plan_for(saved, clip, paid_for)
-    if plan.outcome is :parts(parts) { add_bytes(edit paid_for, parts) }
-    add_bytes(edit paid_for, plan.begun)
+    plan = @plan_for(saved, clip, budget)
+    if plan.outcome is :parts(parts) { add_bytes(edit budget.free, parts) }
+    add_bytes(edit budget.free, plan.begun)
     @clips[name] = Clip { ..clip, plan }
   }
 }
@@ -74,16 +69,16 @@ fn is_within(clip: Clip, by_phone: Map<Name, SpanSet>) -> Bool {
     and parts.all(part => by_phone[part.phone].covers(part.shot.bytes))
 }
 
-spec fn Court.has_every_phone(self, saved: State, by_phone: Map<Name, SpanSet>) -> Bool {
-  every phone: Name { by_phone.has(phone) or not saved.has_phone(@id, phone) }
+spec fn Court.has_every_phone(self, saved: State, budget: Budget) -> Bool {
+  every phone: Name { budget.free.has(phone) or not saved.has_phone(@id, phone) }
 }
 
-// For each of the match's phones, the bytes that the server has, or will get whichever offers it
-// takes.
-fn Court.paid_for(self, saved: State) -> Map<Name, SpanSet> {
+// A phone's bytes are free if the server has them, or will get them whichever offers it takes.
+fn Court.unlimited_budget(self, saved: State) -> Budget {
   claim @has_every_phone(saved, result)
 
-  var paid_for = Map.of(saved.phones_of(@id), ((name, phone)) => (name, phone.held))
+  held = Map.of(saved.phones_of(@id), ((name, phone)) => (name, phone.held))
+  var paid_for = copy held
   for _, clip in @clips {
     if clip.offers.is_empty() and clip.plan.outcome is :parts(parts) {
       add_bytes(edit paid_for, parts)
@@ -96,7 +91,7 @@ fn Court.paid_for(self, saved: State) -> Map<Name, SpanSet> {
     if @asked_of(phone) is some(span) { paid_for.get_or_insert(phone, SpanSet()).add(span) }
   }
 
-  paid_for
+  Budget { held, free: paid_for }
 }
 
 // Adds the offers of named phones, and the fewest bytes that would then finish the other clips that
@@ -154,8 +149,8 @@ spec fn Court.can_supply_all(self, saved: State, moment: Span, cameras: [Camera]
   }
 }
 
-fn Court.plan_for(self, saved: State, clip: Clip, paid_for: Map<Name, SpanSet>) -> Plan {
-  proved require @has_every_phone(saved, paid_for)
+fn Court.plan_for(self, saved: State, clip: Clip, budget: Budget) -> Plan {
+  proved require @has_every_phone(saved, budget)
   claim if result.outcome is :parts(parts) { planner.show_all(parts, clip.moment) }
   claim if result.outcome is :parts(parts) {
     every part in parts { @can_supply(saved, clip.moment, part.phone, part.shot) }
@@ -190,11 +185,11 @@ fn Court.plan_for(self, saved: State, clip: Clip, paid_for: Map<Name, SpanSet>) 
     }
   }
 
-  if planner.plan(clip.moment, @reachable_cameras(saved, clip, paid_for)) is some(parts) {
+  if planner.plan(clip.moment, @reachable_cameras(saved, clip, budget)) is some(parts) {
     return Plan { outcome: :parts(Frozen.of(parts)) }
   }
 
-  sources = @sources(saved, clip, paid_for)
+  sources = @sources(saved, clip, budget)
   outcome = fallback(clip.moment, sources)
   if not @is_stalled(saved, clip.mark, outcome) { return Plan { outcome } }
   Plan { outcome, begun: Frozen.of(begin(clip.moment, sources, outcome)) }
@@ -207,7 +202,7 @@ fn fallback(moment: Span, sources: [Source]) -> Outcome {
   }
 
   // Any clip will do to show that it was filmed, and naming no camera finds one sooner.
-  cameras = sources.map(source => source.unnamed().camera)
+  cameras = sources.map(source => source.camera.unnamed())
   if planner.plan(moment, cameras) is none { :missing } else { :waiting }
 }
 
@@ -237,8 +232,8 @@ fn begin(moment: Span, take sources: List<Source>, outcome: Outcome) -> List<Par
 
 // ## Reading the indexes
 
-// Reading is most of the work of a plan, and most plans need only what's usable at the front of the
-// line.
+// Reading an index is most of the work of a plan. `if_reachable` skips it for a phone that isn't at
+// the front of the line and has uploaded nothing, since `lineup.camera_at` would drop it all.
 type Reading = always | if_reachable
 
 fn Court.source(
@@ -246,68 +241,48 @@ fn Court.source(
   saved: State,
   clip: Clip,
   phone: Name,
-  paid_for: SpanSet,
+  budget: Budget,
   reading: Reading,
 ) -> Source {
-  var source = Source {
-    camera: Camera {
-      phone,
-      footage: Frozen.of(Footage()),
-      paid_for,
-      is_named: clip.named == phone,
-    },
-    held: saved.phone(@id, phone).held,
-    is_here: @is_here(phone),
-    place: @lapses.place_in_line(phone, clip.mark),
+  held = budget.held[phone]
+  is_here = @is_here(phone)
+  place = @lapses.place_in_line(phone, clip.mark)
+  is_read = reading is :always or (is_here and place == 0) or not held.spans.is_empty()
+  filmed = if is_read { saved.footage(@id, phone, clip.moment) } else { Footage() }
+  camera = Camera {
+    phone,
+    footage: Frozen.of(filmed),
+    paid_for: budget.free[phone],
+    is_named: clip.named == phone,
   }
 
-  if reading is :always or source.may_help_at(0) {
-    source.camera.footage = Frozen.of(saved.footage(@id, phone, clip.moment))
-  }
-
-  source
+  Source { camera, held, is_here, place }
 }
 
-fn Court.sources(self, saved: State, clip: Clip, paid_for: Map<Name, SpanSet>) -> List<Source> {
-  paid_for.map((phone, bytes) => @source(saved, clip, phone, bytes, :always))
+fn Court.sources(self, saved: State, clip: Clip, budget: Budget) -> List<Source> {
+  budget.free.map((phone, _) => @source(saved, clip, phone, budget, :always))
 }
 
 // What can be had from a phone without waiting for it, or asking it as a last resort.
-fn Court.reachable_camera(
-  self,
-  saved: State,
-  clip: Clip,
-  phone: Name,
-  paid_for: SpanSet,
-) -> Camera {
-  @source(saved, clip, phone, paid_for, :if_reachable).camera_at(0)
+fn Court.reachable_camera(self, saved: State, clip: Clip, phone: Name, budget: Budget) -> Camera {
+  lineup.camera_at(0, @source(saved, clip, phone, budget, :if_reachable))
 }
 
-fn Court.reachable_cameras(
-  self,
-  saved: State,
-  clip: Clip,
-  paid_for: Map<Name, SpanSet>,
-) -> List<Camera> {
+fn Court.reachable_cameras(self, saved: State, clip: Clip, budget: Budget) -> List<Camera> {
   claim @can_supply_all(saved, clip.moment, result)
   claim every camera in result { camera.is_named == (clip.named == camera.phone) }
   claim if clip.named is some(phone)
-      and paid_for.has(phone)
+      and budget.free.has(phone)
       and @can_ask_for_whole(saved, clip, phone) {
     planner.named_can_play(result, clip.moment)
   }
 
-  paid_for.map((phone, bytes) => @reachable_camera(saved, clip, phone, bytes))
+  budget.free.map((phone, _) => @reachable_camera(saved, clip, phone, budget))
 }
 
-fn Court.offers_for(
-  self,
-  saved: State,
-  clip: Clip,
-  paid_for: Map<Name, SpanSet>,
-) -> Frozen<List<Part>> {
-  offers = paid_for.filter_map((phone, bytes) => {
-    @reachable_camera(saved, clip, phone, bytes).offer(clip.moment)
+fn Court.offers_for(self, saved: State, clip: Clip, budget: Budget) -> Frozen<List<Part>> {
+  offers = budget.free.filter_map((phone, _) => {
+    @reachable_camera(saved, clip, phone, budget).offer(clip.moment)
   })
 
   Frozen.of(offers)
