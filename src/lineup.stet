@@ -1,4 +1,5 @@
 // The phones that could supply a moment, and the order in which they're asked.
+import ./footage { Shot }
 import ./planner { Camera, Part }
 import ./spans { Span, SpanSet }
 
@@ -13,6 +14,16 @@ pub fn Source.has_joined_by(self, place: Int) -> Bool { @is_here and @place <= p
 
 // Of a phone that's absent, or hasn't joined in yet, only what it already uploaded can be used.
 pub fn camera_at(place: Int, take source: Source) -> Camera {
+  claim result.phone == old source.camera.phone and result.is_named == old source.camera.is_named
+  claim if (old source).has_joined_by(place) {
+    identical(result.footage, old source.camera.footage)
+  } else {
+    every shot: Shot {
+      result.footage.can_play(shot)
+        == ((old source).camera.footage.can_play(shot) and (old source).held.covers(shot.bytes))
+    }
+  }
+
   if not (source.has_joined_by(place) or source.camera.footage.frames.is_empty()) {
     source.camera.footage = Frozen.of(source.camera.footage.within(source.held))
   }
@@ -28,14 +39,79 @@ pub fn places_of(sources: [Source]) -> List<Size> {
   places
 }
 
+pub spec fn are_distinct(sources: [Source]) -> Bool {
+  every i, source in sources {
+    every j in 0..i { sources[j].camera.phone != source.camera.phone }
+  }
+}
+
+pub spec fn is_from_named(parts: [Part], sources: [Source]) -> Bool {
+  parts.size == 1 and any source in sources {
+    source.camera.is_named and source.camera.phone == parts[0].phone
+  }
+}
+
+// The shot has been uploaded, or is the phone's smallest of the whole moment.
+pub spec fn Source.wastes_nothing_on(self, shot: Shot, moment: Span) -> Bool {
+  @held.covers(shot.bytes) or @camera.footage.is_smallest(shot, moment.start, moment.end)
+}
+
+// The part's phone filmed it, and is either here or has uploaded it.
+pub spec fn is_within_reach(part: Part, sources: [Source]) -> Bool {
+  any source in sources {
+    source.camera.phone == part.phone
+      and source.camera.footage.can_play(part.shot)
+      and (source.is_here or source.held.covers(part.shot.bytes))
+  }
+}
+
+// A clip in one part wastes nothing. One in several uses only the uploads of any phone that has the
+// whole moment, since that phone can't have joined in.
+spec fn is_frugal(parts: [Part], moment: Span, sources: [Source]) -> Bool {
+  if parts.size == 1 {
+    any source in sources {
+      source.camera.phone == parts[0].phone and source.wastes_nothing_on(parts[0].shot, moment)
+    }
+  } else {
+    every source in sources {
+      if source.camera.footage.has_whole(moment) {
+        every part in parts {
+          part.phone != source.camera.phone or source.held.covers(part.shot.bytes)
+        }
+      }
+    }
+  }
+}
+
+spec fn is_clip(parts: [Part], moment: Span, sources: [Source]) -> Bool {
+  planner.show_all(parts, moment)
+    and (every part in parts { is_within_reach(part, sources) })
+    and if are_distinct(sources) { is_frugal(parts, moment, sources) }
+}
+
 // Returns a clip's parts, or none if the connected phones and the uploads can't show the moment.
 pub fn plan(moment: Span, sources: [Source]) -> List<Part>? {
+  claim if result is some(parts) { is_clip(parts, moment, sources) }
+  claim every source in sources {
+    if source.is_here and source.camera.footage.has_whole(moment) {
+      result is some(parts)
+        and if source.camera.is_named and source.place == 0 { is_from_named(parts, sources) }
+    }
+  }
+
   plan_at(0, moment, sources) else plan_with_last_resorts(moment, sources)
 }
 
 // The phones that are passed over join in one at a time, so that one that never answers can't shut
 // out one that now would.
 pub fn plan_with_last_resorts(moment: Span, sources: [Source]) -> List<Part>? {
+  claim if result is some(parts) { is_clip(parts, moment, sources) }
+  claim every source in sources {
+    if source.is_here and source.place > 0 and source.camera.footage.has_whole(moment) {
+      result is not none
+    }
+  }
+
   for place in places_of(sources) {
     if place > 0 and plan_at(place, moment, sources) is some(parts) { return parts }
   }
@@ -44,5 +120,20 @@ pub fn plan_with_last_resorts(moment: Span, sources: [Source]) -> List<Part>? {
 }
 
 fn plan_at(place: Int, moment: Span, sources: [Source]) -> List<Part>? {
-  planner.plan(moment, sources.map(source => camera_at(place, source)))
+  claim if result is some(parts) { is_clip(parts, moment, sources) }
+  claim every source in sources {
+    if source.has_joined_by(place) and source.camera.footage.has_whole(moment) {
+      result is some(parts) and if source.camera.is_named { is_from_named(parts, sources) }
+    }
+  }
+
+  cameras = sources.map(source => camera_at(place, source))
+  prove every i, source in sources {
+    if source.has_joined_by(place) and source.camera.footage.has_whole(moment) {
+      cameras[i].footage.has_whole(moment)
+        and planner.one_can_play(cameras, moment.start, moment.end)
+    }
+  }
+
+  planner.plan(moment, cameras)
 }

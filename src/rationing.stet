@@ -22,21 +22,12 @@ pub spec fn can_supply(source: Source, moment: Span, budget: Budget) -> Bool {
 
 // Each phone is listed once, and the bytes that it has uploaded are free.
 pub spec fn are_consistent(sources: [Source], budget: Budget) -> Bool {
-  every i, source in sources {
-    (every j in 0..i { sources[j].camera.phone != source.camera.phone })
-      and has_free_uploads(source, budget)
-  }
+  lineup.are_distinct(sources) and every source in sources { has_free_uploads(source, budget) }
 }
 
 spec fn named_can_supply(sources: [Source], moment: Span, budget: Budget) -> Bool {
   are_consistent(sources, budget) and any source in sources {
     source.camera.is_named and source.is_at(0) and can_supply(source, moment, budget)
-  }
-}
-
-spec fn is_from_named(parts: [Part], sources: [Source]) -> Bool {
-  parts.size == 1 and any source in sources {
-    source.camera.is_named and source.camera.phone == parts[0].phone
   }
 }
 
@@ -87,7 +78,7 @@ pub fn plan(moment: Span, sources: [Source], budget: Budget) -> Attempt {
 
   // If that's a named phone, and it isn't passed over, no other camera is used.
   claim if named_can_supply(sources, moment, budget) {
-    result.parts is some(parts) and is_from_named(parts, sources)
+    result.parts is some(parts) and lineup.is_from_named(parts, sources)
   }
 
   attempt = fit(moment, sources, budget)
@@ -111,7 +102,7 @@ fn fit(moment: Span, sources: [Source], budget: Budget) -> Attempt {
   }
 
   claim if named_can_supply(sources, moment, budget) {
-    result.parts is some(parts) and is_from_named(parts, sources)
+    result.parts is some(parts) and lineup.is_from_named(parts, sources)
   }
 
   // A phone that has it all is tried before any clip in parts. So those that can't afford it are
@@ -176,15 +167,44 @@ fn plan_without(
         and source.is_at(0)
         and can_supply(source, moment, budget)
         and not left_out.has(source.camera.phone) {
-      result is some(parts) and is_from_named(parts, sources)
+      result is some(parts) and lineup.is_from_named(parts, sources)
     }
   }
 
-  lineup.plan(moment, sources.map(source => limited(source, budget, left_out)))
+  usable = sources.map(source => limited(source, budget, left_out))
+  prove if are_consistent(sources, budget) { lineup.are_distinct(usable) }
+  prove every i, source in sources {
+    if not left_out.has(source.camera.phone) and can_supply(source, moment, budget) {
+      usable[i].camera.footage.has_whole(moment)
+    }
+  }
+
+  parts = try lineup.plan(moment, usable)
+  prove parts.size > 0 by { prove moment.has(moment.start) }
+  prove every i in 0..sources.size {
+    if are_consistent(sources, budget) and usable[i].wastes_nothing_on(parts[0].shot, moment) {
+      is_no_dearer(sources[i], parts[0].shot, moment, budget)
+    }
+  } by {
+    smallest_is_cheapest(sources[i], parts[0].shot, moment, budget)
+  }
+
+  parts
 }
 
 // Of a phone that's left out, only its free bytes can be used.
 fn limited(source: Source, budget: Budget, left_out: Set<Name>) -> Source {
+  claim result.camera.phone == source.camera.phone
+    and result.camera.is_named == source.camera.is_named
+    and identical(result, Source { ..source, camera: result.camera })
+  claim if left_out.has(source.camera.phone) {
+    every shot: Shot {
+      if result.camera.footage.can_play(shot) { budget.is_free(source.camera.phone, shot.bytes) }
+    }
+  } else {
+    identical(result.camera.footage, source.camera.footage)
+  }
+
   var camera = Camera { ..source.camera, paid_for: budget.free[source.camera.phone] }
   if left_out.has(camera.phone) {
     camera.footage = Frozen.of(camera.footage.within(camera.paid_for))

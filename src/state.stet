@@ -207,6 +207,8 @@ pub fn State.phones_of(self, id: MatchId) -> List<(Name, Phone)> {
     @has_phone(id, name) == any (listed, _) in result { listed == name }
   }
 
+  claim every (name, phone) in result { @phones.row((id, name)) == phone }
+
   @phones.all().under(id).to_list().map(((key, phone)) => (key.1, phone))
 }
 

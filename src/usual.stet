@@ -52,7 +52,7 @@ fn Court.plan_as_usual(edit self, saved: State, unplanned: [(Name, Span)]) {
 
 // Plans the clips that are due and aren't ready. Each can share the footage of those before it.
 fn Court.plan_where(edit self, saved: State, edit budget: Budget, is_due: fn(Clip) -> Bool) {
-  proved require @has_every_phone(saved, budget)
+  proved require @can_plan_from(saved, budget)
   claim @keeps_clips_of(old self, saved)
 
   for name, clip in copy @clips {
@@ -69,13 +69,17 @@ fn is_within(clip: Clip, by_phone: Map<Name, SpanSet>) -> Bool {
     and parts.all(part => by_phone[part.phone].covers(part.shot.bytes))
 }
 
-spec fn Court.has_every_phone(self, saved: State, budget: Budget) -> Bool {
-  every phone: Name { budget.free.has(phone) or not saved.has_phone(@id, phone) }
+// The budget has each of the match's phones, and the server does have the bytes that it calls held.
+spec fn Court.can_plan_from(self, saved: State, budget: Budget) -> Bool {
+  (every phone: Name { budget.free.has(phone) or not saved.has_phone(@id, phone) })
+    and every phone, held in budget.held {
+      every at: Int { saved.is_held(@id, phone, at) or not held.has(at) }
+    }
 }
 
 // A phone's bytes are free if the server has them, or will get them whichever offers it takes.
 fn Court.unlimited_budget(self, saved: State) -> Budget {
-  claim @has_every_phone(saved, result)
+  claim @can_plan_from(saved, result)
 
   held = Map.of(saved.phones_of(@id), ((name, phone)) => (name, phone.held))
   var paid_for = copy held
@@ -150,7 +154,7 @@ spec fn Court.can_supply_all(self, saved: State, moment: Span, cameras: [Camera]
 }
 
 fn Court.plan_for(self, saved: State, clip: Clip, budget: Budget) -> Plan {
-  proved require @has_every_phone(saved, budget)
+  proved require @can_plan_from(saved, budget)
   claim if result.outcome is :parts(parts) { planner.show_all(parts, clip.moment) }
   claim if result.outcome is :parts(parts) {
     every part in parts { @can_supply(saved, clip.moment, part.phone, part.shot) }
@@ -197,6 +201,18 @@ fn Court.plan_for(self, saved: State, clip: Clip, budget: Budget) -> Plan {
 
 // The outcome of a moment that can't be finished by the phones at the front of the line.
 fn fallback(moment: Span, sources: [Source]) -> Outcome {
+  claim match result {
+    :parts(parts) => planner.show_all(parts, moment)
+      and every part in parts { lineup.is_within_reach(part, sources) }
+    :waiting => every at in moment.start..moment.end {
+      any source in sources { source.camera.footage.shows(at) }
+    }
+    :missing => any at: Int {
+      moment.has(at) and every source in sources { not source.camera.footage.shows(at) }
+    }
+    :capped | :unplanned => false
+  }
+
   if lineup.plan_with_last_resorts(moment, sources) is some(parts) {
     return :parts(Frozen.of(parts))
   }
@@ -236,6 +252,19 @@ fn begin(moment: Span, take sources: List<Source>, outcome: Outcome) -> List<Par
 // the front of the line and has uploaded nothing, since `lineup.camera_at` would drop it all.
 type Reading = always | if_reachable
 
+// The source is true to the match, though it may lack footage.
+spec fn Court.agrees_with(self, saved: State, clip: Clip, source: Source) -> Bool {
+  phone = source.camera.phone
+  source.is_here == @links.has(phone)
+    and source.camera.is_named == (clip.named == phone)
+    and (source.place > 0) == @lapses.is_passed_over(phone, clip.mark)
+    and every at: Int { saved.is_held(@id, phone, at) or not source.held.has(at) }
+}
+
+spec fn Court.has_read(self, saved: State, clip: Clip, camera: Camera) -> Bool {
+  identical(camera.footage.value, saved.footage(@id, camera.phone, clip.moment))
+}
+
 fn Court.source(
   self,
   saved: State,
@@ -244,6 +273,13 @@ fn Court.source(
   budget: Budget,
   reading: Reading,
 ) -> Source {
+  claim result.camera.phone == phone
+  claim if @can_plan_from(saved, budget) { @agrees_with(saved, clip, result) }
+  claim @has_read(saved, clip, result.camera)
+    or (reading is :if_reachable
+      and not result.is_at(0)
+      and result.camera.footage.frames.is_empty())
+
   held = budget.held[phone]
   is_here = @is_here(phone)
   place = @lapses.place_in_line(phone, clip.mark)
@@ -269,6 +305,7 @@ fn Court.reachable_camera(self, saved: State, clip: Clip, phone: Name, budget: B
 }
 
 fn Court.reachable_cameras(self, saved: State, clip: Clip, budget: Budget) -> List<Camera> {
+  proved require @can_plan_from(saved, budget)
   claim @can_supply_all(saved, clip.moment, result)
   claim every camera in result { camera.is_named == (clip.named == camera.phone) }
   claim if clip.named is some(phone)
