@@ -127,13 +127,5 @@ fn plan_at(place: Int, moment: Span, sources: [Source]) -> List<Part>? {
     }
   }
 
-  cameras = sources.map(source => camera_at(place, source))
-  prove every i, source in sources {
-    if source.has_joined_by(place) and source.camera.footage.has_whole(moment) {
-      cameras[i].footage.has_whole(moment)
-        and planner.one_can_play(cameras, moment.start, moment.end)
-    }
-  }
-
-  planner.plan(moment, cameras)
+  planner.plan(moment, sources.map(source => camera_at(place, source)))
 }
