@@ -1,4 +1,4 @@
-// Why a request was refused. The client is sent `ERR` and the case's name.
+// Why a request was refused. The client is sent `ERR` and the case's name, which README.md lists.
 pub type Rejection =
   | syntax    // The line isn't a request that this client can make, or a value is out of range.
   | token     // The token isn't known.
