@@ -1,5 +1,5 @@
 // The phones that could supply a moment, and the order in which they're asked.
-import ./footage { Shot }
+import ./footage { Footage, Shot }
 import ./planner { Camera, Part }
 import ./spans { Span, SpanSet }
 
@@ -12,23 +12,30 @@ pub fn Source.is_at(self, place: Int) -> Bool { @is_here and @place == place }
 
 pub fn Source.has_joined_by(self, place: Int) -> Bool { @is_here and @place <= place }
 
+pub type Supply = all_it_filmed | its_uploads | nothing
+
 // Of a phone that's absent, or hasn't joined in yet, only what it already uploaded can be used.
-pub fn camera_at(place: Int, take source: Source) -> Camera {
-  claim result.phone == old source.camera.phone and result.is_named == old source.camera.is_named
-  claim if (old source).has_joined_by(place) {
-    identical(result.footage, old source.camera.footage)
+pub fn supply(has_joined: Bool, held: SpanSet) -> Supply {
+  if has_joined { :all_it_filmed } else if held.spans.is_empty() { :nothing } else { :its_uploads }
+}
+
+fn Source.camera_at(self, place: Int) -> Camera {
+  claim result.phone == @camera.phone and result.is_named == @camera.is_named
+  claim if @has_joined_by(place) {
+    identical(result.footage, @camera.footage)
   } else {
     every shot: Shot {
-      result.footage.can_play(shot)
-        == ((old source).camera.footage.can_play(shot) and (old source).held.covers(shot.bytes))
+      result.footage.can_play(shot) == (@camera.footage.can_play(shot) and @held.covers(shot.bytes))
     }
   }
 
-  if not (source.has_joined_by(place) or source.camera.footage.frames.is_empty()) {
-    source.camera.footage = Frozen.of(source.camera.footage.within(source.held))
+  usable = match supply(@has_joined_by(place), @held) {
+    :all_it_filmed => return @camera
+    :its_uploads => @camera.footage.within(@held)
+    :nothing => Footage()
   }
 
-  source.camera
+  Camera { ..@camera, footage: Frozen.of(usable) }
 }
 
 // The places of the connected phones, in order.
@@ -127,5 +134,5 @@ fn plan_at(place: Int, moment: Span, sources: [Source]) -> List<Part>? {
     }
   }
 
-  planner.plan(moment, sources.map(source => camera_at(place, source)))
+  planner.plan(moment, sources.map(source => source.camera_at(place)))
 }

@@ -248,60 +248,40 @@ fn begin(moment: Span, take sources: List<Source>, outcome: Outcome) -> List<Par
 
 // ## Reading the indexes
 
-// Reading an index is most of the work of a plan. `if_reachable` skips it for a phone that isn't at
-// the front of the line and has uploaded nothing, since `lineup.camera_at` would drop it all.
-type Reading = always | if_reachable
-
-// The source is true to the match, though it may lack footage.
-spec fn Court.agrees_with(self, saved: State, clip: Clip, source: Source) -> Bool {
-  phone = source.camera.phone
-  source.is_here == @links.has(phone)
-    and source.camera.is_named == (clip.named == phone)
-    and (source.place > 0) == @lapses.is_passed_over(phone, clip.mark)
-    and every at: Int { saved.is_held(@id, phone, at) or not source.held.has(at) }
-}
-
-spec fn Court.has_read(self, saved: State, clip: Clip, camera: Camera) -> Bool {
-  identical(camera.footage.value, saved.footage(@id, camera.phone, clip.moment))
-}
-
-fn Court.source(
-  self,
-  saved: State,
-  clip: Clip,
-  phone: Name,
-  budget: Budget,
-  reading: Reading,
-) -> Source {
-  claim result.camera.phone == phone
-  claim if @can_plan_from(saved, budget) { @agrees_with(saved, clip, result) }
-  claim @has_read(saved, clip, result.camera)
-    or (reading is :if_reachable
-      and not result.is_at(0)
-      and result.camera.footage.frames.is_empty())
-
-  held = budget.held[phone]
-  is_here = @is_here(phone)
-  place = @lapses.place_in_line(phone, clip.mark)
-  is_read = reading is :always or (is_here and place == 0) or not held.spans.is_empty()
-  filmed = if is_read { saved.footage(@id, phone, clip.moment) } else { Footage() }
-  camera = Camera {
-    phone,
-    footage: Frozen.of(filmed),
-    paid_for: budget.free[phone],
-    is_named: clip.named == phone,
-  }
-
-  Source { camera, held, is_here, place }
+fn Clip.camera(self, phone: Name, take filmed: Footage, paid_for: SpanSet) -> Camera {
+  Camera { phone, footage: Frozen.of(filmed), paid_for, is_named: @named == phone }
 }
 
 fn Court.sources(self, saved: State, clip: Clip, budget: Budget) -> List<Source> {
-  budget.free.map((phone, _) => @source(saved, clip, phone, budget, :always))
+  claim every phone, _ in budget.free {
+    any source in result { source.camera.phone == phone }
+  }
+
+  claim every source in result {
+    phone = source.camera.phone
+    identical(source.camera.footage.value, saved.footage(@id, phone, clip.moment))
+      and budget.held.get(phone) == source.held
+      and source.is_here == @links.has(phone)
+  }
+
+  budget.free.map((phone, free) => Source {
+    camera: clip.camera(phone, saved.footage(@id, phone, clip.moment), free),
+    held: budget.held[phone],
+    is_here: @is_here(phone),
+    place: @lapses.place_in_line(phone, clip.mark),
+  })
 }
 
-// What can be had from a phone without waiting for it, or asking it as a last resort.
-fn Court.reachable_camera(self, saved: State, clip: Clip, phone: Name, budget: Budget) -> Camera {
-  lineup.camera_at(0, @source(saved, clip, phone, budget, :if_reachable))
+// What a phone can supply before any last resort joins in, which is all that most plans need. Going
+// through `sources` would be slower, since that reads every index, and freezing footage copies it.
+fn Court.reachable_footage(self, saved: State, clip: Clip, phone: Name, budget: Budget) -> Footage {
+  held = budget.held[phone]
+  has_joined = @is_here(phone) and not @lapses.is_passed_over(phone, clip.mark)
+  match lineup.supply(has_joined, held) {
+    :all_it_filmed => saved.footage(@id, phone, clip.moment)
+    :its_uploads => saved.footage(@id, phone, clip.moment).within(held)
+    :nothing => Footage()
+  }
 }
 
 fn Court.reachable_cameras(self, saved: State, clip: Clip, budget: Budget) -> List<Camera> {
@@ -314,12 +294,14 @@ fn Court.reachable_cameras(self, saved: State, clip: Clip, budget: Budget) -> Li
     planner.named_can_play(result, clip.moment)
   }
 
-  budget.free.map((phone, _) => @reachable_camera(saved, clip, phone, budget))
+  budget.free.map((phone, free) => {
+    clip.camera(phone, @reachable_footage(saved, clip, phone, budget), free)
+  })
 }
 
 fn Court.offers_for(self, saved: State, clip: Clip, budget: Budget) -> Frozen<List<Part>> {
   offers = budget.free.filter_map((phone, _) => {
-    @reachable_camera(saved, clip, phone, budget).offer(clip.moment)
+    Part { phone, shot: try @reachable_footage(saved, clip, phone, budget).cut_whole(clip.moment) }
   })
 
   Frozen.of(offers)
